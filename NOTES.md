@@ -1,0 +1,36 @@
+# Notes
+
+## Open questions
+The brief is silent on these. Each says what the app does for now.
+
+- **May a coordinator see a judge's scores?** Only once judging is closed. They can reopen it, though, as to send another judge to a close place, and they then know the standings.
+- **May a coordinator judge too?** No, since they'd see the other judges' scores.
+- **How much should a judge with few shared projects be corrected?** In full, like any other. The results warn when a correction rests on fewer than three projects.
+- **Is it "twice" if a visit is taken back before it's made, and then dealt again?** No. It would be once the judge has scored the project or stepped aside from it.
+
+## Rules that always hold
+
+### Who may see and do what
+- A **visitor** can only sign in, create an account or reset a password.
+- A **volunteer** has an account but isn't on the panel. They see the fair's name and stage, and no projects.
+- A **judge** is on the panel. They see the projects assigned to them, score those, and may step aside from one that they haven't scored.
+- A **coordinator** lists projects, chooses the panel, deals visits, opens and closes judging, and sees the results. Nobody else can.
+
+### Scores
+- Judges see only their own scores.
+- A judge can score only the projects assigned to them, and only while judging is open.
+- Nobody can write or alter a score in someone else's name. A coordinator can only strike one out.
+- A coordinator sees no scores unless judging is closed.
+
+### Visits
+- No judge gets the same project twice.
+- No judge gets a project from their own school, even if a school is corrected after the deal.
+- A judge who stepped aside from a project, or whose score for it was struck out, never gets it back.
+
+### Results
+- A project with fewer scored visits than the minimum is never ranked. Every other project is.
+- A higher score never gets a worse place, and equal scores share a place.
+- A place is flagged as close whenever another ranked project is within the fair's margin of it.
+- While judging stays closed, nothing that the results depend on can change.
+
+## Other rules
