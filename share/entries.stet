@@ -1,0 +1,15 @@
+// What a coordinator types about a project. A form shows the message that follows each `where`.
+
+pub type Title = Text
+  where not it.is_blank() and it.char_count() <= 200, "Enter a title of up to 200 characters."
+
+pub type Students = Text
+  where not it.is_blank() and it.char_count() <= 200, "Name the students, in up to 200 characters."
+
+pub type School = Text
+  where not it.is_blank() and it.char_count() <= 100, "Enter a school of up to 100 characters."
+
+// This is empty for a project that's in no category.
+pub type Category = Text where it.char_count() <= 60, "Keep the category to 60 characters."
+
+pub data Entry { title: Title, students: Students, school: School, category: Category = "" }

@@ -1,0 +1,48 @@
+// The coordinator's list of projects.
+import icons { Icon }
+import extra/data_table { DataTable }
+import ../../src/projects { ProjectRow }
+import ./layout { Shell }
+import ./project_forms { NewProjectDialog }
+
+view ProjectsScreen() at "/projects" in Shell {
+  live rows = await Server.projects.list()
+  live columns = [
+    data_table.column("entry.title", "Project", cell_class: "wrap", also_shows: [
+      "number", "entry.students",
+    ]),
+    data_table.column("entry.school", "School", filter: true),
+    data_table.column("entry.category", "Category", filter: true),
+  ]
+  live table = data_table.table(@rows, row => row.id, @columns)
+  var is_adding = false
+
+  <title>"Projects"</title>
+  <main class="flow">
+    <header>
+      <hgroup>
+        <h1>"Projects"</h1>
+        <p>"Judges find each project by its number, so put that on its table."</p>
+      </hgroup>
+      <button class="primary" on.click={@is_adding = true}>
+        <Icon name={icons.plus}/>"Add a project"
+      </button>
+    </header>
+    <DataTable table={@table} label="Projects" empty="No projects are listed yet.">
+      view cell(row, field) {
+        match field {
+          "entry.title" => <ProjectTitle row={row}/>
+          else => "{@table.cell_text(row, field)}"
+        }
+      }
+    </DataTable>
+    if @is_adding { <NewProjectDialog on.close={@is_adding = false}/> }
+  </main>
+}
+
+view ProjectTitle(row: ProjectRow) {
+  <div class="titled">
+    <span class="table-number">"{row.number}"</span>
+    <div><strong>{row.entry.title}</strong><small>{row.entry.students}</small></div>
+  </div>
+}
