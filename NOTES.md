@@ -34,3 +34,5 @@ The brief is silent on these. Each says what the app does for now.
 - While judging stays closed, nothing that the results depend on can change.
 
 ## Other rules
+- Two schools are the same if their names differ only in case, accents, spaces or punctuation. "Oak" and "Oak School" are different.
+- A project's number is never changed, or given to another project in the same fair.

@@ -2,6 +2,7 @@
 import fields
 import server/backend { Staff, Tx }
 import ../share/entries { Entry }
+import ./access
 import ./state { Project, State }
 
 pub data ProjectRow { key id: Text, number: Int, entry: Entry }
@@ -15,6 +16,7 @@ export query list(_: Staff, db: State) -> List<ProjectRow> {
 }
 
 export mutation add(_: Staff, edit db: State, edit tx: Tx, entry: Entry) -> Text {
+  access.check_not_closed(db)
   id = tx.new_id()
   db.last_number += 1
   db.projects.insert(id, Project { number: db.last_number, entry })

@@ -1,24 +1,57 @@
-// What the server saves, and the rules that it follows. Rows are held in memory, and each change is
-// synced to a log on disk before the reply is sent.
+// What the server saves. rules.stet says how it may change, and access.stet who may see it.
+part rules
+
 import server/members
+import server/private_rows { Private }
 import server/saved_state
 import server/store
-import ../share/entries { Entry }
+import ../share/entries { Entry, School }
+import ../share/rubric { Scorecard }
+import ../share/schools
+import ../share/settings { Settings }
+import ../share/stages { Stage }
 import ./roles { Role }
 
 // A form shows the message that follows each `where`.
 pub type UserName = Text
   where not it.is_blank() and it.char_count() <= 100, "Enter a name of up to 100 characters."
 
+// `revision` goes up with each change of stage, so that a late Close can't undo a Reopen.
+pub data Fair { settings: Settings = Settings {}, stage: Stage = :setup, revision: Int = 0 }
+
 // Judges find a project in the hall by its number.
 pub data Project { number: Int, entry: Entry }
+
+// Someone on the panel. `schools` are those that they're tied to, and a judge who is away is dealt
+// nothing.
+pub data Judge { schools: List<School> = [], is_away: Bool = false }
+
+// A project's id and a judge's. It's the key of a visit, so nobody can have the same project twice.
+pub type VisitKey = (Text, Text)
+
+// How a visit was assigned. Evening out the judges' loads only moves those that were dealt.
+pub type Visit = dealt | picked
+
+pub data VisitIndexes { judge: store.Index<Text> }
+
+pub VisitIndexes is store.Indexes<VisitKey, Visit> {
+  fn add_keys(edit self, key: VisitKey, _visit: Visit) { @judge.add(key.1) }
+}
+
+// Why a judge who once had a project may not have it again.
+pub type Exclusion = stepped_aside | struck_out
 
 pub type State {
   // By user id. Show these to others, and not email addresses.
   pub names: store.Table<Text, UserName> = store.Table(),
+  pub fair: Fair = Fair {},
   pub projects: store.Table<Text, Project> = store.Table(),  // by id
   // The number of the last project that was added. A removed project's number isn't used again.
   pub last_number: Int = 0,
+  pub judges: store.Table<Text, Judge> = store.Table(),  // by user id
+  pub visits: store.Table<VisitKey, Visit, store.InMemory, VisitIndexes> = store.Table(),
+  pub exclusions: store.Table<VisitKey, Exclusion> = store.Table(),
+  pub scorecards: store.Table<VisitKey, Private<Scorecard>> = store.Table(),  // owned by the judge
 }
 
 pub State is store.Tables
@@ -35,21 +68,23 @@ pub const store_options: saved_state.Options = saved_state.Options {
   },
 }
 
-pub State is saved_state.Stored {
-  keeps_members = true
-  keeps_jobs = true
-  staff_role = Role.coordinator.rank()  // The lowest rank for an export that takes `Staff`.
-
-  // This runs after every change, whichever mutation, job or sign-up made it. If a rule is broken,
-  // nothing is saved.
-  fn rules(before: State, after: State, edit tx: saved_state.Tx) {
-    State { names, projects, last_number: _ } = after
-    is_coordinator = tx.role >= Role.coordinator.rank()
-
-    only_own_name = names.all_changes(before.names, (member_id, _, _) => member_id == tx.user_id)
-    tx.guard_rule("only a coordinator can set someone else's name", only_own_name or is_coordinator)
-
-    same_projects = projects.all_changes(before.projects, (_, _, _) => false)
-    tx.guard_rule("only a coordinator can set up the fair", is_coordinator or same_projects)
-  }
+pub fn State.visits_to(self, project_id: Str) -> List<VisitKey> {
+  @visits.all().under(project_id).keys()
 }
+
+pub fn State.visits_by(self, judge_id: Str) -> List<VisitKey> {
+  @visits.all_with_key(it => it.judge, judge_id).keys()
+}
+
+pub fn Judge.is_from(self, school: Str) -> Bool {
+  @schools.any(own => schools.are_same(own, school))
+}
+
+// Whether the project is listed, and the judge is on the panel and isn't from its school.
+pub fn State.is_impartial(self, key: VisitKey) -> Bool {
+  project = @projects.get(key.0) else return false
+  judge = @judges.get(key.1) else return false
+  not judge.is_from(project.entry.school)
+}
+
+pub fn State.are_impartial(self, keys: [VisitKey]) -> Bool { keys.all(key => @is_impartial(key)) }

@@ -5,20 +5,44 @@ fn project_from(school: Str) -> Project {
   Project { number: 1, entry: Entry { title: "A project", students: "Mia", school } }
 }
 
-fn sample_state() -> State {
-  var sample = State {}
+fn card_by(judge_id: Str, mark: Int = 5) -> Private<Scorecard> {
+  Private(judge_id, Scorecard {
+    question: mark,
+    method: 5,
+    analysis: 5,
+    creativity: 5,
+    presentation: 5,
+  })
+}
+
+// The volcano is from Oak. Ann has scored it, Bo has yet to, and Cy has stepped aside. Di could be
+// sent to it, but Ed is from Oak.
+fn sample_state(stage: Stage) -> State {
+  var sample = State { fair: Fair { stage } }
   sample.projects.put("volcano", project_from("Oak"))
+  for id in ["ann", "bo", "cy", "di"] { sample.judges.put(id, Judge { schools: ["Elm"] }) }
+  sample.judges.put("ed", Judge { schools: ["Elm", "OAK "] })
+  for id in ["ann", "bo"] { sample.visits.put(("volcano", id), :dealt) }
+  sample.scorecards.put(("volcano", "ann"), card_by("ann"))
+  sample.exclusions.put(("volcano", "cy"), :stepped_aside)
   sample
 }
 
 // Returns whether the rules let someone make this edit to the sample. Cora is the coordinator.
-fn is_allowed(user_id: Str, make_edit: fn(edit State)) -> Bool {
+fn is_allowed(user_id: Str, stage: Stage = :judging, make_edit: fn(edit State)) -> Bool {
   role: Role = if user_id == "cora" { :coordinator } else { :judge }
-  before = sample_state()
+  before = sample_state(stage)
   var after = copy before, tx = saved_state.fake_tx(user_id, Moment.epoch(), role.rank())
   make_edit(edit after)
   saved_state.run_rules(before, after, edit tx)
   tx.broken_rule is none
+}
+
+fn exclude(edit db: State, judge_id: Str) {
+  key: VisitKey = ("volcano", judge_id)
+  db.scorecards.remove(key)
+  db.visits.remove(key)
+  db.exclusions.put(key, :struck_out)
 }
 
 test "only a coordinator can set someone else's name" {
@@ -29,4 +53,56 @@ test "only a coordinator can set someone else's name" {
 test "only a coordinator can set up the fair" {
   (who, may) = each(("cora", true), ("ann", false))
   expect is_allowed(who, db => db.projects.put("kites", project_from("Oak"))) == may
+  expect is_allowed(who, db => db.judges.put("ann", Judge {})) == may
+  expect is_allowed(who, db => { db.fair.stage = :closed }) == may
+}
+
+test "only a coordinator can assign visits" {
+  expect is_allowed("cora", db => db.visits.put(("volcano", "di"), :picked))
+  expect not is_allowed("di", db => db.visits.put(("volcano", "di"), :picked))
+  expect is_allowed("bo", db => exclude(edit db, "bo"))
+  expect not is_allowed("ann", db => exclude(edit db, "bo"))
+}
+
+test "only its judge writes a score, and only while judging is open" {
+  judge = each("ann", "bo")
+  key: VisitKey = ("volcano", judge)
+  card = card_by(judge, 9)
+  expect is_allowed(judge, db => db.scorecards.put(key, card))
+  expect not is_allowed(each("di", "cora"), db => db.scorecards.put(key, card))
+  expect not is_allowed(judge, stage: each(:setup, :closed), db => db.scorecards.put(key, card))
+}
+
+test "only a coordinator strikes out a score, and that excludes its judge" {
+  expect is_allowed("cora", db => exclude(edit db, "ann"))
+  expect not is_allowed("ann", db => exclude(edit db, "ann"))
+  expect not is_allowed("cora", db => db.scorecards.remove(("volcano", "ann")))
+}
+
+test "a judge never gets back a project that they're excluded from" {
+  expect not is_allowed("cora", db => db.visits.put(("volcano", "cy"), :picked))
+  expect not is_allowed(each("cora", "cy"), db => db.exclusions.remove(("volcano", "cy")))
+  expect not is_allowed("cora", db => db.exclusions.put(("volcano", "bo"), :struck_out))
+}
+
+test "closed results don't change" {
+  expect not is_allowed("cora", stage: :closed, db => exclude(edit db, "ann"))
+  expect not is_allowed("cora", stage: :closed, db => db.projects.put("kites", project_from("Oak")))
+  expect not is_allowed("cora", stage: :closed, db => { db.fair.settings.minimum = 1 })
+  expect is_allowed("cora", stage: :closed, db => { db.fair.stage = :judging })
+}
+
+test "no judge has a project from their own school" {
+  expect not is_allowed("cora", db => db.visits.put(("volcano", each("ed", "nobody")), :picked))
+  expect not is_allowed("cora", db => db.projects.put("volcano", project_from("elm")))
+  expect not is_allowed("cora", db => db.judges.put("bo", Judge { schools: ["Oak"] }))
+  expect not is_allowed("cora", db => db.judges.remove("bo"))
+  expect not is_allowed("cora", db => db.projects.remove("volcano"))
+  expect is_allowed("cora", db => db.projects.put("volcano", project_from("Pine")))
+}
+
+test "every score is for a visit that's assigned to its judge" {
+  expect not is_allowed("di", db => db.scorecards.put(("volcano", "di"), card_by("di")))
+  expect not is_allowed("bo", db => db.scorecards.put(("volcano", "bo"), card_by("ann")))
+  expect not is_allowed("cora", db => db.visits.remove(("volcano", "ann")))
 }

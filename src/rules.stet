@@ -1,0 +1,109 @@
+// The rules that every change has to follow, whichever mutation makes it. One that breaks a rule
+// saves nothing. `stet prove` also shows that no mutation can break one that has a
+// `proved require`.
+part of state
+
+pub State is saved_state.Stored {
+  keeps_members = true
+  keeps_jobs = true
+  staff_role = Role.coordinator.rank()
+
+  // Who may change what, and when.
+  fn rules(before: State, after: State, edit tx: saved_state.Tx) {
+    State { names, fair, projects, last_number: _, judges, visits, exclusions, scorecards } = after
+    is_coordinator = tx.role >= Role.coordinator.rank()
+
+    only_own_name = names.all_changes(before.names, (member_id, _, _) => member_id == tx.user_id)
+    tx.guard_rule("only a coordinator can set someone else's name", only_own_name or is_coordinator)
+
+    same_setup = fair == before.fair
+      and projects.all_changes(before.projects, (_, _, _) => false)
+      and judges.all_changes(before.judges, (_, _, _) => false)
+    tx.guard_rule("only a coordinator can set up the fair", is_coordinator or same_setup)
+
+    only_steps_aside = visits.all_changes(
+      before.visits,
+      (key, _, visit) => key.1 == tx.user_id and visit is none,
+    ) and exclusions.all_changes(before.exclusions, (key, _, _) => key.1 == tx.user_id)
+    kept_dealing =
+      tx.keeps_rule("only a coordinator can assign visits", is_coordinator or only_steps_aside)
+    proved require kept_dealing
+
+    only_own_scores = scorecards.all_changes(before.scorecards, (key, _, card) => {
+      card is none or (key.1 == tx.user_id and before.fair.stage == :judging)
+    })
+
+    kept_own_scores = tx.keeps_rule(
+      "only its judge writes a score, and only while judging is open",
+      only_own_scores,
+    )
+    proved require kept_own_scores
+
+    struck_for_good = scorecards.all_changes(before.scorecards, (key, _, card) => {
+      card is not none or (is_coordinator and (exclusions.has(key) or not projects.has(key.0)))
+    })
+
+    kept_struck = tx.keeps_rule(
+      "only a coordinator strikes out a score, and that excludes its judge",
+      struck_for_good,
+    )
+    proved require kept_struck
+
+    exclusions_last = exclusions.all_changes(before.exclusions, (key, _, reason) => {
+      reason is not none or not projects.has(key.0)
+    })
+
+    kept_exclusions = tx.keeps_rule("an exclusion lasts as long as its project", exclusions_last)
+    proved require kept_exclusions
+
+    stays_closed = before.fair.stage == :closed and fair.stage == :closed
+    same_results = fair == before.fair
+      and projects.all_changes(before.projects, (_, _, _) => false)
+      and scorecards.all_changes(before.scorecards, (_, _, _) => false)
+    kept_results = tx.keeps_rule("closed results don't change", not stays_closed or same_results)
+    proved require kept_results
+  }
+
+  // How the rows agree with one another. Each rule looks at every table that could break it.
+  fn invariants(before: State, after: State, edit checks: saved_state.Checks) {
+    State { projects, judges, visits, exclusions, scorecards, .. } = after
+
+    // A new project or judge can only have new visits, which the first part tests.
+    all_impartial = visits.all_changes(before.visits, (key, _, visit) => {
+      visit is none or after.is_impartial(key)
+    })
+      and projects.all_changes(before.projects, (id, was, _) => {
+        was is none or after.are_impartial(after.visits_to(id))
+      })
+      and judges.all_changes(before.judges, (id, was, judge) => {
+        was is none or was?.schools == judge?.schools or after.are_impartial(after.visits_by(id))
+      })
+
+    kept_impartial =
+      checks.keeps_rule("no judge has a project from their own school", all_impartial)
+    proved require kept_impartial
+
+    none_excluded = visits.all_changes(
+      before.visits,
+      (key, _, visit) => visit is none or not exclusions.has(key),
+    )
+      and exclusions.all_changes(
+        before.exclusions,
+        (key, _, reason) => reason is none or not visits.has(key),
+      )
+    kept_excluded =
+      checks.keeps_rule("no judge has a project that they're excluded from", none_excluded)
+    proved require kept_excluded
+
+    all_assigned = scorecards.all_changes(before.scorecards, (key, _, card) => {
+      card is none or (visits.has(key) and card?.owner == key.1)
+    })
+      and visits.all_changes(
+        before.visits,
+        (key, _, visit) => visit is not none or not scorecards.has(key),
+      )
+    kept_assigned =
+      checks.keeps_rule("every score is for a visit that's assigned to its judge", all_assigned)
+    proved require kept_assigned
+  }
+}
