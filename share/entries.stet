@@ -1,4 +1,5 @@
 // What a coordinator types about a project. A form shows the message that follows each `where`.
+import text_search
 
 pub type Title = Text
   where not it.is_blank() and it.char_count() <= 200, "Enter a title of up to 200 characters."
@@ -13,3 +14,15 @@ pub type School = Text
 pub type Category = Text where it.char_count() <= 60, "Keep the category to 60 characters."
 
 pub data Entry { title: Title, students: Students, school: School, category: Category = "" }
+
+// The categories that these entries are in, in alphabetical order.
+pub fn categories_of(entries: [Entry]) -> List<Text> {
+  var found = List<Text>()
+  for entry in entries {
+    if not entry.category.is_empty() and not found.has(entry.category) {
+      found.push(entry.category)
+    }
+  }
+
+  found.sorted_by(category => text_search.fold(category))
+}

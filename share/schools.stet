@@ -20,6 +20,14 @@ table is_filler(char: Char) -> Bool {
 
 pub fn are_same(school: Str, other: Str) -> Bool { key(school) == key(other) }
 
+// Returns the first spelling of each school, in alphabetical order.
+pub fn distinct(names: [Text]) -> List<Text> {
+  var by_key = Map<Text, Text>()
+  for name in names { _ = by_key.get_or_insert(key(name), name) }
+  by_key.values().sorted_by(name => key(name))
+}
+
+expect distinct(["Oak", "elm", "OAK"]) == ["elm", "Oak"]
 expect are_same("St. Mary's", " st  MARYS") and are_same("St. Mary's", "St\u{a0}Mary’s")
 expect are_same("École Saint-Jean", "ecole saint jean")
 expect not are_same("PS 12", "PS 21") and not are_same("東京中学校", "京都中学校")

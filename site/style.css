@@ -12,6 +12,9 @@
 }
 
 .fields { --column-width: 11rem; --gap: 1rem }
+.badges, .picker { --gap: 0.35rem }
+.tally { display: inline-flex; align-items: center; gap: 0.6rem; white-space: nowrap; font-variant-numeric: tabular-nums }
+.tally progress { width: 5.5rem }
 
 /* A title with a picture or a number before it, and a line of small print under it. */
 .titled { display: flex; align-items: center; gap: 0.75rem; min-width: 0 }

@@ -1,10 +1,15 @@
 // Who may see and do what. Queries and mutations get their rows from these functions, and don't
 // test the caller themselves. Only a coordinator can call an export that takes a `Staff`.
 import calls
-import ./state { State }
+import server/backend { Staff }
+import ./state { Judge, State }
 
 pub fn check_not_closed(db: State) {
   if db.fair.stage == :closed {
     fail calls.invalid("Judging is closed. Reopen it before you change anything.")
   }
+}
+
+pub fn judge(db: State, _: Staff, id: Str) -> Judge {
+  db.judges.get(id) else fail calls.not_found("That judge is no longer on the panel.")
 }

@@ -38,7 +38,7 @@ fn set_up_users(name: Str) -> Customer {
   Customer {
     people: [user],
     staff: [copy admin],
-    staff_only: ["/_calls/people/*", "/_calls/projects/*"],
+    staff_only: ["/_calls/panel/*", "/_calls/people/*", "/_calls/projects/*"],
     refused: [(signed_out, "/_calls/account/me")],
     leavers: [(leaver, admin.new_call(Server.people.set_disabled(leaver_id, true)))],
   }

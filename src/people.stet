@@ -3,6 +3,7 @@
 //
 // Nothing here sets a password or an address, since whoever can do that can sign in as anyone, and
 // read what's private to them. People choose their own passwords, by a link that's mailed to them.
+import calls
 import fields
 import server/backend { After, Staff, Tx }
 import server/members
@@ -10,6 +11,7 @@ import server/password_reset
 import ./account
 import ./account { UserName }
 import ./account_mail
+import ./panel
 import ./roles
 import ./roles { Role }
 import ./state { database, State }
@@ -33,6 +35,7 @@ pub data Person {
   role: Role,
   is_invited: Bool,
   is_disabled: Bool,
+  is_volunteer: Bool,  // They could be put on the panel.
   may_change: Bool,
 }
 
@@ -46,6 +49,9 @@ export query list(staff: Staff) -> List<Person> {
     role: roles.with_rank(member.role),
     is_invited: member.invited,
     is_disabled: member.disabled,
+    is_volunteer: roles.with_rank(member.role) is :judge
+      and not member.disabled
+      and not database.state().judges.has(member.id),
     may_change: member.id != staff.id,
   })
 }
@@ -62,32 +68,55 @@ data Invitation { name: UserName, email: Text, role: Role }
 
 Invitation is backend.Change {
   fn save(self, staff: Staff, edit db: State, edit tx: Tx) {
-    member = password_reset.invite(edit tx, @email, members.as_staff(staff), database)
-    members.set_role(edit tx, member.id, @role.rank(), members.as_staff(staff), database)
-    db.names.put(member.id, @name)
+    _ = add_invitee(staff, edit db, edit tx, @name, @email, @role)
   }
+}
+
+// Returns the id of their account.
+pub fn add_invitee(
+  staff: Staff,
+  edit db: State,
+  edit tx: Tx,
+  name: UserName,
+  email: Str,
+  role: Role,
+) -> Text {
+  member = password_reset.invite(edit tx, email, members.as_staff(staff), database)
+  give_role(staff, db, edit tx, member.id, role)
+  db.names.put(member.id, name)
+  member.id
+}
+
+fn give_role(staff: Staff, db: State, edit tx: Tx, id: Str, role: Role) {
+  if role is :coordinator and db.judges.has(id) {
+    fail calls.invalid("A coordinator sees everyone's scores, so take them off the panel first.")
+  }
+
+  members.set_role(edit tx, id, role.rank(), members.as_staff(staff), database)
 }
 
 // Removes someone who hasn't accepted, which ends their link and frees their address.
 export mutation withdraw(staff: Staff, edit db: State, edit tx: Tx, id: Text) {
   members.withdraw_invitation(edit tx, id, members.as_staff(staff), database)
+  panel.unseat(edit db, id)
   db.names.remove(id)
 }
 
-export mutation set_role(staff: Staff, edit _db: State, edit tx: Tx, id: Text, role: Role) {
-  members.set_role(edit tx, id, role.rank(), members.as_staff(staff), database)
+export mutation set_role(staff: Staff, edit db: State, edit tx: Tx, id: Text, role: Role) {
+  give_role(staff, db, edit tx, id, role)
 }
 
-// For someone who has left. They're signed out and can't sign in, and their rows stay.
+// For someone who has left. They're signed out and can't sign in, and their scores stay.
 export mutation set_disabled(
   staff: Staff,
-  edit _db: State,
+  edit db: State,
   edit tx: Tx,
   id: Text,
   is_disabled: Bool,
 ) {
   if is_disabled {
     members.disable(edit tx, id, members.as_staff(staff), database)
+    panel.send_away(edit db, id)
   } else {
     members.enable(edit tx, id, members.as_staff(staff), database)
   }

@@ -2,6 +2,7 @@
 import fields
 import server/backend { Staff, Tx }
 import ../share/entries { Entry }
+import ../share/schools
 import ./access
 import ./state { Project, State }
 
@@ -13,6 +14,20 @@ export query list(_: Staff, db: State) -> List<ProjectRow> {
   db.projects.all()
     .to_list()
     .map(((id, project)) => ProjectRow { id, number: project.number, entry: project.entry })
+}
+
+// What forms suggest, so that a name is spelled one way. `schools` includes the judges' own.
+pub data KnownNames { entered_schools: List<Text>, schools: List<Text>, categories: List<Text> }
+
+export query known_names(_: Staff, db: State) -> KnownNames {
+  entered = db.projects.all().values().map(project => project.entry)
+  entered_schools = entered.map(entry => Text(entry.school))
+  judges_schools = db.judges.all().values().flat_map(judge => judge.schools.map(it => Text(it)))
+  KnownNames {
+    schools: schools.distinct(entered_schools + judges_schools),
+    entered_schools: schools.distinct(entered_schools),
+    categories: entries.categories_of(entered),
+  }
 }
 
 export mutation add(_: Staff, edit db: State, edit tx: Tx, entry: Entry) -> Text {

@@ -76,6 +76,8 @@ pub fn State.visits_by(self, judge_id: Str) -> List<VisitKey> {
   @visits.all_with_key(it => it.judge, judge_id).keys()
 }
 
+pub fn State.count_scored(self, keys: [VisitKey]) -> Int { keys.count(key => @scorecards.has(key)) }
+
 pub fn Judge.is_from(self, school: Str) -> Bool {
   @schools.any(own => schools.are_same(own, school))
 }

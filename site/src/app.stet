@@ -4,6 +4,7 @@ import site
 import ./layout { Layout }
 import ./account_screen
 import ./home_screen
+import ./judges_screen
 import ./people_screen
 import ./projects_screen
 import ./reset_screens

@@ -48,6 +48,9 @@ view CoordinatorLinks() {
     <a href="/projects" aria-current={if @section == "projects" { "page" }}>
       <Icon name={icons.microscope}/>"Projects"
     </a>
+    <a href="/judges" aria-current={if @section == "judges" { "page" }}>
+      <Icon name={icons.users}/>"Judges"
+    </a>
   </nav>
 }
 

@@ -4,6 +4,7 @@ import widgets/dialog
 import ../../share/entries { Entry }
 import ../../src/projects
 import ./layout { Field }
+import ./parts { DialogButtons }
 
 pub view NewProjectDialog(on.close) {
   var draft = Draft<Entry>.blank()
@@ -20,10 +21,7 @@ pub view NewProjectDialog(on.close) {
     >
       <h2>"New project"</h2>
       <EntryFields entry={edit @draft}/>
-      <footer>
-        <button type="button" on.click={on.close()}>"Cancel"</button>
-        <button class="primary">"Add"</button>
-      </footer>
+      <DialogButtons accept="Add" on.cancel={on.close()}/>
     </form>
   </dialog.Dialog>
 }

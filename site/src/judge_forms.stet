@@ -1,0 +1,88 @@
+// The forms that put a judge on the panel, and say which schools are theirs.
+import editing { Draft }
+import text_search
+import widgets/combobox
+import widgets/dialog
+import widgets/toasts
+import ../../share/entries { School }
+import ../../src/panel { JudgeRow }
+import ../../src/people { Person }
+import ../../src/projects
+import ./layout { Field }
+import ./parts { DialogButtons }
+
+pub view InviteDialog(on.close) {
+  var chosen: List<School> = []
+
+  <dialog.Dialog aria-label="New judge" on.close={on.close()}>
+    <form
+      on.submit={
+        await Server.panel.invite(form)
+        toasts.show("They're on the panel, and their invitation is on its way.", kind: :success)
+        await on.close()
+      }
+    >
+      <h2>"New judge"</h2>
+      <Field label="Their name" name="name" required autocomplete="off" autofocus/>
+      <Field label="Their email" name="email" type="email" required autocomplete="off"/>
+      <SchoolsField chosen={@chosen} on.change={@chosen = value}/>
+      <DialogButtons accept="Invite" on.cancel={on.close()}/>
+    </form>
+  </dialog.Dialog>
+}
+
+pub view SeatDialog(person: Person, on.close) {
+  var chosen: List<School> = []
+
+  <dialog.Dialog aria-label="New judge" on.close={on.close()}>
+    <form on.submit={await Server.panel.seat(person.id, form)}>
+      <h2>"Add {person.name}"</h2>
+      <SchoolsField chosen={@chosen} on.change={@chosen = value}/>
+      <DialogButtons accept="Add" on.cancel={on.close()}/>
+    </form>
+  </dialog.Dialog>
+}
+
+pub view SchoolsDialog(judge: JudgeRow, on.close) {
+  var draft = Draft.of(judge.schools)
+
+  <dialog.Dialog aria-label="{judge.name}'s schools" on.close={on.close()}>
+    <form
+      edits={edit @draft}
+      key={judge.id}
+      on.submit={
+        await Server.panel.set_schools(judge.id, form)
+        await on.close()
+      }
+    >
+      <h2>"{judge.name}'s schools"</h2>
+      <SchoolsField chosen={@draft.value() else []} on.change={@draft.set(value)}/>
+      <DialogButtons accept="Save" on.cancel={on.close()}/>
+    </form>
+  </dialog.Dialog>
+}
+
+view SchoolsField(chosen: List<School>, on.change: List<School>) {
+  var typed = ""
+  live known = Server.projects.known_names()
+  live offered = (@known?.schools else []).filter(school => text_search.contains(school, @typed))
+
+  <div class="stack picker">
+    <label for="own-schools">"Own schools"</label>
+    <combobox.MultiSelect
+      id="own-schools"
+      name="schools"
+      allows_custom={true}
+      no_options=""
+      chosen={chosen.map(school => option(school))}
+      options={@offered.map(school => option(school))}
+      on.search={@typed = value}
+      on.change={on.change(value.filter_map(it => School.of(copy it.value)))}
+    />
+    <small class="muted">
+      "Where they work, coach or have a child. Leave it empty if there are none."
+    </small>
+  </div>
+}
+
+fn option(school: Str) -> combobox.Option { combobox.Option { value: school, label: school } }

@@ -1,0 +1,93 @@
+import test_tabs { css }
+import server/scenarios
+import ./account { joined, signed_in }
+import ./main { play }
+import ./people { id_of, invited }
+import ./scenes { listed, seated }
+
+with scenarios
+
+test "a coordinator invites one judge, seats a volunteer and mends a misspelled school"
+    with test_tabs {
+  play(() => {
+    admin = signed_in("admin")
+    (_, _) = (listed(admin, "Volcano", "Oak"), joined("bo"))
+    tab = admin.open_tab("/judges")
+    tab.click("Invite a judge")
+    tab.type("Their name", "Cy")
+    tab.type("Their email", "cy@example.com")
+    tab.paste("Own schools", "Oka,")
+    tab.click("Invite")
+    tab.click("Add bo to the panel")
+    tab.click("Add")
+    expect tab.texts(css("tbody strong")) == ["bo", "Cy"] and not tab.is_visible("Volunteers")
+    expect tab.texts(css("tbody .badges")) == ["None", "Oka (matches no project)"]
+
+    tab.click("Change Cy")
+    tab.click("Edit their schools")
+    tab.click(css(".chip-remove"))
+    tab.paste("Own schools", "oak,")
+    tab.click("Save")
+    expect tab.texts(css("tbody .badges")) == ["None", "Oak"]  // The known spelling wins.
+  })
+}
+
+test "a coordinator marks a judge as away and back, and takes them off the panel" with test_tabs {
+  play(() => {
+    admin = signed_in("admin")
+    _ = seated(admin, "ann")
+    tab = admin.open_tab("/judges")
+    for step in ["Change ann", "Mark as away", "They're away"] { tab.click(step) }
+    expect tab.is_visible("Away")
+    for step in ["Change ann", "Mark as back"] { tab.click(step) }
+    expect not tab.is_visible("Away")
+    for step in ["Change ann", "Take off the panel", "Take them off"] { tab.click(step) }
+    expect admin.send(Server.panel.list()).is_empty() and tab.is_visible("Add ann to the panel")
+  })
+}
+
+test "nobody is both a judge and a coordinator" {
+  play(() => {
+    admin = signed_in("admin")
+    expect admin.send(Server.panel.seat(id_of(admin, "admin"), [])) fails e
+      and e.message.contains("can't judge")
+    admin.send(Server.panel.invite("bo", "bo@example.com", []))
+    expect admin.send(Server.people.set_role(id_of(admin, "bo"), :coordinator)) fails e
+      and e.message.contains("off the panel")
+    expect admin.send(Server.people.invite("bo", "bo@example.com", :coordinator)) fails e
+      and e.message.contains("off the panel")
+  })
+}
+
+test "seating or inviting a judge again can't wipe their schools" {
+  play(() => {
+    admin = signed_in("admin")
+    admin.send(Server.panel.invite("bo", "bo@example.com", ["Oak"]))
+    expect admin.send(Server.panel.invite("bo", "bo@example.com", [])) fails e
+      and e.message == "They're already on the panel."
+    expect admin.send(Server.panel.seat(id_of(admin, "bo"), [])) fails e
+      and e.message == "They're already on the panel."
+    expect admin.send(Server.panel.list())[0].schools == ["Oak"]
+  })
+}
+
+test "a disabled judge is away, and a withdrawn invitation leaves the panel" {
+  play(() => {
+    admin = signed_in("admin")
+    ann = seated(admin, "ann")
+    admin.send(Server.panel.invite("bo", "bo@example.com", []))
+    admin.send(Server.people.set_disabled(ann.id, true))
+    admin.send(Server.people.withdraw(id_of(admin, "bo")))
+    expect admin.send(Server.panel.list()).map(judge => "{judge.name} {judge.is_away}")
+      == ["ann true"]
+    expect admin.send(Server.panel.set_away(ann.id, false)) fails e
+      and e.message.contains("disabled")
+  })
+}
+
+test "a volunteer can't put themselves on the panel" {
+  play(() => {
+    (mal, id) = invited("mal")
+    expect mal.send(Server.panel.seat(id, [])) fails e and e.kind is :forbidden
+  })
+}

@@ -1,0 +1,26 @@
+// Taking visits back from judges, when a judge leaves or a school is corrected.
+import calls
+import ./account
+import ./state { State, VisitKey }
+
+pub fn unscored(edit db: State, keys: [VisitKey]) {
+  for key in keys {
+    if not db.scorecards.has(key) { db.visits.remove(key) }
+  }
+}
+
+// Takes back those of these visits that now pair a judge with their own school. A score is never
+// thrown away as a side effect, so this refuses if one of them has been scored.
+pub fn own_school_visits(edit db: State, keys: [VisitKey]) {
+  for key in keys {
+    if db.is_impartial(key) { continue }
+    if db.scorecards.has(key) {
+      (name, number) = (account.name_of(db, key.1), db.projects.get(key.0)?.number else 0)
+      fail calls.invalid(
+        "{name} has scored project {number}, which would then be from their own school. Strike that score out first, on the project's page."
+      )
+    }
+
+    db.visits.remove(key)
+  }
+}
