@@ -1,0 +1,31 @@
+// Which judges can be compared. Two are in the same circle if they share a project, or are linked
+// by a chain of judges who do. Judges are numbered from 0.
+
+pub type Circles { labels: List<Int> }
+
+// `teams` has the judges of each project.
+pub fn Circles.new(judge_count: Size, teams: [List<Int>]) -> Circles {
+  var circles = Circles { labels: List.filled_by(judge_count, judge => judge) }
+  for team in teams { circles.join(team) }
+  circles
+}
+
+pub fn Circles.join(edit self, team: [Int]) {
+  for judge in team {
+    kept = @labels[team[0]]
+    dropped = @labels[judge]
+    if kept == dropped { continue }
+    for edit label in @labels {
+      if label == dropped { label = kept }
+    }
+  }
+}
+
+// The number of one judge in this judge's circle, which is the same for all of them.
+pub fn Circles.label(self, judge: Int) -> Int { @labels[judge] }
+
+test "judges are linked through a chain of shared projects" {
+  circles = Circles(6, [[0, 1], [3, 2], [4], [], [1, 2]])
+  expect circles.label(each(1, 2, 3)) == circles.label(0)
+  expect Set.of([circles.label(0), circles.label(4), circles.label(5)]).size == 3
+}

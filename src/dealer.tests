@@ -1,0 +1,85 @@
+fn open_teams(project_count: Size, judge_count: Size) -> List<Team> {
+  List.filled(project_count, Team { eligible: List.filled_by(judge_count, judge => judge) })
+}
+
+// Returns the teams as they are after a deal.
+fn dealt(take teams: List<Team>, judge_count: Size, visits_each: Int) -> List<Team> {
+  for addition in top_up(teams, judge_count, visits_each) {
+    edit team = teams[addition.project]
+    expect team.eligible.has(addition.judge)
+    team.eligible.retain(judge => judge != addition.judge)
+    team.judges.push(addition.judge)
+    team.movable.push(addition.judge)
+  }
+
+  teams
+}
+
+fn loads_of(teams: [Team], judge_count: Size) -> List<Int> {
+  List.filled_by(judge_count, judge => Int(teams.count(team => team.judges.has(judge))))
+}
+
+// Each byte's bits say which of eight judges may visit one project.
+fn teams_from(masks: [u8]) -> List<Team> {
+  masks.map(mask => Team {
+    eligible: [0, 1, 2, 3, 4, 5, 6, 7].filter(bit => ((Int(mask) >> bit) & 1) == 1),
+  })
+}
+
+test "with no conflicts the loads are even, and all the judges are linked if they can be" {
+  for project_count in 0..=30 {
+    for judge_count in 2..=12 {
+      for visits_each in 2..=4 {
+        teams = dealt(open_teams(project_count, judge_count), judge_count, visits_each)
+        loads = loads_of(teams, judge_count).sorted()
+        expect loads[judge_count - 1] - loads[0] <= 1
+
+        if project_count * (visits_each - 1) < judge_count - 1 { continue }
+        linked = Circles(judge_count, teams.map(team => team.judges))
+        for judge in 0..judge_count { expect linked.label(judge) == linked.label(0) }
+      }
+    }
+  }
+}
+
+test "each project gets as many eligible judges as it can, each once" (masks: List<u8>) {
+  wanted = teams_from(masks)
+  teams = dealt(wanted, 8, 3)
+  for i, team in teams { expect team.judges.size == min(3, wanted[i].eligible.size) }
+  expect top_up(teams, 8, 3).is_empty()
+}
+
+test "judges are mixed, and not sent round in fixed teams" {
+  teams = dealt(open_teams(20, 6), 6, 3)
+  (a, b) = (each(0..6), each(0..6))
+  expect teams.any(team => team.judges.has(a) and team.judges.has(b))
+}
+
+test "a project with little choice doesn't overload its judges" {
+  teams = open_teams(2, 4) + [Team { eligible: [0, 1] }, Team { eligible: [0, 1] }]
+  expect loads_of(dealt(teams, 4, 2), 4) == [2, 2, 2, 2]
+}
+
+test "a late judge takes an even share, in as few moves as it needs" {
+  var teams = dealt(open_teams(6, 3), 3, 2)
+  for edit team in teams { team.eligible.push(3) }
+  moves = even_out(teams, 4)
+  expect moves.map(move => move.from).sorted() == [0, 1, 2] and moves.all(move => move.to == 3)
+  expect Set.of(moves.map(move => move.project)).size == 3
+}
+
+test "evening out moves only what may be moved, to judges who may have it" (masks: List<u8>) {
+  // Judges 0 and 1 have every project, and only 1's visits may be moved.
+  teams = teams_from(masks).map(team => Team {
+    judges: [0, 1],
+    movable: [1],
+    eligible: team.eligible.filter(judge => judge > 1),
+  })
+
+  var holders = List.filled(teams.size, 1)
+  for move in even_out(teams, 8) {
+    expect holders[move.project] == move.from
+    expect move.to == 1 or teams[move.project].eligible.has(move.to)
+    holders[move.project] = move.to
+  }
+}
