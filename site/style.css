@@ -11,6 +11,8 @@
     linear-gradient(90deg, var(--grid-line) 1px, transparent 1px) 0 0 / 1.25rem 1.25rem;
 }
 
+main.medium { max-width: 50rem }
+.back-link { display: inline-flex; align-items: center; gap: 0.35rem; width: fit-content; text-decoration: none }
 .fields { --column-width: 11rem; --gap: 1rem }
 .badges, .picker { --gap: 0.35rem }
 .tally { display: inline-flex; align-items: center; gap: 0.6rem; white-space: nowrap; font-variant-numeric: tabular-nums }
@@ -29,6 +31,9 @@
   background: color-mix(in srgb, var(--primary) 8%, var(--background)); color: var(--primary-text);
   font-weight: 700; font-variant-numeric: tabular-nums;
 }
+.project-heading { flex: 1 1 18rem; gap: 1rem }
+.project-heading .table-number { font-size: 1.5rem }
+.send-judge > div { flex: 1 1 14rem }
 
 /* Signing in */
 .welcome {

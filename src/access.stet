@@ -2,7 +2,7 @@
 // test the caller themselves. Only a coordinator can call an export that takes a `Staff`.
 import calls
 import server/backend { Staff }
-import ./state { Judge, State }
+import ./state { Judge, Project, State }
 
 pub fn check_not_closed(db: State) {
   if db.fair.stage == :closed {
@@ -12,4 +12,8 @@ pub fn check_not_closed(db: State) {
 
 pub fn judge(db: State, _: Staff, id: Str) -> Judge {
   db.judges.get(id) else fail calls.not_found("That judge is no longer on the panel.")
+}
+
+pub fn project(db: State, _: Staff, id: Str) -> Project {
+  db.projects.get(id) else fail calls.not_found("That project has been removed.")
 }

@@ -38,7 +38,10 @@ fn set_up_users(name: Str) -> Customer {
   Customer {
     people: [user],
     staff: [copy admin],
-    staff_only: ["/_calls/panel/*", "/_calls/people/*", "/_calls/projects/*"],
+    staff_only: [
+      "/_calls/panel/*", "/_calls/people/*", "/_calls/project_team/*", "/_calls/projects/*",
+      "/_calls/visits/*",
+    ],
     refused: [(signed_out, "/_calls/account/me")],
     leavers: [(leaver, admin.new_call(Server.people.set_disabled(leaver_id, true)))],
   }

@@ -6,14 +6,29 @@ import ../share/schools
 import ./access
 import ./state { Project, State }
 
-pub data ProjectRow { key id: Text, number: Int, entry: Entry }
+pub data ProjectRow { key id: Text, number: Int, entry: Entry, assigned: Int, scored: Int }
 
 pub ProjectRow is fields.Fields
 
-export query list(_: Staff, db: State) -> List<ProjectRow> {
-  db.projects.all()
-    .to_list()
-    .map(((id, project)) => ProjectRow { id, number: project.number, entry: project.entry })
+fn ProjectRow.new(db: State, id: Str, project: Project) -> ProjectRow {
+  visits = db.visits_to(id)
+  ProjectRow {
+    id,
+    number: project.number,
+    entry: project.entry,
+    assigned: visits.size,
+    scored: db.count_scored(visits),
+  }
+}
+
+pub fn rows(_: Staff, db: State) -> List<ProjectRow> {
+  db.projects.all().to_list().map(((id, project)) => ProjectRow(db, id, project))
+}
+
+export query list(staff: Staff, db: State) -> List<ProjectRow> { rows(staff, db) }
+
+export query get(staff: Staff, db: State, id: Text) -> ProjectRow {
+  ProjectRow(db, id, access.project(db, staff, id))
 }
 
 // What forms suggest, so that a name is spelled one way. `schools` includes the judges' own.

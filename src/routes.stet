@@ -5,9 +5,11 @@ import ./account
 import ./account_mail
 import ./panel
 import ./people
+import ./project_team
 import ./projects
 import ./reset
 import ./state { database }
+import ./visits
 
 // To keep one user from filling the server, add `calls_per_tenant` (`stet doc OVERLOAD`).
 pub fn config() -> http.Config {
@@ -21,8 +23,10 @@ pub fn add(edit router: backend.Router) {
   account.add_routes(edit router)
   panel.add_routes(edit router)
   people.add_routes(edit router)
+  project_team.add_routes(edit router)
   projects.add_routes(edit router)
   reset.add_routes(edit router)
+  visits.add_routes(edit router)
   backend.add_sign_out(edit router, database)
   router.background(() => account_mail.send_codes(database))
   router.background(() => account_mail.send_links(database))

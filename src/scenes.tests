@@ -3,6 +3,7 @@ import server/scenarios { TestClient }
 import ../share/entries { Entry, School }
 import ./panel
 import ./people { invited }
+import ./project_team
 import ./projects
 
 pub data TestJudge { id: Text, client: TestClient }
@@ -16,4 +17,8 @@ pub fn seated(admin: TestClient, name: Str, schools: List<School> = []) -> TestJ
 // Adds a project, and returns its id.
 pub fn listed(admin: TestClient, title: Str, school: Str = "Oak", category: Str = "") -> Text {
   admin.send(Server.projects.add(Entry { title, students: "Mia", school, category }))
+}
+
+pub fn visitors_of(admin: TestClient, project_id: Str) -> List<Text> {
+  admin.send(Server.project_team.get(project_id)).visitors.map(visitor => visitor.name)
 }

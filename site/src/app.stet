@@ -6,6 +6,7 @@ import ./account_screen
 import ./home_screen
 import ./judges_screen
 import ./people_screen
+import ./project_screen
 import ./projects_screen
 import ./reset_screens
 import ./sign_in { Welcome }

@@ -1,4 +1,6 @@
 // Small views that several screens draw.
+import icons { Icon }
+import ../../share/entries { Entry }
 
 pub view Progress(done: Int, total: Int) {
   if total == 0 {
@@ -15,4 +17,20 @@ pub view DialogButtons(accept: Str, on.cancel) {
     <button type="button" on.click={on.cancel()}>"Cancel"</button>
     <button class="primary">{accept}</button>
   </footer>
+}
+
+pub view BackLink(label: Str, ...a) {
+  <a class="back-link" ...><Icon name={icons.arrow_left}/>{label}</a>
+}
+
+pub view ProjectHeading(number: Int, entry: Entry) {
+  <div class="titled project-heading">
+    <span class="table-number">"{number}"</span>
+    <hgroup><h1>{entry.title}</h1><p>{byline(entry)}</p></hgroup>
+  </div>
+}
+
+pub fn byline(entry: Entry) -> Text {
+  who = "{entry.students} · {entry.school}"
+  if entry.category.is_empty() { who } else { "{who} · {entry.category}" }
 }

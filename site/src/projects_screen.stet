@@ -3,6 +3,7 @@ import icons { Icon }
 import extra/data_table { DataTable }
 import ../../src/projects { ProjectRow }
 import ./layout { Shell }
+import ./parts { Progress }
 import ./project_forms { NewProjectDialog }
 
 view ProjectsScreen() at "/projects" in Shell {
@@ -13,6 +14,7 @@ view ProjectsScreen() at "/projects" in Shell {
     ]),
     data_table.column("entry.school", "School", filter: true),
     data_table.column("entry.category", "Category", filter: true),
+    data_table.column("scored", "Visits scored"),
   ]
   live table = data_table.table(@rows, row => row.id, @columns)
   var is_adding = false
@@ -32,6 +34,7 @@ view ProjectsScreen() at "/projects" in Shell {
       view cell(row, field) {
         match field {
           "entry.title" => <ProjectTitle row={row}/>
+          "scored" => <Progress done={row.scored} total={row.assigned}/>
           else => "{@table.cell_text(row, field)}"
         }
       }
@@ -43,6 +46,9 @@ view ProjectsScreen() at "/projects" in Shell {
 view ProjectTitle(row: ProjectRow) {
   <div class="titled">
     <span class="table-number">"{row.number}"</span>
-    <div><strong>{row.entry.title}</strong><small>{row.entry.students}</small></div>
+    <div>
+      <a class="row-link" href="/projects/{row.id}"><strong>{row.entry.title}</strong></a>
+      <small>{row.entry.students}</small>
+    </div>
   </div>
 }

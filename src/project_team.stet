@@ -1,0 +1,51 @@
+// Who has one project, who has had it, and who else could be sent to it.
+import server/backend { Staff }
+import ./access
+import ./account
+import ./panel
+import ./state { State }
+import ./visits { Assignment }
+
+pub data Visitor { name: Text, assignment: Assignment }
+pub data FormerVisitor { key id: Text, name: Text, stepped_aside: Bool }
+pub data Candidate { key id: Text, name: Text, unscored: Int }
+
+pub data ProjectTeam {
+  visitors: List<Visitor>,
+  former: List<FormerVisitor>,
+  candidates: List<Candidate>,
+}
+
+export query get(staff: Staff, db: State, id: Text) -> ProjectTeam {
+  _ = access.project(db, staff, id)
+  ProjectTeam {
+    visitors: db.visits_to(id)
+      .map(key => Visitor {
+        name: account.name_of(db, key.1),
+        assignment: Assignment {
+          project_id: id,
+          judge_id: key.1,
+          is_scored: db.scorecards.has(key),
+        },
+      })
+      .sorted_by(visitor => copy visitor.name),
+    former: db.exclusions.all().under(id).to_list().map(((key, reason)) => FormerVisitor {
+      id: key.1,
+      name: account.name_of(db, key.1),
+      stepped_aside: reason is :stepped_aside,
+    }),
+    candidates: candidates(staff, db, id),
+  }
+}
+
+// Those with the least left to do come first.
+fn candidates(staff: Staff, db: State, project_id: Str) -> List<Candidate> {
+  panel.rows(staff, db)
+    .filter(judge => visits.obstacle(db, (project_id, judge.id)) is none)
+    .map(judge => Candidate {
+      id: judge.id,
+      name: judge.name,
+      unscored: judge.assigned - judge.scored,
+    })
+    .sorted_by(candidate => candidate.unscored)
+}

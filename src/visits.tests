@@ -1,0 +1,104 @@
+import tasks
+import test_tabs { css }
+import server/scenarios
+import ./account { signed_in }
+import ./main { play }
+import ./panel
+import ./people { invited }
+import ./scenes { listed, seated, visitors_of }
+import ./visits
+
+with scenarios
+
+test "a deal leaves out a judge's own school and anyone who's away, even if that leaves it short" {
+  play(() => {
+    admin = signed_in("admin")
+    (volcano, kites) = (listed(admin, "Volcano", "St. Mary's"), listed(admin, "Kites", "Elm"))
+    _ = [seated(admin, "ann", ["Pine", "st marys"]), seated(admin, "bo"), seated(admin, "cy")]
+    di = seated(admin, "di")
+    admin.send(Server.panel.set_away(di.id, true))
+    expect admin.send(Server.visits.deal()) == 5
+    expect visitors_of(admin, volcano) == ["bo", "cy"]
+    expect visitors_of(admin, kites) == ["ann", "bo", "cy"]
+
+    admin.send(Server.panel.set_away(di.id, false))
+    expect admin.send(Server.visits.deal()) == 1
+    expect visitors_of(admin, volcano) == ["bo", "cy", "di"]
+  })
+}
+
+test "a judge can't be sent by hand to a project twice, or to one from their own school" {
+  play(() => {
+    admin = signed_in("admin")
+    (volcano, ann, bo) =
+      (listed(admin, "Volcano"), seated(admin, "ann", ["OAK"]), seated(admin, "bo"))
+    expect bo.client.send(Server.visits.send(volcano, bo.id)) fails e and e.kind is :forbidden
+    admin.send(Server.visits.send(volcano, bo.id))
+    expect admin.send(Server.visits.send(volcano, bo.id)) fails e
+      and e.message == "That judge already has this project."
+    expect admin.send(Server.visits.send(volcano, ann.id)) fails e
+      and e.message == "This project is from that judge's own school."
+  })
+}
+
+test "two coordinators who deal at once make one deal between them" {
+  play(() => {
+    admin = signed_in("admin")
+    for title in ["Volcano", "Kites"] { _ = listed(admin, title) }
+    for name in ["ann", "bo", "cy", "di"] {
+      admin.send(Server.panel.invite(name, "{name}@example.com", []))
+    }
+
+    both = [copy admin, invited("cora", :coordinator).0]
+    simulate(only: [], () => {
+      expect tasks.map_index(2, i => both[i].send(Server.visits.deal())).sorted() == [0, 6]
+    })
+  })
+}
+
+test "a late judge is given a share, but not of the visits that were picked by hand" {
+  play(() => {
+    admin = signed_in("admin")
+    ids = ["A", "B", "C", "D"].map(title => listed(admin, title))
+    for name in ["ann", "bo", "cy"] {
+      admin.send(Server.visits.send(ids[3], seated(admin, name).id))
+    }
+
+    _ = (admin.send(Server.visits.deal()), seated(admin, "di"))
+    expect admin.send(Server.visits.even_out()) == 3
+    expect admin.send(Server.panel.list()).map(judge => judge.assigned) == [3, 3, 3, 3]
+    expect visitors_of(admin, ids[3]) == ["ann", "bo", "cy"]
+  })
+}
+
+test "a judge loses a visit when they go away, leave, or turn out to be from its school" {
+  play(() => {
+    admin = signed_in("admin")
+    (volcano, kites) = (listed(admin, "Volcano", "Oak"), listed(admin, "Kites", "Elm"))
+    (ann, bo, cy) = (seated(admin, "ann"), seated(admin, "bo"), seated(admin, "cy"))
+    _ = admin.send(Server.visits.deal())
+    _ = admin.send(Server.panel.set_schools(ann.id, calls.Edit.of([], ["oak"])))
+    admin.send(Server.panel.set_away(bo.id, true))
+    admin.send(Server.panel.remove(cy.id))
+    expect visitors_of(admin, volcano).is_empty() and visitors_of(admin, kites) == ["ann"]
+  })
+}
+
+test "a project's page offers just the judges who may go, least busy first" with test_tabs {
+  play(() => {
+    admin = signed_in("admin")
+    (_, kites) = (listed(admin, "Volcano"), listed(admin, "Kites"))
+    (_, bo, _) = (seated(admin, "ann", ["Oak"]), seated(admin, "bo"), seated(admin, "cy"))
+    admin.send(Server.visits.send(kites, bo.id))
+    tab = admin.open_tab("/projects")
+    expect tab.texts(css(".tally")) == ["No visits", "0 of 1"]
+    tab.click("Volcano")
+    expect tab.texts(css("option"))[1..] == ["cy (0 still to visit)", "bo (1 still to visit)"]
+
+    tab.type("Another judge", bo.id)
+    tab.click("Send them")
+    expect tab.texts(css(".visitors strong")) == ["bo"] and tab.is_visible("Not yet")
+    tab.click("Take back bo's visit")
+    expect tab.is_visible("No judge has this project.")
+  })
+}
