@@ -1,5 +1,6 @@
 // What a coordinator types about a project. A form shows the message that follows each `where`.
 import text_search
+import unicode
 
 pub type Title = Text
   where not it.is_blank() and it.char_count() <= 200, "Enter a title of up to 200 characters."
@@ -15,14 +16,13 @@ pub type Category = Text where it.char_count() <= 60, "Keep the category to 60 c
 
 pub data Entry { title: Title, students: Students, school: School, category: Category = "" }
 
-// The categories that these entries are in, in alphabetical order.
+// The first spelling of each category that these entries are in, in alphabetical order.
 pub fn categories_of(entries: [Entry]) -> List<Text> {
-  var found = List<Text>()
+  var by_key = Map<Text, Text>()
   for entry in entries {
-    if not entry.category.is_empty() and not found.has(entry.category) {
-      found.push(entry.category)
-    }
+    key = unicode.name_key(entry.category)
+    if not key.is_empty() { _ = by_key.get_or_insert(key, unicode.trim(entry.category)) }
   }
 
-  found.sorted_by(category => text_search.fold(category))
+  by_key.values().sorted_by(category => text_search.fold(category))
 }

@@ -1,10 +1,12 @@
 // The coordinator's list of projects.
+import calls { Edit, Seen }
 import fields
 import server/backend { Staff, Tx }
 import ../share/entries { Entry }
 import ../share/schools
 import ./access
 import ./state { Project, State }
+import ./take_back
 
 pub data ProjectRow { key id: Text, number: Int, entry: Entry, assigned: Int, scored: Int }
 
@@ -51,4 +53,32 @@ export mutation add(_: Staff, edit db: State, edit tx: Tx, entry: Entry) -> Text
   db.last_number += 1
   db.projects.insert(id, Project { number: db.last_number, entry })
   id
+}
+
+export mutation update(staff: Staff, edit db: State, id: Text, change: Edit<Entry>) -> Entry {
+  access.check_not_closed(db)
+  var project = access.project(db, staff, id)
+  project.entry = change.over(project.entry)
+  db.projects.put(id, project)
+  take_back.own_school_visits(edit db, db.visits_to(id))
+  project.entry
+}
+
+// Its visits and scores go with it.
+export mutation remove(_: Staff, edit db: State, seen: Seen<ProjectRow>) {
+  access.check_not_closed(db)
+  id = seen.value.id
+  project = db.projects.get(id) else return
+  seen.check_unchanged(ProjectRow(db, id, project))
+  erase(edit db, id)
+}
+
+pub fn erase(edit db: State, id: Str) {
+  for key in db.visits_to(id) {
+    db.scorecards.remove(key)
+    db.visits.remove(key)
+  }
+
+  for key in db.exclusions.all().under(id).keys() { db.exclusions.remove(key) }
+  db.projects.remove(id)
 }

@@ -2,6 +2,9 @@ import test_tabs { css }
 import server/scenarios
 import ./account { joined, signed_in }
 import ./main { play }
+import ./scenes { listed, seated, visitors_of }
+import ./visits
+import ./panel
 
 with scenarios
 
@@ -28,5 +31,59 @@ test "someone who has only joined can't see the projects or add one" {
     entry = Entry { title: "Volcano", students: "Mia", school: "Oak" }
     expect mal.send(Server.projects.list()) fails e and e.kind is :forbidden
     expect mal.send(Server.projects.add(entry)) fails e and e.kind is :forbidden
+  })
+}
+
+test "a form suggests the schools that are known, and explains a blank one" with test_tabs {
+  play(() => {
+    admin = signed_in("admin")
+    _ = (
+      listed(admin, "Volcano", "Oak Hill"),
+      listed(admin, "Kites", "oak hill"),
+      seated(admin, "ann", ["Elm", "Oakley"]),
+    )
+    tab = admin.open_tab("/projects")
+    tab.click("Add a project")
+    tab.type("Title", "Slime")
+    tab.type("Students", "Leo")
+    tab.click("Add")
+    expect tab.is_visible("Enter a school of up to 100 characters.")
+    tab.type("Their school", "oa")
+    expect tab.texts(css("[role=option]")) == ["Oak Hill", "Oakley"]
+    tab.click(css("[role=option]", text: "Oakley"))
+    tab.click("Add")
+    expect admin.send(Server.projects.list())[2].entry.school == "Oakley"
+  })
+}
+
+test "correcting a project's school takes it from a judge of that school" with test_tabs {
+  play(() => {
+    admin = signed_in("admin")
+    (volcano, _, _) =
+      (listed(admin, "Volcano", "Oak"), seated(admin, "ann", ["Elm"]), seated(admin, "bo"))
+    expect admin.send(Server.visits.deal()) == 2
+    tab = admin.open_tab("/projects/{volcano}")
+    tab.click("Edit")
+    tab.type("Their school", "elm")
+    tab.click("Save")
+    expect tab.is_visible("Mia · elm") and visitors_of(admin, volcano) == ["bo"]
+  })
+}
+
+test "a removed project takes its visits with it, and its number isn't used again" with test_tabs {
+  play(() => {
+    admin = signed_in("admin")
+    (volcano, _) = (listed(admin, "Volcano"), seated(admin, "ann"))
+    before_deal = admin.send(Server.projects.get(volcano))
+    _ = admin.send(Server.visits.deal())
+    expect admin.send(Server.projects.remove(Seen.of(before_deal))) fails e
+      and e.code == "changed_elsewhere"
+
+    tab = admin.open_tab("/projects/{volcano}")
+    tab.click("Remove")
+    expect tab.is_visible("That erases its 1 visit and 0 scores.")
+    tab.click("Remove it")
+    expect tab.address() == "/projects" and admin.send(Server.panel.list())[0].assigned == 0
+    expect admin.send(Server.projects.get(listed(admin, "Kites"))).number == 2
   })
 }

@@ -1,12 +1,15 @@
 // One project, and the judges who visit it.
 import avatar { Avatar }
 import calls
+import icons { Icon }
+import router
 import widgets/dialog
 import ../../src/project_team { Candidate, FormerVisitor, Visitor }
-import ../../src/projects
+import ../../src/projects { ProjectRow }
 import ../../src/visits
 import ./layout { Shell }
 import ./parts { BackLink, ProjectHeading }
+import ./project_forms { EditProjectDialog }
 
 view ProjectScreen(id: Text) at "/projects/{id}" in Shell {
   live project = await Server.projects.get(id)
@@ -15,7 +18,10 @@ view ProjectScreen(id: Text) at "/projects/{id}" in Shell {
   <title>{@project.entry.title}</title>
   <main class="flow medium">
     <BackLink href="/projects" label="All projects"/>
-    <header><ProjectHeading number={@project.number} entry={@project.entry}/></header>
+    <header>
+      <ProjectHeading number={@project.number} entry={@project.entry}/>
+      <ProjectButtons project={@project}/>
+    </header>
     <section>
       <h2>"Visits"</h2>
       if @team.visitors.is_empty() { <p class="empty">"No judge has this project."</p> }
@@ -28,6 +34,33 @@ view ProjectScreen(id: Text) at "/projects/{id}" in Shell {
       <SendForm project_id={id} candidates={@team.candidates}/>
     </section>
   </main>
+}
+
+view ProjectButtons(project: ProjectRow) {
+  live decision = calls.deciding_on(project)
+  var is_editing = false
+
+  action remove() {
+    skip if running
+
+    is_sure = await dialog.confirm(
+      "Remove project {project.number}?",
+      detail: "That erases its {project.assigned.with_noun("visit", "visits")} and {project.scored.with_noun("score", "scores")}.",
+      accept: "Remove it",
+      is_destructive: true,
+    )
+    if not is_sure { return }
+    await Server.projects.remove(@decision.seen)
+    router.replace("/projects")
+  }
+
+  <div class="row">
+    <button on.click={@is_editing = true}><Icon name={icons.pencil}/>"Edit"</button>
+    <button class="ghost" on.click={remove()}>"Remove"</button>
+    if @is_editing {
+      <EditProjectDialog project={project} on.close={@is_editing = false}/>
+    }
+  </div>
 }
 
 view VisitorRow(visitor: Visitor) {
