@@ -1,6 +1,7 @@
 // The coordinator's list of projects.
 import calls { Edit, Seen }
 import fields
+import unicode
 import server/backend { Staff, Tx }
 import ../share/entries { Entry }
 import ../share/schools
@@ -49,6 +50,27 @@ export query known_names(_: Staff, db: State) -> KnownNames {
 
 export mutation add(_: Staff, edit db: State, edit tx: Tx, entry: Entry) -> Text {
   access.check_not_closed(db)
+  insert(edit db, edit tx, entry)
+}
+
+// Leaves out any that are already listed, so that a longer list can be pasted over a shorter one.
+// Returns how many it added.
+export mutation add_all(_: Staff, edit db: State, edit tx: Tx, pasted: List<Entry>) -> Int {
+  access.check_not_closed(db)
+  size_before = db.projects.size()
+  var known = Set.of(db.projects.all().values().map(project => identity(project.entry)))
+  for entry in pasted {
+    if known.add(identity(entry)) { _ = insert(edit db, edit tx, entry) }
+  }
+
+  db.projects.size() - size_before
+}
+
+fn identity(entry: Entry) -> (Text, Text, Text) {
+  (unicode.name_key(entry.title), unicode.name_key(entry.students), schools.key(entry.school))
+}
+
+fn insert(edit db: State, edit tx: Tx, entry: Entry) -> Text {
   id = tx.new_id()
   db.last_number += 1
   db.projects.insert(id, Project { number: db.last_number, entry })

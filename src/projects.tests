@@ -1,5 +1,5 @@
 import test_tabs { css }
-import server/scenarios
+import server/scenarios { becomes_true }
 import ./account { joined, signed_in }
 import ./main { play }
 import ./scenes { listed, seated, visitors_of }
@@ -85,5 +85,24 @@ test "a removed project takes its visits with it, and its number isn't used agai
     tab.click("Remove it")
     expect tab.address() == "/projects" and admin.send(Server.panel.list())[0].assigned == 0
     expect admin.send(Server.projects.get(listed(admin, "Kites"))).number == 2
+  })
+}
+
+test "a pasted list is checked first, and adds only the projects that are new" with test_tabs {
+  play(() => {
+    admin = signed_in("admin")
+    _ = listed(admin, "Volcano", "Oak")
+    tab = admin.open_tab("/projects")
+    tab.click("Paste a list")
+    tab.type("Rows", "Kites,Leo,Elm\nSlime,Zoe")
+    expect tab.is_visible("Line 2 needs a title, students and a school.")
+    expect tab.is_disabled("Add 0 projects")
+
+    tab.type("Rows", "Kites,Leo,Elm\nvolcano,Mia,oak\nVolcano,Zoe,Oak")
+    expect tab.texts(css("dialog .badge")) == ["Elm", "oak"]
+    tab.set_network(:lost_reply(1))
+    tab.click("Add 3 projects")
+    expect becomes_true(30s, () => tab.is_visible("Added 2 projects. Left out 1 already listed."))
+    expect tab.texts(css("tbody small")) == ["Mia", "Leo", "Zoe"]
   })
 }

@@ -4,6 +4,7 @@ import extra/data_table { DataTable }
 import ../../src/projects { ProjectRow }
 import ./layout { Shell }
 import ./parts { Progress }
+import ./paste_dialog { PasteDialog }
 import ./project_forms { NewProjectDialog }
 
 view ProjectsScreen() at "/projects" in Shell {
@@ -18,6 +19,7 @@ view ProjectsScreen() at "/projects" in Shell {
   ]
   live table = data_table.table(@rows, row => row.id, @columns)
   var is_adding = false
+  var is_pasting = false
 
   <title>"Projects"</title>
   <main class="flow">
@@ -26,6 +28,9 @@ view ProjectsScreen() at "/projects" in Shell {
         <h1>"Projects"</h1>
         <p>"Judges find each project by its number, so put that on its table."</p>
       </hgroup>
+      <button on.click={@is_pasting = true}>
+        <Icon name={icons.clipboard_paste}/>"Paste a list"
+      </button>
       <button class="primary" on.click={@is_adding = true}>
         <Icon name={icons.plus}/>"Add a project"
       </button>
@@ -40,6 +45,7 @@ view ProjectsScreen() at "/projects" in Shell {
       }
     </DataTable>
     if @is_adding { <NewProjectDialog on.close={@is_adding = false}/> }
+    if @is_pasting { <PasteDialog on.close={@is_pasting = false}/> }
   </main>
 }
 
