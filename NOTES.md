@@ -40,3 +40,4 @@ The brief is silent on these. Each says what the app does for now.
 - Correcting a project's school or a judge's takes back any visit that it rules out. If that visit has been scored, the correction is refused until the score is struck out.
 - A deal only adds visits, to projects that are short of them, so it can be repeated at any time. Evening out moves only visits that are unscored and weren't picked by hand.
 - A pasted project is left out if one with the same title, students and school is already listed.
+- The server holds one fair at a time. Starting a new one erases the projects and scores, and is refused while judging is open.

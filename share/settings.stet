@@ -16,4 +16,4 @@ pub data Settings {
   visits_each: VisitsEach = 3,  // how many judges are dealt each project
   minimum: Minimum = 2,         // how many scores a project needs to be ranked
   margin: Margin = 0.25,        // how near two scores have to be for their places to be close
-}
+} where minimum <= visits_each, "The minimum can't be more than the visits to each project."

@@ -39,7 +39,11 @@ fn set_up_users(name: Str) -> Customer {
     people: [user],
     staff: [copy admin],
     staff_only: [
-      "/_calls/panel/*", "/_calls/people/*", "/_calls/project_team/*", "/_calls/projects/*",
+      "/_calls/fair/* except /_calls/fair/status",
+      "/_calls/panel/*",
+      "/_calls/people/*",
+      "/_calls/project_team/*",
+      "/_calls/projects/*",
       "/_calls/visits/*",
     ],
     refused: [(signed_out, "/_calls/account/me")],

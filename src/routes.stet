@@ -3,6 +3,7 @@ import server/backend
 import server/http
 import ./account
 import ./account_mail
+import ./fair
 import ./panel
 import ./people
 import ./project_team
@@ -21,6 +22,7 @@ pub fn config() -> http.Config {
 // A file's add_routes serves its queries and mutations.
 pub fn add(edit router: backend.Router) {
   account.add_routes(edit router)
+  fair.add_routes(edit router)
   panel.add_routes(edit router)
   people.add_routes(edit router)
   project_team.add_routes(edit router)

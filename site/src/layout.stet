@@ -51,6 +51,9 @@ view CoordinatorLinks() {
     <a href="/judges" aria-current={if @section == "judges" { "page" }}>
       <Icon name={icons.users}/>"Judges"
     </a>
+    <a href="/settings" aria-current={if @section == "settings" { "page" }}>
+      <Icon name={icons.settings}/>"Settings"
+    </a>
   </nav>
 }
 

@@ -34,3 +34,7 @@ pub fn byline(entry: Entry) -> Text {
   who = "{entry.students} · {entry.school}"
   if entry.category.is_empty() { who } else { "{who} · {entry.category}" }
 }
+
+pub view ClosedNotice() {
+  <p class="alert">"Judging is closed. To change anything here, reopen it from the overview."</p>
+}

@@ -4,34 +4,40 @@ import calls
 import icons { Icon }
 import router
 import widgets/dialog
+import ../../src/fair
 import ../../src/project_team { Candidate, FormerVisitor, Visitor }
 import ../../src/projects { ProjectRow }
 import ../../src/visits
 import ./layout { Shell }
-import ./parts { BackLink, ProjectHeading }
+import ./parts { BackLink, ClosedNotice, ProjectHeading }
 import ./project_forms { EditProjectDialog }
 
 view ProjectScreen(id: Text) at "/projects/{id}" in Shell {
   live project = await Server.projects.get(id)
   live team = await Server.project_team.get(id)
+  live status = await Server.fair.status()
+  live may_change = @status.stage is not :closed
 
   <title>{@project.entry.title}</title>
   <main class="flow medium">
     <BackLink href="/projects" label="All projects"/>
     <header>
       <ProjectHeading number={@project.number} entry={@project.entry}/>
-      <ProjectButtons project={@project}/>
+      if @may_change { <ProjectButtons project={@project}/> }
     </header>
+    if not @may_change { <ClosedNotice/> }
     <section>
       <h2>"Visits"</h2>
       if @team.visitors.is_empty() { <p class="empty">"No judge has this project."</p> }
       <ul class="list visitors">
         for visitor in @team.visitors key visitor.assignment.judge_id {
-          <VisitorRow visitor={visitor}/>
+          <VisitorRow visitor={visitor} may_change={@may_change}/>
         }
         for judge in @team.former { <FormerRow judge={judge}/> }
       </ul>
-      <SendForm project_id={id} candidates={@team.candidates}/>
+      if @may_change {
+        <SendForm project_id={id} candidates={@team.candidates}/>
+      }
     </section>
   </main>
 }
@@ -63,7 +69,7 @@ view ProjectButtons(project: ProjectRow) {
   </div>
 }
 
-view VisitorRow(visitor: Visitor) {
+view VisitorRow(visitor: Visitor, may_change: Bool) {
   live decision = calls.deciding_on(visitor.assignment)
   live is_scored = visitor.assignment.is_scored
   live verb = if @is_scored { "Strike out" } else { "Take back" }
@@ -92,9 +98,15 @@ view VisitorRow(visitor: Visitor) {
     } else {
       <span class="status">"Not yet"</span>
     }
-    <button class="ghost small" aria-label="{@verb} {visitor.name}'s visit" on.click={take_back()}>
-      {@verb}
-    </button>
+    if may_change {
+      <button
+        class="ghost small"
+        aria-label="{@verb} {visitor.name}'s visit"
+        on.click={take_back()}
+      >
+        {@verb}
+      </button>
+    }
   </li>
 }
 

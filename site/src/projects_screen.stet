@@ -1,14 +1,17 @@
 // The coordinator's list of projects.
 import icons { Icon }
 import extra/data_table { DataTable }
+import ../../src/fair
 import ../../src/projects { ProjectRow }
 import ./layout { Shell }
-import ./parts { Progress }
+import ./parts { ClosedNotice, Progress }
 import ./paste_dialog { PasteDialog }
 import ./project_forms { NewProjectDialog }
 
 view ProjectsScreen() at "/projects" in Shell {
   live rows = await Server.projects.list()
+  live status = await Server.fair.status()
+  live is_closed = @status.stage is :closed
   live columns = [
     data_table.column("entry.title", "Project", cell_class: "wrap", also_shows: [
       "number", "entry.students",
@@ -28,13 +31,14 @@ view ProjectsScreen() at "/projects" in Shell {
         <h1>"Projects"</h1>
         <p>"Judges find each project by its number, so put that on its table."</p>
       </hgroup>
-      <button on.click={@is_pasting = true}>
+      <button disabled={@is_closed} on.click={@is_pasting = true}>
         <Icon name={icons.clipboard_paste}/>"Paste a list"
       </button>
-      <button class="primary" on.click={@is_adding = true}>
+      <button class="primary" disabled={@is_closed} on.click={@is_adding = true}>
         <Icon name={icons.plus}/>"Add a project"
       </button>
     </header>
+    if @is_closed { <ClosedNotice/> }
     <DataTable table={@table} label="Projects" empty="No projects are listed yet.">
       view cell(row, field) {
         match field {

@@ -1,0 +1,57 @@
+// The fair as a whole: its settings, and opening and closing it.
+import calls { Edit, Seen }
+import server/backend { Staff, User }
+import ../share/settings { Settings }
+import ../share/stages { Stage }
+import ./access
+import ./projects
+import ./state { State }
+
+pub data Status { name: Text, stage: Stage, revision: Int }
+
+fn Status.new(db: State) -> Status {
+  Status { name: db.fair.settings.name, stage: db.fair.stage, revision: db.fair.revision }
+}
+
+export query status(_: User, db: State) -> Status { Status(db) }
+
+export query get_settings(_: Staff, db: State) -> Settings { db.fair.settings }
+
+export mutation save_settings(_: Staff, edit db: State, change: Edit<Settings>) -> Settings {
+  access.check_not_closed(db)
+  db.fair.settings = change.over(db.fair.settings)
+  db.fair.settings
+}
+
+// This also reopens a fair that's closed.
+export mutation open_judging(_: Staff, edit db: State, seen: Seen<Status>) {
+  seen.check_unchanged(Status(db))
+  if db.fair.stage == :setup and db.visits.size() == 0 {
+    fail calls.invalid("Deal the visits before you open judging.")
+  }
+
+  move_to(edit db, :judging)
+}
+
+export mutation close_judging(_: Staff, edit db: State, seen: Seen<Status>) {
+  seen.check_unchanged(Status(db))
+  if db.fair.stage != :judging { fail calls.invalid("Judging isn't open.") }
+  move_to(edit db, :closed)
+}
+
+// Erases the projects with their visits and scores, and keeps the panel and the settings.
+export mutation start_over(_: Staff, edit db: State, seen: Seen<Status>) {
+  seen.check_unchanged(Status(db))
+  if db.fair.stage == :judging {
+    fail calls.invalid("Close judging before you start a new fair.")
+  }
+
+  for id in db.projects.all().keys() { projects.erase(edit db, id) }
+  db.last_number = 0
+  move_to(edit db, :setup)
+}
+
+fn move_to(edit db: State, stage: Stage) {
+  db.fair.stage = stage
+  db.fair.revision += 1
+}
