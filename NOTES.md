@@ -41,3 +41,4 @@ The brief is silent on these. Each says what the app does for now.
 - A deal only adds visits, to projects that are short of them, so it can be repeated at any time. Evening out moves only visits that are unscored and weren't picked by hand.
 - A pasted project is left out if one with the same title, students and school is already listed.
 - The server holds one fair at a time. Starting a new one erases the projects and scores, and is refused while judging is open.
+- A judge can change a score while judging is open, but not erase it.

@@ -1,9 +1,16 @@
+import calls { Edit }
 import server/access_test { Customer }
-import server/scenarios { anonymous }
+import server/scenarios { TestClient, anonymous }
 import server/two_worlds
+import ../share/rubric { Scorecard }
 import ./account { joined, signed_in }
+import ./judging
 import ./main { play }
-import ./people { invited }
+import ./people { id_of, invited }
+import ./scenes { card_of, close_fair, listed, open_fair, scoring, seated, status_seen }
+import ./panel
+import ./visits
+import ./fair
 
 // This fails if a user can see or change what's another's, or use what's only for coordinators. It
 // finds each export by itself.
@@ -12,6 +19,7 @@ test "each route keeps users apart" with scenarios {
   access_test.run(play, set_up_users, [
     :shared("/_calls/account/join"),
     :shared("/_calls/reset/*"),
+    :shared("/_calls/fair/status"),
   ])
 }
 
@@ -30,11 +38,34 @@ test "only a coordinator can tell what a member's email address is" with scenari
   })
 }
 
+test "nobody can tell what a judge has scored, but for a coordinator once it's closed"
+    with scenarios {
+  set_time_limit(5m)
+  closes = each(false, true)
+  two_worlds.run(play, worlds => {
+    admin = signed_in("admin")
+    (volcano, ann, bo) = (listed(admin, "Volcano"), seated(admin, "ann"), seated(admin, "bo"))
+    open_fair(admin)
+    var outsiders: List<TestClient> = [copy bo.client, anonymous()]
+    if not closes { outsiders.push(admin) }
+    _ = worlds.secretly_either(
+      owner: ann.client,
+      outsiders: outsiders,
+      () => ann.client.post_call(scoring(volcano, 20)),
+      () => ann.client.post_call(scoring(volcano, 45)),
+    )
+
+    bo.score(volcano, 30)
+    if closes { close_fair(admin) }
+  })
+}
+
 // This is called for each of two users, on one server.
 fn set_up_users(name: Str) -> Customer {
   (user, signed_out, admin) = (joined(name), joined("old-{name}"), signed_in("admin"))
   expect signed_out.post("/_calls/sign_out", "").status() == 204
   (leaver, leaver_id) = invited("left-{name}", :coordinator)
+  give_visits(admin, user, name)
   Customer {
     people: [user],
     staff: [copy admin],
@@ -49,4 +80,14 @@ fn set_up_users(name: Str) -> Customer {
     refused: [(signed_out, "/_calls/account/me")],
     leavers: [(leaver, admin.new_call(Server.people.set_disabled(leaver_id, true)))],
   }
+}
+
+// Makes them a judge with two projects of their own, of which they've scored one.
+fn give_visits(admin: TestClient, user: TestClient, name: Str) {
+  ids = [listed(admin, "{name}'s volcano"), listed(admin, "{name}'s kites")]
+  admin.send(Server.panel.seat(id_of(admin, name), []))
+  for id in ids { admin.send(Server.visits.send(id, id_of(admin, name))) }
+  admin.send(Server.fair.open_judging(status_seen(admin)))
+  card = Scorecard { ..card_of(40), note: "{name}'s note" }
+  _ = user.send(Server.judging.score(ids[0], Edit.of(none, some(card))))
 }

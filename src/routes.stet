@@ -4,6 +4,7 @@ import server/http
 import ./account
 import ./account_mail
 import ./fair
+import ./judging
 import ./panel
 import ./people
 import ./project_team
@@ -23,6 +24,7 @@ pub fn config() -> http.Config {
 pub fn add(edit router: backend.Router) {
   account.add_routes(edit router)
   fair.add_routes(edit router)
+  judging.add_routes(edit router)
   panel.add_routes(edit router)
   people.add_routes(edit router)
   project_team.add_routes(edit router)

@@ -1,8 +1,10 @@
 // Helpers that set a fair up for a scene.
-import calls { Seen }
+import calls { Edit, ExportCall, Seen }
 import server/scenarios { TestClient }
 import ../share/entries { Entry, School }
+import ../share/rubric { Scorecard }
 import ./fair { Status }
+import ./judging
 import ./panel
 import ./people { invited }
 import ./project_team
@@ -35,3 +37,23 @@ pub fn open_fair(admin: TestClient) {
 }
 
 pub fn close_fair(admin: TestClient) { admin.send(Server.fair.close_judging(status_seen(admin))) }
+
+// A scorecard whose marks add up to `total`.
+pub fn card_of(total: Int) -> Scorecard {
+  Scorecard {
+    question: total / 5,
+    method: (total + 1) / 5,
+    analysis: (total + 2) / 5,
+    creativity: (total + 3) / 5,
+    presentation: (total + 4) / 5,
+  }
+}
+
+// The call that gives a project its first score.
+pub fn scoring(project_id: Str, total: Int) -> ExportCall<Scorecard?> {
+  Server.judging.score(project_id, Edit.of(none, some(card_of(total))))
+}
+
+pub fn TestJudge.score(self, project_id: Str, total: Int) {
+  _ = @client.send(scoring(project_id, total))
+}

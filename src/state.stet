@@ -38,6 +38,9 @@ pub VisitIndexes is store.Indexes<VisitKey, Visit> {
   fn add_keys(edit self, key: VisitKey, _visit: Visit) { @judge.add(key.1) }
 }
 
+// What's saved for a visit once it's been made.
+pub data Score { card: Scorecard }
+
 // Why a judge who once had a project may not have it again.
 pub type Exclusion = stepped_aside | struck_out
 
@@ -51,7 +54,7 @@ pub type State {
   pub judges: store.Table<Text, Judge> = store.Table(),  // by user id
   pub visits: store.Table<VisitKey, Visit, store.InMemory, VisitIndexes> = store.Table(),
   pub exclusions: store.Table<VisitKey, Exclusion> = store.Table(),
-  pub scorecards: store.Table<VisitKey, Private<Scorecard>> = store.Table(),  // owned by the judge
+  pub scorecards: store.Table<VisitKey, Private<Score>> = store.Table(),  // owned by the judge
 }
 
 pub State is store.Tables

@@ -5,14 +5,9 @@ fn project_from(school: Str) -> Project {
   Project { number: 1, entry: Entry { title: "A project", students: "Mia", school } }
 }
 
-fn card_by(judge_id: Str, mark: Int = 5) -> Private<Scorecard> {
-  Private(judge_id, Scorecard {
-    question: mark,
-    method: 5,
-    analysis: 5,
-    creativity: 5,
-    presentation: 5,
-  })
+fn card_by(judge_id: Str, mark: Int = 5) -> Private<Score> {
+  card = Scorecard { question: mark, method: 5, analysis: 5, creativity: 5, presentation: 5 }
+  Private(judge_id, Score { card })
 }
 
 // The volcano is from Oak. Ann has scored it, Bo has yet to, and Cy has stepped aside. Di could be

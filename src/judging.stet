@@ -1,0 +1,67 @@
+// What a judge sees and does. Nothing here takes a judge's id, since it's always the caller's.
+import calls { Edit }
+import server/backend { Tx, User }
+import server/private_rows { Private }
+import ../share/entries { Entry }
+import ../share/rubric { Scorecard }
+import ./access
+import ./state { Project, Score, State, VisitKey }
+
+pub data MyVisit { key project_id: Text, number: Int, entry: Entry, card: Scorecard? }
+
+pub type Seat = volunteer | away | seated
+
+// A judge's visits, in the order of their projects' numbers.
+pub data Round { seat: Seat, visits: List<MyVisit> }
+
+fn MyVisit.new(db: State, user: User, project_id: Str, project: Project) -> MyVisit {
+  MyVisit {
+    project_id,
+    number: project.number,
+    entry: project.entry,
+    card: access.own_scorecard(db, user, project_id),
+  }
+}
+
+export query my_round(user: User, db: State) -> Round {
+  judge = db.judges.get(user.id) else return Round { seat: :volunteer, visits: [] }
+  Round {
+    seat: if judge.is_away { :away } else { :seated },
+    visits: access.assigned_projects(db, user)
+      .map(((id, project)) => MyVisit(db, user, id, project)),
+  }
+}
+
+export query my_visit(user: User, db: State, id: Text) -> MyVisit {
+  MyVisit(db, user, id, access.assigned_project(db, user.id, id))
+}
+
+// The Edit begins from none for a project that hasn't been scored yet.
+export mutation score(
+  user: User,
+  edit db: State,
+  edit tx: Tx,
+  id: Text,
+  change: Edit<Scorecard?>,
+) -> Scorecard? {
+  _ = access.assigned_project(db, tx.user_id, id)
+  access.check_judging_is_open(db)
+  card = change.over(access.own_scorecard(db, user, id))
+    else fail calls.invalid("Give each part a mark.")
+  db.scorecards.put((id, tx.user_id), Private(tx.user_id, Score { card }))
+  card
+}
+
+// For a judge who finds that they know the students.
+export mutation step_aside(edit db: State, edit tx: Tx, id: Text) {
+  _ = access.assigned_project(db, tx.user_id, id)
+  if db.fair.stage == :closed { fail calls.invalid("Judging is closed.") }
+
+  key: VisitKey = (id, tx.user_id)
+  if db.scorecards.has(key) {
+    fail calls.invalid("You've scored this project. Ask the coordinator to strike your score out.")
+  }
+
+  db.visits.remove(key)
+  db.exclusions.put(key, :stepped_aside)
+}

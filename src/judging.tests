@@ -1,0 +1,130 @@
+import calls { Seen }
+import tasks
+import server/scenarios { anonymous, kill, start }
+import ./account { joined, signed_in }
+import ./fair
+import ./judging
+import ./main { play }
+import ./panel
+import ./projects
+import ./scenes { card_of, close_fair, listed, open_fair, scoring, seated, status_seen }
+import ./visits { Assignment }
+
+with scenarios
+
+test "a judge can see and score only the projects assigned to them" {
+  play(() => {
+    admin = signed_in("admin")
+    (volcano, ann, bo) =
+      (listed(admin, "Volcano"), seated(admin, "ann"), seated(admin, "bo", ["Oak"]))
+    open_fair(admin)
+    ann.score(volcano, 40)
+    for other in [copy bo.client, joined("mal"), copy admin] {
+      expect other.send(Server.judging.my_round()).visits.is_empty()
+      expect other.send(Server.judging.my_visit(volcano)) fails e and e.kind is :not_found
+      expect other.send(scoring(volcano, 50)) fails e and e.kind is :not_found
+      expect other.send(Server.judging.step_aside(volcano)) fails e and e.kind is :not_found
+    }
+
+    expect anonymous().send(scoring(volcano, 50)) fails e and e.kind is :signed_out
+  })
+}
+
+test "a score is taken only while judging is open" {
+  play(() => {
+    admin = signed_in("admin")
+    (volcano, ann) = (listed(admin, "Volcano"), seated(admin, "ann"))
+    _ = admin.send(Server.visits.deal())
+    expect ann.score(volcano, 40) fails e and e.message == "Judging hasn't opened yet."
+    open_fair(admin)
+    close_fair(admin)
+    expect ann.score(volcano, 40) fails e and e.message.starts_with("Judging is closed")
+    expect ann.client.send(Server.judging.step_aside(volcano)) fails e
+      and e.message == "Judging is closed."
+  })
+}
+
+test "a score that races the closing is either saved or refused, and its judge is told which" {
+  play(() => {
+    admin = signed_in("admin")
+    (volcano, ann) = (listed(admin, "Volcano"), seated(admin, "ann"))
+    open_fair(admin)
+    closing = Server.fair.close_judging(status_seen(admin))
+    simulate(only: [], () => {
+      replies = tasks.map_index(2, i => {
+        if i == 0 { ann.client.post_call(scoring(volcano, 40)) } else { admin.post_call(closing) }
+      })
+
+      is_saved = ann.client.send(Server.judging.my_visit(volcano)).card is not none
+      expect is_saved == (replies[0].status() == 200) and replies[1].status() == 200
+    })
+  })
+}
+
+test "a score survives a crash, and can be sent again safely" {
+  play(() => {
+    admin = signed_in("admin")
+    (volcano, ann) = (listed(admin, "Volcano"), seated(admin, "ann"))
+    open_fair(admin)
+    same_call = ann.client.with_header("idempotency-key", "first-score")
+    _ = simulate(() => same_call.post_call(scoring(volcano, 40)))
+    _ = same_call.send(scoring(volcano, 40))
+    kill()
+    start([])
+    expect ann.client.send(Server.judging.my_visit(volcano)).card == card_of(40)
+  })
+}
+
+test "a judge can't erase a score, step aside from it, or overwrite it from a stale screen" {
+  play(() => {
+    admin = signed_in("admin")
+    (volcano, ann) = (listed(admin, "Volcano"), seated(admin, "ann"))
+    open_fair(admin)
+    ann.score(volcano, 40)
+    erasing = Server.judging.score(volcano, Edit.of(some(card_of(40)), none))
+    expect ann.client.send(erasing) fails e and e.message == "Give each part a mark."
+    expect ann.client.send(Server.judging.step_aside(volcano)) fails e
+      and e.message.starts_with("You've scored")
+    expect ann.score(volcano, 20) fails e and e.code == "changed_elsewhere"
+  })
+}
+
+test "a score goes only when it's knowingly struck out, and its judge doesn't get another turn" {
+  play(() => {
+    admin = signed_in("admin")
+    (volcano, ann) = (listed(admin, "Volcano", "Oak"), seated(admin, "ann", ["Elm"]))
+    open_fair(admin)
+    ann.score(volcano, 40)
+
+    entry = admin.send(Server.projects.get(volcano)).entry
+    moving = Server.projects.update(volcano, Edit.of(entry, Entry { ..entry, school: "Elm" }))
+    adding = Server.panel.set_schools(ann.id, Edit.of(["Elm"], ["Elm", "Oak"]))
+    unscored = Assignment { project_id: volcano, judge_id: ann.id, is_scored: false }
+    expect admin.send(moving) fails e and e.message.starts_with("ann has scored project 1")
+    expect admin.send(adding) fails e and e.message.starts_with("ann has scored project 1")
+    expect admin.send(Server.panel.remove(ann.id)) fails e
+      and e.message.contains("stays on the panel")
+    expect admin.send(Server.visits.take_back(Seen.of(unscored))) fails e
+      and e.message == "That visit has just been scored."
+    for is_away in [true, false] { admin.send(Server.panel.set_away(ann.id, is_away)) }
+    expect admin.send(Server.projects.get(volcano)).scored == 1
+
+    admin.send(Server.visits.take_back(Seen.of(Assignment { ..unscored, is_scored: true })))
+    expect admin.send(Server.projects.get(volcano)).scored == 0
+    expect admin.send(Server.visits.deal()) == 0
+    expect admin.send(Server.visits.send(volcano, ann.id)) fails e
+      and e.message.contains("can't have it again")
+  })
+}
+
+test "evening out leaves scored visits where they are" {
+  play(() => {
+    admin = signed_in("admin")
+    (ids, ann) = (["A", "B", "C", "D"].map(title => listed(admin, title)), seated(admin, "ann"))
+    open_fair(admin)
+    for id in ids[1..] { ann.score(id, 30) }
+    bo = seated(admin, "bo")
+    expect admin.send(Server.visits.even_out()) == 1
+    expect bo.client.send(Server.judging.my_round()).visits.map(visit => visit.number) == [1]
+  })
+}
