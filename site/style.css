@@ -13,6 +13,11 @@
 
 main.medium { max-width: 50rem }
 .back-link { display: inline-flex; align-items: center; gap: 0.35rem; width: fit-content; text-decoration: none }
+.banner {
+  padding: clamp(1rem, 3vw, 1.75rem); border: 1px solid var(--border); border-radius: calc(var(--radius) * 1.5);
+  background: var(--graph-paper), color-mix(in srgb, var(--primary) 3%, var(--background));
+}
+.banner h1 { font-size: clamp(1.4rem, 4vw, 1.9rem) }
 .fields { --column-width: 11rem; --gap: 1rem }
 .badges, .picker { --gap: 0.35rem }
 .tally { display: inline-flex; align-items: center; gap: 0.6rem; white-space: nowrap; font-variant-numeric: tabular-nums }

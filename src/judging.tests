@@ -1,11 +1,14 @@
 import calls { Seen }
 import tasks
-import server/scenarios { anonymous, kill, start }
+import test_tabs { BrowserTab, css }
+import server/scenarios { anonymous, becomes_true, kill, start, wait }
+import ../share/rubric { Criterion }
 import ./account { joined, signed_in }
 import ./fair
 import ./judging
 import ./main { play }
 import ./panel
+import ./people { invited }
 import ./projects
 import ./scenes { card_of, close_fair, listed, open_fair, scoring, seated, status_seen }
 import ./visits { Assignment }
@@ -126,5 +129,100 @@ test "evening out leaves scored visits where they are" {
     bo = seated(admin, "bo")
     expect admin.send(Server.visits.even_out()) == 1
     expect bo.client.send(Server.judging.my_round()).visits.map(visit => visit.number) == [1]
+  })
+}
+
+// ## Through the page
+
+fn mark(tab: BrowserTab, marks: [Int]) {
+  for i, given in marks { tab.click("{Criterion.all[i].label}: {given}") }
+}
+
+test "a judge scores a project, sees it on their list, and changes a mark" with test_tabs {
+  play(() => {
+    admin = signed_in("admin")
+    _ = (listed(admin, "Volcano"), listed(admin, "Slime", "Elm"))
+    (kites, ann) = (listed(admin, "Kites"), seated(admin, "ann", ["Elm"]))
+    open_fair(admin)
+    tab = ann.client.open_tab("/")
+    expect tab.texts(css(".waiting .table-number")) == ["1", "3"]
+
+    tab.click(css("strong", text: "Kites"))
+    mark(tab, [10, 7, 1])
+    expect tab.texts(css("output")) == ["18 / 50 · 2 to mark"]
+    tab.click("Save score")
+    expect tab.count(css(".field-error")) == 2
+    mark(tab, [10, 7, 1, 4, 9])
+    tab.type("Note for the coordinator (optional)", "Great logbook")
+    tab.click("Save score")
+    expect tab.texts(css(".waiting strong")) == ["Volcano"]
+    expect tab.texts(css(".scored .total")) == ["31 / 50"]
+    expect tab.has_text(css(".banner"), "You've scored 1 of 2 projects")
+
+    tab.click(css("strong", text: "Kites"))
+    tab.click("Analysis: 6")
+    tab.click("Save score")
+    expect ann.client.send(Server.judging.my_visit(kites)).card == Scorecard {
+      question: 10,
+      method: 7,
+      analysis: 6,
+      creativity: 4,
+      presentation: 9,
+      note: "Great logbook",
+    }
+  })
+}
+
+test "marks outlast a reload, and are saved whatever the hall's network does" with test_tabs {
+  play(() => {
+    admin = signed_in("admin")
+    (volcano, ann) = (listed(admin, "Volcano"), seated(admin, "ann"))
+    open_fair(admin)
+    tab = ann.client.open_tab("/visits/{volcano}")
+    mark(tab, [5, 6, 7, 8, 9])
+    tab.reload()
+    tab.set_network(each(:lost_request(1), :lost_reply(1)))
+    tab.click("Save score")
+    wait(45s)
+    expect tab.texts(css(".scored .total")) == ["35 / 50"]
+  })
+}
+
+test "a judge whose score arrives after the closing is told so" with test_tabs {
+  play(() => {
+    admin = signed_in("admin")
+    (volcano, ann) = (listed(admin, "Volcano"), seated(admin, "ann"))
+    open_fair(admin)
+    tab = ann.client.open_tab("/visits/{volcano}")
+    mark(tab, [5, 6, 7, 8, 9])
+    tab.set_network(:late_request(2s))
+    tab.click("Save score")
+    close_fair(admin)
+    expect becomes_true(10s, () => tab.has_text(css("body"), "so that wasn't saved"))
+    expect becomes_true(10s, () => not tab.is_visible("Save score"))
+  })
+}
+
+test "a judge who steps aside isn't dealt that project again" with test_tabs {
+  play(() => {
+    admin = signed_in("admin")
+    (volcano, ann) = (listed(admin, "Volcano"), seated(admin, "ann"))
+    open_fair(admin)
+    tab = ann.client.open_tab("/visits/{volcano}")
+    tab.click("Step aside")
+    tab.click("Yes, step aside")
+    expect tab.address() == "/" and admin.send(Server.visits.deal()) == 0
+    expect admin.open_tab("/projects/{volcano}").is_visible("Stepped aside")
+  })
+}
+
+test "a volunteer waits, and their list appears when they're dealt one" with test_tabs {
+  play(() => {
+    (admin, (client, id)) = (signed_in("admin"), invited("ann"))
+    tab = client.open_tab("/")
+    expect tab.has_text(css("main"), "Thanks for volunteering.") and not tab.is_visible("Projects")
+    admin.send(Server.panel.seat(id, []))
+    admin.send(Server.visits.send(listed(admin, "Volcano"), id))
+    expect becomes_true(5s, () => tab.is_visible("Volcano"))
   })
 }

@@ -9,6 +9,7 @@ import ./people_screen
 import ./project_screen
 import ./projects_screen
 import ./reset_screens
+import ./score_screen
 import ./settings_screen
 import ./sign_in { Welcome }
 

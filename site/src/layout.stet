@@ -1,5 +1,6 @@
 // What the screens share.
 import avatar { Avatar }
+import drafts
 import icons { Icon }
 import router
 import widgets/dialog
@@ -35,6 +36,7 @@ pub view Shell(children: view()) in Layout {
       <AccountMenu me={@me}/>
     </header>
     children()
+    <drafts.UnsavedDrafts/>
   </div>
 }
 
