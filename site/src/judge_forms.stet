@@ -15,6 +15,7 @@ pub view InviteDialog(on.close) {
   var chosen: List<School> = []
 
   <dialog.Dialog aria-label="New judge" on.close={on.close()}>
+    // allow(unchecked-edit): the schools start empty, and the server refuses a judge it already has.
     <form
       on.submit={
         await Server.panel.invite(form)
@@ -35,6 +36,7 @@ pub view SeatDialog(person: Person, on.close) {
   var chosen: List<School> = []
 
   <dialog.Dialog aria-label="New judge" on.close={on.close()}>
+    // allow(unchecked-edit): the schools start empty, and the server refuses a judge it already has.
     <form on.submit={await Server.panel.seat(person.id, form)}>
       <h2>"Add {person.name}"</h2>
       <SchoolsField chosen={@chosen} on.change={@chosen = value}/>
