@@ -42,3 +42,5 @@ The brief is silent on these. Each says what the app does for now.
 - A pasted project is left out if one with the same title, students and school is already listed.
 - The server holds one fair at a time. Starting a new one erases the projects and scores, and is refused while judging is open.
 - A judge can change a score while judging is open, but not erase it.
+- Places are decided on scores rounded to two decimals, as they're shown. An adjusted score isn't capped, so it can pass 50.
+- An unranked project's scores still help to measure its judges. Within a category, the places are that category's own, and the corrections are the whole fair's.

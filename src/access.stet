@@ -37,6 +37,20 @@ pub fn check_judging_is_open(db: State) {
 
 // ## Coordinators
 
+// No coordinator is ever put on the panel, but a judge's privacy doesn't rest on that.
+pub fn may_see_scores(db: State, staff: Staff) -> Bool {
+  db.fair.stage == :closed and not db.judges.has(staff.id)
+}
+
+// This is the only way to read a scorecard that isn't the caller's own.
+pub fn closed_scorecard(db: State, staff: Staff, key: VisitKey) -> Scorecard? {
+  claim if result is not none { db.fair.stage == :closed and not db.judges.has(staff.id) }
+
+  if not may_see_scores(db, staff) { return none }
+  stored = try db.scorecards.get(key)
+  stored.read(private_rows.read_as(stored.owner))?.card
+}
+
 pub fn check_not_closed(db: State) {
   if db.fair.stage == :closed {
     fail calls.invalid("Judging is closed. Reopen it before you change anything.")

@@ -75,6 +75,7 @@ fn set_up_users(name: Str) -> Customer {
       "/_calls/people/*",
       "/_calls/project_team/*",
       "/_calls/projects/*",
+      "/_calls/results/*",
       "/_calls/visits/*",
     ],
     refused: [(signed_out, "/_calls/account/me")],

@@ -10,6 +10,7 @@ import ./people
 import ./project_team
 import ./projects
 import ./reset
+import ./results
 import ./state { database }
 import ./visits
 
@@ -30,6 +31,7 @@ pub fn add(edit router: backend.Router) {
   project_team.add_routes(edit router)
   projects.add_routes(edit router)
   reset.add_routes(edit router)
+  results.add_routes(edit router)
   visits.add_routes(edit router)
   backend.add_sign_out(edit router, database)
   router.background(() => account_mail.send_codes(database))

@@ -1,0 +1,150 @@
+// What the coordinator sees once judging is closed. It's worked out from the scorecards each time,
+// and the rules keep those from changing.
+import fields
+import unicode
+import server/backend { Staff }
+import ../share/entries
+import ../share/rubric { Scorecard }
+import ../share/settings { Points, Settings }
+import ./access
+import ./account
+import ./leans { Lean, Verdict }
+import ./projects { ProjectRow }
+import ./ranking { Standing, Tally }
+import ./state { State }
+
+// Judges in different circles have no chain of shared projects between them.
+pub data JudgeLean { key id: Text, name: Text, lean: Points, shared: Int, circle: Int }
+
+pub data Results {
+  settings: Settings,
+  categories: List<Text>,
+  ranked: List<Standing>,
+  unranked: List<ProjectRow>,
+  judges: List<JudgeLean>,  // those who gave a score, with the most generous first
+}
+
+// Returns none unless judging is closed. With a `category`, the places are within that, though the
+// leans still come from the whole fair.
+export query get(staff: Staff, db: State, category: Text) -> Results? {
+  claim if succeeds and result is some(shown) {
+    every standing in shown.ranked { standing.project.scores >= db.fair.settings.minimum }
+  }
+
+  book = try Scorebook.open(staff, db)
+  settings = db.fair.settings
+  Results {
+    settings,
+    categories: entries.categories_of(book.projects.map(project => project.entry)),
+    ranked: ranking.rank(book.tallies().filter(tally => is_in(tally.entry, category)), settings),
+    unranked: book.projects.filter(
+      it => it.scored < settings.minimum and is_in(it.entry, category)
+    ),
+    judges: book.judge_leans(db),
+  }
+}
+
+fn is_in(entry: entries.Entry, category: Str) -> Bool {
+  category.is_empty() or unicode.name_key(entry.category) == unicode.name_key(category)
+}
+
+// `correction` is what's added to the judge's total.
+pub data CardRow {
+  key judge_id: Text,
+  judge: Text,
+  card: Scorecard,
+  total: Int,
+  correction: Points,
+  adjusted: Points,
+}
+
+pub CardRow is fields.Fields
+
+// `tally` is none for a project that nobody scored.
+pub data Breakdown { tally: Tally?, cards: List<CardRow> }
+
+// How one project's scores were arrived at. Returns none unless judging is closed.
+export query breakdown(staff: Staff, db: State, id: Text) -> Breakdown? {
+  book = try Scorebook.open(staff, db)
+  var cards = List<CardRow>()
+  for judge, judge_id in book.judge_ids {
+    card = access.closed_scorecard(db, staff, (id, judge_id)) else continue
+    correction = -leans.to_points(book.leans[judge].amount)
+    cards.push(CardRow {
+      judge_id,
+      judge: account.name_of(db, judge_id),
+      card,
+      total: card.total(),
+      correction,
+      adjusted: Points.units(100 * card.total()) + correction,
+    })
+  }
+
+  Breakdown {
+    tally: book.tallies().first_where(it => it.id == id),
+    cards: cards.sorted_by(row => copy row.judge),
+  }
+}
+
+// Every score of a closed fair. `verdicts` goes with `projects`, and `leans` with `judge_ids`.
+type Scorebook {
+  projects: List<ProjectRow>,
+  verdicts: List<List<Verdict>>,
+  judge_ids: List<Text>,
+  leans: List<Lean>,
+}
+
+fn Scorebook.open(staff: Staff, db: State) -> Scorebook? {
+  if not access.may_see_scores(db, staff) { return none }
+  judge_ids = db.judges.all().keys().filter(id => db.count_scored(db.visits_by(id)) > 0)
+  listed = projects.rows(staff, db)
+  verdicts = listed.map(project => db.visits_to(project.id).filter_map(key => {
+    card = try access.closed_scorecard(db, staff, key)
+    Verdict {
+      judge: judge_ids.find(key.1) else panic("a visit's judge is on the panel"),
+      total: card.total(),
+    }
+  }))
+
+  Scorebook {
+    projects: listed,
+    leans: leans.measure(verdicts, judge_ids.size),
+    verdicts,
+    judge_ids,
+  }
+}
+
+// There's one for each project that has a score.
+fn Scorebook.tallies(self) -> List<Tally> {
+  var found = List<Tally>()
+  for i, project in @projects {
+    verdicts = @verdicts[i]
+    if verdicts.is_empty() { continue }
+    found.push(Tally {
+      id: project.id,
+      number: project.number,
+      entry: project.entry,
+      scores: verdicts.size,
+      raw: leans.raw_score(verdicts),
+      adjusted: leans.adjusted_score(verdicts, @leans),
+    })
+  }
+
+  found
+}
+
+fn Scorebook.judge_leans(self, db: State) -> List<JudgeLean> {
+  var found = List<JudgeLean>()
+  for judge, id in @judge_ids {
+    Lean { amount, shared, circle } = @leans[judge]
+    found.push(JudgeLean {
+      id,
+      name: account.name_of(db, id),
+      lean: leans.to_points(amount),
+      shared,
+      circle,
+    })
+  }
+
+  found.sorted_by(it => (-it.lean.units, copy it.name))
+}
