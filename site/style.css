@@ -18,6 +18,8 @@ main.medium { max-width: 50rem }
   background: var(--graph-paper), color-mix(in srgb, var(--primary) 3%, var(--background));
 }
 .banner h1 { font-size: clamp(1.4rem, 4vw, 1.9rem) }
+@media print { .screen-only, .account-menu, .back-link { display: none } }
+.note { white-space: pre-line }
 .fields { --column-width: 11rem; --gap: 1rem }
 .badges, .picker { --gap: 0.35rem }
 .tally { display: inline-flex; align-items: center; gap: 0.6rem; white-space: nowrap; font-variant-numeric: tabular-nums }
@@ -26,6 +28,8 @@ main.medium { max-width: 50rem }
 /* A title with a picture or a number before it, and a line of small print under it. */
 .titled { display: flex; align-items: center; gap: 0.75rem; min-width: 0 }
 .titled > div { min-width: 0; overflow-wrap: anywhere }
+.titled a { color: inherit; text-decoration: none }
+.titled a:hover { text-decoration: underline }
 .titled strong { font-weight: 600 }
 .titled small { display: block; color: var(--muted-foreground); font-weight: 400 }
 

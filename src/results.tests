@@ -1,7 +1,10 @@
 import calls { Edit, Seen }
-import server/scenarios { TestClient, kill, start }
+import test_tabs { BrowserTab, css }
+import server/scenarios { TestClient, becomes_true, kill, start }
+import ../share/rubric { Scorecard }
 import ./account { signed_in }
 import ./fair
+import ./judging
 import ./main { play }
 import ./results
 import ./scenes { TestJudge, close_fair, listed, seated, status_seen }
@@ -96,5 +99,75 @@ test "a new fair has none of the last one's scores" {
     close_fair(admin)
     shown = admin.send(Server.results.get("")) else panic("judging is closed")
     expect shown.ranked.is_empty() and shown.judges.is_empty() and shown.unranked.size == 1
+  })
+}
+
+// ## Through the page
+
+fn column(tab: BrowserTab, position: Int) -> List<Text> {
+  tab.texts(css("tbody tr > :nth-child({position})"))
+}
+
+test "the results show both rankings, the close places and what isn't ranked" with test_tabs {
+  play(() => {
+    tab = SmallFair.judged().admin.open_tab("/results")
+    expect tab.is_visible("Scores stay sealed, even from you, until judging is closed.")
+    for step in ["Overview", "Close judging", "Close it"] { tab.click(step) }
+
+    expect tab.texts(css(".podium a")) == ["Kites", "Volcano", "Slime", "Worms"]
+    expect tab.texts(css(".podium .ribbon")) == ["1st", "2nd", "3rd", "3rd"]
+    expect tab.texts(css(".podium b")) == ["41.38", "38.38", "30.38", "30.38"]
+    expect tab.texts(css(".podium .badge")) == ["Close: Tied with #4", "Close: Tied with #3"]
+    expect tab.texts(css("tbody strong")) == ["Kites", "Volcano", "Slime", "Worms"]
+    expect column(tab, 2) == ["1st", "2nd", "Tied with #4 3rd", "Tied with #3 3rd"]
+    expect column(tab, 3) == ["41.38", "38.38", "30.38", "30.38"]
+    expect column(tab, 4) == ["2nd", "1st", "3rd", "4th"]
+    expect column(tab, 5) == ["39.50", "41.00", "31.50", "28.50"]
+    expect column(tab, 6) == ["Up 1", "Down 1", "Same", "Up 1"]
+    expect column(tab, 7) == ["2", "2", "2", "2"]
+    expect tab.texts(css(".unranked strong, .unranked .badge")) == ["Magnets", "1 score"]
+
+    tab.type("Category", "Earth")
+    expect tab.texts(css("tbody strong")) == ["Volcano", "Worms"]
+    expect column(tab, 2) == ["1st", "2nd"] and not tab.is_visible("Not ranked")
+  })
+}
+
+test "a wider margin flags more places, in each ranking" with test_tabs {
+  play(() => {
+    admin = SmallFair.judged().admin
+    _ = admin.send(Server.fair.save_settings(Edit.of(Settings {}, Settings { margin: 3.0 })))
+    close_fair(admin)
+    tab = admin.open_tab("/results")
+    expect column(tab, 2)[..2] == ["3.00 ahead of #1 1st", "3.00 behind #2 2nd"]
+    expect column(tab, 4) == ["Close 2nd", "Close 1st", "Close 3rd", "Close 4th"]
+
+    admin.send(Server.fair.open_judging(status_seen(admin)))
+    expect becomes_true(5s, () => not tab.is_visible("Kites"))
+  })
+}
+
+test "a project's breakdown has each judge's marks, correction and note" with test_tabs {
+  play(() => {
+    SmallFair { admin, ids, judges } = SmallFair.judged()
+    card = Scorecard {
+      question: 10,
+      method: 9,
+      analysis: 8,
+      creativity: 7,
+      presentation: 4,
+      note: "Shy at first",
+    }
+
+    _ = judges[2].client.send(
+      Server.judging.score(ids[1], Edit.of(some(scenes.card_of(38)), some(card)))
+    )
+    close_fair(admin)
+    tab = admin.open_tab("/results/{ids[1]}")
+    expect tab.texts(css("dd")) == ["39.50", "+1.88", "41.38"]
+    expect [2, 3, 4, 5, 6].map(position => column(tab, position)[1]) == ["10", "9", "8", "7", "4"]
+    expect column(tab, 7) == ["41", "38"] and column(tab, 8) == ["+0.38", "+3.38"]
+    expect column(tab, 9) == ["41.38", "41.38"]
+    expect tab.texts(css(".list p, .list small")) == ["Shy at first", "cy"]
   })
 }

@@ -3,12 +3,14 @@ import calls { CallError }
 import site
 import ./layout { Layout }
 import ./account_screen
+import ./breakdown_screen
 import ./home_screen
 import ./judges_screen
 import ./people_screen
 import ./project_screen
 import ./projects_screen
 import ./reset_screens
+import ./results_screen
 import ./score_screen
 import ./settings_screen
 import ./sign_in { Welcome }

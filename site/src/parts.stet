@@ -30,11 +30,18 @@ pub view ProjectHeading(number: Int, entry: Entry) {
   </div>
 }
 
-pub fn byline(entry: Entry) -> Text {
+fn byline(entry: Entry) -> Text {
   who = "{entry.students} · {entry.school}"
   if entry.category.is_empty() { who } else { "{who} · {entry.category}" }
 }
 
 pub view ClosedNotice() {
   <p class="alert">"Judging is closed. To change anything here, reopen it from the overview."</p>
+}
+
+pub view ProjectLink(number: Int, entry: Entry, ...a) {
+  <div class="titled">
+    <span class="table-number">"{number}"</span>
+    <div><a ...><strong>{entry.title}</strong></a><small>{entry.students}</small></div>
+  </div>
 }

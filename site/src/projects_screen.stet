@@ -2,9 +2,9 @@
 import icons { Icon }
 import extra/data_table { DataTable }
 import ../../src/fair
-import ../../src/projects { ProjectRow }
+import ../../src/projects
 import ./layout { Shell }
-import ./parts { ClosedNotice, Progress }
+import ./parts { ClosedNotice, Progress, ProjectLink }
 import ./paste_dialog { PasteDialog }
 import ./project_forms { NewProjectDialog }
 
@@ -42,7 +42,12 @@ view ProjectsScreen() at "/projects" in Shell {
     <DataTable table={@table} label="Projects" empty="No projects are listed yet.">
       view cell(row, field) {
         match field {
-          "entry.title" => <ProjectTitle row={row}/>
+          "entry.title" => <ProjectLink
+            number={row.number}
+            entry={row.entry}
+            class="row-link"
+            href="/projects/{row.id}"
+          />
           "scored" => <Progress done={row.scored} total={row.assigned}/>
           else => "{@table.cell_text(row, field)}"
         }
@@ -51,14 +56,4 @@ view ProjectsScreen() at "/projects" in Shell {
     if @is_adding { <NewProjectDialog on.close={@is_adding = false}/> }
     if @is_pasting { <PasteDialog on.close={@is_pasting = false}/> }
   </main>
-}
-
-view ProjectTitle(row: ProjectRow) {
-  <div class="titled">
-    <span class="table-number">"{row.number}"</span>
-    <div>
-      <a class="row-link" href="/projects/{row.id}"><strong>{row.entry.title}</strong></a>
-      <small>{row.entry.students}</small>
-    </div>
-  </div>
 }

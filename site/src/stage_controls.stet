@@ -1,6 +1,7 @@
 // Shows the fair's stage, and lets a coordinator move it on.
 import calls
 import icons { Icon }
+import router
 import widgets/dialog
 import ../../src/fair { Status }
 
@@ -20,6 +21,7 @@ pub view StageButton(status: Status) {
     detail = "Judges can't score until you reopen it."
     if await dialog.confirm("Close judging?", detail: detail, accept: "Close it") {
       await Server.fair.close_judging(@decision.seen)
+      router.push("/results")
     }
   }
 

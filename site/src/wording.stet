@@ -1,0 +1,26 @@
+// How figures are put into words.
+import ../../share/settings { Points }
+import ../../src/ranking { CloseCall }
+
+pub fn ordinal(place: Int) -> Text { "{place}{suffix(place % 100 / 10, place % 10)}" }
+
+table suffix(tens: Int, ones: Int) -> Str {
+  1 | _ => "th"
+  _ | 1 => "st"
+  _ | 2 => "nd"
+  _ | 3 => "rd"
+  _ | _ => "th"
+}
+
+expect [1, 2, 3, 4, 11, 12, 21, 113].map(it => ordinal(it)).join(" ")
+  == "1st 2nd 3rd 4th 11th 12th 21st 113th"
+
+pub fn signed(points: Points) -> Text {
+  if points > 0 { "+{points}" } else if points < 0 { "−{points.abs()}" } else { "{points}" }
+}
+
+pub fn closeness(call: CloseCall) -> Text {
+  if call.lead == 0 { return "Tied with #{call.rival_number}" }
+  side = if call.lead > 0 { "ahead of" } else { "behind" }
+  "{call.lead.abs()} {side} #{call.rival_number}"
+}
