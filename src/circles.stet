@@ -24,8 +24,15 @@ pub fn Circles.join(edit self, team: [Int]) {
 // The number of one judge in this judge's circle, which is the same for all of them.
 pub fn Circles.label(self, judge: Int) -> Int { @labels[judge] }
 
+// The judges who aren't in the largest circle.
+pub fn Circles.outsiders(self) -> List<Int> {
+  largest = @labels.max_by(label => @labels.count(other => other == label))
+  List.filled_by(@labels.size, judge => Int(judge)).filter(judge => some(@labels[judge]) != largest)
+}
+
 test "judges are linked through a chain of shared projects" {
   circles = Circles(6, [[0, 1], [3, 2], [4], [], [1, 2]])
   expect circles.label(each(1, 2, 3)) == circles.label(0)
   expect Set.of([circles.label(0), circles.label(4), circles.label(5)]).size == 3
+  expect circles.outsiders() == [4, 5]
 }

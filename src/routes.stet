@@ -5,6 +5,7 @@ import ./account
 import ./account_mail
 import ./fair
 import ./judging
+import ./overview
 import ./panel
 import ./people
 import ./project_team
@@ -26,6 +27,7 @@ pub fn add(edit router: backend.Router) {
   account.add_routes(edit router)
   fair.add_routes(edit router)
   judging.add_routes(edit router)
+  overview.add_routes(edit router)
   panel.add_routes(edit router)
   people.add_routes(edit router)
   project_team.add_routes(edit router)

@@ -2,9 +2,9 @@
 import ../../src/account
 import ../../src/fair
 import ../../src/judging
+import ./dashboard { Dashboard }
 import ./layout { Shell }
 import ./round { MyRound }
-import ./stage_controls { FairHeading, StageButton }
 
 view HomeScreen() at "/" in Shell {
   live me = await Server.account.me()
@@ -13,9 +13,7 @@ view HomeScreen() at "/" in Shell {
 
   <title>{@status.name}</title>
   if @me.is_coordinator {
-    <main class="flow">
-      <header><FairHeading status={@status}/><StageButton status={@status}/></header>
-    </main>
+    <Dashboard status={@status}/>
   } else {
     <MyRound round={@my_round} status={@status}/>
   }

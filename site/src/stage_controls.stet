@@ -12,21 +12,24 @@ pub view FairHeading(status: Status) {
   </hgroup>
 }
 
-pub view StageButton(status: Status) {
+pub view StageButton(status: Status, is_ready: Bool, closing_warning: Text) {
   live decision = calls.deciding_on(status)
 
   action close() {
     skip if running
 
-    detail = "Judges can't score until you reopen it."
-    if await dialog.confirm("Close judging?", detail: detail, accept: "Close it") {
+    if await dialog.confirm("Close judging?", detail: closing_warning, accept: "Close it") {
       await Server.fair.close_judging(@decision.seen)
       router.push("/results")
     }
   }
 
   match status.stage {
-    :setup => <button class="primary" on.click={await Server.fair.open_judging(@decision.seen)}>
+    :setup => <button
+      class="primary"
+      disabled={not is_ready}
+      on.click={await Server.fair.open_judging(@decision.seen)}
+    >
       <Icon name={icons.play}/>"Open judging"
     </button>
     :judging => <button class="primary" on.click={close()}>

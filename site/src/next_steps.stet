@@ -1,0 +1,100 @@
+// What needs the coordinator's attention, each with the button that deals with it.
+import widgets/toasts
+import ../../src/overview { Overview }
+import ../../src/panel { JudgeRow }
+import ../../src/projects { ProjectRow }
+import ../../src/visits
+
+pub view NextSteps(now: Overview) {
+  live short = now.projects.filter(project => project.assigned < now.settings.visits_each)
+  live present = now.judges.filter(judge => not judge.is_away)
+
+  <ul class="steps">
+    if now.projects.is_empty() {
+      <Step
+        title="List the projects"
+        detail="Add them one at a time, or paste them from a spreadsheet."
+      >
+        <a class="button" href="/projects">"Go to projects"</a>
+      </Step>
+    }
+    if @present.is_empty() {
+      <Step title="Choose the judges" detail="Invite them, and say which schools are their own.">
+        <a class="button" href="/judges">"Go to judges"</a>
+      </Step>
+    } else if not @short.is_empty() {
+      <DealStep short={@short} visits_each={now.settings.visits_each}/>
+    }
+    <EvenOutStep present={@present}/>
+    if not now.unlinked.is_empty() {
+      <Step
+        title="Some judges can't be compared with the rest"
+        detail="No shared project links {now.unlinked.join(", ")} to the other judges. Send one of them to a project that the others visit."
+      >
+        <a class="button" href="/projects">"Choose a project"</a>
+      </Step>
+    }
+  </ul>
+}
+
+view Step(title: Str, detail: Str, children: view()) {
+  <li><div><strong>{title}</strong><p class="muted">{detail}</p></div>children()</li>
+}
+
+const numbers_shown = 12
+
+view DealStep(short: List<ProjectRow>, visits_each: Int) {
+  live numbers =
+    short[..min(short.size, numbers_shown)].map(project => "#{project.number}").join(", ")
+  live rest = if short.size > numbers_shown { " and {short.size - numbers_shown} more" } else { "" }
+
+  action deal() {
+    skip if running
+
+    added = await Server.visits.deal()
+    if added == 0 {
+      toasts.show(
+        "No judge who's here can take those projects. Add one from another school.",
+        kind: :warning,
+      )
+    } else {
+      toasts.show("Dealt {added.with_noun("visit", "visits")}.", kind: :success)
+    }
+  }
+
+  <Step
+    title="{short.size.with_noun("project has", "projects have")} fewer than {visits_each} judges"
+    detail="{@numbers}{@rest}"
+  >
+    <button on.click={deal()}>"Deal visits"</button>
+  </Step>
+}
+
+view EvenOutStep(present: List<JudgeRow>) {
+  action even_out() {
+    skip if running
+
+    moved = await Server.visits.even_out()
+    if moved == 0 {
+      toasts.show(
+        "None can be moved. They were picked by hand, or no less busy judge may take them.",
+        kind: :warning,
+      )
+    } else {
+      toasts.show("Moved {moved.with_noun("visit", "visits")}.", kind: :success)
+    }
+  }
+
+  busiest = present.filter(judge => judge.scored < judge.assigned).max_by(judge => judge.assigned)
+    else return
+  idlest = present.min_by(judge => judge.assigned) else return
+
+  if busiest.assigned - idlest.assigned >= 2 {
+    <Step
+      title="The judges' loads are uneven"
+      detail="{busiest.name} has {busiest.assigned} visits, and {idlest.name} has {idlest.assigned}."
+    >
+      <button on.click={even_out()}>"Even them out"</button>
+    </Step>
+  }
+}
