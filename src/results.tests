@@ -171,3 +171,36 @@ test "a project's breakdown has each judge's marks, correction and note" with te
     expect tab.texts(css(".list p, .list small")) == ["Shy at first", "cy"]
   })
 }
+
+test "the charts draw each judge's lean, and each project's move" with test_tabs {
+  play(() => {
+    admin = SmallFair.judged().admin
+    close_fair(admin)
+    tab = admin.open_tab("/results")
+    expect tab.texts(css(".leans .name, .leans b"))
+      == ["ann", "+5.63", "bo", "−0.38", "cy", "−3.38"]
+    expect tab.texts(css(".leans small"))
+      == ["Unsure: 2 shared projects", "3 shared projects", "3 shared projects"]
+    expect tab.attribute(css("li:first-child .generous"), "style") == "width: 50%;"
+    expect tab.attribute(css("li:last-child .harsh"), "style") == "width: 30%;"
+
+    expect tab.texts(css(".before .rung")) == ["1st", "2nd", "3rd", "4th"]
+    expect tab.texts(css(".after .rung")) == ["1st Kites", "2nd Volcano", "3rd Slime", "3rd Worms"]
+    expect tab.attribute(css("path.fell"), "d") == "M0 5 C50 5 50 15 100 15"
+    expect tab.count(css(".alert")) == 0
+  })
+}
+
+test "the results warn of judges who scored nothing in common" with test_tabs {
+  play(() => {
+    admin = SmallFair.judged().admin
+    rockets = listed(admin, "Rockets")
+    for judge in [seated(admin, "di"), seated(admin, "ed")] {
+      admin.send(Server.visits.send(rockets, judge.id))
+      judge.score(rockets, 20)
+    }
+
+    close_fair(admin)
+    expect admin.open_tab("/results").has_text(css(".alert"), "The judges form 2 groups")
+  })
+}

@@ -3,6 +3,7 @@ import icons { Icon }
 import ../../share/rubric { top_total }
 import ../../src/ranking { Standing }
 import ../../src/results { Results }
+import ./charts { LeanChart, MovesChart }
 import ./layout { Shell }
 import ./parts { ProjectLink }
 import ./ranking_table { RankingTable }
@@ -10,6 +11,7 @@ import ./wording { closeness, ordinal }
 
 view ResultsScreen(edit category: Text = "") at "/results" in Shell {
   live found = await Server.results.get(@category)
+  live circle_count = Set.of((@found?.judges else []).map(judge => judge.circle)).size
 
   <title>"Results"</title>
   <main class="flow">
@@ -23,8 +25,18 @@ view ResultsScreen(edit category: Text = "") at "/results" in Shell {
           </select>
         }
       </header>
+      if @circle_count > 1 {
+        <p class="alert warning">
+          "The judges form {@circle_count} groups that scored no project in common, so the correction can't compare one group with another. To link them, reopen judging and send a judge across."
+        </p>
+      }
       <Rankings shown={shown}/>
       if not shown.unranked.is_empty() { <Unranked shown={shown}/> }
+      if not shown.ranked.is_empty() {
+        <div class="columns">
+          <LeanChart judges={shown.judges}/><MovesChart ranked={shown.ranked}/>
+        </div>
+      }
     } else {
       <h1>"Results"</h1>
       <div class="empty">
