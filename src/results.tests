@@ -1,4 +1,5 @@
 import calls { Edit, Seen }
+import csv
 import test_tabs { BrowserTab, css }
 import server/scenarios { TestClient, becomes_true, kill, start }
 import ../share/rubric { Scorecard }
@@ -202,5 +203,23 @@ test "the results warn of judges who scored nothing in common" with test_tabs {
 
     close_fair(admin)
     expect admin.open_tab("/results").has_text(css(".alert"), "The judges form 2 groups")
+  })
+}
+
+test "the download has every project, and no place for one that's under the minimum"
+    with test_tabs {
+  play(() => {
+    admin = SmallFair.judged().admin
+    close_fair(admin)
+    tab = admin.open_tab("/results")
+    tab.click("Download")
+    rows = csv.rows(tab.downloads()[0].text(), ',')
+    expect rows[1..].map(cells => cells.join(",")) == [
+      "2,Kites,Mia,Oak,Physics,2,1,41.38,,2,39.50,",
+      "1,Volcano,Mia,Oak,Earth,2,2,38.38,,1,41.00,",
+      "3,Slime,Mia,Oak,physics ,2,3,30.38,Tied with #4,3,31.50,",
+      "4,Worms,Mia,Oak,Earth,2,3,30.38,Tied with #3,4,28.50,",
+      "5,Magnets,Mia,Oak,Physics,1,Not ranked,,,Not ranked,,",
+    ]
   })
 }

@@ -1,4 +1,5 @@
 // The rankings of a closed fair.
+import browser
 import icons { Icon }
 import ../../share/rubric { top_total }
 import ../../src/ranking { Standing }
@@ -7,6 +8,7 @@ import ./charts { LeanChart, MovesChart }
 import ./layout { Shell }
 import ./parts { ProjectLink }
 import ./ranking_table { RankingTable }
+import ./results_sheet
 import ./wording { closeness, ordinal }
 
 view ResultsScreen(edit category: Text = "") at "/results" in Shell {
@@ -24,6 +26,7 @@ view ResultsScreen(edit category: Text = "") at "/results" in Shell {
             for name in shown.categories { <option value={name}>{name}</option> }
           </select>
         }
+        <TakeAway shown={shown} category={@category}/>
       </header>
       if @circle_count > 1 {
         <p class="alert warning">
@@ -46,6 +49,17 @@ view ResultsScreen(edit category: Text = "") at "/results" in Shell {
       </div>
     }
   </main>
+}
+
+view TakeAway(shown: Results, category: Str) {
+  live file_name = "{if category.is_empty() { "All" } else { category }} results.csv"
+
+  <div class="row screen-only">
+    <button on.click={Files.download(File([results_sheet.write(shown)], @file_name))}>
+      <Icon name={icons.download}/>"Download"
+    </button>
+    <button on.click={Window.print()}><Icon name={icons.printer}/>"Print"</button>
+  </div>
 }
 
 view Rankings(shown: Results) {
