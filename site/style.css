@@ -5,7 +5,7 @@
 
 :root {
   --radius: 0.6rem;
-  --grid-line: color-mix(in srgb, var(--primary) 9%, transparent);
+  --grid-line: color-mix(in srgb, var(--primary) 7%, transparent);
   --graph-paper:
     linear-gradient(var(--grid-line) 1px, transparent 1px) 0 0 / 1.25rem 1.25rem,
     linear-gradient(90deg, var(--grid-line) 1px, transparent 1px) 0 0 / 1.25rem 1.25rem;
@@ -20,6 +20,9 @@ main.medium { max-width: 50rem }
 .banner h1 { font-size: clamp(1.4rem, 4vw, 1.9rem) }
 @media print { .screen-only, .account-menu, .back-link { display: none } }
 .note { white-space: pre-line }
+input.short { max-width: 7rem }
+.wide-dialog { width: 42rem }
+.pasted { max-height: 40vh; white-space: pre }
 .fields { --column-width: 11rem; --gap: 1rem }
 .badges, .picker { --gap: 0.35rem }
 .tally { display: inline-flex; align-items: center; gap: 0.6rem; white-space: nowrap; font-variant-numeric: tabular-nums }
@@ -51,7 +54,7 @@ main.medium { max-width: 50rem }
 }
 .welcome > :first-child { max-width: 27rem }
 .welcome h1 { font-size: clamp(1.8rem, 5vw, 2.5rem) }
-.welcome .card { background: var(--card) }
+.welcome .card { margin: 0; background: var(--card) }
 .emblem { width: 3.5rem; height: 3.5rem; color: var(--primary-text) }
 .lead { font-size: 1.3rem }
 .sign-in { width: 100%; max-width: 24rem; margin-inline: auto }

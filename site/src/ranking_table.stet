@@ -10,12 +10,12 @@ pub view RankingTable(ranked: List<Standing>) {
     data_table.column("project.entry.title", "Project", cell_class: "wrap", also_shows: [
       "project.number", "project.entry.students",
     ]),
-    data_table.column("adjusted.place", "Place", searchable: false),
-    data_table.column("project.adjusted", "Adjusted", searchable: false),
-    data_table.column("raw.place", "Raw place", searchable: false),
-    data_table.column("project.raw", "Raw", searchable: false),
-    data_table.column("move", "Change", has_data: false),
-    data_table.column("project.scores", "Visits", searchable: false),
+    data_table.column("adjusted.place", "Place", width: 210, searchable: false),
+    data_table.column("project.adjusted", "Adjusted", width: 105, searchable: false),
+    data_table.column("raw.place", "Raw place", width: 135, searchable: false),
+    data_table.column("project.raw", "Raw", width: 85, searchable: false),
+    data_table.column("move", "Change", width: 120, has_data: false),
+    data_table.column("project.scores", "Visits", width: 75, searchable: false),
   ]
   live table = data_table.table(
     ranked,
@@ -26,7 +26,7 @@ pub view RankingTable(ranked: List<Standing>) {
   )
 
   <div class="screen-only"><data_table.Search table={@table}/></div>
-  <data_table.Table table={@table} label="Rankings">
+  <data_table.Table table={@table} label="Rankings" class="rankings">
     view cell(standing, field) {
       project = standing.project
       match field {
