@@ -66,3 +66,16 @@ test "a coordinator is told when schools keep judges apart, or leave projects sh
     expect tab.has_text(css(".toasts"), "No judge who's here can take those projects.")
   })
 }
+
+test "a coordinator sees who is waiting to judge, and where each judge has yet to go"
+    with test_tabs {
+  play(() => {
+    (admin, _) = (SmallFair.judged().admin, account.joined("di"))
+    tab = admin.open_tab("/")
+    expect tab.is_visible("1 volunteer is waiting")
+    tab.click("See who")
+    expect tab.texts(css(".list small")) == ["di@example.com"]
+    expect tab.texts(css(".to-visit")) == ["", "#5", ""]
+    expect tab.texts(css(".tally")) == ["3 of 3", "3 of 4", "3 of 3"]
+  })
+}

@@ -19,6 +19,7 @@ pub data JudgeRow {
   is_away: Bool,
   assigned: Int,
   scored: Int,
+  to_visit: List<Int>,  // the numbers of the projects that they haven't scored
 }
 
 pub JudgeRow is fields.Fields
@@ -37,6 +38,9 @@ pub fn rows(_: Staff, db: State) -> List<JudgeRow> {
       is_away: judge.is_away,
       assigned: visits.size,
       scored: db.count_scored(visits),
+      to_visit: visits
+        .filter(key => not db.scorecards.has(key))
+        .filter_map(key => db.projects.get(key.0)?.number),
     })
   }
 

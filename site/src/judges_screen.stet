@@ -11,6 +11,7 @@ import ../../src/projects
 import ./judge_forms { InviteDialog, SchoolsDialog, SeatDialog }
 import ./layout { Shell }
 import ./parts { Progress }
+import ./wording { project_numbers }
 
 view JudgesScreen() at "/judges" in Shell {
   live judges = await Server.panel.list()
@@ -20,7 +21,8 @@ view JudgesScreen() at "/judges" in Shell {
   live columns = [
     data_table.column("name", "Judge"),
     data_table.column("schools", "Own schools", sortable: false, cell_class: "wrap"),
-    data_table.column("assigned", "Visits scored"),
+    data_table.column("to_visit", "Still to visit", sortable: false, cell_class: "wrap"),
+    data_table.column("scored", "Visits scored"),
     data_table.actions_column("Changes"),
   ]
   live table = data_table.table(@judges, judge => judge.id, @columns)
@@ -47,7 +49,8 @@ view JudgesScreen() at "/judges" in Shell {
         match field {
           "name" => <JudgeName judge={judge}/>
           "schools" => <OwnSchools judge={judge} entered={@known.entered_schools}/>
-          "assigned" => <Progress done={judge.scored} total={judge.assigned}/>
+          "to_visit" => <span class="to-visit">{project_numbers(judge.to_visit)}</span>
+          "scored" => <Progress done={judge.scored} total={judge.assigned}/>
           else => <JudgeMenu judge={judge} on.edit={@editing_id = judge.id}/>
         }
       }

@@ -2,12 +2,16 @@
 import widgets/toasts
 import ../../src/overview { Overview }
 import ../../src/panel { JudgeRow }
+import ../../src/people
 import ../../src/projects { ProjectRow }
 import ../../src/visits
+import ./wording { project_numbers }
 
 pub view NextSteps(now: Overview) {
   live short = now.projects.filter(project => project.assigned < now.settings.visits_each)
   live present = now.judges.filter(judge => not judge.is_away)
+  live everyone = Server.people.list()
+  live volunteers = @everyone?.count(person => person.is_volunteer) else 0
 
   <ul class="steps">
     if now.projects.is_empty() {
@@ -25,6 +29,14 @@ pub view NextSteps(now: Overview) {
     } else if not @short.is_empty() {
       <DealStep short={@short} visits_each={now.settings.visits_each}/>
     }
+    if @volunteers > 0 {
+      <Step
+        title="{@volunteers.with_noun("volunteer is", "volunteers are")} waiting"
+        detail="They get no projects until they're on the panel."
+      >
+        <a class="button" href="/judges">"See who"</a>
+      </Step>
+    }
     <EvenOutStep present={@present}/>
     if not now.unlinked.is_empty() {
       <Step
@@ -41,13 +53,7 @@ view Step(title: Str, detail: Str, children: view()) {
   <li><div><strong>{title}</strong><p class="muted">{detail}</p></div>children()</li>
 }
 
-const numbers_shown = 12
-
 view DealStep(short: List<ProjectRow>, visits_each: Int) {
-  live numbers =
-    short[..min(short.size, numbers_shown)].map(project => "#{project.number}").join(", ")
-  live rest = if short.size > numbers_shown { " and {short.size - numbers_shown} more" } else { "" }
-
   action deal() {
     skip if running
 
@@ -64,7 +70,7 @@ view DealStep(short: List<ProjectRow>, visits_each: Int) {
 
   <Step
     title="{short.size.with_noun("project has", "projects have")} fewer than {visits_each} judges"
-    detail="{@numbers}{@rest}"
+    detail={project_numbers(short.map(project => project.number))}
   >
     <button on.click={deal()}>"Deal visits"</button>
   </Step>

@@ -24,3 +24,16 @@ pub fn closeness(call: CloseCall) -> Text {
   side = if call.lead > 0 { "ahead of" } else { "behind" }
   "{call.lead.abs()} {side} #{call.rival_number}"
 }
+
+const most_numbers = 12
+
+pub fn project_numbers(numbers: [Int]) -> Text {
+  listed = numbers[..min(numbers.size, most_numbers)].map(number => "#{number}").join(", ")
+  if numbers.size > most_numbers {
+    "{listed} and {numbers.size - most_numbers} more"
+  } else {
+    listed
+  }
+}
+
+expect project_numbers(List.filled_by(14, i => i + 1)).ends_with("#11, #12 and 2 more")
