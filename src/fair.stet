@@ -4,7 +4,6 @@ import server/backend { Staff, User }
 import ../share/settings { Settings }
 import ../share/stages { Stage }
 import ./access
-import ./projects
 import ./state { State }
 
 pub data Status { name: Text, stage: Stage, revision: Int }
@@ -46,7 +45,10 @@ export mutation start_over(_: Staff, edit db: State, seen: Seen<Status>) {
     fail calls.invalid("Close judging before you start a new fair.")
   }
 
-  for id in db.projects.all().keys() { projects.erase(edit db, id) }
+  db.scorecards.clear()
+  db.visits.clear()
+  db.exclusions.clear()
+  db.projects.clear()
   db.last_number = 0
   move_to(edit db, :setup)
 }

@@ -6,6 +6,7 @@ import ./main { play }
 import ./panel
 import ./scenes { close_fair, listed, open_fair, seated, status_seen }
 import ./visits { Assignment }
+import ./projects
 
 with scenarios
 

@@ -6,7 +6,7 @@ import server/backend { Staff, Tx }
 import ../share/entries { Entry }
 import ../share/schools
 import ./access
-import ./state { Project, State }
+import ./state { Project, State, VisitKey }
 import ./take_back
 
 pub data ProjectRow { key id: Text, number: Int, entry: Entry, assigned: Int, scored: Int }
@@ -95,8 +95,19 @@ export mutation remove(_: Staff, edit db: State, seen: Seen<ProjectRow>) {
   erase(edit db, id)
 }
 
-pub fn erase(edit db: State, id: Str) {
-  for key in db.visits_to(id) {
+fn erase(edit db: State, id: Str) {
+  claim every left: VisitKey {
+    if db.visits.has(left) { left.0 != id }
+  }
+
+  keys = db.visits_to(id)
+  for done, key in keys {
+    invariant every left: VisitKey {
+      if db.visits.has(left) { (old db).visits.has(left) }
+    }
+
+    invariant every i in 0..done { not db.visits.has(keys[i]) }
+
     db.scorecards.remove(key)
     db.visits.remove(key)
   }

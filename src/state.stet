@@ -72,10 +72,20 @@ pub const store_options: saved_state.Options = saved_state.Options {
 }
 
 pub fn State.visits_to(self, project_id: Str) -> List<VisitKey> {
+  claim every key in result { key.0 == project_id and @visits.has(key) }
+  claim every key: VisitKey {
+    if key.0 == project_id and @visits.has(key) { result.has(key) }
+  }
+
   @visits.all().under(project_id).keys()
 }
 
 pub fn State.visits_by(self, judge_id: Str) -> List<VisitKey> {
+  claim every key in result { key.1 == judge_id and @visits.has(key) }
+  claim every key: VisitKey {
+    if key.1 == judge_id and @visits.has(key) { result.has(key) }
+  }
+
   @visits.all_with_key(it => it.judge, judge_id).keys()
 }
 

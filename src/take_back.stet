@@ -12,7 +12,21 @@ pub fn unscored(edit db: State, keys: [VisitKey]) {
 // Takes back those of these visits that now pair a judge with their own school. A score is never
 // thrown away as a side effect, so this refuses if one of them has been scored.
 pub fn own_school_visits(edit db: State, keys: [VisitKey]) {
-  for key in keys {
+  claim if succeeds {
+    every left: VisitKey {
+      if db.visits.has(left) {
+        (old db).visits.has(left) and (not keys.has(left) or db.is_impartial(left))
+      }
+    }
+  }
+
+  for done, key in keys {
+    invariant every left: VisitKey {
+      if db.visits.has(left) { (old db).visits.has(left) }
+    }
+
+    invariant every i in 0..done { not db.visits.has(keys[i]) or db.is_impartial(keys[i]) }
+
     if db.is_impartial(key) { continue }
     if db.scorecards.has(key) {
       (name, number) = (account.name_of(db, key.1), db.projects.get(key.0)?.number else 0)
