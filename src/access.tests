@@ -42,6 +42,10 @@ test "nobody can tell what a judge has scored, but for a coordinator once it's c
     with scenarios {
   set_time_limit(5m)
   closes = each(false, true)
+
+  // Each outsider tries every write, and a coordinator who closes judging is meant to see the
+  // scores.
+  telling: [Str] = if closes { [] } else { ["POST /_calls/fair/close_judging"] }
   two_worlds.run(play, worlds => {
     admin = signed_in("admin")
     (volcano, ann, bo) = (listed(admin, "Volcano"), seated(admin, "ann"), seated(admin, "bo"))
@@ -57,7 +61,7 @@ test "nobody can tell what a judge has scored, but for a coordinator once it's c
 
     bo.score(volcano, 30)
     if closes { close_fair(admin) }
-  })
+  }, except: telling)
 }
 
 // This is called for each of two users, on one server.
