@@ -1,0 +1,118 @@
+#!/usr/bin/env python3
+"""Runs a fair of 1,000 projects and 100 judges through the built server, from paste to results."""
+import http.client
+import json
+import os
+import re
+import subprocess
+import tempfile
+import time
+import uuid
+
+PROJECTS, JUDGES, SCHOOLS = 1000, 100, 20
+PORT = int(os.environ["PORT"])
+PASSWORD = "a-long-test-password"
+CRITERIA = ["question", "method", "analysis", "creativity", "presentation"]
+
+
+class Client:
+    """Each has an address of its own, as each judge's phone would, since sign-ins are rationed."""
+
+    def __init__(self, number):
+        self.address, self.cookie = f"127.0.0.{number + 1}", ""
+
+    def call(self, export, /, **arguments):
+        connection = http.client.HTTPConnection("127.0.0.1", PORT, 60, (self.address, 0))
+        connection.request("POST", f"/_calls/{export}", json.dumps(arguments), {
+            "Content-Type": "application/json",
+            "Origin": f"http://127.0.0.1:{PORT}",
+            "Idempotency-Key": str(uuid.uuid4()),
+            "Cookie": self.cookie,
+        })
+        reply = connection.getresponse()
+        body = reply.read()
+        connection.close()
+        assert reply.status == 200, (export, reply.status, body)
+        cookies = reply.headers.get_all("Set-Cookie") or []
+        self.cookie = "; ".join(cookie.split(";")[0] for cookie in cookies) or self.cookie
+        return json.loads(body)
+
+
+def wait_for(find):
+    for _ in range(3000):
+        if found := find():
+            return found
+        time.sleep(0.02)
+    raise TimeoutError
+
+
+def is_up():
+    try:
+        http.client.HTTPConnection("127.0.0.1", PORT).connect()
+        return True
+    except ConnectionRefusedError:
+        return False
+
+
+def worth(number):
+    return 20 + number % 21
+
+
+def accept_invitation(number, log_path):
+    email = f"judge{number}@example.com"
+    link = re.escape(email) + r".*?/reset#([\w-]+)"
+    code = wait_for(lambda: re.search(link, open(log_path).read(), re.S))[1]
+    judge = Client(number + 1)
+    judge.call("reset/set_password", code=code, password=PASSWORD)
+    judge.call("account/sign_in", email=email, password=PASSWORD)
+    return judge
+
+
+def score_round(judge, number):
+    visits = judge.call("judging/my_round")["visits"]
+    assert 29 <= len(visits) <= 31
+    for visit in visits:
+        assert visit["entry"]["school"] != f"School {number % SCHOOLS}"
+        total = worth(visit["number"]) + number % 13 - 6
+        card = {name: (total + i) // 5 for i, name in enumerate(CRITERIA)}
+        judge.call("judging/score", id=visit["project_id"], change={"was": None, "now": card})
+
+
+def run_fair(log_path):
+    admin = Client(0)
+    admin.call("account/sign_in", email="admin@example.com", password=PASSWORD)
+    entries = [
+        {"title": f"Project {i}", "students": "Mia", "school": f"School {i % SCHOOLS}"}
+        for i in range(PROJECTS)
+    ]
+    assert admin.call("projects/add_all", pasted=entries) == PROJECTS
+    for i in range(JUDGES):
+        schools = [f"school {i % SCHOOLS}"]
+        admin.call("panel/invite", name=f"Judge {i}", email=f"judge{i}@example.com", schools=schools)
+
+    assert admin.call("visits/deal") == 3 * PROJECTS
+    assert admin.call("overview/get")["unlinked"] == []
+    admin.call("fair/open_judging", seen=admin.call("fair/status"))
+    for i in range(JUDGES):
+        score_round(accept_invitation(i, log_path), i)
+
+    admin.call("fair/close_judging", seen=admin.call("fair/status"))
+    ranked = admin.call("results/get", category="")["ranked"]
+    assert len(ranked) == PROJECTS
+    for standing in ranked:
+        own = worth(standing["project"]["number"])
+        better = sum(worth(number) > own for number in range(1, PROJECTS + 1))
+        assert standing["adjusted"]["place"] == better + 1, standing
+
+
+with tempfile.TemporaryDirectory() as folder, open(f"{folder}/log", "w") as log:
+    settings = {"ADMIN_EMAIL": "admin@example.com", "ADMIN_PASSWORD": PASSWORD, "SMTP": "log"}
+    server = subprocess.Popen(
+        os.environ["PROGRAM"], cwd=folder, env=os.environ | settings, stdout=log, stderr=log
+    )
+    try:
+        wait_for(is_up)
+        run_fair(log.name)
+    finally:
+        server.terminate()
+        server.wait()
