@@ -11,6 +11,12 @@
     linear-gradient(90deg, var(--grid-line) 1px, transparent 1px) 0 0 / 1.25rem 1.25rem;
 }
 
+/* On a tablet, the bar has no room for the links' icons or the user's name. */
+.brand { white-space: nowrap }
+@media (48rem <= width < 62rem) {
+  .shell > header nav svg, .account-menu .wide-only { display: none }
+}
+
 main.medium { max-width: 50rem }
 .back-link { display: inline-flex; align-items: center; gap: 0.35rem; width: fit-content; text-decoration: none }
 .banner {

@@ -118,14 +118,15 @@ test "the results show both rankings, the close places and what isn't ranked" wi
     expect tab.texts(css(".podium a")) == ["Kites", "Volcano", "Slime", "Worms"]
     expect tab.texts(css(".podium .ribbon")) == ["1st", "2nd", "3rd", "3rd"]
     expect tab.texts(css(".podium b")) == ["41.38", "38.38", "30.38", "30.38"]
-    expect tab.texts(css(".podium .badge")) == ["Close: Tied with #4", "Close: Tied with #3"]
+    expect tab.texts(css(".podium .badge"))
+      == ["Close: Tied with project 4", "Close: Tied with project 3"]
     expect tab.texts(css("tbody strong")) == ["Kites", "Volcano", "Slime", "Worms"]
-    expect column(tab, 2) == ["1st", "2nd", "Tied with #4 3rd", "Tied with #3 3rd"]
+    expect column(tab, 2) == ["1st", "2nd", "3rd", "3rd"]
+    expect tab.texts(css("tbody .badge")) == tab.texts(css(".podium .badge"))
     expect column(tab, 3) == ["41.38", "38.38", "30.38", "30.38"]
     expect column(tab, 4) == ["2nd", "1st", "3rd", "4th"]
     expect column(tab, 5) == ["39.50", "41.00", "31.50", "28.50"]
     expect column(tab, 6) == ["Up 1", "Down 1", "Same", "Up 1"]
-    expect column(tab, 7) == ["2", "2", "2", "2"]
     expect tab.texts(css(".unranked strong, .unranked .badge")) == ["Magnets", "1 score"]
 
     tab.type("Category", "Earth")
@@ -140,7 +141,8 @@ test "a wider margin flags more places, in each ranking" with test_tabs {
     _ = admin.send(Server.fair.save_settings(Edit.of(Settings {}, Settings { margin: 3.0 })))
     close_fair(admin)
     tab = admin.open_tab("/results")
-    expect column(tab, 2)[..2] == ["3.00 ahead of #1 1st", "3.00 behind #2 2nd"]
+    expect tab.texts(css("tbody .badge.warning"))[..2]
+      == ["Close: 3.00 ahead of project 1", "Close: 3.00 behind project 2"]
     expect column(tab, 4) == ["Close 2nd", "Close 1st", "Close 3rd", "Close 4th"]
 
     admin.send(Server.fair.open_judging(status_seen(admin)))
@@ -217,8 +219,8 @@ test "the download has every project, and no place for one that's under the mini
     expect rows[1..].map(cells => cells.join(",")) == [
       "2,Kites,Mia,Oak,Physics,2,1,41.38,,2,39.50,",
       "1,Volcano,Mia,Oak,Earth,2,2,38.38,,1,41.00,",
-      "3,Slime,Mia,Oak,physics ,2,3,30.38,Tied with #4,3,31.50,",
-      "4,Worms,Mia,Oak,Earth,2,3,30.38,Tied with #3,4,28.50,",
+      "3,Slime,Mia,Oak,physics ,2,3,30.38,Tied with project 4,3,31.50,",
+      "4,Worms,Mia,Oak,Earth,2,3,30.38,Tied with project 3,4,28.50,",
       "5,Magnets,Mia,Oak,Physics,1,Not ranked,,,Not ranked,,",
     ]
   })

@@ -39,9 +39,9 @@ pub view ClosedNotice() {
   <p class="alert">"Judging is closed. To change anything here, reopen it from the overview."</p>
 }
 
-pub view ProjectLink(number: Int, entry: Entry, ...a) {
+pub view ProjectLink(number: Int, entry: Entry, children: view(), ...a) {
   <div class="titled">
     <span class="table-number">"{number}"</span>
-    <div><a ...><strong>{entry.title}</strong></a><small>{entry.students}</small></div>
+    <div><a ...><strong>{entry.title}</strong></a><small>{entry.students}</small>children()</div>
   </div>
 }

@@ -10,12 +10,11 @@ pub view RankingTable(ranked: List<Standing>) {
     data_table.column("project.entry.title", "Project", cell_class: "wrap", also_shows: [
       "project.number", "project.entry.students",
     ]),
-    data_table.column("adjusted.place", "Place", width: 210, searchable: false),
-    data_table.column("project.adjusted", "Adjusted", width: 105, searchable: false),
-    data_table.column("raw.place", "Raw place", width: 135, searchable: false),
-    data_table.column("project.raw", "Raw", width: 85, searchable: false),
-    data_table.column("move", "Change", width: 120, has_data: false),
-    data_table.column("project.scores", "Visits", width: 75, searchable: false),
+    data_table.column("adjusted.place", "Place", width: 85, searchable: false),
+    data_table.column("project.adjusted", "Adjusted", width: 95, searchable: false),
+    data_table.column("raw.place", "Raw place", width: 125, searchable: false),
+    data_table.column("project.raw", "Raw", width: 75, searchable: false),
+    data_table.column("move", "Change", width: 110, numeric: true, has_data: false),
   ]
   live table = data_table.table(
     ranked,
@@ -35,30 +34,26 @@ pub view RankingTable(ranked: List<Standing>) {
           entry={project.entry}
           class="row-link"
           href="/results/{project.id}"
-        />
-        "adjusted.place" => <Place placing={standing.adjusted} is_main={true}/>
+        >
+          if standing.adjusted.close_call is some(call) {
+            <span class="badge warning">"Close: {closeness(call)}"</span>
+          }
+        </ProjectLink>
+        "adjusted.place" => <b>{ordinal(standing.adjusted.place)}</b>
         "project.adjusted" => <b>"{project.adjusted}"</b>
-        "raw.place" => <Place placing={standing.raw} is_main={false}/>
+        "raw.place" => <RawPlace placing={standing.raw}/>
         "project.raw" => "{project.raw}"
-        "move" => <Change places={standing.raw.place - standing.adjusted.place}/>
-        else => "{project.scores}"
+        else => <Change places={standing.raw.place - standing.adjusted.place}/>
       }
     }
   </data_table.Table>
 }
 
-view Place(placing: Placing, is_main: Bool) {
-  <span class="placing">
-    if placing.close_call is some(call) {
-      if is_main {
-        <span class="badge warning">{closeness(call)}</span>
-      } else {
-        <span class="badge" title={closeness(call)}>"Close"</span>
-      }
-      " "
-    }
-    <span class="place" class.main={is_main}>{ordinal(placing.place)}</span>
-  </span>
+view RawPlace(placing: Placing) {
+  if placing.close_call is some(call) {
+    <span class="badge" title={closeness(call)}>"Close"</span>" "
+  }
+  <span class="place">{ordinal(placing.place)}</span>
 }
 
 view Change(places: Int) {

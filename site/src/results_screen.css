@@ -13,7 +13,7 @@
 .podium a { color: inherit; font-size: 1.1rem; font-weight: 600; text-decoration: none }
 .podium a:hover { text-decoration: underline }
 .podium b { font-size: 1.4rem }
-.podium .badge { width: fit-content }
+.podium .badge { width: fit-content; white-space: normal }
 
 /* These are the usual colors of a fair's ribbons. */
 .place-1 { --ribbon: light-dark(#2451c6, #8fb0ff) }

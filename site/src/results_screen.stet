@@ -93,7 +93,9 @@ view Winner(standing: Standing) {
       <b class="end number">"{@project.adjusted}"</b>
     </div>
     <a href="/results/{@project.id}">{@project.entry.title}</a>
-    <small class="muted">"{@project.entry.students} · {@project.entry.school}"</small>
+    <small class="muted">
+      "Project {@project.number} · {@project.entry.students} · {@project.entry.school}"
+    </small>
     if standing.adjusted.close_call is some(call) {
       <span class="badge warning">"Close: {closeness(call)}"</span>
     }

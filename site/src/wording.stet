@@ -20,9 +20,9 @@ pub fn signed(points: Points) -> Text {
 }
 
 pub fn closeness(call: CloseCall) -> Text {
-  if call.lead == 0 { return "Tied with #{call.rival_number}" }
+  if call.lead == 0 { return "Tied with project {call.rival_number}" }
   side = if call.lead > 0 { "ahead of" } else { "behind" }
-  "{call.lead.abs()} {side} #{call.rival_number}"
+  "{call.lead.abs()} {side} project {call.rival_number}"
 }
 
 const most_numbers = 12
