@@ -226,3 +226,17 @@ test "a volunteer waits, and their list appears when they're dealt one" with tes
     expect becomes_true(5s, () => tab.is_visible("Volcano"))
   })
 }
+
+test "a judge is told if a visit is taken back while they're marking it" with test_tabs {
+  play(() => {
+    admin = signed_in("admin")
+    (volcano, ann) = (listed(admin, "Volcano"), seated(admin, "ann"))
+    open_fair(admin)
+    tab = ann.client.open_tab("/visits/{volcano}")
+    tab.click("Save score")
+    expect tab.is_visible("Give each part a mark.")
+    mark(tab, [5, 6])
+    admin.send(Server.panel.set_away(ann.id, true))
+    expect becomes_true(10s, () => tab.has_text(css("body"), "That project isn't on your list."))
+  })
+}

@@ -91,3 +91,17 @@ test "a volunteer can't put themselves on the panel" {
     expect mal.send(Server.panel.seat(id, [])) fails e and e.kind is :forbidden
   })
 }
+
+test "a school that's typed but never entered is saved all the same" with test_tabs {
+  play(() => {
+    (admin, _) = (signed_in("admin"), joined("bo"))
+    tab = admin.open_tab("/judges")
+    tab.click("Add bo to the panel")
+    tab.type("Own schools", "Oak")
+    tab.click("Add")
+    for step in ["Change bo", "Edit their schools"] { tab.click(step) }
+    tab.type("Own schools", "Elm")
+    tab.click("Save")
+    expect admin.send(Server.panel.list())[0].schools == ["Oak", "Elm"]
+  })
+}
