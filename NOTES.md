@@ -6,6 +6,7 @@ The brief is silent on these. Each says what the app does for now.
 - **May a coordinator see a judge's scores?** Only once judging is closed. They can reopen it, though, as to send another judge to a close place, and they then know the standings.
 - **May a coordinator judge too?** No, since they'd see the other judges' scores.
 - **How much should a judge with few shared projects be corrected?** In full, like any other. The results warn when a correction rests on fewer than three projects.
+- **What makes places close?** Scores within a margin that the coordinator sets, which starts at 0.25 of the 50 points. It isn't a test of statistical significance.
 - **Is it "twice" if a visit is taken back before it's made, and then dealt again?** No. It would be once the judge has scored the project or stepped aside from it.
 
 ## Rules that always hold
