@@ -23,7 +23,8 @@ A judge's *lean* is how far they run above or below colleagues on the projects t
 These are proved for every mutation, and also checked as each change is saved (src/rules.stet):
 - No judge has a project from a school that's listed as theirs. Matching two spellings of a school is only tested.
 - A score is written only by its own judge, for a visit that's assigned to them, while judging is open.
-- Only a coordinator assigns a visit or strikes out a score, and that judge never gets the project back. Nor does one who is recorded as having stepped aside.
+- Only a coordinator assigns a visit or strikes out a score.
+- A judge never gets a project back once their score for it is struck out, or they're recorded as having stepped aside.
 - While judging stays closed, the projects, scores and settings don't change.
 
 No judge can hold a project twice, since a visit is stored under its project and its judge.
@@ -31,7 +32,7 @@ No judge can hold a project twice, since a visit is stored under its project and
 These are proved of the code that answers queries:
 - A judge's list and scorecards are the same whatever any other judge has scored (src/judging.stet).
 - Only two functions can look inside a saved score. One gives the caller their own. The other needs a coordinator who isn't on the panel, and a closed fair (src/access.stet, src/main.stet).
-- Of the projects that the ranking is given, it ranks just those with at least the minimum of scores. In both rankings a higher score has a better place, equal scores share one, and a place is flagged exactly when another ranked project is within the margin (src/ranking.stet). Counting and averaging each project's scores is only tested.
+- Of the projects that the ranking is given, it ranks just those with at least the minimum of scores. In both rankings a higher score has a better place, equal scores share one, and a place is flagged whenever another ranked project is within the margin (src/ranking.stet). Counting and averaging each project's scores is only tested.
 
 ## What's only tested
 - The correction, against fairs worked out by hand and generated ones.
