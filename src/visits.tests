@@ -5,6 +5,7 @@ import ./account { signed_in }
 import ./main { play }
 import ./panel
 import ./people { invited }
+import ./results { SmallFair }
 import ./scenes { listed, seated, visitors_of }
 import ./visits
 
@@ -100,5 +101,22 @@ test "a project's page offers just the judges who may go, least busy first" with
     expect tab.texts(css(".visitors strong")) == ["bo"] and tab.is_visible("Not yet")
     tab.click("Take back bo's visit")
     expect tab.is_visible("No judge has this project.")
+  })
+}
+
+test "a project's page shows who has scored, and asks before a score is struck out" with test_tabs {
+  play(() => {
+    SmallFair { admin, ids, .. } = SmallFair.judged()
+    tab = admin.open_tab("/projects/{ids[4]}")
+    expect tab.texts(css(".visitors strong, .visitors .status"))
+      == ["ann", "Scored", "bo", "Not yet"]
+    tab.click("Strike out ann's visit")
+    tab.click("Cancel")
+    expect tab.is_visible("Scored")
+
+    tab.click("Strike out ann's visit")
+    tab.click("Strike it out")
+    expect tab.texts(css(".visitors .status")) == ["Not yet", "Score struck out"]
+    expect tab.texts(css("option"))[1..] == ["cy (0 still to visit)"]
   })
 }
