@@ -1,13 +1,7 @@
 # Notes
 
 ## Open questions
-The brief is silent on these. Each says what the app does for now.
-
-- **May a coordinator see a judge's scores?** Only once judging is closed. They can reopen it, though, as to send another judge to a close place, and they then know the standings.
-- **May a coordinator judge too?** No, since they'd see the other judges' scores.
-- **How much should a judge with few shared projects be corrected?** In full, like any other. The results warn when a correction rests on fewer than three projects.
-- **What makes places close?** Scores within a margin that the coordinator sets, which starts at 0.25 of the 50 points. It isn't a test of statistical significance.
-- **Is it "twice" if a visit is taken back before it's made, and then dealt again?** No. It would be once the judge has scored the project or stepped aside from it.
+None.
 
 ## Rules that always hold
 
@@ -16,15 +10,16 @@ The brief is silent on these. Each says what the app does for now.
 - A **volunteer** has an account but isn't on the panel. They see the fair's name and stage, and no projects.
 - A **judge** is on the panel. They see the projects assigned to them, score those, and may step aside from one that they haven't scored.
 - A **coordinator** lists projects, chooses the panel, deals visits, opens and closes judging, and sees the results. Nobody else can.
+- A coordinator can't judge too, since they'd see the other judges' scores.
 
 ### Scores
 - Judges see only their own scores.
 - A judge can score only the projects assigned to them, and only while judging is open.
 - Nobody can write or alter a score in someone else's name. A coordinator can only strike one out.
-- A coordinator sees no scores unless judging is closed.
+- A coordinator sees no scores unless judging is closed. They may reopen it, as to send another judge to a close place, though they then know the standings.
 
 ### Visits
-- No judge gets the same project twice.
+- No judge gets the same project twice. A visit that's taken back before it's made doesn't count, and may be dealt to them again.
 - No judge gets a project from their own school, even if a school is corrected after the deal.
 - A judge who stepped aside from a project, or whose score for it was struck out, never gets it back.
 
@@ -43,5 +38,7 @@ The brief is silent on these. Each says what the app does for now.
 - A pasted project is left out if one with the same title, students and school is already listed.
 - The server holds one fair at a time. Starting a new one erases the projects and scores, and is refused while judging is open.
 - A judge can change a score while judging is open, but not erase it.
+- A judge with few shared projects is corrected in full, like any other. The results warn when a correction rests on fewer than three projects.
+- Places are close when their scores are within a margin that the coordinator sets, which starts at 0.25 of the 50 points. It isn't a test of statistical significance.
 - Places are decided on scores rounded to two decimals, as they're shown. An adjusted score isn't capped, so it can pass 50.
 - An unranked project's scores still help to measure its judges. Within a category, the places are that category's own, and the corrections are the whole fair's.
