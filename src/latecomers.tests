@@ -1,0 +1,126 @@
+// Judges who arrive after the deal. None of them has a school.
+import calls { Edit }
+import server/scenarios { TestClient }
+import ../share/entries { Entry }
+import ../share/settings { Settings, VisitsEach }
+import ./account { signed_in }
+import ./fair
+import ./judging
+import ./main { play }
+import ./overview
+import ./panel
+import ./projects
+import ./results
+import ./scenes { TestJudge, close_fair, open_fair, seated, visitors_of }
+import ./visits
+
+with scenarios
+
+// The judges are named "early00" or "late18" and so on, so the panel lists them as they arrived.
+type LateFair { admin: TestClient, judges: List<TestJudge> = [] }
+
+fn LateFair.dealt(project_count: Size, judge_count: Size, visits_each: VisitsEach) -> LateFair {
+  var day = LateFair { admin: signed_in("admin") }
+  _ = day.admin.send(Server.fair.save_settings(Edit.of(Settings {}, Settings { visits_each })))
+  day.add_projects(project_count)
+  day.add_judges(judge_count, called: "early")
+  _ = day.admin.send(Server.visits.deal())
+  day
+}
+
+fn LateFair.add_projects(self, count: Size) {
+  first = @admin.send(Server.overview.get()).projects.size
+  _ = @admin.send(Server.projects.add_all(List.filled_by(count, i => Entry {
+    title: "Project {first + i}",
+    students: "Mia",
+    school: "Oak",
+    category: "",
+  })))
+}
+
+fn LateFair.add_judges(edit self, count: Size, called: Str = "late") {
+  for _ in 0..count {
+    @judges.push(seated(@admin, "{called}{@judges.size.zero_pad(2)}"))
+  }
+}
+
+fn LateFair.even_out(self) -> Int { @admin.send(Server.visits.even_out()) }
+
+fn LateFair.loads(self) -> List<Int> { @admin.send(Server.panel.list()).map(it => it.assigned) }
+
+// The names of each project's judges.
+fn LateFair.teams(self) -> List<List<Text>> {
+  @admin.send(Server.overview.get()).projects.map(project => visitors_of(@admin, project.id))
+}
+
+fn LateFair.is_linked(self) -> Bool { @admin.send(Server.overview.get()).unlinked.is_empty() }
+
+test "three harsh latecomers are linked to the rest, so the best project still wins" {
+  set_time_limit(2m)
+  play(() => {
+    var day = LateFair.dealt(60, 18, 3)
+    day.add_judges(3)
+    _ = day.even_out()
+    expect day.teams().all(team => team.size == 3) and day.loads().all(load => load is 8 | 9)
+    expect day.is_linked()
+
+    open_fair(day.admin)
+    for i, judge in day.judges {
+      usual = if i < 18 { 36 } else { 30 }
+      for visit in judge.client.send(Server.judging.my_round()).visits {
+        judge.score(visit.project_id, if visit.number == 60 { usual + 4 } else { usual })
+      }
+    }
+
+    close_fair(day.admin)
+    shown = day.admin.send(Server.results.get("")) else panic("judging is closed")
+    best = shown.ranked[0]
+    expect shown.ranked.size == 60 and best.project.number == 60 and best.adjusted.place == 1
+    for other in shown.ranked[1..] {
+      expect other.adjusted.place == 2 and best.project.adjusted - other.project.adjusted == 4.00
+    }
+
+    expect shown.judges[18..].map(judge => judge.name) == ["late18", "late19", "late20"]
+    for early in shown.judges[..18] {
+      expect shown.judges[18..].all(late => early.lean - late.lean == 6.00)
+    }
+  })
+}
+
+test "two latecomers are linked to the rest, with only two visits to each project" {
+  play(() => {
+    var day = LateFair.dealt(12, 4, 2)
+    day.add_judges(2)
+    _ = day.even_out()
+    expect day.loads() == [4, 4, 4, 4, 4, 4] and day.is_linked()
+  })
+}
+
+test "judges who arrive halfway are linked to the rest, and no score moves" {
+  play(() => {
+    var day = LateFair.dealt(12, 6, 3)
+    open_fair(day.admin)
+    for judge in day.judges {
+      for visit in judge.client.send(Server.judging.my_round()).visits {
+        if visit.number <= 6 { judge.score(visit.project_id, 30) }
+      }
+    }
+
+    before = day.teams()
+    day.add_judges(3)
+    _ = day.even_out()
+    expect day.teams()[..6] == before[..6]
+    expect day.admin.send(Server.panel.list())[..6].sum(judge => judge.scored) == 18
+    expect day.loads()[6..].all(load => load >= 3) and day.is_linked()
+  })
+}
+
+test "the loads stay uneven where evening them would break a link" {
+  play(() => {
+    var day = LateFair.dealt(2, 2, 2)
+    day.add_judges(2)
+    expect day.even_out() == 1
+    expect day.loads().sorted() == [0, 1, 1, 2] and day.is_linked()
+    expect day.even_out() == 0
+  })
+}
