@@ -83,3 +83,82 @@ test "evening out moves only what may be moved, to judges who may have it" (mask
     holders[move.project] = move.to
   }
 }
+
+// ## Any hall that schools, scores and hand-picking could leave
+
+const panel_size = 8
+
+type DrawnJudge = Int where 0 <= it < panel_size
+type Few<T> = List<T> where it.size <= 4
+data DrawnVisit { judge: DrawnJudge, is_fixed: Bool }
+data DrawnProject { visits: Few<DrawnVisit>, barred: Few<DrawnJudge> }
+
+fn DrawnProject.team(self) -> Team {
+  var team = Team { eligible: [] }
+  for judge in 0..panel_size {
+    if @visits.first_where(it => it.judge == judge) is some(visit) {
+      team.judges.push(judge)
+      if not visit.is_fixed { team.movable.push(judge) }
+    } else if not @barred.has(judge) {
+      team.eligible.push(judge)
+    }
+  }
+
+  team
+}
+
+// Returns the teams as they are after evening out, and checks that each move was allowed.
+fn evened_out(take teams: List<Team>, judge_count: Size) -> List<Team> {
+  for move in even_out(teams, judge_count) {
+    edit team = teams[move.project]
+    expect team.movable.has(move.from) and team.eligible.has(move.to)
+    team.judges = team.judges.filter(judge => judge != move.from) + [move.to]
+    team.movable = team.movable.filter(judge => judge != move.from) + [move.to]
+    team.eligible = team.eligible.filter(judge => judge != move.to) + [move.from]
+  }
+
+  teams
+}
+
+// Everyone whom a chain of shared projects joins to this judge. It leaves Circles alone, since the
+// dealer uses that.
+fn linked_to(judge: Int, teams: [Team]) -> Set<Int> {
+  var found = Set.of([judge])
+  loop {
+    crossing = teams.first_where(
+      team => 0 < team.judges.count(it => found.has(it)) < team.judges.size
+    ) else return found
+    for colleague in crossing.judges { found.add(colleague) }
+  }
+}
+
+test "evening out keeps every link, and links whoever takes a visit to whoever gave it up" (
+  hall: List<DrawnProject>,
+) {
+  before = hall.map(project => project.team())
+  after = evened_out(before, panel_size)
+  for judge in 0..panel_size {
+    linked = linked_to(judge, after)
+    for colleague in linked_to(judge, before) { expect linked.has(colleague) }
+  }
+
+  for move in even_out(before, panel_size) { expect linked_to(move.from, after).has(move.to) }
+}
+
+test "evening out only stops when every move that's left would break a link" (
+  hall: List<DrawnProject>,
+) {
+  teams = evened_out(hall.map(project => project.team()), panel_size)
+  loads = loads_of(teams, panel_size)
+  for project, team in teams {
+    for from in team.movable {
+      for to in team.eligible.filter(judge => loads[from] - loads[judge] >= 2) {
+        var moved = copy teams
+        moved[project].judges = team.judges.filter(judge => judge != from) + [to]
+        expect not linked_to(from, moved).has(to)
+      }
+    }
+  }
+
+  expect even_out(teams, panel_size).is_empty()
+}
