@@ -22,6 +22,8 @@ None.
 - No judge gets the same project twice. A visit that's taken back before it's made doesn't count, and may be dealt to them again.
 - No judge gets a project from their own school, even if a school is corrected after the deal.
 - A judge who stepped aside from a project, or whose score for it was struck out, never gets it back.
+- Two judges are *linked* when a chain of shared projects joins them. Evening out never separates judges who were linked, and whoever takes over a visit ends up linked to the judge who gave it up, even if the loads then stay uneven.
+- None of these rules is broken for the sake of a link.
 
 ### Results
 - A project with fewer scored visits than the minimum is never ranked. Every other project is.

@@ -24,6 +24,8 @@ pub fn Circles.join(edit self, team: [Int]) {
 // The number of one judge in this judge's circle, which is the same for all of them.
 pub fn Circles.label(self, judge: Int) -> Int { @labels[judge] }
 
+pub fn Circles.are_linked(self, a: Int, b: Int) -> Bool { @labels[a] == @labels[b] }
+
 // The judges who aren't in the largest circle.
 pub fn Circles.outsiders(self) -> List<Int> {
   largest = @labels.max_by(label => @labels.count(other => other == label))

@@ -31,10 +31,16 @@ fn Tally.add(edit self, judge: Int, colleagues: [Int]) {
   }
 }
 
+// The circles stay as they are, since a visit is only given up where that breaks no link.
+fn Tally.remove(edit self, judge: Int, colleagues: [Int]) {
+  @loads[judge] -= 1
+  for colleague in colleagues { @shared.get_or_insert(pair(judge, colleague), 0) -= 1 }
+}
+
 // The judge with the lowest cost is sent. That's the least busy, then one who links two circles,
 // and then one who has shared the fewest projects with these colleagues.
 fn Tally.cost(self, judge: Int, colleagues: [Int]) -> (Int, Bool, Int) {
-  is_linked = colleagues.any(colleague => @circles.label(colleague) == @circles.label(judge))
+  is_linked = colleagues.any(colleague => @circles.are_linked(colleague, judge))
   (
     @loads[judge],
     is_linked,
@@ -47,7 +53,7 @@ pub fn top_up(teams: [Team], judge_count: Size, visits_each: Int) -> List<Additi
   var tally = Tally(teams, judge_count), additions = List<Addition>()
 
   // Those with the least choice go first, so that the rest can even out the loads.
-  for project in List.filled_by(teams.size, i => i).sorted_by(i => teams[i].eligible.size) {
+  for project in numbers(teams.size).sorted_by(i => teams[i].eligible.size) {
     var judges = copy teams[project].judges
     while judges.size < visits_each {
       free = teams[project].eligible.filter(it => not judges.has(it))
@@ -61,41 +67,73 @@ pub fn top_up(teams: [Team], judge_count: Size, visits_each: Int) -> List<Additi
   additions
 }
 
-// Moves visits from the busiest judges to those with at least two fewer, as when one arrives late.
-// The moves have to be made in order.
+// Moves visits from the busiest judges to those with at least two fewer, as when one arrives late,
+// but never at the cost of a link. The moves have to be made in order.
 pub fn even_out(take teams: List<Team>, judge_count: Size) -> List<Move> {
-  var loads = Tally(teams, judge_count).loads, moves = List<Move>()
-  while best_move(teams, loads) is some(move) {
-    teams[move.project].hand_over(move.from, move.to)
-    loads[move.from] -= 1
-    loads[move.to] += 1
+  var tally = Tally(teams, judge_count), moves = List<Move>()
+  while best_move(teams, tally) is some(move) {
+    staying = teams[move.project].judges.filter(judge => judge != move.from)
+    tally.remove(move.from, staying)
+    tally.add(move.to, staying)
+    teams[move.project].swap(move.from, move.to)
     moves.push(move)
   }
 
   moves
 }
 
+// The least busy judge who can take a visit is given one.
+fn best_move(teams: [Team], tally: Tally) -> Move? {
+  for to in numbers(tally.loads.size).sorted_by(judge => tally.loads[judge]) {
+    if best_move_to(to, teams, tally) is some(move) { return move }
+  }
+
+  none
+}
+
 // Judges work down their lists, so the last projects are the least likely to be in mid-visit.
-fn best_move(teams: [Team], loads: [Int]) -> Move? {
+fn best_move_to(to: Int, teams: [Team], tally: Tally) -> Move? {
   var best: Move? = none, widest_gap = 1
   for project, team in reverse teams {
-    from = team.movable.max_by(judge => loads[judge]) else continue
-    to = team.eligible.min_by(judge => loads[judge]) else continue
-    if loads[from] - loads[to] > widest_gap {
-      widest_gap = loads[from] - loads[to]
-      best = Move { project, from, to }
+    for from in team.movable {
+      gap = tally.loads[from] - tally.loads[to]
+      if gap <= widest_gap or not team.eligible.has(to) { continue }
+
+      // This spares a search of the hall for each project that has only one judge.
+      if team.judges.size == 1 and not tally.circles.are_linked(from, to) { continue }
+      if swap_links(teams, tally.loads.size, from, to, [project]) {
+        widest_gap = gap
+        best = Move { project, from, to }
+      }
     }
   }
 
   best
 }
 
-fn Team.hand_over(edit self, from: Int, to: Int) {
-  @judges = swapped(@judges, from, to)
-  @movable = swapped(@movable, from, to)
-  @eligible = swapped(@eligible, to, from)
+// Whether two judges would be linked if they changed places in these projects. If so, the swap
+// separates nobody, since a chain that ran through one of them can run through both.
+fn swap_links(teams: [Team], judge_count: Size, a: Int, b: Int, projects: [Int]) -> Bool {
+  var after = Circles(judge_count, [])
+  for project, team in teams {
+    if projects.has(project) {
+      after.join(swapped(team.judges, a, b))
+    } else {
+      after.join(team.judges)
+    }
+  }
+
+  after.are_linked(a, b)
 }
 
-fn swapped(judges: [Int], leaving: Int, coming: Int) -> List<Int> {
-  judges.map(judge => if judge == leaving { coming } else { judge })
+fn Team.swap(edit self, a: Int, b: Int) {
+  @judges = swapped(@judges, a, b)
+  @movable = swapped(@movable, a, b)
+  @eligible = swapped(@eligible, a, b)
 }
+
+fn swapped(judges: [Int], a: Int, b: Int) -> List<Int> {
+  judges.map(judge => if judge == a { b } else if judge == b { a } else { judge })
+}
+
+fn numbers(count: Size) -> List<Int> { List.filled_by(count, i => i) }

@@ -127,8 +127,11 @@ test "evening out leaves scored visits where they are" {
     open_fair(admin)
     for id in ids[1..] { ann.score(id, 30) }
     bo = seated(admin, "bo")
+    expect admin.send(Server.visits.even_out()) == 0  // Nothing would link Bo to Ann.
+
+    admin.send(Server.visits.send(ids[1], bo.id))
     expect admin.send(Server.visits.even_out()) == 1
-    expect bo.client.send(Server.judging.my_round()).visits.map(visit => visit.number) == [1]
+    expect bo.client.send(Server.judging.my_round()).visits.map(visit => visit.number) == [1, 2]
   })
 }
 
