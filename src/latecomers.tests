@@ -124,3 +124,14 @@ test "the loads stay uneven where evening them would break a link" {
     expect day.even_out() == 0
   })
 }
+
+test "a deal links late judges on late projects to the judges at work" {
+  play(() => {
+    var day = LateFair.dealt(12, 6, 3)
+    before = day.teams()
+    day.add_projects(4)
+    day.add_judges(3)
+    expect day.admin.send(Server.visits.deal()) == 12 and day.teams()[..12] == before
+    expect day.loads()[6..].all(load => load >= 2) and day.is_linked()
+  })
+}
