@@ -162,3 +162,23 @@ test "evening out only stops when every move that's left would break a link" (
 
   expect even_out(teams, panel_size).is_empty()
 }
+
+test "a later deal links the judges of every project that a judge at work may visit" (
+  hall: List<DrawnProject>,
+  first_newcomer: DrawnJudge,
+) {
+  before = hall.map(project => {
+    DrawnProject {
+      ..project,
+      visits: project.visits.filter(it => it.judge < first_newcomer),
+    }.team()
+  })
+
+  at_work = before.flat_map(team => team.judges)
+  after = dealt(before, panel_size, each(2, 3))
+  for project, team in after {
+    if not before[project].eligible.any(judge => at_work.has(judge)) { continue }
+    linked = linked_to(team.judges[0], after)
+    expect at_work.any(judge => linked.has(judge))
+  }
+}
