@@ -48,16 +48,39 @@ fn Tally.cost(self, judge: Int, colleagues: [Int]) -> (Int, Bool, Int) {
   )
 }
 
-// Brings each project up to `visits_each` judges, or as near as its eligible judges allow.
+// Whether this judge is at work, and would link these colleagues to a circle that they aren't in.
+fn Tally.brings_link(self, judge: Int, colleagues: [Int]) -> Bool {
+  @loads[judge] > 0 and not colleagues.any(colleague => @circles.are_linked(colleague, judge))
+}
+
+// Whether a judge who is at work has this project, or may be sent to it.
+fn Tally.can_reach(self, team: Team) -> Bool {
+  not team.judges.is_empty() or team.eligible.any(judge => @loads[judge] > 0)
+}
+
+// Brings each project up to `visits_each` judges, or as near as its eligible judges allow. If some
+// judges are already at work, linking the others to them comes before even loads.
 pub fn top_up(teams: [Team], judge_count: Size, visits_each: Int) -> List<Addition> {
   var tally = Tally(teams, judge_count), additions = List<Addition>()
+  is_later = tally.loads.any(load => load > 0)
 
   // Those with the least choice go first, so that the rest can even out the loads.
-  for project in numbers(teams.size).sorted_by(i => teams[i].eligible.size) {
+  var waiting = numbers(teams.size)
+    .filter(i => teams[i].judges.size < visits_each and not teams[i].eligible.is_empty())
+    .sorted_by(i => teams[i].eligible.size)
+  while not waiting.is_empty() {
+    // A project that only newcomers may visit waits until one of them has been linked elsewhere.
+    project = waiting.remove(waiting.find_where(i => not is_later or tally.can_reach(teams[i])) else 0)
+    unreached = waiting.first_where(i => is_later and not tally.can_reach(teams[i]))
+
     var judges = copy teams[project].judges
     while judges.size < visits_each {
       free = teams[project].eligible.filter(it => not judges.has(it))
-      judge = free.min_by(it => tally.cost(it, judges)) else break
+      judge = free.min_by(it => {
+        links_here = is_later and tally.brings_link(it, judges)
+        links_next = unreached is some(next) and teams[next].eligible.has(it) and not tally.can_reach(teams[next])
+        (not links_here, not links_next, tally.cost(it, judges))
+      }) else break
       tally.add(judge, judges)
       judges.push(judge)
       additions.push(Addition { project, judge })

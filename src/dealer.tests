@@ -60,6 +60,20 @@ test "a project with little choice doesn't overload its judges" {
   expect loads_of(dealt(teams, 4, 2), 4) == [2, 2, 2, 2]
 }
 
+test "a project that only newcomers may visit is linked through one who may go elsewhere" {
+  teams = [
+    Team { judges: [0, 1], eligible: [] },
+    Team { eligible: [2, 3, 5] },
+    Team { eligible: [0, 1, 4, 5] },
+  ]
+  expect dealt(teams, 6, 2).map(team => team.judges.sorted()) == [[0, 1], [2, 5], [0, 5]]
+}
+
+test "a newcomer who was sent to a late project by hand is linked by the next deal" {
+  teams = [Team { judges: [0, 1], eligible: [2, 3] }, Team { judges: [2], eligible: [0, 1, 3] }]
+  expect top_up(teams, 4, 2) == [Addition { project: 1, judge: 0 }]
+}
+
 test "a late judge takes an even share, in as few moves as it needs" {
   var teams = dealt(open_teams(6, 3), 3, 2)
   for edit team in teams { team.eligible.push(3) }
