@@ -55,13 +55,32 @@ fn LateFair.teams(self) -> List<List<Text>> {
 
 fn LateFair.is_linked(self) -> Bool { @admin.send(Server.overview.get()).unlinked.is_empty() }
 
+// Whether every project has one of the earlier judges.
+fn LateFair.is_mixed(self) -> Bool {
+  @teams().all(team => team.any(name => name.starts_with("early")))
+}
+
+test "latecomers are mixed among the rest, whether they come together or one at a time" {
+  set_time_limit(2m)
+  at_once: Size = each(3, 1)
+  play(() => {
+    var day = LateFair.dealt(60, 18, 3)
+    while day.judges.size < 21 {
+      day.add_judges(at_once)
+      _ = day.even_out()
+    }
+
+    expect day.teams().all(team => team.size == 3) and day.loads().all(load => load is 8 | 9)
+    expect day.is_linked() and day.is_mixed()
+  })
+}
+
 test "three harsh latecomers are linked to the rest, so the best project still wins" {
   set_time_limit(2m)
   play(() => {
     var day = LateFair.dealt(60, 18, 3)
     day.add_judges(3)
     _ = day.even_out()
-    expect day.teams().all(team => team.size == 3) and day.loads().all(load => load is 8 | 9)
     expect day.is_linked()
 
     open_fair(day.admin)
@@ -92,7 +111,7 @@ test "two latecomers are linked to the rest, with only two visits to each projec
     var day = LateFair.dealt(12, 4, 2)
     day.add_judges(2)
     _ = day.even_out()
-    expect day.loads() == [4, 4, 4, 4, 4, 4] and day.is_linked()
+    expect day.loads() == [4, 4, 4, 4, 4, 4] and day.is_linked() and day.is_mixed()
   })
 }
 
@@ -111,7 +130,7 @@ test "judges who arrive halfway are linked to the rest, and no score moves" {
     _ = day.even_out()
     expect day.teams()[..6] == before[..6]
     expect day.admin.send(Server.panel.list())[..6].sum(judge => judge.scored) == 18
-    expect day.loads()[6..].all(load => load >= 3) and day.is_linked()
+    expect day.loads()[6..].all(load => load >= 3) and day.is_linked() and day.is_mixed()
   })
 }
 
@@ -132,6 +151,6 @@ test "a deal links late judges on late projects to the judges at work" {
     day.add_projects(4)
     day.add_judges(3)
     expect day.admin.send(Server.visits.deal()) == 12 and day.teams()[..12] == before
-    expect day.loads()[6..].all(load => load >= 2) and day.is_linked()
+    expect day.loads()[6..].all(load => load >= 2) and day.is_linked() and day.is_mixed()
   })
 }
