@@ -70,7 +70,8 @@ pub fn top_up(teams: [Team], judge_count: Size, visits_each: Int) -> List<Additi
     .sorted_by(i => teams[i].eligible.size)
   while not waiting.is_empty() {
     // A project that only newcomers may visit waits until one of them has been linked elsewhere.
-    project = waiting.remove(waiting.find_where(i => not is_later or tally.can_reach(teams[i])) else 0)
+    project =
+      waiting.remove(waiting.find_where(i => not is_later or tally.can_reach(teams[i])) else 0)
     unreached = waiting.first_where(i => is_later and not tally.can_reach(teams[i]))
 
     var judges = copy teams[project].judges
@@ -78,9 +79,12 @@ pub fn top_up(teams: [Team], judge_count: Size, visits_each: Int) -> List<Additi
       free = teams[project].eligible.filter(it => not judges.has(it))
       judge = free.min_by(it => {
         links_here = is_later and tally.brings_link(it, judges)
-        links_next = unreached is some(next) and teams[next].eligible.has(it) and not tally.can_reach(teams[next])
+        links_next = unreached is some(next)
+          and teams[next].eligible.has(it)
+          and not tally.can_reach(teams[next])
         (not links_here, not links_next, tally.cost(it, judges))
       }) else break
+
       tally.add(judge, judges)
       judges.push(judge)
       additions.push(Addition { project, judge })

@@ -98,6 +98,62 @@ test "evening out moves only what may be moved, to judges who may have it" (mask
   }
 }
 
+// ## Latecomers
+
+// A dealt hall, in which `late_count` more judges may go anywhere.
+fn joined_late(
+  project_count: Size,
+  early_count: Size,
+  late_count: Size,
+  visits_each: Int,
+) -> List<Team> {
+  var teams = dealt(open_teams(project_count, early_count), early_count, visits_each)
+  for edit team in teams {
+    team.eligible += List.filled_by(late_count, i => Int(early_count + i))
+  }
+
+  teams
+}
+
+fn late_counts(teams: [Team], early_count: Int) -> List<Int> {
+  teams.map(team => Int(team.judges.count(judge => judge >= early_count)))
+}
+
+fn are_even(counts: [Int]) -> Bool { counts.all(a => counts.all(b => a - b <= 1)) }
+
+test "evening out spreads latecomers evenly over the projects that aren't scored" {
+  (late_count, visits_each) = (Size(each(2, 3, 5)), each(2, 3, 4))
+  for project_count in 12..=24 by 3 {
+    for early_count in 4..=8 {
+      for scored in [0, project_count / 2] {
+        var teams = joined_late(project_count, early_count, late_count, visits_each)
+        for project in 0..scored { teams[project].movable = [] }
+        after = evened_out(teams, early_count + late_count)
+        expect are_even(late_counts(after[scored..], early_count))
+        expect scored > 0 or are_even(loads_of(after, early_count + late_count))
+      }
+    }
+  }
+}
+
+test "a later deal spreads latecomers evenly among the earlier judges, without overloading those" {
+  (late_count, visits_each) = (Size(each(2, 3, 9)), each(2, 3, 4))
+  for added in 1..=24 {
+    for early_count in 4..=7 {
+      judge_count = early_count + late_count
+      before =
+        joined_late(12, early_count, late_count, visits_each) + open_teams(added, judge_count)
+      after = dealt(before, judge_count, visits_each)
+      counts = late_counts(after[12..], early_count)
+      expect are_even(counts) and counts.count(it => it < visits_each) >= min(added, early_count)
+
+      even_share = ((12 + added) * visits_each).ceil_div(judge_count)
+      (had, has) = (loads_of(before, judge_count), loads_of(after, judge_count))
+      for judge in 0..judge_count { expect has[judge] <= max(had[judge] + 1, even_share) }
+    }
+  }
+}
+
 // ## Any hall that schools, scores and hand-picking could leave
 
 const panel_size = 8
