@@ -1,13 +1,11 @@
 // Works out who should visit what. It only proposes: visits.stet checks each visit before it's
 // saved. Projects and judges are numbered from 0.
 import ./circles { Circles }
-
-// One project's judges. `movable` are those of `judges` whose visit may go to someone else, and
-// `eligible` are the others who may be sent to it.
-pub data Team { judges: List<Int> = [], movable: List<Int> = [], eligible: List<Int> }
+import ./mixing
+import ./swaps { Team }
 
 pub data Addition { project: Int, judge: Int }
-pub data Move { project: Int, from: Int, to: Int }
+pub data Move { project: Int, from: Int, to: Int, is_to_latecomer: Bool }
 
 // What the visits so far add up to.
 type Tally { loads: List<Int>, circles: Circles, shared: Map<(Int, Int), Int> = Map() }
@@ -37,15 +35,15 @@ fn Tally.remove(edit self, judge: Int, colleagues: [Int]) {
   for colleague in colleagues { @shared.get_or_insert(pair(judge, colleague), 0) -= 1 }
 }
 
-// The judge with the lowest cost is sent. That's the least busy, then one who links two circles,
+// The lowest cost is that of the least busy judge, then one who links two circles,
 // and then one who has shared the fewest projects with these colleagues.
 fn Tally.cost(self, judge: Int, colleagues: [Int]) -> (Int, Bool, Int) {
   is_linked = colleagues.any(colleague => @circles.are_linked(colleague, judge))
-  (
-    @loads[judge],
-    is_linked,
-    colleagues.sum(colleague => @shared.get(pair(judge, colleague)) else 0),
-  )
+  (@loads[judge], is_linked, @count_shared(judge, colleagues))
+}
+
+fn Tally.count_shared(self, judge: Int, colleagues: [Int]) -> Int {
+  colleagues.sum(colleague => @shared.get(pair(judge, colleague)) else 0)
 }
 
 // Whether this judge is at work, and would link these colleagues to a circle that they aren't in.
@@ -58,109 +56,156 @@ fn Tally.can_reach(self, team: Team) -> Bool {
   not team.judges.is_empty() or team.eligible.any(judge => @loads[judge] > 0)
 }
 
-// Brings each project up to `visits_each` judges, or as near as its eligible judges allow. If some
-// judges are already at work, linking the others to them comes before even loads.
+// The loads of the judges who could gain or lose a visit, which leaves out any who are away.
+fn Tally.loads_in_play(self, teams: [Team]) -> List<Int> {
+  numbers(@loads.size)
+    .filter(judge => teams.any(team => team.eligible.has(judge) or team.movable.has(judge)))
+    .map(judge => @loads[judge])
+}
+
+// Which judges have no visits, or are a whole visit below the average, as latecomers are.
+fn Tally.who_is_behind(self, teams: [Team]) -> List<Bool> {
+  in_play = @loads_in_play(teams)
+  @loads.map(load => load == 0 or (load + 1) * in_play.size <= in_play.sum())
+}
+
+// ## Dealing
+
+// Brings each project up to `visits_each` judges, or as near as its eligible judges allow.
 pub fn top_up(teams: [Team], judge_count: Size, visits_each: Int) -> List<Addition> {
-  var tally = Tally(teams, judge_count), additions = List<Addition>()
-  is_later = tally.loads.any(load => load > 0)
-
-  // Those with the least choice go first, so that the rest can even out the loads.
-  var waiting = numbers(teams.size)
-    .filter(i => teams[i].judges.size < visits_each and not teams[i].eligible.is_empty())
-    .sorted_by(i => teams[i].eligible.size)
-  while not waiting.is_empty() {
-    // A project that only newcomers may visit waits until one of them has been linked elsewhere.
-    project =
-      waiting.remove(waiting.find_where(i => not is_later or tally.can_reach(teams[i])) else 0)
-    unreached = waiting.first_where(i => is_later and not tally.can_reach(teams[i]))
-
-    var judges = copy teams[project].judges
-    while judges.size < visits_each {
-      free = teams[project].eligible.filter(it => not judges.has(it))
-      judge = free.min_by(it => {
-        links_here = is_later and tally.brings_link(it, judges)
-        links_next = unreached is some(next)
-          and teams[next].eligible.has(it)
-          and not tally.can_reach(teams[next])
-        (not links_here, not links_next, tally.cost(it, judges))
-      }) else break
-
-      tally.add(judge, judges)
-      judges.push(judge)
-      additions.push(Addition { project, judge })
+  var deal = Deal(teams, judge_count, visits_each)
+  while deal.next_project() is some(project) {
+    while deal.teams[project].judges.size < visits_each {
+      judge = deal.best_judge(deal.teams[project]) else break
+      deal.send(judge, project)
     }
   }
 
-  additions
+  mixing.spread(edit deal.teams, teams, deal.is_late)
+  numbers(teams.size).flat_map(project => deal.teams[project].movable.map(judge => Addition { project, judge }))
 }
 
+type Deal {
+  teams: List<Team>,  // Only the visits that this deal has added are movable.
+  tally: Tally,
+  waiting: List<Int>,  // the projects that are still to be dealt
+  is_later: Bool,  // whether any judge was at work before this deal
+  is_late: List<Bool>,
+  escort_limits: List<Int>,  // the load up to which each judge is sent along with latecomers
+}
+
+fn Deal.new(teams: [Team], judge_count: Size, visits_each: Int) -> Deal {
+  tally = Tally(teams, judge_count)
+  seats = teams.map(team => (visits_each - team.judges.size).clamp(0, team.eligible.size))
+  in_play = tally.loads_in_play(teams)
+  even_share = if in_play.is_empty() { 0 } else { (in_play.sum() + seats.sum()).ceil_div(in_play.size) }
+  Deal {
+    teams: teams.map(team => Team { judges: team.judges, eligible: team.eligible }),
+    // Those with the least choice go first, so that the rest can even out the loads.
+    waiting: numbers(teams.size).filter(i => seats[i] > 0).sorted_by(i => teams[i].eligible.size),
+    is_later: tally.loads.any(load => load > 0),
+    is_late: tally.who_is_behind(teams),
+    escort_limits: tally.loads.map(load => max(load + 1, even_share)),
+    tally,
+  }
+}
+
+// A project that only newcomers may visit waits until one of them has been linked elsewhere.
+fn Deal.next_project(edit self) -> Int? {
+  if @waiting.is_empty() { return none }
+  @waiting.remove(@waiting.find_where(project => not @is_out_of_reach(project)) else 0)
+}
+
+fn Deal.is_out_of_reach(self, project: Int) -> Bool {
+  @is_later and not @tally.can_reach(@teams[project])
+}
+
+// In a later deal links come first, then giving each project an earlier judge, and then even loads.
+fn Deal.best_judge(self, team: Team) -> Int? {
+  stranded = @waiting.first_where(project => @is_out_of_reach(project))
+  needs_escort = @is_late.has(true) and team.judges.all(judge => @is_late[judge])
+  team.eligible.min_by(judge => {
+    links_here = @is_later and @tally.brings_link(judge, team.judges)
+    links_stranded = stranded is some(project) and @teams[project].eligible.has(judge)
+    escorts = needs_escort and not @is_late[judge] and @tally.loads[judge] < @escort_limits[judge]
+    (not links_here, not links_stranded, not escorts, @tally.cost(judge, team.judges))
+  })
+}
+
+fn Deal.send(edit self, judge: Int, project: Int) {
+  edit team = @teams[project]
+  @tally.add(judge, team.judges)
+  team.judges.push(judge)
+  team.movable.push(judge)
+  team.eligible.retain(other => other != judge)
+}
+
+// ## Evening out
+
 // Moves visits from the busiest judges to those with at least two fewer, as when one arrives late,
-// but never at the cost of a link. The moves have to be made in order.
-pub fn even_out(take teams: List<Team>, judge_count: Size) -> List<Move> {
-  var tally = Tally(teams, judge_count), moves = List<Move>()
-  while best_move(teams, tally) is some(move) {
-    staying = teams[move.project].judges.filter(judge => judge != move.from)
-    tally.remove(move.from, staying)
-    tally.add(move.to, staying)
-    teams[move.project].swap(move.from, move.to)
-    moves.push(move)
+// but never at the cost of a link.
+pub fn even_out(before: [Team], judge_count: Size) -> List<Move> {
+  var is_late = Tally(before, judge_count).who_is_behind(before)
+  for team in before {
+    for judge in team.latecomers { is_late[judge] = true }
+  }
+
+  var moves = List<Move>()
+  for project, team in evened(before, is_late) {
+    coming = team.judges.filter(judge => not before[project].judges.has(judge))
+    for i, from in before[project].judges.filter(judge => not team.judges.has(judge)) {
+      moves.push(Move { project, from, to: coming[i], is_to_latecomer: is_late[coming[i]] })
+    }
   }
 
   moves
 }
 
+fn evened(before: [Team], is_late: [Bool]) -> List<Team> {
+  var teams: List<Team> = before, tally = Tally(before, is_late.size)
+  while best_move(teams, tally, is_late) is some(move) {
+    staying = teams[move.project].judges.filter(judge => judge != move.from)
+    tally.remove(move.from, staying)
+    tally.add(move.to, staying)
+    swaps.swap(edit teams, move.from, move.to, [move.project])
+  }
+
+  mixing.spread(edit teams, before, is_late)
+  teams
+}
+
 // The least busy judge who can take a visit is given one.
-fn best_move(teams: [Team], tally: Tally) -> Move? {
-  for to in numbers(tally.loads.size).sorted_by(judge => tally.loads[judge]) {
-    if best_move_to(to, teams, tally) is some(move) { return move }
+fn best_move(teams: [Team], tally: Tally, is_late: [Bool]) -> Move? {
+  for to in numbers(is_late.size).sorted_by(judge => tally.loads[judge]) {
+    if best_move_to(to, teams, tally, is_late) is some(move) { return move }
   }
 
   none
 }
 
-// Judges work down their lists, so the last projects are the least likely to be in mid-visit.
-fn best_move_to(to: Int, teams: [Team], tally: Tally) -> Move? {
-  var best: Move? = none, widest_gap = 1
+// The visit comes from the busiest judge, then from the team with the fewest latecomers, and then
+// from the one that `to` has met least. Judges work down their lists, so a tie goes to the last
+// project, which is the least likely to be in mid-visit.
+fn best_move_to(to: Int, teams: [Team], tally: Tally, is_late: [Bool]) -> Move? {
+  var best: Move? = none, lowest_cost = (-1, 0, 0)  // Only a gap of two or more beats this.
   for project, team in reverse teams {
     for from in team.movable {
       gap = tally.loads[from] - tally.loads[to]
-      if gap <= widest_gap or not team.eligible.has(to) { continue }
+      if (-gap, 0, 0) >= lowest_cost { continue }
 
       // This spares a search of the hall for each project that has only one judge.
       if team.judges.size == 1 and not tally.circles.are_linked(from, to) { continue }
-      if swap_links(teams, tally.loads.size, from, to, [project]) {
-        widest_gap = gap
-        best = Move { project, from, to }
+
+      staying = team.judges.filter(judge => judge != from)
+      cost = (-gap, Int(staying.count(judge => is_late[judge])), tally.count_shared(to, staying))
+      if cost < lowest_cost and team.eligible.has(to) and swaps.keeps_links(teams, is_late.size, from, to, [project]) {
+        lowest_cost = cost
+        best = Move { project, from, to, is_to_latecomer: is_late[to] }
       }
     }
   }
 
   best
-}
-
-// Whether two judges would be linked if they changed places in these projects. If so, the swap
-// separates nobody, since a chain that ran through one of them can run through both.
-fn swap_links(teams: [Team], judge_count: Size, a: Int, b: Int, projects: [Int]) -> Bool {
-  var after = Circles(judge_count, [])
-  for project, team in teams {
-    if projects.has(project) {
-      after.join(swapped(team.judges, a, b))
-    } else {
-      after.join(team.judges)
-    }
-  }
-
-  after.are_linked(a, b)
-}
-
-fn Team.swap(edit self, a: Int, b: Int) {
-  @judges = swapped(@judges, a, b)
-  @movable = swapped(@movable, a, b)
-  @eligible = swapped(@eligible, a, b)
-}
-
-fn swapped(judges: [Int], a: Int, b: Int) -> List<Int> {
-  judges.map(judge => if judge == a { b } else if judge == b { a } else { judge })
 }
 
 fn numbers(count: Size) -> List<Int> { List.filled_by(count, i => i) }

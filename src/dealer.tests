@@ -136,6 +136,21 @@ test "evening out spreads latecomers evenly over the projects that aren't scored
   }
 }
 
+test "latecomers who arrive one at a time are spread evenly too" {
+  visits_each = each(2, 3, 4)
+  for project_count in 12..=24 by 3 {
+    for early_count in 4..=8 {
+      var teams = dealt(open_teams(project_count, early_count), early_count, visits_each)
+      for latecomer in early_count..early_count + 3 {
+        for edit team in teams { team.eligible.push(latecomer) }
+        teams = evened_out(teams, latecomer + 1)
+      }
+
+      expect are_even(late_counts(teams, early_count)) and are_even(loads_of(teams, early_count + 3))
+    }
+  }
+}
+
 test "a later deal spreads latecomers evenly among the earlier judges, without overloading those" {
   (late_count, visits_each) = (Size(each(2, 3, 9)), each(2, 3, 4))
   for added in 1..=24 {
@@ -148,8 +163,11 @@ test "a later deal spreads latecomers evenly among the earlier judges, without o
       expect are_even(counts) and counts.count(it => it < visits_each) >= min(added, early_count)
 
       even_share = ((12 + added) * visits_each).ceil_div(judge_count)
+
+      // The earlier judges also have to fill whatever seats there are too few latecomers for.
+      unavoidable = (12 * visits_each + added * (visits_each - late_count)).ceil_div(early_count)
       (had, has) = (loads_of(before, judge_count), loads_of(after, judge_count))
-      for judge in 0..judge_count { expect has[judge] <= max(had[judge] + 1, even_share) }
+      for judge in 0..judge_count { expect has[judge] <= max(had[judge] + 1, max(even_share, unavoidable)) }
     }
   }
 }
@@ -185,6 +203,8 @@ fn evened_out(take teams: List<Team>, judge_count: Size) -> List<Team> {
     team.judges = team.judges.filter(judge => judge != move.from) + [move.to]
     team.movable = team.movable.filter(judge => judge != move.from) + [move.to]
     team.eligible = team.eligible.filter(judge => judge != move.to) + [move.from]
+    team.latecomers.retain(judge => judge != move.from)
+    if move.is_to_latecomer { team.latecomers.push(move.to) }
   }
 
   teams

@@ -29,8 +29,9 @@ pub data Judge { schools: List<School> = [], is_away: Bool = false }
 // A project's id and a judge's. It's the key of a visit, so nobody can have the same project twice.
 pub type VisitKey = (Text, Text)
 
-// How a visit was assigned. Evening out the judges' loads only moves those that were dealt.
-pub type Visit = dealt | picked
+// How a visit was assigned. Evening out never moves one that was picked by hand. It marks those
+// that it gives to a latecomer as `late`, so that the next latecomer isn't sent round with them.
+pub type Visit = dealt | picked | late
 
 pub data VisitIndexes { judge: store.Index<Text> }
 

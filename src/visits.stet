@@ -3,8 +3,9 @@ import calls { Seen }
 import server/backend { Staff }
 import ../share/schools
 import ./access
-import ./dealer { Team }
+import ./dealer
 import ./state { State, Visit, VisitKey }
+import ./swaps { Team }
 
 // Returns why this visit can't be assigned, or none if it can.
 pub fn obstacle(db: State, key: VisitKey) -> Str? {
@@ -81,7 +82,7 @@ export mutation even_out(_: Staff, edit db: State) -> Int {
     given_up = hall.key(move.project, move.from)
     if db.scorecards.has(given_up) { panic("a scored visit isn't movable") }
     db.visits.remove(given_up)
-    add(edit db, hall.key(move.project, move.to), :dealt)
+    add(edit db, hall.key(move.project, move.to), if move.is_to_latecomer { :late } else { :dealt })
   }
 
   moves.size
@@ -104,9 +105,10 @@ fn team_of(db: State, project_id: Str, judge_ids: [Text]) -> Team {
   var team = Team { eligible: [] }
   for judge, judge_id in judge_ids {
     key: VisitKey = (project_id, judge_id)
-    if db.visits.has(key) { team.judges.push(judge) }
-    if db.visits.get(key) is some(:dealt) and not db.scorecards.has(key) {
-      team.movable.push(judge)
+    if db.visits.get(key) is some(visit) {
+      team.judges.push(judge)
+      if visit is not :picked and not db.scorecards.has(key) { team.movable.push(judge) }
+      if visit is :late { team.latecomers.push(judge) }
     }
 
     if obstacle(db, key) is none { team.eligible.push(judge) }
