@@ -1,5 +1,6 @@
 // Judges who arrive after the deal. None of them has a school.
 import calls { Edit }
+import test_tabs { css }
 import server/scenarios { TestClient }
 import ../share/entries { Entry }
 import ../share/settings { Settings, VisitsEach }
@@ -134,13 +135,19 @@ test "judges who arrive halfway are linked to the rest, and no score moves" {
   })
 }
 
-test "the loads stay uneven where evening them would break a link" {
+test "the loads stay uneven where evening them would break a link, and the page says so"
+    with test_tabs {
   play(() => {
     var day = LateFair.dealt(2, 2, 2)
     day.add_judges(2)
     expect day.even_out() == 1
     expect day.loads().sorted() == [0, 1, 1, 2] and day.is_linked()
     expect day.even_out() == 0
+
+    tab = day.admin.open_tab("/")
+    expect tab.texts(css(".steps strong")) == ["The judges' loads are uneven"]
+    tab.click("Even them out")
+    expect tab.has_text(css(".toasts"), "without leaving judges who can't be compared")
   })
 }
 
