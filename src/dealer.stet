@@ -82,14 +82,15 @@ pub fn top_up(teams: [Team], judge_count: Size, visits_each: Int) -> List<Additi
   }
 
   mixing.spread(edit deal.teams, teams, deal.is_late)
-  numbers(teams.size).flat_map(project => deal.teams[project].movable.map(judge => Addition { project, judge }))
+  numbers(teams.size)
+    .flat_map(project => deal.teams[project].movable.map(judge => Addition { project, judge }))
 }
 
 type Deal {
   teams: List<Team>,  // Only the visits that this deal has added are movable.
   tally: Tally,
   waiting: List<Int>,  // the projects that are still to be dealt
-  is_later: Bool,  // whether any judge was at work before this deal
+  is_later: Bool,      // whether any judge was at work before this deal
   is_late: List<Bool>,
   escort_limits: List<Int>,  // the load up to which each judge is sent along with latecomers
 }
@@ -98,7 +99,12 @@ fn Deal.new(teams: [Team], judge_count: Size, visits_each: Int) -> Deal {
   tally = Tally(teams, judge_count)
   seats = teams.map(team => (visits_each - team.judges.size).clamp(0, team.eligible.size))
   in_play = tally.loads_in_play(teams)
-  even_share = if in_play.is_empty() { 0 } else { (in_play.sum() + seats.sum()).ceil_div(in_play.size) }
+  even_share = if in_play.is_empty() {
+    0
+  } else {
+    (in_play.sum() + seats.sum()).ceil_div(in_play.size)
+  }
+
   Deal {
     teams: teams.map(team => Team { judges: team.judges, eligible: team.eligible }),
     // Those with the least choice go first, so that the rest can even out the loads.
@@ -198,7 +204,9 @@ fn best_move_to(to: Int, teams: [Team], tally: Tally, is_late: [Bool]) -> Move? 
 
       staying = team.judges.filter(judge => judge != from)
       cost = (-gap, Int(staying.count(judge => is_late[judge])), tally.count_shared(to, staying))
-      if cost < lowest_cost and team.eligible.has(to) and swaps.keeps_links(teams, is_late.size, from, to, [project]) {
+      if cost < lowest_cost
+          and team.eligible.has(to)
+          and swaps.keeps_links(teams, is_late.size, from, to, [project]) {
         lowest_cost = cost
         best = Move { project, from, to, is_to_latecomer: is_late[to] }
       }
@@ -206,6 +214,24 @@ fn best_move_to(to: Int, teams: [Team], tally: Tally, is_late: [Bool]) -> Move? 
   }
 
   best
+}
+
+// Why no visit can go to a judge who has at least two fewer.
+pub type Hindrance =
+  | no_taker  // No such judge may be sent to its project.
+  | fixed     // Each one that has a taker is scored, or was picked by hand.
+  | links     // Each one that could otherwise move would leave its two judges unlinked.
+
+// Returns none if a visit can be moved.
+pub fn hindrance(teams: [Team], judge_count: Size) -> Hindrance? {
+  tally = Tally(teams, judge_count)
+  if best_move(teams, tally, tally.who_is_behind(teams)) is not none { return none }
+  if teams.any(team => tally.has_taker(team.movable, team.eligible)) { return :links }
+  if teams.any(team => tally.has_taker(team.judges, team.eligible)) { :fixed } else { :no_taker }
+}
+
+fn Tally.has_taker(self, givers: [Int], takers: [Int]) -> Bool {
+  givers.any(from => takers.any(to => @loads[from] - @loads[to] >= 2))
 }
 
 fn numbers(count: Size) -> List<Int> { List.filled_by(count, i => i) }

@@ -146,7 +146,8 @@ test "latecomers who arrive one at a time are spread evenly too" {
         teams = evened_out(teams, latecomer + 1)
       }
 
-      expect are_even(late_counts(teams, early_count)) and are_even(loads_of(teams, early_count + 3))
+      expect are_even(late_counts(teams, early_count))
+        and are_even(loads_of(teams, early_count + 3))
     }
   }
 }
@@ -167,7 +168,9 @@ test "a later deal spreads latecomers evenly among the earlier judges, without o
       // The earlier judges also have to fill whatever seats there are too few latecomers for.
       unavoidable = (12 * visits_each + added * (visits_each - late_count)).ceil_div(early_count)
       (had, has) = (loads_of(before, judge_count), loads_of(after, judge_count))
-      for judge in 0..judge_count { expect has[judge] <= max(had[judge] + 1, max(even_share, unavoidable)) }
+      for judge in 0..judge_count {
+        expect has[judge] <= max(had[judge] + 1, max(even_share, unavoidable))
+      }
     }
   }
 }
@@ -251,6 +254,26 @@ test "evening out only stops when every move that's left would break a link" (
   }
 
   expect even_out(teams, panel_size).is_empty()
+}
+
+test "a reason is given just when nothing moves, and it's true" (hall: List<DrawnProject>) {
+  before = hall.map(project => project.team())
+  expect (hindrance(before, panel_size) is not none) == even_out(before, panel_size).is_empty()
+
+  teams = evened_out(before, panel_size)
+  loads = loads_of(teams, panel_size)
+  var wanted = 0, movable = 0
+  for team in teams {
+    idlest = team.eligible.map(judge => loads[judge]).min() else continue
+    wanted += team.judges.count(judge => loads[judge] > idlest + 1)
+    movable += team.movable.count(judge => loads[judge] > idlest + 1)
+  }
+
+  match hindrance(teams, panel_size) else panic("the hall has been evened out") {
+    :no_taker => { expect wanted == 0 }
+    :fixed => { expect wanted > 0 and movable == 0 }
+    :links => { expect movable > 0 }  // The test above shows that each of those would break a link.
+  }
 }
 
 test "a later deal links the judges of every project that a judge at work may visit" (
