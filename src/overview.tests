@@ -67,6 +67,28 @@ test "a coordinator is told when schools keep judges apart, or leave projects sh
   })
 }
 
+test "a coordinator is told whether schools or hand-picking keep the loads uneven" with test_tabs {
+  play(() => {
+    admin = signed_in("admin")
+    (ann, _) = (seated(admin, "ann"), seated(admin, "bo", ["Oak"]))
+    for title in ["A", "B"] {
+      admin.send(Server.visits.send(listed(admin, title, "Oak"), ann.id))
+    }
+
+    tab = admin.open_tab("/")
+    tab.click("Even them out")
+    expect tab.is_visible(
+      "No judge who's here may take a visit from one who has at least two more."
+    )
+
+    _ = seated(admin, "cy")
+    tab.click("Even them out")
+    expect tab.is_visible(
+      "The only visits that would even the loads are scored, or were picked by hand."
+    )
+  })
+}
+
 test "a coordinator sees who is waiting to judge, and where each judge has yet to go"
     with test_tabs {
   play(() => {

@@ -3,7 +3,7 @@ import calls { Seen }
 import server/backend { Staff }
 import ../share/schools
 import ./access
-import ./dealer
+import ./dealer { Hindrance }
 import ./state { State, Visit, VisitKey }
 import ./swaps { Team }
 
@@ -86,6 +86,12 @@ export mutation even_out(_: Staff, edit db: State) -> Int {
   }
 
   moves.size
+}
+
+// Why evening out would move nothing, or none if it would move something.
+export query hindrance(_: Staff, db: State) -> Hindrance? {
+  hall = Hall(db)
+  dealer.hindrance(hall.teams, hall.judge_ids.size)
 }
 
 // The fair as the dealer sees it, with the ids that its numbers stand for.

@@ -1,5 +1,6 @@
 // What needs the coordinator's attention, each with the button that deals with it.
 import widgets/toasts
+import ../../src/dealer { Hindrance }
 import ../../src/overview { Overview }
 import ../../src/panel { JudgeRow }
 import ../../src/people
@@ -82,10 +83,8 @@ view EvenOutStep(present: List<JudgeRow>) {
 
     moved = await Server.visits.even_out()
     if moved == 0 {
-      toasts.show(
-        "None can be moved. They were picked by hand, or no less busy judge may take them.",
-        kind: :warning,
-      )
+      hindrance = await Server.visits.hindrance()
+      toasts.show(why_none_moved(hindrance), kind: :warning)
     } else {
       toasts.show("Moved {moved.with_noun("visit", "visits")}.", kind: :success)
     }
@@ -103,4 +102,11 @@ view EvenOutStep(present: List<JudgeRow>) {
       <button on.click={even_out()}>"Even them out"</button>
     </Step>
   }
+}
+
+table why_none_moved(hindrance: Hindrance?) -> Str {
+  some(:links) => "No visit can be moved without leaving judges who can't be compared."
+  some(:fixed) => "The only visits that would even the loads are scored, or were picked by hand."
+  some(:no_taker) => "No judge who's here may take a visit from one who has at least two more."
+  none => "Nothing was moved, but the visits have just changed. Try again."
 }
