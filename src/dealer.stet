@@ -7,11 +7,16 @@ import ./swaps { Team }
 pub data Addition { project: Int, judge: Int }
 pub data Move { project: Int, from: Int, to: Int, is_to_latecomer: Bool }
 
-// What the visits so far add up to.
-type Tally { loads: List<Int>, circles: Circles, shared: Map<(Int, Int), Int> = Map() }
+// What the visits so far add up to. `shared` counts the projects that each two judges both have.
+type Tally { loads: List<Int>, circles: Circles, shared: List<List<Int>> }
 
 fn Tally.new(teams: [Team], judge_count: Size) -> Tally {
-  var tally = Tally { loads: List.filled(judge_count, 0), circles: Circles(judge_count, []) }
+  var tally = Tally {
+    loads: List.filled(judge_count, 0),
+    circles: Circles(judge_count, []),
+    shared: List.filled(judge_count, List.filled(judge_count, 0)),
+  }
+
   for team in teams {
     for i, judge in team.judges { tally.add(judge, team.judges[..i]) }
   }
@@ -19,12 +24,11 @@ fn Tally.new(teams: [Team], judge_count: Size) -> Tally {
   tally
 }
 
-fn pair(a: Int, b: Int) -> (Int, Int) { (min(a, b), max(a, b)) }
-
 fn Tally.add(edit self, judge: Int, colleagues: [Int]) {
   @loads[judge] += 1
   for colleague in colleagues {
-    @shared.get_or_insert(pair(judge, colleague), 0) += 1
+    @shared[judge][colleague] += 1
+    @shared[colleague][judge] += 1
     @circles.join([colleague, judge])
   }
 }
@@ -32,7 +36,10 @@ fn Tally.add(edit self, judge: Int, colleagues: [Int]) {
 // The circles stay as they are, since a visit is only given up where that breaks no link.
 fn Tally.remove(edit self, judge: Int, colleagues: [Int]) {
   @loads[judge] -= 1
-  for colleague in colleagues { @shared.get_or_insert(pair(judge, colleague), 0) -= 1 }
+  for colleague in colleagues {
+    @shared[judge][colleague] -= 1
+    @shared[colleague][judge] -= 1
+  }
 }
 
 // The lowest cost is that of the least busy judge, then one who links two circles,
@@ -43,7 +50,7 @@ fn Tally.cost(self, judge: Int, colleagues: [Int]) -> (Int, Bool, Int) {
 }
 
 fn Tally.count_shared(self, judge: Int, colleagues: [Int]) -> Int {
-  colleagues.sum(colleague => @shared.get(pair(judge, colleague)) else 0)
+  colleagues.sum(colleague => @shared[judge][colleague])
 }
 
 // Whether this judge is at work, and would link these colleagues to a circle that they aren't in.
@@ -193,20 +200,18 @@ fn best_move(teams: [Team], tally: Tally, is_late: [Bool]) -> Move? {
 // from the one that `to` has met least. Judges work down their lists, so a tie goes to the last
 // project, which is the least likely to be in mid-visit.
 fn best_move_to(to: Int, teams: [Team], tally: Tally, is_late: [Bool]) -> Move? {
-  var best: Move? = none, lowest_cost = (-1, 0, 0)  // Only a gap of two or more beats this.
+  var best: Move? = none, lowest_cost = (0, 0, 0)
   for project, team in reverse teams {
+    late_count = team.judges.count(judge => is_late[judge])
+    shared = tally.count_shared(to, team.judges)
     for from in team.movable {
       gap = tally.loads[from] - tally.loads[to]
-      if (-gap, 0, 0) >= lowest_cost { continue }
+      cost = (-gap, late_count - Int(is_late[from]), shared - tally.shared[to][from])
+      if gap < 2 or cost >= lowest_cost or not team.eligible.has(to) { continue }
 
       // This spares a search of the hall for each project that has only one judge.
       if team.judges.size == 1 and not tally.circles.are_linked(from, to) { continue }
-
-      staying = team.judges.filter(judge => judge != from)
-      cost = (-gap, Int(staying.count(judge => is_late[judge])), tally.count_shared(to, staying))
-      if cost < lowest_cost
-          and team.eligible.has(to)
-          and swaps.keeps_links(teams, is_late.size, from, to, [project]) {
+      if swaps.keeps_links(teams, is_late.size, from, to, [project]) {
         lowest_cost = cost
         best = Move { project, from, to, is_to_latecomer: is_late[to] }
       }

@@ -19,9 +19,11 @@ pub fn keeps_links(teams: [Team], judge_count: Size, a: Int, b: Int, projects: [
     } else {
       after.join(team.judges)
     }
+
+    if after.are_linked(a, b) { return true }
   }
 
-  after.are_linked(a, b)
+  false
 }
 
 pub fn swap(edit teams: List<Team>, a: Int, b: Int, projects: [Int]) {

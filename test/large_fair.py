@@ -78,6 +78,21 @@ def score_round(judge, number):
         judge.call("judging/score", id=visit["project_id"], change={"was": None, "now": card})
 
 
+def check_even_and_linked(admin):
+    overview = admin.call("overview/get")
+    assert overview["unlinked"] == []
+    assert all(29 <= judge["assigned"] <= 31 for judge in overview["judges"])
+    assert all(project["assigned"] == 3 for project in overview["projects"])
+
+
+def have_half_the_panel_come_late(admin):
+    late = [judge["id"] for judge in admin.call("panel/list")[::2]]
+    for is_away, button in [(True, "visits/deal"), (False, "visits/even_out")]:
+        for judge in late:
+            admin.call("panel/set_away", id=judge, is_away=is_away)
+        assert admin.call(button) > 0
+
+
 def run_fair(log_path):
     admin = Client(0)
     admin.call("account/sign_in", email="admin@example.com", password=PASSWORD)
@@ -91,7 +106,9 @@ def run_fair(log_path):
         admin.call("panel/invite", name=f"Judge {i}", email=f"judge{i}@example.com", schools=schools)
 
     assert admin.call("visits/deal") == 3 * PROJECTS
-    assert admin.call("overview/get")["unlinked"] == []
+    check_even_and_linked(admin)
+    have_half_the_panel_come_late(admin)
+    check_even_and_linked(admin)
     admin.call("fair/open_judging", seen=admin.call("fair/status"))
     for i in range(JUDGES):
         score_round(accept_invitation(i, log_path), i)
