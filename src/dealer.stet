@@ -175,8 +175,12 @@ pub fn even_out(before: [Team], judge_count: Size) -> List<Move> {
 }
 
 fn evened(before: [Team], is_late: [Bool]) -> List<Team> {
+  claim swaps.cuts_nobody_off(before, result)
+
   var teams: List<Team> = before, tally = Tally(before, is_late.size)
   while best_move(teams, tally, is_late) is some(move) {
+    invariant swaps.cuts_nobody_off(before, teams)
+
     staying = teams[move.project].judges.filter(judge => judge != move.from)
     tally.remove(move.from, staying)
     tally.add(move.to, staying)
@@ -189,6 +193,8 @@ fn evened(before: [Team], is_late: [Bool]) -> List<Team> {
 
 // The least busy judge who can take a visit is given one.
 fn best_move(teams: [Team], tally: Tally, is_late: [Bool]) -> Move? {
+  claim if result is some(move) { swaps.would_link(teams, move.from, move.to, [move.project]) }
+
   for to in numbers(is_late.size).sorted_by(judge => tally.loads[judge]) {
     if best_move_to(to, teams, tally, is_late) is some(move) { return move }
   }
@@ -200,6 +206,8 @@ fn best_move(teams: [Team], tally: Tally, is_late: [Bool]) -> Move? {
 // from the one that `to` has met least. Judges work down their lists, so a tie goes to the last
 // project, which is the least likely to be in mid-visit.
 fn best_move_to(to: Int, teams: [Team], tally: Tally, is_late: [Bool]) -> Move? {
+  claim if result is some(move) { swaps.would_link(teams, move.from, move.to, [move.project]) }
+
   var best: Move? = none, lowest_cost = (0, 0, 0)
   for project, team in reverse teams {
     late_count = team.judges.count(judge => is_late[judge])

@@ -4,10 +4,16 @@ import ./swaps { Team }
 // Wherever a project has two more latecomers than another, one who wasn't on it `before` changes
 // places with an earlier judge of the other. Nobody's load changes.
 pub fn spread(edit teams: List<Team>, before: [Team], is_late: [Bool]) {
+  claim swaps.cuts_nobody_off(old teams, teams)
+
   var is_settled = false
   while not is_settled {
+    invariant swaps.cuts_nobody_off(old teams, teams)
+
     is_settled = true
     for crowded in 0..teams.size {
+      invariant swaps.cuts_nobody_off(old teams, teams)
+
       trade = find_trade(teams, crowded, before[crowded].judges, is_late) else continue
       swaps.swap(edit teams, trade.late, trade.early, [crowded, trade.project])
       is_settled = false
@@ -19,6 +25,8 @@ pub fn spread(edit teams: List<Team>, before: [Team], is_late: [Bool]) {
 type Trade { late: Int, early: Int, project: Int }
 
 fn find_trade(teams: [Team], crowded: Int, staying: [Int], is_late: [Bool]) -> Trade? {
+  claim if result is some(trade) { swaps.would_link(teams, trade.late, trade.early, [crowded, trade.project]) }
+
   crowd = teams[crowded].judges.filter(judge => is_late[judge])
   if crowd.size < 2 or is_late.all(it => it) { return none }
   for late in crowd.filter(judge => not staying.has(judge)) {

@@ -9,11 +9,36 @@ pub data Team {
   latecomers: List<Int> = [],  // those who took their visit over as latecomers, before this change
 }
 
+// Whether no project is shared between a judge in the group and one outside it.
+spec fn is_cut_off(group: Set<Int>, teams: [Team]) -> Bool {
+  every project in 0..teams.size { not circles.splits(group, teams[project].judges) }
+}
+
+// Each project has as many visits as it had. Any group that's cut off already was, and no visit has
+// passed into it or out of it.
+pub spec fn cuts_nobody_off(before: [Team], after: [Team]) -> Bool {
+  after.size == before.size
+    and (every project in 0..before.size { after[project].judges.size == before[project].judges.size })
+    and every group: Set<Int> {
+      if is_cut_off(group, after) {
+        is_cut_off(group, before) and every project in 0..before.size {
+          every seat in 0..before[project].judges.size {
+            group.has(before[project].judges[seat]) == group.has(after[project].judges[seat])
+          }
+        }
+      }
+    }
+}
+
 // Whether two judges would be linked if they changed places in these projects. If so, the swap
 // separates nobody, since a chain that ran through one of them can run through both.
 pub fn keeps_links(teams: [Team], judge_count: Size, a: Int, b: Int, projects: [Int]) -> Bool {
+  claim if result { would_link(teams, a, b, projects) }
+
   var after = Circles(judge_count, [])
   for project, team in teams {
+    invariant every group: Set<Int> { if would_cut_off(group, teams, a, b, projects) { after.fit(group) } }
+
     if projects.has(project) {
       after.join(swapped(team.judges, a, b))
     } else {
@@ -26,8 +51,30 @@ pub fn keeps_links(teams: [Team], judge_count: Size, a: Int, b: Int, projects: [
   false
 }
 
+pub spec fn would_link(teams: [Team], a: Int, b: Int, projects: [Int]) -> Bool {
+  every group: Set<Int> { if would_cut_off(group, teams, a, b, projects) { group.has(a) == group.has(b) } }
+}
+
+spec fn would_cut_off(group: Set<Int>, teams: [Team], a: Int, b: Int, projects: [Int]) -> Bool {
+  every project in 0..teams.size {
+    if projects.has(project) {
+      not circles.splits(group, swapped(teams[project].judges, a, b))
+    } else {
+      not circles.splits(group, teams[project].judges)
+    }
+  }
+}
+
 pub fn swap(edit teams: List<Team>, a: Int, b: Int, projects: [Int]) {
+  proved require would_link(teams, a, b, projects)
+  claim cuts_nobody_off(old teams, teams)
+
   for project in 0..teams.size {
+    invariant teams.size == (old teams).size
+    invariant every i in 0..teams.size {
+      if i < project and projects.has(i) { teams[i].judges == swapped((old teams)[i].judges, a, b) } else { teams[i].judges == (old teams)[i].judges }
+    }
+
     if not projects.has(project) { continue }
     edit team = teams[project]
     team.judges = swapped(team.judges, a, b)
