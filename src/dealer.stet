@@ -109,7 +109,7 @@ fn Deal.new(teams: [Team], judge_count: Size, visits_each: Int) -> Deal {
   even_share = if in_play.is_empty() {
     0
   } else {
-    (in_play.sum() + seats.sum()).ceil_div(in_play.size)
+    (in_play.sum() + seats.sum()) / in_play.size
   }
 
   Deal {

@@ -74,6 +74,24 @@ test "a newcomer who was sent to a late project by hand is linked by the next de
   expect top_up(teams, 4, 2) == [Addition { project: 1, judge: 0 }]
 }
 
+test "a few visits that were picked by hand beforehand leave a deal even and linked" {
+  (picked, visits_each) = (each(1..=6), each(2, 3, 4))
+  for project_count in 12..=24 {
+    for judge_count in 7..=10 {
+      var teams = open_teams(project_count, judge_count)
+      for judge in 0..picked {
+        teams[judge] = Team {
+          judges: [judge],
+          eligible: teams[judge].eligible.filter(it => it != judge),
+        }
+      }
+
+      after = dealt(teams, judge_count, visits_each)
+      expect are_even(loads_of(after, judge_count)) and linked_to(0, after).size == judge_count
+    }
+  }
+}
+
 test "a late judge takes an even share, in as few moves as it needs" {
   var teams = dealt(open_teams(6, 3), 3, 2)
   for edit team in teams { team.eligible.push(3) }
