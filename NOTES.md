@@ -1,7 +1,7 @@
 # Notes
 
 ## Open questions
-None.
+- **Should links come before even loads in the first deal too?** For now they don't. Two projects dealt to six judges give each a visit, and the overview warns of the two groups. Linking them would leave one judge with nothing to do.
 
 ## Rules that always hold
 

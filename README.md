@@ -17,7 +17,19 @@ Open http://127.0.0.1:8081 and sign in with those, as the coordinator. Invitatio
 [NOTES.md](NOTES.md) has the rules.
 
 ## How scores are corrected
-A judge's *lean* is how far they run above or below colleagues on the projects that they share. The leans are found together, by a least-squares fit, so a judge isn't taken to be harsh for drawing weak projects, or generous for being paired with a harsh colleague. A project's adjusted score is the average of its scores, each less its judge's lean. That corrects a judge who marks high or low, but not one who spreads their marks more widely than the rest. The app warns when groups of judges share no project, since it can't compare them.
+A judge's *lean* is how far they run above or below colleagues on the projects that they share. The leans are found together, by a least-squares fit, so a judge isn't taken to be harsh for drawing weak projects, or generous for being paired with a harsh colleague. A project's adjusted score is the average of its scores, each less its judge's lean. That corrects a judge who marks high or low, but not one who spreads their marks more widely than the rest.
+
+## Keeping judges linked
+Two judges can only be compared if they're *linked* by a chain of shared projects. "Even them out" keeps every link, and a later deal links newcomers to the judges at work, even if the loads are then uneven. Both mix latecomers among the earlier judges.
+
+These can still leave judges unlinked:
+- Schools, or projects that a judge may not have again, which keep groups apart. A deal doesn't try every arrangement, so it can miss a link that these leave open.
+- A first deal with too few visits to link everyone, such as two projects for six judges, since it puts even loads first.
+- Too few judges to give a project more than one.
+- Visits that are picked by hand.
+- Losing the visit that made a link: it's taken back or struck out, its judge steps aside or leaves, a school is corrected, or its project is removed.
+
+The overview warns of all those, and sending one judge across by hand mends it. Neither button rearranges a hall that's already full and even. A link also only counts once both its visits are scored, so the results warn if judging closes without one.
 
 ## What's proved
 These are proved for every mutation, and also checked as each change is saved (src/rules.stet):
@@ -29,6 +41,8 @@ These are proved for every mutation, and also checked as each change is saved (s
 
 No judge can hold a project twice, since a visit is stored under its project and its judge.
 
+This is proved of the teams that evening out works out (src/swaps.stet, src/dealer.stet): judges who were linked still are, whoever takes over a visit is linked to the judge who gave it up, and each project has as many visits as before. Reading the teams from the store, and saving the differences, is only tested.
+
 These are proved of the code that answers queries:
 - A judge's list and scorecards are the same whatever any other judge has scored (src/judging.stet).
 - Only two functions can look inside a saved score. One gives the caller their own. The other needs a coordinator who isn't on the panel, and a closed fair (src/access.stet, src/main.stet).
@@ -36,15 +50,16 @@ These are proved of the code that answers queries:
 
 ## What's only tested
 - The correction, against fairs worked out by hand and generated ones.
-- That a deal is even and links the judges. Schools can prevent either, and the overview then says so.
+- That a deal is even and links the judges, as far as schools and the number of visits allow, and that both buttons mix latecomers in.
+- That evening out leaves scored and hand-picked visits alone, goes on while any visit can move, and gives a true reason when none can.
 - That each call refuses the wrong people, and that no other reply gives a score away.
 - The screens, with their figures and charts, and what happens with stale screens, races, lost replies and crashes.
-- A fair of 1,000 projects and 100 judges, through the built server (test/large_fair.py).
+- A fair of 1,000 projects and 100 judges, half of them late, through the built server (test/large_fair.py).
 
 `stet prove --thorough` and `stet test --thorough --scripts` run all of that. The tests need Chromium and Python 3.
 
 ## Reading the code
-Start with src/state.stet for the data, src/rules.stet for how it may change, and src/access.stet for who may see it. dealer.stet, leans.stet and ranking.stet are plain calculations. Most other files in src/ export what the screens in site/src/ call, and share/ has what both sides use.
+Start with src/state.stet for the data, src/rules.stet for how it may change, and src/access.stet for who may see it. dealer.stet, leans.stet and ranking.stet are plain calculations, and the dealer uses swaps.stet to keep links and mixing.stet to spread latecomers. Most other files in src/ export what the screens in site/src/ call, and share/ has what both sides use.
 
 The page uses Stet's look, data tables, dialogs, menus, comboboxes, toasts, tooltips and icons. It leaves tabs, since each section has its own address, and the data table's grid, whose paste fills existing rows and can't add new ones. The two charts are drawn by hand, as there's no part for charts.
 

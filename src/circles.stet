@@ -18,11 +18,15 @@ pub spec fn Circles.fit(self, group: Set<Int>) -> Bool {
 
 // `teams` has the judges of each project.
 pub fn Circles.new(judge_count: Size, teams: [List<Int>]) -> Circles {
-  claim every group: Set<Int> { result.fit(group) or any team in teams { splits(group, team) } }
+  claim every group: Set<Int> {
+    result.fit(group) or any team in teams { splits(group, team) }
+  }
 
   var circles = Circles { labels: List.filled_by(judge_count, judge => judge) }
   for team in teams {
-    invariant every group: Set<Int> { circles.fit(group) or any other in teams { splits(group, other) } }
+    invariant every group: Set<Int> {
+      circles.fit(group) or any other in teams { splits(group, other) }
+    }
 
     circles.join(team)
   }
@@ -31,10 +35,14 @@ pub fn Circles.new(judge_count: Size, teams: [List<Int>]) -> Circles {
 }
 
 pub fn Circles.join(edit self, team: [Int]) {
-  claim every group: Set<Int> { if (old self).fit(group) and not splits(group, team) { @fit(group) } }
+  claim every group: Set<Int> {
+    if (old self).fit(group) and not splits(group, team) { @fit(group) }
+  }
 
   for judge in team {
-    invariant every group: Set<Int> { if (old self).fit(group) and not splits(group, team) { @fit(group) } }
+    invariant every group: Set<Int> {
+      if (old self).fit(group) and not splits(group, team) { @fit(group) }
+    }
 
     kept = @labels[team[0]]
     dropped = @labels[judge]

@@ -106,11 +106,7 @@ fn Deal.new(teams: [Team], judge_count: Size, visits_each: Int) -> Deal {
   tally = Tally(teams, judge_count)
   seats = teams.map(team => (visits_each - team.judges.size).clamp(0, team.eligible.size))
   in_play = tally.loads_in_play(teams)
-  even_share = if in_play.is_empty() {
-    0
-  } else {
-    (in_play.sum() + seats.sum()) / in_play.size
-  }
+  even_share = if in_play.is_empty() { 0 } else { (in_play.sum() + seats.sum()) / in_play.size }
 
   Deal {
     teams: teams.map(team => Team { judges: team.judges, eligible: team.eligible }),

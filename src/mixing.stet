@@ -25,7 +25,9 @@ pub fn spread(edit teams: List<Team>, before: [Team], is_late: [Bool]) {
 type Trade { late: Int, early: Int, project: Int }
 
 fn find_trade(teams: [Team], crowded: Int, staying: [Int], is_late: [Bool]) -> Trade? {
-  claim if result is some(trade) { swaps.would_link(teams, trade.late, trade.early, [crowded, trade.project]) }
+  claim if result is some(trade) {
+    swaps.would_link(teams, trade.late, trade.early, [crowded, trade.project])
+  }
 
   crowd = teams[crowded].judges.filter(judge => is_late[judge])
   if crowd.size < 2 or is_late.all(it => it) { return none }

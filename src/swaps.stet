@@ -4,8 +4,8 @@ import ./circles { Circles }
 
 pub data Team {
   judges: List<Int> = [],
-  movable: List<Int> = [],  // those of `judges` whose visit may go to someone else
-  eligible: List<Int>,  // the others who may be sent
+  movable: List<Int> = [],     // those of `judges` whose visit may go to someone else
+  eligible: List<Int>,         // the others who may be sent
   latecomers: List<Int> = [],  // those who took their visit over as latecomers, before this change
 }
 
@@ -18,7 +18,9 @@ spec fn is_cut_off(group: Set<Int>, teams: [Team]) -> Bool {
 // passed into it or out of it.
 pub spec fn cuts_nobody_off(before: [Team], after: [Team]) -> Bool {
   after.size == before.size
-    and (every project in 0..before.size { after[project].judges.size == before[project].judges.size })
+    and (every project in 0..before.size {
+      after[project].judges.size == before[project].judges.size
+    })
     and every group: Set<Int> {
       if is_cut_off(group, after) {
         is_cut_off(group, before) and every project in 0..before.size {
@@ -37,7 +39,9 @@ pub fn keeps_links(teams: [Team], judge_count: Size, a: Int, b: Int, projects: [
 
   var after = Circles(judge_count, [])
   for project, team in teams {
-    invariant every group: Set<Int> { if would_cut_off(group, teams, a, b, projects) { after.fit(group) } }
+    invariant every group: Set<Int> {
+      if would_cut_off(group, teams, a, b, projects) { after.fit(group) }
+    }
 
     if projects.has(project) {
       after.join(swapped(team.judges, a, b))
@@ -52,7 +56,9 @@ pub fn keeps_links(teams: [Team], judge_count: Size, a: Int, b: Int, projects: [
 }
 
 pub spec fn would_link(teams: [Team], a: Int, b: Int, projects: [Int]) -> Bool {
-  every group: Set<Int> { if would_cut_off(group, teams, a, b, projects) { group.has(a) == group.has(b) } }
+  every group: Set<Int> {
+    if would_cut_off(group, teams, a, b, projects) { group.has(a) == group.has(b) }
+  }
 }
 
 spec fn would_cut_off(group: Set<Int>, teams: [Team], a: Int, b: Int, projects: [Int]) -> Bool {
@@ -72,7 +78,11 @@ pub fn swap(edit teams: List<Team>, a: Int, b: Int, projects: [Int]) {
   for project in 0..teams.size {
     invariant teams.size == (old teams).size
     invariant every i in 0..teams.size {
-      if i < project and projects.has(i) { teams[i].judges == swapped((old teams)[i].judges, a, b) } else { teams[i].judges == (old teams)[i].judges }
+      if i < project and projects.has(i) {
+        teams[i].judges == swapped((old teams)[i].judges, a, b)
+      } else {
+        teams[i].judges == (old teams)[i].judges
+      }
     }
 
     if not projects.has(project) { continue }

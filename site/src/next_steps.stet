@@ -105,8 +105,8 @@ view EvenOutStep(present: List<JudgeRow>) {
 }
 
 table why_none_moved(hindrance: Hindrance?) -> Str {
-  some(:links) => "No visit can be moved without leaving judges who can't be compared."
-  some(:fixed) => "The only visits that would even the loads are scored, or were picked by hand."
+  some(:links)    => "No visit can be moved without leaving judges who can't be compared."
+  some(:fixed)    => "The only visits that would even the loads are scored, or were picked by hand."
   some(:no_taker) => "No judge who's here may take a visit from one who has at least two more."
-  none => "Nothing was moved, but the visits have just changed. Try again."
+  none            => "Nothing was moved, but the visits have just changed. Try again."
 }
