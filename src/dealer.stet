@@ -42,8 +42,8 @@ fn Tally.remove(edit self, judge: Int, colleagues: [Int]) {
   }
 }
 
-// The lowest cost is that of the least busy judge, then one who links two circles,
-// and then one who has shared the fewest projects with these colleagues.
+// The lowest cost is that of the least busy judge, then one who links two circles, and then one who
+// has shared the fewest projects with these colleagues.
 fn Tally.cost(self, judge: Int, colleagues: [Int]) -> (Int, Bool, Int) {
   is_linked = colleagues.any(colleague => @circles.are_linked(colleague, judge))
   (@loads[judge], is_linked, @count_shared(judge, colleagues))
@@ -173,18 +173,34 @@ pub fn even_out(before: [Team], judge_count: Size) -> List<Move> {
 fn evened(before: [Team], is_late: [Bool]) -> List<Team> {
   claim swaps.cuts_nobody_off(before, result)
 
-  var teams: List<Team> = before, tally = Tally(before, is_late.size)
-  while best_move(teams, tally, is_late) is some(move) {
+  var teams: List<Team> = before
+
+  // Spreading the latecomers can make new links, which free more visits to move.
+  while level_loads(edit teams, is_late) {
     invariant swaps.cuts_nobody_off(before, teams)
+
+    mixing.spread(edit teams, before, is_late)
+  }
+
+  teams
+}
+
+// Returns whether any visit moved.
+fn level_loads(edit teams: List<Team>, is_late: [Bool]) -> Bool {
+  claim swaps.cuts_nobody_off(old teams, teams)
+
+  var tally = Tally(teams, is_late.size), has_moved = false
+  while best_move(teams, tally, is_late) is some(move) {
+    invariant swaps.cuts_nobody_off(old teams, teams)
 
     staying = teams[move.project].judges.filter(judge => judge != move.from)
     tally.remove(move.from, staying)
     tally.add(move.to, staying)
     swaps.swap(edit teams, move.from, move.to, [move.project])
+    has_moved = true
   }
 
-  mixing.spread(edit teams, before, is_late)
-  teams
+  has_moved
 }
 
 // The least busy judge who can take a visit is given one.

@@ -170,6 +170,26 @@ test "latecomers who arrive one at a time are spread evenly too" {
   }
 }
 
+test "one press also makes the moves that spreading the latecomers frees" {
+  // Each project's judges, and those of them whose visits may move.
+  held: List<(List<Int>, List<Int>)> = [
+    ([0], []),
+    ([0, 1], [0]),
+    ([0, 1], [0, 1]),
+    ([0, 1], [0, 1]),
+    ([0, 1], [0]),
+    ([0], [0]),
+    ([0], []),
+  ]
+  teams = held.map(((judges, movable)) => Team {
+    judges,
+    movable,
+    eligible: numbers(8).filter(it => not judges.has(it)),
+  })
+
+  expect even_out(evened_out(teams, 8), 8).is_empty()
+}
+
 test "a later deal spreads latecomers evenly among the earlier judges, without overloading those" {
   (late_count, visits_each) = (Size(each(2, 3, 9)), each(2, 3, 4))
   for added in 1..=24 {
