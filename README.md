@@ -29,7 +29,7 @@ These can still leave judges unlinked:
 - Visits that are picked by hand.
 - Losing the visit that made a link: it's taken back or struck out, its judge steps aside or leaves, a school is corrected, or its project is removed.
 
-The overview warns of all those, and sending one judge across by hand mends it. Neither button rearranges a hall that's already full and even. A link also only counts once both its visits are scored, so the results warn if judging closes without one.
+The overview warns of all those, and you can mend it by sending a judge across by hand, if any may go. Neither button rearranges a hall that's already full and even. A link also only counts once both its visits are scored, so the results warn if judging closes without one.
 
 ## What's proved
 These are proved for every mutation, and also checked as each change is saved (src/rules.stet):
