@@ -28,3 +28,13 @@ test "a project under the minimum takes no place, and makes no other close" {
   expect ranked[0].adjusted == Placing { place: 1, close_call: none }
   expect rank([], Settings {}).is_empty()
 }
+
+test "with no margin only a tie is close, and a project that's alone never is" {
+  tallies = [tally(1, 40.0, 40.0), tally(2, 40.0, 39.99), tally(3, 39.99, 39.99)]
+  ranked = rank(tallies, Settings { margin: 0 })
+  expect ranked.map(it => it.raw.close_call?.rival_number) == [some(2), some(1), none]
+  expect ranked.map(it => it.adjusted.close_call?.rival_number) == [none, some(3), some(2)]
+
+  alone = rank(tallies[..1], Settings { margin: 10 })
+  expect alone[0].raw.close_call is none and alone[0].adjusted.close_call is none
+}
