@@ -10,21 +10,32 @@ pub State is saved_state.Stored {
 
   // Who may change what, and when.
   fn rules(before: State, after: State, edit tx: saved_state.Tx) {
-    State { names, fair, projects, last_number: _, judges, visits, exclusions, scorecards } = after
+    State { names, fair, projects, last_number, judges, visits, exclusions, scorecards } = after
     is_coordinator = tx.role >= Role.coordinator.rank()
 
     only_own_name = names.all_changes(before.names, (member_id, _, _) => member_id == tx.user_id)
-    tx.guard_rule("only a coordinator can set someone else's name", only_own_name or is_coordinator)
+    kept_names = tx.keeps_rule(
+      "only a coordinator can set someone else's name",
+      only_own_name or is_coordinator,
+    )
+    proved require kept_names
 
     same_setup = fair == before.fair
+      and last_number == before.last_number
       and projects.all_changes(before.projects, (_, _, _) => false)
       and judges.all_changes(before.judges, (_, _, _) => false)
-    tx.guard_rule("only a coordinator can set up the fair", is_coordinator or same_setup)
+    kept_setup =
+      tx.keeps_rule("only a coordinator can set up the fair", is_coordinator or same_setup)
+    proved require kept_setup
 
     only_steps_aside = visits.all_changes(
       before.visits,
-      (key, _, visit) => key.1 == tx.user_id and visit is none,
-    ) and exclusions.all_changes(before.exclusions, (key, _, _) => key.1 == tx.user_id)
+      (key, _, visit) => key.1 == tx.user_id and visit is none and exclusions.has(key),
+    )
+      and exclusions.all_changes(
+        before.exclusions,
+        (key, _, _) => key.1 == tx.user_id and before.visits.has(key),
+      )
     kept_dealing =
       tx.keeps_rule("only a coordinator can assign visits", is_coordinator or only_steps_aside)
     proved require kept_dealing

@@ -50,6 +50,8 @@ test "only a coordinator can set up the fair" {
   expect is_allowed(who, db => db.projects.put("kites", project_from("Oak"))) == may
   expect is_allowed(who, db => db.judges.put("ann", Judge {})) == may
   expect is_allowed(who, db => { db.fair.stage = :closed }) == may
+  expect is_allowed(who, db => { db.fair.settings.minimum = 1 }) == may
+  expect is_allowed(who, db => { db.last_number += 1 }) == may
 }
 
 test "only a coordinator can assign visits" {
@@ -57,6 +59,11 @@ test "only a coordinator can assign visits" {
   expect not is_allowed("di", db => db.visits.put(("volcano", "di"), :picked))
   expect is_allowed("bo", db => exclude(edit db, "bo"))
   expect not is_allowed("ann", db => exclude(edit db, "bo"))
+}
+
+test "a judge steps aside only from a visit that they have, and that's always recorded" {
+  expect not is_allowed("bo", db => db.visits.remove(("volcano", "bo")))
+  expect not is_allowed("di", db => exclude(edit db, "di"))
 }
 
 test "only its judge writes a score, and only while judging is open" {
