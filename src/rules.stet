@@ -28,6 +28,24 @@ pub State is saved_state.Stored {
       tx.keeps_rule("only a coordinator can set up the fair", is_coordinator or same_setup)
     proved require kept_setup
 
+    is_new_fair =
+      projects.size() == 0 and fair.stage == :setup and fair.revision > before.fair.revision
+    numbers_last = (last_number >= before.last_number or is_new_fair)
+      and projects.all_changes(before.projects, (_, was, now) => match (was?.number, now?.number) {
+        (_, none) => true
+        (none, some(number)) => before.last_number < number <= last_number
+        (old_number, number) => number == old_number
+      })
+
+    kept_numbers = tx.keeps_rule("a project's number is never changed or used again", numbers_last)
+    proved require kept_numbers
+
+    // That rule would let two projects that are added together share a number, so this proves that
+    // no mutation gives them one.
+    if not tx.skips_proof {
+      proved require if before.is_well_numbered() { after.is_well_numbered() }
+    }
+
     only_steps_aside = visits.all_changes(
       before.visits,
       (key, _, visit) => key.1 == tx.user_id and visit is none and exclusions.has(key),
@@ -118,3 +136,16 @@ pub State is saved_state.Stored {
     proved require kept_assigned
   }
 }
+
+// No two projects have the same number, and none has a number that's still to be given out.
+spec fn State.is_well_numbered(self) -> Bool {
+  every id: Text {
+    if @projects.row(id) is some(project) {
+      project.number <= @last_number and every other: Text {
+        other == id or @projects.row(other)?.number != project.number
+      }
+    }
+  }
+}
+
+pub proof fn starts_well_numbered() { claim State {}.is_well_numbered() }

@@ -1,8 +1,8 @@
 // These tests break each rule on purpose. The mutations never do, so nothing else would notice if a
 // rule were weakened or removed.
 
-fn project_from(school: Str) -> Project {
-  Project { number: 1, entry: Entry { title: "A project", students: "Mia", school } }
+fn project_from(school: Str, number: Int = 1) -> Project {
+  Project { number, entry: Entry { title: "A project", students: "Mia", school } }
 }
 
 fn card_by(judge_id: Str, mark: Int = 5) -> Private<Score> {
@@ -11,9 +11,9 @@ fn card_by(judge_id: Str, mark: Int = 5) -> Private<Score> {
 }
 
 // The volcano is from Oak. Ann has scored it, Bo has yet to, and Cy has stepped aside. Di could be
-// sent to it, but Ed is from Oak.
+// sent to it, but Ed is from Oak. It's project 1, and project 2 has been removed.
 fn sample_state(stage: Stage) -> State {
-  var sample = State { fair: Fair { stage } }
+  var sample = State { fair: Fair { stage }, last_number: 2 }
   sample.projects.put("volcano", project_from("Oak"))
   for id in ["ann", "bo", "cy", "di"] { sample.judges.put(id, Judge { schools: ["Elm"] }) }
   sample.judges.put("ed", Judge { schools: ["Elm", "OAK "] })
@@ -33,6 +33,11 @@ fn is_allowed(user_id: Str, stage: Stage = :judging, make_edit: fn(edit State)) 
   tx.broken_rule is none
 }
 
+fn add_kites(edit db: State, number: Int = 3) {
+  db.last_number = 3
+  db.projects.put("kites", project_from("Oak", number))
+}
+
 fn exclude(edit db: State, judge_id: Str) {
   key: VisitKey = ("volcano", judge_id)
   db.scorecards.remove(key)
@@ -47,11 +52,39 @@ test "only a coordinator can set someone else's name" {
 
 test "only a coordinator can set up the fair" {
   (who, may) = each(("cora", true), ("ann", false))
-  expect is_allowed(who, db => db.projects.put("kites", project_from("Oak"))) == may
+  expect is_allowed(who, db => add_kites(edit db)) == may
   expect is_allowed(who, db => db.judges.put("ann", Judge {})) == may
   expect is_allowed(who, db => { db.fair.stage = :closed }) == may
   expect is_allowed(who, db => { db.fair.settings.minimum = 1 }) == may
   expect is_allowed(who, db => { db.last_number += 1 }) == may
+}
+
+test "a project's number is never changed or used again" {
+  expect is_allowed("cora", db => add_kites(edit db))
+  expect not is_allowed("cora", db => add_kites(edit db, number: each(1, 2, 4)))
+  expect not is_allowed("cora", db => { db.last_number = 1 })
+  expect not is_allowed("cora", db => {
+    db.last_number = 3
+    db.projects.put("volcano", project_from("Oak", number: each(2, 3)))
+  })
+}
+
+test "the numbers start again only with a new fair, and not when the last project is removed" {
+  (fair, may) = each(
+    (Fair { stage: :setup, revision: 1 }, true),
+    (Fair { stage: :setup, revision: 0 }, false),
+    (Fair { stage: :judging, revision: 1 }, false),
+  )
+
+  expect may == is_allowed("cora", stage: :setup, db => {
+    db.scorecards.clear()
+    db.visits.clear()
+    db.exclusions.clear()
+    db.projects.clear()
+    (db.fair, db.last_number) = (fair, 0)
+  })
+
+  expect not is_allowed("cora", stage: :setup, db => { (db.fair, db.last_number) = (fair, 0) })
 }
 
 test "only a coordinator can assign visits" {
@@ -89,7 +122,7 @@ test "a judge never gets back a project that they're excluded from" {
 
 test "closed results don't change" {
   expect not is_allowed("cora", stage: :closed, db => exclude(edit db, "ann"))
-  expect not is_allowed("cora", stage: :closed, db => db.projects.put("kites", project_from("Oak")))
+  expect not is_allowed("cora", stage: :closed, db => add_kites(edit db))
   expect not is_allowed("cora", stage: :closed, db => { db.fair.settings.minimum = 1 })
   expect is_allowed("cora", stage: :closed, db => { db.fair.stage = :judging })
 }
