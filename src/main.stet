@@ -10,6 +10,7 @@ import server/compression
 import server/config
 import server/earlier_pages
 import server/http
+import server/members
 import server/private_rows
 import server/saved_state
 import ./access
@@ -19,6 +20,9 @@ import ./state { database }
 
 // Nothing else can look inside a saved scorecard.
 claim never uses private_rows.read_as except [access.own_scorecard, access.closed_scorecard]
+
+// Nothing else can change a role, and that never makes a coordinator of someone on the panel.
+claim never uses members.set_role except [people.give_role]
 
 fn main() {
   system.private_file_modes()  // so that this machine's other users can't read what it saves

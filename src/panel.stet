@@ -50,15 +50,15 @@ pub fn rows(_: Staff, db: State) -> List<JudgeRow> {
 // Puts someone who already has an account on the panel.
 export mutation seat(_: Staff, edit db: State, edit tx: Tx, id: Text, schools: List<School>) {
   member = tx.members.get(id) else fail calls.not_found("That person no longer has an account.")
-  if roles.with_rank(member.role) is :coordinator {
+  if member.disabled { fail calls.invalid("That person's account is disabled.") }
+  add_judge(edit db, tx, id, schools)
+}
+
+fn add_judge(edit db: State, tx: Tx, id: Str, schools: [School]) {
+  if roles.with_rank(tx.members.get(id)?.role else 0) is :coordinator {
     fail calls.invalid("A coordinator can't judge, since they see everyone's scores.")
   }
 
-  if member.disabled { fail calls.invalid("That person's account is disabled.") }
-  add_judge(edit db, id, schools)
-}
-
-fn add_judge(edit db: State, id: Str, schools: [School]) {
   if db.judges.has(id) { fail calls.invalid("They're already on the panel.") }
   db.judges.insert(id, Judge { schools })
 }
@@ -79,7 +79,7 @@ data JudgeInvitation { name: UserName, email: Text, schools: List<School> }
 JudgeInvitation is backend.Change {
   fn save(self, staff: Staff, edit db: State, edit tx: Tx) {
     id = people.add_invitee(staff, edit db, edit tx, @name, @email, :judge)
-    add_judge(edit db, id, @schools)
+    add_judge(edit db, tx, id, @schools)
   }
 }
 

@@ -1,3 +1,4 @@
+import tasks
 import test_tabs { css }
 import server/scenarios
 import ./account { joined, signed_in }
@@ -56,6 +57,23 @@ test "nobody is both a judge and a coordinator" {
       and e.message.contains("off the panel")
     expect admin.send(Server.people.invite("bo", "bo@example.com", :coordinator)) fails e
       and e.message.contains("off the panel")
+  })
+}
+
+test "if one coordinator seats a volunteer as another promotes them, just one of those is saved" {
+  play(() => {
+    (admin, (cora, _), (_, id)) = (signed_in("admin"), invited("cora", :coordinator), invited("bo"))
+    simulate(only: [], () => {
+      statuses = tasks.map_index(2, i => {
+        if i == 0 { return admin.post_call(Server.panel.seat(id, [])).status() }
+        cora.post_call(Server.people.set_role(id, :coordinator)).status()
+      })
+
+      is_seated = admin.send(Server.panel.list()).size == 1
+      coordinators = admin.send(Server.people.list()).count(person => person.role is :coordinator)
+      expect statuses == if is_seated { [200, 400] } else { [400, 200] }
+      expect coordinators == if is_seated { 2 } else { 3 }
+    })
   })
 }
 

@@ -88,6 +88,10 @@ pub fn add_invitee(
 }
 
 fn give_role(staff: Staff, db: State, edit tx: Tx, id: Str, role: Role) {
+  claim before members.set_role(_, given_to, rank, _, _) {
+    rank < Role.coordinator.rank() or not db.judges.has(given_to)
+  }
+
   if role is :coordinator and db.judges.has(id) {
     fail calls.invalid("A coordinator sees everyone's scores, so take them off the panel first.")
   }

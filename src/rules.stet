@@ -28,6 +28,19 @@ pub State is saved_state.Stored {
       tx.keeps_rule("only a coordinator can set up the fair", is_coordinator or same_setup)
     proved require kept_setup
 
+    seats_no_coordinator = judges.all_changes(before.judges, (id, was, _) => {
+      was is not none or (tx.members.get(id)?.role else 0) < Role.coordinator.rank()
+    })
+
+    kept_seats = tx.keeps_rule("a coordinator isn't put on the panel", seats_no_coordinator)
+    proved require kept_seats
+
+    // A proof can't tell which roles a change has set, so this rule is proved of
+    // `people.give_role`.
+    promotes_no_judge = tx.members.new_roles()
+      .all(given => given.role < Role.coordinator.rank() or not judges.has(given.id))
+    tx.guard_rule("a judge on the panel isn't made a coordinator", promotes_no_judge)
+
     is_new_fair =
       projects.size() == 0 and fair.stage == :setup and fair.revision > before.fair.revision
     numbers_last = (last_number >= before.last_number or is_new_fair)

@@ -59,6 +59,26 @@ test "only a coordinator can set up the fair" {
   expect is_allowed(who, db => { db.last_number += 1 }) == may
 }
 
+// Each half of the rule covers for the other here, so this looks at which of them is broken.
+test "nobody is both a coordinator and on the panel, whichever they were first" {
+  (was_seated, refusal) = each(
+    (false, "a coordinator isn't put on the panel"),
+    (true, "a judge on the panel isn't made a coordinator"),
+  )
+
+  role = each(Role.judge, Role.coordinator)
+  var tx = saved_state.fake_tx("cora", Moment.epoch(), Role.coordinator.rank())
+  id = members.add_account(edit tx, "flo", members.no_password(), database).id
+  members.set_role(edit tx, id, role.rank(), members.allowed_by_app(), database)
+
+  var before = sample_state(:judging)
+  if was_seated { before.judges.put(id, Judge {}) }
+  var after = copy before
+  after.judges.put(id, Judge {})
+  saved_state.run_rules(before, after, edit tx)
+  expect (tx.broken_rule?.text() else "") == if role is :coordinator { refusal } else { "" }
+}
+
 test "a project's number is never changed or used again" {
   expect is_allowed("cora", db => add_kites(edit db))
   expect not is_allowed("cora", db => add_kites(edit db, number: each(1, 2, 4)))
