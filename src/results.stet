@@ -3,24 +3,27 @@
 import fields
 import unicode
 import server/backend { Staff }
-import ../share/entries
+import ../share/entries { Entry }
 import ../share/rubric { Scorecard }
 import ../share/settings { Points, Settings }
 import ./access
 import ./account
 import ./leans { Lean, Verdict }
-import ./projects { ProjectRow }
 import ./ranking { Standing, Tally }
 import ./state { State }
 
 // Judges in different circles have no chain of shared projects between them.
 pub data JudgeLean { key id: Text, name: Text, lean: Points, shared: Int, circle: Int }
 
+// A project, and how many scores it has. Its unscored visits are left out, since those can still be
+// taken back after the closing.
+pub data Entrant { key id: Text, number: Int, entry: Entry, scored: Int }
+
 pub data Results {
   settings: Settings,
   categories: List<Text>,
   ranked: List<Standing>,
-  unranked: List<ProjectRow>,
+  unranked: List<Entrant>,
   judges: List<JudgeLean>,  // those who gave a score, with the most generous first
 }
 
@@ -44,7 +47,7 @@ export query get(staff: Staff, db: State, category: Text) -> Results? {
   }
 }
 
-fn is_in(entry: entries.Entry, category: Str) -> Bool {
+fn is_in(entry: Entry, category: Str) -> Bool {
   category.is_empty() or unicode.name_key(entry.category) == unicode.name_key(category)
 }
 
@@ -88,7 +91,7 @@ export query breakdown(staff: Staff, db: State, id: Text) -> Breakdown? {
 
 // Every score of a closed fair. `verdicts` goes with `projects`, and `leans` with `judge_ids`.
 type Scorebook {
-  projects: List<ProjectRow>,
+  projects: List<Entrant>,
   verdicts: List<List<Verdict>>,
   judge_ids: List<Text>,
   leans: List<Lean>,
@@ -97,21 +100,30 @@ type Scorebook {
 fn Scorebook.open(staff: Staff, db: State) -> Scorebook? {
   if not access.may_see_scores(db, staff) { return none }
   judge_ids = db.judges.all().keys().filter(id => db.count_scored(db.visits_by(id)) > 0)
-  listed = projects.rows(staff, db)
-  verdicts = listed.map(project => db.visits_to(project.id).filter_map(key => {
-    card = try access.closed_scorecard(db, staff, key)
-    Verdict {
-      judge: judge_ids.find(key.1) else panic("a visit's judge is on the panel"),
-      total: card.total(),
-    }
-  }))
-
+  listed = entrants(db)
+  verdicts = listed.map(project => verdicts_on(staff, db, project.id, judge_ids))
   Scorebook {
     projects: listed,
     leans: leans.measure(verdicts, judge_ids.size),
     verdicts,
     judge_ids,
   }
+}
+
+fn entrants(db: State) -> List<Entrant> {
+  db.projects.all().to_list().map(((id, project)) => Entrant {
+    id,
+    number: project.number,
+    entry: project.entry,
+    scored: db.scorecards.count_under(id),
+  })
+}
+
+fn verdicts_on(staff: Staff, db: State, project_id: Str, judge_ids: [Text]) -> List<Verdict> {
+  db.scorecards.all().under(project_id).keys().map(key => Verdict {
+    judge: judge_ids.find(key.1) else panic("a score's judge is on the panel"),
+    total: access.closed_scorecard(db, staff, key)?.total() else panic("judging is closed"),
+  })
 }
 
 // There's one for each project that has a score.

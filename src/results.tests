@@ -7,6 +7,8 @@ import ./account { signed_in }
 import ./fair
 import ./judging
 import ./main { play }
+import ./panel
+import ./people
 import ./results
 import ./scenes { TestJudge, close_fair, listed, seated, status_seen }
 import ./visits { Assignment }
@@ -87,6 +89,18 @@ test "after reopening, a late score ranks a project and a struck one unranks ano
     admin.send(Server.visits.take_back(Seen.of(struck)))
     close_fair(admin)
     expect places(admin) == ["1 Magnets 44.38", "2 Kites 41.38", "3 Slime 30.38", "3 Worms 30.38"]
+  })
+}
+
+test "tidying the panel after the closing changes nothing in the results" {
+  play(() => {
+    SmallFair { admin, judges, .. } = SmallFair.judged()
+    close_fair(admin)
+    at_closing = admin.send(Server.results.get(""))
+    admin.send(Server.panel.set_away(judges[1].id, true))  // Bo hands back the magnets.
+    admin.send(Server.people.set_disabled(judges[2].id, true))
+    _ = seated(admin, "di")
+    expect admin.send(Server.results.get("")) == at_closing
   })
 }
 
