@@ -31,6 +31,10 @@ pub fn rank(tallies: [Tally], settings: Settings) -> List<Standing> {
     tally.scores < settings.minimum or any standing in result { standing.project == tally }
   }
 
+  claim if tallies.all_distinct(tally => tally.id) {
+    result.all_distinct(standing => standing.project.id)
+  }
+
   claim are_placed_fairly(result, settings.margin)
   claim every a in result {
     every b in result { are_in_order(a, b) }

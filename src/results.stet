@@ -30,8 +30,16 @@ pub data Results {
 // Returns none unless judging is closed. With a `category`, the places are within that, though the
 // leans still come from the whole fair.
 export query get(staff: Staff, db: State, category: Text) -> Results? {
+  claim succeeds
+    and (result is not none) == (db.fair.stage == :closed and not db.judges.has(staff.id))
+  claim if succeeds and result is some(shown) { has_only_true_rows(shown, db, category) }
+  claim if succeeds and result is some(shown) { leaves_no_project_out(shown, db, category) }
   claim if succeeds and result is some(shown) {
-    every standing in shown.ranked { standing.project.scores >= db.fair.settings.minimum }
+    shown.ranked.all_distinct(standing => standing.project.id)
+  }
+
+  claim if succeeds and result is some(shown) {
+    ranking.are_placed_fairly(shown.ranked, db.fair.settings.margin)
   }
 
   book = try Scorebook.open(staff, db)
@@ -49,6 +57,43 @@ export query get(staff: Staff, db: State, category: Text) -> Results? {
 
 fn is_in(entry: Entry, category: Str) -> Bool {
   category.is_empty() or unicode.name_key(entry.category) == unicode.name_key(category)
+}
+
+// Each row is a listed project's, and counts the scorecards that are saved for it.
+spec fn has_only_true_rows(shown: Results, db: State, category: Str) -> Bool {
+  minimum = db.fair.settings.minimum
+  (every standing in shown.ranked {
+    Tally { id, number, entry, scores, .. } = standing.project
+    is_saved(db, id, number, entry, scores) and competes(entry, category) and scores >= minimum
+  })
+    and every project in shown.unranked {
+      Entrant { id, number, entry, scored } = project
+      is_saved(db, id, number, entry, scored) and competes(entry, category) and scored < minimum
+    }
+}
+
+spec fn leaves_no_project_out(shown: Results, db: State, category: Str) -> Bool {
+  every id: Text {
+    if db.projects.row(id) is some(project) and competes(project.entry, category) {
+      if db.scorecards.count_under(id) >= db.fair.settings.minimum {
+        any standing in shown.ranked { standing.project.id == id }
+      } else {
+        any other in shown.unranked { other.id == id }
+      }
+    }
+  }
+}
+
+spec fn is_saved(db: State, id: Str, number: Int, entry: Entry, scores: Int) -> Bool {
+  db.projects.row(id) is some(project)
+    and project.number == number
+    and project.entry == entry
+    and scores == db.scorecards.count_under(id)
+}
+
+// This doesn't call `is_in`, or a slip there would change the claims along with the code.
+spec fn competes(entry: Entry, category: Str) -> Bool {
+  category == "" or unicode.name_key(entry.category) == unicode.name_key(category)
 }
 
 // `correction` is what's added to the judge's total.
@@ -96,8 +141,13 @@ type Scorebook {
   judge_ids: List<Text>,
   leans: List<Lean>,
 }
+  claim @verdicts.size == @projects.size
+  claim every i, project in @projects { @verdicts[i].size == project.scored }
 
 fn Scorebook.open(staff: Staff, db: State) -> Scorebook? {
+  claim (result is not none) == access.may_see_scores(db, staff)
+  claim if result is some(book) { are_entrants(book.projects, db) }
+
   if not access.may_see_scores(db, staff) { return none }
   judge_ids = db.judges.all().keys().filter(id => db.count_scored(db.visits_by(id)) > 0)
   listed = entrants(db)
@@ -110,7 +160,20 @@ fn Scorebook.open(staff: Staff, db: State) -> Scorebook? {
   }
 }
 
+// Whether these are all the projects, each once.
+spec fn are_entrants(listed: [Entrant], db: State) -> Bool {
+  (every it in listed { is_saved(db, it.id, it.number, it.entry, it.scored) })
+    and listed.all_distinct(it => it.id)
+    and every id: Text {
+      if db.projects.has(id) {
+        any it in listed { it.id == id }
+      }
+    }
+}
+
 fn entrants(db: State) -> List<Entrant> {
+  claim are_entrants(result, db)
+
   db.projects.all().to_list().map(((id, project)) => Entrant {
     id,
     number: project.number,
@@ -120,6 +183,8 @@ fn entrants(db: State) -> List<Entrant> {
 }
 
 fn verdicts_on(staff: Staff, db: State, project_id: Str, judge_ids: [Text]) -> List<Verdict> {
+  claim result.size == db.scorecards.count_under(project_id)
+
   db.scorecards.all().under(project_id).keys().map(key => Verdict {
     judge: judge_ids.find(key.1) else panic("a score's judge is on the panel"),
     total: access.closed_scorecard(db, staff, key)?.total() else panic("judging is closed"),
@@ -128,6 +193,9 @@ fn verdicts_on(staff: Staff, db: State, project_id: Str, judge_ids: [Text]) -> L
 
 // There's one for each project that has a score.
 fn Scorebook.tallies(self) -> List<Tally> {
+  claim result.map(tally => entrant_of(tally)) == @projects.filter(project => project.scored > 0)
+  claim if @projects.all_distinct(it => it.id) { result.all_distinct(tally => tally.id) }
+
   var found = List<Tally>()
   for i, project in @projects {
     verdicts = @verdicts[i]
@@ -143,6 +211,10 @@ fn Scorebook.tallies(self) -> List<Tally> {
   }
 
   found
+}
+
+spec fn entrant_of(tally: Tally) -> Entrant {
+  Entrant { id: tally.id, number: tally.number, entry: tally.entry, scored: tally.scores }
 }
 
 fn Scorebook.judge_leans(self, db: State) -> List<JudgeLean> {
