@@ -65,28 +65,3 @@ export mutation step_aside(edit db: State, edit tx: Tx, id: Text) {
   db.visits.remove(key)
   db.exclusions.put(key, :stepped_aside)
 }
-
-// Nothing calls this. It proves that whatever another judge scores, this one is shown the same.
-pub fn hides_other_scores(
-  edit db: State,
-  user: User,
-  id: Text,
-  key: VisitKey,
-  other: Private<Score>,
-) -> ProofOnly<Bool> fails nothing {
-  claim result
-
-  if key.1 == user.id { return proof_only(true) }
-  round = outcome(() => my_round(user, db))
-  visit = outcome(() => my_visit(user, db, id))
-  db.scorecards.put(key, other)
-  round_after = outcome(() => my_round(user, db))
-  visit_after = outcome(() => my_visit(user, db, id))
-  proof_only(identical(round, round_after) and identical(visit, visit_after))
-}
-
-type Outcome<T, E> = replied(T) | refused(E)
-
-fn outcome<T, E>(call: fn() -> T fails E) -> Outcome<T, E> {
-  :replied(call() catch failure { return :refused(failure) })
-}

@@ -15,6 +15,7 @@ import server/private_rows
 import server/saved_state
 import ./access
 import ./people
+import ./privacy  // so that its claims are proved
 import ./routes
 import ./state { database }
 

@@ -1,0 +1,86 @@
+// Proofs that no reply or refusal gives a score away. Each makes a call, changes a saved score, and
+// makes the call again. Nothing runs this code.
+import calls { Edit }
+import server/backend { Tx, User }
+import server/private_rows { Private }
+import ../share/rubric { Scorecard }
+import ./account
+import ./fair
+import ./judging
+import ./state { Score, State, VisitKey }
+
+// One visit's score as it might have been, which is none if it hadn't been given.
+pub data Secret { key: VisitKey, score: Private<Score>? }
+
+// ## A judge can't tell what another has scored, or whether they have
+
+pub fn hidden_from_judges_queries(
+  secret: Secret,
+  db: State,
+  user: User,
+  id: Text,
+) -> ProofOnly<Bool> fails nothing {
+  claim result
+
+  if secret.key.1 == user.id { return proof_only(true) }
+  round = secret.is_unseen(db, it => judging.my_round(user, it))
+  visit = secret.is_unseen(db, it => judging.my_visit(user, it, id))
+  status = secret.is_unseen(db, it => fair.status(user, it))
+  me = secret.is_unseen(db, it => account.me(user, it))
+  proof_only(round and visit and status and me)
+}
+
+pub fn hidden_from_judges_mutations(
+  secret: Secret,
+  db: State,
+  user: User,
+  edit tx: Tx,
+  id: Text,
+  change: Edit<Scorecard?>,
+) -> ProofOnly<Bool> fails nothing {
+  claim result
+
+  // The server makes each change in its caller's name.
+  if secret.key.1 == user.id or tx.user_id != user.id { return proof_only(true) }
+  score = secret.is_unused(db, (edit it) => judging.score(user, edit it, edit tx, id, change))
+  step_aside = secret.is_unused(db, (edit it) => judging.step_aside(edit it, edit tx, id))
+  proof_only(score and step_aside)
+}
+
+// ## Comparing two runs
+
+// Whether a query gives the same reply or refusal either way.
+fn Secret.is_unseen<T, E>(self, db: State, call: fn(State) -> T fails E) -> ProofOnly<Bool> {
+  other = @put_in(copy db)
+  (first, second) = (outcome(() => call(db)), outcome(() => call(other)))
+  proof_only(identical(first, second))
+}
+
+// The same for a mutation, which also mustn't copy the secret to where a later call could show it.
+fn Secret.is_unused<T, E>(self, db: State, call: fn(edit State) -> T fails E) -> ProofOnly<Bool> {
+  (first, first_left) = run(copy db, call)
+  (second, second_left) = run(@put_in(copy db), call)
+  proof_only(identical(first, second) and differ_only_in(@key, first_left, second_left))
+}
+
+fn Secret.put_in(self, take db: State) -> State {
+  if @score is some(score) { db.scorecards.put(@key, score) } else { db.scorecards.remove(@key) }
+  db
+}
+
+spec fn differ_only_in(secret_key: VisitKey, db: State, other: State) -> Bool {
+  identical(db, State { ..other, scorecards: db.scorecards }) and every key: VisitKey {
+    key == secret_key or identical(db.scorecards.row(key), other.scorecards.row(key))
+  }
+}
+
+type Outcome<T, E> = replied(T) | refused(E)
+
+fn outcome<T, E>(call: fn() -> T fails E) -> Outcome<T, E> {
+  :replied(call() catch failure { return :refused(failure) })
+}
+
+fn run<T, E>(take db: State, call: fn(edit State) -> T fails E) -> (Outcome<T, E>, State) {
+  ending = outcome(() => call(edit db))
+  (ending, db)
+}
