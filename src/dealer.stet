@@ -171,13 +171,13 @@ pub fn even_out(before: [Team], judge_count: Size) -> List<Move> {
 }
 
 fn evened(before: [Team], is_late: [Bool]) -> List<Team> {
-  claim swaps.cuts_nobody_off(before, result)
+  claim swaps.does_no_harm(before, result)
 
   var teams: List<Team> = before
 
   // Spreading the latecomers can make new links, which free more visits to move.
   while level_loads(edit teams, is_late) {
-    invariant swaps.cuts_nobody_off(before, teams)
+    invariant swaps.does_no_harm(before, teams)
 
     mixing.spread(edit teams, before, is_late)
   }
@@ -187,11 +187,11 @@ fn evened(before: [Team], is_late: [Bool]) -> List<Team> {
 
 // Returns whether any visit moved.
 fn level_loads(edit teams: List<Team>, is_late: [Bool]) -> Bool {
-  claim swaps.cuts_nobody_off(old teams, teams)
+  claim swaps.does_no_harm(old teams, teams)
 
   var tally = Tally(teams, is_late.size), has_moved = false
   while best_move(teams, tally, is_late) is some(move) {
-    invariant swaps.cuts_nobody_off(old teams, teams)
+    invariant swaps.does_no_harm(old teams, teams)
 
     staying = teams[move.project].judges.filter(judge => judge != move.from)
     tally.remove(move.from, staying)
@@ -203,9 +203,16 @@ fn level_loads(edit teams: List<Team>, is_late: [Bool]) -> Bool {
   has_moved
 }
 
+spec fn Move.is_allowed(self, teams: [Team]) -> Bool {
+  0 <= @project < teams.size
+    and teams[@project].movable.has(@from)
+    and teams[@project].eligible.has(@to)
+    and swaps.would_link(teams, @from, @to, [@project])
+}
+
 // The least busy judge who can take a visit is given one.
 fn best_move(teams: [Team], tally: Tally, is_late: [Bool]) -> Move? {
-  claim if result is some(move) { swaps.would_link(teams, move.from, move.to, [move.project]) }
+  claim if result is some(move) { move.is_allowed(teams) }
 
   for to in numbers(is_late.size).sorted_by(judge => tally.loads[judge]) {
     if best_move_to(to, teams, tally, is_late) is some(move) { return move }
@@ -218,7 +225,7 @@ fn best_move(teams: [Team], tally: Tally, is_late: [Bool]) -> Move? {
 // from the one that `to` has met least. Judges work down their lists, so a tie goes to the last
 // project, which is the least likely to be in mid-visit.
 fn best_move_to(to: Int, teams: [Team], tally: Tally, is_late: [Bool]) -> Move? {
-  claim if result is some(move) { swaps.would_link(teams, move.from, move.to, [move.project]) }
+  claim if result is some(move) { move.is_allowed(teams) }
 
   var best: Move? = none, lowest_cost = (0, 0, 0)
   for project, team in reverse teams {

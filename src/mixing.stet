@@ -4,15 +4,22 @@ import ./swaps { Team }
 // Wherever a project has two more latecomers than another, one who wasn't on it `before` changes
 // places with an earlier judge of the other. Nobody's load changes.
 pub fn spread(edit teams: List<Team>, before: [Team], is_late: [Bool]) {
-  claim swaps.cuts_nobody_off(old teams, teams)
+  claim swaps.cuts_nobody_off(old teams, teams) and swaps.repeats_nobody(old teams, teams)
+  claim if swaps.keeps_fixed_visits(before, old teams) { swaps.keeps_fixed_visits(before, teams) }
 
   var is_settled = false
   while not is_settled {
-    invariant swaps.cuts_nobody_off(old teams, teams)
+    invariant swaps.cuts_nobody_off(old teams, teams) and swaps.repeats_nobody(old teams, teams)
+    invariant if swaps.keeps_fixed_visits(before, old teams) {
+      swaps.keeps_fixed_visits(before, teams)
+    }
 
     is_settled = true
     for crowded in 0..teams.size {
-      invariant swaps.cuts_nobody_off(old teams, teams)
+      invariant swaps.cuts_nobody_off(old teams, teams) and swaps.repeats_nobody(old teams, teams)
+      invariant if swaps.keeps_fixed_visits(before, old teams) {
+        swaps.keeps_fixed_visits(before, teams)
+      }
 
       trade = find_trade(teams, crowded, before[crowded].judges, is_late) else continue
       swaps.swap(edit teams, trade.late, trade.early, [crowded, trade.project])
@@ -27,6 +34,12 @@ type Trade { late: Int, early: Int, project: Int }
 fn find_trade(teams: [Team], crowded: Int, staying: [Int], is_late: [Bool]) -> Trade? {
   claim if result is some(trade) {
     swaps.would_link(teams, trade.late, trade.early, [crowded, trade.project])
+      and 0 <= crowded < teams.size
+      and 0 <= trade.project < teams.size
+      and not staying.has(trade.late)
+      and teams[trade.project].eligible.has(trade.late)
+      and teams[trade.project].movable.has(trade.early)
+      and teams[crowded].eligible.has(trade.early)
   }
 
   crowd = teams[crowded].judges.filter(judge => is_late[judge])

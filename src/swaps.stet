@@ -9,6 +9,35 @@ pub data Team {
   latecomers: List<Int> = [],  // those who took their visit over as latecomers, before this change
 }
 
+// Whether this judge has a visit here that has to stay theirs.
+pub spec fn Team.is_fixed(self, judge: Int) -> Bool {
+  @judges.has(judge) and not @movable.has(judge) and not @eligible.has(judge)
+}
+
+pub spec fn keeps_fixed_visits(before: [Team], after: [Team]) -> Bool {
+  after.size == before.size and every project in 0..before.size {
+    every judge: Int {
+      if before[project].is_fixed(judge) { after[project].is_fixed(judge) }
+    }
+  }
+}
+
+// Whether nobody has come to have a project twice.
+pub spec fn repeats_nobody(before: [Team], after: [Team]) -> Bool {
+  after.size == before.size and every project in 0..before.size {
+    if before[project].judges.all_distinct(it => it) {
+      after[project].judges.all_distinct(it => it)
+    }
+  }
+}
+
+// What any number of swaps keeps true.
+pub spec fn does_no_harm(before: [Team], after: [Team]) -> Bool {
+  cuts_nobody_off(before, after)
+    and keeps_fixed_visits(before, after)
+    and repeats_nobody(before, after)
+}
+
 // Whether no project is shared between a judge in the group and one outside it.
 spec fn is_cut_off(group: Set<Int>, teams: [Team]) -> Bool {
   every project in 0..teams.size { not circles.splits(group, teams[project].judges) }
@@ -74,14 +103,24 @@ spec fn would_cut_off(group: Set<Int>, teams: [Team], a: Int, b: Int, projects: 
 pub fn swap(edit teams: List<Team>, a: Int, b: Int, projects: [Int]) {
   proved require would_link(teams, a, b, projects)
   claim cuts_nobody_off(old teams, teams)
+  claim repeats_nobody(old teams, teams)
+  claim every project in 0..teams.size {
+    every judge: Int {
+      if (old teams)[project].is_fixed(judge) {
+        teams[project].is_fixed(judge) or (projects.has(project) and (judge == a or judge == b))
+      }
+    }
+  }
 
   for project in 0..teams.size {
     invariant teams.size == (old teams).size
     invariant every i in 0..teams.size {
       if i < project and projects.has(i) {
         teams[i].judges == swapped((old teams)[i].judges, a, b)
+          and teams[i].movable == swapped((old teams)[i].movable, a, b)
+          and teams[i].eligible == swapped((old teams)[i].eligible, a, b)
       } else {
-        teams[i].judges == (old teams)[i].judges
+        teams[i] == (old teams)[i]
       }
     }
 
@@ -94,5 +133,11 @@ pub fn swap(edit teams: List<Team>, a: Int, b: Int, projects: [Int]) {
 }
 
 fn swapped(judges: [Int], a: Int, b: Int) -> List<Int> {
+  claim every other: Int {
+    other == a or other == b or result.has(other) == judges.has(other)
+  }
+
+  claim if judges.all_distinct(it => it) { result.all_distinct(it => it) }
+
   judges.map(judge => if judge == a { b } else if judge == b { a } else { judge })
 }
