@@ -5,26 +5,28 @@ pub type Circles { labels: List<Int> }
 
 // Proofs speak of links through groups: judges are linked just when every group that splits no team
 // has both of them or neither.
-pub spec fn splits(group: Set<Int>, team: [Int]) -> Bool {
+pub type Group = List<Int>
+
+pub spec fn splits(group: Group, team: [Int]) -> Bool {
   any a in team {
     any b in team { group.has(a) and not group.has(b) }
   }
 }
 
 // Whether each circle is wholly in the group, or wholly outside it.
-pub spec fn Circles.fit(self, group: Set<Int>) -> Bool {
+pub spec fn Circles.fit(self, group: Group) -> Bool {
   every judge in 0..@labels.size { group.has(judge) == group.has(@labels[judge]) }
 }
 
 // `teams` has the judges of each project.
 pub fn Circles.new(judge_count: Size, teams: [List<Int>]) -> Circles {
-  claim every group: Set<Int> {
+  claim every group: Group {
     result.fit(group) or any team in teams { splits(group, team) }
   }
 
   var circles = Circles { labels: List.filled_by(judge_count, judge => judge) }
   for team in teams {
-    invariant every group: Set<Int> {
+    invariant every group: Group {
       circles.fit(group) or any other in teams { splits(group, other) }
     }
 
@@ -35,12 +37,12 @@ pub fn Circles.new(judge_count: Size, teams: [List<Int>]) -> Circles {
 }
 
 pub fn Circles.join(edit self, team: [Int]) {
-  claim every group: Set<Int> {
+  claim every group: Group {
     if (old self).fit(group) and not splits(group, team) { @fit(group) }
   }
 
   for judge in team {
-    invariant every group: Set<Int> {
+    invariant every group: Group {
       if (old self).fit(group) and not splits(group, team) { @fit(group) }
     }
 

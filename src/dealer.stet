@@ -2,10 +2,10 @@
 // saved. Projects and judges are numbered from 0.
 import ./circles { Circles }
 import ./mixing
+import ./moves { Move }
 import ./swaps { Team }
 
 pub data Addition { project: Int, judge: Int }
-pub data Move { project: Int, from: Int, to: Int, is_to_latecomer: Bool }
 
 // What the visits so far add up to. `shared` counts the projects that each two judges both have.
 type Tally { loads: List<Int>, circles: Circles, shared: List<List<Int>> }
@@ -154,20 +154,15 @@ fn Deal.send(edit self, judge: Int, project: Int) {
 // Moves visits from the busiest judges to those with at least two fewer, as when one arrives late,
 // but never at the cost of a link.
 pub fn even_out(before: [Team], judge_count: Size) -> List<Move> {
+  proved require moves.has_no_repeats(before)
+  claim moves.are_harmless(result, before) and moves.are_distinct(result)
+
   var is_late = Tally(before, judge_count).who_is_behind(before)
   for team in before {
     for judge in team.latecomers { is_late[judge] = true }
   }
 
-  var moves = List<Move>()
-  for project, team in evened(before, is_late) {
-    coming = team.judges.filter(judge => not before[project].judges.has(judge))
-    for i, from in before[project].judges.filter(judge => not team.judges.has(judge)) {
-      moves.push(Move { project, from, to: coming[i], is_to_latecomer: is_late[coming[i]] })
-    }
-  }
-
-  moves
+  moves.between(before, evened(before, is_late), is_late)
 }
 
 fn evened(before: [Team], is_late: [Bool]) -> List<Team> {
@@ -203,16 +198,16 @@ fn level_loads(edit teams: List<Team>, is_late: [Bool]) -> Bool {
   has_moved
 }
 
-spec fn Move.is_allowed(self, teams: [Team]) -> Bool {
-  0 <= @project < teams.size
-    and teams[@project].movable.has(@from)
-    and teams[@project].eligible.has(@to)
-    and swaps.would_link(teams, @from, @to, [@project])
+spec fn is_allowed(move: Move, teams: [Team]) -> Bool {
+  0 <= move.project < teams.size
+    and teams[move.project].movable.has(move.from)
+    and teams[move.project].eligible.has(move.to)
+    and swaps.would_link(teams, move.from, move.to, [move.project])
 }
 
 // The least busy judge who can take a visit is given one.
 fn best_move(teams: [Team], tally: Tally, is_late: [Bool]) -> Move? {
-  claim if result is some(move) { move.is_allowed(teams) }
+  claim if result is some(move) { is_allowed(move, teams) }
 
   for to in numbers(is_late.size).sorted_by(judge => tally.loads[judge]) {
     if best_move_to(to, teams, tally, is_late) is some(move) { return move }
@@ -225,7 +220,7 @@ fn best_move(teams: [Team], tally: Tally, is_late: [Bool]) -> Move? {
 // from the one that `to` has met least. Judges work down their lists, so a tie goes to the last
 // project, which is the least likely to be in mid-visit.
 fn best_move_to(to: Int, teams: [Team], tally: Tally, is_late: [Bool]) -> Move? {
-  claim if result is some(move) { move.is_allowed(teams) }
+  claim if result is some(move) { is_allowed(move, teams) }
 
   var best: Move? = none, lowest_cost = (0, 0, 0)
   for project, team in reverse teams {

@@ -1,6 +1,6 @@
 // One project's judges, and how two judges can change places without anyone being cut off. Projects
 // and judges are numbered from 0.
-import ./circles { Circles }
+import ./circles { Circles, Group }
 
 pub data Team {
   judges: List<Int> = [],
@@ -39,7 +39,7 @@ pub spec fn does_no_harm(before: [Team], after: [Team]) -> Bool {
 }
 
 // Whether no project is shared between a judge in the group and one outside it.
-spec fn is_cut_off(group: Set<Int>, teams: [Team]) -> Bool {
+pub spec fn is_cut_off(group: Group, teams: [Team]) -> Bool {
   every project in 0..teams.size { not circles.splits(group, teams[project].judges) }
 }
 
@@ -50,7 +50,7 @@ pub spec fn cuts_nobody_off(before: [Team], after: [Team]) -> Bool {
     and (every project in 0..before.size {
       after[project].judges.size == before[project].judges.size
     })
-    and every group: Set<Int> {
+    and every group: Group {
       if is_cut_off(group, after) {
         is_cut_off(group, before) and every project in 0..before.size {
           every seat in 0..before[project].judges.size {
@@ -68,7 +68,7 @@ pub fn keeps_links(teams: [Team], judge_count: Size, a: Int, b: Int, projects: [
 
   var after = Circles(judge_count, [])
   for project, team in teams {
-    invariant every group: Set<Int> {
+    invariant every group: Group {
       if would_cut_off(group, teams, a, b, projects) { after.fit(group) }
     }
 
@@ -85,12 +85,12 @@ pub fn keeps_links(teams: [Team], judge_count: Size, a: Int, b: Int, projects: [
 }
 
 pub spec fn would_link(teams: [Team], a: Int, b: Int, projects: [Int]) -> Bool {
-  every group: Set<Int> {
+  every group: Group {
     if would_cut_off(group, teams, a, b, projects) { group.has(a) == group.has(b) }
   }
 }
 
-spec fn would_cut_off(group: Set<Int>, teams: [Team], a: Int, b: Int, projects: [Int]) -> Bool {
+spec fn would_cut_off(group: Group, teams: [Team], a: Int, b: Int, projects: [Int]) -> Bool {
   every project in 0..teams.size {
     if projects.has(project) {
       not circles.splits(group, swapped(teams[project].judges, a, b))

@@ -108,8 +108,12 @@ fn Hall.key(self, project: Int, judge: Int) -> VisitKey {
 }
 
 fn team_of(db: State, project_id: Str, judge_ids: [Text]) -> Team {
+  claim result.judges.all_distinct(it => it)
+
   var team = Team { eligible: [] }
   for judge, judge_id in judge_ids {
+    invariant team.judges.all_distinct(it => it) and every it in team.judges { 0 <= it < judge }
+
     key: VisitKey = (project_id, judge_id)
     if db.visits.get(key) is some(visit) {
       team.judges.push(judge)
