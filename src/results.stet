@@ -75,7 +75,7 @@ spec fn has_only_true_rows(shown: Results, db: State, category: Str) -> Bool {
 spec fn leaves_no_project_out(shown: Results, db: State, category: Str) -> Bool {
   every id: Text {
     if db.projects.row(id) is some(project) and competes(project.entry, category) {
-      if db.scorecards.count_under(id) >= db.fair.settings.minimum {
+      if db.scorecards.count_in(:under(id)) >= db.fair.settings.minimum {
         any standing in shown.ranked { standing.project.id == id }
       } else {
         any other in shown.unranked { other.id == id }
@@ -88,7 +88,7 @@ spec fn is_saved(db: State, id: Str, number: Int, entry: Entry, scores: Int) -> 
   db.projects.row(id) is some(project)
     and project.number == number
     and project.entry == entry
-    and scores == db.scorecards.count_under(id)
+    and scores == db.scorecards.count_in(:under(id))
 }
 
 // This doesn't call `is_in`, or a slip there would change the claims along with the code.
@@ -183,7 +183,7 @@ fn entrants(db: State) -> List<Entrant> {
 }
 
 fn verdicts_on(staff: Staff, db: State, project_id: Str, judge_ids: [Text]) -> List<Verdict> {
-  claim result.size == db.scorecards.count_under(project_id)
+  claim result.size == db.scorecards.count_in(:under(project_id))
 
   db.scorecards.all().under(project_id).keys().map(key => Verdict {
     judge: judge_ids.find(key.1) else panic("a score's judge is on the panel"),

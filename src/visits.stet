@@ -4,8 +4,9 @@ import server/backend { Staff }
 import ../share/schools
 import ./access
 import ./dealer { Hindrance }
+import ./halls { Hall }
+import ./moves { Move }
 import ./state { State, Visit, VisitKey }
-import ./swaps { Team }
 
 // Returns why this visit can't be assigned, or none if it can.
 pub fn obstacle(db: State, key: VisitKey) -> Str? {
@@ -75,17 +76,33 @@ export mutation deal(_: Staff, edit db: State) -> Int {
 
 // Returns how many visits were moved.
 export mutation even_out(_: Staff, edit db: State) -> Int {
+  claim if succeeds { keeps_fixed_visits(old db, db) }
+  claim if succeeds { separates_nobody(old db, db) }
+  claim if succeeds { keeps_visit_counts(old db, db) }
+  claim identical(db, State { ..old db, visits: db.visits })
+
   access.check_not_closed(db)
   hall = Hall(db)
-  moves = dealer.even_out(hall.teams, hall.judge_ids.size)
-  for move in moves {
-    given_up = hall.key(move.project, move.from)
-    if db.scorecards.has(given_up) { panic("a scored visit isn't movable") }
-    db.visits.remove(given_up)
+  planned = dealer.even_out(hall.teams, hall.judge_ids.size)
+  make_moves(edit db, hall, planned)
+  proof halls.saved_moves_are_harmless(hall, planned, old db, db)
+  planned.size
+}
+
+fn make_moves(edit db: State, hall: Hall, planned: [Move]) {
+  proved require hall.describes(db) and moves.are_distinct(planned)
+  proved require every move in planned { move.is_free(hall.teams) }
+  claim if succeeds { hall.has_made(planned, old db, db) }
+  claim if succeeds { keeps_visit_counts(old db, db) }
+
+  for done, move in planned {
+    invariant hall.has_made(planned[..done], old db, db)
+    invariant keeps_visit_counts(old db, db)
+
+    prove db.visits.has(hall.key(move.project, move.from))
+    db.visits.remove(hall.key(move.project, move.from))
     add(edit db, hall.key(move.project, move.to), if move.is_to_latecomer { :late } else { :dealt })
   }
-
-  moves.size
 }
 
 // Why evening out would move nothing, or none if it would move something.
@@ -94,35 +111,40 @@ export query hindrance(_: Staff, db: State) -> Hindrance? {
   dealer.hindrance(hall.teams, hall.judge_ids.size)
 }
 
-// The fair as the dealer sees it, with the ids that its numbers stand for.
-type Hall { project_ids: List<Text>, judge_ids: List<Text>, teams: List<Team> }
+// ## What evening out promises
 
-fn Hall.new(db: State) -> Hall {
-  (project_ids, judge_ids) = (db.projects.all().keys(), db.judges.all().keys())
-  teams = project_ids.map(id => team_of(db, id, judge_ids))
-  Hall { project_ids, judge_ids, teams }
-}
-
-fn Hall.key(self, project: Int, judge: Int) -> VisitKey {
-  (@project_ids[project], @judge_ids[judge])
-}
-
-fn team_of(db: State, project_id: Str, judge_ids: [Text]) -> Team {
-  claim result.judges.all_distinct(it => it)
-
-  var team = Team { eligible: [] }
-  for judge, judge_id in judge_ids {
-    invariant team.judges.all_distinct(it => it) and every it in team.judges { 0 <= it < judge }
-
-    key: VisitKey = (project_id, judge_id)
-    if db.visits.get(key) is some(visit) {
-      team.judges.push(judge)
-      if visit is not :picked and not db.scorecards.has(key) { team.movable.push(judge) }
-      if visit is :late { team.latecomers.push(judge) }
+pub spec fn keeps_fixed_visits(before: State, after: State) -> Bool {
+  every key: VisitKey {
+    if before.visits.row(key) is some(visit) and (visit is :picked or before.scorecards.has(key)) {
+      after.visits.row(key) == visit
     }
-
-    if obstacle(db, key) is none { team.eligible.push(judge) }
   }
+}
 
-  team
+// All the judges who had a project or have it now end up linked. So do any two who were linked
+// before, since each step of their chain is.
+pub spec fn separates_nobody(before: State, after: State) -> Bool {
+  every group: List<Text> {
+    if is_cut_off(group, after, after) {
+      is_cut_off(group, before, before) and is_cut_off(group, before, after)
+    }
+  }
+}
+
+// Whether no project has a judge in the group in one of these states, and one outside it in the
+// other. Judges are linked just when every group that's cut off has both of them or neither.
+pub spec fn is_cut_off(group: [Text], db: State, other: State) -> Bool {
+  every a: VisitKey {
+    every b: VisitKey {
+      if db.visits.has(a) and other.visits.has(b) and a.0 == b.0 {
+        group.has(a.1) == group.has(b.1)
+      }
+    }
+  }
+}
+
+spec fn keeps_visit_counts(before: State, after: State) -> Bool {
+  every id: Text {
+    after.visits.count_in(:under(id)) == before.visits.count_in(:under(id))
+  }
 }
