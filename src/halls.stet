@@ -1,6 +1,6 @@
 // The fair as the dealer sees it, with the ids that its numbers stand for.
 import ./moves { Move }
-import ./state { State, VisitKey }
+import ./state { State, Visit, VisitKey }
 import ./swaps { Team }
 import ./visits
 
@@ -26,23 +26,30 @@ fn team_of(db: State, project_id: Str, judge_ids: [Text]) -> Team {
   claim result.judges.all_distinct(it => it)
   claim is_team_of(result, db, project_id, judge_ids)
 
-  var team = Team { eligible: [] }
-  for judge, judge_id in judge_ids {
-    invariant team.judges.all_distinct(it => it)
-    invariant every it in team.movable + team.eligible { it < judge }
-    invariant is_team_of(team, db, project_id, judge_ids[..judge])
-
-    key: VisitKey = (project_id, judge_id)
-    if db.visits.get(key) is some(visit) {
-      team.judges.push(judge)
-      if visit is not :picked and not db.scorecards.has(key) { team.movable.push(judge) }
-      if visit is :late { team.latecomers.push(judge) }
-    }
-
-    if visits.obstacle(db, key) is none { team.eligible.push(judge) }
+  // The proofs in privacy.stet can follow the store through a `map`, but not through a loop.
+  ties = judge_ids.map(judge_id => Tie(db, (project_id, judge_id)))
+  Team {
+    judges: judges_with(ties, tie => tie.visit is not none),
+    movable: judges_with(ties, tie => tie.is_movable),
+    eligible: judges_with(ties, tie => tie.is_eligible),
+    latecomers: judges_with(ties, tie => tie.visit is some(:late)),
   }
+}
 
-  team
+fn judges_with(ties: [Tie], is_wanted: fn(Tie) -> Bool) -> List<Int> {
+  List.filled_by(ties.size, judge => Int(judge)).filter(judge => is_wanted(ties[judge]))
+}
+
+// What one judge has to do with one project.
+type Tie { visit: Visit?, is_movable: Bool, is_eligible: Bool }
+
+fn Tie.new(db: State, key: VisitKey) -> Tie {
+  visit = db.visits.get(key)
+  Tie {
+    visit,
+    is_movable: visit is some(:dealt | :late) and not db.scorecards.has(key),
+    is_eligible: visits.obstacle(db, key) is none,
+  }
 }
 
 // ## What a hall has to do with the saved rows

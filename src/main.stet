@@ -14,13 +14,19 @@ import server/members
 import server/private_rows
 import server/saved_state
 import ./access
+import ./judging
 import ./people
 import ./privacy  // so that its claims are proved
+import ./results
 import ./routes
 import ./state { database }
 
 // Nothing else can look inside a saved scorecard.
 claim never uses private_rows.read_as except [access.own_scorecard, access.closed_scorecard]
+
+// And only these calls use those two, so no other can show a score, even one that's added later.
+claim never uses access.own_scorecard except [judging.my_round, judging.my_visit, judging.score]
+claim never uses access.closed_scorecard except [results.get, results.breakdown]
 
 // Nothing else can change a role, and that never makes a coordinator of someone on the panel.
 claim never uses members.set_role except [people.give_role]

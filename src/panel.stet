@@ -27,24 +27,25 @@ pub JudgeRow is fields.Fields
 export query list(staff: Staff, db: State) -> List<JudgeRow> { rows(staff, db) }
 
 pub fn rows(_: Staff, db: State) -> List<JudgeRow> {
-  var found = List<JudgeRow>()
-  for row in db.judges.all() {
-    (id, judge) = (row.key(), row.value())
-    visits = db.visits_by(id)
-    found.push(JudgeRow {
-      id,
-      name: account.name_of(db, id),
-      schools: judge.schools,
-      is_away: judge.is_away,
-      assigned: visits.size,
-      scored: db.count_scored(visits),
-      to_visit: visits
-        .filter(key => not db.scorecards.has(key))
-        .filter_map(key => db.projects.get(key.0)?.number),
-    })
-  }
+  db.judges.all()
+    .to_list()
+    .map(((id, judge)) => JudgeRow(db, id, judge))
+    .sorted_by(judge => text_search.fold(judge.name))
+}
 
-  found.sorted_by(judge => text_search.fold(judge.name))
+fn JudgeRow.new(db: State, id: Str, judge: Judge) -> JudgeRow {
+  visits = db.visits_by(id)
+  JudgeRow {
+    id,
+    name: account.name_of(db, id),
+    schools: judge.schools,
+    is_away: judge.is_away,
+    assigned: visits.size,
+    scored: db.count_scored(visits),
+    to_visit: visits
+      .map(key => if db.scorecards.has(key) { none } else { db.projects.get(key.0)?.number })
+      .filter_map(number => number),
+  }
 }
 
 // Puts someone who already has an account on the panel.

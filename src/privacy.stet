@@ -1,13 +1,20 @@
 // Proofs that no reply or refusal gives a score away. Each makes a call, changes a saved score, and
 // makes the call again. Nothing runs this code.
 import calls { Edit }
-import server/backend { Tx, User }
+import server/backend { Staff, Tx, User }
 import server/private_rows { Private }
 import ../share/rubric { Scorecard }
 import ./account
 import ./fair
+import ./halls
 import ./judging
+import ./overview
+import ./panel
+import ./project_team
+import ./projects
+import ./results
 import ./state { Score, State, VisitKey }
+import ./visits
 
 // One visit's score as it might have been, which is none if it hadn't been given.
 pub data Secret { key: VisitKey, score: Private<Score>? }
@@ -45,6 +52,73 @@ pub fn hidden_from_judges_mutations(
   score = secret.is_unused(db, (edit it) => judging.score(user, edit it, edit tx, id, change))
   step_aside = secret.is_unused(db, (edit it) => judging.step_aside(edit it, edit tx, id))
   proof_only(score and step_aside)
+}
+
+// ## A coordinator can't tell any marks until judging is closed
+
+// They're meant to see which visits have been scored, so only the marks and the note may differ.
+fn Secret.is_sealed(self, db: State) -> Bool {
+  db.fair.stage != :closed and db.scorecards.has(@key) and @score is not none
+}
+
+pub fn sealed_in_results(
+  secret: Secret,
+  db: State,
+  staff: Staff,
+  category: Text,
+  id: Text,
+) -> ProofOnly<Bool> fails nothing {
+  claim result
+
+  if not secret.is_sealed(db) { return proof_only(true) }
+  rankings = secret.is_unseen(db, it => results.get(staff, it, category))
+  breakdown = secret.is_unseen(db, it => results.breakdown(staff, it, id))
+  proof_only(rankings and breakdown)
+}
+
+pub fn sealed_in_lists(secret: Secret, db: State, staff: Staff, id: Text) -> ProofOnly<Bool>
+    fails nothing {
+  claim result
+
+  if not secret.is_sealed(db) { return proof_only(true) }
+  settings = secret.is_unseen(db, it => fair.get_settings(staff, it))
+  listed = secret.is_unseen(db, it => projects.list(staff, it))
+  project = secret.is_unseen(db, it => projects.get(staff, it, id))
+  names = secret.is_unseen(db, it => projects.known_names(staff, it))
+  judges = secret.is_unseen(db, it => panel.list(staff, it))
+  proof_only(settings and listed and project and names and judges)
+}
+
+pub fn sealed_in_project_team(secret: Secret, db: State, staff: Staff, id: Text) -> ProofOnly<Bool>
+    fails nothing {
+  claim result
+
+  if not secret.is_sealed(db) { return proof_only(true) }
+  same_judges = secret.is_unseen(db, it => panel.rows(staff, it))
+  prove same_judges
+  secret.is_unseen(db, it => project_team.get(staff, it, id))
+}
+
+pub fn sealed_in_overview(secret: Secret, db: State, staff: Staff) -> ProofOnly<Bool>
+    fails nothing {
+  claim result
+
+  if not secret.is_sealed(db) { return proof_only(true) }
+  same_judges = secret.is_unseen(db, it => panel.rows(staff, it))
+  prove same_judges
+  same_projects = secret.is_unseen(db, it => projects.rows(staff, it))
+  prove same_projects
+  secret.is_unseen(db, it => overview.get(staff, it))
+}
+
+pub fn sealed_in_hindrance(secret: Secret, db: State, staff: Staff) -> ProofOnly<Bool>
+    fails nothing {
+  claim result
+
+  if not secret.is_sealed(db) { return proof_only(true) }
+  same_hall = secret.is_unseen(db, it => halls.Hall(it))
+  prove same_hall
+  secret.is_unseen(db, it => visits.hindrance(staff, it))
 }
 
 // ## Comparing two runs

@@ -41,11 +41,12 @@ export query get(staff: Staff, db: State, id: Text) -> ProjectTeam {
 // Those with the least left to do come first.
 fn candidates(staff: Staff, db: State, project_id: Str) -> List<Candidate> {
   panel.rows(staff, db)
-    .filter(judge => visits.obstacle(db, (project_id, judge.id)) is none)
-    .map(judge => Candidate {
-      id: judge.id,
-      name: judge.name,
-      unscored: judge.assigned - judge.scored,
-    })
+    .map(judge => as_candidate(db, project_id, judge))
+    .filter_map(candidate => candidate)
     .sorted_by(candidate => candidate.unscored)
+}
+
+fn as_candidate(db: State, project_id: Str, judge: panel.JudgeRow) -> Candidate? {
+  if visits.obstacle(db, (project_id, judge.id)) is not none { return none }
+  Candidate { id: judge.id, name: judge.name, unscored: judge.assigned - judge.scored }
 }

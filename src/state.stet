@@ -72,7 +72,7 @@ pub const store_options: saved_state.Options = saved_state.Options {
   },
 }
 
-pub fn State.visits_to(self, project_id: Str) -> List<VisitKey> {
+pub inline fn State.visits_to(self, project_id: Str) -> List<VisitKey> {
   claim every key in result { key.0 == project_id and @visits.has(key) }
   claim every key: VisitKey {
     if key.0 == project_id and @visits.has(key) { result.has(key) }
@@ -81,7 +81,7 @@ pub fn State.visits_to(self, project_id: Str) -> List<VisitKey> {
   @visits.all().under(project_id).keys()
 }
 
-pub fn State.visits_by(self, judge_id: Str) -> List<VisitKey> {
+pub inline fn State.visits_by(self, judge_id: Str) -> List<VisitKey> {
   claim every key in result { key.1 == judge_id and @visits.has(key) }
   claim every key: VisitKey {
     if key.1 == judge_id and @visits.has(key) { result.has(key) }
