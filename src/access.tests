@@ -1,7 +1,8 @@
-import calls { Edit }
+import calls { Edit, Seen }
 import server/access_test { Customer }
 import server/scenarios { TestClient, anonymous }
 import server/two_worlds
+import ../share/entries { Entry }
 import ../share/rubric { Scorecard }
 import ./account { joined, signed_in }
 import ./judging
@@ -9,7 +10,8 @@ import ./main { play }
 import ./people { id_of, invited }
 import ./scenes { card_of, close_fair, listed, open_fair, scoring, seated, status_seen }
 import ./panel
-import ./visits
+import ./projects { ProjectRow }
+import ./visits { Assignment }
 import ./fair
 
 // This fails if a user can see or change what's another's, or use what's only for coordinators. It
@@ -60,8 +62,29 @@ test "nobody can tell what a judge has scored, but for a coordinator once it's c
     )
 
     bo.score(volcano, 30)
+
+    // Saved scores can be compared without being read, so Bo's matches Ann's in just one world.
+    _ = bo.client.send(Server.judging.score(volcano, Edit.of(some(card_of(30)), some(card_of(20)))))
+    try_to_undo_a_score(admin, volcano, ann.id)
     if closes { close_fair(admin) }
   }, except: telling)
+}
+
+// The test can't make up these calls by itself, since their arguments have to agree with the store.
+fn try_to_undo_a_score(admin: TestClient, project_id: Str, judge_id: Str) {
+  project = admin.send(Server.projects.get(project_id))
+  _ = admin.send(Server.panel.set_schools(judge_id, Edit.of([], ["Elm"])))
+  moved = Edit.of(project.entry, Entry { ..project.entry, school: "Elm" })
+  unscored = Assignment { project_id, judge_id, is_scored: false }
+  replies = [
+    admin.post_call(Server.projects.update(project_id, moved)),
+    admin.post_call(Server.panel.set_schools(judge_id, Edit.of(["Elm"], [project.entry.school]))),
+    admin.post_call(Server.panel.remove(judge_id)),
+    admin.post_call(Server.fair.start_over(status_seen(admin))),
+    admin.post_call(Server.visits.take_back(Seen.of(unscored))),
+    admin.post_call(Server.projects.remove(Seen.of(ProjectRow { ..project, scored: 0 }))),
+  ]
+  for reply in replies { expect reply.status() == 400 }
 }
 
 // This is called for each of two users, on one server.

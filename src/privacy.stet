@@ -1,6 +1,6 @@
 // Proofs that no reply or refusal gives a score away. Each makes a call, changes a saved score, and
 // makes the call again. Nothing runs this code.
-import calls { Edit }
+import calls { Edit, Seen }
 import server/backend { Staff, Tx, User }
 import server/private_rows { Private }
 import ../share/rubric { Scorecard }
@@ -14,7 +14,7 @@ import ./project_team
 import ./projects
 import ./results
 import ./state { Score, State, VisitKey }
-import ./visits
+import ./visits { Assignment }
 
 // One visit's score as it might have been, which is none if it hadn't been given.
 pub data Secret { key: VisitKey, score: Private<Score>? }
@@ -119,6 +119,23 @@ pub fn sealed_in_hindrance(secret: Secret, db: State, staff: Staff) -> ProofOnly
   same_hall = secret.is_unseen(db, it => halls.Hall(it))
   prove same_hall
   secret.is_unseen(db, it => visits.hindrance(staff, it))
+}
+
+// A proof can't compare two runs of a loop that edits the store, as most of their other mutations
+// have. main.stet claims that those read no scorecard, and access.tests compares their replies.
+pub fn sealed_in_changes_by_hand(
+  secret: Secret,
+  db: State,
+  staff: Staff,
+  key: VisitKey,
+  seen: Seen<Assignment>,
+) -> ProofOnly<Bool> fails nothing {
+  claim result
+
+  if not secret.is_sealed(db) { return proof_only(true) }
+  send = secret.is_unused(db, (edit it) => visits.send(staff, edit it, key.0, key.1))
+  take_back = secret.is_unused(db, (edit it) => visits.take_back(staff, edit it, seen))
+  proof_only(send and take_back)
 }
 
 // ## Comparing two runs
