@@ -66,6 +66,10 @@ test "nobody can tell what a judge has scored, but for a coordinator once it's c
     // Saved scores can be compared without being read, so Bo's matches Ann's in just one world.
     _ = bo.client.send(Server.judging.score(volcano, Edit.of(some(card_of(30)), some(card_of(20)))))
     try_to_undo_a_score(admin, volcano, ann.id)
+
+    kites = listed(admin, "Kites")
+    admin.send(Server.visits.send(kites, bo.id))
+    bo.client.send(Server.judging.step_aside(kites))
     if closes { close_fair(admin) }
   }, except: telling)
 }
