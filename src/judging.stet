@@ -24,6 +24,10 @@ fn MyVisit.new(db: State, user: User, project_id: Str, project: Project) -> MyVi
 }
 
 export query my_round(user: User, db: State) -> Round {
+  claim succeeds and every visit in result.visits {
+    db.judges.has(user.id) and db.visits.has((visit.project_id, user.id))
+  }
+
   judge = db.judges.get(user.id) else return Round { seat: :volunteer, visits: [] }
   Round {
     seat: if judge.is_away { :away } else { :seated },
@@ -33,6 +37,8 @@ export query my_round(user: User, db: State) -> Round {
 }
 
 export query my_visit(user: User, db: State, id: Text) -> MyVisit {
+  claim succeeds == is_assigned(db, (id, user.id))
+
   MyVisit(db, user, id, access.assigned_project(db, user.id, id))
 }
 
@@ -44,6 +50,22 @@ export mutation score(
   id: Text,
   change: Edit<Scorecard?>,
 ) -> Scorecard? {
+  // The rules would all hold if no score were ever saved. So this says that a card is saved as it
+  // was sent, unless it's from a stale screen.
+  spec may_score = (old tx).user_id == user.id
+    and is_assigned(old db, (id, user.id))
+    and (old db).fair.stage == :judging
+  claim every sent: Scorecard {
+    if may_score
+        and identical(change, Edit.of(access.own_scorecard(old db, user, id), some(sent))) {
+      succeeds and access.own_scorecard(db, user, id) == sent
+    }
+  }
+
+  claim if succeeds {
+    db.scorecards.differs_only_at((old db).scorecards, (id, tx.user_id))
+  }
+
   _ = access.assigned_project(db, tx.user_id, id)
   access.check_judging_is_open(db)
   card = change.over(access.own_scorecard(db, user, id))
@@ -54,6 +76,12 @@ export mutation score(
 
 // For a judge who finds that they know the students.
 export mutation step_aside(edit db: State, edit tx: Tx, id: Text) {
+  claim succeeds
+    == (is_assigned(old db, (id, tx.user_id))
+      and (old db).fair.stage != :closed
+      and not (old db).scorecards.has((id, tx.user_id)))
+  claim if succeeds { not db.visits.has((id, tx.user_id)) }
+
   _ = access.assigned_project(db, tx.user_id, id)
   if db.fair.stage == :closed { fail calls.invalid("Judging is closed.") }
 
@@ -64,4 +92,8 @@ export mutation step_aside(edit db: State, edit tx: Tx, id: Text) {
 
   db.visits.remove(key)
   db.exclusions.put(key, :stepped_aside)
+}
+
+spec fn is_assigned(db: State, key: VisitKey) -> Bool {
+  db.visits.has(key) and db.projects.has(key.0)
 }
