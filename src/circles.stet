@@ -25,13 +25,7 @@ pub fn Circles.new(judge_count: Size, teams: [List<Int>]) -> Circles {
   }
 
   var circles = Circles { labels: List.filled_by(judge_count, judge => judge) }
-  for team in teams {
-    invariant every group: Group {
-      circles.fit(group) or any other in teams { splits(group, other) }
-    }
-
-    circles.join(team)
-  }
+  for team in teams { circles.join(team) }
 
   circles
 }
@@ -42,10 +36,6 @@ pub fn Circles.join(edit self, team: [Int]) {
   }
 
   for judge in team {
-    invariant every group: Group {
-      if (old self).fit(group) and not splits(group, team) { @fit(group) }
-    }
-
     kept = @labels[team[0]]
     dropped = @labels[judge]
     if kept == dropped { continue }

@@ -73,7 +73,7 @@ spec fn is_team_of(team: Team, db: State, project_id: Str, judge_ids: [Text]) ->
     }
 }
 
-// Whether the visits have changed by just these moves.
+// Whether each of these moves has given its judge the visit, and no other visit has changed.
 pub spec fn Hall.has_made(self, made: [Move], before: State, after: State) -> Bool {
   (every move in made {
     @has(move.project, move.to) and after.visits.has(@key(move.project, move.to))
@@ -109,7 +109,6 @@ pub proof fn saved_moves_are_harmless(hall: Hall, made: [Move], before: State, a
     }
   } by {
     no_move_crosses(group, hall, made, before, after)
-    was_cut_off(group, hall, made, before, after)
   }
 }
 
@@ -126,6 +125,7 @@ proof fn no_move_crosses(group: [Text], hall: Hall, made: [Move], before: State,
   require visits.is_cut_off(group, after, after)
   claim every move in made { hall.stays_on_its_side(move, group) }
 
+  // The dealer's promise is about numbered judges, so this is the same group by their numbers.
   numbered = range_list(0, hall.judge_ids.size).filter(judge => group.has(hall.judge_ids[judge]))
   prove every judge, id in hall.judge_ids { numbered.has(judge) == group.has(id) }
   prove every project in 0..hall.teams.size {
@@ -137,20 +137,4 @@ proof fn no_move_crosses(group: [Text], hall: Hall, made: [Move], before: State,
   }
 
   prove moves.is_cut_off_after(made, hall.teams, numbered)
-  prove every move in made { numbered.has(move.from) == numbered.has(move.to) }
-}
-
-proof fn was_cut_off(group: [Text], hall: Hall, made: [Move], before: State, after: State) {
-  require hall.has_made(made, before, after), visits.is_cut_off(group, after, after)
-  require every move in made { hall.stays_on_its_side(move, group) }
-  claim visits.is_cut_off(group, before, before) and visits.is_cut_off(group, before, after)
-
-  // Each visit is still there, or has gone to a judge on the same side.
-  prove every key: VisitKey {
-    if before.visits.has(key) {
-      any heir: VisitKey {
-        after.visits.has(heir) and heir.0 == key.0 and group.has(heir.1) == group.has(key.1)
-      }
-    }
-  }
 }

@@ -9,14 +9,8 @@ pub fn spread(edit teams: List<Team>, before: [Team], is_late: [Bool]) {
 
   var is_settled = false
   while not is_settled {
-    invariant swaps.cuts_nobody_off(old teams, teams) and swaps.repeats_nobody(old teams, teams)
-    invariant if swaps.keeps_fixed_visits(before, old teams) {
-      swaps.keeps_fixed_visits(before, teams)
-    }
-
     is_settled = true
     for crowded in 0..teams.size {
-      invariant swaps.cuts_nobody_off(old teams, teams) and swaps.repeats_nobody(old teams, teams)
       invariant if swaps.keeps_fixed_visits(before, old teams) {
         swaps.keeps_fixed_visits(before, teams)
       }

@@ -17,7 +17,7 @@ pub fn between(before: [Team], after: [Team], is_late: [Bool]) -> List<Move> {
     leaving = missing(before[project].judges, team.judges)
     coming = missing(team.judges, before[project].judges)
 
-    // So each judge who comes has one who leaves.
+    // So `leaving[i]` is always there.
     prove coming.size == leaving.size by {
       as_many_leave_as_come(before[project].judges, team.judges)
     }
@@ -123,6 +123,7 @@ proof fn plan_makes_harmless_moves(moves: [Move], before: [Team], after: [Team])
   require every project in 0..after.size { seats_everyone(moves, before, after, project) }
   claim are_harmless(moves, before)
 
+  // The moves give each project all its planned judges, so they make every link that the plan has.
   prove every project in 0..after.size {
     every judge in after[project].judges { has_after(moves, before, project, judge) }
   }

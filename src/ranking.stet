@@ -49,6 +49,7 @@ pub fn rank(tallies: [Tally], settings: Settings) -> List<Standing> {
     adjusted: placing(project, field, :adjusted, settings.margin),
   })
 
+  // The same argument holds in each ranking.
   prove every a in standings {
     every b in standings { are_in_order(a, b) }
   } by {
@@ -59,6 +60,8 @@ pub fn rank(tallies: [Tally], settings: Settings) -> List<Standing> {
   prove identical(projects_of(standings), field[..])
 
   ranked = standings.sorted_by(standing => standing.adjusted.place)
+
+  // Each placing was fair in the field, and sorting only reorders the field.
   prove is_permutation(projects_of(ranked), field)
   prove every own in ranked {
     is_fair(own.raw, own.project, projects_of(ranked), :raw, settings.margin)

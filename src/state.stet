@@ -72,6 +72,7 @@ pub const store_options: saved_state.Options = saved_state.Options {
   },
 }
 
+// These two are inline so that the proofs in privacy.stet can see that they read no score.
 pub inline fn State.visits_to(self, project_id: Str) -> List<VisitKey> {
   claim every key in result { key.0 == project_id and @visits.has(key) }
   claim every key: VisitKey {

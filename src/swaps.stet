@@ -113,7 +113,6 @@ pub fn swap(edit teams: List<Team>, a: Int, b: Int, projects: [Int]) {
   }
 
   for project in 0..teams.size {
-    invariant teams.size == (old teams).size
     invariant every i in 0..teams.size {
       if i < project and projects.has(i) {
         teams[i].judges == swapped((old teams)[i].judges, a, b)
