@@ -12,6 +12,9 @@
 - A **coordinator** lists projects, chooses the panel, deals visits, opens and closes judging, and sees the results. Nobody else can.
 - A coordinator can't judge too, since they'd see the other judges' scores.
 
+### Projects
+- A project's number is never changed, or given to another project in the same fair.
+
 ### Scores
 - Judges see only their own scores.
 - A judge can score only the projects assigned to them, and only while judging is open.
@@ -28,12 +31,11 @@
 ### Results
 - A project with fewer scored visits than the minimum is never ranked. Every other project is.
 - A higher score never gets a worse place, and equal scores share a place.
-- A place is flagged as close whenever another ranked project is within the fair's margin of it.
+- A place is flagged as close whenever another ranked project is within the fair's margin of it, and only then.
 - While judging stays closed, nothing that the results depend on can change.
 
 ## Other rules
 - Two schools are the same if their names differ only in case, accents, spaces or punctuation. "Oak" and "Oak School" are different.
-- A project's number is never changed, or given to another project in the same fair.
 - Marking a judge as away, or disabling their account, takes back the visits that they haven't scored. Their scores still count, and a judge who has any can't be taken off the panel.
 - Correcting a project's school or a judge's takes back any visit that it rules out. If that visit has been scored, the correction is refused until the score is struck out.
 - A deal only adds visits, to projects that are short of them, so it can be repeated at any time. Evening out moves only visits that are unscored and weren't picked by hand.

@@ -32,34 +32,63 @@ These can still leave judges unlinked:
 The overview warns of all those, and you can mend it by sending a judge across by hand, if any may go. Neither button rearranges a hall that's already full and even. A link also only counts once both its visits are scored, so the results warn if judging closes without one.
 
 ## What's proved
+The proofs trust Stet's libraries, such as the store, and that sign-in finds the right person. They're about what the server saves and sends, and not what the page draws. They don't rule out a panic, which ends a call and saves nothing.
+
+### Every change
 These are proved for every mutation, and also checked as each change is saved (src/rules.stet):
+- Only a coordinator changes the projects, the panel, the settings or the stage, assigns a visit, strikes out a score, or sets someone else's name.
+- A coordinator isn't put on the panel.
 - No judge has a project from a school that's listed as theirs. Matching two spellings of a school is only tested.
 - A score is written only by its own judge, for a visit that's assigned to them, while judging is open.
-- Only a coordinator assigns a visit or strikes out a score.
-- A judge never gets a project back once their score for it is struck out, or they're recorded as having stepped aside.
-- While judging stays closed, the projects, scores and settings don't change.
+- A judge never gets a project back once they've stepped aside from it, or their score for it is struck out.
+- A project's number never changes, and isn't given out again until a new fair is started.
+- While judging stays closed, the projects, scores and settings don't change. The panel and unscored visits still can, and it's only tested that this leaves the results alone.
 
-No judge can hold a project twice, since a visit is stored under its project and its judge.
+No judge can hold a project twice, since a visit is stored under its project and its judge. It's also proved that projects which are added together get different numbers.
 
-This is proved of the teams that evening out works out (src/swaps.stet, src/dealer.stet): judges who were linked still are, whoever takes over a visit is linked to the judge who gave it up, and each project has as many visits as before. Reading the teams from the store, and saving the differences, is only tested.
+That a judge on the panel isn't made a coordinator is checked as each change is saved. It's proved of the one function that may change a role (src/people.stet, src/main.stet).
 
-These are proved of the code that answers queries:
-- A judge's list and scorecards are the same whatever any other judge has scored (src/judging.stet).
-- Only two functions can look inside a saved score. One gives the caller their own. The other needs a coordinator who isn't on the panel, and a closed fair (src/access.stet, src/main.stet).
-- Of the projects that the ranking is given, it ranks just those with at least the minimum of scores. In both rankings a higher score has a better place, equal scores share one, and a place is flagged whenever another ranked project is within the margin (src/ranking.stet). Counting and averaging each project's scores is only tested.
+### Judging
+A judge's list and scorecards show only projects that are assigned to them. While judging is open, their card for one of those is accepted and saved as they sent it, unless it's from a stale screen. They can step aside from a project just when it's theirs, they haven't scored it, and judging isn't closed (src/judging.stet). That their list leaves nothing out is only tested.
+
+### Evening out
+This is proved of the visits that it saves (src/visits.stet):
+- Judges who were linked still are, and whoever takes over a visit is linked to the judge who gave it up.
+- Scored and hand-picked visits stay as they are.
+- Each project has as many visits as before, and nothing but visits changes.
+
+Moving nothing would meet all that, so that it does even the loads is only tested.
+
+### Results
+This is proved of the rankings that the server sends, for the fair or for a category (src/results.stet, src/ranking.stet):
+- A coordinator gets them just when judging is closed and they aren't on the panel.
+- Each project's count of scores is the number of scorecards that are saved for it.
+- Every project with at least the minimum is ranked, once. Every other is listed as unranked, and has no place.
+- In both rankings, a project's place is one more than the number that scored higher. So a higher score has a better place, and equal scores share one.
+- A place is flagged just when another ranked project is within the fair's margin. The flag names the nearest, with the true gap.
+
+Working out the raw and adjusted scores that the places go by is only tested.
+
+### Private scores
+- Only five calls can read a saved score, which the compiler checks. A judge's list, their scorecard and saving a score read only the caller's own. The results and a project's breakdown read nothing until judging is closed (src/main.stet, src/access.stet).
+- A judge gets the same replies and refusals whatever another judge has scored, and whether or not they have. That covers their list, a scorecard, saving a score, stepping aside, the fair's status and their own name (src/privacy.stet).
+- Until judging is closed, a coordinator gets the same replies and refusals whatever a score's marks and note are. That covers each of their queries but the list of people, including why nothing can be evened out. Of their mutations, it covers sending a judge and taking a visit back. They're meant to see which visits have been scored.
+
+Code can compare two saved scores without reading them, so for every other call it's only tested that nothing leaks that way. Nothing checks how long a reply takes.
 
 ## What's only tested
-- The correction, against fairs worked out by hand and generated ones.
+- The correction and the averages, against fairs worked out by hand and generated ones.
 - That a deal is even and links the judges, as far as schools and the number of visits allow, and that both buttons mix latecomers in.
-- That evening out leaves scored and hand-picked visits alone, goes on while any visit can move, and gives a true reason when none can.
-- That each call refuses the wrong people, and that no other reply gives a score away.
+- That evening out goes on while any visit can move, and gives a true reason when none can.
+- That visitors, volunteers and judges are refused a coordinator's queries, and can't change other people's accounts.
+- That a coordinator's valid calls are accepted. Generated days of judging compare the server with a plain model after every step (src/any_day.tests).
 - The screens, with their figures and charts, and what happens with stale screens, races, lost replies and crashes.
 - A fair of 1,000 projects and 100 judges, half of them late, through the built server (test/large_fair.py).
 
 `stet prove --thorough` and `stet test --thorough --scripts` run all of that. The tests need Chromium and Python 3.
 
 ## Reading the code
-Start with src/state.stet for the data, src/rules.stet for how it may change, and src/access.stet for who may see it. dealer.stet, leans.stet and ranking.stet are plain calculations, and the dealer uses swaps.stet to keep links and mixing.stet to spread latecomers. Most other files in src/ export what the screens in site/src/ call, and share/ has what both sides use.
+Start with src/state.stet for the data, src/rules.stet for how it may change, and src/access.stet for who may see it. dealer.stet, leans.stet and ranking.stet are plain calculations, and the dealer uses swaps.stet to keep links, mixing.stet to spread latecomers and moves.stet to list what changed. halls.stet reads the store for it, and privacy.stet has only proofs. Most other files in src/ export what the screens in site/src/ call, and share/ has what both sides use.
 
 The page uses Stet's look, data tables, dialogs, menus, comboboxes, toasts, tooltips and icons. It leaves tabs, since each section has its own address, and the data table's grid, whose paste fills existing rows and can't add new ones. The two charts are drawn by hand, as there's no part for charts.
 
