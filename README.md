@@ -44,7 +44,7 @@ These are proved for every mutation, and also checked as each change is saved (s
 - A project's number never changes, and isn't given out again until a new fair is started.
 - While judging stays closed, the projects, scores and settings don't change. The panel and unscored visits still can, and it's only tested that this leaves the results alone.
 
-No judge can hold a project twice, since a visit is stored under its project and its judge. It's also proved that projects which are added together get different numbers.
+No judge can hold a project twice, since a visit is stored under its project and its judge. It's also proved, starting from an empty store, that no two projects ever share a number.
 
 That a judge on the panel isn't made a coordinator is checked as each change is saved. It's proved of the one function that may change a role (src/people.stet, src/main.stet).
 

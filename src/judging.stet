@@ -24,9 +24,8 @@ fn MyVisit.new(db: State, user: User, project_id: Str, project: Project) -> MyVi
 }
 
 export query my_round(user: User, db: State) -> Round {
-  claim succeeds and every visit in result.visits {
-    db.judges.has(user.id) and db.visits.has((visit.project_id, user.id))
-  }
+  claim succeeds
+    and every visit in result.visits { db.judges.has(user.id) and visit.is_for(user.id, db) }
 
   judge = db.judges.get(user.id) else return Round { seat: :volunteer, visits: [] }
   Round {
@@ -38,6 +37,7 @@ export query my_round(user: User, db: State) -> Round {
 
 export query my_visit(user: User, db: State, id: Text) -> MyVisit {
   claim succeeds == is_assigned(db, (id, user.id))
+  claim if succeeds { result.project_id == id and result.is_for(user.id, db) }
 
   MyVisit(db, user, id, access.assigned_project(db, user.id, id))
 }
@@ -80,7 +80,9 @@ export mutation step_aside(edit db: State, edit tx: Tx, id: Text) {
     == (is_assigned(old db, (id, tx.user_id))
       and (old db).fair.stage != :closed
       and not (old db).scorecards.has((id, tx.user_id)))
-  claim if succeeds { not db.visits.has((id, tx.user_id)) }
+  claim if succeeds {
+    db.exclusions.has((id, tx.user_id)) and not db.visits.has((id, tx.user_id))
+  }
 
   _ = access.assigned_project(db, tx.user_id, id)
   if db.fair.stage == :closed { fail calls.invalid("Judging is closed.") }
@@ -96,4 +98,9 @@ export mutation step_aside(edit db: State, edit tx: Tx, id: Text) {
 
 spec fn is_assigned(db: State, key: VisitKey) -> Bool {
   db.visits.has(key) and db.projects.has(key.0)
+}
+
+spec fn MyVisit.is_for(self, judge_id: Str, db: State) -> Bool {
+  db.visits.has((@project_id, judge_id))
+    and db.projects.row(@project_id) == Project { number: @number, entry: @entry }
 }
