@@ -5,6 +5,7 @@ import ./account { joined, signed_in }
 import ./main { play }
 import ./people { id_of, invited }
 import ./scenes { listed, seated }
+import ./visits
 
 with scenarios
 
@@ -121,5 +122,18 @@ test "a school that's typed but never entered is saved all the same" with test_t
     tab.type("Own schools", "Elm")
     tab.click("Save")
     expect admin.send(Server.panel.list())[0].schools == ["Oak", "Elm"]
+  })
+}
+
+test "a judge isn't dealt their own school when its name has a comma" with test_tabs {
+  play(() => {
+    (admin, _) = (signed_in("admin"), joined("bo"))
+    _ = listed(admin, "Volcano", "Martin Luther King, Jr. Middle")
+    tab = admin.open_tab("/judges")
+    tab.click("Add bo to the panel")
+    tab.type("Own schools", "Martin Luther King, Jr. Middle")
+    tab.click("Add")
+    expect admin.send(Server.visits.deal()) == 0
+    expect tab.count(css("tbody .badge.warning")) == 0
   })
 }
