@@ -6,6 +6,7 @@ import ./main { play }
 import ./people { id_of, invited }
 import ./scenes { listed, seated }
 import ./visits
+import ./judging
 
 with scenarios
 
@@ -135,5 +136,30 @@ test "a judge isn't dealt their own school when its name has a comma" with test_
     tab.click("Add")
     expect admin.send(Server.visits.deal()) == 0
     expect tab.count(css("tbody .badge.warning")) == 0
+  })
+}
+
+test "whatever punctuation is typed in a judge's schools, they're dealt just the other schools"
+    with test_tabs {
+  set_time_limit(2m)
+  mark = Char(each('!'..='~'))
+  if mark is 'a'..='z' | 'A'..='Z' | '0'..='9' { return }
+  play(() => {
+    (admin, bo) = (signed_in("admin"), joined("bo"))
+    tab = admin.open_tab("/judges")
+    tab.click("Add bo to the panel")
+    for school in ["Oak{mark} Leeds", "Elm{mark} North{mark} Leeds"] {
+      tab.type("Own schools", school)
+      tab.press("enter")
+    }
+
+    tab.click("Add")
+    others = ["Oak{mark} York", "Pine{mark} Leeds"]
+    for school in others[..] + ["Oak{mark} Leeds", "Elm{mark} North{mark} Leeds", "Oak Leeds"] {
+      _ = listed(admin, "From {school}", school)
+    }
+
+    _ = admin.send(Server.visits.deal())
+    expect bo.send(Server.judging.my_round()).visits.map(it => Text(it.entry.school)) == others
   })
 }
