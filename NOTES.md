@@ -36,6 +36,7 @@
 
 ## Other rules
 - Two schools are the same if their names differ only in case, accents, spaces or punctuation. "Oak" and "Oak School" are different.
+- A comma ends a name in a judge's list of schools, so a judge is also from any school whose name several of theirs make together. "Oak, Leeds" keeps them from Oak, from Leeds and from "Oak, Leeds".
 - Marking a judge as away, or disabling their account, takes back the visits that they haven't scored. Their scores still count, and a judge who has any can't be taken off the panel.
 - Correcting a project's school or a judge's takes back any visit that it rules out. If that visit has been scored, the correction is refused until the score is struck out.
 - A deal only adds visits, to projects that are short of them, so it can be repeated at any time. Evening out moves only visits that are unscored and weren't picked by hand.

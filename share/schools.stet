@@ -1,5 +1,6 @@
 // Schools are typed by hand, so they're never compared by how they're spelled.
 import text_search
+import ./entries { School }
 
 // Names that differ only in case, accents, spaces or punctuation have the same key.
 pub fn key(school: Str) -> Text {
@@ -20,6 +21,40 @@ table is_filler(char: Char) -> Bool {
 
 pub fn are_same(school: Str, other: Str) -> Bool { key(school) == key(other) }
 
+// Whether one of these names is the school's, or several of them together are. The field for a
+// judge's schools ends a name at each comma, since it can't tell "Oak, Elm" from "Oak, Leeds".
+pub fn is_among(school: Str, names: [School]) -> Bool {
+  claim every name in names { key(name) != key(school) or result }
+  claim if result {
+    any name in names { key(school).bytes.starts_with(key(name)) }
+  }
+
+  (whole, pieces) = (key(school), names.map(name => key(name)))
+  pieces.has(whole) or is_made_of(whole, pieces)
+}
+
+fn is_made_of(whole: [u8], pieces: [Text]) -> Bool {
+  claim if result {
+    any piece in pieces { whole.starts_with(piece) }
+  }
+
+  var ends = Set<Int>()  // how far a run of pieces can reach
+  for start in 0..whole.size {
+    if start > 0 and not ends.has(start) { continue }
+    for piece in pieces {
+      if whole[start..].starts_with(piece) { ends.add(start + piece.size) }
+    }
+  }
+
+  ends.has(whole.size)
+}
+
+// Whether `name` is the school's, or is a piece of it that the rest of `names` complete.
+pub fn helps_to_name(name: Str, school: Str, names: [School]) -> Bool {
+  are_same(name, school)
+    or (is_among(school, names) and not is_among(school, names.filter(it => it != name)))
+}
+
 // Returns the first spelling of each school, in alphabetical order.
 pub fn distinct(names: [Text]) -> List<Text> {
   var by_key = Map<Text, Text>()
@@ -31,3 +66,7 @@ expect distinct(["Oak", "elm", "OAK"]) == ["elm", "Oak"]
 expect are_same("St. Mary's", " st  MARYS") and are_same("St. Mary's", "St\u{a0}Mary’s")
 expect are_same("École Saint-Jean", "ecole saint jean")
 expect not are_same("PS 12", "PS 21") and not are_same("東京中学校", "京都中学校")
+expect is_among("Oak, Leeds", ["Leeds", "Elm", "oak"]) and not is_among("Oak, Leeds", ["Oak"])
+expect not is_among("-", []) and not is_among("Oak", ["-"])
+expect helps_to_name("Oak", "Oak, Leeds", ["Oak", "Leeds"])
+expect not helps_to_name("Oak", "Oakley", ["Oak", "Oakley"])

@@ -93,9 +93,7 @@ pub inline fn State.visits_by(self, judge_id: Str) -> List<VisitKey> {
 
 pub fn State.count_scored(self, keys: [VisitKey]) -> Int { keys.count(key => @scorecards.has(key)) }
 
-pub fn Judge.is_from(self, school: Str) -> Bool {
-  @schools.any(own => schools.are_same(own, school))
-}
+pub fn Judge.is_from(self, school: Str) -> Bool { schools.is_among(school, @schools) }
 
 // Whether the project is listed, and the judge is on the panel and isn't from its school.
 pub fn State.is_impartial(self, key: VisitKey) -> Bool {

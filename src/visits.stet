@@ -15,7 +15,7 @@ pub fn obstacle(db: State, key: VisitKey) -> Str? {
     == (db.projects.get(key.0) is some(project)
       and db.judges.get(key.1) is some(sent)
       and not sent.is_away
-      and every own in sent.schools { schools.key(own) != schools.key(project.entry.school) }
+      and not schools.is_among(project.entry.school, sent.schools)
       and not db.visits.has(key)
       and not db.exclusions.has(key))
 

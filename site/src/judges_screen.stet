@@ -88,7 +88,7 @@ view OwnSchools(judge: JudgeRow, entered: List<Text>) {
   <div class="row badges">
     if judge.schools.is_empty() { <span class="muted">"None"</span> }
     for i, school in judge.schools key i {
-      if entered.any(other => schools.are_same(school, other)) {
+      if entered.any(other => schools.helps_to_name(school, other, judge.schools)) {
         <span class="badge">{school}</span>
       } else {
         <span class="badge warning">"{school} (matches no project)"</span>
