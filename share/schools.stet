@@ -1,5 +1,6 @@
 // Schools are typed by hand, so they're never compared by how they're spelled.
 import text_search
+import unicode
 import ./entries { School }
 
 // Names that differ only in case, accents, spaces or punctuation have the same key.
@@ -70,3 +71,11 @@ expect is_among("Oak, Leeds", ["Leeds", "Elm", "oak"]) and not is_among("Oak, Le
 expect not is_among("-", []) and not is_among("Oak", ["-"])
 expect helps_to_name("Oak", "Oak, Leeds", ["Oak", "Leeds"])
 expect not helps_to_name("Oak", "Oakley", ["Oak", "Oakley"])
+
+test "no script's punctuation or spaces make another school" {
+  expect are_same("セント・メリー", "セントメリー")
+  ranges = unicode.category_ranges(each("P", "Z")) else panic("those are categories")
+  for range in ranges.chunks(2) {
+    for code in range[0]..=range[1] { expect key("Oak{Char(code)}Hill") == "oakhill" }
+  }
+}
