@@ -16,8 +16,11 @@ pub fn key(school: Str) -> Text {
 table is_filler(char: Char) -> Bool {
   'a'..='z' or '0'..='9' => false
   '\u{0}'..='\u{bf}'     => true
-  '\u{2000}'..='\u{206f}' or '\u{3000}' or '\u{feff}' => true  // curly quotes, dashes and odd spaces
-  else                   => false
+  else                   => unicode.is_punctuation_or_symbol(char) or is_invisible(char)
+}
+
+fn is_invisible(char: Char) -> Bool {
+  unicode.category(char).label.starts_with("Z") or unicode.is_default_ignorable(char)
 }
 
 pub fn are_same(school: Str, other: Str) -> Bool { key(school) == key(other) }
