@@ -2,6 +2,7 @@
 import csv
 import unicode
 import ./entries { Category, Entry, School, Students, Title }
+import ./schools
 
 pub data BadRow { line: Int, problem: Text }
 
@@ -11,11 +12,30 @@ pub fn read(text: Str) -> List<Entry> fails BadRow {
   repaired =
     csv.repair(text, separator, csv.Leniency { quotes: :allow_stray, trim_around_quotes: true })
   var reader = csv.reader(repaired, separator)
-  var found = List<Entry>()
+  var found = List<Entry>(), first_width: Int? = none
   while next_row(edit reader) {
     cells = reader.row.map(cell => Text(unicode.trim(cell)))
-    if cells.all(cell => cell.is_empty()) or (found.is_empty() and is_header(cells)) { continue }
-    found.push(entry_from(cells, reader.line))
+    if cells.all(cell => cell.is_empty()) { continue }
+    line = reader.line
+    if cells.any(cell => cell.has('\t') or (cell.has('\n') and cell.has(separator))) {
+      fail BadRow { line, problem: "has a quotation mark that isn't closed in its own cell" }
+    }
+
+    if is_header(cells, is_first: found.is_empty()) {
+      check_order(cells, line)
+    } else {
+      found.push(entry_from(cells, line))
+    }
+
+    // An unquoted comma would otherwise make a student's name the project's school.
+    width = first_width else cells.size
+    first_width = width
+    if separator == ',' and cells.size != width {
+      fail BadRow {
+        line,
+        problem: "has {cells.size} columns, but the first has {width}. Put quotation marks around any cell that has a comma",
+      }
+    }
   }
 
   found
@@ -27,14 +47,36 @@ fn next_row(edit reader: csv.Reader) -> Bool {
   }
 }
 
-fn is_header(cells: [Text]) -> Bool { cells.size >= 3 and cells[2].lower_ascii() == "school" }
+// Lists that were joined together have headers further down too.
+fn is_header(cells: [Text], is_first: Bool) -> Bool {
+  columns = cells.map(cell => column_headed(cell))
+  columns.count(column => column is not none) >= 2 or (is_first and columns is [_, _, some(2), ..])
+}
+
+fn check_order(headings: [Text], line: Int) {
+  for i, heading in headings {
+    if column_headed(heading) is some(column) and column != i {
+      fail BadRow { line, problem: "needs “{heading}” to be column {column + 1}" }
+    }
+  }
+}
+
+// Like a school's name, a heading is read without its case, spaces or punctuation.
+fn column_headed(heading: Str) -> Int? {
+  match schools.key(heading) {
+    "title" | "project" | "projecttitle" | "projectname" => 0
+    "student" | "students" | "studentname" | "studentnames" => 1
+    "school" | "schoolname" => 2
+    "category" => 3
+    else => none
+  }
+}
 
 fn entry_from(cells: [Text], line: Int) -> Entry {
   if cells.size < 3 {
     fail BadRow { line, problem: "needs a title, students and a school" }
   }
 
-  // An unquoted comma would otherwise make a student's name the project's school.
   if cells.size > 4 { fail BadRow { line, problem: "has more than four columns" } }
 
   Entry {

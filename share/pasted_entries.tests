@@ -27,6 +27,8 @@ test "a header in other words isn't taken for a project" {
 
 test "a quotation mark that's left open doesn't swallow a project" {
   expect read("\"Hot ice\tMia\tOak\nRockets of 12\"\tLeo\tElm") fails BadRow { line: 1, .. }
+  expect read("\"Hot ice\tMia\"\tOak\tPhysics") fails BadRow { line: 1, .. }
+  expect read("Kites\t\"Mia,\nLeo\"\tOak")[0].students == "Mia,\nLeo"
 }
 
 // ## Any list
