@@ -1,3 +1,4 @@
+import tasks
 import test_tabs { css }
 import server/scenarios { becomes_true }
 import ./account { joined, signed_in }
@@ -5,6 +6,7 @@ import ./main { play }
 import ./scenes { listed, seated, visitors_of }
 import ./visits
 import ./panel
+import ./people
 
 with scenarios
 
@@ -104,5 +106,25 @@ test "a pasted list is checked first, and adds only the projects that are new" w
     tab.click("Add 3 projects")
     expect becomes_true(30s, () => tab.is_visible("Added 2 projects. Left out 1 already listed."))
     expect tab.texts(css("tbody small")) == ["Mia", "Leo", "Zoe"]
+  })
+}
+
+test "a late entry that two coordinators both add is listed and dealt once" {
+  play(() => {
+    both = [signed_in("admin"), people.invited("cora", :coordinator).0]
+    _ = seated(both[0], "ann")
+    adding = Server.projects.add(Entry { title: "Volcano", students: "Mia", school: "Oak" })
+    expect tasks.map_index(2, i => both[i].post_call(adding).status()).sorted() == [200, 400]
+    expect both[0].send(Server.visits.deal()) == 1
+  })
+}
+
+test "a project can't be edited into a copy of another" {
+  play(() => {
+    admin = signed_in("admin")
+    (_, id) = (listed(admin, "Volcano"), listed(admin, "Vulcano"))
+    entry = admin.send(Server.projects.get(id)).entry
+    mending = Server.projects.update(id, Edit.of(entry, Entry { ..entry, title: "volcano" }))
+    expect admin.send(mending) fails e and e.message == "That's already listed, as project 1."
   })
 }
