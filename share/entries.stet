@@ -1,6 +1,7 @@
 // What a coordinator types about a project. A form shows the message that follows each `where`.
 import text_search
 import unicode
+import ./schools
 
 pub type Title = Text
   where not it.is_blank() and it.char_count() <= 200, "Enter a title of up to 200 characters."
@@ -15,6 +16,13 @@ pub type School = Text
 pub type Category = Text where it.char_count() <= 60, "Keep the category to 60 characters."
 
 pub data Entry { title: Title, students: Students, school: School, category: Category = "" }
+
+pub type Identity = (Text, Text, Text)
+
+// Two entries are the same project if this is equal.
+pub fn Entry.identity(self) -> Identity {
+  (unicode.name_key(@title), unicode.name_key(@students), schools.key(@school))
+}
 
 // The first spelling of each category that these entries are in, in alphabetical order.
 pub fn categories_of(entries: [Entry]) -> List<Text> {

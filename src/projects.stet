@@ -1,7 +1,6 @@
 // The coordinator's list of projects.
 import calls { Edit, Seen }
 import fields
-import unicode
 import server/backend { Staff, Tx }
 import ../share/entries { Entry }
 import ../share/schools
@@ -58,16 +57,12 @@ export mutation add(_: Staff, edit db: State, edit tx: Tx, entry: Entry) -> Text
 export mutation add_all(_: Staff, edit db: State, edit tx: Tx, pasted: List<Entry>) -> Int {
   access.check_not_closed(db)
   size_before = db.projects.size()
-  var known = Set.of(db.projects.all().values().map(project => identity(project.entry)))
+  var known = Set.of(db.projects.all().values().map(project => project.entry.identity()))
   for entry in pasted {
-    if known.add(identity(entry)) { _ = insert(edit db, edit tx, entry) }
+    if known.add(entry.identity()) { _ = insert(edit db, edit tx, entry) }
   }
 
   db.projects.size() - size_before
-}
-
-fn identity(entry: Entry) -> (Text, Text, Text) {
-  (unicode.name_key(entry.title), unicode.name_key(entry.students), schools.key(entry.school))
 }
 
 fn insert(edit db: State, edit tx: Tx, entry: Entry) -> Text {

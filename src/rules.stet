@@ -20,9 +20,10 @@ pub State is saved_state.Stored {
     )
     proved require kept_names
 
+    same_projects = projects.all_changes(before.projects, (_, _, _) => false)
     same_setup = fair == before.fair
       and last_number == before.last_number
-      and projects.all_changes(before.projects, (_, _, _) => false)
+      and same_projects
       and judges.all_changes(before.judges, (_, _, _) => false)
     kept_setup =
       tx.keeps_rule("only a coordinator can set up the fair", is_coordinator or same_setup)
@@ -58,6 +59,8 @@ pub State is saved_state.Stored {
     if not tx.skips_proof {
       proved require if before.is_well_numbered() { after.is_well_numbered() }
     }
+
+    tx.guard_rule("a project isn't listed twice", same_projects or after.adds_no_copy(before))
 
     only_steps_aside = visits.all_changes(
       before.visits,
@@ -100,7 +103,7 @@ pub State is saved_state.Stored {
 
     stays_closed = before.fair.stage == :closed and fair.stage == :closed
     same_results = fair == before.fair
-      and projects.all_changes(before.projects, (_, _, _) => false)
+      and same_projects
       and scorecards.all_changes(before.scorecards, (_, _, _) => false)
     kept_results = tx.keeps_rule("closed results don't change", not stays_closed or same_results)
     proved require kept_results
@@ -148,6 +151,16 @@ pub State is saved_state.Stored {
       checks.keeps_rule("every score is for a visit that's assigned to its judge", all_assigned)
     proved require kept_assigned
   }
+}
+
+// Copies that an earlier release saved can still be edited or removed.
+fn State.adds_no_copy(self, before: State) -> Bool {
+  var counts = Map<Identity, Int>()
+  for project in @projects.all().values() { counts.get_or_insert(project.entry.identity(), 0) += 1 }
+  @projects.all_changes(before.projects, (_, was, now) => {
+    identity = now?.entry.identity() else return true
+    was?.entry.identity() == identity or counts.get(identity) == 1
+  })
 }
 
 // No two projects have the same number, and none has a number that's still to be given out.

@@ -5,7 +5,7 @@ import server/members
 import server/private_rows { Private }
 import server/saved_state
 import server/store
-import ../share/entries { Entry, School }
+import ../share/entries { Entry, Identity, School }
 import ../share/rubric { Scorecard }
 import ../share/schools
 import ../share/settings { Settings }

@@ -1,8 +1,8 @@
 // These tests break each rule on purpose. The mutations never do, so nothing else would notice if a
 // rule were weakened or removed.
 
-fn project_from(school: Str, number: Int = 1) -> Project {
-  Project { number, entry: Entry { title: "A project", students: "Mia", school } }
+fn project_from(school: Str, number: Int = 1, title: Str = "Volcano") -> Project {
+  Project { number, entry: Entry { title, students: "Mia", school } }
 }
 
 fn card_by(judge_id: Str, mark: Int = 5) -> Private<Score> {
@@ -33,9 +33,9 @@ fn is_allowed(user_id: Str, stage: Stage = :judging, make_edit: fn(edit State)) 
   tx.broken_rule is none
 }
 
-fn add_kites(edit db: State, number: Int = 3) {
+fn add_kites(edit db: State, number: Int = 3, title: Str = "Kites") {
   db.last_number = 3
-  db.projects.put("kites", project_from("Oak", number))
+  db.projects.put("kites", project_from("Oak", number, title))
 }
 
 fn exclude(edit db: State, judge_id: Str) {
@@ -105,6 +105,16 @@ test "the numbers start again only with a new fair, and not when the last projec
   })
 
   expect not is_allowed("cora", stage: :setup, db => { (db.fair, db.last_number) = (fair, 0) })
+}
+
+test "a project isn't listed twice" {
+  expect not is_allowed("cora", db => add_kites(edit db, title: " VOLCANO"))
+
+  var before = sample_state(:judging)
+  add_kites(edit before, title: "Volcano")
+  var after = copy before
+  _ = after.projects.update("kites", project => { project.entry.category = "Earth" })
+  expect after.adds_no_copy(before)
 }
 
 test "only a coordinator can assign visits" {
