@@ -14,6 +14,7 @@
 
 ### Projects
 - A project's number is never changed, or given to another project in the same fair.
+- No project is added, or edited, to have the same title, students and school as another.
 
 ### Scores
 - Judges see only their own scores.
@@ -45,7 +46,7 @@
 - Both buttons spread latecomers among the other judges. A *latecomer* is a judge who has no visits, or is a whole visit below the average. Evening out also counts anyone who still has a visit that they took over as one, and may move an extra visit to keep latecomers apart.
 - A deal sends an earlier judge to each project that would have only latecomers. That costs each of those at most one extra visit, or brings them up to an even share, and beyond that latecomers do go together.
 - A pasted list is refused if its header has the columns in another order, if a quotation mark seems to run past its cell, or if it uses commas and its rows differ in length. A header is skipped if it has the usual English words.
-- A pasted project is left out if one with the same title, students and school is already listed.
+- A pasted project is left out if one with the same title, students and school is already listed. So pasting a list again brings back any project that has since been removed, and the old version of any that was corrected.
 - The server holds one fair at a time. Starting a new one erases the projects and scores, and is refused while judging is open.
 - A judge can change a score while judging is open, but not erase it.
 - A judge with few shared projects is corrected in full, like any other. The results warn when a correction rests on fewer than three projects.

@@ -49,7 +49,14 @@ export query known_names(_: Staff, db: State) -> KnownNames {
 
 export mutation add(_: Staff, edit db: State, edit tx: Tx, entry: Entry) -> Text {
   access.check_not_closed(db)
+  check_unlisted(db, entry)
   insert(edit db, edit tx, entry)
+}
+
+fn check_unlisted(db: State, entry: Entry) {
+  identity = entry.identity()
+  twin = db.projects.all().values().first_where(it => it.entry.identity() == identity) else return
+  fail calls.invalid("That's already listed, as project {twin.number}.")
 }
 
 // Leaves out any that are already listed, so that a longer list can be pasted over a shorter one.
@@ -75,7 +82,9 @@ fn insert(edit db: State, edit tx: Tx, entry: Entry) -> Text {
 export mutation update(staff: Staff, edit db: State, id: Text, change: Edit<Entry>) -> Entry {
   access.check_not_closed(db)
   var project = access.project(db, staff, id)
-  project.entry = change.over(project.entry)
+  entry = change.over(project.entry)
+  if entry.identity() != project.entry.identity() { check_unlisted(db, entry) }
+  project.entry = entry
   db.projects.put(id, project)
   take_back.own_school_visits(edit db, db.visits_to(id))
   project.entry
