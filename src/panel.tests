@@ -163,3 +163,13 @@ test "whatever punctuation is typed in a judge's schools, they're dealt just the
     expect bo.send(Server.judging.my_round()).visits.map(it => Text(it.entry.school)) == others
   })
 }
+
+test "inviting a judge doesn't demote a coordinator who has yet to accept" {
+  play(() => {
+    admin = signed_in("admin")
+    admin.send(Server.people.invite("cora", "cora@example.com", :coordinator))
+    expect admin.send(Server.panel.invite("cora", "cora@example.com", [])) fails e
+      and e.message.contains("can't judge")
+    expect admin.send(Server.people.list()).all(person => person.role is :coordinator)
+  })
+}
