@@ -31,6 +31,9 @@ claim never uses access.closed_scorecard except [results.get, results.breakdown]
 // Nothing else can change a role, and that never makes a coordinator of someone on the panel.
 claim never uses members.set_role except [people.give_role]
 
+// And a role only changes where a coordinator has chosen one.
+claim never uses people.give_role except [people.set_role, people.Invitation.save]
+
 fn main() {
   system.private_file_modes()  // so that this machine's other users can't read what it saves
   host = settings.host("HOST") else "127.0.0.1"
