@@ -79,7 +79,7 @@ data JudgeInvitation { name: UserName, email: Text, schools: List<School> }
 
 JudgeInvitation is backend.Change {
   fn save(self, staff: Staff, edit db: State, edit tx: Tx) {
-    id = people.add_invitee(staff, edit db, edit tx, @name, @email, :judge)
+    id = people.add_invitee(staff, edit db, edit tx, @name, @email)
     add_judge(edit db, tx, id, @schools)
   }
 }

@@ -68,21 +68,15 @@ data Invitation { name: UserName, email: Text, role: Role }
 
 Invitation is backend.Change {
   fn save(self, staff: Staff, edit db: State, edit tx: Tx) {
-    _ = add_invitee(staff, edit db, edit tx, @name, @email, @role)
+    id = add_invitee(staff, edit db, edit tx, @name, @email)
+    give_role(staff, db, edit tx, id, @role)
   }
 }
 
-// Returns the id of their account.
-pub fn add_invitee(
-  staff: Staff,
-  edit db: State,
-  edit tx: Tx,
-  name: UserName,
-  email: Str,
-  role: Role,
-) -> Text {
+// Returns the id of their account. A new one is a judge's, and one that's invited again keeps its
+// role.
+pub fn add_invitee(staff: Staff, edit db: State, edit tx: Tx, name: UserName, email: Str) -> Text {
   member = password_reset.invite(edit tx, email, members.as_staff(staff), database)
-  give_role(staff, db, edit tx, member.id, role)
   db.names.put(member.id, name)
   member.id
 }
