@@ -8,6 +8,8 @@ import ./people { invited }
 import ./results { SmallFair }
 import ./scenes { listed, seated, visitors_of }
 import ./visits
+import ./judging
+import ./overview
 
 with scenarios
 
@@ -118,5 +120,31 @@ test "a project's page shows who has scored, and asks before a score is struck o
     tab.click("Strike it out")
     expect tab.texts(css(".visitors .status")) == ["Not yet", "Score struck out"]
     expect tab.texts(css("option"))[1..] == ["cy (0 still to visit)"]
+  })
+}
+
+test "with half the panel from the host school, the first deal still links all the judges" {
+  play(() => {
+    admin = signed_in("admin")
+    for i in 0..24 {
+      _ = listed(admin, "Project {i}", if i < 16 { "Oak" } else { "Elm" })
+    }
+
+    hosts = ["ann", "bo", "cy"].map(name => seated(admin, name, ["Oak"]))
+    guests = ["di", "ed", "flo"].map(name => seated(admin, name))
+    scenes.open_fair(admin)
+
+    // Project 1 is the best by four points, and the guests mark six points harder.
+    for i, judge in hosts + guests {
+      usual = if i < 3 { 36 } else { 30 }
+      for visit in judge.client.send(Server.judging.my_round()).visits {
+        judge.score(visit.project_id, if visit.number == 1 { usual + 4 } else { usual })
+      }
+    }
+
+    scenes.close_fair(admin)
+    ranked = admin.send(Server.results.get(""))?.ranked else panic("judging is closed")
+    expect ranked.first_where(it => it.project.number == 1)?.adjusted.place == 1
+    expect admin.send(Server.overview.get()).unlinked.is_empty()
   })
 }
