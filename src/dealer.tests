@@ -333,3 +333,43 @@ test "a later deal links the judges of every project that a judge at work may vi
     expect at_work.any(judge => linked.has(judge))
   }
 }
+
+test "no visit that a deal adds could have gone to a judge at work, and made a new link" (
+  hall: List<DrawnProject>,
+  is_first: Bool,
+) {
+  before = hall.map(it => DrawnProject { ..it, visits: it.visits.filter(_ => not is_first) }.team())
+  teams = dealt(before, panel_size, each(2, 3))
+  loads = loads_of(teams, panel_size)
+  for project, team in teams {
+    for from in team.judges.filter(judge => not before[project].judges.has(judge)) {
+      linked = linked_to(from, teams)
+      for to in team.eligible.filter(judge => loads[judge] > 0 and not linked.has(judge)) {
+        var moved = copy teams
+        moved[project].judges = team.judges.filter(judge => judge != from) + [to]
+        expect not linked_to(from, moved).has(to)
+      }
+    }
+  }
+}
+
+// ## A first deal among a few schools
+
+type DrawnSchool = Int where 0 <= it < 3
+type DrawnPanel = List<DrawnSchool?> where it.size <= panel_size
+
+test "with two visits or more for each judge, a first deal links all whom their schools allow" (
+  entered: List<DrawnSchool>,
+  panel: DrawnPanel,
+) {
+  before = entered.map(school => Team {
+    eligible: numbers(panel.size).filter(judge => panel[judge] != school),
+  })
+
+  teams = dealt(before, panel.size, each(2, 3, 4))
+  if loads_of(teams, panel.size).any(load => load < 2) { return }
+  everyone_everywhere = before.map(team => Team { judges: team.eligible, eligible: [] })
+  for judge in 0..panel.size {
+    expect linked_to(judge, teams).size == linked_to(judge, everyone_everywhere).size
+  }
+}
