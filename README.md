@@ -20,11 +20,11 @@ Open http://127.0.0.1:8081 and sign in with those, as the coordinator. Invitatio
 A judge's *lean* is how far they run above or below colleagues on the projects that they share. The leans are found together, by a least-squares fit, so a judge isn't taken to be harsh for drawing weak projects, or generous for being paired with a harsh colleague. A project's adjusted score is the average of its scores, each less its judge's lean. That corrects a judge who marks high or low, but not one who spreads their marks more widely than the rest.
 
 ## Keeping judges linked
-Two judges can only be compared if they're *linked* by a chain of shared projects. "Even them out" keeps every link, and a later deal links newcomers to the judges at work, even if the loads are then uneven. Both mix latecomers among the earlier judges.
+Two judges can only be compared if they're *linked* by a chain of shared projects. "Even them out" keeps every link, a deal joins groups that would be apart, and a later one links newcomers to the judges at work, even if the loads are then uneven. Both buttons mix latecomers among the earlier judges.
 
 These can still leave judges unlinked:
-- Schools, or projects that a judge may not have again, which keep groups apart. A deal doesn't try every arrangement, so it can miss a link that these leave open.
-- A first deal with too few visits to link everyone, such as two projects for six judges, since it puts even loads first.
+- Schools, or projects that a judge may not have again, which keep groups apart. A deal joins two groups wherever moving one of its visits will do it, but may miss a link that needs several to move at once.
+- A first deal with too few visits to link everyone, such as two projects for six judges, since it leaves no judge idle for the sake of a link.
 - Too few judges to give a project more than one.
 - Visits that are picked by hand.
 - Losing the visit that made a link: it's taken back or struck out, its judge steps aside or leaves, a school is corrected, or its project is removed.

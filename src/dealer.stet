@@ -89,6 +89,10 @@ pub fn top_up(teams: [Team], judge_count: Size, visits_each: Int) -> List<Additi
   }
 
   mixing.spread(edit deal.teams, teams, deal.is_late)
+  while best_link(deal.teams, judge_count) is some(move) {
+    swaps.swap(edit deal.teams, move.from, move.to, [move.project])
+  }
+
   numbers(teams.size)
     .flat_map(project => deal.teams[project].movable.map(judge => Addition { project, judge }))
 }
@@ -147,6 +151,30 @@ fn Deal.send(edit self, judge: Int, project: Int) {
   team.judges.push(judge)
   team.movable.push(judge)
   team.eligible.retain(other => other != judge)
+}
+
+// Even loads can leave two circles apart, as when only guests may see the host school's projects.
+// This finds the visit that joins two of them at the least cost to the loads.
+fn best_link(teams: [Team], judge_count: Size) -> Move? {
+  claim if result is some(move) { is_allowed(move, teams) }
+
+  tally = Tally(teams, judge_count)
+  var best: Move? = none, widest_gap = Int.min_value()
+  for project, team in teams {
+    to = team.eligible
+        .filter(judge => tally.brings_link(judge, team.judges))
+        .min_by(judge => tally.loads[judge])
+      else continue
+    for from in team.movable {
+      gap = tally.loads[from] - tally.loads[to]
+      if gap > widest_gap and swaps.keeps_links(teams, judge_count, from, to, [project]) {
+        widest_gap = gap
+        best = Move { project, from, to, is_to_latecomer: false }
+      }
+    }
+  }
+
+  best
 }
 
 // ## Evening out

@@ -55,9 +55,10 @@ test "judges are mixed, and not sent round in fixed teams" {
   expect teams.any(team => team.judges.has(a) and team.judges.has(b))
 }
 
-test "a project with little choice doesn't overload its judges" {
-  teams = open_teams(2, 4) + [Team { eligible: [0, 1] }, Team { eligible: [0, 1] }]
-  expect loads_of(dealt(teams, 4, 2), 4) == [2, 2, 2, 2]
+test "a project with little choice doesn't overload its judges, but for a visit that links them" {
+  narrow = List.filled(2, Team { eligible: [0, 1] })
+  expect loads_of(dealt(open_teams(4, 4) + narrow, 4, 2), 4) == [3, 3, 3, 3]
+  expect loads_of(dealt(open_teams(2, 4) + narrow, 4, 2), 4) == [3, 2, 1, 2]
 }
 
 test "a project that only newcomers may visit is linked through one who may go elsewhere" {
