@@ -239,3 +239,22 @@ test "the download has every project, and no place for one that's under the mini
     ]
   })
 }
+
+test "the results warn when a single project is all that joins two groups of judges"
+    with test_tabs {
+  play(() => {
+    SmallFair { admin, ids, .. } = SmallFair.judged()
+    others = ["Rockets", "Bridges", "Bees"].map(title => listed(admin, title))
+    (di, ed) = (seated(admin, "di"), seated(admin, "ed"))
+    for (judge, id) in others.flat_map(id => [(di, id), (ed, id)]) + [(di, ids[1])] {
+      admin.send(Server.visits.send(id, judge.id))
+      judge.score(id, 20)
+    }
+
+    // Di's one low score for the kites lifts three projects from last place to first.
+    close_fair(admin)
+    expect places(admin).count(place => place.starts_with("1 ")) == 4
+    tab = admin.open_tab("/results")
+    expect tab.count(css(".alert")) == 1 and tab.has_text(css(".alert"), "only one project (#2)")
+  })
+}
