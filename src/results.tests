@@ -258,3 +258,45 @@ test "the results warn when a single project is all that joins two groups of jud
     expect tab.count(css(".alert")) == 1 and tab.has_text(css(".alert"), "only one project (#2)")
   })
 }
+
+type OneOfFour = Int where 0 <= it < 4
+type Pair = [OneOfFour; 2]
+
+// Those of `projects` that a chain of judges joins to the first.
+fn comparable(first: Int, projects: [Int], pairs: [Pair]) -> List<Int> {
+  var found: List<Int> = [first]
+  for _ in projects {
+    found =
+      projects.filter(it => found.any(other => pairs[it].any(judge => pairs[other].has(judge))))
+  }
+
+  found
+}
+
+test "the results name each project without which two others couldn't be compared" (
+  pairs: [Pair; 4],
+) with test_tabs {
+  set_time_limit(2m)
+  all = [0, 1, 2, 3]
+  needed = all.filter(project => {
+    rest = all.filter(it => it != project)
+    rest.any(it => comparable(it, rest, pairs).size < comparable(it, all, pairs).size - 1)
+  })
+
+  play(() => {
+    admin = signed_in("admin")
+    judges = ["ann", "bo", "cy", "di"].map(name => seated(admin, name))
+    for project, pair in pairs {
+      id = listed(admin, "Project {project}")
+      for judge in Set.of(pair) {
+        admin.send(Server.visits.send(id, judges[judge].id))
+        admin.send(Server.fair.open_judging(status_seen(admin)))
+        judges[judge].score(id, 30)
+      }
+    }
+
+    close_fair(admin)
+    warnings = admin.open_tab("/results").texts(css(".alert")).join(" ")
+    expect all.filter(project => warnings.contains("#{project + 1}")) == needed
+  })
+}
