@@ -50,7 +50,7 @@
 - A pasted project is left out if one with the same title, students and school is already listed. So pasting a list again brings back any project that has since been removed, and the old version of any that was corrected.
 - The server holds one fair at a time. Starting a new one erases the projects and scores, and is refused while judging is open.
 - A judge can change a score while judging is open, but not erase it.
-- A judge with few shared projects is corrected in full, like any other. The results warn when a correction rests on fewer than three projects.
+- A judge with few shared projects is corrected in full, like any other. The results warn when a judge shares fewer than three projects, and when one project is all that links two groups of judges.
 - Places are close when their scores are within a margin that the coordinator sets, which starts at 0.25 of the 50 points. It isn't a test of statistical significance.
 - Places are decided on scores rounded to two decimals, as they're shown. An adjusted score isn't capped, so it can pass 50.
 - An unranked project's scores still help to measure its judges. Within a category, the places are that category's own, and the corrections are the whole fair's.

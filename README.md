@@ -29,7 +29,7 @@ These can still leave judges unlinked:
 - Visits that are picked by hand.
 - Losing the visit that made a link: it's taken back or struck out, its judge steps aside or leaves, a school is corrected, or its project is removed.
 
-The overview warns of all those, and you can mend it by sending a judge across by hand, if any may go. Neither button rearranges a hall that's already full and even. A link also only counts once both its visits are scored, so the results warn if judging closes without one.
+The overview warns of all those, and you can mend it by sending a judge across by hand, if any may go. Neither button rearranges a hall that's already full and even. A link also only counts once both its visits are scored, so the results warn if judging closes without one. They also name any project that's the only link between two groups, since one odd score there would move a whole group's projects.
 
 ## What's proved
 The proofs trust Stet's libraries, such as the store, and that sign-in finds the right person. They're about what the server saves and sends, and not what the page draws. They don't rule out a panic, which ends a call and saves nothing.

@@ -56,6 +56,25 @@ pub fn Circles.outsiders(self) -> List<Int> {
   List.filled_by(@labels.size, judge => Int(judge)).filter(judge => some(@labels[judge]) != largest)
 }
 
+// Whether this project's team is all that links two other teams.
+pub fn is_sole_link(project: Int, judge_count: Size, teams: [List<Int>]) -> Bool {
+  var without = Circles(judge_count, []), is_elsewhere = List.filled(judge_count, false)
+  for other, team in teams {
+    if other == project { continue }
+    without.join(team)
+    for judge in team { is_elsewhere[judge] = true }
+  }
+
+  ends = teams[project].filter(judge => is_elsewhere[judge])
+  ends.any(judge => not without.are_linked(judge, ends[0]))
+}
+
+test "a sole link isn't in a ring, or at the end of a chain" {
+  teams: List<List<Int>> = [[0, 1], [1, 2], [2, 0], [2, 3], [3, 4], [], [5]]
+  project = each(0..teams.size)
+  expect is_sole_link(project, 6, teams) == (project == 3)
+}
+
 test "judges are linked through a chain of shared projects" {
   circles = Circles(6, [[0, 1], [3, 2], [4], [], [1, 2]])
   expect circles.label(each(1, 2, 3)) == circles.label(0)

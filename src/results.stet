@@ -8,6 +8,7 @@ import ../share/rubric { Scorecard }
 import ../share/settings { Points, Settings }
 import ./access
 import ./account
+import ./circles
 import ./leans { Lean, Verdict }
 import ./ranking { Standing, Tally }
 import ./state { State }
@@ -25,6 +26,7 @@ pub data Results {
   ranked: List<Standing>,
   unranked: List<Entrant>,
   judges: List<JudgeLean>,  // those who gave a score, with the most generous first
+  sole_links: List<Int>,    // the number of each project that alone joins two groups of judges
 }
 
 // Returns none unless judging is closed. With a `category`, the places are within that, though the
@@ -52,6 +54,7 @@ export query get(staff: Staff, db: State, category: Text) -> Results? {
       it => it.scored < settings.minimum and is_in(it.entry, category)
     ),
     judges: book.judge_leans(db),
+    sole_links: book.sole_links(),
   }
 }
 
@@ -231,4 +234,14 @@ fn Scorebook.judge_leans(self, db: State) -> List<JudgeLean> {
   }
 
   found.sorted_by(it => (-it.lean.units, copy it.name))
+}
+
+fn Scorebook.sole_links(self) -> List<Int> {
+  teams = @verdicts.map(verdicts => verdicts.map(verdict => verdict.judge))
+  var found = List<Int>()
+  for i, project in @projects {
+    if circles.is_sole_link(i, @judge_ids.size, teams) { found.push(project.number) }
+  }
+
+  found
 }
