@@ -275,8 +275,7 @@ fn comparable(first: Int, projects: [Int], pairs: [Pair]) -> List<Int> {
 
 test "the results name each project without which two others couldn't be compared" (
   pairs: [Pair; 4],
-) with test_tabs {
-  set_time_limit(2m)
+) {
   all = [0, 1, 2, 3]
   needed = all.filter(project => {
     rest = all.filter(it => it != project)
@@ -296,7 +295,6 @@ test "the results name each project without which two others couldn't be compare
     }
 
     close_fair(admin)
-    warnings = admin.open_tab("/results").texts(css(".alert")).join(" ")
-    expect all.filter(project => warnings.contains("#{project + 1}")) == needed
+    expect admin.send(Server.results.get(""))?.sole_links == needed.map(project => project + 1)
   })
 }
