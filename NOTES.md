@@ -2,6 +2,11 @@
 
 ## Open questions
 - **Should a first deal leave a judge idle for the sake of a link?** For now it doesn't. Two projects dealt to six judges give each a visit, and the overview warns of the two groups. Linking them would leave one judge with nothing to do.
+- **May a coordinator who has seen the scores be demoted, and then judge the same fair?** For now they may, once judging is reopened, so that judge knows the others' scores. Refusing it means recording who was a coordinator while judging was closed. Even that wouldn't stop a coordinator from inviting a second address of their own.
+- **Should reopening limit or record what a coordinator changes?** For now it doesn't. Knowing the standings, they can strike out a score, remove a project or change the minimum, and the results don't say so.
+- **Should a deal join two groups of judges by more than one project?** For now one is enough, and the results name it. Two get no warning, and the overview and the download don't mention either. Three would be steadier, but would make the loads less even.
+- **Should the app warn of schools whose names are nearly the same?** For now a judge from "Oak" can be dealt a project from "Oak School", with no warning if another project says "Oak". The alternative is one list of schools for every form to choose from.
+- **Should a judge who spreads their marks widely be corrected too?** For now only high or low marking is, so such a judge has more say in a place. Measuring a spread needs many more shared projects.
 
 ## Rules that always hold
 

@@ -38,15 +38,15 @@ The proofs trust Stet's libraries, such as the store, and that sign-in finds the
 These are proved for every mutation, and also checked as each change is saved (src/rules.stet):
 - Only a coordinator changes the projects, the panel, the settings or the stage, assigns a visit, strikes out a score, or sets someone else's name.
 - A coordinator isn't put on the panel.
-- No judge has a project from a school that's listed as theirs. Matching two spellings of a school is only tested.
+- No judge has a project from a school that's listed as theirs. Matching two spellings of a school, or a name that was split at its commas, is only tested.
 - A score is written only by its own judge, for a visit that's assigned to them, while judging is open.
 - A judge never gets a project back once they've stepped aside from it, or their score for it is struck out.
 - A project's number never changes, and isn't given out again until a new fair is started.
 - While judging stays closed, the projects, scores and settings don't change. The panel and unscored visits still can, and it's only tested that this leaves the results alone.
 
-No judge can hold a project twice, since a visit is stored under its project and its judge. It's also proved, starting from an empty store, that no two projects ever share a number.
+No judge can hold a project twice, since a visit is stored under its project and its judge. That the same title, students and school aren't listed again as another project is checked as each change is saved. It's proved, starting from an empty store, that no two projects ever share a number.
 
-That a judge on the panel isn't made a coordinator is checked as each change is saved. It's proved of the one function that may change a role (src/people.stet, src/main.stet).
+That a judge on the panel isn't made a coordinator is checked as each change is saved. It's proved of the one function that may change a role (src/people.stet, src/main.stet). These rules go by an account's present role, so a former coordinator can judge.
 
 ### Judging
 A judge's list and scorecards show only projects that are assigned to them. While judging is open, their card for one of those is accepted and saved as they sent it, unless it's from a stale screen. They can step aside from a project just when it's theirs, they haven't scored it, and judging isn't closed (src/judging.stet). That their list leaves nothing out is only tested.
@@ -78,7 +78,9 @@ Code can compare two saved scores without reading them, so for every other call 
 
 ## What's only tested
 - The correction and the averages, against fairs worked out by hand and generated ones.
-- That a deal is even and links the judges, as far as schools and the number of visits allow, and that both buttons mix latecomers in.
+- That a deal only adds visits, links the judges as described above, and is even if no judge has a school. Also that both buttons mix latecomers in.
+- The warnings about judges who are unlinked, or linked by only one project.
+- Reading a pasted list. One with no header can't be checked for the order of its columns, so the page shows the schools that it found.
 - That evening out goes on while any visit can move, and gives a true reason when none can.
 - That visitors, volunteers and judges are refused a coordinator's queries, and can't change other people's accounts.
 - That a coordinator's valid calls are accepted. Generated days of judging compare the server with a plain model after every step (src/any_day.tests).
@@ -101,3 +103,5 @@ For a hosting service, run `stet release --verify --target x86_64-linux-gnu` and
 - DATA is the folder that it saves in, which has to be on a disk that lasts. After the first start, set DATA_THERE=1, so that it won't start empty if that disk is missing. Back it up with `out/backup --from FOLDER --to NEW_FOLDER`, and never with cp.
 - ADMIN_EMAIL and ADMIN_PASSWORD add a coordinator. Use an address that's yours, since its mail can reset the password. If no coordinator can sign in, a new address adds another. Coordinators can appoint, demote and disable each other.
 - SMTP is the mail relay's HOST:PORT, and SMTP_LOGIN is user:password@HOST if it needs a login. MAIL_FROM is the sender's address, and SITE_URL is where a mail's links lead.
+
+A new release won't start if, by its own matching of names, a saved visit pairs a judge with their own school. Its log gives the ids of the project and the judge. Take that visit back at /projects/ID in the release that's running, and deploy again.
