@@ -47,7 +47,7 @@
 - Correcting a project's school or a judge's takes back any visit that it rules out. If that visit has been scored, the correction is refused until the score is struck out.
 - A deal only adds visits, to projects that are short of them, so it can be repeated at any time. Evening out moves only visits that are unscored and weren't picked by hand.
 - Evening out weighs one visit at a time, for a judge who has at least two fewer. If none can move, the page says why: links, visits that are scored or picked by hand, or no judge who may take one.
-- A deal, even the first, sends a judge across to any group that it would otherwise leave apart, though the loads may then differ by two or more.
+- A deal, even the first, sends a judge across to a group that it would otherwise leave apart, if one may go without breaking another link. The loads may then differ by two or more.
 - Once any judge has a visit, even one picked by hand, a deal links newcomers to the judges at work, though that may cost one of those an extra visit. It also joins groups that were apart, where a project that's short lets it.
 - Both buttons spread latecomers among the other judges. A *latecomer* is a judge who has no visits, or is a whole visit below the average. Evening out also counts anyone who still has a visit that they took over as one, and may move an extra visit to keep latecomers apart.
 - A deal sends an earlier judge to each project that would have only latecomers. That costs each of those at most one extra visit, or brings them up to an even share, and beyond that latecomers do go together.
