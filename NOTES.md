@@ -1,12 +1,9 @@
 # Notes
 
 ## Open questions
-- **Should a first deal leave a judge idle for the sake of a link?** For now it doesn't. Two projects dealt to six judges give each a visit, and the overview warns of the two groups. Linking them would leave one judge with nothing to do.
 - **May a coordinator who has seen the scores be demoted, and then judge the same fair?** For now they may, once judging is reopened, so that judge knows the others' scores. Refusing it means recording who was a coordinator while judging was closed. Even that wouldn't stop a coordinator from inviting a second address of their own.
 - **Should reopening limit or record what a coordinator changes?** For now it doesn't. Knowing the standings, they can strike out a score, remove a project or change the minimum, and the results don't say so.
-- **Should a deal join two groups of judges by more than one project?** For now one is enough, and the results name it. Two get no warning, and the overview and the download don't mention either. Three would be steadier, but would make the loads less even.
 - **Should the app warn of schools whose names are nearly the same?** For now a judge from "Oak" can be dealt a project from "Oak School", with no warning if another project says "Oak". The alternative is one list of schools for every form to choose from.
-- **Should a judge who spreads their marks widely be corrected too?** For now only high or low marking is, so such a judge has more say in a place. Measuring a spread needs many more shared projects.
 
 ## Rules that always hold
 
@@ -48,6 +45,8 @@
 - A deal only adds visits, to projects that are short of them, so it can be repeated at any time. Evening out moves only visits that are unscored and weren't picked by hand.
 - Evening out weighs one visit at a time, for a judge who has at least two fewer. If none can move, the page says why: links, visits that are scored or picked by hand, or no judge who may take one.
 - A deal, even the first, sends a judge across to a group that it would otherwise leave apart, if one may go without breaking another link. The loads may then differ by two or more.
+- A first deal leaves no judge idle for the sake of a link. Two projects dealt to six judges give each a visit, and the overview warns of the two groups.
+- One shared project is enough to link two groups of judges, so a deal doesn't add a second.
 - Once any judge has a visit, even one picked by hand, a deal links newcomers to the judges at work, though that may cost one of those an extra visit. It also joins groups that were apart, where a project that's short lets it.
 - Both buttons spread latecomers among the other judges. A *latecomer* is a judge who has no visits, or is a whole visit below the average. Evening out also counts anyone who still has a visit that they took over as one, and may move an extra visit to keep latecomers apart.
 - A deal sends an earlier judge to each project that would have only latecomers. That costs each of those at most one extra visit, or brings them up to an even share, and beyond that latecomers do go together.
@@ -56,6 +55,7 @@
 - The server holds one fair at a time. Starting a new one erases the projects and scores, and is refused while judging is open.
 - A judge can change a score while judging is open, but not erase it.
 - A judge with few shared projects is corrected in full, like any other. The results warn when a judge shares fewer than three projects, and when one project is all that links two groups of judges.
+- Only high or low marking is corrected. A judge who spreads their marks widely isn't, and so has more say in a place.
 - Places are close when their scores are within a margin that the coordinator sets, which starts at 0.25 of the 50 points. It isn't a test of statistical significance.
 - Places are decided on scores rounded to two decimals, as they're shown. An adjusted score isn't capped, so it can pass 50.
 - An unranked project's scores still help to measure its judges. Within a category, the places are that category's own, and the corrections are the whole fair's.
