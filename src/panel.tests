@@ -1,10 +1,10 @@
 import tasks
 import test_tabs { css }
-import server/scenarios
+import server/scenarios { kill, start }
 import ./account { joined, signed_in }
 import ./main { play }
 import ./people { id_of, invited }
-import ./scenes { listed, seated }
+import ./scenes { NarrowWin, close_fair, listed, reopen_fair, seated, start_new_fair }
 import ./visits
 import ./judging
 
@@ -171,5 +171,40 @@ test "inviting a judge doesn't demote a coordinator who has yet to accept" {
     expect admin.send(Server.panel.invite("cora", "cora@example.com", [])) fails e
       and e.message.contains("can't judge")
     expect admin.send(Server.people.list()).all(person => person.role is :coordinator)
+  })
+}
+
+// ## Former coordinators
+
+const could_have_read = "They were a coordinator while judging was closed, so they could have read everyone's scores. They can't judge until a new fair starts."
+
+test "whoever was a coordinator while judging was closed is refused a seat until the next fair" {
+  play(() => {
+    admin = NarrowWin.judged().admin
+    (cora, dev) = (invited("cora", :coordinator).1, invited("dev", :coordinator).1)
+    admin.send(Server.people.set_role(dev, :judge))
+    close_fair(admin)
+    admin.send(Server.people.invite("eve", "eve@example.com", :coordinator))
+    eve = id_of(admin, "eve")
+    admin.send(Server.people.set_role(eve, :judge))
+    reopen_fair(admin)
+    admin.send(Server.people.set_role(cora, :judge))
+
+    for _ in 0..2 {
+      for id in [cora, eve] {
+        expect admin.send(Server.panel.seat(id, [])) fails e and e.message == could_have_read
+      }
+
+      expect admin.send(Server.panel.invite("eve", "eve@example.com", [])) fails e
+        and e.message == could_have_read
+      kill()
+      start([])
+    }
+
+    admin.send(Server.panel.seat(dev, []))
+    close_fair(admin)
+    start_new_fair(admin)
+    for id in [cora, eve] { admin.send(Server.panel.seat(id, [])) }
+    expect admin.send(Server.panel.list()).size == 6
   })
 }

@@ -3,6 +3,7 @@ import calls { Edit, ExportCall, Seen }
 import server/scenarios { TestClient }
 import ../share/entries { Entry, School }
 import ../share/rubric { Scorecard }
+import ./account { signed_in }
 import ./fair { Status }
 import ./judging
 import ./panel
@@ -38,6 +39,10 @@ pub fn open_fair(admin: TestClient) {
 
 pub fn close_fair(admin: TestClient) { admin.send(Server.fair.close_judging(status_seen(admin))) }
 
+pub fn reopen_fair(admin: TestClient) { admin.send(Server.fair.open_judging(status_seen(admin))) }
+
+pub fn start_new_fair(admin: TestClient) { admin.send(Server.fair.start_over(status_seen(admin))) }
+
 // A scorecard whose marks add up to `total`.
 pub fn card_of(total: Int) -> Scorecard {
   Scorecard {
@@ -56,4 +61,17 @@ pub fn scoring(project_id: Str, total: Int) -> ExportCall<Scorecard?> {
 
 pub fn TestJudge.score(self, project_id: Str, total: Int) {
   _ = @client.send(scoring(project_id, total))
+}
+
+// Ann's one high score is all that puts the volcano ahead. Judging is still open.
+pub data NarrowWin { admin: TestClient, volcano: Text, kites: Text, judges: List<TestJudge> }
+
+pub fn NarrowWin.judged() -> NarrowWin {
+  admin = signed_in("admin")
+  (volcano, kites) = (listed(admin, "Volcano", "Elm"), listed(admin, "Kites", "Elm"))
+  judges = ["Ann", "Bo", "Cy"].map(name => seated(admin, name))
+  open_fair(admin)
+  for i, total in [45, 30, 30] { judges[i].score(volcano, total) }
+  for i, total in [30, 33, 33] { judges[i].score(kites, total) }
+  NarrowWin { admin, volcano, kites, judges }
 }
