@@ -1,12 +1,14 @@
 import tasks
 import test_tabs { css }
-import server/scenarios { kill, start }
+import server/scenarios { TestClient, kill, start }
+import ../share/stages { Stage }
 import ./account { joined, signed_in }
 import ./main { play }
 import ./people { id_of, invited }
 import ./scenes { NarrowWin, close_fair, listed, reopen_fair, seated, start_new_fair }
 import ./visits
 import ./judging
+import ./fair
 
 with scenarios
 
@@ -206,5 +208,86 @@ test "whoever was a coordinator while judging was closed is refused a seat until
     start_new_fair(admin)
     for id in [cora, eve] { admin.send(Server.panel.seat(id, [])) }
     expect admin.send(Server.panel.list()).size == 6
+  })
+}
+
+type Turn = promote | demote | close | reopen | new_fair
+
+// The stage, and what one account has been.
+data Career { stage: Stage = :judging, is_coordinator: Bool = false, could_read: Bool = false }
+
+fn Career.take_turn(edit self, admin: TestClient, id: Str, turn: Turn) {
+  match turn {
+    :promote | :demote => {
+      @is_coordinator = turn is :promote
+      admin.send(Server.people.set_role(id, if @is_coordinator { :coordinator } else { :judge }))
+    }
+    :close if @stage is :judging => {
+      close_fair(admin)
+      @stage = :closed
+    }
+    :reopen => {
+      reopen_fair(admin)
+      @stage = :judging
+    }
+    :new_fair if @stage is :closed => {
+      start_new_fair(admin)
+      _ = (listed(admin, "Volcano"), admin.send(Server.visits.deal()))
+      (@stage, @could_read) = (:setup, false)
+    }
+    else => {}
+  }
+
+  if @is_coordinator and @stage is :closed { @could_read = true }
+}
+
+test "after any turns, an account is seated just if it isn't a coordinator's and couldn't have read the scores" (
+  turns: [Turn; 16],
+) {
+  set_time_limit(2m)
+  play(() => {
+    admin = NarrowWin.judged().admin
+    admin.send(Server.people.invite("eve", "eve@example.com", :judge))
+    eve = id_of(admin, "eve")
+    var career = Career {}
+    for turn in turns {
+      career.take_turn(admin, eve, turn)
+      expect admin.post_call(Server.panel.seat(eve, [])).status()
+        == if career.is_coordinator or career.could_read { 400 } else { 200 }
+      admin.send(Server.panel.remove(eve))
+    }
+  })
+}
+
+test "a coordinator is refused a seat however they came and went while judging was closed"
+    with test_tabs {
+  play(() => {
+    admin = NarrowWin.judged().admin
+    close_fair(admin)
+    start(["ADMIN_EMAIL=flo@example.com"])
+    admin.send(Server.people.set_role(id_of(admin, "flo"), :judge))
+    admin.send(Server.people.invite("eve", "eve@example.com", :coordinator))
+    admin.send(Server.people.invite("eve", "eve@example.com", :judge))
+
+    tab = admin.open_tab("/judges")
+    tab.click("Add {each("Coordinator", "eve")} to the panel")
+    tab.click("Add")
+    expect tab.is_visible(could_have_read)
+  })
+}
+
+test "a coordinator who closes judging as they're demoted is refused a seat just if it closed" {
+  play(() => {
+    (admin, (cora, id)) = (NarrowWin.judged().admin, invited("cora", :coordinator))
+    closing = Server.fair.close_judging(scenes.status_seen(admin))
+    simulate(only: [], () => {
+      statuses = tasks.map_index(2, i => {
+        if i == 0 { return cora.post_call(closing).status() }
+        admin.post_call(Server.people.set_role(id, :judge)).status()
+      })
+
+      seating = admin.post_call(Server.panel.seat(id, [])).status()
+      expect (statuses[0], statuses[1], seating) is (200, 200, 400) | (403, 200, 200)
+    })
   })
 }

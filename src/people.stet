@@ -86,6 +86,10 @@ fn give_role(staff: Staff, db: State, edit tx: Tx, id: Str, role: Role) {
     rank < Role.coordinator.rank() or not db.judges.has(given_to)
   }
 
+  claim if succeeds and db.fair.stage == :closed {
+    ((old tx).members.get(id)?.role else 0) < Role.coordinator.rank() or db.insiders.has(id)
+  }
+
   if role is :coordinator and db.judges.has(id) {
     fail calls.invalid("A coordinator sees everyone's scores, so take them off the panel first.")
   }

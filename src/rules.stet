@@ -10,7 +10,8 @@ pub State is saved_state.Stored {
 
   // Who may change what, and when.
   fn rules(before: State, after: State, edit tx: saved_state.Tx) {
-    State { names, fair, projects, last_number, judges, visits, exclusions, scorecards } = after
+    State { names, fair, projects, last_number, judges, visits, exclusions, scorecards, insiders } =
+      after
     is_coordinator = tx.role >= Role.coordinator.rank()
 
     only_own_name = names.all_changes(before.names, (member_id, _, _) => member_id == tx.user_id)
@@ -44,6 +45,26 @@ pub State is saved_state.Stored {
 
     is_new_fair =
       projects.size() == 0 and fair.stage == :setup and fair.revision > before.fair.revision
+    reopens = before.fair.stage == :closed and fair.stage != :closed and not is_new_fair
+
+    // The only other way to stop being a closed fair's coordinator is by `people.give_role`, which
+    // has a claim of its own.
+    lists_insiders = not reopens or tx.members.list().items.all(member => {
+      member.role < Role.coordinator.rank() or insiders.has(member.id)
+    })
+
+    kept_listing = tx.keeps_rule("reopening lists every coordinator as an insider", lists_insiders)
+    proved require kept_listing
+
+    insiders_last = is_new_fair or insiders.all_old_rows(before.insiders, _ => false)
+    kept_insiders = tx.keeps_rule("an insider stays one until a new fair starts", insiders_last)
+    proved require kept_insiders
+
+    seats_no_insider =
+      judges.all_changes(before.judges, (id, was, _) => was is not none or not insiders.has(id))
+    kept_insiders_off = tx.keeps_rule("an insider isn't put on the panel", seats_no_insider)
+    proved require kept_insiders_off
+
     numbers_last = (last_number >= before.last_number or is_new_fair)
       and projects.all_changes(before.projects, (_, was, now) => match (was?.number, now?.number) {
         (_, none) => true

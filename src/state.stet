@@ -56,6 +56,9 @@ pub type State {
   pub visits: store.Table<VisitKey, Visit, store.InMemory, VisitIndexes> = store.Table(),
   pub exclusions: store.Table<VisitKey, Exclusion> = store.Table(),
   pub scorecards: store.Table<VisitKey, Private<Score>> = store.Table(),  // owned by the judge
+  // By user id, those who were coordinators while this fair was closed. Someone who is still a
+  // coordinator may not be listed until it's reopened.
+  pub insiders: store.Table<Text, ()> = store.Table(),
 }
 
 pub State is store.Tables
