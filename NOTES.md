@@ -1,7 +1,6 @@
 # Notes
 
 ## Open questions
-- **May a coordinator who has seen the scores be demoted, and then judge the same fair?** For now they may, once judging is reopened, so that judge knows the others' scores. Refusing it means recording who was a coordinator while judging was closed. Even that wouldn't stop a coordinator from inviting a second address of their own.
 - **Should reopening limit or record what a coordinator changes?** For now it doesn't. Knowing the standings, they can strike out a score, remove a project or change the minimum, and the results don't say so.
 - **Should the app warn of schools whose names are nearly the same?** For now a judge from "Oak" can be dealt a project from "Oak School", with no warning if another project says "Oak". The alternative is one list of schools for every form to choose from.
 
@@ -13,6 +12,7 @@
 - A **judge** is on the panel. They see the projects assigned to them, score those, and may step aside from one that they haven't scored.
 - A **coordinator** lists projects, chooses the panel, deals visits, opens and closes judging, and sees the results. Nobody else can.
 - A coordinator can't judge too, since they'd see the other judges' scores.
+- No account that could have read everyone's scores then judges that fair. Anyone who was a coordinator at any moment while it was closed is refused a seat, with the reason, until a new fair starts.
 
 ### Projects
 - A project's number is never changed, or given to another project in the same fair.
@@ -40,6 +40,7 @@
 ## Other rules
 - Two schools are the same if their names differ only in case, accents, spaces or punctuation. "Oak" and "Oak School" are different.
 - A comma ends a name in a judge's list of schools, so a judge is also from any school whose name several of theirs make together. "Oak, Leeds" keeps them from Oak, from Leeds and from "Oak, Leeds".
+- A coordinator who was disabled, or hadn't accepted their invitation, is kept off the panel like any other. Once demoted they're listed as a volunteer, and the reason is given when someone tries to add them.
 - Marking a judge as away, or disabling their account, takes back the visits that they haven't scored. Their scores still count, and a judge who has any can't be taken off the panel.
 - Correcting a project's school or a judge's takes back any visit that it rules out. If that visit has been scored, the correction is refused until the score is struck out.
 - A deal only adds visits, to projects that are short of them, so it can be repeated at any time. Evening out moves only visits that are unscored and weren't picked by hand.

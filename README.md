@@ -46,7 +46,12 @@ These are proved for every mutation, and also checked as each change is saved (s
 
 No judge can hold a project twice, since a visit is stored under its project and its judge. That the same title, students and school aren't listed again as another project is checked as each change is saved. It's proved, starting from an empty store, that no two projects ever share a number.
 
-That a judge on the panel isn't made a coordinator is checked as each change is saved. It's proved of the one function that may change a role (src/people.stet, src/main.stet). These rules go by an account's present role, so a former coordinator can judge.
+That a judge on the panel isn't made a coordinator is checked as each change is saved. It's proved of the one function that may change a role (src/people.stet, src/main.stet).
+
+### Former coordinators
+An account that was a coordinator's while the fair was closed can't judge it. It's proved that reopening records every coordinator, and that changing a coordinator's role while judging is closed records that one. It's also proved that a recorded account stays so until a new fair starts, and isn't put on the panel (src/rules.stet, src/people.stet). That other accounts can be seated is only tested.
+
+**A second account gets round this.** The app can't tell that two addresses are one person's, so check who each judge is.
 
 ### Judging
 A judge's list and scorecards show only projects that are assigned to them. While judging is open, their card for one of those is accepted and saved as they sent it, unless it's from a stale screen. They can step aside from a project just when it's theirs, they haven't scored it, and judging isn't closed (src/judging.stet). That their list leaves nothing out is only tested.

@@ -1,9 +1,10 @@
 // The fair as a whole: its settings, and opening and closing it.
 import calls { Edit, Seen }
-import server/backend { Staff, User }
+import server/backend { Staff, Tx, User }
 import ../share/settings { Settings }
 import ../share/stages { Stage }
 import ./access
+import ./insiders
 import ./state { State }
 
 pub data Status { name: Text, stage: Stage, revision: Int }
@@ -23,12 +24,13 @@ export mutation save_settings(_: Staff, edit db: State, change: Edit<Settings>) 
 }
 
 // This also reopens a fair that's closed.
-export mutation open_judging(_: Staff, edit db: State, seen: Seen<Status>) {
+export mutation open_judging(_: Staff, edit db: State, edit tx: Tx, seen: Seen<Status>) {
   seen.check_unchanged(Status(db))
   if db.fair.stage == :setup and db.visits.size() == 0 {
     fail calls.invalid("Deal the visits before you open judging.")
   }
 
+  insiders.note_all(edit db, tx)
   move_to(edit db, :judging)
 }
 
@@ -49,6 +51,7 @@ export mutation start_over(_: Staff, edit db: State, seen: Seen<Status>) {
   db.visits.clear()
   db.exclusions.clear()
   db.projects.clear()
+  db.insiders.clear()
   db.last_number = 0
   move_to(edit db, :setup)
 }

@@ -60,6 +60,12 @@ fn add_judge(edit db: State, tx: Tx, id: Str, schools: [School]) {
     fail calls.invalid("A coordinator can't judge, since they see everyone's scores.")
   }
 
+  if db.insiders.has(id) {
+    fail calls.invalid(
+      "They were a coordinator while judging was closed, so they could have read everyone's scores. They can't judge until a new fair starts."
+    )
+  }
+
   if db.judges.has(id) { fail calls.invalid("They're already on the panel.") }
   db.judges.insert(id, Judge { schools })
 }

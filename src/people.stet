@@ -11,6 +11,7 @@ import server/password_reset
 import ./account
 import ./account { UserName }
 import ./account_mail
+import ./insiders
 import ./panel
 import ./roles
 import ./roles { Role }
@@ -35,7 +36,7 @@ pub data Person {
   role: Role,
   is_invited: Bool,
   is_disabled: Bool,
-  is_volunteer: Bool,  // They could be put on the panel.
+  is_volunteer: Bool,  // They have a judge's account, and aren't on the panel.
   may_change: Bool,
 }
 
@@ -69,7 +70,7 @@ data Invitation { name: UserName, email: Text, role: Role }
 Invitation is backend.Change {
   fn save(self, staff: Staff, edit db: State, edit tx: Tx) {
     id = add_invitee(staff, edit db, edit tx, @name, @email)
-    give_role(staff, db, edit tx, id, @role)
+    give_role(staff, edit db, edit tx, id, @role)
   }
 }
 
@@ -81,11 +82,12 @@ pub fn add_invitee(staff: Staff, edit db: State, edit tx: Tx, name: UserName, em
   member.id
 }
 
-fn give_role(staff: Staff, db: State, edit tx: Tx, id: Str, role: Role) {
+fn give_role(staff: Staff, edit db: State, edit tx: Tx, id: Str, role: Role) {
   claim before members.set_role(_, given_to, rank, _, _) {
-    rank < Role.coordinator.rank() or not db.judges.has(given_to)
+    rank < Role.coordinator.rank() or not (old db).judges.has(given_to)
   }
 
+  claim identical(db, State { ..old db, insiders: db.insiders })
   claim if succeeds and db.fair.stage == :closed {
     ((old tx).members.get(id)?.role else 0) < Role.coordinator.rank() or db.insiders.has(id)
   }
@@ -94,6 +96,7 @@ fn give_role(staff: Staff, db: State, edit tx: Tx, id: Str, role: Role) {
     fail calls.invalid("A coordinator sees everyone's scores, so take them off the panel first.")
   }
 
+  if tx.members.get(id) is some(member) { insiders.note(edit db, member) }
   members.set_role(edit tx, id, role.rank(), members.as_staff(staff), database)
 }
 
@@ -105,7 +108,7 @@ export mutation withdraw(staff: Staff, edit db: State, edit tx: Tx, id: Text) {
 }
 
 export mutation set_role(staff: Staff, edit db: State, edit tx: Tx, id: Text, role: Role) {
-  give_role(staff, db, edit tx, id, role)
+  give_role(staff, edit db, edit tx, id, role)
 }
 
 // For someone who has left. They're signed out and can't sign in, and their scores stay.

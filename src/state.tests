@@ -11,7 +11,8 @@ fn card_by(judge_id: Str, mark: Int = 5) -> Private<Score> {
 }
 
 // The volcano is from Oak. Ann has scored it, Bo has yet to, and Cy has stepped aside. Di could be
-// sent to it, but Ed is from Oak. It's project 1, and project 2 has been removed.
+// sent to it, but Ed is from Oak. It's project 1, and project 2 has been removed. Ivy is an
+// insider.
 fn sample_state(stage: Stage) -> State {
   var sample = State { fair: Fair { stage }, last_number: 2 }
   sample.projects.put("volcano", project_from("Oak"))
@@ -20,6 +21,7 @@ fn sample_state(stage: Stage) -> State {
   for id in ["ann", "bo"] { sample.visits.put(("volcano", id), :dealt) }
   sample.scorecards.put(("volcano", "ann"), card_by("ann"))
   sample.exclusions.put(("volcano", "cy"), :stepped_aside)
+  sample.insiders.put("ivy", ())
   sample
 }
 
@@ -77,6 +79,24 @@ test "nobody is both a coordinator and on the panel, whichever they were first" 
   after.judges.put(id, Judge {})
   saved_state.run_rules(before, after, edit tx)
   expect (tx.broken_rule?.text() else "") == if role is :coordinator { refusal } else { "" }
+}
+
+test "reopening lists every coordinator as an insider" {
+  (role, is_listed) = (each(Role.judge, Role.coordinator), each(false, true))
+  var tx = saved_state.fake_tx("cora", Moment.epoch(), Role.coordinator.rank())
+  id = members.add_account(edit tx, "flo", members.no_password(), database).id
+  members.set_role(edit tx, id, role.rank(), members.allowed_by_app(), database)
+
+  var after = sample_state(:judging)
+  if is_listed { after.insiders.put(id, ()) }
+  saved_state.run_rules(sample_state(:closed), after, edit tx)
+  expect (tx.broken_rule is none) == (is_listed or role is :judge)
+}
+
+test "an insider stays one, and isn't put on the panel" {
+  expect is_allowed("cora", db => db.judges.put("flo", Judge {}))
+  expect not is_allowed("cora", db => db.judges.put("ivy", Judge {}))
+  expect not is_allowed("cora", db => db.insiders.remove("ivy"))
 }
 
 test "a project's number is never changed or used again" {
