@@ -10,7 +10,7 @@ import ./panel
 import ./people { invited }
 import ./project_team
 import ./projects
-import ./visits
+import ./visits { Assignment }
 
 pub data TestJudge { id: Text, client: TestClient }
 
@@ -42,6 +42,10 @@ pub fn close_fair(admin: TestClient) { admin.send(Server.fair.close_judging(stat
 pub fn reopen_fair(admin: TestClient) { admin.send(Server.fair.open_judging(status_seen(admin))) }
 
 pub fn start_new_fair(admin: TestClient) { admin.send(Server.fair.start_over(status_seen(admin))) }
+
+pub fn strike_out(admin: TestClient, project_id: Str, judge_id: Str) {
+  admin.send(Server.visits.take_back(Seen.of(Assignment { project_id, judge_id, is_scored: true })))
+}
 
 // A scorecard whose marks add up to `total`.
 pub fn card_of(total: Int) -> Scorecard {
