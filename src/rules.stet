@@ -10,8 +10,19 @@ pub State is saved_state.Stored {
 
   // Who may change what, and when.
   fn rules(before: State, after: State, edit tx: saved_state.Tx) {
-    State { names, fair, projects, last_number, judges, visits, exclusions, scorecards, insiders } =
-      after
+    State {
+      names,
+      fair,
+      projects,
+      last_number,
+      judges,
+      visits,
+      exclusions,
+      scorecards,
+      insiders,
+      amendments,
+    } = after
+
     is_coordinator = tx.role >= Role.coordinator.rank()
 
     only_own_name = names.all_changes(before.names, (member_id, _, _) => member_id == tx.user_id)
@@ -128,6 +139,32 @@ pub State is saved_state.Stored {
       and scorecards.all_changes(before.scorecards, (_, _, _) => false)
     kept_results = tx.keeps_rule("closed results don't change", not stays_closed or same_results)
     proved require kept_results
+
+    remembers_reopening =
+      fair.was_reopened == (reopens or (before.fair.was_reopened and not is_new_fair))
+    kept_reopening = tx.keeps_rule("a fair says whether it has been reopened", remembers_reopening)
+    proved require kept_reopening
+
+    all_listed = not fair.was_reopened or after.lists_changes_since(before, tx.user_id)
+    kept_listed = tx.keeps_rule("after a reopening, each amendment is listed", all_listed)
+    proved require kept_listed
+
+    list_only_grows = if is_new_fair {
+      amendments.size() == 0
+    } else {
+      amendments.all_changes(before.amendments, (position, was, _) => {
+        was is none
+          and before.amendments.size() <= position < amendments.size()
+          and fair.was_reopened
+          and not stays_closed
+      })
+    }
+
+    kept_list = tx.keeps_rule(
+      "amendments are only added, at the end and while judging is reopened, until a new fair",
+      list_only_grows,
+    )
+    proved require kept_list
   }
 
   // How the rows agree with one another. Each rule looks at every table that could break it.
@@ -172,6 +209,35 @@ pub State is saved_state.Stored {
       checks.keeps_rule("every score is for a visit that's assigned to its judge", all_assigned)
     proved require kept_assigned
   }
+}
+
+// Whether each of the four kinds of change has a new line, in the name of the user who made it.
+fn State.lists_changes_since(self, before: State, user_id: Str) -> Bool {
+  coordinator = @names.get(user_id) else ""
+  added = @amendments.all().from(before.amendments.size()).values()
+  (old_minimum, minimum) = (before.fair.settings.minimum, @fair.settings.minimum)
+
+  has_strikes = @scorecards.all_changes(before.scorecards, (key, _, card) => {
+    project = @projects.get(key.0) else return true
+    change = Change.struck_out(project.number, project.entry.title, @names.get(key.1) else "")
+    card is not none or added.has(Amendment { coordinator, change })
+  })
+
+  has_projects = @projects.all_changes(before.projects, (_, was, now) => {
+    Project { number, entry } = was else return true
+    change: Change = match now?.entry {
+      none => :removed(number, entry.title)
+      some(edited) if unicode.name_key(edited.category) == unicode.name_key(entry.category) =>
+        return true
+      some(edited) => :moved(number, edited.title, entry.category, edited.category)
+    }
+
+    added.has(Amendment { coordinator, change })
+  })
+
+  has_minimum = minimum == old_minimum
+    or added.has(Amendment { coordinator, change: :minimum(old_minimum, minimum) })
+  has_strikes and has_projects and has_minimum
 }
 
 // Copies that an earlier release saved can still be edited or removed.

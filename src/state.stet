@@ -1,6 +1,7 @@
 // What the server saves. rules.stet says how it may change, and access.stet who may see it.
 part rules
 
+import unicode
 import server/members
 import server/private_rows { Private }
 import server/saved_state
@@ -10,6 +11,7 @@ import ../share/rubric { Scorecard }
 import ../share/schools
 import ../share/settings { Settings }
 import ../share/stages { Stage }
+import ./amendments { Amendment, Change }
 import ./roles { Role }
 
 // A form shows the message that follows each `where`.
@@ -17,7 +19,12 @@ pub type UserName = Text
   where not it.is_blank() and it.char_count() <= 100, "Enter a name of up to 100 characters."
 
 // `revision` goes up with each change of stage, so that a late Close can't undo a Reopen.
-pub data Fair { settings: Settings = Settings {}, stage: Stage = :setup, revision: Int = 0 }
+pub data Fair {
+  settings: Settings = Settings {},
+  stage: Stage = :setup,
+  revision: Int = 0,
+  was_reopened: Bool = false,
+}
 
 // Judges find a project in the hall by its number.
 pub data Project { number: Int, entry: Entry }
@@ -59,6 +66,7 @@ pub type State {
   // By user id, those who were coordinators while this fair was closed. Someone who is still a
   // coordinator may not be listed until it's reopened.
   pub insiders: store.Table<Text, ()> = store.Table(),
+  pub amendments: store.Table<Int, Amendment> = store.Table(),  // numbered from 0, oldest first
 }
 
 pub State is store.Tables
