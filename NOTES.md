@@ -1,7 +1,6 @@
 # Notes
 
 ## Open questions
-- **Should reopening limit or record what a coordinator changes?** For now it doesn't. Knowing the standings, they can strike out a score, remove a project or change the minimum, and the results don't say so.
 - **Should the app warn of schools whose names are nearly the same?** For now a judge from "Oak" can be dealt a project from "Oak School", with no warning if another project says "Oak". The alternative is one list of schools for every form to choose from.
 
 ## Rules that always hold
@@ -36,6 +35,9 @@
 - A higher score never gets a worse place, and equal scores share a place.
 - A place is flagged as close whenever another ranked project is within the fair's margin of it, and only then.
 - While judging stays closed, nothing that the results depend on can change.
+- Once judging has been reopened, the results say so. They list each *amendment* since the first closing, oldest first, with the coordinator who made it. That's a score struck out (without its marks), a project removed, a project moved to another category, or the minimum changed.
+- No amendment is saved without its line, and no line is altered or lost until a new fair starts. Changing something back adds a line, and a refused change adds none.
+- Every category's results show the whole list, and it prints. Judges never see it.
 
 ## Other rules
 - Two schools are the same if their names differ only in case, accents, spaces or punctuation. "Oak" and "Oak School" are different.
@@ -60,3 +62,4 @@
 - Places are close when their scores are within a margin that the coordinator sets, which starts at 0.25 of the 50 points. It isn't a test of statistical significance.
 - Places are decided on scores rounded to two decimals, as they're shown. An adjusted score isn't capped, so it can pass 50.
 - An unranked project's scores still help to measure its judges. Within a category, the places are that category's own, and the corrections are the whole fair's.
+- An amendment keeps the names and the title that there were when it was saved. Removing a project adds one line, however many scores go with it. Changing only a category's case, or the spaces round it, isn't a move.

@@ -12,7 +12,7 @@ Open http://127.0.0.1:8081 and sign in with those, as the coordinator. Invitatio
 1. **List the projects** and their schools, one at a time or pasted from a spreadsheet.
 2. **Choose the panel.** Invite judges, or add volunteers who have made their own accounts, and say which schools are theirs.
 3. **Deal the visits and open judging.** Each judge gets a list on their phone, and gives each project five marks out of 10. The overview shows what's left, and helps when a judge arrives late, leaves or steps aside.
-4. **Close judging** to see the raw and adjusted rankings, for the fair or for one category, with close places flagged. You can download or print them, or reopen judging to settle a close place.
+4. **Close judging** to see the raw and adjusted rankings, for the fair or for one category, with close places flagged. You can download or print them, or reopen judging to settle a close place. The results then say that you did, and list any score that's struck out, project that's removed or moved to another category, and change of the minimum.
 
 [NOTES.md](NOTES.md) has the rules.
 
@@ -43,6 +43,7 @@ These are proved for every mutation, and also checked as each change is saved (s
 - A judge never gets a project back once they've stepped aside from it, or their score for it is struck out.
 - A project's number never changes, and isn't given out again until a new fair is started.
 - While judging stays closed, the projects, scores and settings don't change. The panel and unscored visits still can, and it's only tested that this leaves the results alone.
+- A reopening is recorded. From then on, no score is struck out, no project is removed or moved to another category, and the minimum isn't changed, without a new line that says so and names the coordinator. Lines are only added at the end, and both they and the record stay until a new fair starts. That no other change adds a line is only tested.
 
 No judge can hold a project twice, since a visit is stored under its project and its judge. That the same title, students and school aren't listed again as another project is checked as each change is saved. It's proved, starting from an empty store, that no two projects ever share a number.
 
@@ -71,6 +72,7 @@ This is proved of the rankings that the server sends, for the fair or for a cate
 - Every project with at least the minimum is ranked, once. Every other is listed as unranked, and has no place.
 - In both rankings, a project's place is one more than the number that scored higher. So a higher score has a better place, and equal scores share one.
 - A place is flagged just when another ranked project is within the fair's margin. The flag names the nearest, with the true gap.
+- They say whether judging was reopened, and have every line that was saved since, in order.
 
 Working out the raw and adjusted scores that the places go by is only tested.
 

@@ -4,6 +4,7 @@ import server/backend { Staff, Tx, User }
 import ../share/settings { Settings }
 import ../share/stages { Stage }
 import ./access
+import ./amendments
 import ./insiders
 import ./state { State }
 
@@ -17,9 +18,14 @@ export query status(_: User, db: State) -> Status { Status(db) }
 
 export query get_settings(_: Staff, db: State) -> Settings { db.fair.settings }
 
-export mutation save_settings(_: Staff, edit db: State, change: Edit<Settings>) -> Settings {
+export mutation save_settings(_: Staff, edit db: State, edit tx: Tx, change: Edit<Settings>) -> Settings {
   access.check_not_closed(db)
-  db.fair.settings = change.over(db.fair.settings)
+  chosen = change.over(db.fair.settings)
+  if chosen.minimum != db.fair.settings.minimum {
+    amendments.note(edit db, tx, :minimum(db.fair.settings.minimum, chosen.minimum))
+  }
+
+  db.fair.settings = chosen
   db.fair.settings
 }
 
@@ -31,6 +37,7 @@ export mutation open_judging(_: Staff, edit db: State, edit tx: Tx, seen: Seen<S
   }
 
   insiders.note_all(edit db, tx)
+  if db.fair.stage == :closed { db.fair.was_reopened = true }
   move_to(edit db, :judging)
 }
 
@@ -52,6 +59,8 @@ export mutation start_over(_: Staff, edit db: State, seen: Seen<Status>) {
   db.exclusions.clear()
   db.projects.clear()
   db.insiders.clear()
+  db.amendments.clear()
+  db.fair.was_reopened = false
   db.last_number = 0
   move_to(edit db, :setup)
 }

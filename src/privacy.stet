@@ -127,6 +127,7 @@ pub fn sealed_in_changes_by_hand(
   secret: Secret,
   db: State,
   staff: Staff,
+  edit tx: Tx,
   key: VisitKey,
   seen: Seen<Assignment>,
 ) -> ProofOnly<Bool> fails nothing {
@@ -134,7 +135,7 @@ pub fn sealed_in_changes_by_hand(
 
   if not secret.is_sealed(db) { return proof_only(true) }
   send = secret.is_unused(db, (edit it) => visits.send(staff, edit it, key.0, key.1))
-  take_back = secret.is_unused(db, (edit it) => visits.take_back(staff, edit it, seen))
+  take_back = secret.is_unused(db, (edit it) => visits.take_back(staff, edit it, edit tx, seen))
   proof_only(send and take_back)
 }
 

@@ -1,10 +1,12 @@
 // The coordinator's list of projects.
 import calls { Edit, Seen }
 import fields
+import unicode
 import server/backend { Staff, Tx }
 import ../share/entries { Entry }
 import ../share/schools
 import ./access
+import ./amendments
 import ./state { Project, State, VisitKey }
 import ./take_back
 
@@ -66,6 +68,10 @@ export mutation add_all(_: Staff, edit db: State, edit tx: Tx, pasted: List<Entr
   size_before = db.projects.size()
   var known = Set.of(db.projects.all().values().map(project => project.entry.identity()))
   for entry in pasted {
+    invariant every id: Text {
+      if (old db).projects.has(id) { db.projects.row(id) == (old db).projects.row(id) }
+    }
+
     if known.add(entry.identity()) { _ = insert(edit db, edit tx, entry) }
   }
 
@@ -79,11 +85,16 @@ fn insert(edit db: State, edit tx: Tx, entry: Entry) -> Text {
   id
 }
 
-export mutation update(staff: Staff, edit db: State, id: Text, change: Edit<Entry>) -> Entry {
+export mutation update(staff: Staff, edit db: State, edit tx: Tx, id: Text, change: Edit<Entry>) -> Entry {
   access.check_not_closed(db)
   var project = access.project(db, staff, id)
   entry = change.over(project.entry)
   if entry.identity() != project.entry.identity() { check_unlisted(db, entry) }
+  (from, to) = (project.entry.category, entry.category)
+  if unicode.name_key(from) != unicode.name_key(to) {
+    amendments.note(edit db, tx, :moved(project.number, entry.title, from, to))
+  }
+
   project.entry = entry
   db.projects.put(id, project)
   take_back.own_school_visits(edit db, db.visits_to(id))
@@ -91,17 +102,22 @@ export mutation update(staff: Staff, edit db: State, id: Text, change: Edit<Entr
 }
 
 // Its visits and scores go with it.
-export mutation remove(_: Staff, edit db: State, seen: Seen<ProjectRow>) {
+export mutation remove(_: Staff, edit db: State, edit tx: Tx, seen: Seen<ProjectRow>) {
   access.check_not_closed(db)
   id = seen.value.id
   project = db.projects.get(id) else return
   seen.check_unchanged(ProjectRow(db, id, project))
+  amendments.note(edit db, tx, :removed(project.number, project.entry.title))
   erase(edit db, id)
 }
 
 fn erase(edit db: State, id: Str) {
   claim every left: VisitKey {
     if db.visits.has(left) { left.0 != id }
+  }
+
+  claim every other: VisitKey {
+    other.0 == id or identical(db.scorecards.row(other), (old db).scorecards.row(other))
   }
 
   keys = db.visits_to(id)

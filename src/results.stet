@@ -8,6 +8,7 @@ import ../share/rubric { Scorecard }
 import ../share/settings { Points, Settings }
 import ./access
 import ./account
+import ./amendments { Amendment }
 import ./circles
 import ./leans { Lean, Verdict }
 import ./ranking { Standing, Tally }
@@ -27,6 +28,8 @@ pub data Results {
   unranked: List<Entrant>,
   judges: List<JudgeLean>,  // those who gave a score, with the most generous first
   sole_links: List<Int>,    // the number of each project that alone joins two groups of judges
+  was_reopened: Bool,
+  amendments: List<Amendment>,  // the whole fair's, oldest first
 }
 
 // Returns none unless judging is closed. With a `category`, the places are within that, though the
@@ -44,6 +47,11 @@ export query get(staff: Staff, db: State, category: Text) -> Results? {
     ranking.are_placed_fairly(shown.ranked, db.fair.settings.margin)
   }
 
+  claim if succeeds and result is some(shown) {
+    shown.was_reopened == db.fair.was_reopened
+      and shown.amendments == db.amendments.entries().map(((_, line)) => line)
+  }
+
   book = try Scorebook.open(staff, db)
   settings = db.fair.settings
   Results {
@@ -55,6 +63,8 @@ export query get(staff: Staff, db: State, category: Text) -> Results? {
     ),
     judges: book.judge_leans(db),
     sole_links: book.sole_links(),
+    was_reopened: db.fair.was_reopened,
+    amendments: db.amendments.all().values(),
   }
 }
 

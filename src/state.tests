@@ -27,8 +27,11 @@ fn sample_state(stage: Stage) -> State {
 
 // Returns whether the rules let someone make this edit to the sample. Cora is the coordinator.
 fn is_allowed(user_id: Str, stage: Stage = :judging, make_edit: fn(edit State)) -> Bool {
+  may_edit(user_id, sample_state(stage), make_edit)
+}
+
+fn may_edit(user_id: Str, before: State, make_edit: fn(edit State)) -> Bool {
   role: Role = if user_id == "cora" { :coordinator } else { :judge }
-  before = sample_state(stage)
   var after = copy before, tx = saved_state.fake_tx(user_id, Moment.epoch(), role.rank())
   make_edit(edit after)
   saved_state.run_rules(before, after, edit tx)
@@ -38,6 +41,10 @@ fn is_allowed(user_id: Str, stage: Stage = :judging, make_edit: fn(edit State)) 
 fn add_kites(edit db: State, number: Int = 3, title: Str = "Kites") {
   db.last_number = 3
   db.projects.put("kites", project_from("Oak", number, title))
+}
+
+fn reopen(edit db: State) {
+  db.fair = Fair { ..db.fair, stage: :judging, was_reopened: true }
 }
 
 fn exclude(edit db: State, judge_id: Str) {
@@ -87,7 +94,8 @@ test "reopening lists every coordinator as an insider" {
   id = members.add_account(edit tx, "flo", members.no_password(), database).id
   members.set_role(edit tx, id, role.rank(), members.allowed_by_app(), database)
 
-  var after = sample_state(:judging)
+  var after = sample_state(:closed)
+  reopen(edit after)
   if is_listed { after.insiders.put(id, ()) }
   saved_state.run_rules(sample_state(:closed), after, edit tx)
   expect (tx.broken_rule is none) == (is_listed or role is :judge)
@@ -174,7 +182,56 @@ test "closed results don't change" {
   expect not is_allowed("cora", stage: :closed, db => exclude(edit db, "ann"))
   expect not is_allowed("cora", stage: :closed, db => add_kites(edit db))
   expect not is_allowed("cora", stage: :closed, db => { db.fair.settings.minimum = 1 })
-  expect is_allowed("cora", stage: :closed, db => { db.fair.stage = :judging })
+  expect is_allowed("cora", stage: :closed, db => reopen(edit db))
+}
+
+fn amend(edit db: State, change: Change) {
+  match change {
+    :struck_out(_, _, _) => exclude(edit db, "ann")
+    :removed(_, _) => db.projects.remove("kites")
+    :moved(_, _, _, to) => _ = db.projects.update("kites", it => { it.entry.category = to })
+    :minimum(_, to) => db.fair.settings.minimum = to
+  }
+}
+
+// The same as `is_allowed`, for Cora, once the sample has been reopened and has one amendment.
+fn is_allowed_after_reopening(stage: Stage = :judging, make_edit: fn(edit State)) -> Bool {
+  var before = sample_state(stage)
+  add_kites(edit before)
+  for name in ["Ann", "Cora"] { before.names.put(name.lower_ascii(), name) }
+  before.fair.was_reopened = true
+  before.amendments.put(0, by_cora(:minimum(3, 2)))
+  may_edit("cora", before, make_edit)
+}
+
+fn by_cora(change: Change) -> Amendment { Amendment { coordinator: "Cora", change } }
+
+test "after a reopening, each amendment needs a true line" {
+  change: Change = each(
+    :struck_out(1, "Volcano", "Ann"),
+    :removed(3, "Kites"),
+    :moved(3, "Kites", "", "Physics"),
+    :minimum(2, 3),
+  )
+
+  line: Amendment? =
+    each(none, by_cora(change), by_cora(:minimum(2, 1)), Amendment { coordinator: "Ann", change })
+
+  expect (line == by_cora(change)) == is_allowed_after_reopening(db => {
+    amend(edit db, change)
+    if line is some(added) { db.amendments.put(1, added) }
+  })
+}
+
+test "nothing hides a reopening, or alters what's listed" {
+  line = by_cora(:minimum(1, 2))
+  expect not is_allowed("cora", stage: :closed, db => { db.fair.stage = :judging })
+  expect not is_allowed("cora", db => { db.fair.was_reopened = true })
+  expect not is_allowed("cora", db => db.amendments.put(0, line))
+  expect not is_allowed_after_reopening(db => { db.fair.was_reopened = false })
+  expect not is_allowed_after_reopening(db => db.amendments.remove(0))
+  expect not is_allowed_after_reopening(db => db.amendments.put(each(-1, 0, 2), line))
+  expect not is_allowed_after_reopening(stage: :closed, db => db.amendments.put(1, line))
 }
 
 test "no judge has a project from their own school" {

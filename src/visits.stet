@@ -1,8 +1,10 @@
 // How the coordinator assigns visits: by a deal, or one at a time.
 import calls { Seen }
-import server/backend { Staff }
+import server/backend { Staff, Tx }
 import ../share/schools
 import ./access
+import ./account
+import ./amendments
 import ./dealer { Hindrance }
 import ./halls { Hall }
 import ./moves { Move }
@@ -45,7 +47,7 @@ export mutation send(_: Staff, edit db: State, project_id: Text, judge_id: Text)
 // of.
 pub data Assignment { project_id: Text, judge_id: Text, is_scored: Bool }
 
-export mutation take_back(_: Staff, edit db: State, seen: Seen<Assignment>) {
+export mutation take_back(staff: Staff, edit db: State, edit tx: Tx, seen: Seen<Assignment>) {
   access.check_not_closed(db)
   key: VisitKey = (seen.value.project_id, seen.value.judge_id)
   if not db.visits.has(key) { return }
@@ -59,6 +61,8 @@ export mutation take_back(_: Staff, edit db: State, seen: Seen<Assignment>) {
   if is_scored {
     db.scorecards.remove(key)
     db.exclusions.put(key, :struck_out)
+    (project, judge) = (access.project(db, staff, key.0), account.name_of(db, key.1))
+    amendments.note(edit db, tx, :struck_out(project.number, project.entry.title, judge))
   }
 }
 

@@ -1,4 +1,6 @@
 .category { width: auto }
+.reopened { display: block; overflow-wrap: anywhere; break-inside: auto }
+.reopened ol { margin-block: 0.4rem 0 }
 
 .podium {
   display: grid; grid-template-columns: repeat(auto-fit, minmax(13rem, 1fr)); gap: 1rem;

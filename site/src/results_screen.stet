@@ -4,6 +4,7 @@ import icons { Icon }
 import ../../share/rubric { top_total }
 import ../../src/ranking { Standing }
 import ../../src/results { Results }
+import ./caveats
 import ./charts { LeanChart, MovesChart }
 import ./layout { Shell }
 import ./parts { ProjectLink }
@@ -38,6 +39,7 @@ view ResultsScreen(edit category: Text = "") at "/results" in Shell {
           "Some groups of judges are linked by only one project ({project_numbers(shown.sole_links)}), so a single score there moves all of a group's projects up or down. To steady that, reopen judging and send its judges together to more projects."
         </p>
       }
+      <Reopening shown={shown}/>
       <Rankings shown={shown}/>
       if not shown.unranked.is_empty() { <Unranked shown={shown}/> }
       if not shown.ranked.is_empty() {
@@ -64,6 +66,19 @@ view TakeAway(shown: Results, category: Str) {
       <Icon name={icons.download}/>"Download"
     </button>
     <button on.click={Window.print()}><Icon name={icons.printer}/>"Print"</button>
+  </div>
+}
+
+view Reopening(shown: Results) {
+  notice = caveats.reopening(shown) else return
+
+  <div class="alert warning reopened">
+    <p>{notice}</p>
+    if not shown.amendments.is_empty() {
+      <ol>
+        for i, amendment in shown.amendments key i { <li>{caveats.describe(amendment)}</li> }
+      </ol>
+    }
   </div>
 }
 
