@@ -4,11 +4,14 @@ import server/scenarios { TestClient, anonymous }
 import server/two_worlds
 import ../share/entries { Entry }
 import ../share/rubric { Scorecard }
+import ../share/settings { Settings }
 import ./account { joined, signed_in }
 import ./judging
 import ./main { play }
 import ./people { id_of, invited }
-import ./scenes { card_of, close_fair, listed, open_fair, scoring, seated, status_seen }
+import ./scenes {
+  NarrowWin, card_of, close_fair, listed, open_fair, reopen_fair, scoring, seated, status_seen,
+}
 import ./panel
 import ./projects { ProjectRow }
 import ./visits { Assignment }
@@ -89,6 +92,27 @@ fn try_to_undo_a_score(admin: TestClient, project_id: Str, judge_id: Str) {
     admin.post_call(Server.projects.remove(Seen.of(ProjectRow { ..project, scored: 0 }))),
   ]
   for reply in replies { expect reply.status() == 400 }
+}
+
+test "only a coordinator can tell what was changed after a reopening" with scenarios {
+  set_time_limit(5m)
+  two_worlds.run(play, worlds => {
+    NarrowWin { admin, judges, .. } = NarrowWin.judged()
+    close_fair(admin)
+    reopen_fair(admin)
+    _ = worlds.secretly_either(
+      owner: admin,
+      outsiders: [copy judges[0].client, anonymous()],
+      () => admin.post_call(
+        Server.fair.save_settings(Edit.of(Settings {}, Settings { minimum: 1 }))
+      ),
+      () => admin.post_call(
+        Server.fair.save_settings(Edit.of(Settings {}, Settings { minimum: 3 }))
+      ),
+    )
+
+    close_fair(admin)
+  })
 }
 
 // This is called for each of two users, on one server.

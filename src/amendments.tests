@@ -1,15 +1,19 @@
 import calls { Edit, Seen }
+import tasks
 import test_tabs { css }
 import server/scenarios { TestClient, kill, start }
 import ../share/entries { Entry }
 import ../share/settings { Minimum, Settings }
 import ./fair
 import ./main { play }
+import ./panel
 import ./people { invited }
 import ./projects
+import ./results
 import ./scenes {
   NarrowWin, close_fair, listed, open_fair, reopen_fair, start_new_fair, strike_out,
 }
+import ./visits { Assignment }
 
 with scenarios
 
@@ -97,5 +101,59 @@ test "the results say that judging was reopened, even if nothing was changed" wi
     tab = admin.open_tab("/results")
     expect tab.texts(css(".reopened")) == [notice]
     expect tab.texts(css(".podium b, .podium a")) == ["35.00", "Volcano", "32.00", "Kites"]
+  })
+}
+
+// ## Nothing else adds a line
+
+fn changes_at_closing(admin: TestClient) -> List<Amendment> {
+  close_fair(admin)
+  admin.send(Server.results.get(""))?.amendments else panic("judging is closed")
+}
+
+test "a change that's refused, or isn't one of the four, adds no line" {
+  play(() => {
+    NarrowWin { admin, volcano, judges, .. } = NarrowWin.judged()
+    _ = admin.send(Server.panel.set_schools(judges[0].id, Edit.of([], ["Oak"])))
+    reopen_fair(admin)  // It's open already.
+    edit_entry(admin, volcano, entry => { entry.category = "Earth" })
+    close_fair(admin)
+    expect set_minimum(admin, 3) fails e and e.message.starts_with("Judging is closed.")
+    reopen_fair(admin)
+
+    expect edit_entry(admin, volcano, entry => {
+      (entry.category, entry.school) = ("Physics", "Oak")
+    }) fails e and e.message.starts_with("Ann has scored")
+
+    stale = Edit.of(Settings { minimum: 1 }, Settings { minimum: 3 })
+    expect admin.send(Server.fair.save_settings(stale)) fails e and e.code == "changed_elsewhere"
+
+    _ = admin.send(Server.fair.save_settings(Edit.of(Settings {}, Settings { margin: 1.0 })))
+    edit_entry(admin, volcano, entry => { (entry.category, entry.title) = (" earth", "Etna") })
+    slime = listed(admin, "Slime", "Elm", "Physics")
+    admin.send(Server.visits.send(slime, judges[0].id))
+    unscored = Assignment { project_id: slime, judge_id: judges[0].id, is_scored: false }
+    admin.send(Server.visits.take_back(Seen.of(unscored)))
+    expect changes_at_closing(admin).is_empty()
+  })
+}
+
+test "when two coordinators strike out scores at once, each score gets one line" {
+  play(() => {
+    NarrowWin { admin, volcano, judges, .. } = NarrowWin.judged()
+    both = [copy admin, invited("Cora", :coordinator).0]
+    close_fair(admin)
+    reopen_fair(admin)
+    simulate(only: [], () => {
+      _ = tasks.map_index(2, i => {
+        for judge in [2, i] { strike_out(both[i], volcano, judges[judge].id) }
+      })
+
+      lines = changes_at_closing(admin)
+      expect lines.size == 3 and lines[0].change == :struck_out(1, "Volcano", "Cy")
+      for (coordinator, judge) in [("Coordinator", "Ann"), ("Cora", "Bo")] {
+        expect lines.has(Amendment { coordinator, change: :struck_out(1, "Volcano", judge) })
+      }
+    })
   })
 }

@@ -4,6 +4,7 @@ import server/scenarios { TestClient, kill, start }
 import ../share/entries { School }
 import ../share/settings { Points, Settings }
 import ./account { signed_in }
+import ./amendments { Amendment }
 import ./fair
 import ./judging
 import ./main { play }
@@ -16,6 +17,8 @@ import ./visits { Assignment }
 // should have three visits, so a deal sends everyone who may go.
 type OneOfThree = Int where 0 <= it < 3
 type Given = Int where 5 <= it <= 50
+
+const judge_names: List<Text> = ["ann", "bo", "cy"]
 
 type Deed =
   | score(Given)
@@ -38,19 +41,30 @@ type Cell = free | due | scored(Given) | excluded
 
 // `own` is the project that's from their school.
 data PlainJudge { cells: List<Cell> = [:due, :due, :due], is_away: Bool = false, own: Int? = none }
-data PlainFair { judges: List<PlainJudge>, is_closed: Bool = false }
+
+// `late_strikes` are the steps that struck out a score after the first closing.
+data PlainFair {
+  judges: List<PlainJudge>,
+  is_closed: Bool = false,
+  closings: Int = 0,
+  late_strikes: List<Step> = [],
+}
 
 // Returns whether the step is allowed.
 fn PlainFair.take_step(edit self, step: Step) -> Bool {
   match step.deed {
     :close | :deal if @is_closed => return false
-    :close => @is_closed = true
+    :close => (@is_closed, @closings) = (true, @closings + 1)
     :reopen => @is_closed = false
     :crash => {}
     :deal => for edit judge in @judges {
       for project in 0..3 { _ = judge.take_step(:send, project) }
     }
     :score(_) | :step_aside | :send | :take_back if @is_closed => return false
+    :take_back if @closings > 0 and @judges[step.judge].cells[step.project] is :scored(_) => {
+      @late_strikes.push(step)
+      return @judges[step.judge].take_step(step.deed, step.project)
+    }
     else => return @judges[step.judge].take_step(step.deed, step.project)
   }
 
@@ -144,6 +158,12 @@ fn compare_results(real: RealFair, plain: PlainFair, minimum: Int) {
   reply = real.admin.send(Server.results.get(""))
   expect (reply is not none) == plain.is_closed
   shown = reply else return
+  expect shown.was_reopened == (plain.closings > 1)
+  expect shown.amendments == plain.late_strikes.map(step => Amendment {
+    coordinator: "Coordinator",
+    change: :struck_out(step.project + 1, "Project {step.project}", judge_names[step.judge]),
+  })
+
   for project, id in real.ids {
     totals = plain.judges.filter_map(judge => judge.cells[project].total())
     raw = shown.ranked.first_where(it => it.project.id == id)?.project.raw
@@ -166,7 +186,7 @@ test "on any day the server allows, refuses and shows what the model does" (
     (admin, chosen) = (signed_in("admin"), Settings { minimum: minimum + 1 })
     _ = admin.send(Server.fair.save_settings(Edit.of(Settings {}, chosen)))
     ids = [0, 1, 2].map(project => listed(admin, "Project {project}", schools_of(project)[0]))
-    judges = ["ann", "bo", "cy"].map(name => seated(admin, name))
+    judges = judge_names.map(name => seated(admin, name))
     open_fair(admin)
 
     real = RealFair { admin, ids, judges }

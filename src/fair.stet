@@ -18,7 +18,12 @@ export query status(_: User, db: State) -> Status { Status(db) }
 
 export query get_settings(_: Staff, db: State) -> Settings { db.fair.settings }
 
-export mutation save_settings(_: Staff, edit db: State, edit tx: Tx, change: Edit<Settings>) -> Settings {
+export mutation save_settings(
+  _: Staff,
+  edit db: State,
+  edit tx: Tx,
+  change: Edit<Settings>,
+) -> Settings {
   access.check_not_closed(db)
   chosen = change.over(db.fair.settings)
   if chosen.minimum != db.fair.settings.minimum {

@@ -85,7 +85,13 @@ fn insert(edit db: State, edit tx: Tx, entry: Entry) -> Text {
   id
 }
 
-export mutation update(staff: Staff, edit db: State, edit tx: Tx, id: Text, change: Edit<Entry>) -> Entry {
+export mutation update(
+  staff: Staff,
+  edit db: State,
+  edit tx: Tx,
+  id: Text,
+  change: Edit<Entry>,
+) -> Entry {
   access.check_not_closed(db)
   var project = access.project(db, staff, id)
   entry = change.over(project.entry)
