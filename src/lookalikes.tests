@@ -33,3 +33,45 @@ test "a coordinator is warned of a school that's like a judge's own, until it's 
     }
   })
 }
+
+type Word = oak | hill | ecole
+
+// A name is drawn as its words, and then spelled in one of several ways.
+data DrawnName { first: Word, second: Word?, is_loud: Bool }
+
+fn DrawnName.words(self) -> List<Word> { [some(@first), @second].filter_map(word => word) }
+
+fn DrawnName.text(self) -> Text {
+  plain = @words().map(word => word.name)
+  if not @is_loud { return plain.join(" ") }
+  "{plain.join(" - ").upper_ascii().replace("EC", "É'C")}."
+}
+
+fn DrawnName.is_like(self, other: DrawnName) -> Bool {
+  @words().all(word => other.words().has(word)) or other.words().all(word => @words().has(word))
+}
+
+test "whatever the names, both pages warn of just the alike schools that a judge can be dealt" (
+  own: DrawnName,
+  entered: [DrawnName; 5],
+) with test_tabs {
+  set_time_limit(2m)
+  var alike = List<DrawnName>()
+  for name in entered {
+    is_new = (alike + [own]).all(other => other.words() != name.words())
+    if is_new and name.is_like(own) { alike.push(name) }
+  }
+
+  play(() => {
+    admin = signed_in("admin")
+    for i, name in entered { _ = listed(admin, "Project {i}", name.text()) }
+    admin.send(Server.panel.invite("Ann", "ann@example.com", [own.text()]))
+    expect admin.send(Server.visits.deal()) == entered.count(it => it.words() != own.words())
+
+    tab = admin.open_tab("/judges")
+    expect tab.texts(css(".lookalike")) == alike.map(it => "Not kept from {it.text()}")
+    tab.click("Overview")
+    expect tab.texts(css(".lookalike"))
+      == alike.map(it => "Ann is from {own.text()}, and has a project from {it.text()}.")
+  })
+}
