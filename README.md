@@ -16,6 +16,9 @@ Open http://127.0.0.1:8081 and sign in with those, as the coordinator. Invitatio
 
 [NOTES.md](NOTES.md) has the rules.
 
+## Own schools
+A judge is kept from the schools that are listed as theirs, whatever the case, accents, spaces or punctuation. "Oak" and "Oak School" may be two schools, so a judge from one can be dealt the other. But where every word of one name is among the other's, the Judges page names the school beside the judge, and the overview warns while they have a project from it. **Misspellings and abbreviations aren't caught,** so "Saint Mary's" isn't taken to be like "St. Mary's".
+
 ## How scores are corrected
 A judge's *lean* is how far they run above or below colleagues on the projects that they share. The leans are found together, by a least-squares fit, so a judge isn't taken to be harsh for drawing weak projects, or generous for being paired with a harsh colleague. A project's adjusted score is the average of its scores, each less its judge's lean. That corrects a judge who marks high or low, but not one who spreads their marks more widely than the rest.
 
@@ -86,7 +89,7 @@ Code can compare two saved scores without reading them, so for every other call 
 ## What's only tested
 - The correction and the averages, against fairs worked out by hand and generated ones.
 - That a deal only adds visits, links the judges as described above, and is even if no judge has a school. Also that both buttons mix latecomers in.
-- The warnings about judges who are unlinked, or linked by only one project.
+- The warnings about judges who are unlinked or linked by only one project, and about schools whose names are alike.
 - Reading a pasted list. One with no header can't be checked for the order of its columns, so the page shows the schools that it found.
 - That evening out goes on while any visit can move, and gives a true reason when none can.
 - That visitors, volunteers and judges are refused a coordinator's queries, and can't change other people's accounts.

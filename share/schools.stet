@@ -66,6 +66,35 @@ pub fn distinct(names: [Text]) -> List<Text> {
   by_key.values().sorted_by(name => key(name))
 }
 
+// A name with its words, which end at spaces. Case, accents and punctuation are ignored.
+pub type Spelling { name: School, words: List<Text> }
+
+pub fn Spelling.new(name: School) -> Spelling {
+  words = unicode.words(name).map(word => key(word)).filter(word => not word.is_empty())
+  Spelling { name, words }
+}
+
+fn Spelling.is_like(self, other: Spelling) -> Bool { @is_within(other) or other.is_within(self) }
+
+// A name such as "-" has no words, and would otherwise be alike to every school.
+fn Spelling.is_within(self, other: Spelling) -> Bool {
+  not @words.is_empty() and @words.all(word => other.words.has(word))
+}
+
+// Each entered school that isn't among `names`, but is alike to one of them, after that name. Every
+// spelling is tried, since "OakHill" and "Oak Hill" are one school but have different words.
+pub fn lookalikes(names: [School], entered: [Spelling]) -> List<(School, School)> {
+  spellings = names.map(name => Spelling(name))
+  var by_key = Map<Text, (School, School)>()
+  for school in entered {
+    own = spellings.first_where(it => it.is_like(school)) else continue
+    if is_among(school.name, names) { continue }
+    _ = by_key.get_or_insert(key(school.name), (own.name, school.name))
+  }
+
+  by_key.values()
+}
+
 expect distinct(["Oak", "elm", "OAK"]) == ["elm", "Oak"]
 expect are_same("St. Mary's", " st  MARYS") and are_same("St. Mary's", "St\u{a0}Mary’s")
 expect are_same("École Saint-Jean", "ecole saint jean")
@@ -74,6 +103,14 @@ expect is_among("Oak, Leeds", ["Leeds", "Elm", "oak"]) and not is_among("Oak, Le
 expect not is_among("-", []) and not is_among("Oak", ["-"])
 expect helps_to_name("Oak", "Oak, Leeds", ["Oak", "Leeds"])
 expect not helps_to_name("Oak", "Oakley", ["Oak", "Oakley"])
+expect Spelling("St. Mary's").is_like(Spelling("St\u{a0}Marys Academy"))
+expect not Spelling("Oak Middle").is_like(Spelling("Oak High"))
+expect not Spelling("-").is_like(Spelling("Oak"))
+
+expect lookalikes(["Elm", "Oak"], [Spelling("OakHill"), Spelling("Oak Hill"), Spelling("OAK HILL")])
+  == [("Oak", "Oak Hill")]
+
+expect lookalikes(["Oak", "Leeds"], [Spelling("Oak, Leeds")]).is_empty()
 
 test "no script's punctuation or spaces make another school" {
   expect are_same("セント・メリー", "セントメリー")

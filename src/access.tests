@@ -126,6 +126,7 @@ fn set_up_users(name: Str) -> Customer {
     staff: [copy admin],
     staff_only: [
       "/_calls/fair/* except /_calls/fair/status",
+      "/_calls/lookalikes/*",
       "/_calls/overview/*",
       "/_calls/panel/*",
       "/_calls/people/*",

@@ -4,7 +4,7 @@ import server/scenarios
 import ./account { signed_in }
 import ./main { play }
 import ./panel
-import ./scenes { listed, seated, visitors_of }
+import ./scenes { close_fair, listed, open_fair, seated, visitors_of }
 import ./visits
 
 with scenarios
@@ -34,6 +34,17 @@ test "a coordinator is warned of a school that's like a judge's own, until it's 
   })
 }
 
+test "the overview goes on warning once the visit is scored, and judging is closed" with test_tabs {
+  play(() => {
+    admin = signed_in("admin")
+    (volcano, ann) = (listed(admin, "Volcano", "Oak"), seated(admin, "Ann", ["Elm", "Oak School"]))
+    open_fair(admin)
+    ann.score(volcano, 40)
+    close_fair(admin)
+    expect admin.open_tab("/").is_visible("Ann is from Oak School, and has a project from Oak.")
+  })
+}
+
 type Word = oak | hill | ecole
 
 // A name is drawn as its words, and then spelled in one of several ways.
@@ -51,6 +62,11 @@ fn DrawnName.is_like(self, other: DrawnName) -> Bool {
   @words().all(word => other.words().has(word)) or other.words().all(word => @words().has(word))
 }
 
+// A judge's names can be joined to make a school's, so "oak" also keeps them from "oak oak".
+fn DrawnName.keeps_from(self, school: DrawnName) -> Bool {
+  school.words() == @words() or school.words() == @words() + @words()
+}
+
 test "whatever the names, both pages warn of just the alike schools that a judge can be dealt" (
   own: DrawnName,
   entered: [DrawnName; 5],
@@ -58,15 +74,15 @@ test "whatever the names, both pages warn of just the alike schools that a judge
   set_time_limit(2m)
   var alike = List<DrawnName>()
   for name in entered {
-    is_new = (alike + [own]).all(other => other.words() != name.words())
-    if is_new and name.is_like(own) { alike.push(name) }
+    is_new = alike.all(other => other.words() != name.words())
+    if is_new and name.is_like(own) and not own.keeps_from(name) { alike.push(name) }
   }
 
   play(() => {
     admin = signed_in("admin")
     for i, name in entered { _ = listed(admin, "Project {i}", name.text()) }
     admin.send(Server.panel.invite("Ann", "ann@example.com", [own.text()]))
-    expect admin.send(Server.visits.deal()) == entered.count(it => it.words() != own.words())
+    expect admin.send(Server.visits.deal()) == entered.count(it => not own.keeps_from(it))
 
     tab = admin.open_tab("/judges")
     expect tab.texts(css(".lookalike")) == alike.map(it => "Not kept from {it.text()}")

@@ -2,6 +2,7 @@
 import server/backend { Staff }
 import ../share/settings { Settings }
 import ./circles { Circles }
+import ./lookalikes { Lookalike }
 import ./panel { JudgeRow }
 import ./projects { ProjectRow }
 import ./state { State }
@@ -12,6 +13,7 @@ pub data Overview {
   judges: List<JudgeRow>,
   // The judges whom the assigned visits don't link to the largest circle.
   unlinked: List<Text>,
+  lookalikes: List<Lookalike>,
 }
 
 export query get(staff: Staff, db: State) -> Overview {
@@ -20,6 +22,7 @@ export query get(staff: Staff, db: State) -> Overview {
     settings: db.fair.settings,
     projects: projects.rows(staff, db),
     unlinked: unlinked_names(db, judges.filter(judge => judge.assigned > 0)),
+    lookalikes: lookalikes.visited(staff, db),
     judges,
   }
 }

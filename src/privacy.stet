@@ -8,6 +8,7 @@ import ./account
 import ./fair
 import ./halls
 import ./judging
+import ./lookalikes
 import ./overview
 import ./panel
 import ./project_team
@@ -86,7 +87,8 @@ pub fn sealed_in_lists(secret: Secret, db: State, staff: Staff, id: Text) -> Pro
   project = secret.is_unseen(db, it => projects.get(staff, it, id))
   names = secret.is_unseen(db, it => projects.known_names(staff, it))
   judges = secret.is_unseen(db, it => panel.list(staff, it))
-  proof_only(settings and listed and project and names and judges)
+  alike = secret.is_unseen(db, it => lookalikes.list(staff, it))
+  proof_only(settings and listed and project and names and judges and alike)
 }
 
 pub fn sealed_in_project_team(secret: Secret, db: State, staff: Staff, id: Text) -> ProofOnly<Bool>

@@ -5,6 +5,7 @@ import ./account
 import ./account_mail
 import ./fair
 import ./judging
+import ./lookalikes
 import ./overview
 import ./panel
 import ./people
@@ -27,6 +28,7 @@ pub fn add(edit router: backend.Router) {
   account.add_routes(edit router)
   fair.add_routes(edit router)
   judging.add_routes(edit router)
+  lookalikes.add_routes(edit router)
   overview.add_routes(edit router)
   panel.add_routes(edit router)
   people.add_routes(edit router)

@@ -6,7 +6,7 @@ import ../../src/fair { Status }
 import ../../src/overview { Overview }
 import ../../src/panel { JudgeRow }
 import ../../src/projects { ProjectRow }
-import ./next_steps { NextSteps }
+import ./next_steps { LookalikeWarning, NextSteps }
 import ./parts { Progress }
 import ./stage_controls { FairHeading, StageButton }
 
@@ -28,6 +28,7 @@ pub view Dashboard(status: Status) {
       }
     </header>
     <Figures now={now}/>
+    <LookalikeWarning visited={now.lookalikes}/>
     if status.stage is not :closed { <NextSteps now={now}/> }
     <div class="columns">
       if not now.projects.is_empty() { <Hall listed={now.projects} settings={now.settings}/> }

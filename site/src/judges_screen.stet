@@ -5,6 +5,7 @@ import extra/data_table { DataTable }
 import widgets/dialog
 import widgets/menus
 import ../../share/schools
+import ../../src/lookalikes { Lookalike }
 import ../../src/panel { JudgeRow }
 import ../../src/people { Person }
 import ../../src/projects
@@ -17,6 +18,7 @@ view JudgesScreen() at "/judges" in Shell {
   live judges = await Server.panel.list()
   live everyone = await Server.people.list()
   live known = await Server.projects.known_names()
+  live alike = await Server.lookalikes.list()
   live volunteers = @everyone.filter(person => person.is_volunteer)
   live columns = [
     data_table.column("name", "Judge"),
@@ -48,7 +50,7 @@ view JudgesScreen() at "/judges" in Shell {
       view cell(judge, field) {
         match field {
           "name" => <JudgeName judge={judge}/>
-          "schools" => <OwnSchools judge={judge} entered={@known.entered_schools}/>
+          "schools" => <OwnSchools judge={judge} entered={@known.entered_schools} alike={@alike}/>
           "to_visit" => <span class="to-visit">{project_numbers(judge.to_visit)}</span>
           "scored" => <Progress done={judge.scored} total={judge.assigned}/>
           else => <JudgeMenu judge={judge} on.edit={@editing_id = judge.id}/>
@@ -84,7 +86,7 @@ view JudgeName(judge: JudgeRow) {
 }
 
 // A school that no project is from may be misspelled, and would then keep the judge from nothing.
-view OwnSchools(judge: JudgeRow, entered: List<Text>) {
+view OwnSchools(judge: JudgeRow, entered: List<Text>, alike: List<Lookalike>) {
   <div class="row badges">
     if judge.schools.is_empty() { <span class="muted">"None"</span> }
     for i, school in judge.schools key i {
@@ -93,6 +95,9 @@ view OwnSchools(judge: JudgeRow, entered: List<Text>) {
       } else {
         <span class="badge warning">"{school} (matches no project)"</span>
       }
+    }
+    for other in alike.filter(it => it.judge_id == judge.id) key other.school {
+      <span class="badge warning lookalike">"Not kept from {other.school}"</span>
     }
   </div>
 }

@@ -1,6 +1,7 @@
 // What needs the coordinator's attention, each with the button that deals with it.
 import widgets/toasts
 import ../../src/dealer { Hindrance }
+import ../../src/lookalikes { Lookalike }
 import ../../src/overview { Overview }
 import ../../src/panel { JudgeRow }
 import ../../src/people
@@ -47,6 +48,24 @@ pub view NextSteps(now: Overview) {
         <a class="button" href="/projects">"Choose a project"</a>
       </Step>
     }
+  </ul>
+}
+
+// This is shown even when judging is closed, since such a visit's score counts in the results.
+pub view LookalikeWarning(visited: List<Lookalike>) {
+  if visited.is_empty() { return }
+
+  <ul class="steps">
+    <li>
+      <div>
+        <strong>"A judge may have a project from their own school"</strong>
+        for i, it in visited key i {
+          <p class="muted lookalike">"{it.judge} is from {it.own}, and has a project from {it.school}."</p>
+        }
+        <p class="muted">"If that's the same school, add it to the judge's own."</p>
+      </div>
+      <a class="button" href="/judges">"Check their schools"</a>
+    </li>
   </ul>
 }
 
