@@ -1,10 +1,10 @@
 import test_tabs { css }
-import server/scenarios
+import server/scenarios { wait }
 import ./account { joined, signed_in }
 import ./fair
 import ./main { play }
 import ./panel
-import ./scenes { close_fair, listed, open_fair, seated, status_seen }
+import ./scenes { NarrowWin, close_fair, listed, open_fair, seated, status_seen }
 import ./visits { Assignment }
 import ./projects
 
@@ -95,5 +95,16 @@ test "a new fair keeps the panel, and can't be started during judging" with test
     expect tab.is_visible("Setting up") and admin.send(Server.projects.list()).is_empty()
     expect admin.send(Server.panel.list()).map(judge => judge.assigned) == [0]
     expect admin.send(Server.projects.get(listed(admin, "Kites"))).number == 1
+  })
+}
+
+test "locked settings show what's saved, and not what was being typed" with test_tabs {
+  play(() => {
+    admin = NarrowWin.judged().admin
+    tab = admin.open_tab("/settings")
+    tab.type("Minimum to be ranked", "3")
+    close_fair(admin)
+    wait(5s)
+    expect tab.is_disabled("Minimum to be ranked") and tab.value("Minimum to be ranked") == "2"
   })
 }

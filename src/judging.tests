@@ -243,3 +243,30 @@ test "a judge is told if a visit is taken back while they're marking it" with te
     expect becomes_true(10s, () => tab.has_text(css("body"), "That project isn't on your list."))
   })
 }
+
+// ## A locked card
+
+const unsaved = "Your changes weren't saved, so they don't count."
+const no_score = "You have no score for this project."
+
+fn marks_shown(tab: BrowserTab) -> List<Text> { tab.texts(css(".scale :checked + span")) }
+
+test "a card that's locked shows what was saved, and not what was marked since" with test_tabs {
+  play(() => {
+    admin = signed_in("admin")
+    (volcano, ann, bo) = (listed(admin, "Volcano"), seated(admin, "ann"), seated(admin, "bo"))
+    open_fair(admin)
+    ann.score(volcano, 25)
+    (hers, his) =
+      (ann.client.open_tab("/visits/{volcano}"), bo.client.open_tab("/visits/{volcano}"))
+    mark(hers, [9, 9, 9, 9, 9])
+    mark(his, [7, 8, 9])
+    close_fair(admin)
+    wait(5s)
+
+    expect hers.texts(css("output")) == ["25 / 50"]
+      and marks_shown(hers) == ["5", "5", "5", "5", "5"]
+    expect hers.is_visible(unsaved) and not hers.is_visible(no_score)
+    expect marks_shown(his).is_empty() and his.is_visible(no_score) and his.is_visible(unsaved)
+  })
+}
