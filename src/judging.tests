@@ -270,3 +270,36 @@ test "a card that's locked shows what was saved, and not what was marked since" 
     expect marks_shown(his).is_empty() and his.is_visible(no_score) and his.is_visible(unsaved)
   })
 }
+
+type Unsaved = nothing | a_mark | a_mark_put_back | a_note
+
+test "whatever was saved or entered, a locked card shows just what's saved and says if more was entered"
+    with test_tabs {
+  set_time_limit(2m)
+  (was_scored, entered, reloads) = (each(false, true), each(Unsaved.all), each(false, true))
+  note = "Note for the coordinator (optional)"
+  play(() => {
+    admin = signed_in("admin")
+    (volcano, ann) = (listed(admin, "Volcano"), seated(admin, "ann"))
+    open_fair(admin)
+    if was_scored { ann.score(volcano, 27) }
+    tab = ann.client.open_tab("/visits/{volcano}")
+    match entered {
+      :nothing => {}
+      :a_mark => mark(tab, [9])
+      :a_mark_put_back => for given in [9, 5] { mark(tab, [given]) }
+      :a_note => tab.type(note, "Great logbook")
+    }
+
+    close_fair(admin)
+    wait(5s)
+    if reloads { tab.reload() }
+
+    expect marks_shown(tab).join(" ") == if was_scored { "5 5 5 6 6" } else { "" }
+    expect tab.texts(css(".total-bar")) == [if was_scored { "27 / 50" } else { no_score }]
+    expect tab.value(note) == "" and tab.is_disabled(note) and tab.is_disabled("Question: 1")
+    for quoted in ["Question: 9", "Great logbook"] { expect not tab.has_text(css("body"), quoted) }
+    is_same = entered is :nothing or (was_scored and entered is :a_mark_put_back)
+    expect tab.is_visible(unsaved) == not is_same
+  })
+}
