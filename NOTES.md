@@ -58,6 +58,7 @@
 - A pasted project is left out if one with the same title, students and school is already listed. So pasting a list again brings back any project that has since been removed, and the old version of any that was corrected.
 - The server holds one fair at a time. Starting a new one erases the projects and scores, and is refused while judging is open.
 - A judge can change a score while judging is open, but not erase it.
+- A locked scorecard shows just what's saved, or that there's no score, and tells the judge if they had changes that weren't saved. Those are back if judging is reopened. Locked settings also show just what's saved, and drop what was being typed.
 - A judge with few shared projects is corrected in full, like any other. The results warn when a judge shares fewer than three projects, and when one project is all that links two groups of judges.
 - Only high or low marking is corrected. A judge who spreads their marks widely isn't, and so has more say in a place.
 - Places are close when their scores are within a margin that the coordinator sets, which starts at 0.25 of the 50 points. It isn't a test of statistical significance.

@@ -10,7 +10,9 @@ import ./main { play }
 import ./panel
 import ./people { invited }
 import ./projects
-import ./scenes { card_of, close_fair, listed, open_fair, scoring, seated, status_seen }
+import ./scenes {
+  NarrowWin, card_of, close_fair, listed, open_fair, reopen_fair, scoring, seated, status_seen,
+}
 import ./visits { Assignment }
 
 with scenarios
@@ -301,5 +303,39 @@ test "whatever was saved or entered, a locked card shows just what's saved and s
     for quoted in ["Question: 9", "Great logbook"] { expect not tab.has_text(css("body"), quoted) }
     is_same = entered is :nothing or (was_scored and entered is :a_mark_put_back)
     expect tab.is_visible(unsaved) == not is_same
+  })
+}
+
+test "marks that weren't saved at the closing can be saved once judging is reopened"
+    with test_tabs {
+  play(() => {
+    NarrowWin { admin, volcano, judges, .. } = NarrowWin.judged()
+    tab = judges[1].client.open_tab("/visits/{volcano}")
+    mark(tab, [10])
+    close_fair(admin)
+    wait(5s)
+    reopen_fair(admin)
+    wait(5s)
+    expect not tab.is_visible(unsaved) and marks_shown(tab) == ["10", "6", "6", "6", "6"]
+    tab.click("Save score")
+    expect tab.texts(css(".scored .total")) == ["34 / 50", "33 / 50"]
+  })
+}
+
+test "a score that's saved just before the closing isn't called unsaved if its reply is lost"
+    with test_tabs {
+  play(() => {
+    NarrowWin { admin, volcano, judges, .. } = NarrowWin.judged()
+    tab = judges[1].client.open_tab("/visits/{volcano}")
+    mark(tab, [10])
+    tab.set_network(:lost_reply(100), only: "/_calls/judging/score")
+    tab.click("Save score")
+    close_fair(admin)
+    for _ in 0..20 {
+      wait(3s)
+      expect not tab.is_visible(unsaved)
+    }
+
+    expect tab.texts(css(".total-bar")) == ["34 / 50"]
   })
 }

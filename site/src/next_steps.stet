@@ -60,7 +60,9 @@ pub view LookalikeWarning(visited: List<Lookalike>) {
       <div>
         <strong>"A judge may have a project from their own school"</strong>
         for i, it in visited key i {
-          <p class="muted lookalike">"{it.judge} is from {it.own}, and has a project from {it.school}."</p>
+          <p class="muted lookalike">
+            "{it.judge} is from {it.own}, and has a project from {it.school}."
+          </p>
         }
         <p class="muted">"If that's the same school, add it to the judge's own."</p>
       </div>

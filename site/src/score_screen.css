@@ -1,4 +1,5 @@
 form { max-width: none }
+.draft:not([hidden]) { display: contents }
 .mark-field { display: grid; gap: 0.4rem; min-width: 0; margin-bottom: 0.5rem }
 legend { margin: 0; padding: 0; font-size: 1.05rem; font-weight: 600 }
 

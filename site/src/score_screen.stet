@@ -28,16 +28,15 @@ view ScoreScreen(id: Text) at "/visits/{id}" in Shell {
   </main>
 }
 
+const draft_name = "scorecard"
+
+// A locked form keeps its draft out of sight, so that it can be saved if judging is reopened.
 view ScoreForm(visit: MyVisit, is_locked: Bool) {
   var draft = Draft.of(visit.card)
-  live marks = [
-    @draft.question,
-    @draft.method,
-    @draft.analysis,
-    @draft.creativity,
-    @draft.presentation,
-  ].filter_map(mark => mark.value())
 
+  if is_locked and drafts.exists(draft_name) {
+    <p class="alert warning" role="status">"Your changes weren't saved, so they don't count."</p>
+  }
   <form
     edits={edit @draft}
     key={visit.project_id}
@@ -47,28 +46,54 @@ view ScoreForm(visit: MyVisit, is_locked: Bool) {
       router.push("/")
     }
   >
-    <MarkField criterion={:question} mark={edit @draft.question} disabled={is_locked}/>
-    <MarkField criterion={:method} mark={edit @draft.method} disabled={is_locked}/>
-    <MarkField criterion={:analysis} mark={edit @draft.analysis} disabled={is_locked}/>
-    <MarkField criterion={:creativity} mark={edit @draft.creativity} disabled={is_locked}/>
-    <MarkField criterion={:presentation} mark={edit @draft.presentation} disabled={is_locked}/>
-    <label>
-      "Note for the coordinator (optional)"
-      <textarea rows="2" value={edit @draft.note} disabled={is_locked}></textarea>
-    </label>
-    <drafts.Autosave name="scorecard"/>
+    if is_locked { <SavedFields card={visit.card} key={visit.card}/> }
+    <div class="draft" hidden={is_locked}>
+      <CardFields draft={edit @draft} disabled={is_locked}/>
+      <drafts.Autosave name={draft_name}/>
+    </div>
     <div class="row total-bar">
-      <RunningTotal marks={@marks}/>
-      if not is_locked { <button class="primary end">"Save score"</button> }
+      if not is_locked {
+        <RunningTotal draft={@draft}/>
+        <button class="primary end">"Save score"</button>
+      } else if visit.card is some(card) {
+        <output><b>"{card.total()}"</b>" / {top_total}"</output>
+      } else {
+        <p>"You have no score for this project."</p>
+      }
     </div>
   </form>
 }
 
-view RunningTotal(marks: List<Mark>) {
-  live unmarked = Criterion.all.size - marks.size
+view SavedFields(card: Scorecard?) {
+  var saved = Draft.of(card)
+
+  <CardFields draft={edit @saved} disabled={true}/>
+}
+
+view CardFields(edit draft: Draft<Scorecard?>, disabled: Bool) {
+  <MarkField criterion={:question} mark={edit @draft.question} disabled={disabled}/>
+  <MarkField criterion={:method} mark={edit @draft.method} disabled={disabled}/>
+  <MarkField criterion={:analysis} mark={edit @draft.analysis} disabled={disabled}/>
+  <MarkField criterion={:creativity} mark={edit @draft.creativity} disabled={disabled}/>
+  <MarkField criterion={:presentation} mark={edit @draft.presentation} disabled={disabled}/>
+  <label>
+    "Note for the coordinator (optional)"
+    <textarea rows="2" value={edit @draft.note} disabled={disabled}></textarea>
+  </label>
+}
+
+view RunningTotal(draft: Draft<Scorecard?>) {
+  live marks = [
+    draft.question,
+    draft.method,
+    draft.analysis,
+    draft.creativity,
+    draft.presentation,
+  ].filter_map(mark => mark.value())
+  live unmarked = Criterion.all.size - @marks.size
 
   <output>
-    <b>"{marks.sum(mark => Int(mark))}"</b>" / {top_total}"
+    <b>"{@marks.sum(mark => Int(mark))}"</b>" / {top_total}"
     if @unmarked > 0 { " · {@unmarked} to mark" }
   </output>
 }

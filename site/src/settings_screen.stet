@@ -23,12 +23,13 @@ view SettingsScreen() at "/settings" in Shell {
   </main>
 }
 
+// Locking changes the form's key, which puts back what's saved.
 view SettingsForm(saved: Settings, is_locked: Bool) {
   var draft = Draft.of(saved)
 
   <form
     edits={edit @draft}
-    key={1}
+    key={is_locked}
     on.submit={
       await Server.fair.save_settings(form)
       toasts.show("The settings are saved.", kind: :success)
