@@ -10,7 +10,9 @@ import ./main { play }
 import ./panel
 import ./people
 import ./results
-import ./scenes { TestJudge, close_fair, listed, seated, status_seen }
+import ./scenes {
+  NarrowWin, TestJudge, close_fair, listed, reopen_fair, seated, status_seen, strike_out,
+}
 import ./visits { Assignment }
 
 with scenarios
@@ -273,6 +275,23 @@ fn comparable(first: Int, projects: [Int], pairs: [Pair]) -> List<Int> {
   found
 }
 
+// Each pair of judges scores a project of their own. Returns the coordinator.
+fn closed_fair_of(pairs: [Pair]) -> TestClient {
+  admin = signed_in("admin")
+  judges = ["ann", "bo", "cy", "di"].map(name => seated(admin, name))
+  for project, pair in pairs {
+    id = listed(admin, "Project {project}")
+    for judge in Set.of(pair) {
+      admin.send(Server.visits.send(id, judges[judge].id))
+      admin.send(Server.fair.open_judging(status_seen(admin)))
+      judges[judge].score(id, 30)
+    }
+  }
+
+  close_fair(admin)
+  admin
+}
+
 test "the results name each project without which two others couldn't be compared" (
   pairs: [Pair; 4],
 ) {
@@ -283,18 +302,41 @@ test "the results name each project without which two others couldn't be compare
   })
 
   play(() => {
-    admin = signed_in("admin")
-    judges = ["ann", "bo", "cy", "di"].map(name => seated(admin, name))
-    for project, pair in pairs {
-      id = listed(admin, "Project {project}")
-      for judge in Set.of(pair) {
-        admin.send(Server.visits.send(id, judges[judge].id))
-        admin.send(Server.fair.open_judging(status_seen(admin)))
-        judges[judge].score(id, 30)
-      }
-    }
-
-    close_fair(admin)
+    admin = closed_fair_of(pairs)
     expect admin.send(Server.results.get(""))?.sole_links == needed.map(project => project + 1)
+  })
+}
+
+// ## What the download adds after the projects
+
+// Each line's cells, of which an empty line has none.
+fn download(tab: BrowserTab) -> List<List<Text>> {
+  tab.click("Download")
+  tab.downloads()[0].text().lines().map(line => csv.rows(line, ',').flat_map(cells => cells))
+}
+
+test "the download warns of judges who scored nothing in common" with test_tabs {
+  play(() => {
+    rows = download(closed_fair_of([[0, 1], [2, 3]]).open_tab("/results"))
+    expect rows.map(cells => Int(cells.size)) == [12, 12, 12, 0, 1]
+    expect rows[4][0].starts_with("The judges form 2 groups")
+  })
+}
+
+test "the download says nothing more at first, and then what changed after a reopening"
+    with test_tabs {
+  play(() => {
+    NarrowWin { admin, volcano, judges, .. } = NarrowWin.judged()
+    close_fair(admin)
+    expect download(admin.open_tab("/results")).size == 3
+
+    reopen_fair(admin)
+    strike_out(admin, volcano, judges[0].id)
+    close_fair(admin)
+    expect download(admin.open_tab("/results"))[3..].map(cells => cells.join("|")) == [
+      "",
+      "Judging was reopened after the standings were known. Changes since the first closing, oldest first:",
+      "Coordinator struck out Ann's score for project 1 (Volcano).",
+    ]
   })
 }
