@@ -340,3 +340,32 @@ test "the download says nothing more at first, and then what changed after a reo
     ]
   })
 }
+
+test "whichever alerts the results show, the download ends with just those" with test_tabs {
+  set_time_limit(2m)
+  pairs: [Pair; 4] = each(
+    [[0, 1], [1, 2], [2, 3], [3, 0]],  // well linked
+    [[0, 1], [0, 1], [2, 3], [2, 3]],  // in two groups
+    [[0, 1], [0, 1], [1, 2], [2, 3]],  // linked by one project
+    [[0, 0], [0, 1], [1, 1], [2, 3]],  // both
+  )
+
+  changes: Int? = each(none, 0, 2)
+  play(() => {
+    admin = closed_fair_of(pairs)
+    if changes is some(count) {
+      reopen_fair(admin)
+      for minimum in 1..=count {
+        change = Edit.of(admin.send(Server.fair.get_settings()), Settings { minimum })
+        _ = admin.send(Server.fair.save_settings(change))
+      }
+
+      close_fair(admin)
+    }
+
+    tab = admin.open_tab("/results")
+    alerts = tab.texts(css("p.alert, .alert p, .alert li"))
+    expect download(tab)[5..].map(cells => cells.join("|"))
+      == if alerts.is_empty() { alerts } else { [Text("")] + alerts }
+  })
+}
