@@ -60,6 +60,7 @@
 - A judge can change a score while judging is open, but not erase it.
 - A locked scorecard shows just what's saved, or that there's no score, and tells the judge if they had changes that weren't saved. Those are back if judging is reopened. Locked settings also show just what's saved, and drop what was being typed.
 - A judge with few shared projects is corrected in full, like any other. The results warn when a judge shares fewer than three projects, and when one project is all that links two groups of judges.
+- After its projects and an empty row, the download has the results' warnings about groups of judges that are unlinked or linked by one project, and then the notice of a reopening and the amendments. It leaves out the chart's "Unsure" beside a judge.
 - Only high or low marking is corrected. A judge who spreads their marks widely isn't, and so has more say in a place.
 - Places are close when their scores are within a margin that the coordinator sets, which starts at 0.25 of the 50 points. It isn't a test of statistical significance.
 - Places are decided on scores rounded to two decimals, as they're shown. An adjusted score isn't capped, so it can pass 50.

@@ -12,7 +12,7 @@ Open http://127.0.0.1:8081 and sign in with those, as the coordinator. Invitatio
 1. **List the projects** and their schools, one at a time or pasted from a spreadsheet.
 2. **Choose the panel.** Invite judges, or add volunteers who have made their own accounts, and say which schools are theirs.
 3. **Deal the visits and open judging.** Each judge gets a list on their phone, and gives each project five marks out of 10. The overview shows what's left, and helps when a judge arrives late, leaves or steps aside.
-4. **Close judging** to see the raw and adjusted rankings, for the fair or for one category, with close places flagged. You can download or print them, or reopen judging to settle a close place. The results then say that you did, and list any score that's struck out, project that's removed or moved to another category, and change of the minimum.
+4. **Close judging** to see the raw and adjusted rankings, for the fair or for one category, with close places flagged. You can download or print them, or reopen judging to settle a close place. The results then say that you did, and list any score that's struck out, project that's removed or moved to another category, and change of the minimum. The download ends with that list, and with any warnings about links.
 
 [NOTES.md](NOTES.md) has the rules.
 

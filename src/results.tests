@@ -312,7 +312,8 @@ test "the results name each project without which two others couldn't be compare
 // Each line's cells, of which an empty line has none.
 fn download(tab: BrowserTab) -> List<List<Text>> {
   tab.click("Download")
-  tab.downloads()[0].text().lines().map(line => csv.rows(line, ',').flat_map(cells => cells))
+  newest = tab.downloads().last()?.text() else panic("nothing was downloaded")
+  newest.lines().map(line => csv.rows(line, ',').flat_map(cells => cells))
 }
 
 test "the download warns of judges who scored nothing in common" with test_tabs {

@@ -10,11 +10,10 @@ import ./layout { Shell }
 import ./parts { ProjectLink }
 import ./ranking_table { RankingTable }
 import ./results_sheet
-import ./wording { closeness, ordinal, project_numbers }
+import ./wording { closeness, ordinal }
 
 view ResultsScreen(edit category: Text = "") at "/results" in Shell {
   live found = await Server.results.get(@category)
-  live circle_count = Set.of((@found?.judges else []).map(judge => judge.circle)).size
 
   <title>"Results"</title>
   <main class="flow">
@@ -29,16 +28,7 @@ view ResultsScreen(edit category: Text = "") at "/results" in Shell {
         }
         <TakeAway shown={shown} category={@category}/>
       </header>
-      if @circle_count > 1 {
-        <p class="alert warning">
-          "The judges form {@circle_count} groups that scored no project in common, so the correction can't compare one group with another. To link them, reopen judging and send a judge across."
-        </p>
-      }
-      if not shown.sole_links.is_empty() {
-        <p class="alert warning">
-          "Some groups of judges are linked by only one project ({project_numbers(shown.sole_links)}), so a single score there moves all of a group's projects up or down. To steady that, reopen judging and send its judges together to more projects."
-        </p>
-      }
+      for warning in caveats.about_links(shown) { <p class="alert warning">{warning}</p> }
       <Reopening shown={shown}/>
       <Rankings shown={shown}/>
       if not shown.unranked.is_empty() { <Unranked shown={shown}/> }

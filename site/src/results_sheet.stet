@@ -4,6 +4,7 @@ import ../../share/entries { Entry }
 import ../../share/settings { Points }
 import ../../src/ranking { Placing }
 import ../../src/results { Results }
+import ./caveats
 import ./wording { closeness }
 
 const headings: List<Text> = [
@@ -28,6 +29,10 @@ pub fn write(shown: Results) -> Text {
       project_cells(project.number, project.entry, project.scored) + no_place() + no_place()
     )
   }
+
+  remarks = caveats.all(shown)
+  if not remarks.is_empty() { sheet.write_row([]) }
+  for remark in remarks { sheet.write_row([remark]) }
 
   // Excel needs this mark to read accents.
   "\u{feff}{sheet.take_text()}"
