@@ -291,3 +291,17 @@ test "a coordinator who closes judging as they're demoted is refused a seat just
     })
   })
 }
+
+// ## A school that's too long
+
+test "a school of 101 characters is refused, and not dropped" with test_tabs {
+  play(() => {
+    (admin, _) = (signed_in("admin"), joined("bo"))
+    tab = admin.open_tab("/judges")
+    tab.click("Add bo to the panel")
+    tab.paste("Own schools", "Oak,{"x".repeat(101)},")
+    tab.click("Add")
+    expect admin.send(Server.panel.list()).is_empty()
+    expect tab.has_text(css("dialog"), "up to 100 characters")
+  })
+}
