@@ -1,6 +1,6 @@
 import tasks
-import test_tabs { css }
-import server/scenarios { TestClient, kill, start }
+import test_tabs { BrowserTab, css }
+import server/scenarios { TestClient, checkpoint, kill, start, wait }
 import ../share/stages { Stage }
 import ./account { joined, signed_in }
 import ./main { play }
@@ -303,5 +303,57 @@ test "a school of 101 characters is refused, and not dropped" with test_tabs {
     tab.click("Add")
     expect admin.send(Server.panel.list()).is_empty()
     expect tab.has_text(css("dialog"), "up to 100 characters")
+  })
+}
+
+table SchoolsForm | accept: Str {
+  invite          | "Invite"
+  seat            | "Add"
+  change          | "Save"
+}
+
+fn SchoolsForm.open(self, admin: TestClient) -> BrowserTab {
+  if self is :seat { _ = joined("bo") }
+  if self is :change { _ = seated(admin, "bo") }
+  tab = admin.open_tab("/judges")
+  match self {
+    :invite => {
+      tab.click("Invite a judge")
+      tab.type("Their name", "bo")
+      tab.type("Their email", "bo@example.com")
+    }
+    :seat => tab.click("Add bo to the panel")
+    :change => for step in ["Change bo", "Edit their schools"] { tab.click(step) }
+  }
+
+  tab
+}
+
+fn saved_schools(admin: TestClient) -> List<Text> {
+  admin.send(Server.panel.list()).flat_map(judge => judge.schools.map(it => Text(it)))
+}
+
+test "each form saves every school that's entered, or says why it saves nothing" with test_tabs {
+  set_time_limit(2m)
+  (form, presses_enter, shortens) = (each(SchoolsForm.all), each(true, false), each(true, false))
+  longest = "é".repeat(100)
+  play(() => {
+    admin = signed_in("admin")
+    tab = form.open(admin)
+    (panel_before, since) = (admin.send(Server.panel.list()), checkpoint())
+    tab.paste("Own schools", "Oak,")
+    tab.type("Own schools", "{longest}s")
+    if presses_enter { tab.press("enter") }
+    tab.click(form.accept)
+    expect tab.has_text(css("dialog"), "too long")
+    expect tab.has_text(css("dialog"), "up to 100 characters")
+    wait(20s)
+    expect admin.send(Server.panel.list()) == panel_before
+    expect since.outgoing_calls("MAIL bo@example.com").is_empty()
+
+    tab.click(css(".chip:has(.too-long) .chip-remove"))
+    if shortens { tab.paste("Own schools", "{longest},") }
+    tab.click(form.accept)
+    expect saved_schools(admin).join(",") == if shortens { "Oak,{longest}" } else { "Oak" }
   })
 }
