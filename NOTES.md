@@ -41,6 +41,7 @@
 ## Other rules
 - Two schools are the same if their names differ only in case, accents, spaces or punctuation. "Oak" and "Oak School" are different.
 - A comma ends a name in a judge's list of schools, so a judge is also from any school whose name several of theirs make together. "Oak, Leeds" keeps them from Oak, from Leeds and from "Oak, Leeds".
+- A form that takes a judge's schools marks one of over 100 characters as too long, and saves and mails nothing until it's shortened or removed.
 - Two names are *alike* when every word of one is among the other's. Words end at spaces, and case, accents and punctuation are ignored. A name with no words, such as "-", is alike to none.
 - A school that's only alike to one of a judge's is still dealt to them. The Judges page names it beside them, and the overview warns while they hold a visit to one of its projects, even once that's scored or judging is closed.
 - A coordinator who was disabled, or hadn't accepted their invitation, is kept off the panel like any other. Once demoted they're listed as a volunteer, and the reason is given when someone tries to add them.

@@ -12,7 +12,7 @@ import ./layout { Field }
 import ./parts { DialogButtons }
 
 pub view InviteDialog(on.close) {
-  var chosen: List<School> = []
+  var chosen: List<Text> = []
 
   <dialog.Dialog aria-label="New judge" on.close={on.close()}>
     // allow(unchecked-edit): the schools start empty, and the server refuses a judge it already has.
@@ -33,7 +33,7 @@ pub view InviteDialog(on.close) {
 }
 
 pub view SeatDialog(person: Person, on.close) {
-  var chosen: List<School> = []
+  var chosen: List<Text> = []
 
   <dialog.Dialog aria-label="New judge" on.close={on.close()}>
     // allow(unchecked-edit): the schools start empty, and the server refuses a judge it already has.
@@ -48,6 +48,11 @@ pub view SeatDialog(person: Person, on.close) {
 pub view SchoolsDialog(judge: JudgeRow, on.close) {
   var draft = Draft.of(judge.schools)
 
+  fn choose(names: [Text]) {
+    @draft.clear()
+    for name in names { editing.enter(edit @draft.add(), name) }
+  }
+
   <dialog.Dialog aria-label="{judge.name}'s schools" on.close={on.close()}>
     <form
       edits={edit @draft}
@@ -58,13 +63,14 @@ pub view SchoolsDialog(judge: JudgeRow, on.close) {
       }
     >
       <h2>"{judge.name}'s schools"</h2>
-      <SchoolsField chosen={@draft.value() else []} on.change={@draft.set(value)}/>
+      <SchoolsField chosen={@draft.map(school => Text(school.text()))} on.change={choose(value)}/>
       <DialogButtons accept="Save" on.cancel={on.close()}/>
     </form>
   </dialog.Dialog>
 }
 
-view SchoolsField(chosen: List<School>, on.change: List<School>) {
+// A name that's too long stays among the chosen, where it stops the form from being sent.
+view SchoolsField(chosen: List<Text>, on.change: List<Text>) {
   var typed = ""
   live known = Server.projects.known_names()
   live offered = (@known?.schools else []).filter(school => text_search.contains(school, @typed))
@@ -79,8 +85,13 @@ view SchoolsField(chosen: List<School>, on.change: List<School>) {
       chosen={chosen.map(school => option(school))}
       options={@offered.map(school => option(school))}
       on.search={@typed = value}
-      on.change={on.change(value.filter_map(it => School.of(copy it.value)))}
-    />
+      on.change={on.change(value.map(it => it.value))}
+    >
+      view chip(school) {
+        if School.of(copy school.value) is none { <b class="danger too-long">"(too long) "</b> }
+        {school.label}
+      }
+    </combobox.MultiSelect>
     <small class="muted">
       "Where they work, coach or have a child. Leave it empty if there are none."
     </small>
