@@ -93,6 +93,19 @@ def have_half_the_panel_come_late(admin):
         assert admin.call(button) > 0
 
 
+def amend_every_project(admin):
+    admin.call("fair/open_judging", seen=admin.call("fair/status"))
+    for project in admin.call("projects/list"):
+        was = project["entry"]
+        now = was | {"category": "Physics", "school": f"{was['school']} Annex"}
+        admin.call("projects/update", id=project["id"], change={"was": was, "now": now})
+
+    assert len(admin.call("lookalikes/list")) == JUDGES
+    assert admin.call("overview/get")["lookalikes"] == []
+    admin.call("fair/close_judging", seen=admin.call("fair/status"))
+    assert len(admin.call("results/get", category="Physics")["amendments"]) == PROJECTS
+
+
 def run_fair(log_path):
     admin = Client(0)
     admin.call("account/sign_in", email="admin@example.com", password=PASSWORD)
@@ -120,6 +133,8 @@ def run_fair(log_path):
         own = worth(standing["project"]["number"])
         better = sum(worth(number) > own for number in range(1, PROJECTS + 1))
         assert standing["adjusted"]["place"] == better + 1, standing
+
+    amend_every_project(admin)
 
 
 with tempfile.TemporaryDirectory() as folder, open(f"{folder}/log", "w") as log:
