@@ -1,6 +1,9 @@
 # Notes
 
 ## Open questions
+- **Should more changes be listed after a reopening?** For now only the four are. A coordinator can also add a project, send a chosen judge or narrow the margin for a close place, and a judge can change their marks. The results then say only that judging was reopened.
+- **Should a line give more than its coordinator's name?** For now it doesn't. Everyone whom ADMIN_EMAIL adds is called "Coordinator", and nobody can rename themselves, so two coordinators may look the same.
+- **Should a coordinator be able to say that two alike schools are different?** For now they can't, so the warning stays for as long as the names do.
 
 ## Rules that always hold
 

@@ -92,15 +92,15 @@ Code can compare two saved scores without reading them, so for every other call 
 - The warnings about judges who are unlinked or linked by only one project, and about schools whose names are alike.
 - Reading a pasted list. One with no header can't be checked for the order of its columns, so the page shows the schools that it found.
 - That evening out goes on while any visit can move, and gives a true reason when none can.
-- That visitors, volunteers and judges are refused a coordinator's queries, and can't change other people's accounts.
+- That visitors, volunteers and judges are refused a coordinator's queries, and can't change other people's accounts. Also that a judge can't see what was changed after a reopening.
 - That a coordinator's valid calls are accepted. Generated days of judging compare the server with a plain model after every step (src/any_day.tests).
 - The screens, with their figures and charts, and what happens with stale screens, races, lost replies and crashes.
-- A fair of 1,000 projects and 100 judges, half of them late, through the built server (test/large_fair.py).
+- A fair of 1,000 projects and 100 judges, half of them late, with 1,000 changes after a reopening, through the built server (test/large_fair.py).
 
 `stet prove --thorough` and `stet test --thorough --scripts` run all of that. The tests need Chromium and Python 3.
 
 ## Reading the code
-Start with src/state.stet for the data, src/rules.stet for how it may change, and src/access.stet for who may see it. dealer.stet, leans.stet and ranking.stet are plain calculations, and the dealer uses swaps.stet to keep links, mixing.stet to spread latecomers and moves.stet to list what changed. halls.stet reads the store for it, and privacy.stet has only proofs. Most other files in src/ export what the screens in site/src/ call, and share/ has what both sides use.
+Start with src/state.stet for the data, src/rules.stet for how it may change, and src/access.stet for who may see it. dealer.stet, leans.stet and ranking.stet are plain calculations, and the dealer uses swaps.stet to keep links, mixing.stet to spread latecomers and moves.stet to list what changed. halls.stet reads the store for it, and privacy.stet has only proofs. insiders.stet and amendments.stet record who could have read the scores, and what was changed afterward. Most other files in src/ export what the screens in site/src/ call, and share/ has what both sides use.
 
 The page uses Stet's look, data tables, dialogs, menus, comboboxes, toasts, tooltips and icons. It leaves tabs, since each section has its own address, and the data table's grid, whose paste fills existing rows and can't add new ones. The two charts are drawn by hand, as there's no part for charts.
 
@@ -115,3 +115,5 @@ For a hosting service, run `stet release --verify --target x86_64-linux-gnu` and
 - SMTP is the mail relay's HOST:PORT, and SMTP_LOGIN is user:password@HOST if it needs a login. MAIL_FROM is the sender's address, and SITE_URL is where a mail's links lead.
 
 A new release won't start if, by its own matching of names, a saved visit pairs a judge with their own school. Its log gives the ids of the project and the judge. Take that visit back at /projects/ID in the release that's running, and deploy again.
+
+A fair that was saved before reopenings were recorded still loads, but its earlier reopenings, changes and demotions aren't known. Once a reopening or a former coordinator has been recorded, a release from before that won't start on the data unless it's told to drop them (`stet doc STORE-MIGRATIONS.back`).
