@@ -1,9 +1,8 @@
 # Notes
 
 ## Open questions
-- **Should more changes be listed after a reopening?** For now only the four are. A coordinator can also add a project, send a chosen judge or narrow the margin for a close place, and a judge can change their marks. The results then say only that judging was reopened.
-- **Should a line give more than its coordinator's name?** For now it doesn't. Everyone whom ADMIN_EMAIL adds is called "Coordinator", and nobody can rename themselves, so two coordinators may look the same.
-- **Should a coordinator be able to say that two alike schools are different?** For now they can't, so the warning stays for as long as the names do.
+- **Should changing the hours ask first?** It makes printed slips stale, as remaking does. For now it doesn't ask, and the form only says so.
+- **Should a visit that's put in a slot by hand survive a remake?** For now it doesn't, since making the timetable wipes all times.
 
 ## Rules that always hold
 
@@ -11,7 +10,7 @@
 - A **visitor** can only sign in, create an account or reset a password.
 - A **volunteer** has an account but isn't on the panel. They see the fair's name and stage, and no projects.
 - A **judge** is on the panel. They see the projects assigned to them, score those, and may step aside from one that they haven't scored.
-- A **coordinator** lists projects, chooses the panel, deals visits, opens and closes judging, and sees the results. Nobody else can.
+- A **coordinator** lists projects, chooses the panel, deals visits, sets the timetable, opens and closes judging, and sees the results. Nobody else can.
 - A coordinator can't judge too, since they'd see the other judges' scores.
 - No account that could have read everyone's scores then judges that fair. Anyone who was a coordinator at any moment while it was closed is refused a seat, with the reason, until a new fair starts.
 
@@ -32,6 +31,21 @@
 - Two judges are *linked* when a chain of shared projects joins them. Evening out never separates judges who were linked, and whoever takes over a visit ends up linked to the judge who gave it up, even if the loads then stay uneven.
 - None of these rules is broken for the sake of a link.
 
+### The timetable
+- No judge has two visits in one slot, and no project has two judges in one. A scored visit that has a slot still fills it.
+- Working on the timetable never changes who visits what, a score or a result.
+- No visit ends after midnight. Whatever would end one later is refused whole, with the reason.
+- A visit's slot changes only in these ways:
+  - Making the timetable wipes all times, and gives every unscored visit a slot. It uses just as many consecutive slots as the busiest judge or project has unscored visits.
+  - Dropping the timetable, or starting a new fair, wipes all times.
+  - A visit that's taken back, in any way, frees its slot.
+  - A visit that evening out moves keeps its slot if its new judge is free then, and otherwise loses it. If two would clash, just one keeps it.
+  - Timing the rest gives a slot to each unscored visit that has none. By project number and then judge's name, each gets the earliest, from the chosen one on, in which its judge and project are both free.
+  - A coordinator puts one unscored visit in a slot in which its judge and project are both free.
+- So a visit that's dealt or sent later has no time yet, and neither scoring nor changing the hours moves a visit to another slot.
+- While judging is closed, the timetable can be seen, but its buttons and hours are refused.
+- Only a coordinator gets the whole timetable, or changes it. A judge sees only their own times. A table's slip names no judge, and nothing in the timetable shows marks.
+
 ### Results
 - A project with fewer scored visits than the minimum is never ranked. Every other project is.
 - A higher score never gets a worse place, and equal scores share a place.
@@ -39,6 +53,7 @@
 - While judging stays closed, nothing that the results depend on can change.
 - Once judging has been reopened, the results say so. They list each *amendment* since the first closing, oldest first, with the coordinator who made it. That's a score struck out (without its marks), a project removed, a project moved to another category, or the minimum changed.
 - No amendment is saved without its line, and no line is altered or lost until a new fair starts. Changing something back adds a line, and a refused change adds none.
+- Nothing else adds a line. That includes adding a project, sending a chosen judge, narrowing the margin, a judge's changed marks and any work on the timetable.
 - Every category's results show the whole list, and it prints. Judges never see it.
 
 ## Other rules
@@ -46,7 +61,7 @@
 - A comma ends a name in a judge's list of schools, so a judge is also from any school whose name several of theirs make together. "Oak, Leeds" keeps them from Oak, from Leeds and from "Oak, Leeds".
 - A form that takes a judge's schools marks one of over 100 characters as too long, and saves and mails nothing until it's shortened or removed.
 - Two names are *alike* when every word of one is among the other's. Words end at spaces, and case, accents and punctuation are ignored. A name with no words, such as "-", is alike to none.
-- A school that's only alike to one of a judge's is still dealt to them. The Judges page names it beside them, and the overview warns while they hold a visit to one of its projects, even once that's scored or judging is closed.
+- A school that's only alike to one of a judge's is still dealt to them. The Judges page names it beside them, and the overview warns while they hold a visit to one of its projects, even once that's scored or judging is closed. The warning can't be dismissed, and stays for as long as the names do.
 - A coordinator who was disabled, or hadn't accepted their invitation, is kept off the panel like any other. Once demoted they're listed as a volunteer, and the reason is given when someone tries to add them.
 - Marking a judge as away, or disabling their account, takes back the visits that they haven't scored. Their scores still count, and a judge who has any can't be taken off the panel.
 - Correcting a project's school or a judge's takes back any visit that it rules out. If that visit has been scored, the correction is refused until the score is struck out.
@@ -60,7 +75,7 @@
 - A deal sends an earlier judge to each project that would have only latecomers. That costs each of those at most one extra visit, or brings them up to an even share, and beyond that latecomers do go together.
 - A pasted list is refused if its header has the columns in another order, if a quotation mark seems to run past its cell, or if it uses commas and its rows differ in length. A header is skipped if it has the usual English words.
 - A pasted project is left out if one with the same title, students and school is already listed. So pasting a list again brings back any project that has since been removed, and the old version of any that was corrected.
-- The server holds one fair at a time. Starting a new one erases the projects and scores, and is refused while judging is open.
+- The server holds one fair at a time. Starting a new one erases the projects, scores and timetable, keeps the hours, and is refused while judging is open.
 - A judge can change a score while judging is open, but not erase it.
 - A locked scorecard shows just what's saved, or that there's no score, and tells the judge if they had changes that weren't saved. Those are back if judging is reopened. Locked settings also show just what's saved, and drop what was being typed.
 - A judge with few shared projects is corrected in full, like any other. The results warn when a judge shares fewer than three projects, and when one project is all that links two groups of judges.
@@ -70,3 +85,11 @@
 - Places are decided on scores rounded to two decimals, as they're shown. An adjusted score isn't capped, so it can pass 50.
 - An unranked project's scores still help to measure its judges. Within a category, the places are that category's own, and the corrections are the whole fair's.
 - An amendment keeps the names and the title that there were when it was saved. Removing a project adds one line, however many scores go with it. Changing only a category's case, or the spaces round it, isn't a move.
+- A line gives only its coordinator's name. Everyone whom ADMIN_EMAIL adds is called "Coordinator", and nobody can rename themselves, so two may look the same.
+- The hours are a start (9:00 at first), a slot's length (5 to 60 minutes, 10 at first) and at most one break (5 to 120 minutes). Slots follow one another, and one that would overlap the break begins at its end instead.
+- Times are on a 24-hour clock, and the actual time of day plays no part. A visit may end at midnight, which is shown as 24:00.
+- Remaking or dropping the timetable asks first. A press is refused if someone else has made or dropped it, or changed the hours, since the page showed it. So is moving a visit that someone else has just moved.
+- Timing the rest and moving a visit need a timetable. One lasts until it's dropped, even if no visit has a time.
+- Whether a judge is free for a visit that evening out gives them is decided once all the moved visits have left their old judges.
+- A judge's list has their visits to make in order of time, and then the rest by number, marked "No time yet". They may score in any order.
+- A printed sheet or slip includes scored visits that have a time. Its count of visits with no time yet is of its own judge's or project's unscored ones.
