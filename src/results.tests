@@ -166,6 +166,21 @@ test "a wider margin flags more places, in each ranking" with test_tabs {
   })
 }
 
+test "a raw place is level with its Close badge, on a desk and on a phone" with test_tabs {
+  play(() => {
+    admin = SmallFair.judged().admin
+    _ = admin.send(Server.fair.save_settings(Edit.of(Settings {}, Settings { margin: 3.0 })))
+    close_fair(admin)
+    tab = admin.open_tab("/results")
+    for width in [1280, 390] {
+      tab.resize(width, 2000)
+      badge = tab.bounding_boxes(css("tbody .badge:not(.warning)"))[0]
+      place = tab.bounding_boxes(css("tbody .place"))[0]
+      expect (badge.y + badge.height / 2.0 - place.y - place.height / 2.0).abs() <= 0.5
+    }
+  })
+}
+
 test "a project's breakdown has each judge's marks, correction and note" with test_tabs {
   play(() => {
     SmallFair { admin, ids, judges } = SmallFair.judged()
