@@ -133,6 +133,7 @@ fn set_up_users(name: Str) -> Customer {
       "/_calls/project_team/*",
       "/_calls/projects/*",
       "/_calls/results/*",
+      "/_calls/timetable/*",
       "/_calls/visits/*",
     ],
     refused: [(signed_out, "/_calls/account/me")],

@@ -14,6 +14,7 @@ import ./projects
 import ./reset
 import ./results
 import ./state { database }
+import ./timetable
 import ./visits
 
 // To keep one user from filling the server, add `calls_per_tenant` (`stet doc OVERLOAD`).
@@ -36,6 +37,7 @@ pub fn add(edit router: backend.Router) {
   projects.add_routes(edit router)
   reset.add_routes(edit router)
   results.add_routes(edit router)
+  timetable.add_routes(edit router)
   visits.add_routes(edit router)
   backend.add_sign_out(edit router, database)
   router.background(() => account_mail.send_codes(database))

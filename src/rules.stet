@@ -21,6 +21,7 @@ pub State is saved_state.Stored {
       scorecards,
       insiders,
       amendments,
+      timing,
     } = after
 
     is_coordinator = tx.role >= Role.coordinator.rank()
@@ -165,6 +166,13 @@ pub State is saved_state.Stored {
       list_only_grows,
     )
     proved require kept_list
+
+    may_plan = is_coordinator and not stays_closed
+    kept_plan = tx.keeps_rule(
+      "only a coordinator sets the timetable, and not while judging is closed",
+      may_plan or timing == before.timing,
+    )
+    proved require kept_plan
   }
 
   // How the rows agree with one another. Each rule looks at every table that could break it.

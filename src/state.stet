@@ -7,6 +7,7 @@ import server/private_rows { Private }
 import server/saved_state
 import server/store
 import ../share/entries { Entry, Identity, School }
+import ../share/hours { Hours }
 import ../share/rubric { Scorecard }
 import ../share/schools
 import ../share/settings { Settings }
@@ -52,6 +53,9 @@ pub data Score { card: Scorecard }
 // Why a judge who once had a project may not have it again.
 pub type Exclusion = stepped_aside | struck_out
 
+// What there is to the timetable besides each visit's slot.
+pub data Timing { hours: Hours = Hours {} }
+
 pub type State {
   // By user id. Show these to others, and not email addresses.
   pub names: store.Table<Text, UserName> = store.Table(),
@@ -67,6 +71,7 @@ pub type State {
   // coordinator may not be listed until it's reopened.
   pub insiders: store.Table<Text, ()> = store.Table(),
   pub amendments: store.Table<Int, Amendment> = store.Table(),  // numbered from 0, oldest first
+  pub timing: Timing = Timing {},
 }
 
 pub State is store.Tables

@@ -248,3 +248,9 @@ test "every score is for a visit that's assigned to its judge" {
   expect not is_allowed("bo", db => db.scorecards.put(("volcano", "bo"), card_by("ann")))
   expect not is_allowed("cora", db => db.visits.remove(("volcano", "ann")))
 }
+
+test "only a coordinator sets the timetable, and not while judging is closed" {
+  (who, stage) = (each("cora", "bo"), each(Stage.setup, Stage.judging, Stage.closed))
+  may = who == "cora" and stage != :closed
+  expect is_allowed(who, stage: stage, db => { db.timing.hours.slot_length = 15 }) == may
+}

@@ -14,6 +14,7 @@ import ./results_screen
 import ./score_screen
 import ./settings_screen
 import ./sign_in { Welcome }
+import ./timetable_screen
 
 const config = site.Config {}
 

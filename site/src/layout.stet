@@ -53,6 +53,9 @@ view CoordinatorLinks() {
     <a href="/judges" aria-current={if @section == "judges" { "page" }}>
       <Icon name={icons.users}/>"Judges"
     </a>
+    <a href="/timetable" aria-current={if @section == "timetable" { "page" }}>
+      <Icon name={icons.calendar_clock}/>"Timetable"
+    </a>
     <a href="/results" aria-current={if @section == "results" { "page" }}>
       <Icon name={icons.award}/>"Results"
     </a>

@@ -1,0 +1,40 @@
+// The timetable, and the buttons that change it.
+import icons { Icon }
+import ../../share/hours { Hours, clock }
+import ../../src/fair
+import ../../src/timetable
+import ./hours_dialog { HoursDialog }
+import ./layout { Shell }
+import ./parts { ClosedNotice }
+
+view TimetableScreen() at "/timetable" in Shell {
+  live shown = await Server.timetable.get()
+  live status = await Server.fair.status()
+  live may_change = @status.stage is not :closed
+
+  <title>"Timetable"</title>
+  <main class="flow">
+    <header>
+      <hgroup><h1>"Timetable"</h1><p class="hours">{describe(@shown.plan.hours)}</p></hgroup>
+      if @may_change { <HoursButton saved={@shown.plan.hours}/> }
+    </header>
+    if not @may_change { <ClosedNotice/> }
+  </main>
+}
+
+fn describe(day: Hours) -> Text {
+  slots = "Slots of {day.slot_length} minutes from {day.start}"
+  pause = day.pause else return "{slots}, with no break."
+  "{slots}, with a break from {pause.start} to {clock(pause.end())}."
+}
+
+view HoursButton(saved: Hours) {
+  var is_editing = false
+
+  <button class="screen-only" on.click={@is_editing = true}>
+    <Icon name={icons.clock}/>"Change the hours"
+  </button>
+  if @is_editing {
+    <HoursDialog saved={saved} on.close={@is_editing = false}/>
+  }
+}
