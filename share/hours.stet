@@ -28,7 +28,11 @@ pub ClockTime is FromText {
   }
 }
 
-pub fn clock(minutes: Int) -> Text { "{minutes / 60}:{(minutes % 60).zero_pad(2)}" }
+// A day ends at 24:00. Only a break can run on into the next.
+pub fn clock(minutes: Int) -> Text {
+  hour = if minutes == midnight { 24 } else { minutes / 60 % 24 }
+  "{hour}:{(minutes % 60).zero_pad(2)}"
+}
 
 pub data Break { start: ClockTime, length: BreakLength }
 

@@ -19,7 +19,7 @@ test "the last slot may end at midnight, and no later" {
   expect Hours { start: at("23:21") }.slots() == [0, 1, 2]
   expect Hours { start: at("23:51") }.slots().is_empty()
   expect Hours { start: at("0:00"), slot_length: 5 }.slots().size == 288
-  expect clock(midnight) == "24:00"
+  expect clock(midnight) == "24:00" and clock(midnight + 30) == "0:30"
 }
 
 test "times are read on a 24-hour clock" {

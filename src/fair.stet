@@ -5,6 +5,7 @@ import ../share/settings { Settings }
 import ../share/stages { Stage }
 import ./access
 import ./amendments
+import ./booking
 import ./insiders
 import ./state { State }
 
@@ -52,7 +53,8 @@ export mutation close_judging(_: Staff, edit db: State, seen: Seen<Status>) {
   move_to(edit db, :closed)
 }
 
-// Erases the projects with their visits and scores, and keeps the panel and the settings.
+// Erases the projects with their visits, scores and timetable, and keeps the panel, the settings
+// and the hours.
 export mutation start_over(_: Staff, edit db: State, seen: Seen<Status>) {
   seen.check_unchanged(Status(db))
   if db.fair.stage == :judging {
@@ -65,6 +67,7 @@ export mutation start_over(_: Staff, edit db: State, seen: Seen<Status>) {
   db.projects.clear()
   db.insiders.clear()
   db.amendments.clear()
+  booking.start_afresh(edit db, false)
   db.fair.was_reopened = false
   db.last_number = 0
   move_to(edit db, :setup)

@@ -92,7 +92,7 @@ export mutation step_aside(edit db: State, edit tx: Tx, id: Text) {
     fail calls.invalid("You've scored this project. Ask the coordinator to strike your score out.")
   }
 
-  db.visits.remove(key)
+  db.remove_visit(key)
   db.exclusions.put(key, :stepped_aside)
 }
 

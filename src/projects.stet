@@ -135,7 +135,7 @@ fn erase(edit db: State, id: Str) {
     invariant every i in 0..done { not db.visits.has(keys[i]) }
 
     db.scorecards.remove(key)
-    db.visits.remove(key)
+    db.remove_visit(key)
   }
 
   for key in db.exclusions.all().under(id).keys() { db.exclusions.remove(key) }

@@ -22,6 +22,7 @@ pub State is saved_state.Stored {
       insiders,
       amendments,
       timing,
+      slots,
     } = after
 
     is_coordinator = tx.role >= Role.coordinator.rank()
@@ -167,17 +168,19 @@ pub State is saved_state.Stored {
     )
     proved require kept_list
 
+    only_frees = timing == before.timing
+      and slots.all_changes(before.slots, (key, _, slot) => slot is none and not visits.has(key))
     may_plan = is_coordinator and not stays_closed
     kept_plan = tx.keeps_rule(
       "only a coordinator sets the timetable, and not while judging is closed",
-      may_plan or timing == before.timing,
+      may_plan or only_frees,
     )
     proved require kept_plan
   }
 
   // How the rows agree with one another. Each rule looks at every table that could break it.
   fn invariants(before: State, after: State, edit checks: saved_state.Checks) {
-    State { projects, judges, visits, exclusions, scorecards, .. } = after
+    State { projects, judges, visits, exclusions, scorecards, timing, slots, .. } = after
 
     // A new project or judge can only have new visits, which the first part tests.
     all_impartial = visits.all_changes(before.visits, (key, _, visit) => {
@@ -216,6 +219,32 @@ pub State is saved_state.Stored {
     kept_assigned =
       checks.keeps_rule("every score is for a visit that's assigned to its judge", all_assigned)
     proved require kept_assigned
+
+    all_visited = slots.all_changes(before.slots, (key, _, slot) => {
+      slot is none or (visits.has(key) and timing.is_made)
+    })
+      and visits.all_changes(
+        before.visits,
+        (key, _, visit) => visit is not none or not slots.has(key),
+      )
+      and (timing.is_made or not before.timing.is_made or slots.size() == 0)
+    kept_visited =
+      checks.keeps_rule("only a visit has a slot, and only in a timetable", all_visited)
+    proved require kept_visited
+
+    none_clash = slots.all_changes(before.slots, (key, _, now) => {
+      slot = now else return true
+      slots.count_by(it => it.judge, (key.1, slot)) <= 1
+        and slots.count_by(it => it.project, (key.0, slot)) <= 1
+    })
+
+    kept_apart = checks.keeps_rule("no judge or project has two visits in one slot", none_clash)
+    proved require kept_apart
+
+    all_in_time = slots.all_new_values(before.slots, slot => slot, slot => timing.hours.has(slot))
+      and (timing.hours == before.timing.hours or after.all_end_by_midnight(timing.hours))
+    kept_in_time = checks.keeps_rule("no visit ends after midnight", all_in_time)
+    proved require kept_in_time
   }
 }
 

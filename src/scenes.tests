@@ -2,6 +2,7 @@
 import calls { Edit, ExportCall, Seen }
 import server/scenarios { TestClient }
 import ../share/entries { Entry, School }
+import ../share/hours { Hours, Slot }
 import ../share/rubric { Scorecard }
 import ./account { signed_in }
 import ./fair { Status }
@@ -10,6 +11,7 @@ import ./panel
 import ./people { invited }
 import ./project_team
 import ./projects
+import ./timetable { Plan }
 import ./visits { Assignment }
 
 pub data TestJudge { id: Text, client: TestClient }
@@ -45,6 +47,26 @@ pub fn start_new_fair(admin: TestClient) { admin.send(Server.fair.start_over(sta
 
 pub fn strike_out(admin: TestClient, project_id: Str, judge_id: Str) {
   admin.send(Server.visits.take_back(Seen.of(Assignment { project_id, judge_id, is_scored: true })))
+}
+
+pub fn plan_seen(admin: TestClient) -> Seen<Plan> {
+  Seen.of(admin.send(Server.timetable.get()).plan)
+}
+
+pub fn make_timetable(admin: TestClient, from: Slot = 0) {
+  admin.send(Server.timetable.make(plan_seen(admin), from))
+}
+
+pub fn set_hours(admin: TestClient, chosen: Hours) {
+  _ = admin.send(Server.timetable.save_hours(Edit.of(plan_seen(admin).value.hours, chosen)))
+}
+
+// Each visit that has a time, as in "Ann 1 9:00", by judge and then project.
+pub fn times(admin: TestClient) -> List<Text> {
+  shown = admin.send(Server.timetable.get())
+  shown.judges.flat_map(judge => judge.stops.filter_map(stop => {
+    "{judge.name} {stop.number} {shown.plan.hours.time_of(try stop.slot)}"
+  }))
 }
 
 // A scorecard whose marks add up to `total`.

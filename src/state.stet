@@ -7,7 +7,7 @@ import server/private_rows { Private }
 import server/saved_state
 import server/store
 import ../share/entries { Entry, Identity, School }
-import ../share/hours { Hours }
+import ../share/hours { Hours, Slot }
 import ../share/rubric { Scorecard }
 import ../share/schools
 import ../share/settings { Settings }
@@ -53,8 +53,19 @@ pub data Score { card: Scorecard }
 // Why a judge who once had a project may not have it again.
 pub type Exclusion = stepped_aside | struck_out
 
-// What there is to the timetable besides each visit's slot.
-pub data Timing { hours: Hours = Hours {} }
+// What there is to the timetable besides each visit's slot. `revision` goes up each time that it's
+// made or dropped, so that a late Drop can't undo a Make.
+pub data Timing { hours: Hours = Hours {}, is_made: Bool = false, revision: Int = 0 }
+
+// A judge's id or a project's, and a slot.
+pub data SlotIndexes { judge: store.Index<(Text, Int)>, project: store.Index<(Text, Int)> }
+
+pub SlotIndexes is store.Indexes<VisitKey, Slot> {
+  fn add_keys(edit self, key: VisitKey, slot: Slot) {
+    @judge.add((key.1, slot))
+    @project.add((key.0, slot))
+  }
+}
 
 pub type State {
   // By user id. Show these to others, and not email addresses.
@@ -72,6 +83,7 @@ pub type State {
   pub insiders: store.Table<Text, ()> = store.Table(),
   pub amendments: store.Table<Int, Amendment> = store.Table(),  // numbered from 0, oldest first
   pub timing: Timing = Timing {},
+  pub slots: store.Table<VisitKey, Slot, store.InMemory, SlotIndexes> = store.Table(),
 }
 
 pub State is store.Tables
@@ -119,3 +131,23 @@ pub fn State.is_impartial(self, key: VisitKey) -> Bool {
 }
 
 pub fn State.are_impartial(self, keys: [VisitKey]) -> Bool { keys.all(key => @is_impartial(key)) }
+
+pub fn State.listed_project(self, id: Str) -> Project {
+  @projects.get(id) else panic("a visit's project is always listed")
+}
+
+// However a visit is taken back, that frees its slot.
+pub fn State.remove_visit(edit self, key: VisitKey) {
+  @visits.remove(key)
+  @slots.remove(key)
+}
+
+// Whether this visit's judge and its project both have nothing in the slot.
+pub fn State.is_free(self, key: VisitKey, slot: Int) -> Bool {
+  @slots.count_by(it => it.judge, (key.1, slot)) == 0
+    and @slots.count_by(it => it.project, (key.0, slot)) == 0
+}
+
+pub fn State.all_end_by_midnight(self, day: Hours) -> Bool {
+  @slots.all().values().all(slot => day.has(slot))
+}

@@ -12,7 +12,7 @@ fn card_by(judge_id: Str, mark: Int = 5) -> Private<Score> {
 
 // The volcano is from Oak. Ann has scored it, Bo has yet to, and Cy has stepped aside. Di could be
 // sent to it, but Ed is from Oak. It's project 1, and project 2 has been removed. Ivy is an
-// insider.
+// insider. Ann's visit is in the timetable's first slot, and Bo's in the second.
 fn sample_state(stage: Stage) -> State {
   var sample = State { fair: Fair { stage }, last_number: 2 }
   sample.projects.put("volcano", project_from("Oak"))
@@ -22,6 +22,8 @@ fn sample_state(stage: Stage) -> State {
   sample.scorecards.put(("volcano", "ann"), card_by("ann"))
   sample.exclusions.put(("volcano", "cy"), :stepped_aside)
   sample.insiders.put("ivy", ())
+  sample.timing.is_made = true
+  for slot, id in ["ann", "bo"] { sample.slots.put(("volcano", id), slot) }
   sample
 }
 
@@ -50,7 +52,7 @@ fn reopen(edit db: State) {
 fn exclude(edit db: State, judge_id: Str) {
   key: VisitKey = ("volcano", judge_id)
   db.scorecards.remove(key)
-  db.visits.remove(key)
+  db.remove_visit(key)
   db.exclusions.put(key, :struck_out)
 }
 
@@ -127,6 +129,7 @@ test "the numbers start again only with a new fair, and not when the last projec
   expect may == is_allowed("cora", stage: :setup, db => {
     db.scorecards.clear()
     db.visits.clear()
+    db.slots.clear()
     db.exclusions.clear()
     db.projects.clear()
     (db.fair, db.last_number) = (fair, 0)
@@ -153,7 +156,7 @@ test "only a coordinator can assign visits" {
 }
 
 test "a judge steps aside only from a visit that they have, and that's always recorded" {
-  expect not is_allowed("bo", db => db.visits.remove(("volcano", "bo")))
+  expect not is_allowed("bo", db => db.remove_visit(("volcano", "bo")))
   expect not is_allowed("di", db => exclude(edit db, "di"))
 }
 
@@ -246,11 +249,33 @@ test "no judge has a project from their own school" {
 test "every score is for a visit that's assigned to its judge" {
   expect not is_allowed("di", db => db.scorecards.put(("volcano", "di"), card_by("di")))
   expect not is_allowed("bo", db => db.scorecards.put(("volcano", "bo"), card_by("ann")))
-  expect not is_allowed("cora", db => db.visits.remove(("volcano", "ann")))
+  expect not is_allowed("cora", db => db.remove_visit(("volcano", "ann")))
 }
 
 test "only a coordinator sets the timetable, and not while judging is closed" {
   (who, stage) = (each("cora", "bo"), each(Stage.setup, Stage.judging, Stage.closed))
   may = who == "cora" and stage != :closed
   expect is_allowed(who, stage: stage, db => { db.timing.hours.slot_length = 15 }) == may
+  expect is_allowed(who, stage: stage, db => db.slots.put(("volcano", "bo"), 2)) == may
+}
+
+test "only a visit has a slot, and only in a timetable" {
+  expect not is_allowed("cora", db => db.slots.put(("volcano", "di"), 2))
+  expect not is_allowed("cora", db => db.visits.remove(("volcano", "bo")))
+  expect not is_allowed("cora", db => { db.timing.is_made = false })
+}
+
+test "no judge or project has two visits in one slot" {
+  var before = sample_state(:judging)
+  add_kites(edit before)
+  before.visits.put(("kites", "bo"), :dealt)
+  slot = each(0, 1, 2)
+  expect may_edit("cora", before, db => db.slots.put(("kites", "bo"), slot)) == (slot != 1)
+  expect may_edit("cora", before, db => db.slots.put(("volcano", "bo"), slot)) == (slot != 0)
+}
+
+test "no visit ends after midnight" {
+  (slot, start, may) = each((89, 23 * 60 + 40, true), (90, 23 * 60 + 41, false))
+  expect is_allowed("cora", db => db.slots.put(("volcano", "bo"), slot)) == may
+  expect is_allowed("cora", db => { db.timing.hours.start.minutes = start }) == may
 }

@@ -5,7 +5,7 @@ import ./state { State, VisitKey }
 
 pub fn unscored(edit db: State, keys: [VisitKey]) {
   for key in keys {
-    if not db.scorecards.has(key) { db.visits.remove(key) }
+    if not db.scorecards.has(key) { db.remove_visit(key) }
   }
 }
 
@@ -35,6 +35,6 @@ pub fn own_school_visits(edit db: State, keys: [VisitKey]) {
       )
     }
 
-    db.visits.remove(key)
+    db.remove_visit(key)
   }
 }

@@ -1,20 +1,80 @@
 // How the coordinator sets the timetable, and sees it.
-import calls { Edit }
+import calls { Edit, Seen }
+import fields
 import server/backend { Staff }
-import ../share/hours { Hours }
+import ../share/hours { Hours, Slot }
 import ./access
-import ./state { State }
+import ./booking
+import ./panel
+import ./scheduler
+import ./state { State, VisitKey }
 
-pub data Plan { hours: Hours }
+// What a coordinator's choice of a slot depends on.
+pub data Plan { hours: Hours, is_made: Bool, revision: Int }
 
-pub fn Plan.new(db: State) -> Plan { Plan { hours: db.timing.hours } }
+pub fn Plan.new(db: State) -> Plan {
+  Plan { hours: db.timing.hours, is_made: db.timing.is_made, revision: db.timing.revision }
+}
 
-pub data Timetable { plan: Plan }
+// One of a judge's visits.
+pub data Stop { key project_id: Text, number: Int, title: Text, slot: Slot?, is_scored: Bool }
 
-export query get(_: Staff, db: State) -> Timetable { Timetable { plan: Plan(db) } }
+fn Stop.new(db: State, key: VisitKey) -> Stop {
+  project = db.listed_project(key.0)
+  Stop {
+    project_id: key.0,
+    number: project.number,
+    title: project.entry.title,
+    slot: db.slots.get(key),
+    is_scored: db.scorecards.has(key),
+  }
+}
+
+// `stops` are in the order of their projects' numbers.
+pub data JudgeDay { key id: Text, name: Text, stops: List<Stop> }
+
+pub JudgeDay is fields.Fields
+
+pub data Timetable { plan: Plan, judges: List<JudgeDay> }
+
+export query get(staff: Staff, db: State) -> Timetable {
+  Timetable {
+    plan: Plan(db),
+    judges: panel.rows(staff, db).map(judge => JudgeDay {
+      id: judge.id,
+      name: judge.name,
+      stops: db.visits_by(judge.id).map(key => Stop(db, key)),
+    }),
+  }
+}
 
 export mutation save_hours(_: Staff, edit db: State, change: Edit<Hours>) -> Hours {
   access.check_not_closed(db)
-  db.timing.hours = change.over(db.timing.hours)
+  chosen = change.over(db.timing.hours)
+  if not db.all_end_by_midnight(chosen) { fail calls.invalid(booking.too_late) }
+  db.timing.hours = chosen
   db.timing.hours
+}
+
+// Wipes all times, and gives every unscored visit a slot.
+export mutation make(_: Staff, edit db: State, seen: Seen<Plan>, from: Slot) {
+  access.check_not_closed(db)
+  seen.check_unchanged(Plan(db))
+  due = db.visits.all().keys().filter(key => not db.scorecards.has(key))
+  needed = scheduler.slots_needed(due)
+  if needed > 0 and not db.timing.hours.has(from + needed - 1) {
+    fail calls.invalid(
+      "{booking.too_late} The timetable needs {needed.with_noun("slot", "slots")}."
+    )
+  }
+
+  booking.start_afresh(edit db, true)
+  offsets = scheduler.arrange(due)
+  for i, key in due { booking.book(edit db, key, from + offsets[i]) }
+}
+
+export mutation drop(_: Staff, edit db: State, seen: Seen<Plan>) {
+  access.check_not_closed(db)
+  seen.check_unchanged(Plan(db))
+  booking.start_afresh(edit db, false)
 }

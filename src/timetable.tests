@@ -1,7 +1,20 @@
+import calls { Edit, Seen }
 import test_tabs { css }
-import server/scenarios
+import server/scenarios { TestClient }
+import ../share/entries { Entry }
+import ../share/hours { Break, ClockTime, Hours, Slot }
 import ./account { signed_in }
+import ./fair
+import ./judging
 import ./main { play }
+import ./panel
+import ./people
+import ./projects
+import ./scenes {
+  listed, make_timetable, plan_seen, seated, set_hours, status_seen, strike_out, times,
+}
+import ./timetable
+import ./visits { Assignment }
 
 with scenarios
 
@@ -29,5 +42,130 @@ test "a coordinator sets the hours, and is told which are refused" with test_tab
     expect tab.is_visible("Slots of 60 minutes from 13:00, with a break from 14:30 to 16:30.")
     for step in ["Change the hours", "Have a break", "Save"] { tab.click(step) }
     expect tab.is_visible("Slots of 60 minutes from 13:00, with no break.")
+  })
+}
+
+fn at(hour: Int, minute: Int) -> ClockTime { ClockTime { minutes: hour * 60 + minute } }
+
+// Deals a fair at three visits each, and makes its timetable.
+fn timetabled(project_count: Int, judge_count: Int) -> TestClient {
+  admin = signed_in("admin")
+  entered =
+    List.filled_by(project_count, i => Entry { title: "P{i}", students: "Mia", school: "Oak" })
+  _ = admin.send(Server.projects.add_all(entered))
+  for i in 0..judge_count {
+    admin.send(Server.panel.invite("Judge {i + 10}", "judge{i}@example.com", []))
+  }
+
+  _ = admin.send(Server.visits.deal())
+  make_timetable(admin)
+  admin
+}
+
+test "in an even fair nobody is idle, and no project has two judges at once" {
+  (project_count, judge_count, slot_count) = each((3, 3, 3), (60, 18, 10))
+  play(() => {
+    judges = timetabled(project_count, judge_count).send(Server.timetable.get()).judges
+    for judge in judges {
+      expect judge.stops.filter_map(stop => stop.slot).sorted()
+        == List.filled_by(slot_count, i => Slot(i))
+    }
+
+    stops = judges.flat_map(judge => judge.stops)
+    expect Set.of(stops.map(stop => (stop.number, stop.slot))).size == 3 * project_count
+  })
+}
+
+fn with_break(start: ClockTime) -> Hours {
+  Hours { slot_length: 15, pause: Break { start, length: 20 } }
+}
+
+test "changing the hours shifts the times, unless a visit would end after midnight" {
+  play(() => {
+    admin = timetabled(4, 1)
+    order = admin.send(Server.timetable.get()).judges[0].stops.sorted_by(stop => stop.slot else 0)
+    for (chosen, expected) in [
+      (with_break(at(9, 40)), ["9:00", "9:15", "10:00", "10:15"]),
+      (with_break(at(9, 45)), ["9:00", "9:15", "9:30", "10:05"]),
+      (Hours { start: at(23, 20) }, ["23:20", "23:30", "23:40", "23:50"]),
+    ] {
+      set_hours(admin, chosen)
+      for i, stop in order {
+        expect times(admin).has("Judge 10 {stop.number} {expected[i]}")
+      }
+    }
+
+    before = times(admin)
+    late_break = Hours { start: at(23, 20), pause: Break { start: at(23, 50), length: 5 } }
+    for chosen in [Hours { start: at(23, 21) }, late_break] {
+      expect set_hours(admin, chosen) fails e
+        and e.message == "That would end a visit after midnight."
+    }
+
+    expect make_timetable(admin, from: 1) fails e
+      and e.message == "That would end a visit after midnight. The timetable needs 4 slots."
+    expect times(admin) == before
+  })
+}
+
+test "a late Make or Drop doesn't wipe a timetable that it hasn't seen" {
+  play(() => {
+    admin = timetabled(3, 3)
+    stale = plan_seen(admin)
+    make_timetable(admin, from: 2)
+    expect admin.send(Server.timetable.drop(stale)) fails e and e.code == "changed_elsewhere"
+    expect admin.send(Server.timetable.make(stale, 0)) fails e and e.code == "changed_elsewhere"
+    admin.send(Server.timetable.drop(plan_seen(admin)))
+    expect times(admin).is_empty() and not plan_seen(admin).value.is_made
+  })
+}
+
+type Loss =
+  | taken_back
+  | struck_out
+  | stepped_aside
+  | away
+  | disabled
+  | unseated
+  | withdrawn
+  | own_school
+  | moved_school
+  | removed
+
+test "however a visit is taken back, its slot is freed and no other moves" {
+  loss = Loss.all[each(0..Loss.all.size)]
+  play(() => {
+    admin = signed_in("admin")
+    (volcano, kites) = (listed(admin, "Volcano"), listed(admin, "Kites"))
+    (ann, bo) = (seated(admin, "Ann", ["Elm"]), seated(admin, "Bo"))
+    admin.send(Server.panel.invite("Cy", "cy@example.com", []))
+    id = if loss is :withdrawn { people.id_of(admin, "cy") } else { copy ann.id }
+    admin.send(Server.visits.send(volcano, id))
+    admin.send(Server.visits.send(kites, bo.id))
+    admin.send(Server.fair.open_judging(status_seen(admin)))
+    make_timetable(admin)
+    expect times(admin).size == 2
+
+    project = admin.send(Server.projects.get(volcano))
+    visit = Assignment { project_id: volcano, judge_id: id, is_scored: false }
+    moved = Edit.of(project.entry, Entry { ..project.entry, school: "Elm" })
+    match loss {
+      :taken_back => admin.send(Server.visits.take_back(Seen.of(visit)))
+      :struck_out => {
+        ann.score(volcano, 30)
+        strike_out(admin, volcano, id)
+      }
+      :stepped_aside => ann.client.send(Server.judging.step_aside(volcano))
+      :away => admin.send(Server.panel.set_away(id, true))
+      :disabled => admin.send(Server.people.set_disabled(id, true))
+      :unseated => admin.send(Server.panel.remove(id))
+      :withdrawn => admin.send(Server.people.withdraw(id))
+      :own_school => _ = admin.send(Server.panel.set_schools(id, Edit.of(["Elm"], ["Oak"])))
+      :moved_school => _ = admin.send(Server.projects.update(volcano, moved))
+      :removed => admin.send(Server.projects.remove(Seen.of(project)))
+    }
+
+    _ = admin.send(Server.visits.deal())
+    expect times(admin) == ["Bo 2 9:00"]
   })
 }

@@ -57,7 +57,7 @@ export mutation take_back(staff: Staff, edit db: State, edit tx: Tx, seen: Seen<
     Assignment { ..seen.value, is_scored },
     message: "That visit has just been scored.",
   )
-  db.visits.remove(key)
+  db.remove_visit(key)
   if is_scored {
     db.scorecards.remove(key)
     db.exclusions.put(key, :struck_out)
@@ -83,7 +83,7 @@ export mutation even_out(_: Staff, edit db: State) -> Int {
   claim if succeeds { keeps_fixed_visits(old db, db) }
   claim if succeeds { separates_nobody(old db, db) }
   claim if succeeds { keeps_visit_counts(old db, db) }
-  claim identical(db, State { ..old db, visits: db.visits })
+  claim identical(db, State { ..old db, visits: db.visits, slots: db.slots })
 
   access.check_not_closed(db)
   hall = Hall(db)
@@ -104,7 +104,7 @@ fn make_moves(edit db: State, hall: Hall, planned: [Move]) {
     invariant keeps_visit_counts(old db, db)
 
     prove db.visits.has(hall.key(move.project, move.from))
-    db.visits.remove(hall.key(move.project, move.from))
+    db.remove_visit(hall.key(move.project, move.from))
     add(edit db, hall.key(move.project, move.to), if move.is_to_latecomer { :late } else { :dealt })
   }
 }

@@ -86,7 +86,7 @@ view StartOver(status: Status) {
     <hgroup>
       <h2>"The next fair"</h2>
       <p>
-        "Starting over erases the projects, visits and scores. The panel and these settings stay."
+        "Starting over erases the projects, visits, scores and timetable. The panel, the hours and these settings stay."
       </p>
     </hgroup>
     <div><button on.click={start_over()}>"Start a new fair"</button></div>
