@@ -13,7 +13,7 @@
 
 /* On a tablet, the bar has no room for the links' icons or the user's name. */
 .brand { white-space: nowrap }
-@media (48rem <= width < 62rem) {
+@media (48rem <= width < 68rem) {
   .shell > header nav svg, .account-menu .wide-only { display: none }
 }
 

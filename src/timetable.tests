@@ -1,5 +1,5 @@
 import calls { Edit, Seen }
-import test_tabs { css }
+import test_tabs { BrowserTab, css }
 import server/scenarios { TestClient }
 import ../share/entries { Entry }
 import ../share/hours { Break, ClockTime, Hours, Slot }
@@ -48,7 +48,7 @@ test "a coordinator sets the hours, and is told which are refused" with test_tab
 fn at(hour: Int, minute: Int) -> ClockTime { ClockTime { minutes: hour * 60 + minute } }
 
 // Deals a fair at three visits each, and makes its timetable.
-fn timetabled(project_count: Int, judge_count: Int) -> TestClient {
+pub fn timetabled(project_count: Int, judge_count: Int) -> TestClient {
   admin = signed_in("admin")
   entered =
     List.filled_by(project_count, i => Entry { title: "P{i}", students: "Mia", school: "Oak" })
@@ -167,5 +167,79 @@ test "however a visit is taken back, its slot is freed and no other moves" {
 
     _ = admin.send(Server.visits.deal())
     expect times(admin) == ["Bo 2 9:00"]
+  })
+}
+
+// ## Through the page
+
+// The grid's headings, and then its rows, with a bar between the cells.
+pub fn grid(tab: BrowserTab) -> List<Text> {
+  headings = tab.texts(css("thead th"))
+  cells = headings + tab.texts(css("tbody tr > *"))
+  cells.chunks(headings.size).map(row => row.join("|"))
+}
+
+test "a coordinator makes a timetable, and is asked before remaking or dropping it" with test_tabs {
+  play(() => {
+    admin = signed_in("admin")
+    ids = ["A", "B", "C"].map(title => listed(admin, title))
+    (ann, bo) = (seated(admin, "Ann"), seated(admin, "Bo"))
+    for (project, judge) in [(0, ann.id), (2, ann.id), (1, bo.id), (2, bo.id)] {
+      admin.send(Server.visits.send(ids[project], judge))
+    }
+
+    tab = admin.open_tab("/timetable")
+    tab.click("Make the timetable")
+    expect grid(tab)[0] == "Judge|9:00|9:10"
+    expect grid(tab)[1..].join(" ") is "Ann|1|3 Bo|3|2" | "Ann|3|1 Bo|2|3"
+    expect tab.is_visible("The last visit ends at 9:20.")
+
+    tab.type("First slot", "9:30")
+    for step in ["Remake the timetable", "Cancel", "Drop the timetable", "Cancel"] {
+      tab.click(step)
+    }
+
+    expect grid(tab)[0] == "Judge|9:00|9:10"
+    for step in ["Remake the timetable", "Remake it"] { tab.click(step) }
+    expect grid(tab)[0] == "Judge|9:30|9:40" and tab.is_visible("The last visit ends at 9:50.")
+
+    for step in ["Change the hours", "Have a break"] { tab.click(step) }
+    tab.type("Start of the break", "9:45")
+    tab.type("Minutes in the break", "20")
+    tab.click("Save")
+    expect grid(tab)[0] == "Judge|9:30|Break|10:05"
+    expect grid(tab)[1..].join(" ") is "Ann|1||3 Bo|3||2" | "Ann|3||1 Bo|2||3"
+    expect tab.is_visible("The last visit ends at 10:15.")
+
+    for step in ["Drop the timetable", "Drop it"] { tab.click(step) }
+    expect tab.is_visible("There's no timetable, so judges go by project number.")
+  })
+}
+
+test "the page says when an even fair's last visit ends" with test_tabs {
+  (project_count, judge_count, end) = each((3, 3, "9:30"), (60, 18, "10:40"))
+  play(() => {
+    tab = timetabled(project_count, judge_count).open_tab("/timetable")
+    expect tab.is_visible("The last visit ends at {end}.")
+  })
+}
+
+test "forty judges and twenty slots fit on a laptop, and scroll under their headings"
+    with test_tabs {
+  set_time_limit(2m)
+  play(() => {
+    admin = timetabled(266, 40)
+    set_hours(admin, Hours { pause: Break { start: at(10, 30), length: 20 } })
+    tab = admin.open_tab("/timetable")
+    tab.resize(1280, 800)
+    expect tab.count(css("thead th")) == 22 and not tab.overflows_horizontally(css(".timetable"))
+
+    tab.resize(390, 800)
+    expect not tab.overflows_horizontally(css("body"))
+    tab.scroll_by(css(".timetable"), 5000.0, 5000.0)
+    box = tab.bounding_box(css(".timetable"))
+    for target in [css("strong", text: "Judge 49"), css("thead th:last-child")] {
+      expect tab.bounding_box(target).overlaps(box)
+    }
   })
 }

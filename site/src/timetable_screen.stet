@@ -6,6 +6,8 @@ import ../../src/timetable
 import ./hours_dialog { HoursDialog }
 import ./layout { Shell }
 import ./parts { ClosedNotice }
+import ./timetable_controls { MakeForm }
+import ./timetable_grid { TimetableGrid }
 
 view TimetableScreen() at "/timetable" in Shell {
   live shown = await Server.timetable.get()
@@ -18,7 +20,12 @@ view TimetableScreen() at "/timetable" in Shell {
       <hgroup><h1>"Timetable"</h1><p class="hours">{describe(@shown.plan.hours)}</p></hgroup>
       if @may_change { <HoursButton saved={@shown.plan.hours}/> }
     </header>
-    if not @may_change { <ClosedNotice/> }
+    if @may_change { <MakeForm plan={@shown.plan}/> } else { <ClosedNotice/> }
+    if @shown.plan.is_made {
+      <TimetableGrid shown={@shown}/>
+    } else {
+      <p class="empty">"There's no timetable, so judges go by project number."</p>
+    }
   </main>
 }
 
