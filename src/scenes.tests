@@ -11,7 +11,7 @@ import ./panel
 import ./people { invited }
 import ./project_team
 import ./projects
-import ./timetable { Plan }
+import ./timetable { Placement, Plan, Timetable }
 import ./visits { Assignment }
 
 pub data TestJudge { id: Text, client: TestClient }
@@ -59,6 +59,14 @@ pub fn make_timetable(admin: TestClient, from: Slot = 0) {
 
 pub fn set_hours(admin: TestClient, chosen: Hours) {
   _ = admin.send(Server.timetable.save_hours(Edit.of(plan_seen(admin).value.hours, chosen)))
+}
+
+// The call that puts a visit in a slot, from a screen that's up to date.
+pub fn putting(admin: TestClient, project_id: Str, judge_id: Str, slot: Slot) -> ExportCall<()> {
+  Timetable { plan, judges } = admin.send(Server.timetable.get())
+  stops = judges.first_where(it => it.id == judge_id)?.stops else []
+  was = stops.first_where(it => it.project_id == project_id)?.slot
+  Server.timetable.put(Seen.of(Placement { project_id, judge_id, slot: was, plan }), slot)
 }
 
 // Each visit that has a time, as in "Ann 1 9:00", by judge and then project.

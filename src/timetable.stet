@@ -78,3 +78,24 @@ export mutation drop(_: Staff, edit db: State, seen: Seen<Plan>) {
   seen.check_unchanged(Plan(db))
   booking.start_afresh(edit db, false)
 }
+
+// A visit's slot as the coordinator saw it, so that they can't undo a move that they didn't know
+// of.
+pub data Placement { project_id: Text, judge_id: Text, slot: Slot?, plan: Plan }
+
+export mutation put(_: Staff, edit db: State, seen: Seen<Placement>, slot: Slot) {
+  access.check_not_closed(db)
+  check_made(db)
+  key: VisitKey = (seen.value.project_id, seen.value.judge_id)
+  if not db.visits.has(key) { fail calls.invalid("That judge no longer has this project.") }
+  if db.scorecards.has(key) {
+    fail calls.invalid("That visit is scored, so it can't be moved.")
+  }
+
+  seen.check_unchanged(Placement { ..seen.value, slot: db.slots.get(key), plan: Plan(db) })
+  if db.slots.get(key) != slot { booking.book(edit db, key, slot) }
+}
+
+fn check_made(db: State) {
+  if not db.timing.is_made { fail calls.invalid("There's no timetable. Make one first.") }
+}

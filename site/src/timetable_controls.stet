@@ -2,7 +2,8 @@
 import calls
 import widgets/dialog
 import ../../share/hours { Hours, Slot }
-import ../../src/timetable { Plan }
+import ../../src/timetable { JudgeDay, Placement, Plan, Stop }
+import ./parts { DialogButtons }
 
 const stale_slips = "Any slips and sheets that you've printed will be out of date."
 
@@ -44,6 +45,39 @@ pub view MakeForm(plan: Plan) {
       <button type="button" class="ghost end" on.click={drop()}>"Drop the timetable"</button>
     }
   </form>
+}
+
+pub view MoveDialog(judge: JudgeDay, stop: Stop, plan: Plan, on.close) {
+  live decision = calls.deciding_on(Placement {
+    project_id: stop.project_id,
+    judge_id: judge.id,
+    slot: stop.slot,
+    plan,
+  })
+
+  live heading = "{judge.name}'s visit to project {stop.number}"
+
+  <dialog.Dialog aria-label={@heading} on.close={on.close()}>
+    <form
+      on.submit={
+        await Server.timetable.put(@decision.seen, form)
+        await on.close()
+      }
+    >
+      <hgroup>
+        <h2>{@heading}</h2>
+        <p>
+          if stop.slot is some(slot) {
+            "It's at {plan.hours.time_of(slot)}."
+          } else {
+            "It has no time yet."
+          }
+        </p>
+      </hgroup>
+      <label>"New time" <SlotSelect day={plan.hours} name="slot" value={stop.slot else 0}/></label>
+      <DialogButtons accept="Put it there" on.cancel={on.close()}/>
+    </form>
+  </dialog.Dialog>
 }
 
 // If no slot ends by midnight, this still offers the first, so that choosing it gives the reason.

@@ -14,5 +14,6 @@
   background: color-mix(in srgb, var(--primary) 8%, var(--background)); color: var(--primary-text);
   font-size: 0.8125rem; font-weight: 600; font-variant-numeric: tabular-nums;
 }
+button.stop:hover { border-color: var(--primary) }
 .stop :global(svg) { flex: none; width: 0.75rem; height: 0.75rem }
 .scored { border-color: transparent; background: var(--muted); color: var(--muted-foreground) }

@@ -3,11 +3,13 @@ import icons { Icon }
 import extra/data_table
 import ../../share/hours { Hours, Slot, clock }
 import ../../src/timetable { JudgeDay, Stop, Timetable }
+import ./timetable_controls { MoveDialog }
 
-pub view TimetableGrid(shown: Timetable) {
+pub view TimetableGrid(shown: Timetable, may_change: Bool) {
   live stops = shown.judges.flat_map(judge => judge.stops)
   live columns = columns_for(@stops, shown.plan.hours)
   live table = data_table.table(shown.judges, judge => judge.id, @columns, is_paged: false)
+  var moving: (Text, Text)? = none  // a judge's id and a project's
 
   <div class="row summary">
     if @stops.filter_map(stop => stop.slot).max() is some(last) {
@@ -17,6 +19,7 @@ pub view TimetableGrid(shown: Timetable) {
     }
     <small class="muted">
       "Each number is a project's. A tick means that the visit is scored."
+      if may_change { " Choose any other to move it." }
     </small>
   </div>
   <data_table.Table
@@ -32,11 +35,24 @@ pub view TimetableGrid(shown: Timetable) {
         "name" => <strong>{judge.name}</strong>
         "break" => <span class="pause"></span>
         else => <div class="stops">
-          for stop in judge.stops.filter(it => field_of(it) == field) { <StopTile stop={stop}/> }
+          for stop in judge.stops.filter(it => field_of(it) == field) {
+            <StopTile
+              judge={judge.name}
+              stop={stop}
+              may_move={may_change and not stop.is_scored}
+              on.move={@moving = (judge.id, stop.project_id)}
+            />
+          }
         </div>
       }
     }
   </data_table.Table>
+  if may_change
+      and @moving is some((judge_id, project_id))
+      and shown.judges.first_where(it => it.id == judge_id) is some(judge)
+      and judge.stops.first_where(it => it.project_id == project_id) is some(stop) {
+    <MoveDialog judge={judge} stop={stop} plan={shown.plan} on.close={@moving = none}/>
+  }
 }
 
 // Which column a visit goes in.
@@ -81,7 +97,19 @@ fn column(field: Str, label: Str, width: data_table.Width = 48) -> data_table.Co
   data_table.column(field, label, sortable: false, width: width, has_data: false)
 }
 
-view StopTile(stop: Stop) {
+view StopTile(judge: Str, stop: Stop, may_move: Bool, on.move) {
+  if may_move {
+    <button
+      class="stop"
+      title={stop.title}
+      aria-label="Move {judge}'s visit to project {stop.number}"
+      on.click={on.move()}
+    >
+      "{stop.number}"
+    </button>
+    return
+  }
+
   <span class="stop" class.scored={stop.is_scored} title={stop.title}>
     "{stop.number}"
     if stop.is_scored {

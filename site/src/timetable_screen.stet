@@ -22,7 +22,7 @@ view TimetableScreen() at "/timetable" in Shell {
     </header>
     if @may_change { <MakeForm plan={@shown.plan}/> } else { <ClosedNotice/> }
     if @shown.plan.is_made {
-      <TimetableGrid shown={@shown}/>
+      <TimetableGrid shown={@shown} may_change={@may_change}/>
     } else {
       <p class="empty">"There's no timetable, so judges go by project number."</p>
     }

@@ -1,0 +1,109 @@
+// What happens to the timetable on the day.
+import calls { Edit, Seen }
+import tasks
+import test_tabs { css }
+import server/scenarios { TestClient, kill, start }
+import ./account { signed_in }
+import ./fair
+import ./judging
+import ./main { play }
+import ./people { invited }
+import ./scenes {
+  TestJudge, close_fair, listed, make_timetable, plan_seen, putting, seated, set_hours,
+  start_new_fair, status_seen, times,
+}
+import ./timetable { grid }
+import ./visits
+
+with scenarios
+
+// Ann and Bo cross over between two projects, and Cy has no visits. Judging is open.
+pub data Crossover {
+  admin: TestClient,
+  ids: List<Text>,
+  ann: TestJudge,
+  bo: TestJudge,
+  cy: TestJudge,
+}
+
+const crossed: List<Text> = ["Ann 1 9:00", "Ann 2 9:10", "Bo 1 9:10", "Bo 2 9:00"]
+
+pub fn Crossover.arranged() -> Crossover {
+  admin = signed_in("admin")
+  ids = ["Volcano", "Kites"].map(title => listed(admin, title))
+
+  // They join out of alphabetical order, so that going by id isn't going by name.
+  (cy, bo, ann) = (seated(admin, "Cy"), seated(admin, "Bo"), seated(admin, "Ann"))
+  make_timetable(admin)
+  for (project, judge, slot) in [(0, ann.id, 0), (1, ann.id, 1), (1, bo.id, 0), (0, bo.id, 1)] {
+    admin.send(Server.visits.send(ids[project], judge))
+    admin.send(putting(admin, ids[project], judge, slot))
+  }
+
+  admin.send(Server.fair.open_judging(status_seen(admin)))
+  Crossover { admin, ids, ann, bo, cy }
+}
+
+test "a visit can be put in any slot, unless its judge or project is busy then" {
+  play(() => {
+    Crossover { admin, ids, ann, bo, cy } = Crossover.arranged()
+    admin.send(Server.visits.send(ids[0], cy.id))
+    expect admin.send(putting(admin, ids[0], cy.id, 1)) fails e
+      and e.message == "At 9:10, Bo is at project 1."
+    expect admin.send(putting(admin, ids[1], ann.id, 0)) fails e
+      and e.message == "At 9:00, Ann is at project 1, and Bo is at project 2."
+    expect admin.send(putting(admin, ids[1], ann.id, 90)) fails e and e.message == too_late
+    expect admin.send(putting(admin, ids[1], cy.id, 5)) fails e
+      and e.message == "That judge no longer has this project."
+    admin.send(putting(admin, ids[1], ann.id, 1))
+    expect times(admin) == crossed
+
+    bo.client.send(Server.judging.step_aside(ids[0]))
+    admin.send(putting(admin, ids[0], cy.id, 1))
+    stale = putting(admin, ids[1], ann.id, 2)
+    admin.send(putting(admin, ids[1], ann.id, 89))
+    expect admin.send(stale) fails e and e.code == "changed_elsewhere"
+    expect times(admin) == ["Ann 1 9:00", "Ann 2 23:50", "Bo 2 9:00", "Cy 1 9:10"]
+
+    admin.send(Server.timetable.drop(plan_seen(admin)))
+    expect admin.send(putting(admin, ids[0], ann.id, 0)) fails e
+      and e.message == "There's no timetable. Make one first."
+  })
+}
+
+test "if two coordinators at once put Ann's two visits at 9:40, just one is saved" {
+  play(() => {
+    Crossover { admin, ids, ann, .. } = Crossover.arranged()
+    both = [copy admin, invited("cora", :coordinator).0]
+    puts = ids.map(id => putting(admin, id, ann.id, 4))
+    simulate(only: [], () => {
+      statuses = tasks.map_index(2, i => both[i].post_call(puts[i]).status())
+      expect statuses.sorted() == [200, 400]
+      expect times(admin)[..2].map(line => line.ends_with("9:40")) == statuses.map(it => it == 200)
+    })
+  })
+}
+
+test "a visit is moved from the grid, which says who is in the way" with test_tabs {
+  play(() => {
+    Crossover { admin, ids, ann, cy, .. } = Crossover.arranged()
+    admin.send(Server.visits.send(ids[0], cy.id))
+    ann.score(ids[1], 37)
+    tab = admin.open_tab("/timetable")
+    expect grid(tab) == ["Judge|No time yet|9:00|9:10", "Ann||1|2 scored", "Bo||2|1", "Cy|1||"]
+    expect not tab.is_visible("Move Ann's visit to project 2")
+
+    tab.click("Move Cy's visit to project 1")
+    tab.type("New time", "9:10")
+    tab.click("Put it there")
+    expect tab.has_text(css("dialog"), "At 9:10, Bo is at project 1.")
+    tab.type("New time", "9:30")
+    tab.click("Put it there")
+    expect grid(tab) == ["Judge|9:00|9:10|9:20|9:30", "Ann|1|2 scored||", "Bo|2|1||", "Cy||||1"]
+    expect tab.is_visible("The last visit ends at 9:40.")
+
+    close_fair(admin)
+    tab.reload()
+    expect grid(tab).size == 4 and tab.count(css("main button")) == 0
+  })
+}
