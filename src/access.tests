@@ -6,11 +6,13 @@ import ../share/entries { Entry }
 import ../share/rubric { Scorecard }
 import ../share/settings { Settings }
 import ./account { joined, signed_in }
+import ./booking { Crossover }
 import ./judging
 import ./main { play }
 import ./people { id_of, invited }
 import ./scenes {
-  NarrowWin, card_of, close_fair, listed, open_fair, reopen_fair, scoring, seated, status_seen,
+  NarrowWin, card_of, close_fair, listed, open_fair, putting, reopen_fair, scoring, seated,
+  status_seen,
 }
 import ./panel
 import ./projects { ProjectRow }
@@ -112,6 +114,21 @@ test "only a coordinator can tell what was changed after a reopening" with scena
     )
 
     close_fair(admin)
+  })
+}
+
+test "a judge can't tell when another is due" with scenarios {
+  set_time_limit(5m)
+  two_worlds.run(play, worlds => {
+    Crossover { admin, ids, ann, bo, .. } = Crossover.arranged()
+    _ = worlds.secretly_either(
+      owner: admin,
+      outsiders: [copy bo.client, anonymous()],
+      () => admin.post_call(putting(admin, ids[0], ann.id, 3)),
+      () => admin.post_call(putting(admin, ids[0], ann.id, 4)),
+    )
+
+    bo.score(ids[0], 30)
   })
 }
 

@@ -1,15 +1,15 @@
 // What happens to the timetable on the day.
 import calls { Edit, Seen }
 import tasks
-import test_tabs { css }
-import server/scenarios { TestClient, kill, start }
+import test_tabs { BrowserTab, css }
+import server/scenarios { TestClient, kill, start, wait }
 import ./account { signed_in }
 import ./fair
 import ./judging
 import ./main { play }
 import ./people { invited }
 import ./scenes {
-  TestJudge, close_fair, listed, make_timetable, plan_seen, putting, seated, set_hours,
+  TestJudge, close_fair, listed, make_timetable, plan_seen, putting, reopen_fair, seated, set_hours,
   start_new_fair, status_seen, times,
 }
 import ./timetable { grid }
@@ -105,5 +105,29 @@ test "a visit is moved from the grid, which says who is in the way" with test_ta
     close_fair(admin)
     tab.reload()
     expect grid(tab).size == 4 and tab.count(css("main button")) == 0
+  })
+}
+
+// The numbers and times of a judge's visits to make, as their page shows them.
+pub fn to_visit(judge: TestJudge) -> Text {
+  judge.client.open_tab("/").texts(css(".waiting .table-number, .waiting .time")).join(" ")
+}
+
+test "a judge's list goes by time and then by number, or just by number with no timetable"
+    with test_tabs {
+  play(() => {
+    Crossover { admin, ids, ann, bo, .. } = Crossover.arranged()
+    later = ["Slime", "Worms", "Magnets"].map(title => listed(admin, title))
+    for id in later.reversed() { admin.send(Server.visits.send(id, bo.id)) }
+    admin.send(putting(admin, later[1], bo.id, 6))
+    expect to_visit(bo) == "2 9:00 1 9:10 4 10:00 3 No time yet 5 No time yet"
+
+    // Ann scores out of order.
+    ann.score(ids[1], 30)
+    expect to_visit(ann) == "1 9:00"
+    expect to_visit(bo) == "2 9:00 1 9:10 4 10:00 3 No time yet 5 No time yet"
+
+    admin.send(Server.timetable.drop(plan_seen(admin)))
+    expect to_visit(bo) == "1 2 3 4 5"
   })
 }

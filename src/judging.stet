@@ -7,12 +7,13 @@ import ../share/rubric { Scorecard }
 import ./access
 import ./state { Project, Score, State, VisitKey }
 
-pub data MyVisit { key project_id: Text, number: Int, entry: Entry, card: Scorecard? }
+// `time` is in minutes after midnight.
+pub data MyVisit { key project_id: Text, number: Int, entry: Entry, card: Scorecard?, time: Int? }
 
 pub type Seat = volunteer | away | seated
 
 // A judge's visits, in the order of their projects' numbers.
-pub data Round { seat: Seat, visits: List<MyVisit> }
+pub data Round { seat: Seat, visits: List<MyVisit>, has_timetable: Bool = false }
 
 fn MyVisit.new(db: State, user: User, project_id: Str, project: Project) -> MyVisit {
   MyVisit {
@@ -20,6 +21,7 @@ fn MyVisit.new(db: State, user: User, project_id: Str, project: Project) -> MyVi
     number: project.number,
     entry: project.entry,
     card: access.own_scorecard(db, user, project_id),
+    time: db.slots.get((project_id, user.id)).map(slot => db.timing.hours.start_of(slot)),
   }
 }
 
@@ -32,6 +34,7 @@ export query my_round(user: User, db: State) -> Round {
     seat: if judge.is_away { :away } else { :seated },
     visits: access.assigned_projects(db, user)
       .map(((id, project)) => MyVisit(db, user, id, project)),
+    has_timetable: db.timing.is_made,
   }
 }
 
@@ -103,4 +106,8 @@ spec fn is_assigned(db: State, key: VisitKey) -> Bool {
 spec fn MyVisit.is_for(self, judge_id: Str, db: State) -> Bool {
   db.visits.has((@project_id, judge_id))
     and db.projects.row(@project_id) == Project { number: @number, entry: @entry }
+    and match db.slots.row((@project_id, judge_id)) {
+      none => @time is none
+      some(slot) => @time == db.timing.hours.start_of(slot)
+    }
 }

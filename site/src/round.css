@@ -10,3 +10,5 @@ a > div { flex: 1 }
 
 .total { color: var(--muted-foreground); white-space: nowrap; font-variant-numeric: tabular-nums }
 .total b { color: var(--foreground); font-size: 1.2rem }
+.time { white-space: nowrap; font-variant-numeric: tabular-nums }
+b.time { font-size: 1.2rem }
