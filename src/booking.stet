@@ -23,6 +23,16 @@ fn why_busy(db: State, key: VisitKey, slot: Slot) -> Text {
   "At {db.timing.hours.time_of(slot)}, {meetings.join(", and ")}."
 }
 
+// A visit that evening out has moved, and the slot that it had.
+pub data Handover { to: VisitKey, slot: Slot? }
+
+// This comes after all the moves, since a judge may take one visit and give up another in its slot.
+pub fn keep_slots(edit db: State, handovers: [Handover]) {
+  for moved in handovers {
+    if moved.slot is some(slot) and db.is_free(moved.to, slot) { book(edit db, moved.to, slot) }
+  }
+}
+
 // Wipes all times, as a timetable is made or dropped.
 pub fn start_afresh(edit db: State, is_made: Bool) {
   db.slots.clear()

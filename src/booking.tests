@@ -3,6 +3,7 @@ import calls { Edit, Seen }
 import tasks
 import test_tabs { BrowserTab, css }
 import server/scenarios { TestClient, kill, start, wait }
+import ../share/settings { Settings }
 import ./account { signed_in }
 import ./fair
 import ./judging
@@ -12,7 +13,7 @@ import ./scenes {
   TestJudge, close_fair, listed, make_timetable, plan_seen, putting, reopen_fair, seated, set_hours,
   start_new_fair, status_seen, times,
 }
-import ./timetable { grid }
+import ./timetable { Stop, grid }
 import ./visits
 
 with scenarios
@@ -130,4 +131,38 @@ test "a judge's list goes by time and then by number, or just by number with no 
     admin.send(Server.timetable.drop(plan_seen(admin)))
     expect to_visit(bo) == "1 2 3 4 5"
   })
+}
+
+// Evening out gives Cy one visit from each. Between them, these layouts put any such two in the
+// same slot and in different ones.
+test "a visit that evening out moves keeps its slot, unless its new judge is busy then" {
+  play(() => {
+    admin = signed_in("admin")
+    _ = admin.send(Server.fair.save_settings(Edit.of(Settings {}, Settings { visits_each: 2 })))
+    ids = ["A", "B", "C"].map(title => listed(admin, title))
+    (ann, bo) = (seated(admin, "Ann"), seated(admin, "Bo"))
+    _ = admin.send(Server.visits.deal())
+    make_timetable(admin, from: 10)
+    shift = each(1, 2)
+    for i, id in ids {
+      admin.send(putting(admin, id, ann.id, i))
+      admin.send(putting(admin, id, bo.id, (i + shift) % 3))
+    }
+
+    before = stops_by_judge(admin)
+    _ = seated(admin, "Cy")
+    expect admin.send(Server.visits.even_out()) == 2
+    after = stops_by_judge(admin)
+    kept = after[0] + after[1]
+    expect kept.size == 4 and [0, 1].all(i => after[i].all(stop => before[i].has(stop)))
+
+    given = (before[0] + before[1]).filter(stop => not kept.has(stop))
+    timed = after[2].filter(stop => stop.slot is not none)
+    expect after[2].size == 2 and timed.all(stop => given.has(stop))
+    expect timed.size == if given[0].slot == given[1].slot { 1 } else { 2 }
+  })
+}
+
+fn stops_by_judge(admin: TestClient) -> List<List<Stop>> {
+  admin.send(Server.timetable.get()).judges.map(judge => judge.stops)
 }

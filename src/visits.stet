@@ -5,6 +5,7 @@ import ../share/schools
 import ./access
 import ./account
 import ./amendments
+import ./booking { Handover }
 import ./dealer { Hindrance }
 import ./halls { Hall }
 import ./moves { Move }
@@ -88,7 +89,13 @@ export mutation even_out(_: Staff, edit db: State) -> Int {
   access.check_not_closed(db)
   hall = Hall(db)
   planned = dealer.even_out(hall.teams, hall.judge_ids.size)
+  handovers = planned.map(move => Handover {
+    to: hall.key(move.project, move.to),
+    slot: db.slots.get(hall.key(move.project, move.from)),
+  })
+
   make_moves(edit db, hall, planned)
+  booking.keep_slots(edit db, handovers)
   proof halls.saved_moves_are_harmless(hall, planned, old db, db)
   planned.size
 }
