@@ -2,13 +2,17 @@
 import calls { Edit, Seen }
 import tasks
 import test_tabs { BrowserTab, css }
-import server/scenarios { TestClient, kill, start, wait }
+import server/scenarios { Reply, TestClient, kill, start, wait }
+import ../share/hours { ClockTime, Hours }
 import ../share/settings { Settings }
 import ./account { signed_in }
 import ./fair
 import ./judging
 import ./main { play }
+import ./overview
 import ./people { invited }
+import ./panel
+import ./results { SmallFair }
 import ./scenes {
   TestJudge, close_fair, listed, make_timetable, plan_seen, putting, reopen_fair, seated, set_hours,
   start_new_fair, status_seen, times,
@@ -160,9 +164,112 @@ test "a visit that evening out moves keeps its slot, unless its new judge is bus
     timed = after[2].filter(stop => stop.slot is not none)
     expect after[2].size == 2 and timed.all(stop => given.has(stop))
     expect timed.size == if given[0].slot == given[1].slot { 1 } else { 2 }
+    expect admin.send(Server.overview.get()).untimed == 2 - timed.size
   })
 }
 
 fn stops_by_judge(admin: TestClient) -> List<List<Stop>> {
   admin.send(Server.timetable.get()).judges.map(judge => judge.stops)
+}
+
+test "the overview counts the visits with no time, and times them without moving the others"
+    with test_tabs {
+  play(() => {
+    Crossover { admin, ids, ann, bo, cy } = Crossover.arranged()
+    slime = listed(admin, "Slime")
+    for judge in [ann.id, bo.id, cy.id] { admin.send(Server.visits.send(slime, judge)) }
+    admin.send(Server.visits.send(ids[0], cy.id))
+    tab = admin.open_tab("/")
+    expect tab.is_visible("4 visits have no time yet")
+    expect to_visit(ann) == "1 9:00 2 9:10 3 No time yet"
+
+    tab.type("Earliest slot", "9:10")
+    tab.click("Time the rest")
+    expect tab.is_visible("Timed 4 visits.") and not tab.is_visible("Time the rest")
+    expect times(admin).filter(line => not crossed.has(line))
+      == ["Ann 3 9:20", "Bo 3 9:30", "Cy 1 9:20", "Cy 3 9:10"]
+    expect times(admin).size == 8 and to_visit(cy) == "3 9:10 1 9:20"
+    tab.click("Timetable")
+    expect tab.is_visible("The last visit ends at 9:40.")
+  })
+}
+
+test "if one of the rest would end after midnight, none is timed" {
+  play(() => {
+    Crossover { admin, ids, cy, .. } = Crossover.arranged()
+    for id in ids { admin.send(Server.visits.send(id, cy.id)) }
+    expect admin.send(Server.timetable.time_rest(plan_seen(admin), 89)) fails e
+      and e.message == too_late
+    expect times(admin) == crossed
+    expect admin.send(Server.timetable.time_rest(plan_seen(admin), 88)) == 2
+  })
+}
+
+test "a timetable lasts through scoring, closing and a restart, and a new fair keeps just its hours" {
+  play(() => {
+    Crossover { admin, ids, ann, bo, .. } = Crossover.arranged()
+    round = bo.client.send(Server.judging.my_round())
+    ann.score(ids[1], 30)
+    expect times(admin) == crossed and bo.client.send(Server.judging.my_round()) == round
+    expect admin.send(putting(admin, ids[1], ann.id, 5)) fails e
+      and e.message == "That visit is scored, so it can't be moved."
+
+    make_timetable(admin, from: 3)
+    expect times(admin).join(", ") is "Ann 1 9:30, Bo 1 9:40, Bo 2 9:30"
+      | "Ann 1 9:40, Bo 1 9:30, Bo 2 9:40"
+    expect admin.send(Server.overview.get()).untimed == 0
+
+    shifted = times(admin).map(line => line.replace("9:30", "9:00").replace("9:40", "9:10"))
+    early = Hours { start: ClockTime { minutes: 8 * 60 + 30 } }
+    set_hours(admin, early)
+    close_fair(admin)
+    kill()
+    start([])
+    for reply in try_each_change(admin, admin, ids[0], ann.id) {
+      expect reply.contains("Judging is closed.")
+    }
+
+    expect times(admin) == shifted
+
+    start_new_fair(admin)
+    plan = plan_seen(admin).value
+    expect plan.hours == early and not plan.is_made
+  })
+}
+
+// Has `caller` make each call that changes the timetable, as if from the coordinator's screen.
+fn try_each_change(
+  caller: TestClient,
+  admin: TestClient,
+  project_id: Str,
+  judge_id: Str,
+) -> List<Reply> {
+  [
+    caller.post_call(Server.timetable.make(plan_seen(admin), 1)),
+    caller.post_call(Server.timetable.time_rest(plan_seen(admin), 0)),
+    caller.post_call(putting(admin, project_id, judge_id, 7)),
+    caller.post_call(Server.timetable.save_hours(Edit.of(plan_seen(admin).value.hours, Hours {
+      slot_length: 20,
+    }))),
+    caller.post_call(Server.timetable.drop(plan_seen(admin))),
+  ]
+}
+
+test "work on the timetable after a reopening leaves the results as they were, and adds no line" {
+  play(() => {
+    SmallFair { admin, ids, judges } = SmallFair.judged()
+    close_fair(admin)
+    reopen_fair(admin)
+    close_fair(admin)
+    (shown, teams) = (admin.send(Server.results.get("")), admin.send(Server.panel.list()))
+    reopen_fair(admin)
+    for reply in try_each_change(admin, admin, ids[4], judges[1].id) {
+      expect reply.status() == 200
+    }
+
+    make_timetable(admin)
+    close_fair(admin)
+    expect admin.send(Server.results.get("")) == shown and shown?.amendments.size == 0
+    expect admin.send(Server.panel.list()) == teams
+  })
 }

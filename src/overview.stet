@@ -6,6 +6,7 @@ import ./lookalikes { Lookalike }
 import ./panel { JudgeRow }
 import ./projects { ProjectRow }
 import ./state { State }
+import ./timetable { Plan }
 
 pub data Overview {
   settings: Settings,
@@ -14,6 +15,8 @@ pub data Overview {
   // The judges whom the assigned visits don't link to the largest circle.
   unlinked: List<Text>,
   lookalikes: List<Lookalike>,
+  plan: Plan,
+  untimed: Int,  // how many unscored visits have no time yet
 }
 
 export query get(staff: Staff, db: State) -> Overview {
@@ -23,6 +26,8 @@ export query get(staff: Staff, db: State) -> Overview {
     projects: projects.rows(staff, db),
     unlinked: unlinked_names(db, judges.filter(judge => judge.assigned > 0)),
     lookalikes: lookalikes.visited(staff, db),
+    plan: Plan(db),
+    untimed: timetable.untimed(db).size,
     judges,
   }
 }

@@ -1,9 +1,11 @@
 // How the coordinator sets the timetable, and sees it.
 import calls { Edit, Seen }
 import fields
+import text_search
 import server/backend { Staff }
 import ../share/hours { Hours, Slot }
 import ./access
+import ./account
 import ./booking
 import ./panel
 import ./scheduler
@@ -77,6 +79,30 @@ export mutation drop(_: Staff, edit db: State, seen: Seen<Plan>) {
   access.check_not_closed(db)
   seen.check_unchanged(Plan(db))
   booking.start_afresh(edit db, false)
+}
+
+// The unscored visits that have no time yet. With no timetable, none is waiting for one.
+pub fn untimed(db: State) -> List<VisitKey> {
+  if not db.timing.is_made { return [] }
+  db.visits.all().keys().filter(key => not db.slots.has(key) and not db.scorecards.has(key))
+}
+
+// Returns how many visits it gave a time.
+export mutation time_rest(_: Staff, edit db: State, seen: Seen<Plan>, from: Slot) -> Int {
+  access.check_not_closed(db)
+  check_made(db)
+  seen.check_unchanged(Plan(db))
+  waiting = untimed(db).sorted_by(key => {
+    (db.listed_project(key.0).number, text_search.fold(account.name_of(db, key.1)))
+  })
+
+  for key in waiting {
+    var slot: Int = from
+    while not db.is_free(key, slot) { slot += 1 }
+    booking.book(edit db, key, slot)
+  }
+
+  waiting.size
 }
 
 // A visit's slot as the coordinator saw it, so that they can't undo a move that they didn't know

@@ -6,5 +6,5 @@ li {
   border: 1px solid color-mix(in srgb, #e0a82e 45%, transparent); border-radius: var(--radius);
   background: color-mix(in srgb, #e0a82e 9%, var(--background));
 }
-li :is(button, .button) { border: 1px solid var(--input); background: var(--background) }
+li :global(:is(button, .button)) { border: 1px solid var(--input); background: var(--background) }
 li > div { flex: 1 1 16rem }

@@ -6,8 +6,10 @@ import ../../src/overview { Overview }
 import ../../src/panel { JudgeRow }
 import ../../src/people
 import ../../src/projects { ProjectRow }
+import ../../src/timetable { Plan }
 import ../../src/visits
-import ./wording { project_numbers }
+import ./timetable_controls { TimeRestForm }
+import ./wording { no_time_yet, project_numbers }
 
 pub view NextSteps(now: Overview) {
   live short = now.projects.filter(project => project.assigned < now.settings.visits_each)
@@ -40,6 +42,7 @@ pub view NextSteps(now: Overview) {
       </Step>
     }
     <EvenOutStep present={@present}/>
+    if now.untimed > 0 { <TimeRestStep untimed={now.untimed} plan={now.plan}/> }
     if not now.unlinked.is_empty() {
       <Step
         title="Some judges can't be compared with the rest"
@@ -73,6 +76,15 @@ pub view LookalikeWarning(visited: List<Lookalike>) {
 
 view Step(title: Str, detail: Str, children: view()) {
   <li><div><strong>{title}</strong><p class="muted">{detail}</p></div>children()</li>
+}
+
+view TimeRestStep(untimed: Int, plan: Plan) {
+  <Step
+    title={no_time_yet(untimed)}
+    detail="Each gets the earliest slot in which its judge and project are free. No other visit moves."
+  >
+    <TimeRestForm plan={plan}/>
+  </Step>
 }
 
 view DealStep(short: List<ProjectRow>, visits_each: Int) {

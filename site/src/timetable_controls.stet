@@ -1,6 +1,7 @@
 // The buttons that give visits their times, and take them away.
 import calls
 import widgets/dialog
+import widgets/toasts
 import ../../share/hours { Hours, Slot }
 import ../../src/timetable { JudgeDay, Placement, Plan, Stop }
 import ./parts { DialogButtons }
@@ -44,6 +45,21 @@ pub view MakeForm(plan: Plan) {
     if plan.is_made {
       <button type="button" class="ghost end" on.click={drop()}>"Drop the timetable"</button>
     }
+  </form>
+}
+
+pub view TimeRestForm(plan: Plan) {
+  live decision = calls.deciding_on(plan)
+
+  <form
+    class="row slot-form"
+    on.submit={
+      timed = await Server.timetable.time_rest(@decision.seen, form)
+      toasts.show("Timed {timed.with_noun("visit", "visits")}.", kind: :success)
+    }
+  >
+    <button>"Time the rest"</button>
+    <label>"from" <SlotSelect day={plan.hours} name="from" aria-label="Earliest slot"/></label>
   </form>
 }
 

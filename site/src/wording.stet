@@ -25,6 +25,10 @@ pub fn closeness(call: CloseCall) -> Text {
   "{call.lead.abs()} {side} project {call.rival_number}"
 }
 
+pub fn no_time_yet(count: Int) -> Text {
+  "{count.with_noun("visit has", "visits have")} no time yet"
+}
+
 const most_numbers = 12
 
 pub fn project_numbers(numbers: [Int]) -> Text {
