@@ -9,7 +9,7 @@ import ./account
 import ./booking
 import ./panel
 import ./scheduler
-import ./state { State, VisitKey }
+import ./state { Project, State, VisitKey }
 
 // What a coordinator's choice of a slot depends on.
 pub data Plan { hours: Hours, is_made: Bool, revision: Int }
@@ -47,6 +47,29 @@ export query get(staff: Staff, db: State) -> Timetable {
       name: judge.name,
       stops: db.visits_by(judge.id).map(key => Stop(db, key)),
     }),
+  }
+}
+
+// What's left on a project's table. Students read it, so it says nothing of who is coming.
+pub data Slip { key number: Int, title: Text, students: Text, slots: List<Slot>, untimed: Int }
+
+fn Slip.new(db: State, id: Str, project: Project) -> Slip {
+  stops = db.visits_to(id).map(key => Stop(db, key))
+  Slip {
+    number: project.number,
+    title: project.entry.title,
+    students: project.entry.students,
+    slots: stops.filter_map(stop => stop.slot).sorted(),
+    untimed: stops.count(stop => stop.slot is none and not stop.is_scored),
+  }
+}
+
+pub data Slips { plan: Plan, slips: List<Slip> }
+
+export query slips(_: Staff, db: State) -> Slips {
+  Slips {
+    plan: Plan(db),
+    slips: db.projects.all().to_list().map(((id, project)) => Slip(db, id, project)),
   }
 }
 

@@ -7,6 +7,7 @@ import ./breakdown_screen
 import ./home_screen
 import ./judges_screen
 import ./people_screen
+import ./printouts
 import ./project_screen
 import ./projects_screen
 import ./reset_screens

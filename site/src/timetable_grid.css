@@ -6,6 +6,7 @@
 .timetable :global(:is(th, td):not(:first-child)) { padding: 0.25rem 0.125rem; text-align: center }
 .timetable :global(td:has(.pause)) { background: var(--muted) }
 
+.name { white-space: normal; overflow-wrap: anywhere }
 .stops { display: flex; flex-wrap: wrap; justify-content: center; gap: 0.25rem }
 .stop {
   display: inline-flex; align-items: center; justify-content: center; gap: 0.1rem;
@@ -16,4 +17,5 @@
 }
 button.stop:hover { border-color: var(--primary) }
 .stop :global(svg) { flex: none; width: 0.75rem; height: 0.75rem }
+.untimed { border: 1.5px dashed #e0a82e; background: color-mix(in srgb, #e0a82e 12%, var(--background)); color: inherit }
 .scored { border-color: transparent; background: var(--muted); color: var(--muted-foreground) }

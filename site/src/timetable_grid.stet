@@ -32,7 +32,7 @@ pub view TimetableGrid(shown: Timetable, may_change: Bool) {
   >
     view cell(judge, field) {
       match field {
-        "name" => <strong>{judge.name}</strong>
+        "name" => <strong class="name">{judge.name}</strong>
         "break" => <span class="pause"></span>
         else => <div class="stops">
           for stop in judge.stops.filter(it => field_of(it) == field) {
@@ -101,6 +101,7 @@ view StopTile(judge: Str, stop: Stop, may_move: Bool, on.move) {
   if may_move {
     <button
       class="stop"
+      class.untimed={stop.slot is none}
       title={stop.title}
       aria-label="Move {judge}'s visit to project {stop.number}"
       on.click={on.move()}
@@ -110,7 +111,12 @@ view StopTile(judge: Str, stop: Stop, may_move: Bool, on.move) {
     return
   }
 
-  <span class="stop" class.scored={stop.is_scored} title={stop.title}>
+  <span
+    class="stop"
+    class.scored={stop.is_scored}
+    class.untimed={field_of(stop) == "untimed"}
+    title={stop.title}
+  >
     "{stop.number}"
     if stop.is_scored {
       <Icon name={icons.check}/><span class="sr-only">" scored"</span>

@@ -18,7 +18,15 @@ view TimetableScreen() at "/timetable" in Shell {
   <main class="flow">
     <header>
       <hgroup><h1>"Timetable"</h1><p class="hours">{describe(@shown.plan.hours)}</p></hgroup>
-      if @may_change { <HoursButton saved={@shown.plan.hours}/> }
+      <div class="row screen-only">
+        if @may_change { <HoursButton saved={@shown.plan.hours}/> }
+        if @shown.plan.is_made {
+          <a class="button" href="/timetable/sheets">
+            <Icon name={icons.printer}/>"Judges' sheets"
+          </a>
+          <a class="button" href="/timetable/slips"><Icon name={icons.printer}/>"Table slips"</a>
+        }
+      </div>
     </header>
     if @may_change { <MakeForm plan={@shown.plan}/> } else { <ClosedNotice/> }
     if @shown.plan.is_made {
@@ -38,7 +46,7 @@ fn describe(day: Hours) -> Text {
 view HoursButton(saved: Hours) {
   var is_editing = false
 
-  <button class="screen-only" on.click={@is_editing = true}>
+  <button on.click={@is_editing = true}>
     <Icon name={icons.clock}/>"Change the hours"
   </button>
   if @is_editing {
