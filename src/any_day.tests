@@ -2,15 +2,21 @@
 import calls { Edit, Seen }
 import server/scenarios { TestClient, kill, start }
 import ../share/entries { School }
+import ../share/hours { ClockTime, Hours, SlotLength }
 import ../share/settings { Points, Settings }
 import ./account { signed_in }
 import ./amendments { Amendment }
 import ./fair
 import ./judging
 import ./main { play }
+import ./overview
 import ./panel
 import ./results
-import ./scenes { TestJudge, card_of, close_fair, listed, open_fair, seated, status_seen }
+import ./scenes {
+  TestJudge, card_of, close_fair, listed, open_fair, plan_seen, putting, seated, set_hours,
+  status_seen,
+}
+import ./timetable
 import ./visits { Assignment }
 
 // There are three judges, and three projects that are each from a school of their own. A project
@@ -33,7 +39,12 @@ type Deed =
   | reopen
   | crash
 
-data Step { deed: Deed, judge: OneOfThree, project: OneOfThree }
+// Work on the timetable. The day starts at 23:00, so there are six slots, or four if they're long.
+type Chosen = Int where 0 <= it <= 6
+type Chore = make(Chosen) | drop | time_rest(Chosen) | put(Chosen) | lengthen(Bool)
+
+// The chore is done after the deed.
+data Step { deed: Deed, judge: OneOfThree, project: OneOfThree, chore: Chore? = none }
 
 // ## The model
 
@@ -98,6 +109,68 @@ fn Cell.total(self) -> Int? {
   if self is :scored(total) { total } else { none }
 }
 
+// A visit is its project and its judge.
+type Pair = (Int, Int)
+
+data PlainTimetable {
+  slots: Map<Pair, Int> = Map(),
+  is_made: Bool = false,
+  length: SlotLength = 10,
+}
+
+fn PlainFair.due(self) -> List<Pair> {
+  List
+    .filled_by(9, i => (i / 3, i % 3))
+    .filter(((project, judge)) => @judges[judge].cells[project] is :due)
+}
+
+fn PlainTimetable.is_possible(self) -> Bool {
+  @slots.all(
+    (a, slot) => (slot + 1) * @length <= 60
+      and @slots.all((b, other) => { a == b or slot != other or (a.0 != b.0 and a.1 != b.1) })
+  )
+}
+
+fn PlainTimetable.is_busy(self, visit: Pair, slot: Int) -> Bool {
+  @slots.any((other, its) => its == slot and (other.0 == visit.0 or other.1 == visit.1))
+}
+
+// Returns none if the chore is refused. Any tight arrangement will do for a new timetable, so this
+// checks and adopts the one that's `proposed`.
+fn PlainTimetable.after(
+  self,
+  chore: Chore,
+  visit: Pair,
+  day: PlainFair,
+  proposed: Map<Pair, Int>,
+) -> PlainTimetable? {
+  if day.is_closed { return none }
+  due = day.due()
+  var next = copy self
+  match chore {
+    :make(from) => {
+      busiest =
+        [0, 1, 2].map(i => max(due.count(it => it.0 == i), due.count(it => it.1 == i))).max() else 0
+      if busiest > 0 and (from + busiest) * @length > 60 { return none }
+      expect proposed.keys().sorted() == due
+      expect proposed.all((_, slot) => from <= slot < from + busiest)
+      next = PlainTimetable { slots: proposed, is_made: true, length: @length }
+    }
+    :drop => next = PlainTimetable { length: @length }
+    :lengthen(is_long) => next.length = if is_long { 15 } else { 10 }
+    :time_rest(_) | :put(_) if not @is_made => return none
+    :time_rest(from) => for waiting in due.filter(it => not @slots.has(it)) {
+      var slot: Int = from
+      while next.is_busy(waiting, slot) { slot += 1 }
+      next.slots[waiting] = slot
+    }
+    :put(slot) if due.has(visit) => next.slots[visit] = slot
+    :put(_) => return none
+  }
+
+  if next.is_possible() { next } else { none }
+}
+
 // ## The server
 
 data RealFair { admin: TestClient, ids: List<Text>, judges: List<TestJudge> }
@@ -134,6 +207,39 @@ fn RealFair.take_step(self, step: Step, shown: PlainJudge) -> Int {
   reply.status()
 }
 
+fn late_hours(slot_length: SlotLength) -> Hours {
+  Hours { start: ClockTime { minutes: 23 * 60 }, slot_length }
+}
+
+fn RealFair.do_chore(self, chore: Chore, step: Step) -> Int {
+  seen = plan_seen(@admin)
+  reply = match chore {
+    :make(from) => @admin.post_call(Server.timetable.make(seen, from))
+    :drop => @admin.post_call(Server.timetable.drop(seen))
+    :time_rest(from) => @admin.post_call(Server.timetable.time_rest(seen, from))
+    :put(slot) =>
+      @admin.post_call(putting(@admin, @ids[step.project], @judges[step.judge].id, slot))
+    :lengthen(is_long) => @admin.post_call(
+      Server.timetable.save_hours(
+        Edit.of(seen.value.hours, late_hours(if is_long { 15 } else { 10 }))
+      )
+    )
+  }
+
+  reply.status()
+}
+
+fn RealFair.slots(self) -> Map<Pair, Int> {
+  var found = Map<Pair, Int>()
+  for i, judge in @admin.send(Server.timetable.get()).judges {
+    for stop in judge.stops {
+      if stop.slot is some(slot) { found[(stop.number - 1, i)] = slot }
+    }
+  }
+
+  found
+}
+
 // ## Comparing them
 
 fn take_step_in_both(real: RealFair, edit plain: PlainFair, step: Step) {
@@ -144,13 +250,35 @@ fn take_step_in_both(real: RealFair, edit plain: PlainFair, step: Step) {
   expect status == if is_allowed { 200 } else { refusal }
 }
 
-fn compare_rounds(real: RealFair, plain: PlainFair) {
+fn do_chore_in_both(real: RealFair, plain: PlainFair, edit timing: PlainTimetable, step: Step) {
+  timing.slots.retain(
+    ((project, judge), _) => plain.judges[judge].cells[project] is :due | :scored(_)
+  )
+  chore = step.chore else return
+  status = real.do_chore(chore, step)
+  next = timing.after(chore, (step.project, step.judge), plain, real.slots())
+  expect status == if next is none { 400 } else { 200 }
+  if next is some(changed) { timing = changed }
+}
+
+fn compare_timetables(real: RealFair, plain: PlainFair, timing: PlainTimetable) {
+  expect real.slots() == timing.slots
+  waiting = plain.due().count(visit => timing.is_made and not timing.slots.has(visit))
+  expect real.admin.send(Server.overview.get()).untimed == waiting
+}
+
+fn compare_rounds(real: RealFair, plain: PlainFair, timing: PlainTimetable) {
   for i, judge in plain.judges {
     round = real.judges[i].client.send(Server.judging.my_round())
     expect round.visits.map(visit => (visit.number - 1, visit.card))
       == [0, 1, 2]
         .filter(project => judge.cells[project] is :due | :scored(_))
         .map(project => (project, judge.cells[project].total().map(it => card_of(it))))
+    expect round.has_timetable == timing.is_made
+    for visit in round.visits {
+      expect visit.time
+        == timing.slots.get((visit.number - 1, i)).map(slot => 23 * 60 + slot * timing.length)
+    }
   }
 }
 
@@ -188,9 +316,10 @@ test "on any day the server allows, refuses and shows what the model does" (
     ids = [0, 1, 2].map(project => listed(admin, "Project {project}", schools_of(project)[0]))
     judges = judge_names.map(name => seated(admin, name))
     open_fair(admin)
+    set_hours(admin, late_hours(10))
 
     real = RealFair { admin, ids, judges }
-    var plain = PlainFair { judges: List.filled(3, PlainJudge {}) }
+    var plain = PlainFair { judges: List.filled(3, PlainJudge {}) }, timing = PlainTimetable {}
     for i, score in first_scores {
       total = score else continue
       take_step_in_both(real, edit plain, Step {
@@ -202,7 +331,9 @@ test "on any day the server allows, refuses and shows what the model does" (
 
     for step in steps[..] + [Step { deed: :close, judge: 0, project: 0 }] {
       take_step_in_both(real, edit plain, step)
-      compare_rounds(real, plain)
+      do_chore_in_both(real, plain, edit timing, step)
+      compare_timetables(real, plain, timing)
+      compare_rounds(real, plain, timing)
       compare_results(real, plain, chosen.minimum)
     }
   })
