@@ -85,12 +85,63 @@ def check_even_and_linked(admin):
     assert all(project["assigned"] == 3 for project in overview["projects"])
 
 
+def timed_visits(admin):
+    """Each visit that has a time, as its judge, project and slot. No two of them clash."""
+    judges = admin.call("timetable/get")["judges"]
+    timed = {
+        (judge["id"], stop["number"], stop["slot"])
+        for judge in judges for stop in judge["stops"] if stop.get("slot") is not None
+    }
+    assert len({(judge, slot) for judge, _, slot in timed}) == len(timed)
+    assert len({(project, slot) for _, project, slot in timed}) == len(timed)
+    return timed
+
+
+def from_first_slot(admin, export):
+    return admin.call(export, seen=admin.call("timetable/get")["plan"], **{"from": 0})
+
+
+def mark_half_the_panel(admin, is_away):
+    for judge in admin.call("panel/list")[::2]:
+        admin.call("panel/set_away", id=judge["id"], is_away=is_away)
+
+
 def have_half_the_panel_come_late(admin):
-    late = [judge["id"] for judge in admin.call("panel/list")[::2]]
-    for is_away, button in [(True, "visits/deal"), (False, "visits/even_out")]:
-        for judge in late:
-            admin.call("panel/set_away", id=judge, is_away=is_away)
-        assert admin.call(button) > 0
+    mark_half_the_panel(admin, is_away=True)
+    assert admin.call("visits/deal") > 0
+    from_first_slot(admin, "timetable/make")
+    before = timed_visits(admin)
+    mark_half_the_panel(admin, is_away=False)
+    assert admin.call("visits/even_out") > 0
+
+    # A visit has lost its slot only if its new judge is busy then.
+    after = timed_visits(admin)
+    held, busy = {visit[1:] for visit in after}, {(judge, slot) for judge, _, slot in after}
+    assert held <= {visit[1:] for visit in before}
+    for judge in admin.call("timetable/get")["judges"]:
+        for stop in judge["stops"]:
+            if stop.get("slot") is None:
+                lost = [s for _, p, s in before if p == stop["number"] and (p, s) not in held]
+                assert any((judge["id"], slot) in busy for slot in lost)
+
+    assert from_first_slot(admin, "timetable/time_rest") == 3 * PROJECTS - len(after)
+    assert after <= timed_visits(admin) and admin.call("overview/get")["untimed"] == 0
+
+
+def time_a_new_fair_with_no_own_schools(admin, entries):
+    admin.call("fair/start_over", seen=admin.call("fair/status"))
+    for judge in admin.call("panel/list"):
+        admin.call("panel/set_schools", id=judge["id"], schools={"was": judge["schools"], "now": []})
+    admin.call("projects/add_all", pasted=entries)
+    admin.call("visits/deal")
+    from_first_slot(admin, "timetable/make")
+
+    # Thirty slots of ten minutes from 9:00 end at 14:00.
+    timed = timed_visits(admin)
+    assert len(timed) == 3 * PROJECTS and {slot for _, _, slot in timed} == set(range(30))
+    printed = admin.call("timetable/slips")
+    assert printed["plan"]["hours"]["start"] == "9:00"
+    assert [len(slip["slots"]) for slip in printed["slips"]] == [3] * PROJECTS
 
 
 def amend_every_project(admin):
@@ -135,6 +186,7 @@ def run_fair(log_path):
         assert standing["adjusted"]["place"] == better + 1, standing
 
     amend_every_project(admin)
+    time_a_new_fair_with_no_own_schools(admin, entries)
 
 
 with tempfile.TemporaryDirectory() as folder, open(f"{folder}/log", "w") as log:
