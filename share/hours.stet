@@ -63,3 +63,13 @@ pub fn Hours.has(self, slot: Int) -> Bool { 0 <= slot < most_slots and @end_of(s
 pub fn Hours.slots(self) -> List<Slot> {
   List.filled_by(most_slots, slot => Slot(slot)).filter(slot => @has(slot))
 }
+
+// So someone with visits in two slots is never due in two places at once, or during the break.
+pub proof fn slots_never_overlap(day: Hours, slot: Slot, later: Slot) {
+  claim day.start_of(slot) >= day.start.minutes
+  claim if slot < later { day.end_of(slot) <= day.start_of(later) }
+  claim if day.pause is some(pause) {
+    day.end_of(slot) <= pause.start.minutes
+      or day.start_of(slot) >= pause.start.minutes + pause.length
+  }
+}

@@ -4,8 +4,23 @@ import ../share/hours { Slot }
 import ./account
 import ./state { State, VisitKey }
 
-// Refuses, with the reason, if the slot is too late, or the judge or the project is busy in it.
+// Refuses, with the reason, unless the visit is still to be made and the slot will do for it.
 pub fn book(edit db: State, key: VisitKey, slot: Int) {
+  claim succeeds
+    == (db.timing.is_made
+      and is_due(db, key)
+      and db.timing.hours.has(slot)
+      and (old db).has_room(key, slot))
+  claim if succeeds { db.slots.row(key) == slot }
+  claim db.slots.differs_only_at((old db).slots, key)
+  claim identical(db, State { ..old db, slots: db.slots })
+
+  check_made(db)
+  if not db.visits.has(key) { fail calls.invalid("That judge no longer has this project.") }
+  if db.scorecards.has(key) {
+    fail calls.invalid("That visit is scored, so it can't be moved.")
+  }
+
   if not db.timing.hours.has(slot) { fail calls.invalid(too_late) }
   if not db.is_free(key, slot) { fail calls.invalid(why_busy(db, key, slot)) }
   db.slots.put(key, slot)
@@ -13,10 +28,12 @@ pub fn book(edit db: State, key: VisitKey, slot: Int) {
 
 pub const too_late = "That would end a visit after midnight."
 
+pub fn check_made(db: State) {
+  if not db.timing.is_made { fail calls.invalid("There's no timetable. Make one first.") }
+}
+
 fn why_busy(db: State, key: VisitKey, slot: Slot) -> Text {
-  in_the_way = db.slots.all_with_key(it => it.judge, (key.1, slot)).keys()
-    + db.slots.all_with_key(it => it.project, (key.0, slot)).keys()
-  meetings = in_the_way.map(other => {
+  meetings = db.clashes(key, slot).map(other => {
     "{account.name_of(db, other.1)} is at project {db.listed_project(other.0).number}"
   })
 
@@ -28,7 +45,13 @@ pub data Handover { to: VisitKey, slot: Slot? }
 
 // This comes after all the moves, since a judge may take one visit and give up another in its slot.
 pub fn keep_slots(edit db: State, handovers: [Handover]) {
+  claim identical(db, State { ..old db, slots: db.slots })
+  claim adds_no_clash(old db, db)
+  claim only_keeps(handovers, old db, db)
+
   for moved in handovers {
+    invariant adds_no_clash(old db, db) and only_keeps(handovers, old db, db)
+
     if moved.slot is some(slot) and db.is_free(moved.to, slot) { book(edit db, moved.to, slot) }
   }
 }
@@ -38,4 +61,29 @@ pub fn start_afresh(edit db: State, is_made: Bool) {
   db.slots.clear()
   db.timing.is_made = is_made
   db.timing.revision += 1
+}
+
+// ## What booking promises
+
+pub spec fn is_due(db: State, key: VisitKey) -> Bool {
+  db.visits.has(key) and not db.scorecards.has(key)
+}
+
+pub spec fn adds_no_clash(before: State, after: State) -> Bool {
+  every key: VisitKey {
+    if after.slots.row(key) is some(slot) and before.slots.row(key) != slot {
+      after.has_room(key, slot)
+    }
+  }
+}
+
+spec fn only_keeps(handovers: [Handover], before: State, after: State) -> Bool {
+  every key: VisitKey {
+    after.slots.row(key) == before.slots.row(key)
+      or (after.slots.row(key) is some(slot)
+        and after.timing.is_made
+        and is_due(after, key)
+        and after.timing.hours.has(slot)
+        and any moved in handovers { moved.to == key and moved.slot == slot })
+  }
 }

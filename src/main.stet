@@ -14,12 +14,16 @@ import server/members
 import server/private_rows
 import server/saved_state
 import ./access
+import ./booking
+import ./fair
 import ./judging
 import ./people
 import ./privacy  // so that its claims are proved
 import ./results
 import ./routes
 import ./state { database }
+import ./timetable
+import ./visits
 
 // Nothing else can look inside a saved scorecard.
 claim never uses private_rows.read_as except [access.own_scorecard, access.closed_scorecard]
@@ -33,6 +37,16 @@ claim never uses members.set_role except [people.give_role]
 
 // And a role only changes where a coordinator has chosen one.
 claim never uses people.give_role except [people.set_role, people.Invitation.save]
+
+// A visit gets a slot, and all times are wiped, only in the ways that NOTES.md lists.
+claim never uses booking.book except [
+  timetable.make,
+  timetable.time_rest,
+  timetable.put,
+  visits.even_out,
+]
+
+claim never uses booking.start_afresh except [timetable.make, timetable.drop, fair.start_over]
 
 fn main() {
   system.private_file_modes()  // so that this machine's other users can't read what it saves

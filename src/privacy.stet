@@ -15,6 +15,7 @@ import ./project_team
 import ./projects
 import ./results
 import ./state { Score, State, VisitKey }
+import ./timetable
 import ./visits { Assignment }
 
 // One visit's score as it might have been, which is none if it hadn't been given.
@@ -110,7 +111,21 @@ pub fn sealed_in_overview(secret: Secret, db: State, staff: Staff) -> ProofOnly<
   prove same_judges
   same_projects = secret.is_unseen(db, it => projects.rows(staff, it))
   prove same_projects
+  same_untimed = secret.is_unseen(db, it => timetable.untimed(it))
+  prove same_untimed
   secret.is_unseen(db, it => overview.get(staff, it))
+}
+
+pub fn sealed_in_timetable(secret: Secret, db: State, staff: Staff) -> ProofOnly<Bool>
+    fails nothing {
+  claim result
+
+  if not secret.is_sealed(db) { return proof_only(true) }
+  same_judges = secret.is_unseen(db, it => panel.rows(staff, it))
+  prove same_judges
+  whole = secret.is_unseen(db, it => timetable.get(staff, it))
+  slips = secret.is_unseen(db, it => timetable.slips(staff, it))
+  proof_only(whole and slips)
 }
 
 pub fn sealed_in_hindrance(secret: Secret, db: State, staff: Staff) -> ProofOnly<Bool>

@@ -176,6 +176,36 @@ pub State is saved_state.Stored {
       may_plan or only_frees,
     )
     proved require kept_plan
+
+    // A slot that comes or goes with its visit isn't work on the timetable.
+    same_times = timing == before.timing
+      and slots.all_changes(before.slots, (key, _, _) => visits.has(key) != before.visits.has(key))
+    same_judging = same_setup
+      and visits.all_changes(before.visits, (_, _, _) => false)
+      and exclusions.all_changes(before.exclusions, (_, _, _) => false)
+      and scorecards.all_changes(before.scorecards, (_, _, _) => false)
+      and amendments.all_changes(before.amendments, (_, _, _) => false)
+    kept_separate = tx.keeps_rule(
+      "work on the timetable changes nothing else, and nothing else changes a visit's time",
+      same_times or same_judging or is_new_fair,
+    )
+    proved require kept_separate
+
+    is_wiped = timing.revision != before.timing.revision
+    slots_last = slots.all_changes(before.slots, (key, _, slot) => {
+      if slot is none { is_wiped or not visits.has(key) } else { not scorecards.has(key) }
+    })
+
+    kept_slots = tx.keeps_rule(
+      "a visit loses its slot only when all do, and a scored one is never given another",
+      slots_last,
+    )
+    proved require kept_slots
+
+    // The invariant against clashes goes by the indexes, so this says it of the visits themselves.
+    if not tx.skips_proof {
+      proved require if before.has_no_clash() { after.has_no_clash() }
+    }
   }
 
   // How the rows agree with one another. Each rule looks at every table that could break it.
@@ -232,11 +262,8 @@ pub State is saved_state.Stored {
       checks.keeps_rule("only a visit has a slot, and only in a timetable", all_visited)
     proved require kept_visited
 
-    none_clash = slots.all_changes(before.slots, (key, _, now) => {
-      slot = now else return true
-      slots.count_by(it => it.judge, (key.1, slot)) <= 1
-        and slots.count_by(it => it.project, (key.0, slot)) <= 1
-    })
+    none_clash =
+      slots.all_changes(before.slots, (key, _, now) => { after.is_free(key, now else return true) })
 
     kept_apart = checks.keeps_rule("no judge or project has two visits in one slot", none_clash)
     proved require kept_apart
@@ -299,3 +326,14 @@ spec fn State.is_well_numbered(self) -> Bool {
 }
 
 pub proof fn starts_well_numbered() { claim State {}.is_well_numbered() }
+
+// No judge has two visits in one slot, and no project has two judges in one.
+spec fn State.has_no_clash(self) -> Bool {
+  every a: VisitKey {
+    every b: VisitKey {
+      if a != b and @slots.has(a) and @slots.row(a) == @slots.row(b) { a.0 != b.0 and a.1 != b.1 }
+    }
+  }
+}
+
+pub proof fn starts_with_no_clash() { claim State {}.has_no_clash() }

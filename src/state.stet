@@ -142,10 +142,28 @@ pub fn State.remove_visit(edit self, key: VisitKey) {
   @slots.remove(key)
 }
 
-// Whether this visit's judge and its project both have nothing in the slot.
+// The other visits that this one's judge or project has in the slot.
+pub fn State.clashes(self, key: VisitKey, slot: Int) -> List<VisitKey> {
+  claim every other: VisitKey {
+    result.has(other)
+      == (other != key and @slots.row(other) == slot and (other.0 == key.0 or other.1 == key.1))
+  }
+
+  judges = @slots.all_with_key(it => it.judge, (key.1, slot)).keys()
+  projects = @slots.all_with_key(it => it.project, (key.0, slot)).keys()
+  (judges + projects).filter(other => other != key)
+}
+
 pub fn State.is_free(self, key: VisitKey, slot: Int) -> Bool {
-  @slots.count_by(it => it.judge, (key.1, slot)) == 0
-    and @slots.count_by(it => it.project, (key.0, slot)) == 0
+  claim result == @has_room(key, slot)
+
+  @clashes(key, slot).is_empty()
+}
+
+pub spec fn State.has_room(self, key: VisitKey, slot: Int) -> Bool {
+  every other: VisitKey {
+    if other != key and @slots.row(other) == slot { other.0 != key.0 and other.1 != key.1 }
+  }
 }
 
 pub fn State.all_end_by_midnight(self, day: Hours) -> Bool {

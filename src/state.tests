@@ -259,6 +259,30 @@ test "only a coordinator sets the timetable, and not while judging is closed" {
   expect is_allowed(who, stage: stage, db => db.slots.put(("volcano", "bo"), 2)) == may
 }
 
+test "work on the timetable changes nothing else, and nothing else changes a visit's time" {
+  expect is_allowed("cora", db => db.slots.put(("volcano", "bo"), 2))
+  other = each(0..4)
+  retimes = each(false, true)
+  expect not is_allowed("cora", db => {
+    if retimes { db.slots.put(("volcano", "bo"), 2) } else { db.timing.hours.slot_length = 15 }
+    match other {
+      0 => db.visits.put(("volcano", "di"), :picked)
+      1 => exclude(edit db, "ann")
+      2 => db.fair.settings.minimum = 1
+      else => add_kites(edit db)
+    }
+  })
+}
+
+test "a visit loses its slot only when all do, and a scored one is never given another" {
+  expect not is_allowed("cora", db => db.slots.remove(("volcano", each("ann", "bo"))))
+  expect not is_allowed("cora", db => db.slots.put(("volcano", "ann"), 2))
+  expect is_allowed("cora", db => {
+    db.slots.clear()
+    db.timing.revision += 1
+  })
+}
+
 test "only a visit has a slot, and only in a timetable" {
   expect not is_allowed("cora", db => db.slots.put(("volcano", "di"), 2))
   expect not is_allowed("cora", db => db.visits.remove(("volcano", "bo")))

@@ -20,7 +20,11 @@ pub fn own_school_visits(edit db: State, keys: [VisitKey]) {
     }
   }
 
+  claim identical(db, State { ..old db, visits: db.visits, slots: db.slots })
+  claim takes_only_unscored(keys, old db, db)
+
   for done, key in keys {
+    invariant takes_only_unscored(keys, old db, db)
     invariant every left: VisitKey {
       if db.visits.has(left) { (old db).visits.has(left) }
     }
@@ -36,5 +40,16 @@ pub fn own_school_visits(edit db: State, keys: [VisitKey]) {
     }
 
     db.remove_visit(key)
+  }
+}
+
+spec fn takes_only_unscored(keys: [VisitKey], before: State, after: State) -> Bool {
+  every key: VisitKey {
+    (after.visits.row(key) == before.visits.row(key)
+        and after.slots.row(key) == before.slots.row(key))
+      or (keys.has(key)
+        and not before.scorecards.has(key)
+        and not after.visits.has(key)
+        and not after.slots.has(key))
   }
 }

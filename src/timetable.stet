@@ -6,10 +6,10 @@ import server/backend { Staff }
 import ../share/hours { Hours, Slot }
 import ./access
 import ./account
-import ./booking
+import ./booking { is_due }
 import ./panel
 import ./scheduler
-import ./state { Project, State, VisitKey }
+import ./state { Project, State, Timing, VisitKey }
 
 // What a coordinator's choice of a slot depends on.
 pub data Plan { hours: Hours, is_made: Bool, revision: Int }
@@ -74,6 +74,11 @@ export query slips(_: Staff, db: State) -> Slips {
 }
 
 export mutation save_hours(_: Staff, edit db: State, change: Edit<Hours>) -> Hours {
+  claim identical(db, State {
+    ..old db,
+    timing: Timing { ..(old db).timing, hours: db.timing.hours },
+  })
+
   access.check_not_closed(db)
   chosen = change.over(db.timing.hours)
   if not db.all_end_by_midnight(chosen) { fail calls.invalid(booking.too_late) }
@@ -83,6 +88,12 @@ export mutation save_hours(_: Staff, edit db: State, change: Edit<Hours>) -> Hou
 
 // Wipes all times, and gives every unscored visit a slot.
 export mutation make(_: Staff, edit db: State, seen: Seen<Plan>, from: Slot) {
+  claim identical(db, State { ..old db, timing: db.timing, slots: db.slots })
+  claim db.timing.hours == (old db).timing.hours
+  claim if succeeds {
+    every key: VisitKey { db.slots.has(key) == is_due(db, key) }
+  }
+
   access.check_not_closed(db)
   seen.check_unchanged(Plan(db))
   due = db.visits.all().keys().filter(key => not db.scorecards.has(key))
@@ -95,10 +106,21 @@ export mutation make(_: Staff, edit db: State, seen: Seen<Plan>, from: Slot) {
 
   booking.start_afresh(edit db, true)
   offsets = scheduler.arrange(due)
-  for i, key in due { booking.book(edit db, key, from + offsets[i]) }
+  for done, key in due {
+    invariant every i in 0..done { db.slots.has(due[i]) }
+    invariant every timed: VisitKey {
+      if db.slots.row(timed) is some(slot) { db.has_room(timed, slot) }
+    }
+
+    booking.book(edit db, key, from + offsets[done])
+  }
 }
 
 export mutation drop(_: Staff, edit db: State, seen: Seen<Plan>) {
+  claim identical(db, State { ..old db, timing: db.timing, slots: db.slots })
+  claim db.timing.hours == (old db).timing.hours
+  claim if succeeds { not db.timing.is_made and db.slots.size() == 0 }
+
   access.check_not_closed(db)
   seen.check_unchanged(Plan(db))
   booking.start_afresh(edit db, false)
@@ -106,26 +128,58 @@ export mutation drop(_: Staff, edit db: State, seen: Seen<Plan>) {
 
 // The unscored visits that have no time yet. With no timetable, none is waiting for one.
 pub fn untimed(db: State) -> List<VisitKey> {
+  claim every key: VisitKey {
+    result.has(key) == (db.timing.is_made and is_due(db, key) and not db.slots.has(key))
+  }
+
   if not db.timing.is_made { return [] }
-  db.visits.all().keys().filter(key => not db.slots.has(key) and not db.scorecards.has(key))
+  db.visits.all()
+    .keys()
+    .map(key => if db.slots.has(key) or db.scorecards.has(key) { none } else { some(key) })
+    .filter_map(key => key)
 }
 
 // Returns how many visits it gave a time.
 export mutation time_rest(_: Staff, edit db: State, seen: Seen<Plan>, from: Slot) -> Int {
+  claim identical(db, State { ..old db, slots: db.slots })
+  claim if succeeds {
+    every key: VisitKey {
+      if is_due(db, key) and not (old db).slots.has(key) {
+        db.slots.row(key) is some(slot) and slot >= from
+      } else {
+        db.slots.row(key) == (old db).slots.row(key)
+      }
+    }
+  }
+
   access.check_not_closed(db)
-  check_made(db)
+  booking.check_made(db)
   seen.check_unchanged(Plan(db))
   waiting = untimed(db).sorted_by(key => {
     (db.listed_project(key.0).number, text_search.fold(account.name_of(db, key.1)))
   })
 
-  for key in waiting {
-    var slot: Int = from
-    while not db.is_free(key, slot) { slot += 1 }
-    booking.book(edit db, key, slot)
+  for done, key in waiting {
+    invariant every i in 0..done { db.slots.row(waiting[i]) is some(slot) and slot >= from }
+    invariant every other: VisitKey {
+      waiting.has(other) or db.slots.row(other) == (old db).slots.row(other)
+    }
+
+    invariant booking.adds_no_clash(old db, db)
+
+    booking.book(edit db, key, earliest_free(db, key, from))
   }
 
   waiting.size
+}
+
+fn earliest_free(db: State, key: VisitKey, from: Slot) -> Int {
+  claim result >= from and db.has_room(key, result)
+  claim every earlier in from..result { not db.has_room(key, earlier) }
+
+  var slot: Int = from
+  while not db.is_free(key, slot) { slot += 1 }
+  slot
 }
 
 // A visit's slot as the coordinator saw it, so that they can't undo a move that they didn't know
@@ -133,18 +187,13 @@ export mutation time_rest(_: Staff, edit db: State, seen: Seen<Plan>, from: Slot
 pub data Placement { project_id: Text, judge_id: Text, slot: Slot?, plan: Plan }
 
 export mutation put(_: Staff, edit db: State, seen: Seen<Placement>, slot: Slot) {
+  spec chosen = (seen.value.project_id, seen.value.judge_id)
+  claim identical(db, State { ..old db, slots: db.slots })
+  claim db.slots.differs_only_at((old db).slots, chosen)
+  claim if succeeds { is_due(db, chosen) and db.slots.row(chosen) == slot }
+
   access.check_not_closed(db)
-  check_made(db)
   key: VisitKey = (seen.value.project_id, seen.value.judge_id)
-  if not db.visits.has(key) { fail calls.invalid("That judge no longer has this project.") }
-  if db.scorecards.has(key) {
-    fail calls.invalid("That visit is scored, so it can't be moved.")
-  }
-
   seen.check_unchanged(Placement { ..seen.value, slot: db.slots.get(key), plan: Plan(db) })
-  if db.slots.get(key) != slot { booking.book(edit db, key, slot) }
-}
-
-fn check_made(db: State) {
-  if not db.timing.is_made { fail calls.invalid("There's no timetable. Make one first.") }
+  booking.book(edit db, key, slot)
 }

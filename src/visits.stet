@@ -84,6 +84,7 @@ export mutation even_out(_: Staff, edit db: State) -> Int {
   claim if succeeds { keeps_fixed_visits(old db, db) }
   claim if succeeds { separates_nobody(old db, db) }
   claim if succeeds { keeps_visit_counts(old db, db) }
+  claim if succeeds { keeps_times(old db, db) }
   claim identical(db, State { ..old db, visits: db.visits, slots: db.slots })
 
   access.check_not_closed(db)
@@ -105,10 +106,16 @@ fn make_moves(edit db: State, hall: Hall, planned: [Move]) {
   proved require every move in planned { move.is_free(hall.teams) }
   claim if succeeds { hall.has_made(planned, old db, db) }
   claim if succeeds { keeps_visit_counts(old db, db) }
+  claim if succeeds {
+    only_frees_slots(old db, db) and adds_only_allowed(old db, db)
+  }
+
+  claim identical(db, State { ..old db, visits: db.visits, slots: db.slots })
 
   for done, move in planned {
     invariant hall.has_made(planned[..done], old db, db)
     invariant keeps_visit_counts(old db, db)
+    invariant only_frees_slots(old db, db) and adds_only_allowed(old db, db)
 
     prove db.visits.has(hall.key(move.project, move.from))
     db.remove_visit(hall.key(move.project, move.from))
@@ -157,5 +164,31 @@ pub spec fn is_cut_off(group: [Text], db: State, other: State) -> Bool {
 spec fn keeps_visit_counts(before: State, after: State) -> Bool {
   every id: Text {
     after.visits.count_in(:under(id)) == before.visits.count_in(:under(id))
+  }
+}
+
+// A visit that stays with its judge stays in its slot, and no project is due at a new time.
+spec fn keeps_times(before: State, after: State) -> Bool {
+  every key: VisitKey {
+    if before.visits.has(key) and after.visits.has(key) {
+      after.slots.row(key) == before.slots.row(key)
+    } else if after.slots.row(key) is some(slot) {
+      any earlier: VisitKey { earlier.0 == key.0 and before.slots.row(earlier) == slot }
+    }
+  }
+}
+
+spec fn only_frees_slots(before: State, after: State) -> Bool {
+  every key: VisitKey {
+    is_gone = before.visits.has(key) and not after.visits.has(key)
+    if is_gone { not after.slots.has(key) } else { after.slots.row(key) == before.slots.row(key) }
+  }
+}
+
+spec fn adds_only_allowed(before: State, after: State) -> Bool {
+  every key: VisitKey {
+    if after.visits.has(key) and after.visits.row(key) != before.visits.row(key) {
+      before.is_impartial(key) and not before.exclusions.has(key)
+    }
   }
 }
