@@ -12,12 +12,18 @@ Open http://127.0.0.1:8081 and sign in with those, as the coordinator. Invitatio
 1. **List the projects** and their schools, one at a time or pasted from a spreadsheet.
 2. **Choose the panel.** Invite judges, or add volunteers who have made their own accounts, and say which schools are theirs.
 3. **Deal the visits and open judging.** Each judge gets a list on their phone, and gives each project five marks out of 10. The overview shows what's left, and helps when a judge arrives late, leaves or steps aside.
-4. **Close judging** to see the raw and adjusted rankings, for the fair or for one category, with close places flagged. You can download or print them, or reopen judging to settle a close place. The results then say that you did, and list any score that's struck out, project that's removed or moved to another category, and change of the minimum. The download ends with that list, and with any warnings about links.
+4. **Make a timetable,** if you want one, before or after you open judging. Each judge's list then has their times, and you can print a sheet for each judge and a slip for each table.
+5. **Close judging** to see the raw and adjusted rankings, for the fair or for one category, with close places flagged. You can download or print them, or reopen judging to settle a close place. The results then say that you did, and list any score that's struck out, project that's removed or moved to another category, and change of the minimum. The download ends with that list, and with any warnings about links.
 
 [NOTES.md](NOTES.md) has the rules.
 
 ## Own schools
 A judge is kept from the schools that are listed as theirs, whatever the case, accents, spaces or punctuation. "Oak" and "Oak School" may be two schools, so a judge from one can be dealt the other. But where every word of one name is among the other's, the Judges page names the school beside the judge, and the overview warns while they have a project from it. **Misspellings and abbreviations aren't caught,** so "Saint Mary's" isn't taken to be like "St. Mary's".
+
+## The timetable
+On the Timetable page, set the hours and make the timetable. It takes only as many slots as the busiest judge or project has visits to make, so 60 projects and 18 judges take ten. After that, no visit changes its slot unless you move it, remake or drop the timetable, or even out the loads. A visit that's dealt or sent later has no time yet, and the overview offers to **time the rest** in the gaps. To move one visit, choose its number in the grid.
+
+The app doesn't look at the clock, so on the day, choose a slot that's still to come.
 
 ## How scores are corrected
 A judge's *lean* is how far they run above or below colleagues on the projects that they share. The leans are found together, by a least-squares fit, so a judge isn't taken to be harsh for drawing weak projects, or generous for being paired with a harsh colleague. A project's adjusted score is the average of its scores, each less its judge's lean. That corrects a judge who marks high or low, but not one who spreads their marks more widely than the rest.
@@ -52,21 +58,39 @@ No judge can hold a project twice, since a visit is stored under its project and
 
 That a judge on the panel isn't made a coordinator is checked as each change is saved. It's proved of the one function that may change a role (src/people.stet, src/main.stet).
 
+### The timetable
+These too are proved for every mutation, and checked as each change is saved (src/rules.stet):
+- No judge has two visits in one slot, no project has two judges in one, and no visit ends after midnight.
+- Only a coordinator makes or drops the timetable, sets the hours or gives a visit a slot, and not while judging stays closed.
+- Apart from starting a new fair, a change to the hours or to an existing visit's slot changes no project, judge, setting, visit, score or line of the results. That the results don't depend on the times is only tested.
+- A visit that's taken back frees its slot. Any other loses its slot only when the timetable is made or dropped, and a scored visit is never given another.
+
+These are proved of each button (src/timetable.stet, src/booking.stet, share/hours.stet):
+- Making the timetable leaves just the unscored visits with a slot, and dropping it leaves none.
+- Changing the hours keeps every visit in its slot. Whatever the hours, no two slots overlap, and none overlaps the break.
+- Timing the rest gives each unscored visit that had no slot one from the chosen slot on, and moves no other.
+- Moving a visit puts it in the chosen slot, and moves no other.
+
+Only those buttons and evening out call the function that gives a slot, and only making, dropping and a new fair call the one that wipes them, which the compiler checks (src/main.stet).
+
+It's only tested that a new timetable starts at the chosen slot and takes as few as there can be, that the rest are timed in the right order and as early as they can be, and that slots follow one another with no gap.
+
 ### Former coordinators
 An account that was a coordinator's while the fair was closed can't judge it. It's proved that reopening records every coordinator, and that changing a coordinator's role while judging is closed records that one. It's also proved that a recorded account stays so until a new fair starts, and isn't put on the panel (src/rules.stet, src/people.stet). That other accounts can be seated is only tested.
 
 **A second account gets round this.** The app can't tell that two addresses are one person's, so check who each judge is.
 
 ### Judging
-A judge's list and scorecards show only projects that are assigned to them. While judging is open, their card for one of those is accepted and saved as they sent it, unless it's from a stale screen. They can step aside from a project just when it's theirs, they haven't scored it, and judging isn't closed (src/judging.stet). That their list leaves nothing out is only tested.
+A judge's list and scorecards show only projects that are assigned to them, each with their own time for it. While judging is open, their card for one of those is accepted and saved as they sent it, unless it's from a stale screen. They can step aside from a project just when it's theirs, they haven't scored it, and judging isn't closed (src/judging.stet). That their list leaves nothing out is only tested.
 
 ### Evening out
 This is proved of the visits that it saves (src/visits.stet):
 - Judges who were linked still are, and whoever takes over a visit is linked to the judge who gave it up.
 - Scored and hand-picked visits stay as they are.
-- Each project has as many visits as before, and nothing but visits changes.
+- Each project has as many visits as before, and nothing but visits and their slots changes.
+- A visit that stays with its judge stays in its slot, and no project is due at a time when it wasn't before.
 
-Moving nothing would meet all that, so that it does even the loads is only tested.
+Moving nothing would meet all that, so that it does even the loads is only tested. So is that a moved visit keeps its slot whenever it can.
 
 ### Results
 This is proved of the rankings that the server sends, for the fair or for a category (src/results.stet, src/ranking.stet):
@@ -82,7 +106,7 @@ Working out the raw and adjusted scores that the places go by is only tested.
 ### Private scores
 - Only five calls can read a saved score, which the compiler checks. A judge's list, their scorecard and saving a score read only the caller's own. The results and a project's breakdown read nothing until judging is closed (src/main.stet, src/access.stet).
 - A judge gets the same replies and refusals whatever another judge has scored, and whether or not they have. That covers their list, a scorecard, saving a score, stepping aside, the fair's status and their own name (src/privacy.stet).
-- Until judging is closed, a coordinator gets the same replies and refusals whatever a score's marks and note are. That covers each of their queries but the list of people, including why nothing can be evened out. Of their mutations, it covers sending a judge and taking a visit back. They're meant to see which visits have been scored.
+- Until judging is closed, a coordinator gets the same replies and refusals whatever a score's marks and note are. That covers each of their queries but the list of people, including the timetable, the slips and why nothing can be evened out. Of their mutations, it covers sending a judge and taking a visit back. They're meant to see which visits have been scored.
 
 Code can compare two saved scores without reading them, so for every other call it's only tested that nothing leaks that way. Nothing checks how long a reply takes.
 
@@ -92,17 +116,17 @@ Code can compare two saved scores without reading them, so for every other call 
 - The warnings about judges who are unlinked or linked by only one project, and about schools whose names are alike.
 - Reading a pasted list. One with no header can't be checked for the order of its columns, so the page shows the schools that it found.
 - That evening out goes on while any visit can move, and gives a true reason when none can.
-- That visitors, volunteers and judges are refused a coordinator's queries, and can't change other people's accounts. Also that a judge can't see what was changed after a reopening.
+- That visitors, volunteers and judges are refused a coordinator's queries, and can't change other people's accounts. Also that a judge can't see what was changed after a reopening, or another judge's times.
 - That a coordinator's valid calls are accepted. Generated days of judging compare the server with a plain model after every step (src/any_day.tests).
-- The screens, with their figures and charts, and what happens with stale screens, races, lost replies and crashes.
-- A fair of 1,000 projects and 100 judges, half of them late, with 1,000 changes after a reopening, through the built server (test/large_fair.py).
+- The screens, with their figures, charts and printouts, the order of a judge's list, and what happens with stale screens, races, lost replies and crashes.
+- A fair of 1,000 projects and 100 judges, half of them late, with its timetable and 1,000 changes after a reopening, through the built server (test/large_fair.py).
 
 `stet prove --thorough` and `stet test --thorough --scripts` run all of that. The tests need Chromium and Python 3.
 
 ## Reading the code
-Start with src/state.stet for the data, src/rules.stet for how it may change, and src/access.stet for who may see it. dealer.stet, leans.stet and ranking.stet are plain calculations, and the dealer uses swaps.stet to keep links, mixing.stet to spread latecomers and moves.stet to list what changed. halls.stet reads the store for it, and privacy.stet has only proofs. insiders.stet and amendments.stet record who could have read the scores, and what was changed afterward. Most other files in src/ export what the screens in site/src/ call, and share/ has what both sides use.
+Start with src/state.stet for the data, src/rules.stet for how it may change, and src/access.stet for who may see it. dealer.stet, scheduler.stet, leans.stet and ranking.stet are plain calculations, and the dealer uses swaps.stet to keep links, mixing.stet to spread latecomers and moves.stet to list what changed. halls.stet reads the store for it, and privacy.stet has only proofs. booking.stet gives visits their slots. insiders.stet and amendments.stet record who could have read the scores, and what was changed afterward. Most other files in src/ export what the screens in site/src/ call, and share/ has what both sides use.
 
-The page uses Stet's look, data tables, dialogs, menus, comboboxes, toasts, tooltips and icons. It leaves tabs, since each section has its own address, and the data table's grid, whose paste fills existing rows and can't add new ones. The two charts are drawn by hand, as there's no part for charts.
+The page uses Stet's look, data tables, dialogs, menus, comboboxes, toasts, tooltips and icons. It leaves tabs, since each section has its own address, and the data table's grid, whose paste fills existing rows and can't add new ones. The timetable is a data table, but a judge's printed sheet is a plain list, since paper has nothing to sort or scroll. The two charts are drawn by hand, as there's no part for charts.
 
 ## Putting it online
 Stet's pages are experimental, and `stet doc KNOWN.pages` lists their known bugs.
@@ -117,3 +141,5 @@ For a hosting service, run `stet release --verify --target x86_64-linux-gnu` and
 A new release won't start if, by its own matching of names, a saved visit pairs a judge with their own school. Its log gives the ids of the project and the judge. Take that visit back at /projects/ID in the release that's running, and deploy again.
 
 A fair that was saved before reopenings were recorded still loads, but its earlier reopenings, changes and demotions aren't known. Once a reopening or a former coordinator has been recorded, a release from before that won't start on the data unless it's told to drop them (`stet doc STORE-MIGRATIONS.back`).
+
+A fair that was saved before there were timetables loads with none. Once the hours have been changed, a timetable made or a new fair started, a release from before that likewise won't start unless it's told to drop the timetable and the hours.
