@@ -1,6 +1,9 @@
 article :is(h2, p, ul) { margin: 0 }
 .sheet { overflow-wrap: anywhere }
-.sheet li { align-items: center; padding-block: 0.3rem; break-inside: avoid }
+
+/* Thirty visits fit on one page. */
+.sheet li { align-items: center; min-height: 0; padding-block: 0.1rem; break-inside: avoid }
+.sheet .table-number { min-width: 3em; height: 1.5em }
 .time { flex: none; width: 5.5rem; font-variant-numeric: tabular-nums }
 .title { flex: 1 }
 
