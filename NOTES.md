@@ -93,3 +93,4 @@
 - Whether a judge is free for a visit that evening out gives them is decided once all the moved visits have left their old judges.
 - A judge's list has their visits to make in order of time, and then the rest by number, marked "No time yet". They may score in any order.
 - A printed sheet or slip includes scored visits that have a time. Its count of visits with no time yet is of its own judge's or project's unscored ones.
+- The overview stops counting visits with no time while judging is closed, like its other next steps. The Timetable page and the printouts still show them.

@@ -108,6 +108,8 @@ Working out the raw and adjusted scores that the places go by is only tested.
 - A judge gets the same replies and refusals whatever another judge has scored, and whether or not they have. That covers their list, a scorecard, saving a score, stepping aside, the fair's status and their own name (src/privacy.stet).
 - Until judging is closed, a coordinator gets the same replies and refusals whatever a score's marks and note are. That covers each of their queries but the list of people, including the timetable, the slips and why nothing can be evened out. Of their mutations, it covers sending a judge and taking a visit back. They're meant to see which visits have been scored.
 
+A timetable that's made on the day goes by which visits are unscored, so a judge's new times can depend on whether others have scored, though never on their marks.
+
 Code can compare two saved scores without reading them, so for every other call it's only tested that nothing leaks that way. Nothing checks how long a reply takes.
 
 ## What's only tested

@@ -197,7 +197,7 @@ pub State is saved_state.Stored {
     })
 
     kept_slots = tx.keeps_rule(
-      "a visit loses its slot only when all do, and a scored one is never given another",
+      "a visit loses its slot only to Make or Drop, and a scored one is never given another",
       slots_last,
     )
     proved require kept_slots

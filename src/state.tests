@@ -274,7 +274,7 @@ test "work on the timetable changes nothing else, and nothing else changes a vis
   })
 }
 
-test "a visit loses its slot only when all do, and a scored one is never given another" {
+test "a visit loses its slot only to Make or Drop, and a scored one is never given another" {
   expect not is_allowed("cora", db => db.slots.remove(("volcano", each("ann", "bo"))))
   expect not is_allowed("cora", db => db.slots.put(("volcano", "ann"), 2))
   expect is_allowed("cora", db => {
