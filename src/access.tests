@@ -11,13 +11,14 @@ import ./judging
 import ./main { play }
 import ./people { id_of, invited }
 import ./scenes {
-  NarrowWin, card_of, close_fair, listed, open_fair, putting, reopen_fair, scoring, seated,
-  status_seen,
+  NarrowWin, card_of, close_fair, listed, make_timetable, open_fair, plan_seen, putting,
+  reopen_fair, scoring, seated, status_seen,
 }
 import ./panel
 import ./projects { ProjectRow }
 import ./visits { Assignment }
 import ./fair
+import ./timetable
 
 // This fails if a user can see or change what's another's, or use what's only for coordinators. It
 // finds each export by itself.
@@ -73,7 +74,10 @@ test "nobody can tell what a judge has scored, but for a coordinator once it's c
     try_to_undo_a_score(admin, volcano, ann.id)
 
     kites = listed(admin, "Kites")
+    make_timetable(admin)
     admin.send(Server.visits.send(kites, bo.id))
+    _ = admin.send(Server.timetable.time_rest(plan_seen(admin), 0))
+    admin.send(putting(admin, kites, bo.id, 1))
     bo.client.send(Server.judging.step_aside(kites))
     if closes { close_fair(admin) }
   }, except: telling)
