@@ -1,8 +1,7 @@
 # Notes
 
 ## Open questions
-- **Should changing the hours ask first?** It makes printed slips stale, as remaking does. For now it doesn't ask, and the form only says so.
-- **Should a visit that's put in a slot by hand survive a remake?** For now it doesn't, since making the timetable wipes all times.
+- **What if a stand-in may not take one of the visits?** The ticket allows any judge who's here, but the rules below forbid a project from their own school, one that they have or may not have again, and two visits in one slot. For now the hand-over is refused whole, and names each such project, so that no slip goes stale by surprise. The coordinator can choose someone else, or take those visits back first. Should it instead hand over what it can, and take back the rest?
 
 ## Rules that always hold
 
@@ -28,18 +27,25 @@
 - No judge gets the same project twice. A visit that's taken back before it's made doesn't count, and may be dealt to them again.
 - No judge gets a project from their own school, even if a school is corrected after the deal.
 - A judge who stepped aside from a project, or whose score for it was struck out, never gets it back.
-- Two judges are *linked* when a chain of shared projects joins them. Evening out never separates judges who were linked, and whoever takes over a visit ends up linked to the judge who gave it up, even if the loads then stay uneven.
+- Two judges are *linked* when a chain of shared projects joins them. Evening out never separates judges who were linked, and whoever it gives a visit ends up linked to the judge who gave it up, even if the loads then stay uneven.
 - None of these rules is broken for the sake of a link.
+
+### Stand-ins
+- A coordinator who marks a judge as away may choose a *stand-in*, who is another judge on the panel and isn't away. That's a *hand-over*, in which the stand-in takes every visit that the leaving judge hasn't scored.
+- A visit that's handed over keeps its time, or still has none. One that was picked by hand still counts as such.
+- A hand-over changes no score, and no visit of any third judge.
+- It's refused while judging is closed, if the leaving judge is already away, or if giving the stand-in any of the visits would break another rule here. A refusal gives its reason, and changes nothing.
 
 ### The timetable
 - No judge has two visits in one slot, and no project has two judges in one. A scored visit that has a slot still fills it.
 - Working on the timetable never changes who visits what, a score or a result.
 - No visit ends after midnight. Whatever would end one later is refused whole, with the reason.
 - A visit's slot changes only in these ways:
-  - Making the timetable wipes all times, and gives every unscored visit a slot. It uses just as many consecutive slots as the busiest judge or project has unscored visits.
+  - Making the timetable wipes all times, and gives every unscored visit a slot, even one that was put in its slot by hand. It uses just as many consecutive slots as the busiest judge or project has unscored visits.
   - Dropping the timetable, or starting a new fair, wipes all times.
   - A visit that's taken back, in any way, frees its slot.
   - A visit that evening out moves keeps its slot if its new judge is free then, and otherwise loses it. If two would clash, just one keeps it.
+  - A visit that's handed over takes its slot to the stand-in.
   - Timing the rest gives a slot to each unscored visit that has none. By project number and then judge's name, each gets the earliest, from the chosen one on, in which its judge and project are both free.
   - A coordinator puts one unscored visit in a slot in which its judge and project are both free.
 - So a visit that's dealt or sent later has no time yet, and neither scoring nor changing the hours moves a visit to another slot.
@@ -53,7 +59,7 @@
 - While judging stays closed, nothing that the results depend on can change.
 - Once judging has been reopened, the results say so. They list each *amendment* since the first closing, oldest first, with the coordinator who made it. That's a score struck out (without its marks), a project removed, a project moved to another category, or the minimum changed.
 - No amendment is saved without its line, and no line is altered or lost until a new fair starts. Changing something back adds a line, and a refused change adds none.
-- Nothing else adds a line. That includes adding a project, sending a chosen judge, narrowing the margin, a judge's changed marks and any work on the timetable.
+- Nothing else adds a line. That includes adding a project, sending a chosen judge, narrowing the margin, a judge's changed marks, a hand-over and any work on the timetable.
 - Every category's results show the whole list, and it prints. Judges never see it.
 
 ## Other rules
@@ -63,7 +69,9 @@
 - Two names are *alike* when every word of one is among the other's. Words end at spaces, and case, accents and punctuation are ignored. A name with no words, such as "-", is alike to none.
 - A school that's only alike to one of a judge's is still dealt to them. The Judges page names it beside them, and the overview warns while they hold a visit to one of its projects, even once that's scored or judging is closed. The warning can't be dismissed, and stays for as long as the names do.
 - A coordinator who was disabled, or hadn't accepted their invitation, is kept off the panel like any other. Once demoted they're listed as a volunteer, and the reason is given when someone tries to add them.
-- Marking a judge as away, or disabling their account, takes back the visits that they haven't scored. Their scores still count, and a judge who has any can't be taken off the panel.
+- Marking a judge as away with no stand-in, or disabling their account, takes back the visits that they haven't scored. Their scores still count, and a judge who has any can't be taken off the panel.
+- A hand-over takes whichever visits are unscored when it's saved, even if that's none, and the page says how many went to whom. Coming back doesn't return them.
+- A hand-over ignores links and loads, and the overview warns of those as usual. A visit that evening out gave to a latecomer makes the stand-in count as one.
 - Correcting a project's school or a judge's takes back any visit that it rules out. If that visit has been scored, the correction is refused until the score is struck out.
 - A deal only adds visits, to projects that are short of them, so it can be repeated at any time. Evening out moves only visits that are unscored and weren't picked by hand.
 - Evening out weighs one visit at a time, for a judge who has at least two fewer. If none can move, the page says why: links, visits that are scored or picked by hand, or no judge who may take one.
@@ -88,9 +96,9 @@
 - A line gives only its coordinator's name. Everyone whom ADMIN_EMAIL adds is called "Coordinator", and nobody can rename themselves, so two may look the same.
 - The hours are a start (9:00 at first), a slot's length (5 to 60 minutes, 10 at first) and at most one break (5 to 120 minutes). Slots follow one another, and one that would overlap the break begins at its end instead.
 - Times are on a 24-hour clock, and the actual time of day plays no part. A visit may end at midnight, which is shown as 24:00.
-- Remaking or dropping the timetable asks first. A press is refused if someone else has made or dropped it, or changed the hours, since the page showed it. So is moving a visit that someone else has just moved.
+- Remaking or dropping the timetable asks first. Changing the hours doesn't, and its form only says to print the slips again. A press is refused if someone else has made or dropped it, or changed the hours, since the page showed it. So is moving a visit that someone else has just moved.
 - Timing the rest and moving a visit need a timetable. One lasts until it's dropped, even if no visit has a time.
 - Whether a judge is free for a visit that evening out gives them is decided once all the moved visits have left their old judges.
 - A judge's list has their visits to make in order of time, and then the rest by number, marked "No time yet". They may score in any order.
-- A printed sheet or slip includes scored visits that have a time. Its count of visits with no time yet is of its own judge's or project's unscored ones.
+- A printed sheet or slip includes scored visits that have a time. It counts its own judge's or project's unscored visits with no time yet, and says nothing of that if there are none. One with nothing to list says "No visit is due."
 - The overview stops counting visits with no time while judging is closed, like its other next steps. The Timetable page and the printouts still show them.
