@@ -284,7 +284,7 @@ test "a slip has its table's times and names no judge, and a sheet has its judge
     tab.set_printing(true)
     expect tab.texts(css(".slip :is(.table-number, .titled strong, small, b, .remainder)")) == [
       "1", "Volcano", "Mia", "9:00", "9:10", "1 visit has no time yet.",
-      "2", "Kites", "Mia", "9:00", "9:10", "No visit is waiting for a time.",
+      "2", "Kites", "Mia", "9:00", "9:10",
     ]
     for word in ["Ann", "Bo", "Cy", "37", "Print"] { expect not tab.screen().contains(word) }
 
@@ -292,8 +292,8 @@ test "a slip has its table's times and names no judge, and a sheet has its judge
     for step in ["The timetable", "Judges' sheets"] { tab.click(step) }
     sheets = css(".sheet :is(h2, .time, .table-number, .title, .remainder)")
     expect tab.texts(sheets) == [
-      "Ann", "9:00", "1", "Volcano", "9:10", "2", "Kites", "No visit is waiting for a time.",
-      "Bo", "9:00", "2", "Kites", "9:10", "1", "Volcano", "No visit is waiting for a time.",
+      "Ann", "9:00", "1", "Volcano", "9:10", "2", "Kites",
+      "Bo", "9:00", "2", "Kites", "9:10", "1", "Volcano",
       "Cy", "No time yet", "1", "Volcano", "1 visit has no time yet.",
     ]
 
@@ -311,6 +311,17 @@ test "a slip has its table's times and names no judge, and a sheet has its judge
     expect tab.is_visible("There's no timetable to print.")
     tab.click("Overview")
     expect tab.is_visible("The hall") and not tab.screen().contains("no time")
+  })
+}
+
+test "a slip or a sheet with nothing to list says that no visit is due" with test_tabs {
+  play(() => {
+    admin = Crossover.arranged().admin
+    _ = listed(admin, "Slime")
+    (printout, heading) = each(("slips", "Slime"), ("sheets", "Cy"))
+    tab = admin.open_tab("/timetable/{printout}")
+    expect tab.texts(css(".remainder")) == ["No visit is due."]
+    expect tab.has_text(css("article:has(.remainder)"), heading)
   })
 }
 

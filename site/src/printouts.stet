@@ -87,13 +87,9 @@ view TableSlip(slip: Slip, day: Hours) {
 }
 
 view Remainder(timed: Int, untimed: Int) {
-  <p class="remainder">
-    if untimed > 0 {
-      <strong>"{no_time_yet(untimed)}."</strong>
-    } else if timed > 0 {
-      "No visit is waiting for a time."
-    } else {
-      "No visit is due, or waiting for a time."
-    }
-  </p>
+  if untimed > 0 {
+    <p class="remainder"><strong>"{no_time_yet(untimed)}."</strong></p>
+  } else if timed == 0 {
+    <p class="remainder">"No visit is due."</p>
+  }
 }
