@@ -154,6 +154,7 @@ fn set_up_users(name: Str) -> Customer {
       "/_calls/project_team/*",
       "/_calls/projects/*",
       "/_calls/results/*",
+      "/_calls/stand_ins/*",
       "/_calls/timetable/*",
       "/_calls/visits/*",
     ],

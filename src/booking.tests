@@ -31,7 +31,7 @@ pub data Crossover {
   cy: TestJudge,
 }
 
-const crossed: List<Text> = ["Ann 1 9:00", "Ann 2 9:10", "Bo 1 9:10", "Bo 2 9:00"]
+pub const crossed: List<Text> = ["Ann 1 9:00", "Ann 2 9:10", "Bo 1 9:10", "Bo 2 9:00"]
 
 pub fn Crossover.arranged() -> Crossover {
   admin = signed_in("admin")

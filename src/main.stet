@@ -21,6 +21,7 @@ import ./people
 import ./privacy  // so that its claims are proved
 import ./results
 import ./routes
+import ./stand_ins
 import ./state { database }
 import ./timetable
 import ./visits
@@ -40,6 +41,7 @@ claim never uses people.give_role except [people.set_role, people.Invitation.sav
 
 // A visit gets a slot, and all times are wiped, only in the ways that NOTES.md lists.
 claim never uses booking.book except [
+  stand_ins.hand_over,
   timetable.make,
   timetable.time_rest,
   timetable.put,

@@ -13,6 +13,7 @@ import ./project_team
 import ./projects
 import ./reset
 import ./results
+import ./stand_ins
 import ./state { database }
 import ./timetable
 import ./visits
@@ -37,6 +38,7 @@ pub fn add(edit router: backend.Router) {
   projects.add_routes(edit router)
   reset.add_routes(edit router)
   results.add_routes(edit router)
+  stand_ins.add_routes(edit router)
   timetable.add_routes(edit router)
   visits.add_routes(edit router)
   backend.add_sign_out(edit router, database)

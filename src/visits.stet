@@ -34,7 +34,7 @@ pub fn obstacle(db: State, key: VisitKey) -> Str? {
   none
 }
 
-fn add(edit db: State, key: VisitKey, visit: Visit) {
+pub fn add(edit db: State, key: VisitKey, visit: Visit) {
   if obstacle(db, key) is some(reason) { fail calls.invalid(reason) }
   db.visits.insert(key, visit)
 }

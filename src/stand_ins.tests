@@ -1,0 +1,244 @@
+import calls { CallError, Edit, ExportCall, Seen }
+import tasks
+import test_tabs { css }
+import server/scenarios { TestClient, anonymous, becomes_true, kill, start }
+import ./booking { Crossover, crossed, to_visit }
+import ./judging
+import ./main { play }
+import ./panel
+import ./people { id_of, invited }
+import ./projects
+import ./results
+import ./scenes {
+  TestJudge, card_of, close_fair, listed, plan_seen, putting, reopen_fair, scoring, seated,
+  strike_out, times,
+}
+import ./stand_ins
+import ./timetable { timetabled }
+import ./visits { Assignment }
+
+with scenarios
+
+fn handing(leaver: TestJudge, stand_in: TestJudge) -> ExportCall<Int> {
+  Server.stand_ins.hand_over(leaver.id, stand_in.id)
+}
+
+// Each judge and the projects that they have yet to score, as in "Ann (away)" or "Bo 1 2".
+fn lists(admin: TestClient) -> List<Text> {
+  admin.send(Server.panel.list()).map(judge => {
+    numbers = judge.to_visit.map(number => " {number}").join("")
+    if judge.is_away { "{judge.name} (away){numbers}" } else { "{judge.name}{numbers}" }
+  })
+}
+
+const handed_to_cy: List<Text> = ["Bo 1 9:10", "Bo 2 9:00", "Cy 1 9:00", "Cy 2 9:10"]
+
+test "a stand-in has the visits at the same times, and keeps them when the judge is back"
+    with test_tabs {
+  play(() => {
+    Crossover { admin, ann, bo, cy, .. } = Crossover.arranged()
+    _ = seated(admin, "Dee")
+    round = bo.client.send(Server.judging.my_round())
+    expect admin.send(handing(ann, cy)) == 2
+    expect lists(admin) == ["Ann (away)", "Bo 1 2", "Cy 1 2", "Dee"]
+    expect to_visit(cy) == "1 9:00 2 9:10" and bo.client.send(Server.judging.my_round()) == round
+
+    tab = admin.open_tab("/timetable/slips")
+    expect tab.texts(css(".slip b")) == ["9:00", "9:10", "9:00", "9:10"]
+    expect not tab.screen().contains("waiting") and tab.count(css(".remainder")) == 0
+
+    expect admin.send(Server.visits.even_out()) == 0
+    expect admin.send(Server.visits.hindrance()) is some(:fixed)
+    admin.send(Server.panel.set_away(ann.id, false))
+    kill()
+    start([])
+    expect lists(admin) == ["Ann", "Bo 1 2", "Cy 1 2", "Dee"] and times(admin) == handed_to_cy
+  })
+}
+
+test "a scored visit stays with its judge, and their open card for another is refused"
+    with test_tabs {
+  play(() => {
+    Crossover { admin, ids, ann, cy, .. } = Crossover.arranged()
+    ann.score(ids[0], 37)
+    tab = ann.client.open_tab("/visits/{ids[1]}")
+    expect admin.send(handing(ann, cy)) == 1
+    expect times(admin) == ["Ann 1 9:00", "Bo 1 9:10", "Bo 2 9:00", "Cy 2 9:10"]
+    expect cy.client.send(Server.judging.my_round()).visits.map(it => (it.number, it.card))
+      == [(2, none)]
+
+    gone = "That project isn't on your list."
+    expect ann.client.send(scoring(ids[1], 30)) fails e and e.message == gone
+    expect becomes_true(10s, () => tab.has_text(css("body"), gone))
+    expect ann.client.send(Server.judging.my_visit(ids[0])).card == card_of(37)
+  })
+}
+
+test "a visit with no time still has none, with or without a timetable" with test_tabs {
+  has_timetable = each(true, false)
+  play(() => {
+    Crossover { admin, ann, cy, .. } = Crossover.arranged()
+    admin.send(Server.visits.send(listed(admin, "Slime"), ann.id))
+    if not has_timetable { admin.send(Server.timetable.drop(plan_seen(admin))) }
+    expect admin.send(handing(ann, cy)) == 3
+    expect to_visit(cy) == if has_timetable { "1 9:00 2 9:10 3 No time yet" } else { "1 2 3" }
+    if not has_timetable { return }
+
+    tab = admin.open_tab("/")
+    expect tab.is_visible("1 visit has no time yet")
+    tab.visit("/timetable/slips")
+    expect tab.texts(css(".slip:has(.remainder) :is(.table-number, .remainder)"))
+      == ["3", "1 visit has no time yet."]
+  })
+}
+
+test "a refused hand-over changes nothing, and one after a reopening adds no line" {
+  play(() => {
+    Crossover { admin, ann, bo, cy, .. } = Crossover.arranged()
+    (dee, (client, id)) = (seated(admin, "Dee"), invited("Vi"))
+    volunteer = TestJudge { id, client }
+    admin.send(Server.panel.set_away(dee.id, true))
+    for (call, reason) in [
+      (handing(ann, ann), "A judge can't be their own stand-in."),
+      (handing(ann, dee), "That stand-in is away."),
+      (handing(cy, dee), "That stand-in is away."),
+      (handing(ann, volunteer), "That stand-in isn't on the panel."),
+      (handing(volunteer, cy), "That judge is no longer on the panel."),
+      (handing(dee, cy), "That judge is already away."),
+    ] {
+      expect admin.send(call) fails e and e.message == reason
+    }
+
+    for caller in [ann, bo, cy, volunteer] {
+      expect caller.client.send(handing(ann, cy)) fails e and e.kind is :forbidden
+    }
+
+    expect anonymous().post_call(handing(ann, cy)).status() == 401
+    close_fair(admin)
+    expect admin.send(handing(ann, cy)) fails e and e.message.starts_with("Judging is closed.")
+    expect lists(admin) == ["Ann 1 2", "Bo 1 2", "Cy", "Dee (away)"] and times(admin) == crossed
+
+    reopen_fair(admin)
+    expect admin.send(handing(ann, cy)) == 2
+    close_fair(admin)
+    expect admin.send(Server.results.get(""))?.amendments.size == 0
+  })
+}
+
+test "if two coordinators at once choose different stand-ins, just one gets the visits" {
+  play(() => {
+    Crossover { admin, ann, cy, .. } = Crossover.arranged()
+    both = [copy admin, invited("cora", :coordinator).0]
+    choices = [handing(ann, cy), handing(ann, seated(admin, "Dee"))]
+    simulate(only: [], () => {
+      statuses = tasks.map_index(2, i => both[i].post_call(choices[i]).status())
+      expect statuses.sorted() == [200, 400]
+      expect lists(admin).join(", ")
+        == if statuses[0] == 200 {
+          "Ann (away), Bo 1 2, Cy 1 2, Dee"
+        } else {
+          "Ann (away), Bo 1 2, Cy, Dee 1 2"
+        }
+    })
+  })
+}
+
+test "a visit that's scored during a hand-over keeps its score or moves, and never both" {
+  play(() => {
+    Crossover { admin, ids, ann, cy, .. } = Crossover.arranged()
+    simulate(only: [], () => {
+      statuses = tasks.map_index(2, i => {
+        if i == 0 { return ann.client.post_call(scoring(ids[0], 30)).status() }
+        admin.post_call(handing(ann, cy)).status()
+      })
+
+      is_scored = admin.send(Server.panel.list())[0].scored == 1
+      expect statuses == if is_scored { [200, 200] } else { [404, 200] }
+      expect lists(admin)[2] == if is_scored { "Cy 2" } else { "Cy 1 2" }
+    })
+  })
+}
+
+test "a nineteenth judge stands in before judging opens, and no slip changes" {
+  play(() => {
+    admin = timetabled(60, 18)
+    (slips, before) = (admin.send(Server.timetable.slips()), admin.send(Server.timetable.get()))
+    spare = seated(admin, "Spare")
+    expect admin.send(Server.stand_ins.hand_over(before.judges[0].id, spare.id)) == 10
+    expect admin.send(Server.visits.deal()) == 0
+
+    after = admin.send(Server.timetable.get()).judges
+    expect after[0].stops.is_empty() and after[18].stops == before.judges[0].stops
+    expect after[1..18] == before.judges[1..] and admin.send(Server.timetable.slips()) == slips
+    expect times(admin).count(line => line.ends_with("10:30")) == 18
+  })
+}
+
+test "evening out may still move a dealt visit that was handed over" {
+  play(() => {
+    admin = timetabled(4, 1)
+    (cy, dee) = (seated(admin, "Cy"), seated(admin, "Dee"))
+    expect admin.send(Server.stand_ins.hand_over(id_of(admin, "judge0"), cy.id)) == 4
+    for project in admin.send(Server.projects.list()) {
+      admin.send(Server.visits.send(project.id, dee.id))
+    }
+
+    _ = seated(admin, "Ed")
+    expect admin.send(Server.visits.even_out()) == 2
+  })
+}
+
+// ## A stand-in who may not take one of the visits
+
+table Bar       | reason: Str {
+  own_school    | "This project is from that judge's own school."
+  has_it        | "That judge already has this project."
+  stepped_aside | "That judge has had this project, and can't have it again."
+  struck_out    | "That judge has had this project, and can't have it again."
+  busy          | "That judge has another visit at that time."
+  was_busy      | "That judge has another visit at that time."
+}
+
+test "a hand-over that would break a rule is refused whole, until that visit is taken back" {
+  bar = Bar.all[each(0..Bar.all.size)]
+  play(() => {
+    Crossover { admin, ann, cy, .. } = Crossover.arranged()
+    (slime, worms) = (listed(admin, "Slime", "Elm"), listed(admin, "Worms"))
+    admin.send(Server.visits.send(slime, ann.id))
+    admin.send(putting(admin, slime, ann.id, 2))
+    match bar {
+      :own_school => _ = admin.send(Server.panel.set_schools(cy.id, Edit.of([], ["elm"])))
+      :has_it | :stepped_aside | :struck_out => admin.send(Server.visits.send(slime, cy.id))
+      :busy | :was_busy => {
+        admin.send(Server.visits.send(worms, cy.id))
+        admin.send(putting(admin, worms, cy.id, 2))
+      }
+    }
+
+    if bar is :stepped_aside { cy.client.send(Server.judging.step_aside(slime)) }
+    if bar is :was_busy { cy.score(worms, 30) }
+    if bar is :struck_out {
+      cy.score(slime, 30)
+      strike_out(admin, slime, cy.id)
+    }
+
+    before = (lists(admin), times(admin))
+    expect admin.send(handing(ann, cy)) fails e
+      and e.message.starts_with("Cy can't take every visit. #3: {bar.reason} Choose someone else")
+    expect (lists(admin), times(admin)) == before
+
+    barred = Assignment { project_id: slime, judge_id: ann.id, is_scored: false }
+    admin.send(Server.visits.take_back(Seen.of(barred)))
+    expect admin.send(handing(ann, cy)) == 2 and times(admin)[..4] == handed_to_cy
+  })
+}
+
+test "a refusal names every project that's in the way" {
+  play(() => {
+    Crossover { admin, ann, bo, .. } = Crossover.arranged()
+    admin.send(Server.visits.send(listed(admin, "Slime", "Elm"), ann.id))
+    _ = admin.send(Server.panel.set_schools(bo.id, Edit.of([], ["Elm"])))
+    expect admin.send(handing(ann, bo)) fails e
+      and e.message.contains("#1, #2: {Bar.has_it.reason} #3: {Bar.own_school.reason}")
+  })
+}
