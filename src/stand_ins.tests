@@ -1,7 +1,7 @@
-import calls { CallError, Edit, ExportCall, Seen }
+import calls { Edit, ExportCall, Seen }
 import tasks
-import test_tabs { css }
-import server/scenarios { TestClient, anonymous, becomes_true, kill, start }
+import test_tabs { BrowserTab, css }
+import server/scenarios { TestClient, anonymous, becomes_true, kill, start, wait }
 import ./booking { Crossover, crossed, to_visit }
 import ./judging
 import ./main { play }
@@ -240,5 +240,98 @@ test "a refusal names every project that's in the way" {
     _ = admin.send(Server.panel.set_schools(bo.id, Edit.of([], ["Elm"])))
     expect admin.send(handing(ann, bo)) fails e
       and e.message.contains("#1, #2: {Bar.has_it.reason} #3: {Bar.own_school.reason}")
+  })
+}
+
+// ## Through the page
+
+fn asking_if_ann_is_away(admin: TestClient) -> BrowserTab {
+  tab = admin.open_tab("/judges")
+  for step in ["Change Ann", "Mark as away"] { tab.click(step) }
+  tab
+}
+
+test "a coordinator chooses among the other judges who are here, and is told how many visits went"
+    with test_tabs {
+  (scored, told) = each((0, "2 visits"), (1, "1 visit"), (2, "0 visits"))
+  play(() => {
+    Crossover { admin, ids, ann, .. } = Crossover.arranged()
+    admin.send(Server.panel.set_away(seated(admin, "Dee").id, true))
+    _ = invited("Vi")
+    for id in ids[..scored] { ann.score(id, 30) }
+    tab = asking_if_ann_is_away(admin)
+    expect tab.texts(css("dialog option"))
+      == ["No stand-in", "Bo (2 still to visit)", "Cy (0 still to visit)"]
+
+    tab.type("Stand-in", "Cy (0 still to visit)")
+    expect tab.has_text(css("dialog"), "Cy takes over any visits")
+    tab.click("They're away")
+    expect tab.is_visible("{told} went to Cy.") and tab.count(css("dialog[open]")) == 0
+    expect tab.texts(css(".to-visit")) == ["", "#1, #2", ["#1, #2", "#2", ""][scored], ""]
+  })
+}
+
+test "with no stand-in the visits are taken back, and nobody gains one" with test_tabs {
+  play(() => {
+    admin = Crossover.arranged().admin
+    tab = asking_if_ann_is_away(admin)
+    tab.type("Stand-in", "Cy (0 still to visit)")
+    for step in ["Cancel", "Change Ann", "Mark as away"] { tab.click(step) }
+    expect tab.has_text(css("dialog"), "are taken back")
+    tab.click("They're away")
+    expect lists(admin) == ["Ann (away)", "Bo 1 2", "Cy"] and times(admin) == crossed[2..]
+  })
+}
+
+test "a refusal is shown in the form, and another stand-in can then be chosen" with test_tabs {
+  play(() => {
+    admin = Crossover.arranged().admin
+    tab = asking_if_ann_is_away(admin)
+    tab.type("Stand-in", "Bo (2 still to visit)")
+    tab.click("They're away")
+    expect tab.has_text(css("dialog"), "Bo can't take every visit. #1, #2: {Bar.has_it.reason}")
+    tab.type("Stand-in", "Cy (0 still to visit)")
+    tab.click("They're away")
+    expect times(admin) == handed_to_cy
+  })
+}
+
+table Upset        | reason: Str {
+  stand_in_leaves  | "That stand-in is away."
+  stand_in_removed | "That stand-in isn't on the panel."
+  handed_over      | "That judge is already away."
+  closed           | "Judging is closed."
+}
+
+test "a choice that someone else overtakes is refused, and doesn't take the visits back"
+    with test_tabs {
+  upset = Upset.all[each(0..Upset.all.size)]
+  play(() => {
+    Crossover { admin, ann, cy, .. } = Crossover.arranged()
+    tab = asking_if_ann_is_away(admin)
+    tab.type("Stand-in", "Cy (0 still to visit)")
+    match upset {
+      :stand_in_leaves => admin.send(Server.panel.set_away(cy.id, true))
+      :stand_in_removed => admin.send(Server.panel.remove(cy.id))
+      :handed_over => _ = admin.send(handing(ann, seated(admin, "Dee")))
+      :closed => close_fair(admin)
+    }
+
+    wait(10s)
+    before = (lists(admin), times(admin))
+    tab.click("They're away")
+    expect tab.has_text(css("dialog"), upset.reason) and (lists(admin), times(admin)) == before
+  })
+}
+
+test "a hand-over whose reply is lost is saved once, and still reported" with test_tabs {
+  play(() => {
+    admin = Crossover.arranged().admin
+    tab = asking_if_ann_is_away(admin)
+    tab.type("Stand-in", "Cy (0 still to visit)")
+    tab.set_network(:lost_reply(1))
+    tab.click("They're away")
+    expect becomes_true(30s, () => tab.is_visible("2 visits went to Cy."))
+    expect times(admin) == handed_to_cy
   })
 }

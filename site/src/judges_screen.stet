@@ -9,10 +9,11 @@ import ../../src/lookalikes { Lookalike }
 import ../../src/panel { JudgeRow }
 import ../../src/people { Person }
 import ../../src/projects
+import ./away_dialog { AwayDialog }
 import ./judge_forms { InviteDialog, SchoolsDialog, SeatDialog }
 import ./layout { Shell }
 import ./parts { Progress }
-import ./wording { project_numbers }
+import ./wording { project_numbers, taken_back }
 
 view JudgesScreen() at "/judges" in Shell {
   live judges = await Server.panel.list()
@@ -30,6 +31,7 @@ view JudgesScreen() at "/judges" in Shell {
   live table = data_table.table(@judges, judge => judge.id, @columns)
   var is_inviting = false
   var editing_id: Text? = none
+  var leaving_id: Text? = none
 
   <title>"Judges"</title>
   <main class="flow">
@@ -53,7 +55,7 @@ view JudgesScreen() at "/judges" in Shell {
           "schools" => <OwnSchools judge={judge} entered={@known.entered_schools} alike={@alike}/>
           "to_visit" => <span class="to-visit">{project_numbers(judge.to_visit)}</span>
           "scored" => <Progress done={judge.scored} total={judge.assigned}/>
-          else => <JudgeMenu judge={judge} on.edit={@editing_id = judge.id}/>
+          else => <JudgeMenu judge={judge} on.edit={@editing_id = judge.id} on.leave={@leaving_id = judge.id}/>
         }
       }
     </DataTable>
@@ -73,6 +75,9 @@ view JudgesScreen() at "/judges" in Shell {
     if @is_inviting { <InviteDialog on.close={@is_inviting = false}/> }
     if @judges.first_where(it => it.id == @editing_id) is some(judge) {
       <SchoolsDialog judge={judge} on.close={@editing_id = none}/>
+    }
+    if @judges.first_where(it => it.id == @leaving_id) is some(judge) {
+      <AwayDialog key={judge.id} judge={judge} judges={@judges} on.close={@leaving_id = none}/>
     }
   </main>
 }
@@ -102,17 +107,7 @@ view OwnSchools(judge: JudgeRow, entered: List<Text>, alike: List<Lookalike>) {
   </div>
 }
 
-const taken_back = "Any visits that they haven't scored are taken back, for you to deal again."
-
-view JudgeMenu(judge: JudgeRow, on.edit) {
-  action send_away() {
-    skip if running
-
-    if await dialog.confirm("Is {judge.name} away?", detail: taken_back, accept: "They're away") {
-      await Server.panel.set_away(judge.id, true)
-    }
-  }
-
+view JudgeMenu(judge: JudgeRow, on.edit, on.leave) {
   action remove() {
     skip if running
 
@@ -133,7 +128,7 @@ view JudgeMenu(judge: JudgeRow, on.edit) {
         "Mark as back"
       </menus.MenuItem>
     } else {
-      <menus.MenuItem on.click={send_away()}>"Mark as away"</menus.MenuItem>
+      <menus.MenuItem on.click={on.leave()}>"Mark as away"</menus.MenuItem>
     }
     if judge.scored == 0 {
       <menus.MenuItem on.click={remove()}>"Take off the panel"</menus.MenuItem>

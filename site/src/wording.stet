@@ -29,6 +29,8 @@ pub fn no_time_yet(count: Int) -> Text {
   "{count.with_noun("visit has", "visits have")} no time yet"
 }
 
+pub const taken_back = "Any visits that they haven't scored are taken back, for you to deal again."
+
 const most_numbers = 12
 
 pub fn project_numbers(numbers: [Int]) -> Text {
