@@ -16,6 +16,7 @@ import ./scenes {
   TestJudge, card_of, close_fair, listed, open_fair, plan_seen, putting, seated, set_hours,
   status_seen,
 }
+import ./stand_ins
 import ./timetable
 import ./visits { Assignment }
 
@@ -33,6 +34,7 @@ type Deed =
   | take_back
   | deal
   | leave
+  | hand_over(stand_in: OneOfThree)
   | come_back
   | change_school
   | close
@@ -135,6 +137,26 @@ fn PlainTimetable.is_busy(self, visit: Pair, slot: Int) -> Bool {
   @slots.any((other, its) => its == slot and (other.0 == visit.0 or other.1 == visit.1))
 }
 
+// Returns whether the hand-over is allowed.
+fn PlainFair.hand_over(edit self, edit timing: PlainTimetable, leaver: Int, stand_in: Int) -> Bool {
+  if @is_closed or leaver == stand_in or @judges[leaver].is_away or @judges[stand_in].is_away {
+    return false
+  }
+
+  var taker = copy @judges[stand_in], next = copy timing
+  for (project, _) in @due().filter(visit => visit.1 == leaver) {
+    if not taker.take_step(:send, project) { return false }
+    if next.slots.swap_remove((project, leaver)) is some(slot) {
+      next.slots[(project, stand_in)] = slot
+    }
+  }
+
+  if not next.is_possible() { return false }
+  @judges[stand_in] = taker
+  timing = next
+  @judges[leaver].take_step(:leave, 0)
+}
+
 // Returns none if the chore is refused. Any tight arrangement will do for a new timetable, so this
 // checks and adopts the one that's `proposed`.
 fn PlainTimetable.after(
@@ -193,6 +215,7 @@ fn RealFair.take_step(self, step: Step, shown: PlainJudge) -> Int {
     :take_back => @admin.post_call(Server.visits.take_back(Seen.of(visit)))
     :deal => @admin.post_call(Server.visits.deal())
     :leave => @admin.post_call(Server.panel.set_away(judge.id, true))
+    :hand_over(to) => @admin.post_call(Server.stand_ins.hand_over(judge.id, @judges[to].id))
     :come_back => @admin.post_call(Server.panel.set_away(judge.id, false))
     :change_school => @admin.post_call(Server.panel.set_schools(judge.id, schools))
     :close => @admin.post_call(Server.fair.close_judging(status_seen(@admin)))
@@ -242,11 +265,20 @@ fn RealFair.slots(self) -> Map<Pair, Int> {
 
 // ## Comparing them
 
-fn take_step_in_both(real: RealFair, edit plain: PlainFair, step: Step) {
+fn take_step_in_both(
+  real: RealFair,
+  edit plain: PlainFair,
+  edit timing: PlainTimetable,
+  step: Step,
+) {
   status = real.take_step(step, plain.judges[step.judge])
   is_on_list = plain.judges[step.judge].cells[step.project] is :due | :scored(_)
   refusal = if step.deed is :score(_) | :step_aside and not is_on_list { 404 } else { 400 }
-  is_allowed = plain.take_step(step)
+  is_allowed = match step.deed {
+    :hand_over(stand_in) => plain.hand_over(edit timing, step.judge, stand_in)
+    else => plain.take_step(step)
+  }
+
   expect status == if is_allowed { 200 } else { refusal }
 }
 
@@ -270,6 +302,7 @@ fn compare_timetables(real: RealFair, plain: PlainFair, timing: PlainTimetable) 
 fn compare_rounds(real: RealFair, plain: PlainFair, timing: PlainTimetable) {
   for i, judge in plain.judges {
     round = real.judges[i].client.send(Server.judging.my_round())
+    expect (round.seat is :away) == judge.is_away
     expect round.visits.map(visit => (visit.number - 1, visit.card))
       == [0, 1, 2]
         .filter(project => judge.cells[project] is :due | :scored(_))
@@ -304,37 +337,68 @@ fn compare_results(real: RealFair, plain: PlainFair, minimum: Int) {
   }
 }
 
+fn compare_day(minimum: OneOfThree, first_scores: [Given?], steps: [Step]) {
+  (admin, chosen) = (signed_in("admin"), Settings { minimum: minimum + 1 })
+  _ = admin.send(Server.fair.save_settings(Edit.of(Settings {}, chosen)))
+  ids = [0, 1, 2].map(project => listed(admin, "Project {project}", schools_of(project)[0]))
+  judges = judge_names.map(name => seated(admin, name))
+  open_fair(admin)
+  set_hours(admin, late_hours(10))
+
+  real = RealFair { admin, ids, judges }
+  var plain = PlainFair { judges: List.filled(3, PlainJudge {}) }, timing = PlainTimetable {}
+  for i, score in first_scores {
+    total = score else continue
+    take_step_in_both(real, edit plain, edit timing, Step {
+      deed: :score(total),
+      judge: i / 3,
+      project: i % 3,
+    })
+  }
+
+  for step in steps + [Step { deed: :close, judge: 0, project: 0 }] {
+    take_step_in_both(real, edit plain, edit timing, step)
+    do_chore_in_both(real, plain, edit timing, step)
+    compare_timetables(real, plain, timing)
+    compare_rounds(real, plain, timing)
+    compare_results(real, plain, chosen.minimum)
+  }
+}
+
 test "on any day the server allows, refuses and shows what the model does" (
   minimum: OneOfThree,
   first_scores: [Given?; 9],
   steps: [Step; 24],
 ) with scenarios {
   set_time_limit(2m)
-  play(() => {
-    (admin, chosen) = (signed_in("admin"), Settings { minimum: minimum + 1 })
-    _ = admin.send(Server.fair.save_settings(Edit.of(Settings {}, chosen)))
-    ids = [0, 1, 2].map(project => listed(admin, "Project {project}", schools_of(project)[0]))
-    judges = judge_names.map(name => seated(admin, name))
-    open_fair(admin)
-    set_hours(admin, late_hours(10))
+  play(() => compare_day(minimum, first_scores, steps))
+}
 
-    real = RealFair { admin, ids, judges }
-    var plain = PlainFair { judges: List.filled(3, PlainJudge {}) }, timing = PlainTimetable {}
-    for i, score in first_scores {
-      total = score else continue
-      take_step_in_both(real, edit plain, Step {
-        deed: :score(total),
-        judge: i / 3,
-        project: i % 3,
-      })
-    }
+// On most of those days everyone has every project, so few hand-overs could move a visit. Here each
+// project starts with just one judge, and every judge is tried as each one's stand-in.
+test "in a hall with room, the server allows and refuses the hand-overs that the model does" (
+  holders: [OneOfThree; 3],
+  slots: [OneOfThree?; 3],
+  steps: [Step; 3],
+) with scenarios {
+  set_time_limit(2m)
+  var day = List<Step>()
+  for judge in 0..3 {
+    day.push(Step { deed: :leave, judge, project: 0, chore: :make(0) })
+    day.push(Step { deed: :come_back, judge, project: 0 })
+  }
 
-    for step in steps[..] + [Step { deed: :close, judge: 0, project: 0 }] {
-      take_step_in_both(real, edit plain, step)
-      do_chore_in_both(real, plain, edit timing, step)
-      compare_timetables(real, plain, timing)
-      compare_rounds(real, plain, timing)
-      compare_results(real, plain, chosen.minimum)
+  for project, judge in holders {
+    day.push(Step { deed: :send, judge, project, chore: slots[project].map(it => Chore.put(it)) })
+  }
+
+  day.extend(steps)
+  for pair in 0..9 {
+    day.push(Step { deed: :hand_over(pair % 3), judge: pair / 3, project: 0 })
+    if pair % 3 == 2 {
+      day.push(Step { deed: :come_back, judge: pair / 3, project: 0 })
     }
-  })
+  }
+
+  play(() => compare_day(0, [], day))
 }
