@@ -16,6 +16,7 @@ import ./scenes {
 }
 import ./panel
 import ./projects { ProjectRow }
+import ./stand_ins
 import ./visits { Assignment }
 import ./fair
 import ./timetable
@@ -79,6 +80,8 @@ test "nobody can tell what a judge has scored, but for a coordinator once it's c
     _ = admin.send(Server.timetable.time_rest(plan_seen(admin), 0))
     admin.send(putting(admin, kites, bo.id, 1))
     bo.client.send(Server.judging.step_aside(kites))
+    admin.send(Server.visits.send(listed(admin, "Slime"), ann.id))
+    expect admin.send(Server.stand_ins.hand_over(ann.id, bo.id)) == 1
     if closes { close_fair(admin) }
   }, except: telling)
 }

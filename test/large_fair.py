@@ -144,6 +144,21 @@ def time_a_new_fair_with_no_own_schools(admin, entries):
     assert [len(slip["slots"]) for slip in printed["slips"]] == [3] * PROJECTS
 
 
+def pass_each_list_along(admin):
+    """A spare judge stands in for the first, who comes back to stand in for the next, and so on."""
+    judges = [judge["id"] for judge in admin.call("panel/list")]
+    admin.call("panel/invite", name="Spare", email="spare@example.com", schools=[])
+    spare = admin.call("panel/list")[-1]["id"]
+    stand_ins = dict(zip(judges, [spare] + judges))
+    timed, printed = timed_visits(admin), admin.call("timetable/slips")
+    for judge, stand_in in stand_ins.items():
+        assert admin.call("stand_ins/hand_over", id=judge, stand_in_id=stand_in) == 30
+        admin.call("panel/set_away", id=judge, is_away=False)
+
+    assert timed_visits(admin) == {(stand_ins[judge], *rest) for judge, *rest in timed}
+    assert admin.call("timetable/slips") == printed
+
+
 def amend_every_project(admin):
     admin.call("fair/open_judging", seen=admin.call("fair/status"))
     for project in admin.call("projects/list"):
@@ -187,6 +202,7 @@ def run_fair(log_path):
 
     amend_every_project(admin)
     time_a_new_fair_with_no_own_schools(admin, entries)
+    pass_each_list_along(admin)
 
 
 with tempfile.TemporaryDirectory() as folder, open(f"{folder}/log", "w") as log:

@@ -55,7 +55,11 @@ view JudgesScreen() at "/judges" in Shell {
           "schools" => <OwnSchools judge={judge} entered={@known.entered_schools} alike={@alike}/>
           "to_visit" => <span class="to-visit">{project_numbers(judge.to_visit)}</span>
           "scored" => <Progress done={judge.scored} total={judge.assigned}/>
-          else => <JudgeMenu judge={judge} on.edit={@editing_id = judge.id} on.leave={@leaving_id = judge.id}/>
+          else => <JudgeMenu
+            judge={judge}
+            on.edit={@editing_id = judge.id}
+            on.leave={@leaving_id = judge.id}
+          />
         }
       }
     </DataTable>
