@@ -25,6 +25,11 @@ On the Timetable page, set the hours and make the timetable. It takes only as ma
 
 The app doesn't look at the clock, so on the day, choose a slot that's still to come.
 
+## Stand-ins
+When a judge leaves, mark them as away on the Judges page and choose a **stand-in**, who takes over their unscored visits at the same times. The slips stay right, so only the stand-in needs a new sheet. With no stand-in, those visits are taken back for you to deal again.
+
+The stand-in has to be able to take every one of the visits. If a project is from their school, they have it or may not have it again, or they have another visit at that time, even a scored one, nothing changes and the form names the projects. Choose someone else, or take those visits back on their projects' pages and try again.
+
 ## How scores are corrected
 A judge's *lean* is how far they run above or below colleagues on the projects that they share. The leans are found together, by a least-squares fit, so a judge isn't taken to be harsh for drawing weak projects, or generous for being paired with a harsh colleague. A project's adjusted score is the average of its scores, each less its judge's lean. That corrects a judge who marks high or low, but not one who spreads their marks more widely than the rest.
 
@@ -36,7 +41,7 @@ These can still leave judges unlinked:
 - A first deal with too few visits to link everyone, such as two projects for six judges, since it leaves no judge idle for the sake of a link.
 - Too few judges to give a project more than one.
 - Visits that are picked by hand.
-- Losing the visit that made a link: it's taken back or struck out, its judge steps aside or leaves, a school is corrected, or its project is removed.
+- Losing the visit that made a link: it's taken back or struck out, its judge steps aside or leaves (even with a stand-in), a school is corrected, or its project is removed.
 
 The overview warns of all those, and you can mend it by sending a judge across by hand, if any may go. Neither button rearranges a hall that's already full and even. A link also only counts once both its visits are scored, so the results warn if judging closes without one. They also name any project that's the only link between two groups, since one odd score there would move a whole group's projects.
 
@@ -71,9 +76,18 @@ These are proved of each button (src/timetable.stet, src/booking.stet, share/hou
 - Timing the rest gives each unscored visit that had no slot one from the chosen slot on, and moves no other.
 - Moving a visit puts it in the chosen slot, and moves no other.
 
-Only those buttons and evening out call the function that gives a slot, and only making, dropping and a new fair call the one that wipes them, which the compiler checks (src/main.stet).
+Only those buttons, evening out and a hand-over to a stand-in call the function that gives a slot, and only making, dropping and a new fair call the one that wipes them, which the compiler checks (src/main.stet).
 
 It's only tested that a new timetable starts at the chosen slot and takes as few as there can be, that the rest are timed in the right order and as early as they can be, and that slots follow one another with no gap.
+
+### Stand-ins
+This is proved of a hand-over that's saved (src/stand_ins.stet):
+- Judging wasn't closed, and the two are different judges who were both here. The one who leaves is now away.
+- Each visit that they hadn't scored is now the stand-in's, who didn't have that project before. It has the same slot, or still none, and one that was picked by hand still is.
+- No other visit or slot changes, and nor does any score, any other judge, the hours or any line of the results.
+- Every project is due at just the times that it was.
+
+What it says of slots takes as given that only a visit has one, which is proved for every mutation. It's only tested that a hand-over is accepted whenever it breaks no rule, and that the count and the reasons for a refusal are right.
 
 ### Former coordinators
 An account that was a coordinator's while the fair was closed can't judge it. It's proved that reopening records every coordinator, and that changing a coordinator's role while judging is closed records that one. It's also proved that a recorded account stays so until a new fair starts, and isn't put on the panel (src/rules.stet, src/people.stet). That other accounts can be seated is only tested.
@@ -108,7 +122,7 @@ Working out the raw and adjusted scores that the places go by is only tested.
 - A judge gets the same replies and refusals whatever another judge has scored, and whether or not they have. That covers their list, a scorecard, saving a score, stepping aside, the fair's status and their own name (src/privacy.stet).
 - Until judging is closed, a coordinator gets the same replies and refusals whatever a score's marks and note are. That covers each of their queries but the list of people, including the timetable, the slips and why nothing can be evened out. Of their mutations, it covers sending a judge and taking a visit back. They're meant to see which visits have been scored.
 
-A timetable that's made on the day goes by which visits are unscored, so a judge's new times can depend on whether others have scored, though never on their marks.
+A timetable that's made on the day goes by which visits are unscored, so a judge's new times can depend on whether others have scored, though never on their marks. Likewise, a stand-in's new list shows which visits the judge who left hadn't scored.
 
 Code can compare two saved scores without reading them, so for every other call it's only tested that nothing leaks that way. Nothing checks how long a reply takes.
 
@@ -121,14 +135,14 @@ Code can compare two saved scores without reading them, so for every other call 
 - That visitors, volunteers and judges are refused a coordinator's queries, and can't change other people's accounts. Also that a judge can't see what was changed after a reopening, or another judge's times.
 - That a coordinator's valid calls are accepted. Generated days of judging compare the server with a plain model after every step (src/any_day.tests).
 - The screens, with their figures, charts and printouts, the order of a judge's list, and what happens with stale screens, races, lost replies and crashes.
-- A fair of 1,000 projects and 100 judges, half of them late, with its timetable and 1,000 changes after a reopening, through the built server (test/large_fair.py).
+- A fair of 1,000 projects and 100 judges, half of them late, with its timetable, 1,000 changes after a reopening and a hand-over of every list, through the built server (test/large_fair.py).
 
 `stet prove --thorough` and `stet test --thorough --scripts` run all of that. The tests need Chromium and Python 3.
 
 ## Reading the code
-Start with src/state.stet for the data, src/rules.stet for how it may change, and src/access.stet for who may see it. dealer.stet, scheduler.stet, leans.stet and ranking.stet are plain calculations, and the dealer uses swaps.stet to keep links, mixing.stet to spread latecomers and moves.stet to list what changed. halls.stet reads the store for it, and privacy.stet has only proofs. booking.stet gives visits their slots. insiders.stet and amendments.stet record who could have read the scores, and what was changed afterward. Most other files in src/ export what the screens in site/src/ call, and share/ has what both sides use.
+Start with src/state.stet for the data, src/rules.stet for how it may change, and src/access.stet for who may see it. dealer.stet, scheduler.stet, leans.stet and ranking.stet are plain calculations, and the dealer uses swaps.stet to keep links, mixing.stet to spread latecomers and moves.stet to list what changed. halls.stet reads the store for it, and privacy.stet has only proofs. booking.stet gives visits their slots, and stand_ins.stet passes them from one judge to another. insiders.stet and amendments.stet record who could have read the scores, and what was changed afterward. Most other files in src/ export what the screens in site/src/ call, and share/ has what both sides use.
 
-The page uses Stet's look, data tables, dialogs, menus, comboboxes, toasts, tooltips and icons. It leaves tabs, since each section has its own address, and the data table's grid, whose paste fills existing rows and can't add new ones. The timetable is a data table, but a judge's printed sheet is a plain list, since paper has nothing to sort or scroll. The two charts are drawn by hand, as there's no part for charts.
+The page uses Stet's look, data tables, dialogs, menus, comboboxes, toasts, tooltips and icons. It leaves tabs, since each section has its own address, and the data table's grid, whose paste fills existing rows and can't add new ones. The timetable is a data table, but a judge's printed sheet is a plain list, since paper has nothing to sort or scroll. A stand-in is chosen from a plain select and not a combobox, since a panel is short enough to scroll through, and a blank search could be taken for no stand-in. The two charts are drawn by hand, as there's no part for charts.
 
 ## Putting it online
 Stet's pages are experimental, and `stet doc KNOWN.pages` lists their known bugs.
