@@ -46,29 +46,33 @@ These can still leave judges unlinked:
 The overview warns of all those, and you can mend it by sending a judge across by hand, if any may go. Neither button rearranges a hall that's already full and even. A link also only counts once both its visits are scored, so the results warn if judging closes without one. They also name any project that's the only link between two groups, since one odd score there would move a whole group's projects.
 
 ## What's proved
-The proofs trust Stet's libraries, such as the store, and that sign-in finds the right person. They're about what the server saves and sends, and not what the page draws. They don't rule out a panic, which ends a call and saves nothing.
+The proofs trust Stet's libraries, such as the store, and that sign-in finds the right person. They're about what the server saves and sends, and not what the page draws or prints. They don't rule out a panic, which ends a call and saves nothing. That a valid call is accepted is only tested, unless a rule below says so.
 
 ### Every change
-These are proved for every mutation, and also checked as each change is saved (src/rules.stet):
+These are proved of every call that changes the fair, and also checked as each change is saved (src/rules.stet):
 - Only a coordinator changes the projects, the panel, the settings or the stage, assigns a visit, strikes out a score, or sets someone else's name.
 - A coordinator isn't put on the panel.
-- No judge has a project from a school that's listed as theirs. Matching two spellings of a school, or a name that was split at its commas, is only tested.
+- No judge has a project whose saved school is listed as theirs. Reading that school from a pasted list is only tested. So is matching two spellings of it, or a name that was split at its commas.
 - A score is written only by its own judge, for a visit that's assigned to them, while judging is open.
 - A judge never gets a project back once they've stepped aside from it, or their score for it is struck out.
 - A project's number never changes, and isn't given out again until a new fair is started.
 - While judging stays closed, the projects, scores and settings don't change. The panel and unscored visits still can, and it's only tested that this leaves the results alone.
-- A reopening is recorded. From then on, no score is struck out, no project is removed or moved to another category, and the minimum isn't changed, without a new line that says so and names the coordinator. Lines are only added at the end, and both they and the record stay until a new fair starts. That no other change adds a line is only tested.
+- A reopening is recorded. From then on, the results gain a line with the coordinator's name whenever a score is struck out, a project is removed or moved to another category, or the minimum is changed.
+- Those lines are only added at the end, and both they and the record of the reopening stay until a new fair starts.
+
+**The lines don't show every change that could decide a prize.** A new or changed score adds none, and nor does editing a project's title or students. That only the four changes above add a line is only tested.
 
 No judge can hold a project twice, since a visit is stored under its project and its judge. That the same title, students and school aren't listed again as another project is checked as each change is saved. It's proved, starting from an empty store, that no two projects ever share a number.
 
 That a judge on the panel isn't made a coordinator is checked as each change is saved. It's proved of the one function that may change a role (src/people.stet, src/main.stet).
 
 ### The timetable
-These too are proved for every mutation, and checked as each change is saved (src/rules.stet):
+These too are proved of every call, and checked as each change is saved (src/rules.stet):
 - No judge has two visits in one slot, no project has two judges in one, and no visit ends after midnight.
 - Only a coordinator makes or drops the timetable, sets the hours or gives a visit a slot, and not while judging stays closed.
-- Apart from starting a new fair, a change to the hours or to an existing visit's slot changes no project, judge, setting, visit, score or line of the results. That the results don't depend on the times is only tested.
-- A visit that's taken back frees its slot. Any other loses its slot only when the timetable is made or dropped, and a scored visit is never given another.
+- Working on the timetable never changes a project, a judge, a setting, who visits what, a score or a line of the results. That the results don't depend on the times is only tested.
+- A visit that's taken back frees its slot. One that stays with its judge is left with no slot only when the timetable is made or dropped. One that evening out gives to another judge may lose its slot.
+- A scored visit is never given another slot.
 
 These are proved of each button (src/timetable.stet, src/booking.stet, share/hours.stet):
 - Making the timetable leaves just the unscored visits with a slot, and dropping it leaves none.
@@ -78,7 +82,7 @@ These are proved of each button (src/timetable.stet, src/booking.stet, share/hou
 
 Only those buttons, evening out and a hand-over to a stand-in call the function that gives a slot, and only making, dropping and a new fair call the one that wipes them, which the compiler checks (src/main.stet).
 
-It's only tested that a new timetable starts at the chosen slot and takes as few as there can be, that the rest are timed in the right order and as early as they can be, and that slots follow one another with no gap.
+It's only tested that a new timetable starts at the chosen slot and takes as few as there can be, that the rest are timed in the right order and as early as they can be, and that slots follow one another with no gap. So is that the grid, the sheets and the slips show the times that are saved.
 
 ### Stand-ins
 This is proved of a hand-over that's saved (src/stand_ins.stet):
@@ -87,7 +91,7 @@ This is proved of a hand-over that's saved (src/stand_ins.stet):
 - No other visit or slot changes, and nor does any score, any other judge, the hours or any line of the results.
 - Every project is due at just the times that it was.
 
-What it says of slots takes as given that only a visit has one, which is proved for every mutation. It's only tested that a hand-over is accepted whenever it breaks no rule, and that the count and the reasons for a refusal are right.
+The proof about slots assumes that no slot is left over from a visit that's gone, which is proved separately (src/rules.stet). It's only tested that a hand-over is accepted whenever it breaks no rule, and that the count and the reasons for a refusal are right.
 
 ### Former coordinators
 An account that was a coordinator's while the fair was closed can't judge it. It's proved that reopening records every coordinator, and that changing a coordinator's role while judging is closed records that one. It's also proved that a recorded account stays so until a new fair starts, and isn't put on the panel (src/rules.stet, src/people.stet). That other accounts can be seated is only tested.
@@ -99,12 +103,12 @@ A judge's list and scorecards show only projects that are assigned to them, each
 
 ### Evening out
 This is proved of the visits that it saves (src/visits.stet):
-- Judges who were linked still are, and whoever takes over a visit is linked to the judge who gave it up.
+- Judges who were linked still are, and whoever takes over a visit is linked to the judge who gave it up. That counts unscored visits, but the results can only use a link once it's scored.
 - Scored and hand-picked visits stay as they are.
 - Each project has as many visits as before, and nothing but visits and their slots changes.
 - A visit that stays with its judge stays in its slot, and no project is due at a time when it wasn't before.
 
-Moving nothing would meet all that, so that it does even the loads is only tested. So is that a moved visit keeps its slot whenever it can.
+Moving nothing would meet all that, so that it does even the loads is only tested. So is that a moved visit keeps its slot if its new judge is free then. **Otherwise the project loses that time,** and its slip is out of date.
 
 ### Results
 This is proved of the rankings that the server sends, for the fair or for a category (src/results.stet, src/ranking.stet):
@@ -120,17 +124,17 @@ Working out the raw and adjusted scores that the places go by is only tested.
 ### Private scores
 - Only five calls can read a saved score, which the compiler checks. A judge's list, their scorecard and saving a score read only the caller's own. The results and a project's breakdown read nothing until judging is closed (src/main.stet, src/access.stet).
 - A judge gets the same replies and refusals whatever another judge has scored, and whether or not they have. That covers their list, a scorecard, saving a score, stepping aside, the fair's status and their own name (src/privacy.stet).
-- Until judging is closed, a coordinator gets the same replies and refusals whatever a score's marks and note are. That covers each of their queries but the list of people, including the timetable, the slips and why nothing can be evened out. Of their mutations, it covers sending a judge and taking a visit back. They're meant to see which visits have been scored.
+- While judging isn't closed, a coordinator gets the same replies and refusals whatever a score's marks and note are. That covers everything that they can look up, apart from the list of people. Of the changes that they can make, it covers only sending a judge and taking a visit back. They're meant to see which visits have been scored.
 
 A timetable that's made on the day goes by which visits are unscored, so a judge's new times can depend on whether others have scored, though never on their marks. Likewise, a stand-in's new list shows which visits the judge who left hadn't scored.
 
-Code can compare two saved scores without reading them, so for every other call it's only tested that nothing leaks that way. Nothing checks how long a reply takes.
+No other call can read a score, but one could still give something away by comparing two. That none does is only tested. Nothing checks how long a reply takes.
 
 ## What's only tested
 - The correction and the averages, against fairs worked out by hand and generated ones.
 - That a deal only adds visits, links the judges as described above, and is even if no judge has a school. Also that both buttons mix latecomers in.
 - The warnings about judges who are unlinked or linked by only one project, and about schools whose names are alike.
-- Reading a pasted list. One with no header can't be checked for the order of its columns, so the page shows the schools that it found.
+- Reading a pasted list. The order of its columns is checked only by headings that the app knows, such as "Title", "Students" and "School". With other headings or none, the wrong column may be taken for the school, so check the schools that the page shows.
 - That evening out goes on while any visit can move, and gives a true reason when none can.
 - That visitors, volunteers and judges are refused a coordinator's queries, and can't change other people's accounts. Also that a judge can't see what was changed after a reopening, or another judge's times.
 - That a coordinator's valid calls are accepted. Generated days of judging compare the server with a plain model after every step (src/any_day.tests).
