@@ -43,3 +43,51 @@ I saw each of these. They look deliberate, or no rule forbids them, but they cou
 - In Chromium: a hand-over while the judge's card is half filled in, the stand-in then signing in on the same phone, one card on two phones, lists that change under an open form, remaking the timetable, odd category names, and the download. All 1,200 rows of a large ranking print.
 - Schools' names in several scripts, and quotation marks, blank cells and line endings in a pasted list.
 - Up to 2,000 projects and 600 judges, with half of them late. The slowest call was evening out, at 3.5 s.
+
+## 2027-01-08, a second look, at 1d5122f
+
+The code is as it was, so the two bugs above are still open.
+
+### Bugs
+Each was seen in Chromium against the built server. Below, `|` stands for a tab.
+
+**1. With two visits to each project, a large deal makes the adjusted ranking less accurate than the raw one, with no warning.** Set the visits to 2. List 120 projects, invite 40 judges with no schools, and deal. Give every visit 30, except that the 14th judge to be invited gives project 28 a 40.
+
+- *Right answer:* the other 119 projects, which all got 30 and 30, stay near 30, or the results warn that they can't be trusted. README.md says that the correction makes a result depend "less on who stopped by". With the same loads shuffled at random and sent by hand, all but ten of them stayed within 0.4 of 30.
+- *What it did:* that one score split the hall. Most projects ended near 31.0 or near 28.5, which is ten times the margin apart, though that judge saw only six. There was no warning about links, and no judge was "Unsure". The settings say only that three visits are "steadier".
+- *With ordinary marks:* I ran 30 fairs of that size for each row below. Projects' worths had a standard deviation of 5 points, judges' leans of 3, and each score's luck of 3. The error is a score's typical distance from its project's worth. None of the 90 fairs had a warning. The default of three visits is fine, and so were 60 projects and 18 judges at two.
+
+| Visits | Raw error | Adjusted error | Fairs in which adjusted was worse |
+|-|-|-|-|
+| Two, as dealt | 2.9 | 3.4 | 19 of 30 |
+| Two, shuffled | 2.9 | 2.6 | 2 of 30 |
+| Three, as dealt | 2.4 | 1.9 | 0 of 30 |
+
+**2. A space that can't be seen splits a category, and gives it two winners.** Paste this, in which Bees has two spaces in its category. Have two judges each give Beans 35, Bees 45 and Mould 25, and close judging.
+
+    Beans | Mia | Oak | Life sciences
+    Bees  | Leo | Elm | Life  sciences
+    Mould | Zoe | Ash | Life sciences
+
+- *Right answer:* one category, with Bees first and Beans second, as there is if Bees has "life Sciences". The Projects page shows all three as "Life sciences", so the coordinator can't see a difference there.
+- *What it did:* one "Life sciences" has Beans first and Mould second, and leaves Bees out. Bees is first in another, by itself. The only sign is that the results' menu has the name twice. A no-break space, or a line break in the cell, does the same.
+- *Likewise,* pasting "Kites" from Oak by "Mia Okafor" three times, with a plain, a double and a no-break space in her name, adds three projects that look the same. NOTES.md says that no project is added with the same title, students and school as another.
+
+**3. A judge from school "1" is taken to be from school "11".** In a fair whose schools go by number, give Ann the one school "1", and Bo none. Set the visits to 2, paste `Kites | Mia | 11`, and deal.
+
+- *Right answer:* both get Kites. NOTES.md keeps a judge from their own schools, and from a name that "several of theirs make together". Ann has only one.
+- *What it did:* only Bo gets it, so it can't reach the minimum. Sending Ann by hand is refused with "This project is from that judge's own school." So is "2" for "22", and "Walla" for "Walla Walla".
+
+### For the owner to decide
+- **Disabling a judge, or withdrawing their invitation, takes back their unscored visits without asking.** One click on the People page does it, and enabling them doesn't bring the visits back. On the Judges page, marking them as away asks first, and offers a stand-in.
+- **Two judges with one name can't be told apart** on the Judges page or in the choice of a stand-in, which show no address. Their own schools and loads are the only clue.
+- **A judge's list doesn't say that a changed card wasn't saved.** After changing a saved score's marks and going back without saving, it says "That's all of them", with the old total.
+- **Editing a pasted cell that had two lines runs them together.** The form shows "Mia OkaforLeo Tanaka", and saves that if the field is changed.
+- **A first pasted row whose school is just "School" is skipped as a header,** and nothing says so.
+
+### What else I tried, and found right
+- 1,000 random fairs with latecomers and late projects, half of them with own schools. Each first deal filled every seat that it could, and no deal missed a link that one move would make. The overview's warning about links was right, and a second press of either button did nothing.
+- Saving a card while offline, while the server was killed and restarted, and as judging closed after the judge had left the card. It was saved, or the judge was told. Drafts stayed with their own projects through Back and Forward.
+- Settings and a project edited from a stale form, odd margins, suggested schools, a chosen judge or time while others were working, and sorting, searching and printing a category's results.
+- Upgrading a scored fair from the release at 6e385dd kept its rankings, and going back was refused. So were a second server on the same folder, a data file that was cut short, and joining with an invited address.
+- Up to 1,400 projects with 1,000 judges, and 1,000 projects at ten visits each. The slowest deal or evening out took 2 s.
