@@ -1,7 +1,7 @@
 # Notes
 
 ## Open questions
-- **What if a stand-in may not take one of the visits?** The ticket allows any judge who's here, but the rules below forbid a project from their own school, one that they have or may not have again, and two visits in one slot. For now the hand-over is refused whole, and names each such project, so that no slip goes stale by surprise. The coordinator can choose someone else, or take those visits back first. Should it instead hand over what it can, and take back the rest?
+There are none.
 
 ## Rules that always hold
 
@@ -34,7 +34,7 @@
 - A coordinator who marks a judge as away may choose a *stand-in*, who is another judge on the panel and isn't away. That's a *hand-over*, in which the stand-in takes every visit that the leaving judge hasn't scored.
 - A visit that's handed over keeps its time, or still has none. One that was picked by hand still counts as such.
 - A hand-over changes no score, and no visit of any third judge.
-- It's refused while judging is closed, if the leaving judge is already away, or if giving the stand-in any of the visits would break another rule here. A refusal gives its reason, and changes nothing.
+- It's refused while judging is closed, if the leaving judge is already away, or if giving the stand-in any of the visits would break another rule here. It's then refused whole, even if they could take the other visits. A refusal gives its reason, names each project that's in the way, and changes nothing.
 
 ### The timetable
 - No judge has two visits in one slot, and no project has two judges in one. A scored visit that has a slot still fills it.
