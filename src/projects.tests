@@ -109,6 +109,66 @@ test "a pasted list is checked first, and adds only the projects that are new" w
   })
 }
 
+test "a header that doesn't put just the school third is refused" with test_tabs {
+  play(() => {
+    tab = signed_in("admin").open_tab("/projects")
+    tab.click("Paste a list")
+    header = each(
+      "Title of project\tSchool\tName of student",
+      "Title\tStudents\tGrade\tHome school",
+      "Schools\tProjects\tStudents",
+      "Title\tStudents\tGrade",
+    )
+    tab.type("Rows", "{header}\nKites\tMia\tOak")
+    expect tab.texts(css("dialog [role=alert]")) is [problem] and problem.starts_with("Line 1 ")
+    expect tab.is_disabled("Add 0 projects")
+  })
+}
+
+test "the form says that it skips a header, and shows how it reads the first project"
+    with test_tabs {
+  play(() => {
+    admin = signed_in("admin")
+    tab = admin.open_tab("/projects")
+    tab.click("Paste a list")
+    header = each(
+      "Projects | Students | Schools",
+      "Title | Names | Schools",
+      "Title | Students | Home school",
+      "Kites | Mia | School",
+    )
+    tab.type("Rows", "{header}\nKites | Mia | Oak".replace(" | ", "\t"))
+    expect tab.texts(css(".skipped")) == ["Line 1 is skipped as a header: {header}"]
+    expect tab.texts(css("dialog th")) == ["Title", "Students", "School", "Category"]
+    expect tab.texts(css("dialog td")) == ["Kites", "Mia", "Oak", ""]
+    tab.click("Add 1 project")
+    expect admin.send(Server.projects.list()).map(row => (row.number, row.entry))
+      == [(1, Entry { title: "Kites", students: "Mia", school: "Oak" })]
+  })
+}
+
+test "the form names every line that it skips, and only those" with test_tabs {
+  play(() => {
+    tab = signed_in("admin").open_tab("/projects")
+    tab.click("Paste a list")
+    tab.type("Rows", "Kites\tMia\tSchool")
+    expect tab.texts(css(".skipped")) == ["Line 1 is skipped as a header: Kites | Mia | School"]
+    expect tab.is_disabled("Add 0 projects") and tab.count(css("dialog table")) == 0
+
+    tab.type("Rows", "School lunches\tMia\tOak School\tFood")
+    expect tab.count(css(".skipped")) == 0
+    expect tab.texts(css("dialog td")) == ["School lunches", "Mia", "Oak School", "Food"]
+
+    tab.type("Rows", "\nTitle,Names,School\nKites,Mia,School\n\nTitles,Names,Schools\nBees,Leo,Oak")
+    expect tab.texts(css(".skipped")) == [
+      "Line 2 is skipped as a header: Title | Names | School",
+      "Line 5 is skipped as a header: Titles | Names | Schools",
+    ]
+    expect tab.texts(css("dialog td")) == ["Kites", "Mia", "School", ""]
+    expect tab.is_visible("Add 2 projects")
+  })
+}
+
 test "a late entry that two coordinators both add is listed and dealt once" {
   play(() => {
     both = [signed_in("admin"), people.invited("cora", :coordinator).0]
