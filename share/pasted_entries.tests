@@ -97,3 +97,70 @@ test "a list with a slip in it is refused, or still gives each project its own s
   expect found.size == count
   for i, entry in found { expect entry.school.contains(meant[i].school) }
 }
+
+// ## Any row, wherever it is
+
+// `heads` is the column that it's a known heading for.
+table Cell       | text: Str        | heads: Int? | says_school: Bool {
+  title          | "Title"          | 0           | false
+  projects       | "Projects"       | 0           | false
+  students       | "Student(s)"     | 1           | false
+  school         | "School"         | 2           | true
+  schools        | "SCHOOLS:"       | 2           | true
+  categories     | "Categories"     | 3           | false
+  home_school    | "Home school"    | none        | true
+  school_lunches | "School lunches" | none        | true
+  grade          | "Grade"          | none        | false
+}
+
+type Fate = project | skipped | refused
+
+// What NOTES.md says becomes of a row.
+fn fate_of(row: [Cell], is_first: Bool) -> Fate {
+  if row.count(cell => cell.heads is not none) < if is_first { 1 } else { 2 } { return :project }
+  for i, cell in row {
+    if cell.says_school != (i == 2) or (cell.heads else i) != i { return :refused }
+  }
+
+  :skipped
+}
+
+test "any row is a project, or a header that has just the school third, or is refused" {
+  (above, is_first, projects_above) = each(
+    ("", true, 0),
+    ("\n\t\t\n", true, 0),
+    ("Title\tStudents\tSchool\n", false, 0),
+    ("Bees\tLeo\tElm\n", false, 1),
+  )
+
+  line = above.lines().size + 1
+  for cells in 0..Cell.all.size.pow(4) {
+    drawn = List.filled_by(4, i => Cell.all[cells / Cell.all.size.pow(i) % Cell.all.size])
+    for row in [drawn[..3], drawn[..]] {
+      fate = fate_of(row, is_first)
+      found = read("{above}{row.map(cell => cell.text).join("\t")}\nKites\tMia\tOak") catch bad {
+        expect fate is :refused and bad.line == line
+        continue
+      }
+
+      expect fate is not :refused
+      expect found[projects_above..].map(entry => Text(entry.school))
+        == if fate is :project { [Text(row[2].text), "Oak"] } else { [Text("Oak")] }
+    }
+  }
+}
+
+test "each known heading makes the first row a header, in the singular or the plural" {
+  known: List<List<Text>> = [
+    ["Title", "Project", "Project title", "Project name"],
+    ["Student", "Student name"],
+    ["School", "School name"],
+    ["Category"],
+  ]
+  column = each(0..4)
+  for singular in known[column] {
+    var header: List<Text> = ["What", "Who", "Which school", "Kind"]
+    header[column] = if each(false, true) { "{singular}s".replace("ys", "ies") } else { singular }
+    expect read("{header.join("\t")}\nKites\tMia\tOak").size == 1
+  }
+}
