@@ -16,6 +16,7 @@ There are none.
 ### Projects
 - A project's number is never changed, or given to another project in the same fair.
 - No project is added, or edited, to have the same title, students and school as another.
+- No pasted row is skipped as a header without the form saying so.
 
 ### Scores
 - Judges see only their own scores.
@@ -81,7 +82,8 @@ There are none.
 - Once any judge has a visit, even one picked by hand, a deal links newcomers to the judges at work, though that may cost one of those an extra visit. It also joins groups that were apart, where a project that's short lets it.
 - Both buttons spread latecomers among the other judges. A *latecomer* is a judge who has no visits, or is a whole visit below the average. Evening out also counts anyone who still has a visit that they took over as one, and may move an extra visit to keep latecomers apart.
 - A deal sends an earlier judge to each project that would have only latecomers. That costs each of those at most one extra visit, or brings them up to an even share, and beyond that latecomers do go together.
-- A pasted list is refused if its header has the columns in another order, if a quotation mark seems to run past its cell, or if it uses commas and its rows differ in length. A header is skipped if it has the usual English words.
+- The first row of a pasted list that isn't blank is a *header* if any cell is a known heading, and a later row is one if two are. Those are Title, Project, Project title, Project name, Student, Student name, School, School name and Category, and their plurals, whatever the case, spaces or punctuation.
+- A pasted list is refused if a header has a known heading in the wrong column, or unless each header's third cell, and no other, has "school" in it. It's also refused if a quotation mark seems to run past its cell, or if it uses commas and its rows differ in length.
 - A pasted project is left out if one with the same title, students and school is already listed. So pasting a list again brings back any project that has since been removed, and the old version of any that was corrected.
 - The server holds one fair at a time. Starting a new one erases the projects, scores and timetable, keeps the hours, and is refused while judging is open.
 - A judge can change a score while judging is open, but not erase it.

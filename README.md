@@ -17,6 +17,9 @@ Open http://127.0.0.1:8081 and sign in with those, as the coordinator. Invitatio
 
 [NOTES.md](NOTES.md) has the rules.
 
+## Pasting a list
+The columns are the title, the students, the school and perhaps a category. A first row that has a heading that the app knows, such as "Title", "Students" or "Schools", is a header. It's refused unless its third cell, and no other, has "school" in it. Before you add anything, the form says which lines it skips as headers, and shows the first project under the columns' names. Check that, since **a header with no known heading is taken for a project,** and then nothing checks the order of the columns.
+
 ## Own schools
 A judge is kept from the schools that are listed as theirs, whatever the case, accents, spaces or punctuation. "Oak" and "Oak School" may be two schools, so a judge from one can be dealt the other. But where every word of one name is among the other's, the Judges page names the school beside the judge, and the overview warns while they have a project from it. **Misspellings and abbreviations aren't caught,** so "Saint Mary's" isn't taken to be like "St. Mary's".
 
@@ -134,7 +137,7 @@ No other call can read a score, but one could still give something away by compa
 - The correction and the averages, against fairs worked out by hand and generated ones.
 - That a deal only adds visits, links the judges as described above, and is even if no judge has a school. Also that both buttons mix latecomers in.
 - The warnings about judges who are unlinked or linked by only one project, and about schools whose names are alike.
-- Reading a pasted list. The order of its columns is checked only by headings that the app knows, such as "Title", "Students" and "School". With other headings or none, the wrong column may be taken for the school, so check the schools that the page shows.
+- Reading a pasted list, telling its headers from its projects, and that the form names each line that it skips.
 - That evening out goes on while any visit can move, and gives a true reason when none can.
 - That visitors, volunteers and judges are refused a coordinator's queries, and can't change other people's accounts. Also that a judge can't see what was changed after a reopening, or another judge's times.
 - That a coordinator's valid calls are accepted. Generated days of judging compare the server with a plain model after every step (src/any_day.tests).

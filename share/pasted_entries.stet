@@ -6,13 +6,18 @@ import ./schools
 
 pub data BadRow { line: Int, problem: Text }
 
+pub data Header { key line: Int, cells: List<Text> }
+
+// Every row that isn't blank is in one of these lists.
+pub data Sheet { entries: List<Entry> = [], headers: List<Header> = [] }
+
 // The columns are the title, the students, the school and perhaps a category.
-pub fn read(text: Str) -> List<Entry> fails BadRow {
+pub fn read(text: Str) -> Sheet fails BadRow {
   separator: csv.Separator = if text.has('\t') { '\t' } else { ',' }
   repaired =
     csv.repair(text, separator, csv.Leniency { quotes: :allow_stray, trim_around_quotes: true })
   var reader = csv.reader(repaired, separator)
-  var found = List<Entry>(), first_width: Int? = none
+  var found = Sheet {}, first_width: Int? = none
   while next_row(edit reader) {
     cells = reader.row.map(cell => Text(unicode.trim(cell)))
     if cells.all(cell => cell.is_empty()) { continue }
@@ -21,10 +26,11 @@ pub fn read(text: Str) -> List<Entry> fails BadRow {
       fail BadRow { line, problem: "has a quotation mark that isn't closed in its own cell" }
     }
 
-    if is_header(cells, is_first: found.is_empty()) {
+    if is_header(cells, is_first: first_width is none) {
       check_order(cells, line)
+      found.headers.push(Header { line, cells })
     } else {
-      found.push(entry_from(cells, line))
+      found.entries.push(entry_from(cells, line))
     }
 
     // An unquoted comma would otherwise make a student's name the project's school.
@@ -49,8 +55,7 @@ fn next_row(edit reader: csv.Reader) -> Bool {
 
 // Lists that were joined together have headers further down too.
 fn is_header(cells: [Text], is_first: Bool) -> Bool {
-  columns = cells.map(cell => column_headed(cell))
-  columns.count(column => column is not none) >= 2 or (is_first and columns is [_, _, some(2), ..])
+  cells.count(cell => column_headed(cell) is not none) >= if is_first { 1 } else { 2 }
 }
 
 fn check_order(headings: [Text], line: Int) {
@@ -59,15 +64,22 @@ fn check_order(headings: [Text], line: Int) {
       fail BadRow { line, problem: "needs “{heading}” to be column {column + 1}" }
     }
   }
+
+  // The other headings may be in any words, but a wrong school would send a judge to their own.
+  says_school = headings.map(heading => schools.key(heading).contains("school"))
+  if says_school is not [false, false, true, ..] or says_school[3..].has(true) {
+    fail BadRow { line, problem: "is a header, so it needs “school” in column 3 and in no other" }
+  }
 }
 
 // Like a school's name, a heading is read without its case, spaces or punctuation.
 fn column_headed(heading: Str) -> Int? {
   match schools.key(heading) {
-    "title" | "project" | "projecttitle" | "projectname" => 0
+    "title" | "titles" | "project" | "projects" => 0
+    "projecttitle" | "projecttitles" | "projectname" | "projectnames" => 0
     "student" | "students" | "studentname" | "studentnames" => 1
-    "school" | "schoolname" => 2
-    "category" => 3
+    "school" | "schools" | "schoolname" | "schoolnames" => 2
+    "category" | "categories" => 3
     else => none
   }
 }

@@ -1,14 +1,14 @@
 test "cells from a spreadsheet are read, without their header or blank rows" {
   found = read("Title\tStudents\tSchool\r\nThe \"best\" kite\tMia, Leo\t Oak \tPhysics\r\n\t\t\r\n")
-  expect found == [
+  expect found.entries == [
     Entry { title: `The "best" kite`, students: "Mia, Leo", school: "Oak", category: "Physics" },
   ]
 }
 
 test "CSV is read too" {
-  expect read(`Slime, "Mia, Leo", Oak`)
+  expect read(`Slime, "Mia, Leo", Oak`).entries
     == [Entry { title: "Slime", students: "Mia, Leo", school: "Oak" }]
-  expect read("").is_empty()
+  expect read("") == Sheet {}
 }
 
 test "a bad row is reported by its line" {
@@ -22,13 +22,13 @@ test "a student's name isn't taken for a school" {
 }
 
 test "a header in other words isn't taken for a project" {
-  expect read("Project title\tStudent(s)\tSchool name\nKites\tLeo\tOak").size == 1
+  expect read("Project title\tStudent(s)\tSchool name\nKites\tLeo\tOak").entries.size == 1
 }
 
 test "a quotation mark that's left open doesn't swallow a project" {
   expect read("\"Hot ice\tMia\tOak\nRockets of 12\"\tLeo\tElm") fails BadRow { line: 1, .. }
   expect read("\"Hot ice\tMia\"\tOak\tPhysics") fails BadRow { line: 1, .. }
-  expect read("Kites\t\"Mia,\nLeo\"\tOak")[0].students == "Mia,\nLeo"
+  expect read("Kites\t\"Mia,\nLeo\"\tOak").entries[0].students == "Mia,\nLeo"
 }
 
 // ## Any list
@@ -67,7 +67,9 @@ test "a list is read as it was meant, wherever a header is" (
   meant = sample_entries(count, has_categories)
   var rows = meant.map(entry => cells_of(entry))
   rows.insert(place % count, headers[each(0..3)][..rows[0].size])
-  expect read(written(rows, each(",", "\t"))) == meant
+  found = read(written(rows, each(",", "\t")))
+  expect found.entries == meant
+  expect found.headers == [Header { line: place % count + 1, cells: rows[place % count] }]
 }
 
 type Slip = comma_in(cell: u8) | quotes_around(first: u8, last: u8) | swap_columns(u8, u8)
@@ -94,8 +96,8 @@ test "a list with a slip in it is refused, or still gives each project its own s
   }
 
   found = read(written(rows, each(",", "\t"))) catch _ { return }
-  expect found.size == count
-  for i, entry in found { expect entry.school.contains(meant[i].school) }
+  expect found.entries.size == count
+  for i, entry in found.entries { expect entry.school.contains(meant[i].school) }
 }
 
 // ## Any row, wherever it is
@@ -144,7 +146,8 @@ test "any row is a project, or a header that has just the school third, or is re
       }
 
       expect fate is not :refused
-      expect found[projects_above..].map(entry => Text(entry.school))
+      expect found.headers.any(header => header.line == line) == (fate is :skipped)
+      expect found.entries[projects_above..].map(entry => Text(entry.school))
         == if fate is :project { [Text(row[2].text), "Oak"] } else { [Text("Oak")] }
     }
   }
@@ -161,6 +164,6 @@ test "each known heading makes the first row a header, in the singular or the pl
   for singular in known[column] {
     var header: List<Text> = ["What", "Who", "Which school", "Kind"]
     header[column] = if each(false, true) { "{singular}s".replace("ys", "ies") } else { singular }
-    expect read("{header.join("\t")}\nKites\tMia\tOak").size == 1
+    expect read("{header.join("\t")}\nKites\tMia\tOak").entries.size == 1
   }
 }

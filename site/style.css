@@ -29,6 +29,7 @@ main.medium { max-width: 50rem }
 input.short { max-width: 7rem }
 .wide-dialog { width: 42rem }
 .pasted { max-height: 40vh; white-space: pre }
+.first-project .wrap { min-width: 0 }
 .fields { --column-width: 11rem; --gap: 1rem }
 .badges, .picker { --gap: 0.35rem }
 .tally { display: inline-flex; align-items: center; gap: 0.6rem; white-space: nowrap; font-variant-numeric: tabular-nums }

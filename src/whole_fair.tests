@@ -49,7 +49,7 @@ pub fn WholeFair.opened() -> WholeFair {
   admin = signed_in("admin")
   named = Settings { name: "Tri-County Science Fair" }
   _ = admin.send(Server.fair.save_settings(Edit.of(Settings {}, named)))
-  _ = admin.send(Server.projects.add_all(pasted_entries.read(entered)))
+  _ = admin.send(Server.projects.add_all(pasted_entries.read(entered).entries))
   judges = panelists.map(((name, school, _)) => seated(admin, name, [school]))
   open_fair(admin)
   WholeFair { admin, judges }
