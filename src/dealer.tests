@@ -1,3 +1,6 @@
+import random
+import ./leans { Verdict }
+
 fn open_teams(project_count: Size, judge_count: Size) -> List<Team> {
   List.filled(project_count, Team { eligible: List.filled_by(judge_count, judge => judge) })
 }
@@ -373,4 +376,66 @@ test "with two visits or more for each judge, a first deal links all whom their 
   for judge in 0..panel.size {
     expect linked_to(judge, teams).size == linked_to(judge, everyone_everywhere).size
   }
+}
+
+// ## How well a deal serves the correction
+
+// Each project's adjusted score, given each visit's total.
+fn adjusted(projects: [List<Verdict>], judge_count: Size) -> List<F64> {
+  found = leans.measure(projects, judge_count)
+  projects.map(verdicts => F64(leans.adjusted_score(verdicts, found).units) / 100.0)
+}
+
+test "at two visits each, one odd score moves few other projects, whichever it is" {
+  teams = dealt(open_teams(120, 40), 40, 2)
+  expect loads_of(teams, 40).all(load => load == 6) and linked_to(0, teams).size == 40
+  for odd in 0..240 {
+    var projects = teams.map(team => team.judges.map(judge => Verdict { judge, total: 30 }))
+    projects[odd / 2][odd % 2].total = 40
+    var others = adjusted(projects, 40)
+    _ = others.remove(odd / 2)
+    expect others.count(score => (score - 30.0).abs() > 0.5) <= 25
+  }
+}
+
+fn standard_deviation(values: [F64]) -> F64 {
+  mean = values.sum() / F64(values.size)
+  (values.sum(value => (value - mean) * (value - mean)) / F64(values.size)).sqrt()
+}
+
+// How far the adjusted scores are from the projects' worths, over 60 simulated fairs.
+fn mean_error(teams: [Team], judge_count: Size) -> F64 {
+  var rng = random.new(1), errors = 0.0
+  for _ in 0..60 {
+    worths = List.filled_by(teams.size, _ => 28.0 + 5.0 * rng.normal())
+    slants = List.filled_by(judge_count, _ => 3.0 * rng.normal())
+    projects = List.filled_by(teams.size, i => teams[i].judges.map(judge => Verdict {
+      judge,
+      total: (worths[i] + slants[judge] + 3.0 * rng.normal()).round().to_int_clamped(0, 50),
+    }))
+
+    scores = adjusted(projects, judge_count)
+    errors += standard_deviation(List.filled_by(teams.size, i => scores[i] - worths[i]))
+  }
+
+  errors / 60.0
+}
+
+// Projects and judges are spread evenly over eight schools, if any, and listed in one of two ways.
+type Listing = no_schools | school_by_school | in_turn
+
+fn listed_teams(project_count: Size, judge_count: Size, listing: Listing) -> List<Team> {
+  List.filled_by(project_count, project => Team {
+    eligible: numbers(judge_count).filter(judge => match listing {
+      :no_schools => true
+      :school_by_school => 8 * judge / judge_count != 8 * project / project_count
+      :in_turn => judge % 8 != project % 8
+    }),
+  })
+}
+
+test "after a first deal, the adjusted scores are near the projects' worths" {
+  (judge_count, visits_each, limit) = each((Size(40), 2, 2.8), (80, 2, 2.8), (40, 3, 2.0))
+  before = listed_teams(3 * judge_count, judge_count, each(Listing.all))
+  expect mean_error(dealt(before, judge_count, visits_each), judge_count) < limit
 }
