@@ -439,3 +439,40 @@ test "after a first deal, the adjusted scores are near the projects' worths" {
   before = listed_teams(3 * judge_count, judge_count, each(Listing.all))
   expect mean_error(dealt(before, judge_count, visits_each), judge_count) < limit
 }
+
+// The same loads, with judges changing places at random wherever both may.
+fn shuffled(take teams: List<Team>) -> List<Team> {
+  var rng = random.new(2)
+  for _ in 0..20 * teams.size {
+    (here, there) = (rng.below(teams.size), rng.below(teams.size))
+    a = rng.choice(teams[here].movable) else continue
+    b = rng.choice(teams[there].movable) else continue
+    if not teams[here].eligible.has(b) or not teams[there].eligible.has(a) { continue }
+    for (project, from, to) in [(here, a, b), (there, b, a)] {
+      edit team = teams[project]
+      team.judges = team.judges.filter(judge => judge != from) + [to]
+      team.movable = team.movable.filter(judge => judge != from) + [to]
+      team.eligible = team.eligible.filter(judge => judge != to) + [from]
+    }
+  }
+
+  teams
+}
+
+type PanelSize = Int where 16 <= it <= 64
+type Load = Int where 5 <= it <= 10
+type VisitsEach = Int where 2 <= it <= 4
+
+test "in any hall, a deal serves the correction about as well as a shuffle of the same loads" (
+  judge_count: PanelSize,
+  load: Load,
+  visits_each: VisitsEach,
+  listing: Listing,
+  has_one_picked: Bool,
+) {
+  set_time_limit(2m)
+  var before = listed_teams(judge_count * load / visits_each, judge_count, listing)
+  if has_one_picked { before[0].judges.push(before[0].eligible.remove(0)) }
+  teams = dealt(before, judge_count, visits_each)
+  expect mean_error(teams, judge_count) < 1.05 * mean_error(shuffled(teams), judge_count)
+}
