@@ -77,6 +77,7 @@ There are none.
 - A deal only adds visits, to projects that are short of them, so it can be repeated at any time. Evening out moves only visits that are unscored and weren't picked by hand.
 - Evening out weighs one visit at a time, for a judge who has at least two fewer. If none can move, the page says why: links, visits that are scored or picked by hand, or no judge who may take one.
 - A deal, even the first, sends a judge across to a group that it would otherwise leave apart, if one may go without breaking another link. The loads may then differ by two or more.
+- A first deal serves the correction about as well as a random shuffle of the same loads. Where judges are equally good for a visit, any deal chooses as if by lot, though the same hall always gets the same deal.
 - A first deal leaves no judge idle for the sake of a link. Two projects dealt to six judges give each a visit, and the overview warns of the two groups.
 - One shared project is enough to link two groups of judges, so a deal doesn't add a second.
 - Once any judge has a visit, even one picked by hand, a deal links newcomers to the judges at work, though that may cost one of those an extra visit. It also joins groups that were apart, where a project that's short lets it.

@@ -39,6 +39,8 @@ A judge's *lean* is how far they run above or below colleagues on the projects t
 ## Keeping judges linked
 Two judges can only be compared if they're *linked* by a chain of shared projects. "Even them out" keeps every link, a deal joins groups that would be apart, and a later one links newcomers to the judges at work, even if the loads are then uneven. Both buttons mix latecomers among the earlier judges.
 
+Errors add up along a long chain, so a deal also mixes the judges about as well as a random shuffle would. In simulated fairs of 120 projects and 40 judges at two visits each, that leaves an adjusted score about 2.6 points from its project's worth, where a raw one is 3.0 from it. At three visits it's 1.9.
+
 These can still leave judges unlinked:
 - Schools, or projects that a judge may not have again, which keep groups apart. A deal joins two groups wherever moving one of its visits will do it, but may miss a link that needs several to move at once.
 - A first deal with too few visits to link everyone, such as two projects for six judges, since it leaves no judge idle for the sake of a link.
@@ -136,6 +138,7 @@ No other call can read a score, but one could still give something away by compa
 ## What's only tested
 - The correction and the averages, against fairs worked out by hand and generated ones.
 - That a deal only adds visits, links the judges as described above, and is even if no judge has a school. Also that both buttons mix latecomers in.
+- That a deal serves the correction about as well as a shuffle of the same loads, in simulated fairs of 16 to 64 judges who have five visits or more each.
 - The warnings about judges who are unlinked or linked by only one project, and about schools whose names are alike.
 - Reading a pasted list, telling its headers from its projects, and that the form names each line that it skips.
 - That evening out goes on while any visit can move, and gives a true reason when none can.

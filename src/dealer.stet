@@ -1,5 +1,6 @@
 // Works out who should visit what. It only proposes: visits.stet checks each visit before it's
 // saved. Projects and judges are numbered from 0.
+import random
 import ./circles { Circles }
 import ./mixing
 import ./moves { Move }
@@ -88,6 +89,8 @@ pub fn top_up(teams: [Team], judge_count: Size, visits_each: Int) -> List<Additi
     }
   }
 
+  // By chance, the last projects may be from the schools of the judges who are still a visit short.
+  if not deal.is_later { _ = level_loads(edit deal.teams, deal.is_late) }
   mixing.spread(edit deal.teams, teams, deal.is_late)
   while best_link(deal.teams, judge_count) is some(move) {
     swaps.swap(edit deal.teams, move.from, move.to, [move.project])
@@ -112,8 +115,15 @@ fn Deal.new(teams: [Team], judge_count: Size, visits_each: Int) -> Deal {
   in_play = tally.loads_in_play(teams)
   even_share = if in_play.is_empty() { 0 } else { (in_play.sum() + seats.sum()) / in_play.size }
 
+  // A tie goes to the first eligible judge. If every project had them in one order, judges would
+  // meet only their neighbors in it, and the corrections' errors would add up along that chain. The
+  // seed is fixed, so that the same hall always gets the same deal.
+  var rng = random.new(0)
+  var starting = teams.map(team => Team { judges: team.judges, eligible: team.eligible })
+  for edit team in starting { rng.shuffle(edit team.eligible) }
+
   Deal {
-    teams: teams.map(team => Team { judges: team.judges, eligible: team.eligible }),
+    teams: starting,
     // Those with the least choice go first, so that the rest can even out the loads.
     waiting: numbers(teams.size).filter(i => seats[i] > 0).sorted_by(i => teams[i].eligible.size),
     is_later: tally.loads.any(load => load > 0),

@@ -61,7 +61,8 @@ test "judges are mixed, and not sent round in fixed teams" {
 test "a project with little choice doesn't overload its judges, but for a visit that links them" {
   narrow = List.filled(2, Team { eligible: [0, 1] })
   expect loads_of(dealt(open_teams(4, 4) + narrow, 4, 2), 4) == [3, 3, 3, 3]
-  expect loads_of(dealt(open_teams(2, 4) + narrow, 4, 2), 4) == [3, 2, 1, 2]
+  loads = loads_of(dealt(open_teams(2, 4) + narrow, 4, 2), 4)
+  expect loads[..2].sorted() == [2, 3] and loads[2..].sorted() == [1, 2]
 }
 
 test "a project that only newcomers may visit is linked through one who may go elsewhere" {
@@ -70,12 +71,12 @@ test "a project that only newcomers may visit is linked through one who may go e
     Team { eligible: [2, 3, 5] },
     Team { eligible: [0, 1, 4, 5] },
   ]
-  expect dealt(teams, 6, 2).map(team => team.judges.sorted()) == [[0, 1], [2, 5], [0, 5]]
+  expect dealt(teams, 6, 2).map(team => team.judges.sorted()) is [[0, 1], [2 | 3, 5], [0 | 1, 5]]
 }
 
 test "a newcomer who was sent to a late project by hand is linked by the next deal" {
   teams = [Team { judges: [0, 1], eligible: [2, 3] }, Team { judges: [2], eligible: [0, 1, 3] }]
-  expect top_up(teams, 4, 2) == [Addition { project: 1, judge: 0 }]
+  expect top_up(teams, 4, 2) is [Addition { project: 1, judge: 0 | 1 }]
 }
 
 test "a few visits that were picked by hand beforehand leave a deal even and linked" {
@@ -437,7 +438,9 @@ fn listed_teams(project_count: Size, judge_count: Size, listing: Listing) -> Lis
 test "after a first deal, the adjusted scores are near the projects' worths" {
   (judge_count, visits_each, limit) = each((Size(40), 2, 2.8), (80, 2, 2.8), (40, 3, 2.0))
   before = listed_teams(3 * judge_count, judge_count, each(Listing.all))
-  expect mean_error(dealt(before, judge_count, visits_each), judge_count) < limit
+  teams = dealt(before, judge_count, visits_each)
+  expect mean_error(teams, judge_count) < limit
+  expect are_even(loads_of(teams, judge_count)) and linked_to(0, teams).size == judge_count
 }
 
 // The same loads, with judges changing places at random wherever both may.
