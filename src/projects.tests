@@ -188,3 +188,62 @@ test "a project can't be edited into a copy of another" {
     expect admin.send(mending) fails e and e.message == "That's already listed, as project 1."
   })
 }
+
+// ## Spacing
+
+test "a project whose students are only spaced differently isn't listed again" with test_tabs {
+  play(() => {
+    admin = signed_in("admin")
+    spellings: List<Text> = ["Mia Okafor", "Mia  Okafor", "Mia\u{a0}Okafor", "Mia\nOkafor"]
+    tab = admin.open_tab("/projects")
+    tab.click("Paste a list")
+    tab.type("Rows", spellings.map(students => "Kites\t\"{students}\"\tOak").join("\n"))
+    tab.click("Add 4 projects")
+    expect tab.is_visible("Added 1 project. Left out 3 already listed.")
+
+    bees = admin.send(Server.projects.get(listed(admin, "Bees")))
+    for students in spellings {
+      twin = Entry { title: "Kites", students, school: "Oak" }
+      expect admin.send(Server.projects.add(twin)) fails e
+        and e.message == "That's already listed, as project 1."
+      expect admin.send(Server.projects.update(bees.id, Edit.of(bees.entry, twin))) fails e
+        and e.message == "That's already listed, as project 1."
+    }
+  })
+}
+
+test "the form that edits a project shows each line break as a space" with test_tabs {
+  gap = each("\n", "\r\n", "\r", "\u{2028}")
+  play(() => {
+    admin = signed_in("admin")
+    id = admin.send(Server.projects.add(Entry {
+      title: "Box{gap}kites",
+      students: "Mia Okafor{gap}Leo Tanaka",
+      school: "Oak{gap}Hill",
+      category: "Life{gap}sciences",
+    }))
+
+    tab = admin.open_tab("/projects/{id}")
+    tab.click("Edit")
+    expect ["Title", "Students", "Their school", "Category (optional)"].map(it => tab.value(it))
+      == ["Box kites", "Mia Okafor Leo Tanaka", "Oak Hill", "Life sciences"]
+    tab.type("Students", "{tab.value("Students")} Jr")
+    tab.click("Save")
+    expect admin.send(Server.projects.get(id)).entry.students == "Mia Okafor Leo Tanaka Jr"
+  })
+}
+
+test "the list of projects is filtered by one category, however that's spaced" with test_tabs {
+  play(() => {
+    admin = signed_in("admin")
+    for i, category in ["Life\nsciences", "Life  sciences", "Life \u{200b}sciences", "Physics"] {
+      _ = listed(admin, "Project {i}", category: category)
+    }
+
+    tab = admin.open_tab("/projects")
+    tab.click(css("main button:not(th button)", text: "Category"))
+    expect tab.texts(css("label", showing: "sciences")) == ["Life sciences 3"]
+    tab.click(css("label", showing: "sciences"))
+    expect tab.texts(css("tbody strong")) == ["Project 0", "Project 1", "Project 2"]
+  })
+}

@@ -9,6 +9,7 @@ import ./judging
 import ./main { play }
 import ./panel
 import ./people
+import ./projects
 import ./results
 import ./scenes {
   NarrowWin, TestJudge, close_fair, listed, reopen_fair, seated, status_seen, strike_out,
@@ -148,6 +149,49 @@ test "the results show both rankings, the close places and what isn't ranked" wi
     tab.type("Category", "Earth")
     expect tab.texts(css("tbody strong")) == ["Volcano", "Worms"]
     expect column(tab, 2) == ["1st", "2nd"] and not tab.is_visible("Not ranked")
+  })
+}
+
+// Bees is the best, and its category is spelled as given.
+fn life_sciences(spelling: Str) -> (TestClient, Text) {
+  admin = signed_in("admin")
+  ids = [("Beans", "Life sciences"), ("Bees", spelling), ("Mould", "Life sciences")].map(
+    ((title, category)) => listed(admin, title, category: category)
+  )
+  judges = ["ann", "bo"].map(name => seated(admin, name))
+  scenes.open_fair(admin)
+  for judge in judges {
+    for i, total in [35, 45, 25] { judge.score(ids[i], total) }
+  }
+
+  close_fair(admin)
+  (admin, ids[1])
+}
+
+test "a space that can't be seen doesn't give a category two winners" with test_tabs {
+  spelling = each("Life  sciences", "Life\u{a0}sciences", "Life\nsciences", "Life \u{200b}sciences")
+  play(() => {
+    (admin, bees) = life_sciences(spelling)
+    tab = admin.open_tab("/results")
+    expect tab.texts(css(".category option")) == ["The whole fair", "Life sciences"]
+    tab.type("Category", "Life sciences")
+    expect tab.texts(css(".podium .ribbon, .podium a"))
+      == ["1st", "Bees", "2nd", "Beans", "3rd", "Mould"]
+
+    reopen_fair(admin)
+    saved = admin.send(Server.projects.get(bees)).entry
+    mended = Entry { ..saved, category: "Life sciences" }
+    _ = admin.send(Server.projects.update(bees, Edit.of(saved, mended)))
+    close_fair(admin)
+    expect admin.send(Server.results.get(""))?.amendments.is_empty() == true
+  })
+}
+
+test "a category with no space at all is another category" {
+  play(() => {
+    admin = life_sciences("Lifesciences").0
+    expect places(admin, "Life sciences") == ["1 Beans 35.00", "2 Mould 25.00"]
+    expect places(admin, "Lifesciences") == ["1 Bees 45.00"]
   })
 }
 
