@@ -16,6 +16,7 @@ There are none.
 ### Projects
 - A project's number is never changed, or given to another project in the same fair.
 - No project is added, or edited, to have the same title, students and school as another.
+- Spacing alone never makes a second category, or a second project.
 - No pasted row is skipped as a header without the form saying so.
 
 ### Scores
@@ -64,6 +65,9 @@ There are none.
 - Every category's results show the whole list, and it prints. Judges never see it.
 
 ## Other rules
+- Titles, students and categories are compared without their case, invisible characters or the spaces round them, and any run of spaces or line breaks, of any kind, counts as one space. Accents and punctuation count, and "Lifesciences" isn't "Life sciences".
+- Copies of a project that an earlier release saved stay, each with its own scores, until a coordinator edits or removes them.
+- The form that edits a project shows each line break as a space, and saves it as one. The Projects page and the results' menu give a category the spelling of its first project.
 - Two schools are the same if their names differ only in case, accents, spaces or punctuation. "Oak" and "Oak School" are different.
 - A comma ends a name in a judge's list of schools, so a judge is also from any school whose name several of theirs make together. "Oak, Leeds" keeps them from Oak, from Leeds and from "Oak, Leeds".
 - A form that takes a judge's schools marks one of over 100 characters as too long, and saves and mails nothing until it's shortened or removed.
@@ -95,7 +99,7 @@ There are none.
 - Places are close when their scores are within a margin that the coordinator sets, which starts at 0.25 of the 50 points. It isn't a test of statistical significance.
 - Places are decided on scores rounded to two decimals, as they're shown. An adjusted score isn't capped, so it can pass 50.
 - An unranked project's scores still help to measure its judges. Within a category, the places are that category's own, and the corrections are the whole fair's.
-- An amendment keeps the names and the title that there were when it was saved. Removing a project adds one line, however many scores go with it. Changing only a category's case, or the spaces round it, isn't a move.
+- An amendment keeps the names and the title that there were when it was saved. Removing a project adds one line, however many scores go with it. Changing only a category's case or spacing isn't a move.
 - A line gives only its coordinator's name. Everyone whom ADMIN_EMAIL adds is called "Coordinator", and nobody can rename themselves, so two may look the same.
 - The hours are a start (9:00 at first), a slot's length (5 to 60 minutes, 10 at first) and at most one break (5 to 120 minutes). Slots follow one another, and one that would overlap the break begins at its end instead.
 - Times are on a 24-hour clock, and the actual time of day plays no part. A visit may end at midnight, which is shown as 24:00.

@@ -140,6 +140,7 @@ No other call can read a score, but one could still give something away by compa
 - That a deal only adds visits, links the judges as described above, and is even if no judge has a school. Also that both buttons mix latecomers in.
 - That a deal serves the correction about as well as a shuffle of the same loads, in simulated fairs of 16 to 64 judges who have five visits or more each.
 - The warnings about judges who are unlinked or linked by only one project, and about schools whose names are alike.
+- Which spellings count as the same title, students or category. The proofs about categories take that as given.
 - Reading a pasted list, telling its headers from its projects, and that the form names each line that it skips.
 - That evening out goes on while any visit can move, and gives a true reason when none can.
 - That visitors, volunteers and judges are refused a coordinator's queries, and can't change other people's accounts. Also that a judge can't see what was changed after a reopening, or another judge's times.

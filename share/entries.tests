@@ -53,5 +53,6 @@ fn as_read(pieces: [Piece]) -> Text {
 
 test "two names are the same just when they read the same" (name: Pieces, other: Pieces) {
   expect sameness(typed(name), as_read(name)) == [true; 3]
+  expect sameness(typed(name), on_one_line(typed(name))) == [true; 3]
   expect sameness(typed(name), typed(other)) == [as_read(name) == as_read(other); 3]
 }

@@ -4,6 +4,7 @@
 import cores
 import settings
 import system
+import unicode
 import server/backend
 import server/built_page
 import server/compression
@@ -13,6 +14,7 @@ import server/http
 import server/members
 import server/private_rows
 import server/saved_state
+import ../share/entries
 import ./access
 import ./booking
 import ./fair
@@ -32,6 +34,9 @@ claim never uses private_rows.read_as except [access.own_scorecard, access.close
 // And only these calls use those two, so no other can show a score, even one that's added later.
 claim never uses access.own_scorecard except [judging.my_round, judging.my_visit, judging.score]
 claim never uses access.closed_scorecard except [results.get, results.breakdown]
+
+// The library's key keeps the spaces inside a name, and so would split a category in two.
+claim never uses unicode.name_key except [entries.name_key]
 
 // Nothing else can change a role, and that never makes a coordinator of someone on the panel.
 claim never uses members.set_role except [people.give_role]

@@ -1,7 +1,6 @@
 // The coordinator's list of projects.
 import calls { Edit, Seen }
 import fields
-import unicode
 import server/backend { Staff, Tx }
 import ../share/entries { Entry }
 import ../share/schools
@@ -97,7 +96,7 @@ export mutation update(
   entry = change.over(project.entry)
   if entry.identity() != project.entry.identity() { check_unlisted(db, entry) }
   (from, to) = (project.entry.category, entry.category)
-  if unicode.name_key(from) != unicode.name_key(to) {
+  if entries.name_key(from) != entries.name_key(to) {
     amendments.note(edit db, tx, :moved(project.number, entry.title, from, to))
   }
 

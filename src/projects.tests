@@ -233,6 +233,22 @@ test "the form that edits a project shows each line break as a space" with test_
   })
 }
 
+test "showing a line break as a space doesn't undo another coordinator's edit" with test_tabs {
+  play(() => {
+    admin = signed_in("admin")
+    pasted = Entry { title: "Kites", students: "Mia\nLeo", school: "Oak" }
+    id = admin.send(Server.projects.add(pasted))
+    tab = admin.open_tab("/projects/{id}")
+    tab.click("Edit")
+    tab.type("Title", "Box kites")
+    _ = admin.send(Server.projects.update(id, Edit.of(pasted, Entry { ..pasted, students: "Zoe" })))
+    test_tabs.wait(5s)
+    for _ in 0..2 { tab.click("Save") }  // The first press shows the other's change.
+    expect admin.send(Server.projects.get(id)).entry
+      == Entry { title: "Box kites", students: "Zoe", school: "Oak" }
+  })
+}
+
 test "the list of projects is filtered by one category, however that's spaced" with test_tabs {
   play(() => {
     admin = signed_in("admin")

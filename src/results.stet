@@ -1,7 +1,6 @@
 // What the coordinator sees once judging is closed. It's worked out from the scorecards each time,
 // and the rules keep those from changing.
 import fields
-import unicode
 import server/backend { Staff }
 import ../share/entries { Entry }
 import ../share/rubric { Scorecard }
@@ -69,7 +68,7 @@ export query get(staff: Staff, db: State, category: Text) -> Results? {
 }
 
 fn is_in(entry: Entry, category: Str) -> Bool {
-  category.is_empty() or unicode.name_key(entry.category) == unicode.name_key(category)
+  category.is_empty() or entries.name_key(entry.category) == entries.name_key(category)
 }
 
 // Each row is a listed project's, and counts the scorecards that are saved for it.
@@ -106,7 +105,7 @@ spec fn is_saved(db: State, id: Str, number: Int, entry: Entry, scores: Int) -> 
 
 // This doesn't call `is_in`, or a slip there would change the claims along with the code.
 spec fn competes(entry: Entry, category: Str) -> Bool {
-  category == "" or unicode.name_key(entry.category) == unicode.name_key(category)
+  category == "" or entries.name_key(entry.category) == entries.name_key(category)
 }
 
 // `correction` is what's added to the judge's total.

@@ -291,7 +291,7 @@ fn State.lists_changes_since(self, before: State, user_id: Str) -> Bool {
     Project { number, entry } = was else return true
     change: Change = match now?.entry {
       none => :removed(number, entry.title)
-      some(edited) if unicode.name_key(edited.category) == unicode.name_key(entry.category) =>
+      some(edited) if entries.name_key(edited.category) == entries.name_key(entry.category) =>
         return true
       some(edited) => :moved(number, edited.title, entry.category, edited.category)
     }

@@ -1,7 +1,6 @@
 // What the server saves. rules.stet says how it may change, and access.stet who may see it.
 part rules
 
-import unicode
 import server/members
 import server/private_rows { Private }
 import server/saved_state

@@ -148,6 +148,18 @@ test "a project isn't listed twice" {
   expect after.adds_no_copy(before)
 }
 
+test "copies that differ only in spacing can't be added, but saved ones can be edited or removed" {
+  var before = sample_state(:judging)
+  before.projects.put("volcano", project_from("Oak", title: "Hot ice"))
+  twin = each("Hot  ice", "Hot\nice", "Hot \u{200b}ice")
+  expect not may_edit("cora", before, db => add_kites(edit db, title: twin))
+
+  add_kites(edit before, title: twin)
+  expect may_edit("bo", before, db => db.scorecards.put(("volcano", "bo"), card_by("bo")))
+  expect may_edit("cora", before, db => add_kites(edit db, title: each("Hot ice", "Kites")))
+  expect may_edit("cora", before, db => db.projects.remove("kites"))
+}
+
 test "only a coordinator can assign visits" {
   expect is_allowed("cora", db => db.visits.put(("volcano", "di"), :picked))
   expect not is_allowed("di", db => db.visits.put(("volcano", "di"), :picked))

@@ -1,5 +1,6 @@
 // What anyone who reads the results has to be told, on the screen and in the download.
 import unicode
+import ../../share/entries
 import ../../src/amendments { Amendment }
 import ../../src/results { Results }
 import ./wording { project_numbers }
@@ -49,6 +50,5 @@ pub fn describe(amendment: Amendment) -> Text {
 }
 
 fn category_name(category: Str) -> Str {
-  name = unicode.trim(category)
-  if name.is_empty() { "no category" } else { name }
+  if entries.name_key(category).is_empty() { "no category" } else { unicode.trim(category) }
 }

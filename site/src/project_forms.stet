@@ -3,7 +3,7 @@ import editing { Draft }
 import text_search
 import widgets/combobox
 import widgets/dialog
-import ../../share/entries { Entry }
+import ../../share/entries { Entry, on_one_line }
 import ../../src/projects { ProjectRow }
 import ./layout { Field }
 import ./parts { DialogButtons }
@@ -29,7 +29,12 @@ pub view NewProjectDialog(on.close) {
 }
 
 pub view EditProjectDialog(project: ProjectRow, on.close) {
-  var draft = Draft.of(project.entry)
+  var draft = Draft.of(project.entry).preset((edit shown) => {
+    editing.enter(edit shown.title, on_one_line(project.entry.title))
+    editing.enter(edit shown.students, on_one_line(project.entry.students))
+    editing.enter(edit shown.school, on_one_line(project.entry.school))
+    editing.enter(edit shown.category, on_one_line(project.entry.category))
+  })
 
   <dialog.Dialog aria-label="Project {project.number}" on.close={on.close()}>
     <form
@@ -70,7 +75,8 @@ view EntryFields(edit entry: Draft<Entry>) {
 
 // Offers the names that are already in use, so that each is spelled one way.
 view SuggestingField(label: Str, text: Str, known: List<Text>, on.enter: Text, ...input) {
-  live offered = known.filter(name => name != text and text_search.contains(name, text))
+  live offered =
+    known.map(on_one_line).filter(name => name != text and text_search.contains(name, text))
 
   <div>
     <label>

@@ -1,8 +1,9 @@
 // The coordinator's list of projects.
 import icons { Icon }
 import extra/data_table { DataTable }
+import ../../share/entries { name_key }
 import ../../src/fair
-import ../../src/projects
+import ../../src/projects { ProjectRow }
 import ./layout { Shell }
 import ./parts { ClosedNotice, Progress, ProjectLink }
 import ./paste_dialog { PasteDialog }
@@ -20,7 +21,7 @@ view ProjectsScreen() at "/projects" in Shell {
     data_table.column("entry.category", "Category", filter: true),
     data_table.column("scored", "Visits scored"),
   ]
-  live table = data_table.table(@rows, row => row.id, @columns)
+  live table = data_table.table(with_categories_spelled_alike(@rows), row => row.id, @columns)
   var is_adding = false
   var is_pasting = false
 
@@ -56,4 +57,15 @@ view ProjectsScreen() at "/projects" in Shell {
     if @is_adding { <NewProjectDialog on.close={@is_adding = false}/> }
     if @is_pasting { <PasteDialog on.close={@is_pasting = false}/> }
   </main>
+}
+
+// The table's filter goes by spelling, and would otherwise offer one category several times.
+fn with_categories_spelled_alike(take rows: List<ProjectRow>) -> List<ProjectRow> {
+  categories = entries.categories_of(rows.map(row => row.entry))
+  spellings = Map.of(categories, name => (name_key(name), name))
+  for edit row in rows {
+    row.entry.category = spellings.get(name_key(row.entry.category)) else ""
+  }
+
+  rows
 }
