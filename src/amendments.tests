@@ -4,6 +4,7 @@ import test_tabs { css }
 import server/scenarios { TestClient, kill, start }
 import ../share/entries { Entry }
 import ../share/settings { Minimum, Settings }
+import ./account { signed_in }
 import ./fair
 import ./main { play }
 import ./panel
@@ -11,7 +12,7 @@ import ./people { invited }
 import ./projects
 import ./results
 import ./scenes {
-  NarrowWin, close_fair, listed, open_fair, reopen_fair, start_new_fair, strike_out,
+  NarrowWin, close_fair, listed, open_fair, reopen_fair, seated, start_new_fair, strike_out,
 }
 import ./visits { Assignment }
 
@@ -101,6 +102,69 @@ test "the results say that judging was reopened, even if nothing was changed" wi
     tab = admin.open_tab("/results")
     expect tab.texts(css(".reopened")) == [notice]
     expect tab.texts(css(".podium b, .podium a")) == ["35.00", "Volcano", "32.00", "Kites"]
+  })
+}
+
+// Swaps Mia's kites with Leo's bees, by way of a spare title, and then makes two edits that change
+// nobody's project.
+fn swap_by_editing(admin: TestClient, first: Str, second: Str) {
+  edit_entry(admin, first, entry => { (entry.title, entry.students) = ("Spare", "Leo") })
+  edit_entry(admin, second, entry => { (entry.title, entry.students) = ("Kites", "Mia") })
+  edit_entry(admin, first, entry => { entry.title = "Bees" })
+  edit_entry(admin, second, entry => { entry.title = "KITES" })
+  expect edit_entry(admin, first, entry => {
+    (entry.title, entry.students) = ("Kites", "Mia")
+  }) fails e and e.message == "That's already listed, as project 2."
+}
+
+test "the results and the download list the edits that swapped two projects after a reopening"
+    with test_tabs {
+  is_after_reopening = each(true, false)
+  play(() => {
+    admin = signed_in("admin")
+    kites = listed(admin, "Kites")
+    bees = admin.send(Server.projects.add(Entry { title: "Bees", students: "Leo", school: "Oak" }))
+    _ = seated(admin, "Ann")
+    open_fair(admin)
+    if not is_after_reopening { swap_by_editing(admin, kites, bees) }
+    close_fair(admin)
+    reopen_fair(admin)
+    if is_after_reopening { swap_by_editing(admin, kites, bees) }
+    close_fair(admin)
+    kill()
+    start([])
+
+    lines: List<Text> = if not is_after_reopening {
+      []
+    } else {
+      [
+        "Coordinator changed project 1 from Kites by Mia (Oak) to Spare by Leo (Oak).",
+        "Coordinator changed project 2 from Bees by Leo (Oak) to Kites by Mia (Oak).",
+        "Coordinator changed project 1 from Spare by Leo (Oak) to Bees by Leo (Oak).",
+      ]
+    }
+
+    tab = admin.open_tab("/results")
+    expect tab.texts(css(".reopened li")) == lines
+    tab.click("Download")
+    expect tab.downloads()[0].text().lines()[5..].map(line => Text(line)) == lines
+  })
+}
+
+test "an edit that also moves a project adds its own line, and then the move's" with test_tabs {
+  play(() => {
+    NarrowWin { admin, kites, .. } = NarrowWin.judged()
+    close_fair(admin)
+    reopen_fair(admin)
+    edit_entry(invited("Cora", :coordinator).0, kites, entry => {
+      (entry.title, entry.school, entry.category) = ("Box kites", "Ash", "Physics")
+    })
+
+    close_fair(admin)
+    expect admin.open_tab("/results").texts(css(".reopened li")) == [
+      "Cora changed project 2 from Kites by Mia (Elm) to Box kites by Mia (Ash).",
+      "Cora moved project 2 (Box kites) from no category to Physics.",
+    ]
   })
 }
 
