@@ -1,7 +1,7 @@
 // The changes that could sway a result, and were made after the standings were known.
 import json { Json }
 import server/backend { Tx }
-import ../share/entries { Category, Title }
+import ../share/entries { Category, Entry, Title }
 import ../share/settings { Minimum }
 import ./account
 import ./state { State }
@@ -16,6 +16,7 @@ pub type Change =
   | removed(number: Int, title: Title)
   | moved(number: Int, title: Title, from: Category, to: Category)
   | minimum(from: Minimum, to: Minimum)
+  | edited(number: Int, from: Entry, to: Entry)  // its title, students or school
 
 // None of these can be made while judging is closed, so "since the first closing" is the same as
 // "since it was reopened".

@@ -221,3 +221,61 @@ test "when two coordinators strike out scores at once, each score gets one line"
     })
   })
 }
+
+// ## Any edits
+
+type OneOfTwo = Int where 0 <= it < 2
+
+// A project's title, students and school, whatever their spelling.
+type Owner = [OneOfTwo; 3]
+
+data Rewrite { project: OneOfTwo, owner: Owner, category: OneOfTwo, is_respelled: Bool }
+
+fn Rewrite.entry(self) -> Entry {
+  word = if @is_respelled { "NAME \u{a0}" } else { "Name " }
+  Entry {
+    title: "{word}{@owner[0]}",
+    students: "{word}{@owner[1]}",
+    school: "{word}{@owner[2]}",
+    category: "{word}{@category}",
+  }
+}
+
+test "after any edits, the lines say each time that a project became someone else's, and no more" (
+  edits: [Rewrite; 8],
+) {
+  set_time_limit(2m)
+  play(() => {
+    admin = signed_in("admin")
+    var saved = List.filled_by(2, project => Rewrite {
+      project,
+      owner: [project, 0, 0],
+      category: 0,
+      is_respelled: false,
+    })
+
+    ids = saved.map(it => admin.send(Server.projects.add(it.entry())))
+    _ = seated(admin, "Ann")
+    open_fair(admin)
+    close_fair(admin)
+    reopen_fair(admin)
+
+    var expected = List<Change>()
+    for now in edits {
+      (was, number) = (copy saved[now.project], now.project + 1)
+      (from, to) = (was.entry(), now.entry())
+      reply = admin.post_call(Server.projects.update(ids[now.project], Edit.of(from, to)))
+      is_copy = now.owner == saved[1 - now.project].owner
+      expect reply.status() == if is_copy { 400 } else { 200 }
+      if is_copy { continue }
+      if now.owner != was.owner { expected.push(:edited(number, from, to)) }
+      if now.category != was.category {
+        expected.push(:moved(number, to.title, from.category, to.category))
+      }
+
+      saved[now.project] = now
+    }
+
+    expect changes_at_closing(admin).map(line => line.change) == expected
+  })
+}

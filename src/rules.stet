@@ -275,7 +275,7 @@ pub State is saved_state.Stored {
   }
 }
 
-// Whether each of the four kinds of change has a new line, in the name of the user who made it.
+// Whether each of the five kinds of change has a new line, in the name of the user who made it.
 fn State.lists_changes_since(self, before: State, user_id: Str) -> Bool {
   coordinator = @names.get(user_id) else ""
   added = @amendments.all().from(before.amendments.size()).values()
@@ -289,14 +289,14 @@ fn State.lists_changes_since(self, before: State, user_id: Str) -> Bool {
 
   has_projects = @projects.all_changes(before.projects, (_, was, now) => {
     Project { number, entry } = was else return true
-    change: Change = match now?.entry {
-      none => :removed(number, entry.title)
-      some(edited) if entries.name_key(edited.category) == entries.name_key(entry.category) =>
-        return true
-      some(edited) => :moved(number, edited.title, entry.category, edited.category)
-    }
-
-    added.has(Amendment { coordinator, change })
+    edited = now?.entry
+      else return added.has(Amendment { coordinator, change: :removed(number, entry.title) })
+    is_same_project = edited.identity() == entry.identity()
+    is_same_category = entries.name_key(edited.category) == entries.name_key(entry.category)
+    move = Change.moved(number, edited.title, entry.category, edited.category)
+    (is_same_project
+        or added.has(Amendment { coordinator, change: :edited(number, entry, edited) }))
+      and (is_same_category or added.has(Amendment { coordinator, change: move }))
   })
 
   has_minimum = minimum == old_minimum

@@ -205,6 +205,7 @@ fn amend(edit db: State, change: Change) {
     :struck_out(_, _, _) => exclude(edit db, "ann")
     :removed(_, _) => db.projects.remove("kites")
     :moved(_, _, _, to) => _ = db.projects.update("kites", it => { it.entry.category = to })
+    :edited(_, _, to) => _ = db.projects.update("kites", it => { it.entry = to })
     :minimum(_, to) => db.fair.settings.minimum = to
   }
 }
@@ -222,7 +223,11 @@ fn is_allowed_after_reopening(stage: Stage = :judging, make_edit: fn(edit State)
 fn by_cora(change: Change) -> Amendment { Amendment { coordinator: "Cora", change } }
 
 test "after a reopening, each amendment needs a true line" {
+  kites = project_from("Oak", title: "Kites").entry
   change: Change = each(
+    :edited(3, kites, Entry { ..kites, title: "Bees" }),
+    :edited(3, kites, Entry { ..kites, students: "Leo" }),
+    :edited(3, kites, Entry { ..kites, school: "Ash" }),
     :struck_out(1, "Volcano", "Ann"),
     :removed(3, "Kites"),
     :moved(3, "Kites", "", "Physics"),
@@ -235,6 +240,17 @@ test "after a reopening, each amendment needs a true line" {
   expect (line == by_cora(change)) == is_allowed_after_reopening(db => {
     amend(edit db, change)
     if line is some(added) { db.amendments.put(1, added) }
+  })
+}
+
+test "an edit that also moves a project needs both lines" {
+  kites = project_from("Oak", title: "Kites").entry
+  bees = Entry { ..kites, title: "Bees", category: "Physics" }
+  both: List<Change> = [:edited(3, kites, bees), :moved(3, "Bees", "", "Physics")]
+  lines = each(both[..1], both[1..], both[..])
+  expect (lines.size == 2) == is_allowed_after_reopening(db => {
+    amend(edit db, both[0])
+    for i, change in lines { db.amendments.put(1 + i, by_cora(change)) }
   })
 }
 

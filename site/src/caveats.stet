@@ -1,6 +1,6 @@
 // What anyone who reads the results has to be told, on the screen and in the download.
 import unicode
-import ../../share/entries
+import ../../share/entries { Entry }
 import ../../src/amendments { Amendment }
 import ../../src/results { Results }
 import ./wording { project_numbers }
@@ -44,10 +44,13 @@ pub fn describe(amendment: Amendment) -> Text {
       "moved project {number} ({title}) from {category_name(from)} to {category_name(to)}"
     }
     :minimum(from, to) => "changed the minimum from {from} to {to}"
+    :edited(number, from, to) => "changed project {number} from {whose(from)} to {whose(to)}"
   }
 
   "{amendment.coordinator} {deed}."
 }
+
+fn whose(entry: Entry) -> Text { "{entry.title} by {entry.students} ({entry.school})" }
 
 fn category_name(category: Str) -> Str {
   if entries.name_key(category).is_empty() { "no category" } else { unicode.trim(category) }
