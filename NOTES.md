@@ -59,9 +59,10 @@ There are none.
 - A higher score never gets a worse place, and equal scores share a place.
 - A place is flagged as close whenever another ranked project is within the fair's margin of it, and only then.
 - While judging stays closed, nothing that the results depend on can change.
-- Once judging has been reopened, the results say so. They list each *amendment* since the first closing, oldest first, with the coordinator who made it. That's a score struck out (without its marks), a project removed, a project moved to another category, or the minimum changed.
+- Once judging has been reopened, the results say so. They list each *amendment* since the first closing, oldest first, with the coordinator who made it. That's a score struck out (without its marks), a project removed, a project's title, students or school edited, a project moved to another category, or the minimum changed.
+- So after a reopening, no project becomes someone else's without a line. An edit adds one, with the project's number and its title, students and school before and after, unless the rule on copies takes the two for the same. If it also moves the project, that line follows.
 - No amendment is saved without its line, and no line is altered or lost until a new fair starts. Changing something back adds a line, and a refused change adds none.
-- Nothing else adds a line. That includes adding a project, sending a chosen judge, narrowing the margin, a judge's changed marks, a hand-over and any work on the timetable.
+- Nothing else adds a line. That includes adding a project, sending a chosen judge, narrowing the margin, a new or changed score, a hand-over and any work on the timetable.
 - Every category's results show the whole list, and it prints. Judges never see it.
 
 ## Other rules

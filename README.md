@@ -13,7 +13,7 @@ Open http://127.0.0.1:8081 and sign in with those, as the coordinator. Invitatio
 2. **Choose the panel.** Invite judges, or add volunteers who have made their own accounts, and say which schools are theirs.
 3. **Deal the visits and open judging.** Each judge gets a list on their phone, and gives each project five marks out of 10. The overview shows what's left, and helps when a judge arrives late, leaves or steps aside.
 4. **Make a timetable,** if you want one, before or after you open judging. Each judge's list then has their times, and you can print a sheet for each judge and a slip for each table.
-5. **Close judging** to see the raw and adjusted rankings, for the fair or for one category, with close places flagged. You can download or print them, or reopen judging to settle a close place. The results then say that you did, and list any score that's struck out, project that's removed or moved to another category, and change of the minimum. The download ends with that list, and with any warnings about links.
+5. **Close judging** to see the raw and adjusted rankings, for the fair or for one category, with close places flagged. You can download or print them, or reopen judging to settle a close place. The results then say that you did, and list any score that's struck out, project that's removed or moved to another category, edit of a project's title, students or school, and change of the minimum. The download ends with that list, and with any warnings about links.
 
 [NOTES.md](NOTES.md) has the rules.
 
@@ -62,10 +62,10 @@ These are proved of every call that changes the fair, and also checked as each c
 - A judge never gets a project back once they've stepped aside from it, or their score for it is struck out.
 - A project's number never changes, and isn't given out again until a new fair is started.
 - While judging stays closed, the projects, scores and settings don't change. The panel and unscored visits still can, and it's only tested that this leaves the results alone.
-- A reopening is recorded. From then on, the results gain a line with the coordinator's name whenever a score is struck out, a project is removed or moved to another category, or the minimum is changed.
+- A reopening is recorded. From then on, the results gain a line with the coordinator's name whenever a score is struck out, a project is removed or moved to another category, its title, students or school are changed in a way that the rule on copies doesn't ignore, or the minimum is changed. An edit's line has the project as it was before and after.
 - Those lines are only added at the end, and both they and the record of the reopening stay until a new fair starts.
 
-**The lines don't show every change that could decide a prize.** A new or changed score adds none, and nor does editing a project's title or students. That only the four changes above add a line is only tested.
+**The lines don't show every change that could decide a prize.** A new or changed score adds none. It's only tested that just the five changes above add a line, and that an edit's line comes before its move's.
 
 No judge can hold a project twice, since a visit is stored under its project and its judge. That the same title, students and school aren't listed again as another project is checked as each change is saved. It's proved, starting from an empty store, that no two projects ever share a number.
 
@@ -140,7 +140,7 @@ No other call can read a score, but one could still give something away by compa
 - That a deal only adds visits, links the judges as described above, and is even if no judge has a school. Also that both buttons mix latecomers in.
 - That a deal serves the correction about as well as a shuffle of the same loads, in simulated fairs of 16 to 64 judges who have five visits or more each.
 - The warnings about judges who are unlinked or linked by only one project, and about schools whose names are alike.
-- Which spellings count as the same title, students or category. The proofs about categories take that as given.
+- Which spellings count as the same title, students or category. The proofs about categories and the results' lines take that as given.
 - Reading a pasted list, telling its headers from its projects, and that the form names each line that it skips.
 - That evening out goes on while any visit can move, and gives a true reason when none can.
 - That visitors, volunteers and judges are refused a coordinator's queries, and can't change other people's accounts. Also that a judge can't see what was changed after a reopening, or another judge's times.
@@ -168,5 +168,7 @@ For a hosting service, run `stet release --verify --target x86_64-linux-gnu` and
 A new release won't start if, by its own matching of names, a saved visit pairs a judge with their own school. Its log gives the ids of the project and the judge. Take that visit back at /projects/ID in the release that's running, and deploy again.
 
 A fair that was saved before reopenings were recorded still loads, but its earlier reopenings, changes and demotions aren't known. Once a reopening or a former coordinator has been recorded, a release from before that won't start on the data unless it's told to drop them (`stet doc STORE-MIGRATIONS.back`).
+
+Edits that were made before they had lines aren't listed. Once one has a line, a release from before that won't start on the data.
 
 A fair that was saved before there were timetables loads with none. Once the hours have been changed, a timetable made or a new fair started, a release from before that likewise won't start unless it's told to drop the timetable and the hours.

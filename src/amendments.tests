@@ -78,6 +78,7 @@ test "every category lists every change in order, until a new fair starts" with 
         "Coordinator changed the minimum from 2 to 3.",
         "Coordinator changed the minimum from 3 to 2.",
         "Coordinator moved project 2 (Kites) from no category to Physics.",
+        "Coordinator changed project 2 from Kites by Mia (Elm) to Kites by Mia and Leo (Elm).",
         "Coordinator removed project 1 (Volcano).",
       ]
     }
@@ -175,7 +176,7 @@ fn changes_at_closing(admin: TestClient) -> List<Amendment> {
   admin.send(Server.results.get(""))?.amendments else panic("judging is closed")
 }
 
-test "a change that's refused, or isn't one of the four, adds no line" {
+test "a change that's refused, or isn't one of the five, adds no line" {
   play(() => {
     NarrowWin { admin, volcano, judges, .. } = NarrowWin.judged()
     _ = admin.send(Server.panel.set_schools(judges[0].id, Edit.of([], ["Oak"])))
@@ -193,7 +194,10 @@ test "a change that's refused, or isn't one of the four, adds no line" {
     expect admin.send(Server.fair.save_settings(stale)) fails e and e.code == "changed_elsewhere"
 
     _ = admin.send(Server.fair.save_settings(Edit.of(Settings {}, Settings { margin: 1.0 })))
-    edit_entry(admin, volcano, entry => { (entry.category, entry.title) = (" earth", "Etna") })
+    edit_entry(admin, volcano, entry => {
+      (entry.category, entry.title, entry.school) = (" earth", "VOLCANO ", "Élm.")
+    })
+
     slime = listed(admin, "Slime", "Elm", "Physics")
     admin.send(Server.visits.send(slime, judges[0].id))
     unscored = Assignment { project_id: slime, judge_id: judges[0].id, is_scored: false }

@@ -94,7 +94,11 @@ export mutation update(
   access.check_not_closed(db)
   var project = access.project(db, staff, id)
   entry = change.over(project.entry)
-  if entry.identity() != project.entry.identity() { check_unlisted(db, entry) }
+  if entry.identity() != project.entry.identity() {
+    check_unlisted(db, entry)
+    amendments.note(edit db, tx, :edited(project.number, project.entry, entry))
+  }
+
   (from, to) = (project.entry.category, entry.category)
   if entries.name_key(from) != entries.name_key(to) {
     amendments.note(edit db, tx, :moved(project.number, entry.title, from, to))

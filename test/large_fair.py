@@ -169,7 +169,8 @@ def amend_every_project(admin):
     assert len(admin.call("lookalikes/list")) == JUDGES
     assert admin.call("overview/get")["lookalikes"] == []
     admin.call("fair/close_judging", seen=admin.call("fair/status"))
-    assert len(admin.call("results/get", category="Physics")["amendments"]) == PROJECTS
+    # Each edit adds a line for the school, and another for the category.
+    assert len(admin.call("results/get", category="Physics")["amendments"]) == 2 * PROJECTS
 
 
 def run_fair(log_path):
