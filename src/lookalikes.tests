@@ -45,6 +45,16 @@ test "the overview goes on warning once the visit is scored, and judging is clos
   })
 }
 
+test "a judge from Walla is dealt Walla Walla, and the overview warns of it" with test_tabs {
+  play(() => {
+    admin = signed_in("admin")
+    _ = (listed(admin, "Kites", "Walla Walla"), seated(admin, "Ann", ["Walla"]))
+    expect admin.send(Server.visits.deal()) == 1
+    expect admin.open_tab("/").texts(css(".lookalike"))
+      == ["Ann is from Walla, and has a project from Walla Walla."]
+  })
+}
+
 type Word = oak | hill | ecole
 
 // A name is drawn as its words, and then spelled in one of several ways.

@@ -129,12 +129,13 @@ test "a school that's typed but never entered is saved all the same" with test_t
 }
 
 test "a judge isn't dealt their own school when its name has a comma" with test_tabs {
+  school = each("Martin Luther King, Jr. Middle", "PS 1, New York, New York")
   play(() => {
     (admin, _) = (signed_in("admin"), joined("bo"))
-    _ = listed(admin, "Volcano", "Martin Luther King, Jr. Middle")
+    _ = listed(admin, "Volcano", school)
     tab = admin.open_tab("/judges")
     tab.click("Add bo to the panel")
-    tab.type("Own schools", "Martin Luther King, Jr. Middle")
+    tab.type("Own schools", school)
     tab.click("Add")
     expect admin.send(Server.visits.deal()) == 0
     expect tab.count(css("tbody .badge.warning")) == 0

@@ -1,7 +1,10 @@
+import calls { Edit }
 import tasks
 import test_tabs { css }
 import server/scenarios
+import ../share/settings { Settings }
 import ./account { signed_in }
+import ./fair
 import ./main { play }
 import ./panel
 import ./people { invited }
@@ -41,6 +44,26 @@ test "a judge can't be sent by hand to a project twice, or to one from their own
       and e.message == "That judge already has this project."
     expect admin.send(Server.visits.send(volcano, ann.id)) fails e
       and e.message == "This project is from that judge's own school."
+  })
+}
+
+test "a judge from school 1 is dealt a project from school 11" with test_tabs {
+  play(() => {
+    admin = signed_in("admin")
+    _ = admin.send(Server.fair.save_settings(Edit.of(Settings {}, Settings { visits_each: 2 })))
+    (kites, _, _) = (listed(admin, "Kites", "11"), seated(admin, "Ann", ["1"]), seated(admin, "Bo"))
+    expect admin.send(Server.visits.deal()) == 2 and visitors_of(admin, kites) == ["Ann", "Bo"]
+    tab = admin.open_tab("/")
+    expect tab.is_visible("Ann") and tab.count(css(".warning, .danger, .lookalike")) == 0
+  })
+}
+
+test "a judge from schools 1 and 3 can be sent to 11, but not to 1 or 13" {
+  (school, status) = each(("11", 200), ("1", 400), ("13", 400))
+  play(() => {
+    admin = signed_in("admin")
+    (kites, ann) = (listed(admin, "Kites", school), seated(admin, "Ann", ["1", "3"]))
+    expect admin.post_call(Server.visits.send(kites, ann.id)).status() == status
   })
 }
 
