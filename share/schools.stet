@@ -33,6 +33,11 @@ pub fn is_among(school: Str, names: [School]) -> Bool {
     any name in names { key(school).bytes.starts_with(key(name)) }
   }
 
+  // A judge who has just one school, however it's spelled, is kept from no other.
+  claim every name in names {
+    if names.all(other => key(other) == key(name)) { result == (key(school) == key(name)) }
+  }
+
   (whole, pieces) = (key(school), names.map(name => key(name)))
   pieces.has(whole) or is_made_of(whole, pieces)
 }

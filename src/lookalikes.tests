@@ -72,10 +72,7 @@ fn DrawnName.is_like(self, other: DrawnName) -> Bool {
   @words().all(word => other.words().has(word)) or other.words().all(word => @words().has(word))
 }
 
-// A judge's names can be joined to make a school's, so "oak" also keeps them from "oak oak".
-fn DrawnName.keeps_from(self, school: DrawnName) -> Bool {
-  school.words() == @words() or school.words() == @words() + @words()
-}
+fn DrawnName.keeps_from(self, school: DrawnName) -> Bool { school.words() == @words() }
 
 test "whatever the names, both pages warn of just the alike schools that a judge can be dealt" (
   own: DrawnName,
