@@ -70,7 +70,7 @@ There are none.
 - Copies of a project that an earlier release saved stay, each with its own scores, until a coordinator edits or removes them.
 - The form that edits a project shows each line break as a space, and saves it as one. The Projects page and the results' menu give a category the spelling of its first project.
 - Two schools are the same if their names differ only in case, accents, spaces or punctuation. "Oak" and "Oak School" are different.
-- A comma ends a name in a judge's list of schools, so a judge is also from any school whose name several of theirs make together. "Oak, Leeds" keeps them from Oak, from Leeds and from "Oak, Leeds".
+- A comma ends a name in a judge's list of schools, so a judge is also from any school whose name at least two different ones of theirs make together, in any order and however often each comes. "Oak, Leeds" keeps them from Oak, from Leeds and from "Oak, Leeds". One name over and over doesn't, so "1" and "3" keep them from "13", but not from "11".
 - A form that takes a judge's schools marks one of over 100 characters as too long, and saves and mails nothing until it's shortened or removed.
 - Two names are *alike* when every word of one is among the other's. Words end at spaces, and case, accents and punctuation are ignored. A name with no words, such as "-", is alike to none.
 - A school that's only alike to one of a judge's is still dealt to them. The Judges page names it beside them, and the overview warns while they hold a visit to one of its projects, even once that's scored or judging is closed. The warning can't be dismissed, and stays for as long as the names do.

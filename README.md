@@ -23,6 +23,8 @@ The columns are the title, the students, the school and perhaps a category. A fi
 ## Own schools
 A judge is kept from the schools that are listed as theirs, whatever the case, accents, spaces or punctuation. "Oak" and "Oak School" may be two schools, so a judge from one can be dealt the other. But where every word of one name is among the other's, the Judges page names the school beside the judge, and the overview warns while they have a project from it. **Misspellings and abbreviations aren't caught,** so "Saint Mary's" isn't taken to be like "St. Mary's".
 
+A comma ends a name in a judge's list, so they're also kept from a school whose name at least two different ones of theirs make together, such as "PS 1, New York, New York". **One name over and over doesn't count.** A judge from "1" can be dealt "11", and one whose school is typed as "New York, New York" can be dealt that school, with the warning about names that are alike. Type such a name without its comma.
+
 ## The timetable
 On the Timetable page, set the hours and make the timetable. It takes only as many slots as the busiest judge or project has visits to make, so 60 projects and 18 judges take ten. After that, no visit changes its slot unless you move it, remake or drop the timetable, or even out the loads. A visit that's dealt or sent later has no time yet, and the overview offers to **time the rest** in the gaps. To move one visit, choose its number in the grid.
 
@@ -57,7 +59,7 @@ The proofs trust Stet's libraries, such as the store, and that sign-in finds the
 These are proved of every call that changes the fair, and also checked as each change is saved (src/rules.stet):
 - Only a coordinator changes the projects, the panel, the settings or the stage, assigns a visit, strikes out a score, or sets someone else's name.
 - A coordinator isn't put on the panel.
-- No judge has a project whose saved school is listed as theirs. Reading that school from a pasted list is only tested. So is matching two spellings of it, or a name that was split at its commas.
+- No judge has a project whose saved school is listed as theirs. Reading that school from a pasted list is only tested. So is matching two spellings of it, or a name that was split at its commas, though it's proved that a judge with just one school is kept from no other (share/schools.stet).
 - A score is written only by its own judge, for a visit that's assigned to them, while judging is open.
 - A judge never gets a project back once they've stepped aside from it, or their score for it is struck out.
 - A project's number never changes, and isn't given out again until a new fair is started.

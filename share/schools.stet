@@ -25,8 +25,8 @@ fn is_invisible(char: Char) -> Bool {
 
 pub fn are_same(school: Str, other: Str) -> Bool { key(school) == key(other) }
 
-// Whether one of these names is the school's, or several of them together are. The field for a
-// judge's schools ends a name at each comma, since it can't tell "Oak, Elm" from "Oak, Leeds".
+// Whether one of these names is the school's, or two or more different ones together are.
+// A comma ends a name in a judge's schools, since "Oak, Elm" can't be told from "Oak, Leeds".
 pub fn is_among(school: Str, names: [School]) -> Bool {
   claim every name in names { key(name) != key(school) or result }
   claim if result {
@@ -47,15 +47,28 @@ fn is_made_of(whole: [u8], pieces: [Text]) -> Bool {
     any piece in pieces { whole.starts_with(piece) }
   }
 
-  var ends = Set<Int>()  // how far a run of pieces can reach
-  for start in 0..whole.size {
-    if start > 0 and not ends.has(start) { continue }
+  claim if result {
+    any a in pieces {
+      any b in pieces { a != b }
+    }
+  }
+
+  var ends = Set<Int>()  // how far a run with two different pieces can reach
+  for start in 1..whole.size {
     for piece in pieces {
-      if whole[start..].starts_with(piece) { ends.add(start + piece.size) }
+      if piece.is_empty() or not whole[start..].starts_with(piece) { continue }
+      if ends.has(start) or pieces.any(first => first != piece and repeats(whole[..start], first)) {
+        ends.add(start + piece.size)
+      }
     }
   }
 
   ends.has(whole.size)
+}
+
+// Whether the text is this piece, once or several times over.
+fn repeats(text: [u8], piece: Str) -> Bool {
+  not piece.is_empty() and text.starts_with(piece) and text.replace(piece, "").is_empty()
 }
 
 // Whether `name` is the school's, or is a piece of it that the rest of `names` complete.
