@@ -278,7 +278,8 @@ pub State is saved_state.Stored {
 // Whether each of the five kinds of change has a new line, in the name of the user who made it.
 fn State.lists_changes_since(self, before: State, user_id: Str) -> Bool {
   coordinator = @names.get(user_id) else ""
-  added = @amendments.all().from(before.amendments.size()).values()
+  (first, end) = (before.amendments.size(), @amendments.size())
+  added = List.filled_by(max(0, end - first), i => @amendments.get(first + i))
   (old_minimum, minimum) = (before.fair.settings.minimum, @fair.settings.minimum)
 
   has_strikes = @scorecards.all_changes(before.scorecards, (key, _, card) => {
