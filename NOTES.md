@@ -60,7 +60,7 @@ There are none.
 - A place is flagged as close whenever another ranked project is within the fair's margin of it, and only then.
 - While judging stays closed, nothing that the results depend on can change.
 - Once judging has been reopened, the results say so. They list each *amendment* since the first closing, oldest first, with the coordinator who made it. That's a score struck out (without its marks), a project removed, a project's title, students or school edited, a project moved to another category, or the minimum changed.
-- So after a reopening, no project becomes someone else's without a line. An edit adds one, with the project's number and its title, students and school before and after, unless the rule on copies takes the two for the same. If it also moves the project, that line follows.
+- So after a reopening, no project becomes someone else's without a line. An edit adds one, with the project's number and its title, students and school before and after, unless all three still count as the same. If it also moves the project, that line follows.
 - No amendment is saved without its line, and no line is altered or lost until a new fair starts. Changing something back adds a line, and a refused change adds none.
 - Nothing else adds a line. That includes adding a project, sending a chosen judge, narrowing the margin, a new or changed score, a hand-over and any work on the timetable.
 - Every category's results show the whole list, and it prints. Judges never see it.
@@ -83,6 +83,7 @@ There are none.
 - Evening out weighs one visit at a time, for a judge who has at least two fewer. If none can move, the page says why: links, visits that are scored or picked by hand, or no judge who may take one.
 - A deal, even the first, sends a judge across to a group that it would otherwise leave apart, if one may go without breaking another link. The loads may then differ by two or more.
 - A first deal serves the correction about as well as a random shuffle of the same loads. Where judges are equally good for a visit, any deal chooses as if by lot, though the same hall always gets the same deal.
+- If schools leave a first deal's loads uneven, it levels them as evening out would.
 - A first deal leaves no judge idle for the sake of a link. Two projects dealt to six judges give each a visit, and the overview warns of the two groups.
 - One shared project is enough to link two groups of judges, so a deal doesn't add a second.
 - Once any judge has a visit, even one picked by hand, a deal links newcomers to the judges at work, though that may cost one of those an extra visit. It also joins groups that were apart, where a project that's short lets it.

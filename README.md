@@ -64,7 +64,7 @@ These are proved of every call that changes the fair, and also checked as each c
 - A judge never gets a project back once they've stepped aside from it, or their score for it is struck out.
 - A project's number never changes, and isn't given out again until a new fair is started.
 - While judging stays closed, the projects, scores and settings don't change. The panel and unscored visits still can, and it's only tested that this leaves the results alone.
-- A reopening is recorded. From then on, the results gain a line with the coordinator's name whenever a score is struck out, a project is removed or moved to another category, its title, students or school are changed in a way that the rule on copies doesn't ignore, or the minimum is changed. An edit's line has the project as it was before and after.
+- A reopening is recorded. From then on, the results gain a line with the coordinator's name whenever a score is struck out, a project is removed or moved to another category, its title, students or school are edited, or the minimum is changed. An edit's line has the project as it was before and after. That leaves out an edit of only case or spacing, or of a school's accents or punctuation.
 - Those lines are only added at the end, and both they and the record of the reopening stay until a new fair starts.
 
 **The lines don't show every change that could decide a prize.** A new or changed score adds none. It's only tested that just the five changes above add a line, and that an edit's line comes before its move's.
