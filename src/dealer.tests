@@ -1,32 +1,9 @@
 import random
+import ./circles { Circles }
 import ./leans { Verdict }
-
-fn open_teams(project_count: Size, judge_count: Size) -> List<Team> {
-  List.filled(project_count, Team { eligible: List.filled_by(judge_count, judge => judge) })
-}
-
-// Returns the teams as they are after a deal.
-fn dealt(take teams: List<Team>, judge_count: Size, visits_each: Int) -> List<Team> {
-  for addition in top_up(teams, judge_count, visits_each) {
-    edit team = teams[addition.project]
-    expect team.eligible.has(addition.judge)
-    team.eligible.retain(judge => judge != addition.judge)
-    team.judges.push(addition.judge)
-    team.movable.push(addition.judge)
-  }
-
-  teams
-}
-
-fn loads_of(teams: [Team], judge_count: Size) -> List<Int> {
-  List.filled_by(judge_count, judge => Int(teams.count(team => team.judges.has(judge))))
-}
-
-// Each byte's bits say which of eight judges may visit one project.
-fn teams_from(masks: [u8]) -> List<Team> {
-  masks.map(mask => Team {
-    eligible: [0, 1, 2, 3, 4, 5, 6, 7].filter(bit => ((Int(mask) >> bit) & 1) == 1),
-  })
+import ./sample_halls {
+  DrawnJudge, DrawnProject, are_even, dealt, joined_late, late_counts, linked_to, loads_of,
+  open_teams, panel_size, teams_from,
 }
 
 test "with no conflicts the loads are even, and all the judges are linked if they can be" {
@@ -97,104 +74,6 @@ test "a few visits that were picked by hand beforehand leave a deal even and lin
   }
 }
 
-test "a late judge takes an even share, in as few moves as it needs" {
-  var teams = dealt(open_teams(6, 3), 3, 2)
-  for edit team in teams { team.eligible.push(3) }
-  moves = even_out(teams, 4)
-  expect moves.map(move => move.from).sorted() == [0, 1, 2] and moves.all(move => move.to == 3)
-  expect Set.of(moves.map(move => move.project)).size == 3
-}
-
-test "evening out moves only what may be moved, to judges who may have it" (masks: List<u8>) {
-  // Judges 0 and 1 have every project, and only 1's visits may be moved.
-  teams = teams_from(masks).map(team => Team {
-    judges: [0, 1],
-    movable: [1],
-    eligible: team.eligible.filter(judge => judge > 1),
-  })
-
-  var holders = List.filled(teams.size, 1)
-  for move in even_out(teams, 8) {
-    expect holders[move.project] == move.from
-    expect move.to == 1 or teams[move.project].eligible.has(move.to)
-    holders[move.project] = move.to
-  }
-}
-
-// ## Latecomers
-
-// A dealt hall, in which `late_count` more judges may go anywhere.
-fn joined_late(
-  project_count: Size,
-  early_count: Size,
-  late_count: Size,
-  visits_each: Int,
-) -> List<Team> {
-  var teams = dealt(open_teams(project_count, early_count), early_count, visits_each)
-  for edit team in teams {
-    team.eligible += List.filled_by(late_count, i => Int(early_count + i))
-  }
-
-  teams
-}
-
-fn late_counts(teams: [Team], early_count: Int) -> List<Int> {
-  teams.map(team => Int(team.judges.count(judge => judge >= early_count)))
-}
-
-fn are_even(counts: [Int]) -> Bool { counts.all(a => counts.all(b => a - b <= 1)) }
-
-test "evening out spreads latecomers evenly over the projects that aren't scored" {
-  (late_count, visits_each) = (Size(each(2, 3, 5)), each(2, 3, 4))
-  for project_count in 12..=24 by 3 {
-    for early_count in 4..=8 {
-      for scored in [0, project_count / 2] {
-        var teams = joined_late(project_count, early_count, late_count, visits_each)
-        for project in 0..scored { teams[project].movable = [] }
-        after = evened_out(teams, early_count + late_count)
-        expect are_even(late_counts(after[scored..], early_count))
-        expect scored > 0 or are_even(loads_of(after, early_count + late_count))
-      }
-    }
-  }
-}
-
-test "latecomers who arrive one at a time are spread evenly too" {
-  visits_each = each(2, 3, 4)
-  for project_count in 12..=24 by 3 {
-    for early_count in 4..=8 {
-      var teams = dealt(open_teams(project_count, early_count), early_count, visits_each)
-      for latecomer in early_count..early_count + 3 {
-        for edit team in teams { team.eligible.push(latecomer) }
-        teams = evened_out(teams, latecomer + 1)
-      }
-
-      expect are_even(late_counts(teams, early_count))
-        and are_even(loads_of(teams, early_count + 3))
-    }
-  }
-}
-
-test "one press also makes the moves that spreading the latecomers frees" {
-  // Each project's judges, and those of them whose visits may move.
-  held: List<(List<Int>, List<Int>)> = [
-    ([0], []),
-    ([0, 1], [0]),
-    ([0, 1], [0, 1]),
-    ([0, 1], [0, 1]),
-    ([0, 1], [0]),
-    ([0], [0]),
-    ([0], []),
-  ]
-  teams = held.map(((judges, movable)) => Team {
-    judges,
-    movable,
-    eligible: numbers(8).filter(it => not judges.has(it)),
-  })
-
-  expect even_out(evened_out(teams, 8), 8).is_empty()
-}
-
 test "a later deal spreads latecomers evenly among the earlier judges, without overloading those" {
   (late_count, visits_each) = (Size(each(2, 3, 9)), each(2, 3, 4))
   for added in 1..=24 {
@@ -218,106 +97,7 @@ test "a later deal spreads latecomers evenly among the earlier judges, without o
   }
 }
 
-// ## Any hall that schools, scores and hand-picking could leave
-
-const panel_size = 8
-
-type DrawnJudge = Int where 0 <= it < panel_size
-type Few<T> = List<T> where it.size <= 4
-data DrawnVisit { judge: DrawnJudge, is_fixed: Bool }
-data DrawnProject { visits: Few<DrawnVisit>, barred: Few<DrawnJudge> }
-
-fn DrawnProject.team(self) -> Team {
-  var team = Team { eligible: [] }
-  for judge in 0..panel_size {
-    if @visits.first_where(it => it.judge == judge) is some(visit) {
-      team.judges.push(judge)
-      if not visit.is_fixed { team.movable.push(judge) }
-    } else if not @barred.has(judge) {
-      team.eligible.push(judge)
-    }
-  }
-
-  team
-}
-
-// Returns the teams as they are after evening out, and checks that each move was allowed.
-fn evened_out(take teams: List<Team>, judge_count: Size) -> List<Team> {
-  for move in even_out(teams, judge_count) {
-    edit team = teams[move.project]
-    expect team.movable.has(move.from) and team.eligible.has(move.to)
-    team.judges = team.judges.filter(judge => judge != move.from) + [move.to]
-    team.movable = team.movable.filter(judge => judge != move.from) + [move.to]
-    team.eligible = team.eligible.filter(judge => judge != move.to) + [move.from]
-    team.latecomers.retain(judge => judge != move.from)
-    if move.is_to_latecomer { team.latecomers.push(move.to) }
-  }
-
-  teams
-}
-
-// Everyone whom a chain of shared projects joins to this judge. It leaves Circles alone, since the
-// dealer uses that.
-fn linked_to(judge: Int, teams: [Team]) -> Set<Int> {
-  var found = Set.of([judge])
-  loop {
-    crossing = teams.first_where(
-      team => 0 < team.judges.count(it => found.has(it)) < team.judges.size
-    ) else return found
-    for colleague in crossing.judges { found.add(colleague) }
-  }
-}
-
-test "evening out keeps every link, and links whoever takes a visit to whoever gave it up" (
-  hall: List<DrawnProject>,
-) {
-  before = hall.map(project => project.team())
-  after = evened_out(before, panel_size)
-  for judge in 0..panel_size {
-    linked = linked_to(judge, after)
-    for colleague in linked_to(judge, before) { expect linked.has(colleague) }
-  }
-
-  for move in even_out(before, panel_size) { expect linked_to(move.from, after).has(move.to) }
-}
-
-test "evening out only stops when every move that's left would break a link" (
-  hall: List<DrawnProject>,
-) {
-  teams = evened_out(hall.map(project => project.team()), panel_size)
-  loads = loads_of(teams, panel_size)
-  for project, team in teams {
-    for from in team.movable {
-      for to in team.eligible.filter(judge => loads[from] - loads[judge] >= 2) {
-        var moved = copy teams
-        moved[project].judges = team.judges.filter(judge => judge != from) + [to]
-        expect not linked_to(from, moved).has(to)
-      }
-    }
-  }
-
-  expect even_out(teams, panel_size).is_empty()
-}
-
-test "a reason is given just when nothing moves, and it's true" (hall: List<DrawnProject>) {
-  before = hall.map(project => project.team())
-  expect (hindrance(before, panel_size) is not none) == even_out(before, panel_size).is_empty()
-
-  teams = evened_out(before, panel_size)
-  loads = loads_of(teams, panel_size)
-  var wanted = 0, movable = 0
-  for team in teams {
-    idlest = team.eligible.map(judge => loads[judge]).min() else continue
-    wanted += team.judges.count(judge => loads[judge] > idlest + 1)
-    movable += team.movable.count(judge => loads[judge] > idlest + 1)
-  }
-
-  match hindrance(teams, panel_size) else panic("the hall has been evened out") {
-    :no_taker => { expect wanted == 0 }
-    :fixed => { expect wanted > 0 and movable == 0 }
-    :links => { expect movable > 0 }  // The test above shows that each of those would break a link.
-  }
-}
+// ## Any hall
 
 test "a later deal links the judges of every project that a judge at work may visit" (
   hall: List<DrawnProject>,

@@ -1,4 +1,4 @@
-// The fair as the dealer sees it, with the ids that its numbers stand for.
+// The fair as dealing and evening out see it, with the ids that its numbers stand for.
 import ./moves { Move }
 import ./state { State, Visit, VisitKey }
 import ./swaps { Team }
@@ -125,7 +125,7 @@ proof fn no_move_crosses(group: [Text], hall: Hall, made: [Move], before: State,
   require visits.is_cut_off(group, after, after)
   claim every move in made { hall.stays_on_its_side(move, group) }
 
-  // The dealer's promise is about numbered judges, so this is the same group by their numbers.
+  // The plan's promise is about numbered judges, so this is the same group by their numbers.
   numbered = range_list(0, hall.judge_ids.size).filter(judge => group.has(hall.judge_ids[judge]))
   prove every judge, id in hall.judge_ids { numbered.has(judge) == group.has(id) }
   prove every project in 0..hall.teams.size {

@@ -6,9 +6,11 @@ import ./access
 import ./account
 import ./amendments
 import ./booking { Handover }
-import ./dealer { Hindrance }
+import ./dealer
+import ./evening_out
 import ./halls { Hall }
 import ./moves { Move }
+import ./standstill { Hindrance }
 import ./state { State, Visit, VisitKey }
 
 // Returns why this visit can't be assigned, or none if it can.
@@ -89,7 +91,7 @@ export mutation even_out(_: Staff, edit db: State) -> Int {
 
   access.check_not_closed(db)
   hall = Hall(db)
-  planned = dealer.even_out(hall.teams, hall.judge_ids.size)
+  planned = evening_out.plan(hall.teams, hall.judge_ids.size)
   handovers = planned.map(move => Handover {
     to: hall.key(move.project, move.to),
     slot: db.slots.get(hall.key(move.project, move.from)),
@@ -126,7 +128,7 @@ fn make_moves(edit db: State, hall: Hall, planned: [Move]) {
 // Why evening out would move nothing, or none if it would move something.
 export query hindrance(_: Staff, db: State) -> Hindrance? {
   hall = Hall(db)
-  dealer.hindrance(hall.teams, hall.judge_ids.size)
+  standstill.hindrance(hall.teams, hall.judge_ids.size)
 }
 
 // ## What evening out promises

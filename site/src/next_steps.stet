@@ -1,11 +1,11 @@
 // What needs the coordinator's attention, each with the button that deals with it.
 import widgets/toasts
-import ../../src/dealer { Hindrance }
 import ../../src/lookalikes { Lookalike }
 import ../../src/overview { Overview }
 import ../../src/panel { JudgeRow }
 import ../../src/people
 import ../../src/projects { ProjectRow }
+import ../../src/standstill { Hindrance }
 import ../../src/timetable { Plan }
 import ../../src/visits
 import ./timetable_controls { TimeRestForm }
