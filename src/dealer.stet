@@ -1,10 +1,10 @@
 // Deals visits to the projects that are short of them. It only proposes: visits.stet checks each
 // visit before it's saved. Projects and judges are numbered from 0.
 import random
+import ./latecomers { Latecomers }
 import ./leveling
 import ./mixing
-import ./moves { Move }
-import ./swaps { Team }
+import ./swaps { Team, Transfer }
 import ./workloads { Workloads }
 
 pub data Addition { project: Int, judge: Int }
@@ -20,10 +20,13 @@ pub fn top_up(teams: [Team], judge_count: Size, visits_each: Int) -> List<Additi
   }
 
   // By chance, the last projects may be from the schools of the judges who are still a visit short.
-  if not deal.is_later { _ = leveling.level_loads(edit deal.teams, deal.is_late) }
-  mixing.spread(edit deal.teams, teams, deal.is_late)
-  while best_link(deal.teams, judge_count) is some(move) {
-    swaps.swap(edit deal.teams, move.from, move.to, [move.project])
+  if not deal.is_later {
+    _ = leveling.level_loads(edit deal.teams, judge_count, deal.late)
+  }
+
+  mixing.spread(edit deal.teams, teams, judge_count, deal.late)
+  while best_link(deal.teams, judge_count) is some(transfer) {
+    swaps.swap(edit deal.teams, transfer.from, transfer.to, [transfer.project])
   }
 
   numbers(teams.size)
@@ -35,7 +38,7 @@ type Deal {
   workloads: Workloads,
   waiting: List<Int>,  // the projects that are still to be dealt
   is_later: Bool,      // whether any judge was at work before this deal
-  is_late: List<Bool>,
+  late: Latecomers,
   escort_limits: List<Int>,  // the load up to which each judge is sent along with latecomers
 }
 
@@ -57,7 +60,7 @@ fn Deal.new(teams: [Team], judge_count: Size, visits_each: Int) -> Deal {
     // Those with the least choice go first, so that the rest can even out the loads.
     waiting: numbers(teams.size).filter(i => seats[i] > 0).sorted_by(i => teams[i].eligible.size),
     is_later: workloads.loads.any(load => load > 0),
-    is_late: workloads.who_is_behind(teams),
+    late: Latecomers.behind(teams, workloads),
     escort_limits: workloads.loads.map(load => max(load + 1, even_share)),
     workloads,
   }
@@ -78,12 +81,12 @@ fn Deal.is_out_of_reach(self, project: Int) -> Bool {
 // In a later deal links come first, then giving each project an earlier judge, and then even loads.
 fn Deal.best_judge(self, team: Team) -> Int? {
   stranded = @waiting.first_where(project => @is_out_of_reach(project))
-  needs_escort = @is_late.has(true) and team.judges.all(judge => @is_late[judge])
+  needs_escort = not @late.is_nobody() and team.judges.all(judge => @late.has(judge))
   team.eligible.min_by(judge => {
     links_here = @is_later and @workloads.brings_link(judge, team.judges)
     links_stranded = stranded is some(project) and @teams[project].eligible.has(judge)
     escorts =
-      needs_escort and not @is_late[judge] and @workloads.loads[judge] < @escort_limits[judge]
+      needs_escort and not @late.has(judge) and @workloads.loads[judge] < @escort_limits[judge]
     (not links_here, not links_stranded, not escorts, @cost(judge, team.judges))
   })
 }
@@ -105,11 +108,11 @@ fn Deal.send(edit self, judge: Int, project: Int) {
 
 // Even loads can leave two circles apart, as when only guests may see the host school's projects.
 // This finds the visit that joins two of them at the least cost to the loads.
-fn best_link(teams: [Team], judge_count: Size) -> Move? {
-  claim if result is some(move) { leveling.is_allowed(move, teams) }
+fn best_link(teams: [Team], judge_count: Size) -> Transfer? {
+  claim if result is some(transfer) { transfer.is_allowed(teams) }
 
   workloads = Workloads(teams, judge_count)
-  var best: Move? = none, widest_gap = Int.min_value()
+  var best: Transfer? = none, widest_gap = Int.min_value()
   for project, team in teams {
     to = team.eligible
         .filter(judge => workloads.brings_link(judge, team.judges))
@@ -119,7 +122,7 @@ fn best_link(teams: [Team], judge_count: Size) -> Move? {
       gap = workloads.loads[from] - workloads.loads[to]
       if gap > widest_gap and swaps.keeps_links(teams, judge_count, from, to, [project]) {
         widest_gap = gap
-        best = Move { project, from, to, is_to_latecomer: false }
+        best = Transfer { project, from, to }
       }
     }
   }

@@ -32,7 +32,7 @@ fn team_of(db: State, project_id: Str, judge_ids: [Text]) -> Team {
     judges: judges_with(ties, tie => tie.visit is not none),
     movable: judges_with(ties, tie => tie.is_movable),
     eligible: judges_with(ties, tie => tie.is_eligible),
-    latecomers: judges_with(ties, tie => tie.visit is some(:late)),
+    marked_late: judges_with(ties, tie => tie.visit is some(:late)),
   }
 }
 

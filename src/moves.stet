@@ -1,10 +1,12 @@
 // Turns the teams that evening out has planned into the moves that are saved.
 import ./circles { Group }
+import ./latecomers { Latecomers }
 import ./swaps { Team }
 
+// `is_to_latecomer` says to save the visit as `:late`.
 pub data Move { project: Int, from: Int, to: Int, is_to_latecomer: Bool }
 
-pub fn between(before: [Team], after: [Team], is_late: [Bool]) -> List<Move> {
+pub fn between(before: [Team], after: [Team], late: Latecomers) -> List<Move> {
   proved require has_no_repeats(before) and swaps.does_no_harm(before, after)
   claim are_harmless(result, before) and are_distinct(result)
 
@@ -35,7 +37,7 @@ pub fn between(before: [Team], after: [Team], is_late: [Bool]) -> List<Move> {
         any move in moves { move.project == project and move.to == coming[done] }
       }
 
-      moves.push(Move { project, from: leaving[i], to, is_to_latecomer: is_late[to] })
+      moves.push(Move { project, from: leaving[i], to, is_to_latecomer: late.has(to) })
     }
   }
 

@@ -75,8 +75,8 @@ pub fn evened_out(take teams: List<Team>, judge_count: Size) -> List<Team> {
     team.judges = team.judges.filter(judge => judge != move.from) + [move.to]
     team.movable = team.movable.filter(judge => judge != move.from) + [move.to]
     team.eligible = team.eligible.filter(judge => judge != move.to) + [move.from]
-    team.latecomers.retain(judge => judge != move.from)
-    if move.is_to_latecomer { team.latecomers.push(move.to) }
+    team.marked_late.retain(judge => judge != move.from)
+    if move.is_to_latecomer { team.marked_late.push(move.to) }
   }
 
   teams

@@ -1,4 +1,5 @@
 // Explains why evening out would move nothing.
+import ./latecomers { Latecomers }
 import ./leveling
 import ./swaps { Team }
 import ./workloads { Workloads }
@@ -12,9 +13,8 @@ pub type Hindrance =
 // Returns none if a visit can be moved.
 pub fn hindrance(teams: [Team], judge_count: Size) -> Hindrance? {
   workloads = Workloads(teams, judge_count)
-  if leveling.best_move(teams, workloads, workloads.who_is_behind(teams)) is not none {
-    return none
-  }
+  late = Latecomers.behind(teams, workloads)
+  if leveling.best_transfer(teams, workloads, late) is not none { return none }
 
   if teams.any(team => has_taker(workloads, team.movable, team.eligible)) { return :links }
   if teams.any(team => has_taker(workloads, team.judges, team.eligible)) {

@@ -37,7 +37,8 @@ pub data Judge { schools: List<School> = [], is_away: Bool = false }
 pub type VisitKey = (Text, Text)
 
 // How a visit was assigned. Evening out never moves one that was picked by hand. It marks those
-// that it gives to a latecomer as `late`, so that the next latecomer isn't sent round with them.
+// that it gives to a latecomer as `late`, so that the next latecomer isn't sent round with them
+// (latecomers.stet).
 pub type Visit = dealt | picked | late
 
 pub data VisitIndexes { judge: store.Index<Text> }

@@ -4,9 +4,9 @@ import ./circles { Circles, Group }
 
 pub data Team {
   judges: List<Int> = [],
-  movable: List<Int> = [],     // those of `judges` whose visit may go to someone else
-  eligible: List<Int>,         // the others who may be sent
-  latecomers: List<Int> = [],  // those who took their visit over as latecomers, before this change
+  movable: List<Int> = [],      // those of `judges` whose visit may go to someone else
+  eligible: List<Int>,          // the others who may be sent
+  marked_late: List<Int> = [],  // those whose visit was saved as `:late` (latecomers.stet)
 }
 
 // Whether this judge has a visit here that has to stay theirs.
@@ -129,6 +129,16 @@ pub fn swap(edit teams: List<Team>, a: Int, b: Int, projects: [Int]) {
     team.movable = swapped(team.movable, a, b)
     team.eligible = swapped(team.eligible, a, b)
   }
+}
+
+// One visit that passes from one judge to another, which is a swap in just that project.
+pub data Transfer { project: Int, from: Int, to: Int }
+
+pub spec fn Transfer.is_allowed(self, teams: [Team]) -> Bool {
+  0 <= @project < teams.size
+    and teams[@project].movable.has(@from)
+    and teams[@project].eligible.has(@to)
+    and would_link(teams, @from, @to, [@project])
 }
 
 fn swapped(judges: [Int], a: Int, b: Int) -> List<Int> {

@@ -59,9 +59,3 @@ pub fn Workloads.loads_in_play(self, teams: [Team]) -> List<Int> {
     .filter(judge => teams.any(team => team.eligible.has(judge) or team.movable.has(judge)))
     .map(judge => @loads[judge])
 }
-
-// Which judges have no visits, or are a whole visit below the average, as latecomers are.
-pub fn Workloads.who_is_behind(self, teams: [Team]) -> List<Bool> {
-  in_play = @loads_in_play(teams)
-  @loads.map(load => load == 0 or (load + 1) * in_play.size <= in_play.sum())
-}
