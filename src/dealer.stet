@@ -12,26 +12,24 @@ pub data Addition { project: Int, judge: Int }
 // Brings each project up to `visits_each` judges, or as near as its eligible judges allow.
 pub fn top_up(teams: [Team], judge_count: Size, visits_each: Int) -> List<Addition> {
   var deal = Deal(teams, judge_count, visits_each)
-  while deal.next_project() is some(project) {
-    while deal.teams[project].judges.size < visits_each {
-      judge = deal.best_judge(deal.teams[project]) else break
-      deal.send(judge, project)
-    }
-  }
+  deal.fill_seats(visits_each)
 
-  // By chance, the last projects may be from the schools of the judges who are still a visit short.
-  if not deal.is_later {
+  // The passes that follow move only the new visits, and none breaks a link.
+  if deal.is_later {
+    mixing.spread(edit deal.teams, teams, judge_count, deal.late)
+  } else {
+    // By chance, the last projects may be from the schools of the judges who are a visit short. A
+    // later deal isn't leveled, since it gives up even loads on purpose, for links and escorts.
     _ = leveling.level_loads(edit deal.teams, judge_count, deal.late)
   }
 
-  mixing.spread(edit deal.teams, teams, judge_count, deal.late)
-  while best_link(deal.teams, judge_count) is some(transfer) {
-    swaps.swap(edit deal.teams, transfer.from, transfer.to, [transfer.project])
-  }
-
-  numbers(teams.size)
-    .flat_map(project => deal.teams[project].movable.map(judge => Addition { project, judge }))
+  // This is last, since it costs even loads, and so should only make the links that are still
+  // missing after any other move.
+  link_circles(edit deal.teams, judge_count)
+  deal.additions()
 }
+
+// ## Filling the seats
 
 type Deal {
   teams: List<Team>,  // Only the visits that this deal has added are movable.
@@ -66,7 +64,16 @@ fn Deal.new(teams: [Team], judge_count: Size, visits_each: Int) -> Deal {
   }
 }
 
-// A project that only newcomers may visit waits until one of them has been linked elsewhere.
+fn Deal.fill_seats(edit self, visits_each: Int) {
+  while @next_project() is some(project) {
+    while @teams[project].judges.size < visits_each {
+      judge = @best_judge(@teams[project]) else break
+      @send(judge, project)
+    }
+  }
+}
+
+// A project that's out of reach waits until one of its eligible judges has been linked elsewhere.
 fn Deal.next_project(edit self) -> Int? {
   if @waiting.is_empty() { return none }
   @waiting.remove(@waiting.find_where(project => not @is_out_of_reach(project)) else 0)
@@ -78,7 +85,8 @@ fn Deal.is_out_of_reach(self, project: Int) -> Bool {
   @is_later and team.judges.is_empty() and team.eligible.all(judge => @workloads.loads[judge] == 0)
 }
 
-// In a later deal links come first, then giving each project an earlier judge, and then even loads.
+// In a later deal links come first. Next is an *escort*, who is an earlier judge for a project that
+// would have only latecomers, and then even loads.
 fn Deal.best_judge(self, team: Team) -> Int? {
   stranded = @waiting.first_where(project => @is_out_of_reach(project))
   needs_escort = not @late.is_nobody() and team.judges.all(judge => @late.has(judge))
@@ -106,8 +114,21 @@ fn Deal.send(edit self, judge: Int, project: Int) {
   team.eligible.retain(other => other != judge)
 }
 
+fn Deal.additions(self) -> List<Addition> {
+  numbers(@teams.size)
+    .flat_map(project => @teams[project].movable.map(judge => Addition { project, judge }))
+}
+
+// ## Linking
+
 // Even loads can leave two circles apart, as when only guests may see the host school's projects.
-// This finds the visit that joins two of them at the least cost to the loads.
+fn link_circles(edit teams: List<Team>, judge_count: Size) {
+  while best_link(teams, judge_count) is some(transfer) {
+    swaps.swap(edit teams, transfer.from, transfer.to, [transfer.project])
+  }
+}
+
+// The visit that joins two circles at the least cost to the loads.
 fn best_link(teams: [Team], judge_count: Size) -> Transfer? {
   claim if result is some(transfer) { transfer.is_allowed(teams) }
 
