@@ -6,12 +6,11 @@ import ../share/entries { Entry }
 import ../share/rubric { Scorecard }
 import ../share/settings { Settings }
 import ./account { joined, signed_in }
-import ./booking { Crossover }
 import ./judging
 import ./main { play }
 import ./people { id_of, invited }
 import ./scenes {
-  NarrowWin, card_of, close_fair, listed, make_timetable, open_fair, plan_seen, putting,
+  Crossover, NarrowWin, card_of, close_fair, listed, make_timetable, open_fair, plan_seen, putting,
   reopen_fair, scoring, seated, status_seen,
 }
 import ./panel

@@ -12,42 +12,15 @@ import ./main { play }
 import ./overview
 import ./people { invited }
 import ./panel
-import ./results { SmallFair }
+import ./results
 import ./scenes {
-  TestJudge, close_fair, listed, make_timetable, plan_seen, putting, reopen_fair, seated, set_hours,
-  start_new_fair, status_seen, times,
+  Crossover, SmallFair, close_fair, crossed, grid, listed, make_timetable, plan_seen, putting,
+  reopen_fair, seated, set_hours, start_new_fair, times, to_visit,
 }
-import ./timetable { Stop, grid }
+import ./timetable { Stop }
 import ./visits
 
 with scenarios
-
-// Ann and Bo cross over between two projects, and Cy has no visits. Judging is open.
-pub data Crossover {
-  admin: TestClient,
-  ids: List<Text>,
-  ann: TestJudge,
-  bo: TestJudge,
-  cy: TestJudge,
-}
-
-pub const crossed: List<Text> = ["Ann 1 9:00", "Ann 2 9:10", "Bo 1 9:10", "Bo 2 9:00"]
-
-pub fn Crossover.arranged() -> Crossover {
-  admin = signed_in("admin")
-  ids = ["Volcano", "Kites"].map(title => listed(admin, title))
-
-  // They join out of alphabetical order, so that going by id isn't going by name.
-  (cy, bo, ann) = (seated(admin, "Cy"), seated(admin, "Bo"), seated(admin, "Ann"))
-  make_timetable(admin)
-  for (project, judge, slot) in [(0, ann.id, 0), (1, ann.id, 1), (1, bo.id, 0), (0, bo.id, 1)] {
-    admin.send(Server.visits.send(ids[project], judge))
-    admin.send(putting(admin, ids[project], judge, slot))
-  }
-
-  admin.send(Server.fair.open_judging(status_seen(admin)))
-  Crossover { admin, ids, ann, bo, cy }
-}
 
 test "a visit can be put in any slot, unless its judge or project is busy then" {
   play(() => {
@@ -111,11 +84,6 @@ test "a visit is moved from the grid, which says who is in the way" with test_ta
     tab.reload()
     expect grid(tab).size == 4 and tab.count(css("main button")) == 0
   })
-}
-
-// The numbers and times of a judge's visits to make, as their page shows them.
-pub fn to_visit(judge: TestJudge) -> Text {
-  judge.client.open_tab("/").texts(css(".waiting .table-number, .waiting .time")).join(" ")
 }
 
 test "a judge's list goes by time and then by number, or just by number with no timetable"

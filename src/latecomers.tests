@@ -1,71 +1,37 @@
 // Judges who arrive after the deal. None of them has a school.
-import calls { Edit }
 import test_tabs { css }
-import server/scenarios { TestClient }
-import ../share/entries { Entry }
-import ../share/settings { Settings, VisitsEach }
-import ./account { signed_in }
-import ./fair
+import server/scenarios
 import ./judging
 import ./main { play }
 import ./overview
 import ./panel
-import ./projects
 import ./results
-import ./scenes { TestJudge, close_fair, open_fair, seated, visitors_of }
+import ./scenes { EvenFair, close_fair, open_fair, visitors_of }
 import ./visits
 
 with scenarios
 
-// The judges are named "early00" or "late18" and so on, so the panel lists them as they arrived.
-type LateFair { admin: TestClient, judges: List<TestJudge> = [] }
+fn EvenFair.even_out(self) -> Int { @admin.send(Server.visits.even_out()) }
 
-fn LateFair.dealt(project_count: Size, judge_count: Size, visits_each: VisitsEach) -> LateFair {
-  var day = LateFair { admin: signed_in("admin") }
-  _ = day.admin.send(Server.fair.save_settings(Edit.of(Settings {}, Settings { visits_each })))
-  day.add_projects(project_count)
-  day.add_judges(judge_count, called: "early")
-  _ = day.admin.send(Server.visits.deal())
-  day
-}
-
-fn LateFair.add_projects(self, count: Size) {
-  first = @admin.send(Server.overview.get()).projects.size
-  _ = @admin.send(Server.projects.add_all(List.filled_by(count, i => Entry {
-    title: "Project {first + i}",
-    students: "Mia",
-    school: "Oak",
-    category: "",
-  })))
-}
-
-fn LateFair.add_judges(edit self, count: Size, called: Str = "late") {
-  for _ in 0..count {
-    @judges.push(seated(@admin, "{called}{@judges.size.zero_pad(2)}"))
-  }
-}
-
-fn LateFair.even_out(self) -> Int { @admin.send(Server.visits.even_out()) }
-
-fn LateFair.loads(self) -> List<Int> { @admin.send(Server.panel.list()).map(it => it.assigned) }
+fn EvenFair.loads(self) -> List<Int> { @admin.send(Server.panel.list()).map(it => it.assigned) }
 
 // The names of each project's judges.
-fn LateFair.teams(self) -> List<List<Text>> {
+fn EvenFair.teams(self) -> List<List<Text>> {
   @admin.send(Server.overview.get()).projects.map(project => visitors_of(@admin, project.id))
 }
 
-fn LateFair.is_linked(self) -> Bool { @admin.send(Server.overview.get()).unlinked.is_empty() }
+fn EvenFair.is_linked(self) -> Bool { @admin.send(Server.overview.get()).unlinked.is_empty() }
 
 // Whether every project has one of the earlier judges.
-fn LateFair.is_mixed(self) -> Bool {
-  @teams().all(team => team.any(name => name.starts_with("early")))
+fn EvenFair.is_mixed(self) -> Bool {
+  @teams().all(team => team.any(name => name.starts_with("Judge")))
 }
 
 test "latecomers are mixed among the rest, whether they come together or one at a time" {
   set_time_limit(2m)
   at_once: Size = each(3, 1)
   play(() => {
-    var day = LateFair.dealt(60, 18, 3)
+    var day = EvenFair.dealt(60, 18, 3)
     while day.judges.size < 21 {
       day.add_judges(at_once)
       _ = day.even_out()
@@ -79,7 +45,7 @@ test "latecomers are mixed among the rest, whether they come together or one at 
 test "three harsh latecomers are linked to the rest, so the best project still wins" {
   set_time_limit(2m)
   play(() => {
-    var day = LateFair.dealt(60, 18, 3)
+    var day = EvenFair.dealt(60, 18, 3)
     day.add_judges(3)
     _ = day.even_out()
     expect day.is_linked()
@@ -100,7 +66,7 @@ test "three harsh latecomers are linked to the rest, so the best project still w
       expect other.adjusted.place == 2 and best.project.adjusted - other.project.adjusted == 4.00
     }
 
-    expect shown.judges[18..].map(judge => judge.name) == ["late18", "late19", "late20"]
+    expect shown.judges[18..].map(judge => judge.name) == ["Late18", "Late19", "Late20"]
     for early in shown.judges[..18] {
       expect shown.judges[18..].all(late => early.lean - late.lean == 6.00)
     }
@@ -109,7 +75,7 @@ test "three harsh latecomers are linked to the rest, so the best project still w
 
 test "two latecomers are linked to the rest, with only two visits to each project" {
   play(() => {
-    var day = LateFair.dealt(12, 4, 2)
+    var day = EvenFair.dealt(12, 4, 2)
     day.add_judges(2)
     _ = day.even_out()
     expect day.loads() == [4, 4, 4, 4, 4, 4] and day.is_linked() and day.is_mixed()
@@ -118,7 +84,7 @@ test "two latecomers are linked to the rest, with only two visits to each projec
 
 test "judges who arrive halfway are linked to the rest, and no score moves" {
   play(() => {
-    var day = LateFair.dealt(12, 6, 3)
+    var day = EvenFair.dealt(12, 6, 3)
     open_fair(day.admin)
     for judge in day.judges {
       for visit in judge.client.send(Server.judging.my_round()).visits {
@@ -138,7 +104,7 @@ test "judges who arrive halfway are linked to the rest, and no score moves" {
 test "the loads stay uneven where evening them would break a link, and the page says so"
     with test_tabs {
   play(() => {
-    var day = LateFair.dealt(2, 2, 2)
+    var day = EvenFair.dealt(2, 2, 2)
     day.add_judges(2)
     expect day.even_out() == 1
     expect day.loads().sorted() == [0, 1, 1, 2] and day.is_linked()
@@ -153,7 +119,7 @@ test "the loads stay uneven where evening them would break a link, and the page 
 
 test "a deal links late judges on late projects to the judges at work" {
   play(() => {
-    var day = LateFair.dealt(12, 6, 3)
+    var day = EvenFair.dealt(12, 6, 3)
     before = day.teams()
     day.add_projects(4)
     day.add_judges(3)

@@ -3,8 +3,7 @@ import server/scenarios { wait }
 import ./account { signed_in }
 import ./main { play }
 import ./panel
-import ./results { SmallFair }
-import ./scenes { listed, seated }
+import ./scenes { SmallFair, listed, seated }
 import ./visits
 
 with scenarios

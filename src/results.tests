@@ -12,46 +12,11 @@ import ./people
 import ./projects
 import ./results
 import ./scenes {
-  NarrowWin, TestJudge, close_fair, listed, reopen_fair, seated, status_seen, strike_out,
+  NarrowWin, SmallFair, close_fair, listed, reopen_fair, seated, status_seen, strike_out,
 }
 import ./visits { Assignment }
 
 with scenarios
-
-// Ann gives 6 more than a project is worth, Bo gives what it's worth, and Cy gives 3 less.
-//
-//                          Worth  Ann  Bo  Cy   Raw
-//     1 Volcano  Earth      38    44   38       41
-//     2 Kites    Physics    41         41  38   39.5
-//     3 Slime    Physics    30    36       27   31.5
-//     4 Worms    Earth      30         30  27   28.5
-//     5 Magnets  Physics    44    50   due
-//
-// Ann shares two projects, and the others three each. Over those eight scores the judges give
-// (12 - 9) / 8 = 0.375 too much on average, so that's added to each worth and taken off each lean.
-pub data SmallFair { admin: TestClient, ids: List<Text>, judges: List<TestJudge> }
-
-pub fn SmallFair.judged() -> SmallFair {
-  admin = signed_in("admin")
-  entered = [
-    ("Volcano", "Earth"), ("Kites", "Physics"), ("Slime", "physics "), ("Worms", "Earth"),
-    ("Magnets", "Physics"),
-  ]
-  ids = entered.map(((title, category)) => listed(admin, title, category: category))
-  judges = ["ann", "bo", "cy"].map(name => seated(admin, name))
-  given = [
-    (0, 0, 44), (0, 1, 38), (1, 1, 41), (1, 2, 38), (2, 0, 36), (2, 2, 27), (3, 1, 30), (3, 2, 27),
-    (4, 0, 50),
-  ]
-  for (project, judge, _) in given {
-    admin.send(Server.visits.send(ids[project], judges[judge].id))
-  }
-
-  admin.send(Server.visits.send(ids[4], judges[1].id))
-  admin.send(Server.fair.open_judging(status_seen(admin)))
-  for (project, judge, total) in given { judges[judge].score(ids[project], total) }
-  SmallFair { admin, ids, judges }
-}
 
 fn places(admin: TestClient, category: Str = "") -> List<Text> {
   shown = admin.send(Server.results.get(category)) else panic("judging isn't closed")

@@ -2,19 +2,18 @@ import calls { Edit, ExportCall, Seen }
 import tasks
 import test_tabs { BrowserTab, css }
 import server/scenarios { TestClient, anonymous, becomes_true, kill, start, wait }
-import ./booking { Crossover, crossed, to_visit }
 import ./judging
 import ./main { play }
 import ./panel
-import ./people { id_of, invited }
+import ./people { invited }
 import ./projects
 import ./results
 import ./scenes {
-  TestJudge, card_of, close_fair, listed, plan_seen, putting, reopen_fair, scoring, seated,
-  strike_out, times,
+  Crossover, EvenFair, TestJudge, card_of, close_fair, crossed, listed, plan_seen, putting,
+  reopen_fair, scoring, seated, strike_out, times, to_visit,
 }
 import ./stand_ins
-import ./timetable { timetabled }
+import ./timetable
 import ./visits { Assignment }
 
 with scenarios
@@ -161,7 +160,7 @@ test "a visit that's scored during a hand-over keeps its score or moves, and nev
 
 test "a nineteenth judge stands in before judging opens, and no slip changes" {
   play(() => {
-    admin = timetabled(60, 18)
+    admin = EvenFair.timetabled(60, 18).admin
     (slips, before) = (admin.send(Server.timetable.slips()), admin.send(Server.timetable.get()))
     spare = seated(admin, "Spare")
     expect admin.send(Server.stand_ins.hand_over(before.judges[0].id, spare.id)) == 10
@@ -176,9 +175,9 @@ test "a nineteenth judge stands in before judging opens, and no slip changes" {
 
 test "evening out may still move a dealt visit that was handed over" {
   play(() => {
-    admin = timetabled(4, 1)
+    EvenFair { admin, judges } = EvenFair.timetabled(4, 1)
     (cy, dee) = (seated(admin, "Cy"), seated(admin, "Dee"))
-    expect admin.send(Server.stand_ins.hand_over(id_of(admin, "judge0"), cy.id)) == 4
+    expect admin.send(handing(judges[0], cy)) == 4
     for project in admin.send(Server.projects.list()) {
       admin.send(Server.visits.send(project.id, dee.id))
     }

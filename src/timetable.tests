@@ -11,7 +11,8 @@ import ./panel
 import ./people
 import ./projects
 import ./scenes {
-  listed, make_timetable, plan_seen, seated, set_hours, status_seen, strike_out, times,
+  EvenFair, grid, listed, make_timetable, plan_seen, seated, set_hours, status_seen, strike_out,
+  times,
 }
 import ./timetable
 import ./visits { Assignment }
@@ -47,25 +48,11 @@ test "a coordinator sets the hours, and is told which are refused" with test_tab
 
 fn at(hour: Int, minute: Int) -> ClockTime { ClockTime { minutes: hour * 60 + minute } }
 
-// Deals a fair at three visits each, and makes its timetable.
-pub fn timetabled(project_count: Int, judge_count: Int) -> TestClient {
-  admin = signed_in("admin")
-  entered =
-    List.filled_by(project_count, i => Entry { title: "P{i}", students: "Mia", school: "Oak" })
-  _ = admin.send(Server.projects.add_all(entered))
-  for i in 0..judge_count {
-    admin.send(Server.panel.invite("Judge {i + 10}", "judge{i}@example.com", []))
-  }
-
-  _ = admin.send(Server.visits.deal())
-  make_timetable(admin)
-  admin
-}
-
 test "in an even fair nobody is idle, and no project has two judges at once" {
-  (project_count, judge_count, slot_count) = each((3, 3, 3), (60, 18, 10))
+  (project_count, judge_count, slot_count) = each((Size(3), Size(3), 3), (60, 18, 10))
   play(() => {
-    judges = timetabled(project_count, judge_count).send(Server.timetable.get()).judges
+    judges =
+      EvenFair.timetabled(project_count, judge_count).admin.send(Server.timetable.get()).judges
     for judge in judges {
       expect judge.stops.filter_map(stop => stop.slot).sorted()
         == List.filled_by(slot_count, i => Slot(i))
@@ -82,7 +69,7 @@ fn with_break(start: ClockTime) -> Hours {
 
 test "changing the hours shifts the times, unless a visit would end after midnight" {
   play(() => {
-    admin = timetabled(4, 1)
+    admin = EvenFair.timetabled(4, 1).admin
     order = admin.send(Server.timetable.get()).judges[0].stops.sorted_by(stop => stop.slot else 0)
     for (chosen, expected) in [
       (with_break(at(9, 40)), ["9:00", "9:15", "10:00", "10:15"]),
@@ -91,7 +78,7 @@ test "changing the hours shifts the times, unless a visit would end after midnig
     ] {
       set_hours(admin, chosen)
       for i, stop in order {
-        expect times(admin).has("Judge 10 {stop.number} {expected[i]}")
+        expect times(admin).has("Judge00 {stop.number} {expected[i]}")
       }
     }
 
@@ -110,7 +97,7 @@ test "changing the hours shifts the times, unless a visit would end after midnig
 
 test "a late Make or Drop doesn't wipe a timetable that it hasn't seen" {
   play(() => {
-    admin = timetabled(3, 3)
+    admin = EvenFair.timetabled(3, 3).admin
     stale = plan_seen(admin)
     make_timetable(admin, from: 2)
     expect admin.send(Server.timetable.drop(stale)) fails e and e.code == "changed_elsewhere"
@@ -172,13 +159,6 @@ test "however a visit is taken back, its slot is freed and no other moves" {
 
 // ## Through the page
 
-// The grid's headings, and then its rows, with a bar between the cells.
-pub fn grid(tab: BrowserTab) -> List<Text> {
-  headings = tab.texts(css("thead th"))
-  cells = headings + tab.texts(css("tbody tr > *"))
-  cells.chunks(headings.size).map(row => row.join("|"))
-}
-
 test "a coordinator makes a timetable, and is asked before remaking or dropping it" with test_tabs {
   play(() => {
     admin = signed_in("admin")
@@ -217,9 +197,9 @@ test "a coordinator makes a timetable, and is asked before remaking or dropping 
 }
 
 test "the page says when an even fair's last visit ends" with test_tabs {
-  (project_count, judge_count, end) = each((3, 3, "9:30"), (60, 18, "10:40"))
+  (project_count, judge_count, end) = each((Size(3), Size(3), "9:30"), (60, 18, "10:40"))
   play(() => {
-    tab = timetabled(project_count, judge_count).open_tab("/timetable")
+    tab = EvenFair.timetabled(project_count, judge_count).admin.open_tab("/timetable")
     expect tab.is_visible("The last visit ends at {end}.")
   })
 }
@@ -228,7 +208,7 @@ test "forty judges and twenty slots fit on a laptop, and scroll under their head
     with test_tabs {
   set_time_limit(2m)
   play(() => {
-    admin = timetabled(266, 40)
+    admin = EvenFair.timetabled(266, 40).admin
     set_hours(admin, Hours { pause: Break { start: at(10, 30), length: 20 } })
     tab = admin.open_tab("/timetable")
     tab.resize(1280, 800)
@@ -238,7 +218,7 @@ test "forty judges and twenty slots fit on a laptop, and scroll under their head
     expect not tab.overflows_horizontally(css("body"))
     tab.scroll_by(css(".timetable"), 5000.0, 5000.0)
     box = tab.bounding_box(css(".timetable"))
-    for target in [css("strong", text: "Judge 49"), css("thead th:last-child")] {
+    for target in [css("strong", text: "Judge39"), css("thead th:last-child")] {
       expect tab.bounding_box(target).overlaps(box)
     }
   })

@@ -8,8 +8,8 @@ import ./fair
 import ./main { play }
 import ./panel
 import ./people { invited }
-import ./results { SmallFair }
-import ./scenes { listed, seated, visitors_of }
+import ./results
+import ./scenes { SmallFair, listed, seated, visitors_of }
 import ./visits
 import ./judging
 import ./overview
