@@ -2,7 +2,6 @@ import calls { Edit, Seen }
 import server/access_test { Customer }
 import server/scenarios { TestClient, anonymous }
 import server/two_worlds
-import ../share/entries { Entry }
 import ../share/rubric { Scorecard }
 import ../share/settings { Settings }
 import ./account { joined, signed_in }
@@ -10,8 +9,8 @@ import ./judging
 import ./main { play }
 import ./people { id_of, invited }
 import ./scenes {
-  Crossover, NarrowWin, card_of, close_fair, listed, make_timetable, open_fair, plan_seen, putting,
-  reopen_fair, scoring, seated, status_seen,
+  Crossover, NarrowWin, card_of, close_fair, deal_and_open, editing_entry, listed, make_timetable,
+  open_fair, plan_seen, putting, saving_settings, scoring, seated, status_seen,
 }
 import ./panel
 import ./projects { ProjectRow }
@@ -57,7 +56,7 @@ test "nobody can tell what a judge has scored, but for a coordinator once it's c
   two_worlds.run(play, worlds => {
     admin = signed_in("admin")
     (volcano, ann, bo) = (listed(admin, "Volcano"), seated(admin, "ann"), seated(admin, "bo"))
-    open_fair(admin)
+    deal_and_open(admin)
     var outsiders: List<TestClient> = [copy bo.client, anonymous()]
     if not closes { outsiders.push(admin) }
     _ = worlds.secretly_either(
@@ -89,10 +88,9 @@ test "nobody can tell what a judge has scored, but for a coordinator once it's c
 fn try_to_undo_a_score(admin: TestClient, project_id: Str, judge_id: Str) {
   project = admin.send(Server.projects.get(project_id))
   _ = admin.send(Server.panel.set_schools(judge_id, Edit.of([], ["Elm"])))
-  moved = Edit.of(project.entry, Entry { ..project.entry, school: "Elm" })
   unscored = Assignment { project_id, judge_id, is_scored: false }
   replies = [
-    admin.post_call(Server.projects.update(project_id, moved)),
+    admin.post_call(editing_entry(admin, project_id, entry => { entry.school = "Elm" })),
     admin.post_call(Server.panel.set_schools(judge_id, Edit.of(["Elm"], [project.entry.school]))),
     admin.post_call(Server.panel.remove(judge_id)),
     admin.post_call(Server.fair.start_over(status_seen(admin))),
@@ -107,16 +105,12 @@ test "only a coordinator can tell what was changed after a reopening" with scena
   two_worlds.run(play, worlds => {
     NarrowWin { admin, judges, .. } = NarrowWin.judged()
     close_fair(admin)
-    reopen_fair(admin)
+    open_fair(admin)
     _ = worlds.secretly_either(
       owner: admin,
       outsiders: [copy judges[0].client, anonymous()],
-      () => admin.post_call(
-        Server.fair.save_settings(Edit.of(Settings {}, Settings { minimum: 1 }))
-      ),
-      () => admin.post_call(
-        Server.fair.save_settings(Edit.of(Settings {}, Settings { minimum: 3 }))
-      ),
+      () => admin.post_call(saving_settings(admin, Settings { minimum: 1 })),
+      () => admin.post_call(saving_settings(admin, Settings { minimum: 3 })),
     )
 
     close_fair(admin)
@@ -170,7 +164,7 @@ fn give_visits(admin: TestClient, user: TestClient, name: Str) {
   ids = [listed(admin, "{name}'s volcano"), listed(admin, "{name}'s kites")]
   admin.send(Server.panel.seat(id_of(admin, name), []))
   for id in ids { admin.send(Server.visits.send(id, id_of(admin, name))) }
-  admin.send(Server.fair.open_judging(status_seen(admin)))
+  open_fair(admin)
   card = Scorecard { ..card_of(40), note: "{name}'s note" }
   _ = user.send(Server.judging.score(ids[0], Edit.of(none, some(card))))
 }

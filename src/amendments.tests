@@ -3,7 +3,7 @@ import tasks
 import test_tabs { css }
 import server/scenarios { TestClient, kill, start }
 import ../share/entries { Entry }
-import ../share/settings { Minimum, Settings }
+import ../share/settings { Settings }
 import ./account { signed_in }
 import ./fair
 import ./main { play }
@@ -12,7 +12,8 @@ import ./people { invited }
 import ./projects
 import ./results
 import ./scenes {
-  NarrowWin, close_fair, listed, open_fair, reopen_fair, seated, start_new_fair, strike_out,
+  NarrowWin, close_fair, deal_and_open, edit_entry, listed, open_fair, remove_project, seated,
+  set_minimum, set_settings, start_new_fair, strike_out,
 }
 import ./visits { Assignment }
 
@@ -20,22 +21,6 @@ with scenarios
 
 const notice = "Judging was reopened after the standings were known."
 const notice_of_changes = "{notice} Changes since the first closing, oldest first:"
-
-fn set_minimum(admin: TestClient, minimum: Minimum) {
-  saved = admin.send(Server.fair.get_settings())
-  _ = admin.send(Server.fair.save_settings(Edit.of(saved, Settings { ..saved, minimum })))
-}
-
-fn edit_entry(admin: TestClient, id: Str, make_edit: fn(edit Entry)) {
-  saved = admin.send(Server.projects.get(id)).entry
-  var entry = copy saved
-  make_edit(edit entry)
-  _ = admin.send(Server.projects.update(id, Edit.of(saved, entry)))
-}
-
-fn remove_project(admin: TestClient, id: Str) {
-  admin.send(Server.projects.remove(Seen.of(admin.send(Server.projects.get(id)))))
-}
 
 test "the results say who struck out the score that changed the winner" with test_tabs {
   play(() => {
@@ -45,7 +30,7 @@ test "the results say who struck out the score that changed the winner" with tes
     expect tab.texts(css(".podium b, .podium a")) == ["35.00", "Volcano", "32.00", "Kites"]
     expect tab.count(css(".alert")) == 0
 
-    reopen_fair(admin)
+    open_fair(admin)
     strike_out(invited("Cora", :coordinator).0, volcano, judges[0].id)
     close_fair(admin)
     tab.reload()
@@ -61,7 +46,7 @@ test "every category lists every change in order, until a new fair starts" with 
   play(() => {
     NarrowWin { admin, volcano, kites, judges } = NarrowWin.judged()
     close_fair(admin)
-    reopen_fair(admin)
+    open_fair(admin)
     set_minimum(admin, 3)
     set_minimum(admin, 2)
     edit_entry(admin, kites, entry => { entry.category = "Physics" })
@@ -85,7 +70,7 @@ test "every category lists every change in order, until a new fair starts" with 
 
     start_new_fair(admin)
     slime = listed(admin, "Slime")
-    open_fair(admin)
+    deal_and_open(admin)
     judges[0].score(slime, 30)
     strike_out(admin, slime, judges[0].id)
     close_fair(admin)
@@ -98,7 +83,7 @@ test "the results say that judging was reopened, even if nothing was changed" wi
   play(() => {
     admin = NarrowWin.judged().admin
     close_fair(admin)
-    reopen_fair(admin)
+    open_fair(admin)
     close_fair(admin)
     tab = admin.open_tab("/results")
     expect tab.texts(css(".reopened")) == [notice]
@@ -126,10 +111,10 @@ test "the results and the download list the edits that swapped two projects afte
     kites = listed(admin, "Kites")
     bees = admin.send(Server.projects.add(Entry { title: "Bees", students: "Leo", school: "Oak" }))
     _ = seated(admin, "Ann")
-    open_fair(admin)
+    deal_and_open(admin)
     if not is_after_reopening { swap_by_editing(admin, kites, bees) }
     close_fair(admin)
-    reopen_fair(admin)
+    open_fair(admin)
     if is_after_reopening { swap_by_editing(admin, kites, bees) }
     close_fair(admin)
     kill()
@@ -156,7 +141,7 @@ test "an edit that also moves a project adds its own line, and then the move's" 
   play(() => {
     NarrowWin { admin, kites, .. } = NarrowWin.judged()
     close_fair(admin)
-    reopen_fair(admin)
+    open_fair(admin)
     edit_entry(invited("Cora", :coordinator).0, kites, entry => {
       (entry.title, entry.school, entry.category) = ("Box kites", "Ash", "Physics")
     })
@@ -180,11 +165,11 @@ test "a change that's refused, or isn't one of the five, adds no line" {
   play(() => {
     NarrowWin { admin, volcano, judges, .. } = NarrowWin.judged()
     _ = admin.send(Server.panel.set_schools(judges[0].id, Edit.of([], ["Oak"])))
-    reopen_fair(admin)  // It's open already.
+    open_fair(admin)  // It's open already.
     edit_entry(admin, volcano, entry => { entry.category = "Earth" })
     close_fair(admin)
     expect set_minimum(admin, 3) fails e and e.message.starts_with("Judging is closed.")
-    reopen_fair(admin)
+    open_fair(admin)
 
     expect edit_entry(admin, volcano, entry => {
       (entry.category, entry.school) = ("Physics", "Oak")
@@ -193,7 +178,7 @@ test "a change that's refused, or isn't one of the five, adds no line" {
     stale = Edit.of(Settings { minimum: 1 }, Settings { minimum: 3 })
     expect admin.send(Server.fair.save_settings(stale)) fails e and e.code == "changed_elsewhere"
 
-    _ = admin.send(Server.fair.save_settings(Edit.of(Settings {}, Settings { margin: 1.0 })))
+    set_settings(admin, Settings { margin: 1.0 })
     edit_entry(admin, volcano, entry => {
       (entry.category, entry.title, entry.school) = (" earth", "VOLCANO ", "Élm.")
     })
@@ -211,7 +196,7 @@ test "when two coordinators strike out scores at once, each score gets one line"
     NarrowWin { admin, volcano, judges, .. } = NarrowWin.judged()
     both = [copy admin, invited("Cora", :coordinator).0]
     close_fair(admin)
-    reopen_fair(admin)
+    open_fair(admin)
     simulate(only: [], () => {
       _ = tasks.map_index(2, i => {
         for judge in [2, i] { strike_out(both[i], volcano, judges[judge].id) }
@@ -260,9 +245,9 @@ test "after any edits, the lines say each time that a project became someone els
 
     ids = saved.map(it => admin.send(Server.projects.add(it.entry())))
     _ = seated(admin, "Ann")
-    open_fair(admin)
+    deal_and_open(admin)
     close_fair(admin)
-    reopen_fair(admin)
+    open_fair(admin)
 
     var expected = List<Change>()
     for now in edits {

@@ -13,7 +13,7 @@ import ./overview
 import ./panel
 import ./results
 import ./scenes {
-  TestJudge, card_of, close_fair, listed, open_fair, plan_seen, putting, seated, set_hours,
+  TestJudge, card_of, deal_and_open, listed, plan_seen, putting, seated, set_hours, set_settings,
   status_seen,
 }
 import ./stand_ins
@@ -339,10 +339,10 @@ fn compare_results(real: RealFair, plain: PlainFair, minimum: Int) {
 
 fn compare_day(minimum: OneOfThree, first_scores: [Given?], steps: [Step]) {
   (admin, chosen) = (signed_in("admin"), Settings { minimum: minimum + 1 })
-  _ = admin.send(Server.fair.save_settings(Edit.of(Settings {}, chosen)))
+  set_settings(admin, chosen)
   ids = [0, 1, 2].map(project => listed(admin, "Project {project}", schools_of(project)[0]))
   judges = judge_names.map(name => seated(admin, name))
-  open_fair(admin)
+  deal_and_open(admin)
   set_hours(admin, late_hours(10))
 
   real = RealFair { admin, ids, judges }

@@ -1,12 +1,11 @@
 // What happens to the timetable on the day.
-import calls { Edit, Seen }
+import calls { Edit }
 import tasks
-import test_tabs { BrowserTab, css }
-import server/scenarios { Reply, TestClient, anonymous, kill, start, wait }
+import test_tabs { css }
+import server/scenarios { Reply, TestClient, anonymous, kill, start }
 import ../share/hours { ClockTime, Hours }
 import ../share/settings { Settings }
 import ./account { joined, signed_in }
-import ./fair
 import ./judging
 import ./main { play }
 import ./overview
@@ -14,8 +13,8 @@ import ./people { invited }
 import ./panel
 import ./results
 import ./scenes {
-  Crossover, SmallFair, close_fair, crossed, grid, listed, make_timetable, plan_seen, putting,
-  reopen_fair, seated, set_hours, start_new_fair, times, to_visit,
+  Crossover, SmallFair, close_fair, crossed, grid, listed, make_timetable, open_fair, plan_seen,
+  putting, seated, set_hours, set_settings, start_new_fair, times, to_visit,
 }
 import ./timetable { Stop }
 import ./visits
@@ -110,7 +109,7 @@ test "a judge's list goes by time and then by number, or just by number with no 
 test "a visit that evening out moves keeps its slot, unless its new judge is busy then" {
   play(() => {
     admin = signed_in("admin")
-    _ = admin.send(Server.fair.save_settings(Edit.of(Settings {}, Settings { visits_each: 2 })))
+    set_settings(admin, Settings { visits_each: 2 })
     ids = ["A", "B", "C"].map(title => listed(admin, title))
     (ann, bo) = (seated(admin, "Ann"), seated(admin, "Bo"))
     _ = admin.send(Server.visits.deal())
@@ -227,10 +226,10 @@ test "work on the timetable after a reopening leaves the results as they were, a
   play(() => {
     SmallFair { admin, ids, judges } = SmallFair.judged()
     close_fair(admin)
-    reopen_fair(admin)
+    open_fair(admin)
     close_fair(admin)
     (shown, teams) = (admin.send(Server.results.get("")), admin.send(Server.panel.list()))
-    reopen_fair(admin)
+    open_fair(admin)
     for reply in try_each_change(admin, admin, ids[4], judges[1].id) {
       expect reply.status() == 200
     }

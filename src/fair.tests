@@ -1,10 +1,13 @@
 import test_tabs { css }
 import server/scenarios { wait }
-import ./account { joined, signed_in }
+import ./account { signed_in }
 import ./fair
 import ./main { play }
 import ./panel
-import ./scenes { NarrowWin, close_fair, listed, open_fair, seated, status_seen }
+import ./scenes {
+  NarrowWin, close_fair, deal_and_open, editing_entry, listed, open_fair, saving_settings, seated,
+  start_new_fair, status_seen,
+}
 import ./visits { Assignment }
 import ./projects
 
@@ -13,8 +16,7 @@ with scenarios
 test "a coordinator opens judging once there are visits, closes it and reopens it" with test_tabs {
   play(() => {
     admin = signed_in("admin")
-    expect admin.send(Server.fair.open_judging(status_seen(admin))) fails e
-      and e.message == "Deal the visits before you open judging."
+    expect open_fair(admin) fails e and e.message == "Deal the visits before you open judging."
     expect close_fair(admin) fails e and e.message == "Judging isn't open."
 
     _ = (listed(admin, "Volcano"), seated(admin, "ann"), admin.send(Server.visits.deal()))
@@ -30,11 +32,11 @@ test "only a coordinator closes judging, and a late Close doesn't undo a Reopen"
   play(() => {
     admin = signed_in("admin")
     (_, ann) = (listed(admin, "Volcano"), seated(admin, "ann"))
-    open_fair(admin)
+    deal_and_open(admin)
     closing = Server.fair.close_judging(status_seen(admin))
     expect ann.client.send(closing) fails e and e.kind is :forbidden
     admin.send(closing)
-    admin.send(Server.fair.open_judging(status_seen(admin)))
+    open_fair(admin)
     expect admin.send(closing) fails e and e.code == "changed_elsewhere"
   })
 }
@@ -43,20 +45,20 @@ test "a closed fair refuses every change to its projects, visits and settings" {
   play(() => {
     admin = signed_in("admin")
     (id, ann) = (listed(admin, "Volcano"), seated(admin, "ann"))
-    open_fair(admin)
+    deal_and_open(admin)
     close_fair(admin)
     project = admin.send(Server.projects.get(id))
     visit = Assignment { project_id: id, judge_id: ann.id, is_scored: false }
     replies = [
       admin.post_call(Server.projects.add(project.entry)),
       admin.post_call(Server.projects.add_all([project.entry])),
-      admin.post_call(Server.projects.update(id, Edit.of(project.entry, project.entry))),
+      admin.post_call(editing_entry(admin, id, _ => {})),
       admin.post_call(Server.projects.remove(Seen.of(project))),
       admin.post_call(Server.visits.deal()),
       admin.post_call(Server.visits.even_out()),
       admin.post_call(Server.visits.send(id, ann.id)),
       admin.post_call(Server.visits.take_back(Seen.of(visit))),
-      admin.post_call(Server.fair.save_settings(Edit.of(Settings {}, Settings { minimum: 1 }))),
+      admin.post_call(saving_settings(admin, Settings { minimum: 1 })),
     ]
     for reply in replies { expect reply.contains("Judging is closed.") }
   })
@@ -85,9 +87,8 @@ test "a new fair keeps the panel, and can't be started during judging" with test
   play(() => {
     admin = signed_in("admin")
     _ = (listed(admin, "Volcano"), seated(admin, "ann"))
-    open_fair(admin)
-    expect admin.send(Server.fair.start_over(status_seen(admin))) fails e
-      and e.message.contains("Close judging")
+    deal_and_open(admin)
+    expect start_new_fair(admin) fails e and e.message.contains("Close judging")
     close_fair(admin)
     tab = admin.open_tab("/settings")
     tab.click("Start a new fair")

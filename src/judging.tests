@@ -11,7 +11,8 @@ import ./panel
 import ./people { invited }
 import ./projects
 import ./scenes {
-  NarrowWin, card_of, close_fair, listed, open_fair, reopen_fair, scoring, seated, status_seen,
+  NarrowWin, card_of, close_fair, deal_and_open, editing_entry, listed, open_fair, scoring, seated,
+  status_seen, strike_out,
 }
 import ./visits { Assignment }
 
@@ -22,7 +23,7 @@ test "a judge can see and score only the projects assigned to them" {
     admin = signed_in("admin")
     (volcano, ann, bo) =
       (listed(admin, "Volcano"), seated(admin, "ann"), seated(admin, "bo", ["Oak"]))
-    open_fair(admin)
+    deal_and_open(admin)
     ann.score(volcano, 40)
     for other in [copy bo.client, joined("mal"), copy admin] {
       expect other.send(Server.judging.my_round()).visits.is_empty()
@@ -41,7 +42,7 @@ test "a score is taken only while judging is open" {
     (volcano, ann) = (listed(admin, "Volcano"), seated(admin, "ann"))
     _ = admin.send(Server.visits.deal())
     expect ann.score(volcano, 40) fails e and e.message == "Judging hasn't opened yet."
-    open_fair(admin)
+    deal_and_open(admin)
     close_fair(admin)
     expect ann.score(volcano, 40) fails e and e.message.starts_with("Judging is closed")
     expect ann.client.send(Server.judging.step_aside(volcano)) fails e
@@ -53,7 +54,7 @@ test "a score that races the closing is either saved or refused, and its judge i
   play(() => {
     admin = signed_in("admin")
     (volcano, ann) = (listed(admin, "Volcano"), seated(admin, "ann"))
-    open_fair(admin)
+    deal_and_open(admin)
     closing = Server.fair.close_judging(status_seen(admin))
     simulate(only: [], () => {
       replies = tasks.map_index(2, i => {
@@ -70,7 +71,7 @@ test "a score survives a crash, and can be sent again safely" {
   play(() => {
     admin = signed_in("admin")
     (volcano, ann) = (listed(admin, "Volcano"), seated(admin, "ann"))
-    open_fair(admin)
+    deal_and_open(admin)
     same_call = ann.client.with_header("idempotency-key", "first-score")
     _ = simulate(() => same_call.post_call(scoring(volcano, 40)))
     _ = same_call.send(scoring(volcano, 40))
@@ -84,7 +85,7 @@ test "a judge can't erase a score, step aside from it, or overwrite it from a st
   play(() => {
     admin = signed_in("admin")
     (volcano, ann) = (listed(admin, "Volcano"), seated(admin, "ann"))
-    open_fair(admin)
+    deal_and_open(admin)
     ann.score(volcano, 40)
     erasing = Server.judging.score(volcano, Edit.of(some(card_of(40)), none))
     expect ann.client.send(erasing) fails e and e.message == "Give each part a mark."
@@ -98,11 +99,10 @@ test "a score goes only when it's knowingly struck out, and its judge doesn't ge
   play(() => {
     admin = signed_in("admin")
     (volcano, ann) = (listed(admin, "Volcano", "Oak"), seated(admin, "ann", ["Elm"]))
-    open_fair(admin)
+    deal_and_open(admin)
     ann.score(volcano, 40)
 
-    entry = admin.send(Server.projects.get(volcano)).entry
-    moving = Server.projects.update(volcano, Edit.of(entry, Entry { ..entry, school: "Elm" }))
+    moving = editing_entry(admin, volcano, entry => { entry.school = "Elm" })
     adding = Server.panel.set_schools(ann.id, Edit.of(["Elm"], ["Elm", "Oak"]))
     unscored = Assignment { project_id: volcano, judge_id: ann.id, is_scored: false }
     expect admin.send(moving) fails e and e.message.starts_with("ann has scored project 1")
@@ -114,7 +114,7 @@ test "a score goes only when it's knowingly struck out, and its judge doesn't ge
     for is_away in [true, false] { admin.send(Server.panel.set_away(ann.id, is_away)) }
     expect admin.send(Server.projects.get(volcano)).scored == 1
 
-    admin.send(Server.visits.take_back(Seen.of(Assignment { ..unscored, is_scored: true })))
+    strike_out(admin, volcano, ann.id)
     expect admin.send(Server.projects.get(volcano)).scored == 0
     expect admin.send(Server.visits.deal()) == 0
     expect admin.send(Server.visits.send(volcano, ann.id)) fails e
@@ -126,7 +126,7 @@ test "evening out leaves scored visits where they are" {
   play(() => {
     admin = signed_in("admin")
     (ids, ann) = (["A", "B", "C", "D"].map(title => listed(admin, title)), seated(admin, "ann"))
-    open_fair(admin)
+    deal_and_open(admin)
     for id in ids[1..] { ann.score(id, 30) }
     bo = seated(admin, "bo")
     expect admin.send(Server.visits.even_out()) == 0  // Nothing would link Bo to Ann.
@@ -148,7 +148,7 @@ test "a judge scores a project, sees it on their list, and changes a mark" with 
     admin = signed_in("admin")
     _ = (listed(admin, "Volcano"), listed(admin, "Slime", "Elm"))
     (kites, ann) = (listed(admin, "Kites"), seated(admin, "ann", ["Elm"]))
-    open_fair(admin)
+    deal_and_open(admin)
     tab = ann.client.open_tab("/")
     expect tab.texts(css(".waiting .table-number")) == ["1", "3"]
 
@@ -182,7 +182,7 @@ test "marks outlast a reload, and are saved whatever the hall's network does" wi
   play(() => {
     admin = signed_in("admin")
     (volcano, ann) = (listed(admin, "Volcano"), seated(admin, "ann"))
-    open_fair(admin)
+    deal_and_open(admin)
     tab = ann.client.open_tab("/visits/{volcano}")
     mark(tab, [5, 6, 7, 8, 9])
     tab.reload()
@@ -197,7 +197,7 @@ test "a judge whose score arrives after the closing is told so" with test_tabs {
   play(() => {
     admin = signed_in("admin")
     (volcano, ann) = (listed(admin, "Volcano"), seated(admin, "ann"))
-    open_fair(admin)
+    deal_and_open(admin)
     tab = ann.client.open_tab("/visits/{volcano}")
     mark(tab, [5, 6, 7, 8, 9])
     tab.set_network(:late_request(2s))
@@ -212,7 +212,7 @@ test "a judge who steps aside isn't dealt that project again" with test_tabs {
   play(() => {
     admin = signed_in("admin")
     (volcano, ann) = (listed(admin, "Volcano"), seated(admin, "ann"))
-    open_fair(admin)
+    deal_and_open(admin)
     tab = ann.client.open_tab("/visits/{volcano}")
     tab.click("Step aside")
     tab.click("Yes, step aside")
@@ -236,7 +236,7 @@ test "a judge is told if a visit is taken back while they're marking it" with te
   play(() => {
     admin = signed_in("admin")
     (volcano, ann) = (listed(admin, "Volcano"), seated(admin, "ann"))
-    open_fair(admin)
+    deal_and_open(admin)
     tab = ann.client.open_tab("/visits/{volcano}")
     tab.click("Save score")
     expect tab.is_visible("Give each part a mark.")
@@ -257,7 +257,7 @@ test "a card that's locked shows what was saved, and not what was marked since" 
   play(() => {
     admin = signed_in("admin")
     (volcano, ann, bo) = (listed(admin, "Volcano"), seated(admin, "ann"), seated(admin, "bo"))
-    open_fair(admin)
+    deal_and_open(admin)
     ann.score(volcano, 25)
     (hers, his) =
       (ann.client.open_tab("/visits/{volcano}"), bo.client.open_tab("/visits/{volcano}"))
@@ -283,7 +283,7 @@ test "whatever was saved or entered, a locked card shows just what's saved and s
   play(() => {
     admin = signed_in("admin")
     (volcano, ann) = (listed(admin, "Volcano"), seated(admin, "ann"))
-    open_fair(admin)
+    deal_and_open(admin)
     if was_scored { ann.score(volcano, 27) }
     tab = ann.client.open_tab("/visits/{volcano}")
     match entered {
@@ -314,7 +314,7 @@ test "marks that weren't saved at the closing can be saved once judging is reope
     mark(tab, [10])
     close_fair(admin)
     wait(5s)
-    reopen_fair(admin)
+    open_fair(admin)
     wait(5s)
     expect not tab.is_visible(unsaved) and marks_shown(tab) == ["10", "6", "6", "6", "6"]
     tab.click("Save score")

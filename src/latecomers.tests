@@ -6,7 +6,7 @@ import ./main { play }
 import ./overview
 import ./panel
 import ./results
-import ./scenes { EvenFair, close_fair, open_fair, visitors_of }
+import ./scenes { EvenFair, close_fair, deal_and_open, visitors_of }
 import ./visits
 
 with scenarios
@@ -50,7 +50,7 @@ test "three harsh latecomers are linked to the rest, so the best project still w
     _ = day.even_out()
     expect day.is_linked()
 
-    open_fair(day.admin)
+    deal_and_open(day.admin)
     for i, judge in day.judges {
       usual = if i < 18 { 36 } else { 30 }
       for visit in judge.client.send(Server.judging.my_round()).visits {
@@ -85,7 +85,7 @@ test "two latecomers are linked to the rest, with only two visits to each projec
 test "judges who arrive halfway are linked to the rest, and no score moves" {
   play(() => {
     var day = EvenFair.dealt(12, 6, 3)
-    open_fair(day.admin)
+    deal_and_open(day.admin)
     for judge in day.judges {
       for visit in judge.client.send(Server.judging.my_round()).visits {
         if visit.number <= 6 { judge.score(visit.project_id, 30) }

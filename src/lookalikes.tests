@@ -4,7 +4,7 @@ import server/scenarios
 import ./account { signed_in }
 import ./main { play }
 import ./panel
-import ./scenes { close_fair, listed, open_fair, seated, visitors_of }
+import ./scenes { close_fair, deal_and_open, listed, seated, visitors_of }
 import ./visits
 
 with scenarios
@@ -38,7 +38,7 @@ test "the overview goes on warning once the visit is scored, and judging is clos
   play(() => {
     admin = signed_in("admin")
     (volcano, ann) = (listed(admin, "Volcano", "Oak"), seated(admin, "Ann", ["Elm", "Oak School"]))
-    open_fair(admin)
+    deal_and_open(admin)
     ann.score(volcano, 40)
     close_fair(admin)
     expect admin.open_tab("/").is_visible("Ann is from Oak School, and has a project from Oak.")

@@ -5,7 +5,7 @@ import ../share/stages { Stage }
 import ./account { joined, signed_in }
 import ./main { play }
 import ./people { id_of, invited }
-import ./scenes { NarrowWin, close_fair, listed, reopen_fair, seated, start_new_fair }
+import ./scenes { NarrowWin, close_fair, listed, open_fair, seated, start_new_fair, status_seen }
 import ./visits
 import ./judging
 import ./fair
@@ -190,7 +190,7 @@ test "whoever was a coordinator while judging was closed is refused a seat until
     admin.send(Server.people.invite("eve", "eve@example.com", :coordinator))
     eve = id_of(admin, "eve")
     admin.send(Server.people.set_role(eve, :judge))
-    reopen_fair(admin)
+    open_fair(admin)
     admin.send(Server.people.set_role(cora, :judge))
 
     for _ in 0..2 {
@@ -228,7 +228,7 @@ fn Career.take_turn(edit self, admin: TestClient, id: Str, turn: Turn) {
       @stage = :closed
     }
     :reopen => {
-      reopen_fair(admin)
+      open_fair(admin)
       @stage = :judging
     }
     :new_fair if @stage is :closed => {
@@ -280,7 +280,7 @@ test "a coordinator is refused a seat however they came and went while judging w
 test "a coordinator who closes judging as they're demoted is refused a seat just if it closed" {
   play(() => {
     (admin, (cora, id)) = (NarrowWin.judged().admin, invited("cora", :coordinator))
-    closing = Server.fair.close_judging(scenes.status_seen(admin))
+    closing = Server.fair.close_judging(status_seen(admin))
     simulate(only: [], () => {
       statuses = tasks.map_index(2, i => {
         if i == 0 { return cora.post_call(closing).status() }

@@ -3,7 +3,7 @@ import test_tabs { css }
 import server/scenarios { becomes_true }
 import ./account { joined, signed_in }
 import ./main { play }
-import ./scenes { listed, seated, visitors_of }
+import ./scenes { edit_entry, listed, seated, visitors_of }
 import ./visits
 import ./panel
 import ./people
@@ -183,9 +183,8 @@ test "a project can't be edited into a copy of another" {
   play(() => {
     admin = signed_in("admin")
     (_, id) = (listed(admin, "Volcano"), listed(admin, "Vulcano"))
-    entry = admin.send(Server.projects.get(id)).entry
-    mending = Server.projects.update(id, Edit.of(entry, Entry { ..entry, title: "volcano" }))
-    expect admin.send(mending) fails e and e.message == "That's already listed, as project 1."
+    expect edit_entry(admin, id, entry => { entry.title = "volcano" }) fails e
+      and e.message == "That's already listed, as project 1."
   })
 }
 
@@ -201,12 +200,12 @@ test "a project whose students are only spaced differently isn't listed again" w
     tab.click("Add 4 projects")
     expect tab.is_visible("Added 1 project. Left out 3 already listed.")
 
-    bees = admin.send(Server.projects.get(listed(admin, "Bees")))
+    bees = listed(admin, "Bees")
     for students in spellings {
       twin = Entry { title: "Kites", students, school: "Oak" }
       expect admin.send(Server.projects.add(twin)) fails e
         and e.message == "That's already listed, as project 1."
-      expect admin.send(Server.projects.update(bees.id, Edit.of(bees.entry, twin))) fails e
+      expect edit_entry(admin, bees, entry => { entry = twin }) fails e
         and e.message == "That's already listed, as project 1."
     }
   })
@@ -241,7 +240,7 @@ test "showing a line break as a space doesn't undo another coordinator's edit" w
     tab = admin.open_tab("/projects/{id}")
     tab.click("Edit")
     tab.type("Title", "Box kites")
-    _ = admin.send(Server.projects.update(id, Edit.of(pasted, Entry { ..pasted, students: "Zoe" })))
+    edit_entry(admin, id, entry => { entry.students = "Zoe" })
     test_tabs.wait(5s)
     for _ in 0..2 { tab.click("Save") }  // The first press shows the other's change.
     expect admin.send(Server.projects.get(id)).entry

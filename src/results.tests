@@ -1,20 +1,19 @@
-import calls { Edit, Seen }
+import calls { Edit }
 import csv
 import test_tabs { BrowserTab, css }
 import server/scenarios { TestClient, becomes_true, kill, start }
 import ../share/rubric { Scorecard }
 import ./account { signed_in }
-import ./fair
 import ./judging
 import ./main { play }
 import ./panel
 import ./people
-import ./projects
 import ./results
 import ./scenes {
-  NarrowWin, SmallFair, close_fair, listed, reopen_fair, seated, status_seen, strike_out,
+  NarrowWin, SmallFair, card_of, close_fair, deal_and_open, edit_entry, listed, open_fair, seated,
+  set_minimum, set_settings, start_new_fair, strike_out,
 }
-import ./visits { Assignment }
+import ./visits
 
 with scenarios
 
@@ -51,10 +50,9 @@ test "after reopening, a late score ranks a project and a struck one unranks ano
   play(() => {
     SmallFair { admin, ids, judges } = SmallFair.judged()
     close_fair(admin)
-    admin.send(Server.fair.open_judging(status_seen(admin)))
+    open_fair(admin)
     judges[1].score(ids[4], 44)
-    struck = Assignment { project_id: ids[0], judge_id: judges[0].id, is_scored: true }
-    admin.send(Server.visits.take_back(Seen.of(struck)))
+    strike_out(admin, ids[0], judges[0].id)
     close_fair(admin)
     expect places(admin) == ["1 Magnets 44.38", "2 Kites 41.38", "3 Slime 30.38", "3 Worms 30.38"]
   })
@@ -76,9 +74,9 @@ test "a new fair has none of the last one's scores" {
   play(() => {
     admin = SmallFair.judged().admin
     close_fair(admin)
-    admin.send(Server.fair.start_over(status_seen(admin)))
+    start_new_fair(admin)
     _ = listed(admin, "Volcano")
-    scenes.open_fair(admin)
+    deal_and_open(admin)
     close_fair(admin)
     shown = admin.send(Server.results.get("")) else panic("judging is closed")
     expect shown.ranked.is_empty() and shown.judges.is_empty() and shown.unranked.size == 1
@@ -124,7 +122,7 @@ fn life_sciences(spelling: Str) -> (TestClient, Text) {
     ((title, category)) => listed(admin, title, category: category)
   )
   judges = ["ann", "bo"].map(name => seated(admin, name))
-  scenes.open_fair(admin)
+  deal_and_open(admin)
   for judge in judges {
     for i, total in [35, 45, 25] { judge.score(ids[i], total) }
   }
@@ -143,10 +141,8 @@ test "a space that can't be seen doesn't give a category two winners" with test_
     expect tab.texts(css(".podium .ribbon, .podium a"))
       == ["1st", "Bees", "2nd", "Beans", "3rd", "Mould"]
 
-    reopen_fair(admin)
-    saved = admin.send(Server.projects.get(bees)).entry
-    mended = Entry { ..saved, category: "Life sciences" }
-    _ = admin.send(Server.projects.update(bees, Edit.of(saved, mended)))
+    open_fair(admin)
+    edit_entry(admin, bees, entry => { entry.category = "Life sciences" })
     close_fair(admin)
     expect admin.send(Server.results.get(""))?.amendments.is_empty() == true
   })
@@ -163,14 +159,14 @@ test "a category with no space at all is another category" {
 test "a wider margin flags more places, in each ranking" with test_tabs {
   play(() => {
     admin = SmallFair.judged().admin
-    _ = admin.send(Server.fair.save_settings(Edit.of(Settings {}, Settings { margin: 3.0 })))
+    set_settings(admin, Settings { margin: 3.0 })
     close_fair(admin)
     tab = admin.open_tab("/results")
     expect tab.texts(css("tbody .badge.warning"))[..2]
       == ["Close: 3.00 ahead of project 1", "Close: 3.00 behind project 2"]
     expect column(tab, 4) == ["Close 2nd", "Close 1st", "Close 3rd", "Close 4th"]
 
-    admin.send(Server.fair.open_judging(status_seen(admin)))
+    open_fair(admin)
     expect becomes_true(5s, () => not tab.is_visible("Kites"))
   })
 }
@@ -178,7 +174,7 @@ test "a wider margin flags more places, in each ranking" with test_tabs {
 test "a raw place is level with its Close badge, on a desk and on a phone" with test_tabs {
   play(() => {
     admin = SmallFair.judged().admin
-    _ = admin.send(Server.fair.save_settings(Edit.of(Settings {}, Settings { margin: 3.0 })))
+    set_settings(admin, Settings { margin: 3.0 })
     close_fair(admin)
     tab = admin.open_tab("/results")
     for width in [1280, 390] {
@@ -202,9 +198,7 @@ test "a project's breakdown has each judge's marks, correction and note" with te
       note: "Shy at first",
     }
 
-    _ = judges[2].client.send(
-      Server.judging.score(ids[1], Edit.of(some(scenes.card_of(38)), some(card)))
-    )
+    _ = judges[2].client.send(Server.judging.score(ids[1], Edit.of(some(card_of(38)), some(card))))
     close_fair(admin)
     tab = admin.open_tab("/results/{ids[1]}")
     expect tab.texts(css("dd")) == ["39.50", "+1.88", "41.38"]
@@ -307,7 +301,7 @@ fn closed_fair_of(pairs: [Pair]) -> TestClient {
     id = listed(admin, "Project {project}")
     for judge in Set.of(pair) {
       admin.send(Server.visits.send(id, judges[judge].id))
-      admin.send(Server.fair.open_judging(status_seen(admin)))
+      open_fair(admin)
       judges[judge].score(id, 30)
     }
   }
@@ -355,7 +349,7 @@ test "the download says nothing more at first, and then what changed after a reo
     close_fair(admin)
     expect download(admin.open_tab("/results")).size == 3
 
-    reopen_fair(admin)
+    open_fair(admin)
     strike_out(admin, volcano, judges[0].id)
     close_fair(admin)
     expect download(admin.open_tab("/results"))[3..].map(cells => cells.join("|")) == [
@@ -379,12 +373,8 @@ test "whichever alerts the results show, the download ends with just those" with
   play(() => {
     admin = closed_fair_of(pairs)
     if changes is some(count) {
-      reopen_fair(admin)
-      for minimum in 1..=count {
-        change = Edit.of(admin.send(Server.fair.get_settings()), Settings { minimum })
-        _ = admin.send(Server.fair.save_settings(change))
-      }
-
+      open_fair(admin)
+      for minimum in 1..=count { set_minimum(admin, minimum) }
       close_fair(admin)
     }
 

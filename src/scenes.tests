@@ -5,7 +5,7 @@ import server/scenarios { TestClient }
 import ../share/entries { Entry, School }
 import ../share/hours { Hours, Slot }
 import ../share/rubric { Scorecard }
-import ../share/settings { Settings, VisitsEach }
+import ../share/settings { Minimum, Settings, VisitsEach }
 import ./account { signed_in }
 import ./fair { Status }
 import ./judging
@@ -31,19 +31,50 @@ pub fn listed(admin: TestClient, title: Str, school: Str = "Oak", category: Str 
   admin.send(Server.projects.add(Entry { title, students: "Mia", school, category }))
 }
 
+// The call that edits a project, from a screen that's up to date.
+pub fn editing_entry(admin: TestClient, id: Str, make_edit: fn(edit Entry)) -> ExportCall<Entry> {
+  saved = admin.send(Server.projects.get(id)).entry
+  var entry = copy saved
+  make_edit(edit entry)
+  Server.projects.update(id, Edit.of(saved, entry))
+}
+
+pub fn edit_entry(admin: TestClient, id: Str, make_edit: fn(edit Entry)) {
+  _ = admin.send(editing_entry(admin, id, make_edit))
+}
+
+pub fn remove_project(admin: TestClient, id: Str) {
+  admin.send(Server.projects.remove(Seen.of(admin.send(Server.projects.get(id)))))
+}
+
+// ## The settings
+
+// The call that replaces all the settings, from a screen that's up to date.
+pub fn saving_settings(admin: TestClient, chosen: Settings) -> ExportCall<Settings> {
+  Server.fair.save_settings(Edit.of(admin.send(Server.fair.get_settings()), chosen))
+}
+
+pub fn set_settings(admin: TestClient, chosen: Settings) {
+  _ = admin.send(saving_settings(admin, chosen))
+}
+
+pub fn set_minimum(admin: TestClient, minimum: Minimum) {
+  set_settings(admin, Settings { ..admin.send(Server.fair.get_settings()), minimum })
+}
+
 // ## The fair's stage
 
 pub fn status_seen(admin: TestClient) -> Seen<Status> { Seen.of(admin.send(Server.fair.status())) }
 
-// Deals the visits, and opens judging.
-pub fn open_fair(admin: TestClient) {
+// Opens judging, or reopens it.
+pub fn open_fair(admin: TestClient) { admin.send(Server.fair.open_judging(status_seen(admin))) }
+
+pub fn deal_and_open(admin: TestClient) {
   _ = admin.send(Server.visits.deal())
-  admin.send(Server.fair.open_judging(status_seen(admin)))
+  open_fair(admin)
 }
 
 pub fn close_fair(admin: TestClient) { admin.send(Server.fair.close_judging(status_seen(admin))) }
-
-pub fn reopen_fair(admin: TestClient) { admin.send(Server.fair.open_judging(status_seen(admin))) }
 
 pub fn start_new_fair(admin: TestClient) { admin.send(Server.fair.start_over(status_seen(admin))) }
 
@@ -130,7 +161,7 @@ pub fn NarrowWin.judged() -> NarrowWin {
   admin = signed_in("admin")
   (volcano, kites) = (listed(admin, "Volcano", "Elm"), listed(admin, "Kites", "Elm"))
   judges = ["Ann", "Bo", "Cy"].map(name => seated(admin, name))
-  open_fair(admin)
+  deal_and_open(admin)
   for i, total in [45, 30, 30] { judges[i].score(volcano, total) }
   for i, total in [30, 33, 33] { judges[i].score(kites, total) }
   NarrowWin { admin, volcano, kites, judges }
@@ -166,7 +197,7 @@ pub fn SmallFair.judged() -> SmallFair {
   }
 
   admin.send(Server.visits.send(ids[4], judges[1].id))
-  admin.send(Server.fair.open_judging(status_seen(admin)))
+  open_fair(admin)
   for (project, judge, total) in given { judges[judge].score(ids[project], total) }
   SmallFair { admin, ids, judges }
 }
@@ -194,7 +225,7 @@ pub fn Crossover.arranged() -> Crossover {
     admin.send(putting(admin, ids[project], judge, slot))
   }
 
-  admin.send(Server.fair.open_judging(status_seen(admin)))
+  open_fair(admin)
   Crossover { admin, ids, ann, bo, cy }
 }
 
@@ -208,7 +239,7 @@ pub fn EvenFair.dealt(
   visits_each: VisitsEach = 3,
 ) -> EvenFair {
   var day = EvenFair { admin: signed_in("admin") }
-  _ = day.admin.send(Server.fair.save_settings(Edit.of(Settings {}, Settings { visits_each })))
+  set_settings(day.admin, Settings { visits_each })
   day.add_projects(project_count)
   day.add_judges(judge_count, called: "Judge")
   _ = day.admin.send(Server.visits.deal())

@@ -9,8 +9,8 @@ import ./people { invited }
 import ./projects
 import ./results
 import ./scenes {
-  Crossover, EvenFair, TestJudge, card_of, close_fair, crossed, listed, plan_seen, putting,
-  reopen_fair, scoring, seated, strike_out, times, to_visit,
+  Crossover, EvenFair, TestJudge, card_of, close_fair, crossed, listed, open_fair, plan_seen,
+  putting, scoring, seated, strike_out, times, to_visit,
 }
 import ./stand_ins
 import ./timetable
@@ -117,7 +117,7 @@ test "a refused hand-over changes nothing, and one after a reopening adds no lin
     expect admin.send(handing(ann, cy)) fails e and e.message.starts_with("Judging is closed.")
     expect lists(admin) == ["Ann 1 2", "Bo 1 2", "Cy", "Dee (away)"] and times(admin) == crossed
 
-    reopen_fair(admin)
+    open_fair(admin)
     expect admin.send(handing(ann, cy)) == 2
     close_fair(admin)
     expect admin.send(Server.results.get(""))?.amendments.size == 0

@@ -1,18 +1,15 @@
 import calls { Edit, Seen }
-import test_tabs { BrowserTab, css }
-import server/scenarios { TestClient }
-import ../share/entries { Entry }
+import test_tabs { css }
+import server/scenarios
 import ../share/hours { Break, ClockTime, Hours, Slot }
 import ./account { signed_in }
-import ./fair
 import ./judging
 import ./main { play }
 import ./panel
 import ./people
-import ./projects
 import ./scenes {
-  EvenFair, grid, listed, make_timetable, plan_seen, seated, set_hours, status_seen, strike_out,
-  times,
+  EvenFair, edit_entry, grid, listed, make_timetable, open_fair, plan_seen, remove_project, seated,
+  set_hours, strike_out, times,
 }
 import ./timetable
 import ./visits { Assignment }
@@ -129,13 +126,11 @@ test "however a visit is taken back, its slot is freed and no other moves" {
     id = if loss is :withdrawn { people.id_of(admin, "cy") } else { copy ann.id }
     admin.send(Server.visits.send(volcano, id))
     admin.send(Server.visits.send(kites, bo.id))
-    admin.send(Server.fair.open_judging(status_seen(admin)))
+    open_fair(admin)
     make_timetable(admin)
     expect times(admin).size == 2
 
-    project = admin.send(Server.projects.get(volcano))
     visit = Assignment { project_id: volcano, judge_id: id, is_scored: false }
-    moved = Edit.of(project.entry, Entry { ..project.entry, school: "Elm" })
     match loss {
       :taken_back => admin.send(Server.visits.take_back(Seen.of(visit)))
       :struck_out => {
@@ -148,8 +143,8 @@ test "however a visit is taken back, its slot is freed and no other moves" {
       :unseated => admin.send(Server.panel.remove(id))
       :withdrawn => admin.send(Server.people.withdraw(id))
       :own_school => _ = admin.send(Server.panel.set_schools(id, Edit.of(["Elm"], ["Oak"])))
-      :moved_school => _ = admin.send(Server.projects.update(volcano, moved))
-      :removed => admin.send(Server.projects.remove(Seen.of(project)))
+      :moved_school => edit_entry(admin, volcano, entry => { entry.school = "Elm" })
+      :removed => remove_project(admin, volcano)
     }
 
     _ = admin.send(Server.visits.deal())

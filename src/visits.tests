@@ -4,12 +4,11 @@ import test_tabs { css }
 import server/scenarios
 import ../share/settings { Settings }
 import ./account { signed_in }
-import ./fair
 import ./main { play }
 import ./panel
 import ./people { invited }
 import ./results
-import ./scenes { SmallFair, listed, seated, visitors_of }
+import ./scenes { SmallFair, close_fair, deal_and_open, listed, seated, set_settings, visitors_of }
 import ./visits
 import ./judging
 import ./overview
@@ -50,7 +49,7 @@ test "a judge can't be sent by hand to a project twice, or to one from their own
 test "a judge from school 1 is dealt a project from school 11" with test_tabs {
   play(() => {
     admin = signed_in("admin")
-    _ = admin.send(Server.fair.save_settings(Edit.of(Settings {}, Settings { visits_each: 2 })))
+    set_settings(admin, Settings { visits_each: 2 })
     (kites, _, _) = (listed(admin, "Kites", "11"), seated(admin, "Ann", ["1"]), seated(admin, "Bo"))
     expect admin.send(Server.visits.deal()) == 2 and visitors_of(admin, kites) == ["Ann", "Bo"]
     tab = admin.open_tab("/")
@@ -103,7 +102,7 @@ test "a judge loses a visit when they go away, leave, or turn out to be from its
     (volcano, kites) = (listed(admin, "Volcano", "Oak"), listed(admin, "Kites", "Elm"))
     (ann, bo, cy) = (seated(admin, "ann"), seated(admin, "bo"), seated(admin, "cy"))
     _ = admin.send(Server.visits.deal())
-    _ = admin.send(Server.panel.set_schools(ann.id, calls.Edit.of([], ["oak"])))
+    _ = admin.send(Server.panel.set_schools(ann.id, Edit.of([], ["oak"])))
     admin.send(Server.panel.set_away(bo.id, true))
     admin.send(Server.panel.remove(cy.id))
     expect visitors_of(admin, volcano).is_empty() and visitors_of(admin, kites) == ["ann"]
@@ -155,7 +154,7 @@ test "with half the panel from the host school, the first deal still links all t
 
     hosts = ["ann", "bo", "cy"].map(name => seated(admin, name, ["Oak"]))
     guests = ["di", "ed", "flo"].map(name => seated(admin, name))
-    scenes.open_fair(admin)
+    deal_and_open(admin)
 
     // Project 1 is the best by four points, and the guests mark six points harder.
     for i, judge in hosts + guests {
@@ -165,7 +164,7 @@ test "with half the panel from the host school, the first deal still links all t
       }
     }
 
-    scenes.close_fair(admin)
+    close_fair(admin)
     ranked = admin.send(Server.results.get(""))?.ranked else panic("judging is closed")
     expect ranked.first_where(it => it.project.number == 1)?.adjusted.place == 1
     expect admin.send(Server.overview.get()).unlinked.is_empty()

@@ -1,18 +1,16 @@
 // A fair from its entries to its results. It also gives `stet eval` something realistic to take
 // screenshots of.
-import calls { Edit }
 import tasks
 import server/scenarios { TestClient }
 import ../share/pasted_entries
 import ../share/settings { Settings }
 import ./account { signed_in }
-import ./fair
 import ./judging
 import ./main { play }
 import ./panel
 import ./projects
 import ./results
-import ./scenes { TestJudge, close_fair, open_fair, seated }
+import ./scenes { TestJudge, close_fair, deal_and_open, seated, set_settings }
 
 const entered = """
   Does music help bean plants grow?,Mia Okafor,Riverside Middle,Life sciences
@@ -48,10 +46,10 @@ pub data WholeFair { admin: TestClient, judges: List<TestJudge> }
 pub fn WholeFair.opened() -> WholeFair {
   admin = signed_in("admin")
   named = Settings { name: "Tri-County Science Fair" }
-  _ = admin.send(Server.fair.save_settings(Edit.of(Settings {}, named)))
+  set_settings(admin, named)
   _ = admin.send(Server.projects.add_all(pasted_entries.read(entered).entries))
   judges = panelists.map(((name, school, _)) => seated(admin, name, [school]))
-  open_fair(admin)
+  deal_and_open(admin)
   WholeFair { admin, judges }
 }
 
