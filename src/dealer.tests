@@ -3,7 +3,7 @@ import ./circles { Circles }
 import ./leans { Verdict }
 import ./sample_halls {
   DrawnJudge, DrawnProject, are_even, dealt, joined_late, late_counts, linked_to, loads_of,
-  open_teams, panel_size, teams_from,
+  move_visit, open_teams, panel_size, teams_from, would_be_linked,
 }
 
 test "with no conflicts the loads are even, and all the judges are linked if they can be" {
@@ -130,9 +130,7 @@ test "no visit that a deal adds could have gone to a judge at work, and made a n
     for from in team.judges.filter(judge => not before[project].judges.has(judge)) {
       linked = linked_to(from, teams)
       for to in team.eligible.filter(judge => loads[judge] > 0 and not linked.has(judge)) {
-        var moved = copy teams
-        moved[project].judges = team.judges.filter(judge => judge != from) + [to]
-        expect not linked_to(from, moved).has(to)
+        expect not would_be_linked(teams, project, from, to)
       }
     }
   }
@@ -231,12 +229,8 @@ fn shuffled(take teams: List<Team>) -> List<Team> {
     a = rng.choice(teams[here].movable) else continue
     b = rng.choice(teams[there].movable) else continue
     if not teams[here].eligible.has(b) or not teams[there].eligible.has(a) { continue }
-    for (project, from, to) in [(here, a, b), (there, b, a)] {
-      edit team = teams[project]
-      team.judges = team.judges.filter(judge => judge != from) + [to]
-      team.movable = team.movable.filter(judge => judge != from) + [to]
-      team.eligible = team.eligible.filter(judge => judge != to) + [from]
-    }
+    move_visit(edit teams[here], a, b)
+    move_visit(edit teams[there], b, a)
   }
 
   teams

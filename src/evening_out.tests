@@ -1,6 +1,6 @@
 import ./sample_halls {
   DrawnProject, are_even, dealt, evened_out, joined_late, late_counts, linked_to, loads_of,
-  open_teams, panel_size, teams_from,
+  open_teams, panel_size, teams_from, would_be_linked,
 }
 
 test "a late judge takes an even share, in as few moves as it needs" {
@@ -48,9 +48,7 @@ test "evening out only stops when every move that's left would break a link" (
   for project, team in teams {
     for from in team.movable {
       for to in team.eligible.filter(judge => loads[from] - loads[judge] >= 2) {
-        var moved = copy teams
-        moved[project].judges = team.judges.filter(judge => judge != from) + [to]
-        expect not linked_to(from, moved).has(to)
+        expect not would_be_linked(teams, project, from, to)
       }
     }
   }

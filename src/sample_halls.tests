@@ -54,6 +54,13 @@ pub fn DrawnProject.team(self) -> Team {
 
 // ## Changing a hall
 
+// This leaves `swaps.swap` alone, since the code that's tested uses that.
+pub fn move_visit(edit team: Team, from: Int, to: Int) {
+  team.judges = team.judges.filter(judge => judge != from) + [to]
+  team.movable = team.movable.filter(judge => judge != from) + [to]
+  team.eligible = team.eligible.filter(judge => judge != to) + [from]
+}
+
 // Returns the teams as they are after a deal.
 pub fn dealt(take teams: List<Team>, judge_count: Size, visits_each: Int) -> List<Team> {
   for addition in dealer.top_up(teams, judge_count, visits_each) {
@@ -72,9 +79,7 @@ pub fn evened_out(take teams: List<Team>, judge_count: Size) -> List<Team> {
   for move in evening_out.plan(teams, judge_count) {
     edit team = teams[move.project]
     expect team.movable.has(move.from) and team.eligible.has(move.to)
-    team.judges = team.judges.filter(judge => judge != move.from) + [move.to]
-    team.movable = team.movable.filter(judge => judge != move.from) + [move.to]
-    team.eligible = team.eligible.filter(judge => judge != move.to) + [move.from]
+    move_visit(edit team, move.from, move.to)
     team.marked_late.retain(judge => judge != move.from)
     if move.is_to_latecomer { team.marked_late.push(move.to) }
   }
@@ -104,4 +109,10 @@ pub fn linked_to(judge: Int, teams: [Team]) -> Set<Int> {
     ) else return found
     for colleague in crossing.judges { found.add(colleague) }
   }
+}
+
+// Whether the two judges would be linked if one gave the other their visit to this project.
+pub fn would_be_linked(take teams: List<Team>, project: Int, from: Int, to: Int) -> Bool {
+  move_visit(edit teams[project], from, to)
+  linked_to(from, teams).has(to)
 }
