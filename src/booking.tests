@@ -172,6 +172,25 @@ test "if one of the rest would end after midnight, none is timed" {
   })
 }
 
+test "if no slot ends by midnight, the first is still offered, and is refused with the reason"
+    with test_tabs {
+  play(() => {
+    admin = signed_in("admin")
+    (_, ann) = (listed(admin, "Kites"), seated(admin, "Ann"))
+    tab = admin.open_tab("/timetable")
+    tab.click("Make the timetable")
+    expect tab.is_visible("No visit has a time.")
+
+    expect admin.send(Server.visits.deal()) == 1
+    set_hours(admin, Hours { start: ClockTime { minutes: 23 * 60 + 55 }, slot_length: 10 })
+    tab.visit("/")
+    expect tab.texts(css(".slot-form option")) == ["23:55"]
+    tab.click("Time the rest")
+    expect tab.is_visible("That would end a visit after midnight.")
+    expect times(admin).is_empty() and to_visit(ann) == "1 No time yet"
+  })
+}
+
 test "a timetable lasts through scoring, closing and a restart, and a new fair keeps just its hours" {
   play(() => {
     Crossover { admin, ids, ann, bo, .. } = Crossover.arranged()

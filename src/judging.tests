@@ -11,8 +11,8 @@ import ./panel
 import ./people { invited }
 import ./projects
 import ./scenes {
-  NarrowWin, card_of, close_fair, deal_and_open, editing_entry, listed, open_fair, scoring, seated,
-  status_seen, strike_out,
+  NarrowWin, TestJudge, card_of, close_fair, deal_and_open, editing_entry, listed, open_fair,
+  scoring, seated, status_seen, strike_out,
 }
 import ./visits { Assignment }
 
@@ -230,6 +230,36 @@ test "a volunteer waits, and their list appears when they're dealt one" with tes
     admin.send(Server.visits.send(listed(admin, "Volcano"), id))
     expect becomes_true(5s, () => tab.is_visible("Volcano"))
   })
+}
+
+test "a fair's only judge is told where they stand, from before the deal to the closing"
+    with test_tabs {
+  play(() => {
+    admin = signed_in("admin")
+    (kites, ann) = (listed(admin, "Kites"), seated(admin, "Ann"))
+    expect is_told(ann, "You haven't been dealt any projects yet.")
+
+    _ = admin.send(Server.visits.deal())
+    expect is_told(ann, "You can score these as soon as judging opens.")
+    tab = admin.open_tab("/projects/{kites}")
+    expect tab.is_visible("No other judge on the panel can take this project.")
+
+    open_fair(admin)
+    ann.score(kites, 40)
+    expect is_told(ann, "That's all of them. You can change a score until judging closes.")
+
+    admin.send(Server.panel.set_away(ann.id, true))
+    expect is_told(ann, "You're marked as away. Tell the coordinator when you're back.")
+
+    close_fair(admin)
+    expect is_told(ann, "Thank you for judging.")
+    tab.visit("/results")
+    expect tab.is_visible("No project has enough scores to be ranked.")
+  })
+}
+
+fn is_told(judge: TestJudge, guidance: Str) -> Bool {
+  judge.client.open_tab("/").is_visible(guidance)
 }
 
 test "a judge is told if a visit is taken back while they're marking it" with test_tabs {

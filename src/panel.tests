@@ -5,8 +5,12 @@ import ../share/stages { Stage }
 import ./account { joined, signed_in }
 import ./main { play }
 import ./people { id_of, invited }
-import ./scenes { NarrowWin, close_fair, listed, open_fair, seated, start_new_fair, status_seen }
+import ./scenes {
+  NarrowWin, card_of, close_fair, deal_and_open, listed, make_timetable, open_fair, seated,
+  start_new_fair, status_seen, times,
+}
 import ./visits
+import ./overview
 import ./judging
 import ./fair
 
@@ -104,6 +108,41 @@ test "a disabled judge is away, and a withdrawn invitation leaves the panel" {
       == ["ann true"]
     expect admin.send(Server.panel.set_away(ann.id, false)) fails e
       and e.message.contains("disabled")
+  })
+}
+
+test "a judge who was disabled keeps their scores, and only a deal gives their visits back" {
+  play(() => {
+    admin = signed_in("admin")
+    (kites, _) = (listed(admin, "Kites"), listed(admin, "Bees"))
+    (ann, _) = (seated(admin, "Ann"), seated(admin, "Bo"))
+    deal_and_open(admin)
+    make_timetable(admin)
+    ann.score(kites, 40)
+    expect times(admin).size == 4
+    kept_times = times(admin).filter(line => not line.starts_with("Ann 2 "))
+
+    for is_disabled in [true, false] { admin.send(Server.people.set_disabled(ann.id, is_disabled)) }
+    phone = signed_in("Ann")
+    round = phone.send(Server.judging.my_round())
+    expect round.seat is :away
+    expect round.visits.map(visit => (visit.number, visit.card)) == [(1, some(card_of(40)))]
+
+    admin.send(Server.panel.set_away(ann.id, false))
+    expect phone.send(Server.judging.my_round()).visits == round.visits
+    expect admin.send(Server.visits.deal()) == 1
+    expect admin.send(Server.panel.list())[0].to_visit == [2]
+    expect times(admin) == kept_times and admin.send(Server.overview.get()).untimed == 1
+  })
+}
+
+test "someone who is disabled isn't listed as a volunteer, and can't be seated" with test_tabs {
+  play(() => {
+    (admin, (_, id), _) = (signed_in("admin"), invited("Cy"), invited("Di"))
+    admin.send(Server.people.set_disabled(id, true))
+    expect admin.open_tab("/judges").texts(css(".list small")) == ["di@example.com"]
+    expect admin.send(Server.panel.seat(id, [])) fails e
+      and e.message == "That person's account is disabled."
   })
 }
 

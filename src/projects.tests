@@ -109,6 +109,33 @@ test "a pasted list is checked first, and adds only the projects that are new" w
   })
 }
 
+// A row whose cells have these lengths.
+fn row_of(lengths: [Int]) -> Text { lengths.map(length => "é".repeat(length)).join("\t") }
+
+test "a pasted row is added at each cell's limit, and says which is over it" with test_tabs {
+  play(() => {
+    admin = signed_in("admin")
+    tab = admin.open_tab("/projects")
+    tab.click("Paste a list")
+    for (row, problem) in [
+      (row_of([201, 200, 100, 60]), "Line 1 needs a title of up to 200 characters."),
+      (row_of([200, 201, 100, 60]), "Line 1 needs students, in up to 200 characters."),
+      (row_of([200, 200, 101, 60]), "Line 1 needs a school of up to 100 characters."),
+      (row_of([200, 200, 100, 61]), "Line 1 has a category of over 60 characters."),
+      (row_of([200, 200, 100, 60, 1]), "Line 1 has more than four columns."),
+    ] {
+      tab.type("Rows", row)
+      expect tab.texts(css("dialog [role=alert]")) == [problem]
+      expect tab.is_disabled("Add 0 projects")
+    }
+
+    tab.type("Rows", row_of([200, 200, 100, 60]))
+    tab.click("Add 1 project")
+    Entry { title, students, school, category } = admin.send(Server.projects.list())[0].entry
+    expect "{title}\t{students}\t{school}\t{category}" == row_of([200, 200, 100, 60])
+  })
+}
+
 test "a header that doesn't put just the school third is refused" with test_tabs {
   play(() => {
     tab = signed_in("admin").open_tab("/projects")

@@ -325,6 +325,69 @@ test "the results name each project without which two others couldn't be compare
   })
 }
 
+// ## A minimum of one score
+
+// Ann gives the kites 10 more than Bo, who alone sees the bees. Nobody sees the mould.
+data SparseFair { admin: TestClient, kites: Text, mould: Text }
+
+fn SparseFair.closed() -> SparseFair {
+  admin = signed_in("admin")
+  set_minimum(admin, 1)
+  kites = listed(admin, "Kites", category: "Physics")
+  (bees, mould) =
+    (listed(admin, "Bees", category: "Life"), listed(admin, "Mould", category: "Life"))
+  (ann, bo) = (seated(admin, "Ann"), seated(admin, "Bo"))
+  for (id, judge_id) in [(kites, ann.id), (kites, bo.id), (bees, bo.id)] {
+    admin.send(Server.visits.send(id, judge_id))
+  }
+
+  open_fair(admin)
+  ann.score(kites, 40)
+  bo.score(kites, 30)
+  bo.score(bees, 50)
+  close_fair(admin)
+  SparseFair { admin, kites, mould }
+}
+
+test "an adjusted score can pass 50, and a project that nobody scored isn't ranked" with test_tabs {
+  play(() => {
+    SparseFair { admin, mould, .. } = SparseFair.closed()
+    tab = admin.open_tab("/results")
+    expect tab.texts(css(".leans .name, .leans b")) == ["Ann", "+5.00", "Bo", "−5.00"]
+    expect tab.texts(css(".podium :is(.ribbon, b, a)"))
+      == ["1st", "55.00", "Bees", "2nd", "35.00", "Kites"]
+    expect tab.texts(css(".unranked strong")) == ["Mould"]
+    tab.visit("/results/{mould}")
+    expect tab.is_visible("No judge scored this project.")
+  })
+}
+
+test "a download is named for its category, and has just that category's projects" with test_tabs {
+  play(() => {
+    tab = SparseFair.closed().admin.open_tab("/results")
+    tab.click("Download")
+    tab.type("Category", "Life")
+    tab.click("Download")
+    expect tab.downloads().map(file => file.name) == ["All results.csv", "Life results.csv"]
+    expect tab.downloads().map(file => csv.rows(file.text(), ',')[1..].map(cells => cells[1]))
+      == [["Bees", "Kites", "Mould"], ["Bees", "Mould"]]
+  })
+}
+
+test "clearing a category after a reopening adds a line, and the results no longer offer it"
+    with test_tabs {
+  play(() => {
+    SparseFair { admin, kites, .. } = SparseFair.closed()
+    open_fair(admin)
+    edit_entry(admin, kites, entry => { entry.category = "" })
+    close_fair(admin)
+    tab = admin.open_tab("/results")
+    expect tab.texts(css(".reopened li"))
+      == ["Coordinator moved project 1 (Kites) from Physics to no category."]
+    expect tab.texts(css(".category option")) == ["The whole fair", "Life"]
+  })
+}
+
 // ## What the download adds after the projects
 
 // Each line's cells, of which an empty line has none.
