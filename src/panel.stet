@@ -42,9 +42,8 @@ fn JudgeRow.new(db: State, id: Str, judge: Judge) -> JudgeRow {
     is_away: judge.is_away,
     assigned: visits.size,
     scored: db.count_scored(visits),
-    to_visit: visits
-      .map(key => if db.scorecards.has(key) { none } else { db.projects.get(key.0)?.number })
-      .filter_map(number => number),
+    // The proofs in privacy.stet can't follow `listed_project` here.
+    to_visit: db.unscored(visits).filter_map(key => db.projects.get(key.0)?.number),
   }
 }
 

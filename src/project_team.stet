@@ -38,7 +38,8 @@ export query get(staff: Staff, db: State, id: Text) -> ProjectTeam {
   }
 }
 
-// Those with the least left to do come first.
+// Those with the least left to do come first. The proofs in privacy.stet can follow the store
+// through a `map`, but not through a `filter` that passes it on.
 fn candidates(staff: Staff, db: State, project_id: Str) -> List<Candidate> {
   panel.rows(staff, db)
     .map(judge => as_candidate(db, project_id, judge))
@@ -48,5 +49,5 @@ fn candidates(staff: Staff, db: State, project_id: Str) -> List<Candidate> {
 
 fn as_candidate(db: State, project_id: Str, judge: panel.JudgeRow) -> Candidate? {
   if visits.obstacle(db, (project_id, judge.id)) is not none { return none }
-  Candidate { id: judge.id, name: judge.name, unscored: judge.assigned - judge.scored }
+  Candidate { id: judge.id, name: judge.name, unscored: judge.to_visit.size }
 }

@@ -29,7 +29,7 @@ export mutation hand_over(staff: Staff, edit db: State, id: Text, stand_in_id: T
   stand_in = db.judges.get(stand_in_id) else fail calls.invalid("That stand-in isn't on the panel.")
   if stand_in.is_away { fail calls.invalid("That stand-in is away.") }
 
-  due = db.visits_by(id).filter(key => not db.scorecards.has(key))
+  due = db.unscored(db.visits_by(id))
   check_can_take(db, due, stand_in_id)
   pass_on(edit db, due, id, stand_in_id)
   panel.send_away(edit db, id)

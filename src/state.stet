@@ -121,6 +121,12 @@ pub inline fn State.visits_by(self, judge_id: Str) -> List<VisitKey> {
 
 pub fn State.count_scored(self, keys: [VisitKey]) -> Int { keys.count(key => @scorecards.has(key)) }
 
+// Those of these visits that are still to be scored. It isn't a `filter`, since the proofs in
+// privacy.stet can follow the scorecards through a `map`, but not through a `filter`.
+pub fn State.unscored(self, keys: [VisitKey]) -> List<VisitKey> {
+  keys.map(key => if @scorecards.has(key) { none } else { some(key) }).filter_map(key => key)
+}
+
 pub fn Judge.is_from(self, school: Str) -> Bool { schools.is_among(school, @schools) }
 
 // Whether the project is listed, and the judge is on the panel and isn't from its school.

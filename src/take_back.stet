@@ -7,10 +7,10 @@ pub fn unscored(edit db: State, keys: [VisitKey]) {
   claim identical(db, State { ..old db, visits: db.visits, slots: db.slots })
   claim takes_only_unscored(keys, old db, db)
 
-  for key in keys {
+  for key in db.unscored(keys) {
     invariant takes_only_unscored(keys, old db, db)
 
-    if not db.scorecards.has(key) { db.remove_visit(key) }
+    db.remove_visit(key)
   }
 }
 

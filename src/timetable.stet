@@ -11,7 +11,8 @@ import ./panel
 import ./scheduler
 import ./state { Project, State, Timing, VisitKey }
 
-// What a coordinator's choice of a slot depends on.
+// What a coordinator's choice of a slot depends on. It repeats `Timing`, since that's saved and
+// this is sent to the page and back, so a field that's added to either mustn't change the other.
 pub data Plan { hours: Hours, is_made: Bool, revision: Int }
 
 pub fn Plan.new(db: State) -> Plan {
@@ -96,7 +97,7 @@ export mutation make(_: Staff, edit db: State, seen: Seen<Plan>, from: Slot) {
 
   access.check_not_closed(db)
   seen.check_unchanged(Plan(db))
-  due = db.visits.all().keys().filter(key => not db.scorecards.has(key))
+  due = db.unscored(db.visits.all().keys())
   needed = scheduler.slots_needed(due)
   if needed > 0 and not db.timing.hours.has(from + needed - 1) {
     fail calls.invalid(
@@ -133,10 +134,7 @@ pub fn untimed(db: State) -> List<VisitKey> {
   }
 
   if not db.timing.is_made { return [] }
-  db.visits.all()
-    .keys()
-    .map(key => if db.slots.has(key) or db.scorecards.has(key) { none } else { some(key) })
-    .filter_map(key => key)
+  db.unscored(db.visits.all().keys().filter(key => not db.slots.has(key)))
 }
 
 // Returns how many visits it gave a time.
