@@ -11,6 +11,8 @@ pub data Header { key line: Int, cells: List<Text> }
 // Every row that isn't blank is in one of these lists.
 pub data Sheet { entries: List<Entry> = [], headers: List<Header> = [] }
 
+fn Sheet.is_empty(self) -> Bool { @entries.is_empty() and @headers.is_empty() }
+
 // The columns are the title, the students, the school and perhaps a category.
 pub fn read(text: Str) -> Sheet fails BadRow {
   separator: csv.Separator = if text.has('\t') { '\t' } else { ',' }
@@ -26,8 +28,8 @@ pub fn read(text: Str) -> Sheet fails BadRow {
       fail BadRow { line, problem: "has a quotation mark that isn't closed in its own cell" }
     }
 
-    if is_header(cells, is_first: first_width is none) {
-      check_order(cells, line)
+    if is_header(cells, is_first: found.is_empty()) {
+      check_header(cells, line)
       found.headers.push(Header { line, cells })
     } else {
       found.entries.push(entry_from(cells, line))
@@ -58,7 +60,7 @@ fn is_header(cells: [Text], is_first: Bool) -> Bool {
   cells.count(cell => column_headed(cell) is not none) >= if is_first { 1 } else { 2 }
 }
 
-fn check_order(headings: [Text], line: Int) {
+fn check_header(headings: [Text], line: Int) {
   for i, heading in headings {
     if column_headed(heading) is some(column) and column != i {
       fail BadRow { line, problem: "needs “{heading}” to be column {column + 1}" }

@@ -16,10 +16,10 @@ pub fn key(school: Str) -> Text {
 table is_filler(char: Char) -> Bool {
   'a'..='z' or '0'..='9' => false
   '\u{0}'..='\u{bf}'     => true
-  else                   => unicode.is_punctuation_or_symbol(char) or is_invisible(char)
+  else                   => unicode.is_punctuation_or_symbol(char) or is_space_or_ignorable(char)
 }
 
-fn is_invisible(char: Char) -> Bool {
+fn is_space_or_ignorable(char: Char) -> Bool {
   unicode.category(char).label.starts_with("Z") or unicode.is_default_ignorable(char)
 }
 

@@ -31,7 +31,7 @@ input.short { max-width: 7rem }
 .pasted { max-height: 40vh; white-space: pre }
 .first-project .wrap { min-width: 0 }
 .fields { --column-width: 11rem; --gap: 1rem }
-.badges, .picker { --gap: 0.35rem }
+.badges, .small-gap { --gap: 0.35rem }
 .tally { display: inline-flex; align-items: center; gap: 0.6rem; white-space: nowrap; font-variant-numeric: tabular-nums }
 .tally progress { width: 5.5rem }
 

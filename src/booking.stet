@@ -41,16 +41,16 @@ fn why_busy(db: State, key: VisitKey, slot: Slot) -> Text {
 }
 
 // A visit that evening out has moved, and the slot that it had.
-pub data Handover { to: VisitKey, slot: Slot? }
+pub data MovedVisit { to: VisitKey, slot: Slot? }
 
 // This comes after all the moves, since a judge may take one visit and give up another in its slot.
-pub fn keep_slots(edit db: State, handovers: [Handover]) {
+pub fn keep_slots(edit db: State, moved_visits: [MovedVisit]) {
   claim identical(db, State { ..old db, slots: db.slots })
   claim adds_no_clash(old db, db)
-  claim only_keeps(handovers, old db, db)
+  claim only_keeps(moved_visits, old db, db)
 
-  for moved in handovers {
-    invariant adds_no_clash(old db, db) and only_keeps(handovers, old db, db)
+  for moved in moved_visits {
+    invariant adds_no_clash(old db, db) and only_keeps(moved_visits, old db, db)
 
     if moved.slot is some(slot) and db.is_free(moved.to, slot) { book(edit db, moved.to, slot) }
   }
@@ -77,13 +77,13 @@ pub spec fn adds_no_clash(before: State, after: State) -> Bool {
   }
 }
 
-spec fn only_keeps(handovers: [Handover], before: State, after: State) -> Bool {
+spec fn only_keeps(moved_visits: [MovedVisit], before: State, after: State) -> Bool {
   every key: VisitKey {
     after.slots.row(key) == before.slots.row(key)
       or (after.slots.row(key) is some(slot)
         and after.timing.is_made
         and is_due(after, key)
         and after.timing.hours.has(slot)
-        and any moved in handovers { moved.to == key and moved.slot == slot })
+        and any moved in moved_visits { moved.to == key and moved.slot == slot })
   }
 }

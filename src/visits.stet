@@ -5,7 +5,7 @@ import ../share/schools
 import ./access
 import ./account
 import ./amendments
-import ./booking { Handover }
+import ./booking { MovedVisit }
 import ./dealer
 import ./evening_out
 import ./halls { Hall }
@@ -92,13 +92,13 @@ export mutation even_out(_: Staff, edit db: State) -> Int {
   access.check_not_closed(db)
   hall = Hall(db)
   planned = evening_out.plan(hall.teams, hall.judge_ids.size)
-  handovers = planned.map(move => Handover {
+  moved_visits = planned.map(move => MovedVisit {
     to: hall.key(move.project, move.to),
     slot: db.slots.get(hall.key(move.project, move.from)),
   })
 
   make_moves(edit db, hall, planned)
-  booking.keep_slots(edit db, handovers)
+  booking.keep_slots(edit db, moved_visits)
   proof halls.saved_moves_are_harmless(hall, planned, old db, db)
   planned.size
 }

@@ -75,7 +75,7 @@ view SchoolsField(chosen: List<Text>, on.change: List<Text>) {
   live known = Server.projects.known_names()
   live offered = (@known?.schools else []).filter(school => text_search.contains(school, @typed))
 
-  <div class="stack picker">
+  <div class="stack small-gap">
     <label for="own-schools">"Own schools"</label>
     <combobox.MultiSelect
       id="own-schools"

@@ -60,7 +60,7 @@ pub view PasteDialog(on.close) {
 view SkippedHeaders(headers: List<Header>) {
   if headers.is_empty() { return }
 
-  <div class="alert stack picker" role="status">
+  <div class="alert stack small-gap" role="status">
     for header in headers {
       <p class="skipped">"Line {header.line} is skipped as a header: {header.cells.join(" | ")}"</p>
     }
@@ -80,7 +80,7 @@ view FirstProject(entry: Entry) {
   ]
   live table = data_table.table([Preview { entry }], _ => "first", @columns)
 
-  <div class="stack picker first-project">
+  <div class="stack small-gap first-project">
     <p>"Check that the first project is under the right columns:"</p>
     <data_table.Table table={@table} label="The first project" cards={false}/>
   </div>
@@ -88,7 +88,7 @@ view FirstProject(entry: Entry) {
 
 // A school under two names would let its judges through to some of its projects.
 view SchoolsFound(entries: List<Entry>) {
-  <div class="stack picker">
+  <div class="stack small-gap">
     <p>"Check that each school appears just once:"</p>
     <div class="row badges">
       for school in schools.distinct(entries.map(entry => Text(entry.school))) {

@@ -59,7 +59,7 @@ view SettingsForm(saved: Settings, is_locked: Bool) {
 }
 
 view NumberField(label: Str, hint: Str, ...input) {
-  <div class="stack picker">
+  <div class="stack small-gap">
     <label>{label} <input class="short" inputmode="decimal" required .../></label>
     <small class="muted">{hint}</small>
   </div>
