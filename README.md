@@ -76,11 +76,11 @@ The overview warns of all those. Neither dealing nor evening out rearranges a ha
 ## What's proved
 The proofs trust Stet's libraries, such as the store, and that sign-in finds the right person. They're about what the server saves and sends, and not what the page draws or prints. They don't rule out a panic, which ends a call and saves nothing, and they say nothing of how long a reply takes.
 
-- **Only a coordinator runs the fair.** Nobody else changes the projects, panel, settings, stage or timetable, assigns a visit or strikes out a score. A coordinator isn't put on the panel, and nor is an account that's recorded as having been one while the fair was closed (src/rules.stet).
+- **Only a coordinator runs the fair.** Nobody else changes the projects, panel, settings or stage, sets the timetable, assigns a visit or strikes out a score. A coordinator isn't put on the panel, and nor is an account that's recorded as having been one while the fair was closed (src/rules.stet).
 - **No judge has a project twice, or one whose saved school is listed as theirs.** Nor do they get one back after stepping aside, or having their score struck out. A judge with just one school is kept from no other (src/rules.stet, share/schools.stet).
 - **Only its own judge writes a score,** for a project that's assigned to them, while judging is open. Such a card is saved as it was sent, unless it's from a stale screen. A judge is shown only their own projects (src/rules.stet, src/judging.stet).
 - **Scores stay private.** A judge reads only their own, and their list, scorecards and refusals are the same whatever another judge has scored. Until judging is closed, nothing that a coordinator looks up about the fair depends on a score's marks or note (src/access.stet, src/privacy.stet).
-- **The places follow from the scores.** Every project with at least the minimum of saved scores is ranked once, and no other is. Its place is one more than the number that scored higher. It's flagged just when another ranked project is within the margin, and the flag names the nearest (src/results.stet, src/ranking.stet).
+- **The places follow from the scores.** Every project with at least the minimum of saved scores is ranked once, and no other is. In each ranking, its place is one more than the number that scored higher. It's flagged just when another ranked project is within the margin, and the flag names the nearest (src/results.stet, src/ranking.stet).
 - **While judging stays closed, the projects, scores and settings don't change.** After a reopening, the results say so. They gain a line with the coordinator's name whenever a score is struck out, the minimum is changed, or a project is removed, moved to another category or given another title, students or school. No line is altered or lost until a new fair starts (src/rules.stet, src/results.stet).
 - **A project's number never changes,** and isn't given to another in the same fair (src/rules.stet).
 - **The timetable has no clashes.** No judge has two visits in one slot, no project has two judges in one, and no visit ends after midnight. Slots don't overlap each other or the break. Making it gives every unscored visit a slot, and timing the rest or moving a visit moves no other. Work on it never changes who visits what, or a score (src/rules.stet, src/timetable.stet, share/hours.stet).
